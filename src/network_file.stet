@@ -1,0 +1,142 @@
+// Reads the planner's list of pipes, valves and sources, which is a CSV file.
+import csv
+import system
+import unicode
+import ./network { Network, Pipe, Position, Source, Valve }
+
+const columns = ["kind", "name", "from", "to", "normal", "street"]
+
+pub data BadList { line: Size?, reason: Text }
+
+pub BadList is Shown {
+  fn text(self) -> LogLine {
+    reason = system.unquoted_line(@reason)
+    if @line is some(line) { "line {line}: {reason}" } else { "{reason}" }
+  }
+}
+
+type Row { line: Size, kind: Text, name: Text, from: Text, to: Text, normal: Text, street: Text }
+
+fn Row.refusal(self, reason: Str) -> BadList { BadList { line: @line, reason } }
+
+type Loader { network: Network = Network.new(), junctions: Map<Text, Size> = Map() }
+
+pub fn parse(text: Str) -> Network {
+  var loader = Loader {}
+  for row in read_rows(text) {
+    match row.kind {
+      "source" => loader.add_source(row)
+      "pipe" => loader.add_pipe(row)
+      "valve" => loader.add_valve(row)
+      else => fail row.refusal("the kind has to be source, pipe or valve")
+    }
+  }
+
+  // With no source, every pipe would look safe to open up.
+  if loader.network.sources.is_empty() { fail BadList { line: none, reason: "there's no source" } }
+  loader.network
+}
+
+fn read_rows(text: Str) -> List<Row> {
+  {
+    var reader = csv.named_reader(text, ','), rows = List<Row>()
+    reader.rename_columns(name => name.trim().lower_ascii())
+    if columns.first_where(column => not reader.names.any(name => name == column))
+        is some(missing) {
+      fail BadList { line: 1, reason: "there's no column called {missing}" }
+    }
+
+    while reader.next() {
+      if reader.row.all(each => each.is_blank()) { continue }
+      rows.push(Row {
+        line: reader.line,
+        kind: cell(reader, "kind").lower_ascii(),
+        name: cell(reader, "name"),
+        from: cell(reader, "from"),
+        to: cell(reader, "to"),
+        normal: cell(reader, "normal").lower_ascii(),
+        street: cell(reader, "street"),
+      })
+    }
+
+    rows
+  } catch csv.ParseError(e) {
+    fail BadList { line: e.line, reason: "{e.kind.message()}" }
+  }
+}
+
+// A spreadsheet's cell may have line breaks or doubled spaces, which become single spaces.
+fn cell(reader: csv.Reader, column: Str) -> Text {
+  unicode.words(reader.get(column) else panic("the header was checked")).join(" ")
+}
+
+fn Loader.add_source(edit self, row: Row) {
+  if row.name.is_empty() { fail row.refusal("a source needs a name") }
+  if row.from.is_empty() or not row.to.is_empty() {
+    fail row.refusal("a source has one junction, in the from column")
+  }
+
+  // A source can't be operated, so one that's marked shut would mislead.
+  if row.normal is not "" | "open" { fail row.refusal("only a valve can be shut") }
+  junction = @junction(row.from)
+  @network.add_source(Source { name: row.name, junction })
+}
+
+fn Loader.add_pipe(edit self, row: Row) {
+  @check_name(row)
+  if row.normal is not "" | "open" { fail row.refusal("only a valve can be shut") }
+  (from, to) = @ends(row)
+  street: Size? = if row.street.is_empty() { none } else { @network.add_street(row.street) }
+  @network.add_pipe(Pipe { name: row.name, from, to, street })
+}
+
+fn Loader.add_valve(edit self, row: Row) {
+  @check_name(row)
+  normal: Position = match row.normal {
+    "open" => :open
+    "shut" | "closed" => :shut
+    else => fail row.refusal("a valve's normal position has to be open or shut")
+  }
+
+  (from, to) = @ends(row)
+  @network.add_valve(Valve { name: row.name, from, to, normal, place: row.street })
+}
+
+fn Loader.check_name(self, row: Row) {
+  if not is_valid_name(row.name) {
+    fail row.refusal("a name is one word that starts with a letter and has a digit, such as V12")
+  }
+
+  if @network.find(row.name) is not none { fail row.refusal("{row.name} is listed twice") }
+}
+
+// A name of this shape can't be mistaken for an ordinary word or a number in a sentence.
+fn is_valid_name(name: Str) -> Bool {
+  chars = name.char_list()
+  chars.any(c => c.is_digit())
+    and chars.all(c => unicode.is_letter(c) or c.is_digit() or c is '-' | '_' | '/' | '.')
+    and unicode.is_letter(chars[0])
+    and chars[chars.size - 1] is not '-' | '_' | '/' | '.'
+}
+
+fn Loader.ends(edit self, row: Row) -> (Size, Size) {
+  if row.from.is_empty() or row.to.is_empty() {
+    fail row.refusal("{row.name} needs a junction at each end")
+  }
+
+  from = @junction(row.from)
+  to = @junction(row.to)
+  if from == to {
+    fail row.refusal("{row.name} has the same junction at both ends")
+  }
+
+  (from, to)
+}
+
+fn Loader.junction(edit self, name: Str) -> Size {
+  key = unicode.name_key(name)
+  if @junctions.get(key) is some(junction) { return junction }
+  junction = @network.add_junction()
+  @junctions[key] = junction
+  junction
+}

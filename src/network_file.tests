@@ -1,0 +1,61 @@
+import ./samples { town }
+
+const header = "kind,name,from,to,normal,street\n"
+
+// Returns why a list with one source and these rows is refused.
+fn refusal_of(rows: Str) -> Text {
+  _ = parse("{header}source,Tower,A,,,\n{rows}") catch e { return "{e}" }
+  "accepted"
+}
+
+test "the example has its pipes, valves and sources" {
+  network = town()
+  expect (network.sources.size, network.pipes.size, network.valves.size) == (2, 10, 7)
+  expect network.valves[1].place == "High Street, outside the bank"
+  expect network.valves[6].normal == :shut and network.street_name(3) == "Mill Lane"
+}
+
+test "a name is found whatever its case, but never by a near miss" {
+  network = town()
+  expect network.find("v10") == :valve(6) and network.find("P1") == :pipe(0)
+  expect network.find(each("V", "V01", "V100", "V-1", "J1", "")) is none
+}
+
+test "a spreadsheet's export is read" {
+  network = parse(
+    "\u{feff}Name, Kind ,Size,From,To,Normal,Street\r\n"
+      + "Tower,Source,,a,,,\r\n,,,,,,\r\n"
+      + " P1 ,PIPE,150,A,B,,\"Mill\nLane\"\r\nP2,pipe,100,b,C,,mill  lane\r\n"
+      + "SV-1/a,Valve,100,C,D,Closed,\r\n"
+  )
+  expect network.junction_count == 4 and network.streets == ["Mill Lane"]
+  expect network.find("sv-1/A") == :valve(0) and network.valves[0].normal == :shut
+}
+
+test "a mistake is refused with its line" {
+  expect refusal_of("pump,X1,A,B,,") == "line 3: the kind has to be source, pipe or valve"
+  expect refusal_of("pipe,P1,A,B,,\nvalve,p1,B,C,open,") == "line 4: p1 is listed twice"
+  expect refusal_of("pipe,P1,A,,,") == "line 3: P1 needs a junction at each end"
+  expect refusal_of("pipe,P1,A,a,,") == "line 3: P1 has the same junction at both ends"
+  expect refusal_of("pipe,P1,A,B,shut,") == "line 3: only a valve can be shut"
+  expect refusal_of("source,Well,B,,shut,") == "line 3: only a valve can be shut"
+  expect refusal_of("source,,B,,,") == "line 3: a source needs a name"
+  expect refusal_of("source,Well,B,C,,") == "line 3: a source has one junction, in the from column"
+  expect refusal_of("valve,V1,A,B,,") == "line 3: a valve's normal position has to be open or shut"
+  expect refusal_of("pipe,P1,A").starts_with("line 3: ")
+}
+
+test "a name has to stand out in a sentence" {
+  name = each("", "12", "Mill", "V 1", "V1.", "V1;2", "1V")
+  expect refusal_of("valve,{name},A,B,open,").starts_with("line 3: a name is one word")
+}
+
+test "a list needs its columns and a source" {
+  expect parse("kind,name,from,to,street\n") fails BadList {
+    reason: "there's no column called normal",
+    ..,
+  }
+
+  expect parse("{header}pipe,P1,A,B,,") fails BadList { reason: "there's no source", .. }
+  expect parse("") fails BadList { .. }
+}
