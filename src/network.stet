@@ -13,8 +13,12 @@ pub data Valve { name: Text, from: Size, to: Size, normal: Position, place: Text
 // Something that a step can name.
 pub type Asset = valve(Size) | pipe(Size)
 
+// A way out of a junction, through a valve or else along a pipe.
+pub data Exit { to: Size, valve: Size? }
+
 pub type Network {
-  pub readonly junction_count: Size = 0,
+  // The ways out of each junction.
+  pub readonly exits: List<List<Exit>> = [],
   pub readonly sources: List<Source> = [],
   pub readonly pipes: List<Pipe> = [],
   pub readonly valves: List<Valve> = [],
@@ -23,6 +27,35 @@ pub type Network {
   pub readonly assets: Map<Text, Asset> = Map(),
   street_numbers: Map<Text, Size> = Map(),
 }
+  claim every source in @sources { source.junction < @exits.size }
+  // Each pipe and valve is an exit from both of its ends, and there are no other exits.
+  claim every pipe in @pipes { has_both_ways(@exits, pipe.from, pipe.to, none) }
+  claim every at, valve in @valves { has_both_ways(@exits, valve.from, valve.to, at) }
+  claim every from, ways in @exits {
+    every exit in ways {
+      exit.to < @exits.size and is_listed(@pipes, @valves, from, exit)
+    }
+  }
+
+pub spec fn has_both_ways(exits: [List<Exit>], a: Size, b: Size, valve: Size?) -> Bool {
+  a < exits.size
+    and b < exits.size
+    and exits[a].has(Exit { to: b, valve })
+    and exits[b].has(Exit { to: a, valve })
+}
+
+pub spec fn is_listed(pipes: [Pipe], valves: [Valve], from: Int, exit: Exit) -> Bool {
+  if exit.valve is some(at) {
+    at < valves.size and are_ends(valves[at].from, valves[at].to, from, exit.to)
+  } else {
+    any pipe in pipes { are_ends(pipe.from, pipe.to, from, exit.to) }
+  }
+}
+
+// Water may run either way.
+pub spec fn are_ends(from: Int, to: Int, a: Int, b: Int) -> Bool {
+  (from == a and to == b) or (from == b and to == a)
+}
 
 pub fn Network.new() -> Network { Network {} }
 
@@ -30,8 +63,8 @@ pub fn Network.new() -> Network { Network {} }
 pub fn Network.find(self, name: Str) -> Asset? { @assets.get(unicode.name_key(name)) }
 
 pub fn Network.add_junction(edit self) -> Size {
-  @junction_count += 1
-  @junction_count - 1
+  @exits.push([])
+  @exits.size - 1
 }
 
 pub fn Network.add_street(edit self, name: Str) -> Size {
@@ -43,25 +76,31 @@ pub fn Network.add_street(edit self, name: Str) -> Size {
 }
 
 pub fn Network.add_source(edit self, take source: Source) {
-  require source.junction < @junction_count
+  require source.junction < @exits.size
 
   @sources.push(source)
 }
 
 pub fn Network.add_pipe(edit self, take pipe: Pipe) {
-  require pipe.from < @junction_count and pipe.to < @junction_count
+  require pipe.from < @exits.size and pipe.to < @exits.size
 
   @assets[unicode.name_key(pipe.name)] = :pipe(@pipes.size)
+  @exits[pipe.from].push(Exit { to: pipe.to, valve: none })
+  @exits[pipe.to].push(Exit { to: pipe.from, valve: none })
   @pipes.push(pipe)
 }
 
 pub fn Network.add_valve(edit self, take valve: Valve) {
-  require valve.from < @junction_count and valve.to < @junction_count
+  require valve.from < @exits.size and valve.to < @exits.size
 
   @assets[unicode.name_key(valve.name)] = :valve(@valves.size)
+  @exits[valve.from].push(Exit { to: valve.to, valve: @valves.size })
+  @exits[valve.to].push(Exit { to: valve.from, valve: @valves.size })
   @valves.push(valve)
 }
 
 pub fn Network.street_name(self, pipe: Size) -> Str {
   if @pipes[pipe].street is some(street) { @streets[street] } else { "" }
 }
+
+pub fn Network.normal_positions(self) -> List<Position> { @valves.map(valve => valve.normal) }

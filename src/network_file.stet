@@ -3,6 +3,7 @@ import csv
 import system
 import unicode
 import ./network { Network, Pipe, Position, Source, Valve }
+import ./supply
 
 const columns = ["kind", "name", "from", "to", "normal", "street"]
 
@@ -23,7 +24,8 @@ type Loader { network: Network = Network.new(), junctions: Map<Text, Size> = Map
 
 pub fn parse(text: Str) -> Network {
   var loader = Loader {}
-  for row in read_rows(text) {
+  rows = read_rows(text)
+  for row in rows {
     match row.kind {
       "source" => loader.add_source(row)
       "pipe" => loader.add_pipe(row)
@@ -34,7 +36,18 @@ pub fn parse(text: Str) -> Network {
 
   // With no source, every pipe would look safe to open up.
   if loader.network.sources.is_empty() { fail BadList { line: none, reason: "there's no source" } }
+  check_connected(loader.network, rows.filter(row => row.kind == "pipe"))
   loader.network
+}
+
+// A misspelled junction can leave a pipe joined to nothing, and then it too would look safe.
+fn check_connected(network: Network, pipe_rows: [Row]) {
+  all_open = supply.find(network, List.filled(network.valves.size, Position.open))
+  for pipe, row in pipe_rows {
+    if not all_open.reaches(network.pipes[pipe]) {
+      fail row.refusal("{row.name} has no route to a source, even with every valve open")
+    }
+  }
 }
 
 fn read_rows(text: Str) -> List<Row> {

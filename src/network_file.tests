@@ -28,7 +28,7 @@ test "a spreadsheet's export is read" {
       + " P1 ,PIPE,150,A,B,,\"Mill\nLane\"\r\nP2,pipe,100,b,C,,mill  lane\r\n"
       + "SV-1/a,Valve,100,C,D,Closed,\r\n"
   )
-  expect network.junction_count == 4 and network.streets == ["Mill Lane"]
+  expect network.exits.size == 4 and network.streets == ["Mill Lane"]
   expect network.find("sv-1/A") == :valve(0) and network.valves[0].normal == :shut
 }
 
@@ -58,4 +58,10 @@ test "a list needs its columns and a source" {
 
   expect parse("{header}pipe,P1,A,B,,") fails BadList { reason: "there's no source", .. }
   expect parse("") fails BadList { .. }
+}
+
+test "a pipe that water could never reach is refused" {
+  expect refusal_of("pipe,P1,A,B,,\npipe,P2,8,C,,")
+    == "line 4: P2 has no route to a source, even with every valve open"
+  expect refusal_of("valve,V1,A,B,shut,\npipe,P2,B,C,,") == "accepted"
 }

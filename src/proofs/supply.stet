@@ -1,0 +1,118 @@
+// Why the search finds just the junctions that have an open route.
+part of supply
+
+spec fn is_fed(feeds: [Feed?], junction: Int) -> Bool {
+  0 <= junction < feeds.size and feeds[junction] is not none
+}
+
+spec fn is_sound(network: Network, positions: [Position], feeds: [Feed?]) -> Bool {
+  feeds.size == network.exits.size and every junction, feed in feeds {
+    if feed is not none { has_open_route(network, positions, junction) }
+  }
+}
+
+spec fn lists_the_fed(queue: [Size], feeds: [Feed?]) -> Bool {
+  (every junction in queue { is_fed(feeds, junction) }) and every junction, feed in feeds {
+    if feed is not none { queue.has(junction) }
+  }
+}
+
+spec fn feeds_sources(network: Network, feeds: [Feed?]) -> Bool {
+  every source in network.sources { is_fed(feeds, source.junction) }
+}
+
+spec fn is_followed(exit: Exit, positions: [Position], feeds: [Feed?]) -> Bool {
+  is_fed(feeds, exit.to) or (exit.valve is some(valve) and positions.get(valve) != :open)
+}
+
+spec fn is_explored(
+  network: Network,
+  positions: [Position],
+  feeds: [Feed?],
+  junction: Int,
+) -> Bool {
+  0 <= junction < network.exits.size
+    and every exit in network.exits[junction] { is_followed(exit, positions, feeds) }
+}
+
+// No open pipe or valve leads from a junction that's fed to one that isn't.
+spec fn is_closed(network: Network, positions: [Position], feeds: [Feed?]) -> Bool {
+  every junction, feed in feeds {
+    if feed is not none { is_explored(network, positions, feeds, junction) }
+  }
+}
+
+proof fn is_witness(network: Network, positions: [Position], route: Route, junction: Int) {
+  require leads_to(network, positions, route.junctions, junction)
+  claim has_open_route(network, positions, junction)
+}
+
+proof fn route_starts(network: Network, positions: [Position], source: Size) {
+  require source < network.sources.size
+  claim has_open_route(network, positions, network.sources[source].junction)
+
+  junction = network.sources[source].junction
+  is_witness(network, positions, Route { junctions: [junction] }, junction)
+}
+
+proof fn route_goes_on(network: Network, positions: [Position], from: Int, to: Int) {
+  require has_open_route(network, positions, from) and are_joined(network, positions, from, to)
+  claim has_open_route(network, positions, to)
+
+  prove every route: Route {
+    if leads_to(network, positions, route.junctions, from) {
+      has_open_route(network, positions, to)
+    }
+  } by {
+    is_witness(network, positions, Route { junctions: route.junctions + [to] }, to)
+  }
+}
+
+proof fn water_crosses(
+  network: Network,
+  positions: [Position],
+  feeds: [Feed?],
+  from: Int,
+  to: Int,
+) {
+  require is_closed(network, positions, feeds) and is_fed(feeds, from)
+  require are_joined(network, positions, from, to)
+  claim is_fed(feeds, to)
+
+  prove is_explored(network, positions, feeds, from)
+}
+
+proof fn route_is_fed(
+  network: Network,
+  positions: [Position],
+  feeds: [Feed?],
+  route: [Int],
+  junction: Int,
+) {
+  require feeds_sources(network, feeds) and is_closed(network, positions, feeds)
+  require leads_to(network, positions, route, junction)
+  claim is_fed(feeds, junction)
+  decreases route.size
+
+  if route.size > 1 {
+    route_is_fed(network, positions, feeds, route[..route.size - 1], route[route.size - 2])
+    water_crosses(network, positions, feeds, route[route.size - 2], junction)
+  }
+}
+
+proof fn no_route_is_missed(network: Network, positions: [Position], feeds: [Feed?]) {
+  require feeds_sources(network, feeds) and is_closed(network, positions, feeds)
+  claim every junction, feed in feeds {
+    if has_open_route(network, positions, junction) { feed is not none }
+  }
+
+  prove every junction, feed in feeds {
+    if has_open_route(network, positions, junction) { feed is not none }
+  } by {
+    prove every route: Route {
+      if leads_to(network, positions, route.junctions, junction) { is_fed(feeds, junction) }
+    } by {
+      route_is_fed(network, positions, feeds, route.junctions, junction)
+    }
+  }
+}
