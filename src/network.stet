@@ -26,7 +26,9 @@ pub type Network {
   // The keys of both maps come from `unicode.name_key`.
   pub readonly assets: Map<Text, Asset> = Map(),
   street_numbers: Map<Text, Size> = Map(),
+  name_prefixes: Set<Text> = Set(),
 }
+  claim every key, asset in @assets { has_key(@pipes, @valves, asset, key) }
   claim every source in @sources { source.junction < @exits.size }
   // Each pipe and valve is an exit from both of its ends, and there are no other exits.
   claim every pipe in @pipes { has_both_ways(@exits, pipe.from, pipe.to, none) }
@@ -36,6 +38,13 @@ pub type Network {
       exit.to < @exits.size and is_listed(@pipes, @valves, from, exit)
     }
   }
+
+pub spec fn has_key(pipes: [Pipe], valves: [Valve], asset: Asset, key: Str) -> Bool {
+  match asset {
+    :valve(at) => at < valves.size and unicode.name_key(valves[at].name) == key
+    :pipe(at) => at < pipes.size and unicode.name_key(pipes[at].name) == key
+  }
+}
 
 pub spec fn has_both_ways(exits: [List<Exit>], a: Size, b: Size, valve: Size?) -> Bool {
   a < exits.size
@@ -60,7 +69,24 @@ pub spec fn are_ends(from: Int, to: Int, a: Int, b: Int) -> Bool {
 pub fn Network.new() -> Network { Network {} }
 
 // Only the case of its letters may differ from the listed name. A near miss finds nothing.
-pub fn Network.find(self, name: Str) -> Asset? { @assets.get(unicode.name_key(name)) }
+pub fn Network.find(self, name: Str) -> Asset? {
+  claim if result is some(asset) { has_key(@pipes, @valves, asset, unicode.name_key(name)) }
+
+  @assets.get(unicode.name_key(name))
+}
+
+// Whether the word starts as a listed name does, so that V99 is like V1 and the road A38 isn't.
+pub fn Network.has_names_like(self, word: Str) -> Bool {
+  name_prefix(word) is some(prefix) and @name_prefixes.has(prefix)
+}
+
+// Returns the letters before the first digit, if the word has a name's shape.
+pub fn name_prefix(word: Str) -> Text? {
+  (before, rest) = unicode.split_prefix_where(word, c => not c.is_digit())
+  if rest.is_empty() { return none }
+  (letters, _) = unicode.split_prefix_where(before, c => unicode.is_letter(c))
+  if letters.is_empty() { none } else { unicode.name_key(letters) }
+}
 
 pub fn Network.add_junction(edit self) -> Size {
   @exits.push([])
@@ -84,6 +110,7 @@ pub fn Network.add_source(edit self, take source: Source) {
 pub fn Network.add_pipe(edit self, take pipe: Pipe) {
   require pipe.from < @exits.size and pipe.to < @exits.size
 
+  if name_prefix(pipe.name) is some(prefix) { @name_prefixes.add(prefix) }
   @assets[unicode.name_key(pipe.name)] = :pipe(@pipes.size)
   @exits[pipe.from].push(Exit { to: pipe.to, valve: none })
   @exits[pipe.to].push(Exit { to: pipe.from, valve: none })
@@ -93,6 +120,7 @@ pub fn Network.add_pipe(edit self, take pipe: Pipe) {
 pub fn Network.add_valve(edit self, take valve: Valve) {
   require valve.from < @exits.size and valve.to < @exits.size
 
+  if name_prefix(valve.name) is some(prefix) { @name_prefixes.add(prefix) }
   @assets[unicode.name_key(valve.name)] = :valve(@valves.size)
   @exits[valve.from].push(Exit { to: valve.to, valve: @valves.size })
   @exits[valve.to].push(Exit { to: valve.from, valve: @valves.size })

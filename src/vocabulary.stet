@@ -1,0 +1,70 @@
+// The English words that affect how a step is read.
+import ./network { Position }
+
+pub type Role =
+  | moves(Position)      // operates the valves after it, if it starts a clause
+  | describes(Position)  // speaks of a position, and never operates anything
+  | works                // opens up a pipe, wherever it stands
+  | may_work             // may stand for work on a pipe that's named elsewhere in the step
+  | looks                // a verb that leaves both valves and pipes as they are
+  | spares_pipes         // a verb that doesn't open up a pipe, but may be done with a valve
+  | about_valves
+  | about_pipes
+  | about_site  // something else that a crew opens and shuts
+  | negates
+  | hedges  // makes it uncertain whether something is done
+  | partly
+  | reorders  // says that things may not be done in the order that they're written
+  | links     // as in "V1 is"
+  | locates   // the valves after it are landmarks
+  | joins
+  | article
+  | filler
+  | stop
+  | ordinary
+
+const groups: List<(Role, Text)> = [
+  (:moves(:shut), "shut close"),
+  (:moves(:open), "open reopen re-open"),
+  (:describes(:shut), "shuts shutting closes closed closing"),
+  (:describes(:open), "opens opened opening reopened reopening re-opened re-opening"),
+  (:works, "cut cutting cut-in drill drilling tap tapping saw sawing break breaking"),
+  (:works, "repair repairing dismantle dismantling disconnect disconnecting unbolt unbolting"),
+  (:may_work, "it them section remove replace fit install insert connect drain"),
+  (:looks, "check confirm ensure verify sure leave keep"),
+  (:looks, "locate find mark tag label inspect expose sound listen note record photograph"),
+  (:spares_pipes, "isolate flush sample chlorinate disinfect recharge refill restore"),
+  (:spares_pipes, "excavate dig backfill warn notify inform tell call phone wait fetch bring"),
+  (:about_valves, "valve valves turn operate crack"),
+  (:about_pipes, "pipe pipes main mains"),
+  (:about_site, "road street lane footpath footway site trench chamber cover lid"),
+  (:about_site, "hydrant hydrants washout permit job"),
+  (:negates, "not never don't don’t"),
+  (:hedges, "? if unless or either except but instead maybe perhaps possibly may might should"),
+  (:hedges, "optional optionally needed necessary required later"),
+  (:partly, "half halfway half-way quarter part partly partially almost nearly slightly"),
+  (:reorders, "before after once when while having"),
+  (:links, "is are stay stays remain remains must can will"),
+  (:locates, "between near beside opposite"),
+  (:joins, ", & and then"),
+  (:article, "the a an"),
+  (:filler, "first next now finally also please do make both up off down"),
+  (:filler, "slowly fully carefully gently clockwise anticlockwise"),
+  (:stop, ". ; !"),
+]
+
+const roles: Map<Text, Role> = index_groups()
+
+fn index_groups() -> Map<Text, Role> {
+  var index = Map<Text, Role>()
+  for (role, words) in groups {
+    for word in words.words() {
+      if index.has(word) { panic("{word} has two roles") }
+      index[word] = role
+    }
+  }
+
+  index
+}
+
+pub fn role_of(word: Str) -> Role { roles.get(word.lower_ascii()) else :ordinary }

@@ -1,0 +1,107 @@
+// Splits a step into words, and says which of them are names.
+import unicode
+import ./network { Asset, Network, has_key, name_prefix }
+import ./vocabulary { Role, role_of }
+
+pub type Meaning = name(Asset) | unknown_name | other(Role)
+
+// A word or a punctuation mark. `start` is its offset in the step's bytes.
+pub data Word { text: Text, start: Size, meaning: Meaning }
+
+pub fn Word.is_a(self, role: Role) -> Bool { @meaning == :other(role) }
+
+pub fn Word.is_name(self) -> Bool { @meaning is not :other(_) }
+
+// Whether the word stands for a valve or a pipe only if it's that one's own name.
+pub spec fn is_truly_named(network: Network, word: Word) -> Bool {
+  if word.meaning is :name(asset) {
+    has_key(network.pipes, network.valves, asset, unicode.name_key(word.text))
+  } else {
+    true
+  }
+}
+
+pub fn read(network: Network, step: Str) -> List<Word> {
+  claim every word in result { is_truly_named(network, word) }
+
+  var words = List<Word>()
+  spans = split(step)
+  for at, (start, end) in spans {
+    text = step[start..end]
+    next: Role = if spans.get(at + 1) is some((from, to)) { role_of(step[from..to]) } else { :stop }
+    meaning: Meaning = if network.find(text) is some(asset) {
+      :name(asset)
+    } else if resembles_name(network, text) or stands_for_name(words, text, next) {
+      :unknown_name
+    } else if is_in_street_name(words, text) {
+      :other(:ordinary)
+    } else {
+      :other(role_of(text))
+    }
+
+    words.push(Word { text, start, meaning })
+  }
+
+  words
+}
+
+// Whether this character ends a word even with no space beside it. No other one does, so V1-4 and
+// V1.2 are each one word, and neither is taken for V1.
+pub fn is_separator(c: Char) -> Bool {
+  c.is_space() or c is ',' | ';' | ':' | '&' | '(' | ')' | '[' | ']' | '?' | '!' | '\u{a0}'
+}
+
+// Returns where each word, and each mark that has a role, starts and ends.
+fn split(step: Str) -> List<(Size, Size)> {
+  var spans = List<(Size, Size)>(), start: Size = 0
+  for (at, c) in unicode.char_indices(step) {
+    if not is_separator(c) { continue }
+    add_word(edit spans, step[start..at], start)
+    start = at + c.utf8_size()
+    if role_of(step[at..start]) != :ordinary { spans.push((at, start)) }
+  }
+
+  add_word(edit spans, step[start..], start)
+  spans
+}
+
+// Adds the word without the quotes or other marks around it, and then its full stop if it has one.
+fn add_word(edit spans: List<(Size, Size)>, text: Str, start: Size) {
+  (leading, rest) = unicode.split_prefix_where(text, c => unicode.is_punctuation_or_symbol(c))
+  word = unicode.trim_where(rest, c => unicode.is_punctuation_or_symbol(c))
+  end = start + leading.size + word.size
+  if not word.is_empty() { spans.push((start + leading.size, end)) }
+  if text.find_last('.') is some(at) and (word.is_empty() or start + at >= end) {
+    spans.push((start + at, start + at + 1))
+  }
+}
+
+// A listed name may also be buried in a longer word, as in "cut-P3".
+fn resembles_name(network: Network, text: Str) -> Bool {
+  network.has_names_like(text)
+    or unicode
+      .split_where(text, c => unicode.is_punctuation_or_symbol(c))
+      .any(piece => network.has_names_like(piece))
+}
+
+// Whether the word is where a name belongs, as in "Shut W2", "Open V1 and 2" or "Open V1 and Mill".
+fn stands_for_name(earlier: [Word], text: Str, next: Role) -> Bool {
+  if role_of(text) != :ordinary { return false }
+  lead =
+    earlier.last_where(word => word.meaning is not :other(:article | :filler)) else return false
+  has_shape = name_prefix(text) is not none
+  match lead.meaning {
+    :other(:moves(_) | :works | :about_valves | :about_pipes) => has_shape and next != :about_site
+    :other(:joins) => {
+      item = earlier.last_where(word => word.meaning is not :other(:article | :filler | :joins))
+      (item is some(word) and word.is_name())
+        and (has_shape or text.chars.all(c => c.is_digit()) or next is :joins | :stop)
+    }
+    else => false
+  }
+}
+
+// As in "Weir Close" or "in Main Street".
+fn is_in_street_name(earlier: [Word], text: Str) -> Bool {
+  text is "Close" | "Main" and earlier.last() is some(word) and word.is_a(:ordinary)
+}
