@@ -5,7 +5,8 @@ pub type Role =
   | moves(Position)      // operates the valves after it, if it starts a clause
   | describes(Position)  // speaks of a position, and never operates anything
   | works                // opens up a pipe, wherever it stands
-  | may_work             // may stand for work on a pipe that's named elsewhere in the step
+  | may_work             // opens up a pipe, if the step names one
+  | refers_back          // may stand for a pipe that's named elsewhere in the step
   | looks                // a verb that leaves both valves and pipes as they are
   | spares_pipes         // a verb that doesn't open up a pipe, but may be done with a valve
   | about_valves
@@ -30,7 +31,8 @@ const groups: List<(Role, Text)> = [
   (:describes(:open), "opens opened opening reopened reopening re-opened re-opening"),
   (:works, "cut cutting cut-in drill drilling tap tapping saw sawing break breaking"),
   (:works, "repair repairing dismantle dismantling disconnect disconnecting unbolt unbolting"),
-  (:may_work, "it them section remove replace fit install insert connect drain"),
+  (:may_work, "remove removing replace replacing fit install insert connect weld drain"),
+  (:refers_back, "it them section"),
   (:looks, "check confirm ensure verify sure leave keep"),
   (:looks, "locate find mark tag label inspect expose sound listen note record photograph"),
   (:spares_pipes, "isolate flush sample chlorinate disinfect recharge refill restore"),
@@ -40,7 +42,10 @@ const groups: List<(Role, Text)> = [
   (:about_site, "road street lane footpath footway site trench chamber cover lid"),
   (:about_site, "hydrant hydrants washout permit job"),
   (:negates, "not never don't don’t"),
-  (:hedges, "? if unless or either except but instead maybe perhaps possibly may might should"),
+  (
+    :hedges,
+    "? if unless or and/or either except but instead maybe perhaps possibly may might should",
+  ),
   (:hedges, "optional optionally needed necessary required later"),
   (:partly, "half halfway half-way quarter part partly partially almost nearly slightly"),
   (:reorders, "before after once when while having"),

@@ -1,0 +1,273 @@
+// Works out what a step tells the crew to do.
+//
+// A misreading must never make a live pipe look safe. So a valve is operated only by a plain
+// command, a pipe that's named is opened up unless the verb is known to be harmless, and whatever
+// falls between is a doubt, for which the step is flagged.
+import ./network { Position }
+import ./vocabulary { Role }
+import ./words { Word }
+
+pub type Action =
+  | move(Size, Position)
+  | open_up(Size)
+  // The step takes it that the valve is already in this position.
+  | confirm(Size, Position)
+  | doubt(Doubt)
+
+pub type Doubt =
+  | unknown_name(Text)
+  | not_operated(Size)
+  // The valve isn't operated, because of this word.
+  | hedged(Size, Text)
+  | no_valve_named
+  | no_pipe_named
+
+// What a clause does with a name in it.
+type Use = mentions | operates(Position) | hedged_by(Text) | confirms(Position) | unclear | opens_up
+
+// Whether the valve or the pipe that an action is done to is named by a word of the step.
+pub spec fn is_named_in(step: [Word], action: Action) -> Bool {
+  match action {
+    :move(valve, _) | :confirm(valve, _) => any word in step {
+      word.meaning == :name(:valve(valve))
+    }
+    :open_up(pipe) => any word in step { word.meaning == :name(:pipe(pipe)) }
+    :doubt(_) => true
+  }
+}
+
+// Returns the step's actions, in the order that they're written.
+pub fn actions(step: [Word]) -> List<Action> {
+  claim every action in result { is_named_in(step, action) }
+
+  var actions = List<Action>()
+  for (start, end) in clauses(step) {
+    clause = Clause.new(step[start..end], step)
+    for at in start..end {
+      if action_for(step[at], clause.use_of(at - start)) is some(action) { actions.push(action) }
+    }
+
+    if clause.lacks_valve() { actions.push(:doubt(:no_valve_named)) }
+    if clause.lacks_pipe() { actions.push(:doubt(:no_pipe_named)) }
+    if clause.refers_to_pipes() {
+      for word in step {
+        if word.meaning is :name(:pipe(pipe)) { actions.push(:open_up(pipe)) }
+      }
+    }
+  }
+
+  actions
+}
+
+fn action_for(word: Word, use: Use) -> Action? {
+  match word.meaning {
+    :other(_) => none
+    :unknown_name => :doubt(:unknown_name(word.text))
+    :name(:pipe(pipe)) => if use is :opens_up { :open_up(pipe) } else { none }
+    :name(:valve(valve)) => match use {
+      :mentions => none
+      :operates(position) => :move(valve, position)
+      :confirms(position) => :confirm(valve, position)
+      :hedged_by(hedge) => :doubt(:hedged(valve, hedge))
+      :unclear | :opens_up => :doubt(:not_operated(valve))
+    }
+  }
+}
+
+// Returns where each clause starts and ends. One ends at a full stop, and at a comma, "and" or
+// "then" that doesn't just lead to another name.
+fn clauses(step: [Word]) -> List<(Size, Size)> {
+  var clauses = List<(Size, Size)>(), start: Size = 0
+  for at, word in step {
+    if word.is_a(:stop) or (word.is_a(:joins) and not starts_with_name(step[at..])) {
+      clauses.push((start, at))
+      start = at + 1
+    }
+  }
+
+  clauses.push((start, step.size))
+  clauses
+}
+
+fn starts_with_name(words: [Word]) -> Bool {
+  words.first_where(word => not is_list_padding(word)) is some(first) and first.is_name()
+}
+
+fn is_list_padding(word: Word) -> Bool {
+  word.meaning is :other(:joins | :article | :filler | :about_valves | :about_pipes)
+}
+
+// What a clause's first word makes of it.
+type Kind =
+  // The names in the list after the verb, which ends at this word, are its objects.
+  | command(Position, Size)
+  | prohibition
+  | look
+  | harmless
+  | unknown
+
+type Clause { words: [Word], step: [Word], kind: Kind }
+
+fn Clause.new(words: [Word], step: [Word]) -> Clause {
+  Clause { words, step, kind: kind_of(words) }
+}
+
+fn kind_of(words: [Word]) -> Kind {
+  head = words.find_where(word => not word.is_a(:filler)) else return :unknown
+  match words[head].meaning {
+    :other(:moves(position)) => :command(position, end_of_list(words, head + 1))
+    :other(:negates) if words.get(head + 1)?.meaning is some(:other(:moves(_))) => :prohibition
+    :other(:looks) => :look
+    :other(:spares_pipes) => :harmless
+    else => :unknown
+  }
+}
+
+// Returns the position after the last name in a list such as "the valves V1, V2 and V3".
+fn end_of_list(words: [Word], start: Size) -> Size {
+  var end = start, expects_name = true
+  for at in start..words.size {
+    if words[at].is_name() and expects_name {
+      (end, expects_name) = (at + 1, false)
+    } else if words[at].is_a(:joins) {
+      expects_name = true
+    } else if not is_list_padding(words[at]) {
+      break
+    }
+  }
+
+  end
+}
+
+fn has_role(words: [Word], role: Role) -> Bool { words.any(word => word.is_a(role)) }
+
+fn names_valve(words: [Word]) -> Bool { words.any(word => word.meaning is :name(:valve(_))) }
+
+fn names_pipe(words: [Word]) -> Bool { words.any(word => word.meaning is :name(:pipe(_))) }
+
+fn speaks_of(words: [Word], position: Position) -> Bool {
+  has_role(words, :moves(position)) or has_role(words, :describes(position))
+}
+
+fn speaks_of_a_position(words: [Word]) -> Bool {
+  speaks_of(words, :open) or speaks_of(words, :shut)
+}
+
+// "Repair" is work, and "the repair" is only spoken of.
+fn Clause.has_work(self) -> Bool {
+  for at, word in @words {
+    if word.is_a(:works) and not (at > 0 and @words[at - 1].is_a(:article)) { return true }
+  }
+
+  false
+}
+
+fn Clause.use_of(self, at: Size) -> Use {
+  match @words[at].meaning {
+    :name(:valve(_)) => @use_of_valve(at)
+    :name(:pipe(_)) if @opens_up_pipe(at) => :opens_up
+    else => :mentions
+  }
+}
+
+fn Clause.use_of_valve(self, at: Size) -> Use {
+  if @kind is :command(position, end) and at < end {
+    return @use_of_object(position, @words[end..])
+  }
+
+  if @is_landmark(at) { return :mentions }
+  match @kind {
+    :prohibition => :mentions
+    :look => @use_in_look()
+    :command(..) | :harmless | :unknown => :unclear
+  }
+}
+
+// `rest` is what follows the list of valves. It may say where they are, but "Shut V1 and V2 stays
+// open" and "Shut V1 after cutting P3" say more than that.
+fn Clause.use_of_object(self, position: Position, rest: [Word]) -> Use {
+  if hedge_against(@step, position) is some(hedge) { return :hedged_by(hedge) }
+  goes_on = rest.first() is some(next) and next.is_a(:links)
+  if goes_on or speaks_of_a_position(rest) or @has_work() { :unclear } else { :operates(position) }
+}
+
+// Returns a word, from anywhere in the step, that leaves it uncertain whether a valve gets to this
+// position in time. Opening a valve partly, or early, still lets water through.
+fn hedge_against(step: [Word], position: Position) -> Text? {
+  has_pipe = names_pipe(step)
+  hedge = try step.first_where(word => match word.meaning {
+    :other(:hedges | :negates) => true
+    :other(:partly) => position == :shut
+    :other(:reorders) => position == :shut and has_pipe
+    else => false
+  })
+
+  hedge.text
+}
+
+// As in "Cut P3 between V2 and V3".
+fn Clause.is_landmark(self, at: Size) -> Bool {
+  start = @words[..at].find_last_where(word => word.is_a(:locates)) else return false
+  at < end_of_list(@words, start + 1) and not speaks_of_a_position(@words[start..])
+}
+
+// A crew that's told to "make sure V3 is open" will open it, so that has to be so already.
+fn Clause.use_in_look(self) -> Use {
+  match (speaks_of(@words, :open), speaks_of(@words, :shut)) {
+    (false, false) => if has_role(@words, :links) { :unclear } else { :mentions }
+    (true, true) => :unclear
+    _ if has_role(@words, :negates) => :unclear
+    (true, false) => :confirms(:open)
+    (false, true) => :confirms(:shut)
+  }
+}
+
+fn Clause.opens_up_pipe(self, at: Size) -> Bool {
+  if @has_work() or has_role(@words, :may_work) { return true }
+  match @kind {
+    :command(position, end) => position == :open and (at < end or not names_valve(@words))
+    :prohibition => false
+    :look | :harmless => speaks_of(@words, :open) and not names_valve(@words)
+    :unknown => true
+  }
+}
+
+fn Clause.has_unknown_name(self) -> Bool { @words.any(word => word.meaning is :unknown_name) }
+
+// As in "Open the hydrant" or "Close Mill Lane", but not "Open the bypass in Mill Lane".
+fn Clause.is_about_site(self) -> Bool {
+  object = @words.filter(word => word.meaning is not :other(:moves(_) | :article | :filler))
+  site = object.find_where(word => word.is_a(:about_site)) else return false
+  site == 0 or (site == object.size - 1 and object[..site].all(word => word.text[0] is 'A'..='Z'))
+}
+
+// Whether the clause seems to operate a valve, and doesn't say which.
+fn Clause.lacks_valve(self) -> Bool {
+  if @kind is :command(:shut, end) and names_pipe(@words[..end]) { return true }
+  if names_valve(@words) or @has_unknown_name() { return false }
+  says_valve = has_role(@words, :about_valves)
+  match @kind {
+    :command(position, _) => {
+      is_about_pipe = names_pipe(@words) or has_role(@words, :about_pipes)
+      says_valve or if is_about_pipe { position == :shut } else { not @is_about_site() }
+    }
+    :prohibition => false
+    :look | :harmless => says_valve and speaks_of_a_position(@words)
+    :unknown => says_valve or (speaks_of_a_position(@words) and not names_pipe(@words))
+  }
+}
+
+// Whether the clause seems to open up a pipe, and doesn't name one itself.
+fn Clause.works_on_unnamed_pipe(self) -> Bool {
+  if names_pipe(@words) or @has_unknown_name() { return false }
+  says_pipe = has_role(@words, :about_pipes) and not names_valve(@words)
+  @has_work() or (says_pipe and @kind is :unknown | :command(:open, _))
+}
+
+fn Clause.lacks_pipe(self) -> Bool { @works_on_unnamed_pipe() and not names_pipe(@step) }
+
+// As in "Locate P3 and cut it", where every pipe in the step counts as opened up.
+fn Clause.refers_to_pipes(self) -> Bool {
+  is_vague = has_role(@words, :may_work) or has_role(@words, :refers_back)
+  @works_on_unnamed_pipe() or (@kind is :unknown and is_vague and not names_pipe(@words))
+}
