@@ -48,7 +48,7 @@ pub fn read(network: Network, step: Str) -> List<Word> {
 // Whether this character ends a word even with no space beside it. No other one does, so V1-4 and
 // V1.2 are each one word, and neither is taken for V1.
 pub fn is_separator(c: Char) -> Bool {
-  c.is_space() or c is ',' | ';' | ':' | '&' | '(' | ')' | '[' | ']' | '?' | '!' | '\u{a0}'
+  c.is_space() or c is ',' | ';' | ':' | '&' | '(' | ')' | '[' | ']' | '?' | '!'
 }
 
 // Returns where each word, and each mark that has a role, starts and ends.

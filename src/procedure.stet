@@ -1,0 +1,212 @@
+// Numbers a procedure's steps, and follows them through the network.
+import unicode
+import ./network { Network, Position, has_key }
+import ./sentence { Action, Doubt }
+import ./supply { Feeder, has_open_route }
+import ./words { Word }
+
+pub type LineKind = blank | heading | step(number: Size)
+
+pub data Line {
+  kind: LineKind,
+  // What the line says, without a heading's mark or a number that was typed before a step.
+  body: Text,
+  // Where the body starts in the line.
+  indent: Size,
+  words: List<Word> = [],
+}
+
+// An action, and the line that it's on. Lines are counted from 0.
+pub data Entry { line: Size, action: Action }
+
+pub type Problem =
+  | live_pipe(Size, Feeder)
+  // The step expects the valve to be in this position, and it isn't.
+  | wrong_position(Size, Position)
+  | doubt(Doubt)
+
+pub data Flag { line: Size, problem: Problem }
+
+pub data Procedure {
+  lines: List<Line>,
+  entries: List<Entry>,
+  flags: List<Flag>,
+  // The valves that are out of their normal positions at the end.
+  left_out: List<Size>,
+}
+
+// Each valve's position once these have been done.
+pub spec fn positions_after(network: Network, entries: [Entry]) -> [Position] {
+  claim result.size == network.valves.size
+
+  last = entries.last() else return network.valves.map(valve => valve.normal)
+  before = positions_after(network, entries[..entries.size - 1])
+  if last.action is :move(valve, position) and valve < before.size {
+    before.with_item_at(valve, position)
+  } else {
+    before
+  }
+}
+
+pub spec fn is_live(network: Network, positions: [Position], pipe: Size) -> Bool {
+  pipe < network.pipes.size
+    and (has_open_route(network, positions, network.pipes[pipe].from)
+      or has_open_route(network, positions, network.pipes[pipe].to))
+}
+
+// Whether this entry opens up a pipe that the entries before it have left connected to a source.
+pub spec fn opens_live_pipe(network: Network, entries: [Entry], at: Int) -> Bool {
+  0 <= at < entries.size
+    and entries[at].action is :open_up(pipe)
+    and is_live(network, positions_after(network, entries[..at]), pipe)
+}
+
+pub spec fn is_live_flag(flag: Flag, entry: Entry) -> Bool {
+  flag.line == entry.line and flag.problem is :live_pipe(pipe, _) and entry.action == :open_up(pipe)
+}
+
+// Whether each live pipe that's opened up is flagged on its line, and no dry one is.
+pub spec fn flags_live_pipes(network: Network, entries: [Entry], done: Int, flags: [Flag]) -> Bool {
+  done <= entries.size
+    and (every at in 0..done {
+      if opens_live_pipe(network, entries, at) {
+        any flag in flags { is_live_flag(flag, entries[at]) }
+      }
+    })
+    and every flag in flags {
+      if flag.problem is :live_pipe(..) {
+        any at in 0..done {
+          opens_live_pipe(network, entries, at) and is_live_flag(flag, entries[at])
+        }
+      }
+    }
+}
+
+// Whether a move is of a valve whose own name is a word on its line.
+pub spec fn is_named_on_its_line(network: Network, lines: [Line], entry: Entry) -> Bool {
+  if entry.action is :move(valve, _) {
+    entry.line < lines.size and any word in lines[entry.line].words {
+      has_key(network.pipes, network.valves, :valve(valve), unicode.name_key(word.text))
+    }
+  } else {
+    true
+  }
+}
+
+pub fn follow(network: Network, text: Str) -> Procedure {
+  claim flags_live_pipes(network, result.entries, result.entries.size, result.flags)
+  claim every entry in result.entries { is_named_on_its_line(network, result.lines, entry) }
+  claim every at, valve in network.valves {
+    result.left_out.has(at) == (positions_after(network, result.entries)[at] != valve.normal)
+  }
+
+  (lines, entries) = read_lines(network, text)
+  flags = find_flags(network, entries)
+  left_out = out_of_normal(network, replay(network, entries))
+  Procedure { lines, entries, flags, left_out }
+}
+
+fn read_lines(network: Network, text: Str) -> (List<Line>, List<Entry>) {
+  claim every entry in result.1 { is_named_on_its_line(network, result.0, entry) }
+
+  var lines = List<Line>(), entries = List<Entry>(), step_count: Size = 0
+  for typed in text.split('\n') {
+    invariant every entry in entries { is_named_on_its_line(network, lines, entry) }
+
+    var line = unread_line(typed, step_count + 1)
+    if line.kind is :step(_) { step_count += 1 }
+    line.words = if line.kind is :step(_) { words.read(network, line.body) } else { [] }
+    lines.push(line)
+    for action in sentence.actions(lines[lines.size - 1].words) {
+      invariant every entry in entries { is_named_on_its_line(network, lines, entry) }
+
+      entries.push(Entry { line: lines.size - 1, action })
+    }
+  }
+
+  (lines, entries)
+}
+
+// A heading's mark needs its space, so that "#3 Cut P3" is still checked as a step.
+fn unread_line(typed: Str, number: Size) -> Line {
+  title = trim_start(typed).strip_prefix("# ")
+  rest = trim_start(title else without_number(trim_start(typed)))
+  kind: LineKind = if rest.is_empty() {
+    :blank
+  } else if title is none {
+    :step(number)
+  } else {
+    :heading
+  }
+
+  Line { kind, body: unicode.trim(rest), indent: typed.size - rest.size }
+}
+
+fn trim_start(text: Str) -> Str { unicode.split_prefix_where(text, c => c.is_space()).1 }
+
+// The editor numbers the steps itself, but a list that's pasted in may have its own "1." or "1)".
+fn without_number(text: Str) -> Str {
+  (digits, rest) = unicode.split_prefix_where(text, c => c.is_digit())
+  is_number = not digits.is_empty() and rest.words().first() is some("." | ")")
+  if is_number and rest[0] is '.' | ')' { rest[1..] } else { text }
+}
+
+fn find_flags(network: Network, entries: [Entry]) -> List<Flag> {
+  claim flags_live_pipes(network, entries, entries.size, result)
+
+  var positions = network.normal_positions(), flags = List<Flag>()
+  for at, entry in entries {
+    invariant positions == positions_after(network, entries[..at])
+    invariant flags_live_pipes(network, entries, at, flags)
+
+    if entry.action is :move(valve, position) { positions[valve] = position }
+    if problem_with(network, positions, entry.action) is some(problem) {
+      flags.push_unique(Flag { line: entry.line, problem })
+    }
+  }
+
+  flags
+}
+
+fn problem_with(network: Network, positions: [Position], action: Action) -> Problem? {
+  claim (result is some(:live_pipe(..)))
+    == (action is :open_up(pipe) and is_live(network, positions, pipe))
+  claim if result is some(:live_pipe(pipe, _)) { action == :open_up(pipe) }
+
+  match action {
+    :move(..) => none
+    :open_up(pipe) => {
+      water = supply.find(network, positions)
+      if not water.reaches(network.pipes[pipe]) { return none }
+      :live_pipe(pipe, water.feeder(network.pipes[pipe]))
+    }
+    :confirm(valve, position) if positions[valve] != position => :wrong_position(valve, position)
+    :confirm(..) => none
+    :doubt(doubt) => :doubt(doubt)
+  }
+}
+
+pub fn replay(network: Network, entries: [Entry]) -> List<Position> {
+  claim result == positions_after(network, entries)
+
+  var positions = network.normal_positions()
+  for at, entry in entries {
+    invariant positions == positions_after(network, entries[..at])
+
+    if entry.action is :move(valve, position) { positions[valve] = position }
+  }
+
+  positions
+}
+
+pub fn out_of_normal(network: Network, positions: [Position]) -> List<Size> {
+  require positions.size == network.valves.size
+  claim every at, valve in network.valves { result.has(at) == (positions[at] != valve.normal) }
+
+  var moved = List<Size>()
+  for at, valve in network.valves {
+    if positions[at] != valve.normal { moved.push(at) }
+  }
+
+  moved
+}

@@ -1,0 +1,65 @@
+import ./samples { town }
+import ./wording
+
+const example = town()
+
+// Returns each flag after its line's number.
+fn flags_of(text: Str) -> List<Text> {
+  follow(example, text).flags
+    .map(flag => "{flag.line + 1}: {wording.problem(example, flag.problem)}")
+}
+
+fn left_out_of(text: Str) -> List<Text> {
+  follow(example, text).left_out.map(valve => example.valves[valve].name)
+}
+
+test "steps are numbered, and blank lines and headings aren't" {
+  lines = follow(example, "# Cut P3\n\n 7. Shut V1 \n2) Shut V2\n#3 Wait\n1.5 m deep\n4.\n").lines
+  expect lines.map(line => line.kind)
+    == [:heading, :blank, :step(1), :step(2), :step(3), :step(4), :blank, :blank]
+  expect lines.map(line => line.body)
+    == ["Cut P3", "", "Shut V1", "Shut V2", "#3 Wait", "1.5 m deep", "", ""]
+  expect lines[2].indent == 4 and flags_of("# Cut P3") == []
+}
+
+test "a pipe is flagged until its last route is shut" {
+  expect flags_of("Cut P3\nShut V2\nCut P3\nShut V3\nCut P3") == [
+    "1: P3 is still live, fed through V2, V1 from Hilltop Reservoir.",
+    "3: P3 is still live, fed through V3, V4, V5, V1 from Hilltop Reservoir.",
+  ]
+  expect flags_of("Shut V1\nCut P1")
+    == ["2: P1 is still live, with no valve between it and Hilltop Reservoir."]
+}
+
+test "opening a valve makes a pipe live again" {
+  expect flags_of("Shut V1\nCut P3") == []
+  expect flags_of("Shut V1\nOpen V10\nCut P3")
+    == ["3: P3 is still live, fed through V3, V6, V10 from East Zone."]
+}
+
+test "within a step, order counts, and later steps never do" {
+  expect flags_of("Shut V2 and V3, then cut P3") == []
+  expect flags_of(each("Cut P3, then shut V2 and V3", "Cut P3\nShut V2 and V3")).size == 1
+}
+
+test "a misspelled valve leaves the pipe live" {
+  expect flags_of("Shut V2 and V33\nCut P3").map(flag => flag.first_bytes(20))
+    == ["1: \"V33\" isn't a lis", "2: P3 is still live,"]
+  expect left_out_of("Shut V2 and V33") == ["V2"]
+}
+
+test "a check is flagged if the steps haven't made it true" {
+  expect flags_of("Check V10 is shut\nMake sure V10 is open") == ["2: V10 isn't open at this step."]
+}
+
+test "valves are left out in either direction, until they're put back" {
+  expect left_out_of("Open V10\nShut V1 and V2\nShut V2\nOpen V1 and V3") == ["V2", "V10"]
+  expect left_out_of("") == [] and left_out_of("Shut V10") == []
+}
+
+test "any text can be followed" (text: Text) {
+  typed = text.split('\n').list()
+  lines = follow(example, text).lines
+  expect lines.size == typed.size
+  for at, line in lines { expect typed[at][line.indent..].starts_with(line.body) }
+}

@@ -1,0 +1,41 @@
+// The words for what the editor finds, which the screen and the checklist share.
+import ./network { Network }
+import ./procedure { Problem }
+import ./sentence { Doubt }
+import ./supply { Feeder }
+
+// The valves nearest a pipe are the ones worth shutting, so a long route is cut short.
+const max_route_valves = 4
+
+pub fn problem(network: Network, problem: Problem) -> Text {
+  match problem {
+    :live_pipe(pipe, feeder) =>
+      "{network.pipes[pipe].name} is still live, {fed_by(network, feeder)}."
+    :wrong_position(valve, position) =>
+      "{network.valves[valve].name} isn't {position.name} at this step."
+    :doubt(doubt) => explain(network, doubt)
+  }
+}
+
+fn fed_by(network: Network, feeder: Feeder) -> Text {
+  source = network.sources[feeder.source].name
+  if feeder.valves.is_empty() { return "with no valve between it and {source}" }
+  names = feeder.valves.first_items(max_route_valves).map(valve => network.valves[valve].name)
+  others = feeder.valves.size - names.size
+  more = if others > 0 { " and {others} more" } else { "" }
+  "fed through {names.join(", ")}{more} from {source}"
+}
+
+fn explain(network: Network, doubt: Doubt) -> Text {
+  match doubt {
+    :unknown_name(name) => "\"{name}\" isn't a listed valve or pipe, so it doesn't count."
+    :not_operated(valve) => {
+      name = network.valves[valve].name
+      "{name} doesn't count as operated. Write \"Shut {name}\" or \"Open {name}\"."
+    }
+    :hedged(valve, hedge) =>
+      "{network.valves[valve].name} doesn't count as operated, because the step says \"{hedge}\"."
+    :no_valve_named => "Name the valve. Nothing counts as operated without its name."
+    :no_pipe_named => "Name the pipe, so that it can be checked."
+  }
+}
