@@ -7,6 +7,7 @@ import screen_io { ScreenIo }
 import terminal
 import extra/term_ui as ui
 import ./app { App }
+import ./document { Document }
 import ./network { Network }
 import ./network_file
 import ./view
@@ -31,9 +32,11 @@ fn load_network(path: Path) -> Network {
 // Takes over the terminal, runs the view until it ends, and then puts the terminal back.
 fn run_on_screen(edit app: App) -> ui.Ending {
   (ending, received) = terminal.full_screen(time_to_stop, screen => with ScreenIo = screen.io() {
-    ui.run(edit app, (edit draft, edit provider) => with ui.View = edit provider {
-      view.show(edit draft)
-    })
+    ui.run(
+      edit app,
+      ui.Options { uses_mouse: false },
+      (edit draft, edit provider) => with ui.View = edit provider { view.show(edit draft) },
+    )
   }) catch e {
     fail Failure { message: "can't use the terminal: {e}" }
   }
@@ -44,7 +47,7 @@ fn run_on_screen(edit app: App) -> ui.Ending {
 }
 
 fn run(options: Options) -> u8 {
-  var app = App.new(load_network(options.network.path()))
+  var app = App { document: Document.new(load_network(options.network.path()), "") }
   match run_on_screen(edit app) {
     :quit => 0
     :interrupted => 130  // as a shell reports Ctrl-C

@@ -24,10 +24,10 @@ fn press(editor: HostProcess, keys: Str, expected: Str) {
   expect becomes_true(1s, () => screen(editor).contains(expected))
 }
 
-test "it shows the network, and Ctrl-Q quits" with scenarios {
+test "it checks what is typed, and Ctrl-Q quits" with scenarios {
   with_town(() => {
     editor = start_command("town.csv", has_terminal: true)
-    press(editor, "", "P4 Mill Lane")
+    press(editor, "Cut P3", "P3 is still live")
     editor.type_text("\x11")
     expect editor.wait_for_exit(1s) == 0
   })

@@ -32,7 +32,9 @@ fn main() {
   :started(child) = exec.start("{program} network.csv", options) else panic("it didn't start")
   terminal = Exec.stream(child, :input) else panic("it has no terminal")
   var screen = tui.Pane.new(80, 24, 0)
-  wait_for(terminal, edit screen, "Mill Lane")
+  wait_for(terminal, edit screen, "Steps")
+  terminal.add("Cut P3".bytes)
+  wait_for(terminal, edit screen, "P3 is still live")
   terminal.add("\x11".bytes)
 
   // Read to the end, since it can't end while the terminal's buffer is full.

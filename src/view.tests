@@ -1,0 +1,91 @@
+// A Session runs the view with no terminal.
+import unicode
+import ./document { Document }
+import ./samples { town }
+
+const example = town()
+
+const up = "\x1b[A"
+const down = "\x1b[B"
+const next_flag = "\x0e"
+const undo = "\x1a"
+
+type Desk { app: App, session: ui.Session, frame: tui.Frame }
+
+fn Desk.new(text: Str = "", size: (Int, Int) = (110, 30)) -> Desk {
+  var desk = Desk {
+    app: App { document: Document.new(example, text) },
+    session: ui.Session.new(size),
+    frame: tui.Frame.new(size),
+  }
+
+  desk.press("")
+  desk
+}
+
+fn Desk.press(edit self, keys: Str) {
+  @session.send_keys(keys)
+  @frame = @session.render((edit provider) => with ui.View = edit provider { show(edit @app) })
+}
+
+fn Desk.shows(self, text: Str) -> Bool { @frame.text().contains(text) }
+
+// Returns the caret's row of the screen, as far as the caret.
+fn Desk.before_caret(self) -> Text {
+  (column, row) = @frame.cursor else panic("there's no caret")
+  unicode.truncate(@frame.text().lines()[row], column, "")
+}
+
+test "steps are numbered as they're typed" {
+  var desk = Desk()
+  desk.press("# Burst\rShut V2\r\rShut V3")
+  expect desk.shows("│      # Burst") and desk.shows("│   1. Shut V2")
+  expect desk.before_caret() == "│   2. Shut V3"
+}
+
+test "a flag is shown below its step until the cause is mended" {
+  var desk = Desk()
+  desk.press("Shut V2\rCut P3")
+  expect desk.shows("!  2. Cut P3") and desk.shows("└ P3 is still live, fed through V3")
+  desk.press("{up}\x05 and V3")
+  expect desk.shows("   2. Cut P3") and not desk.shows("still live")
+  desk.press(undo)
+  expect desk.shows("still live")
+}
+
+test "Ctrl-N goes to each flagged step in turn" {
+  var desk = Desk("Wait\nShut V99\nWait\nCut P3")
+  for line in [1, 3, 1] {
+    desk.press(next_flag)
+    expect desk.app.document.caret_line() == line
+  }
+
+  desk = Desk("Wait")
+  desk.press(next_flag)
+  expect desk.shows("No step is flagged.")
+}
+
+test "the caret stays in view in a long text, and in a long line" {
+  var desk = Desk("Wait\n".repeat(99) + "wait ".repeat(900) + "水 end")
+  desk.press("\x1b[6~".repeat(5) + "\x05")
+  expect desk.before_caret() == "│   51. Wait" and desk.shows("45. Wait") and desk.shows("57. Wait")
+  desk.press("\x1b[1;5F")
+  expect desk.before_caret().ends_with("水 end")
+  desk.press("\x1b[1;5H{up}{down}")
+  expect desk.app.document.caret_line() == 1
+}
+
+test "any text and any keys can be drawn at any size" (
+  text: Text,
+  events: List<Event>,
+  columns: u8,
+  rows: u8,
+) {
+  var desk = Desk(text, (columns, rows % 40))
+  for event in events.first_items(20) {
+    desk.session.send_event(event)
+    desk.press("")
+  }
+
+  expect desk.app.document.procedure.lines.size == desk.app.document.text.count("\n") + 1
+}
