@@ -12,7 +12,7 @@ pub data App {
 
 // Returns false if the key has nothing to do with the text.
 pub fn App.edit_text(edit self, event: Event) -> Bool {
-  line = @document.caret_line()
+  line = @document.caret_line
   var is_handled = true
   match event {
     :key(:enter, :plain) =>
@@ -31,7 +31,7 @@ pub fn App.edit_text(edit self, event: Event) -> Bool {
 
 // After the last flagged step, this goes around to the first.
 pub fn App.go_to_next_flag(edit self) {
-  line = @document.caret_line()
+  line = @document.caret_line
   flags = @document.procedure.flags
   next = flags.first_where(flag => flag.line > line) else flags.first()
   if next is some(flag) { @document.go_to_line(flag.line) } else { @notice = "No step is flagged." }

@@ -2,6 +2,7 @@
 import extra/tui { Editor }
 import ./network { Network }
 import ./procedure { Procedure, follow }
+import ./situation { Situation, at_line }
 
 // The whole state is copied for each key, so what's large is Frozen.
 pub type Document {
@@ -9,28 +10,40 @@ pub type Document {
   pub readonly editor: Editor,
   pub readonly text: Text,
   pub readonly procedure: Frozen<Procedure>,
+  pub readonly caret_line: Size,
+  pub readonly situation: Frozen<Situation>,
 }
   // What's shown is never out of date.
   claim @text == @editor.text() and @procedure.value == follow(@network.value, @text)
+  claim @caret_line == @editor.before_cursor.count("\n")
+  claim @situation.value == at_line(@network.value, @procedure.entries, @caret_line)
 
 pub fn Document.new(take network: Network, text: Str) -> Document {
   var editor = Editor.with_text(text, [])
   editor.set_cursor(0)
   procedure = Frozen.of(follow(network, editor.text()))
-  Document { network: Frozen.of(network), text: editor.text(), editor, procedure }
+  caret_line = editor.before_cursor.count("\n")
+  situation = Frozen.of(at_line(network, procedure.entries, caret_line))
+  Document {
+    network: Frozen.of(network),
+    text: editor.text(),
+    editor,
+    procedure,
+    caret_line,
+    situation,
+  }
 }
 
 // Every edit, and every move of the caret, comes through here.
 pub fn Document.change(edit self, apply: fn(edit Editor)) {
   apply(edit @editor)
   text = @editor.text()
-  if text != @text {
-    @procedure = Frozen.of(follow(@network.value, text))
-    @text = text
-  }
+  caret_line = @editor.before_cursor.count("\n")
+  if text == @text and caret_line == @caret_line { return }
+  if text != @text { @procedure = Frozen.of(follow(@network.value, text)) }
+  @situation = Frozen.of(at_line(@network.value, @procedure.entries, caret_line))
+  (@text, @caret_line) = (text, caret_line)
 }
-
-pub fn Document.caret_line(self) -> Size { @editor.before_cursor.count("\n") }
 
 // The part of the caret's line that's before the caret.
 pub fn Document.line_before_caret(self) -> Str {

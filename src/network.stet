@@ -6,8 +6,12 @@ import unicode
 
 pub type Position = open | shut
 
+pub fn Position.opposite(self) -> Position {
+  if self == :open { :shut } else { :open }
+}
+
 pub data Source { name: Text, junction: Size }
-pub data Pipe { name: Text, from: Size, to: Size, street: Size? }
+pub data Pipe { name: Text, from: Size, to: Size, street: Size }
 pub data Valve { name: Text, from: Size, to: Size, normal: Position, place: Text }
 
 // Something that a step can name.
@@ -108,7 +112,7 @@ pub fn Network.add_source(edit self, take source: Source) {
 }
 
 pub fn Network.add_pipe(edit self, take pipe: Pipe) {
-  require pipe.from < @exits.size and pipe.to < @exits.size
+  require pipe.from < @exits.size and pipe.to < @exits.size and pipe.street < @streets.size
 
   if name_prefix(pipe.name) is some(prefix) { @name_prefixes.add(prefix) }
   @assets[unicode.name_key(pipe.name)] = :pipe(@pipes.size)
@@ -127,8 +131,6 @@ pub fn Network.add_valve(edit self, take valve: Valve) {
   @valves.push(valve)
 }
 
-pub fn Network.street_name(self, pipe: Size) -> Str {
-  if @pipes[pipe].street is some(street) { @streets[street] } else { "" }
-}
+pub fn Network.street_name(self, pipe: Size) -> Str { @streets[@pipes[pipe].street] }
 
 pub fn Network.normal_positions(self) -> List<Position> { @valves.map(valve => valve.normal) }

@@ -99,7 +99,9 @@ fn Loader.add_pipe(edit self, row: Row) {
   @check_name(row)
   if row.normal is not "" | "open" { fail row.refusal("only a valve can be shut") }
   (from, to) = @ends(row)
-  street: Size? = if row.street.is_empty() { none } else { @network.add_street(row.street) }
+
+  // A pipe with no street may still have customers, so it stands as a street of its own.
+  street = @network.add_street(if row.street.is_empty() { "Along {row.name}" } else { row.street })
   @network.add_pipe(Pipe { name: row.name, from, to, street })
 }
 

@@ -21,7 +21,7 @@ pub fn draw(edit frame: Frame, document: Document) {
   if text_width < 1 { return }
   layout = Layout { document, lines, margin_width, text_width }
 
-  line = document.caret_line()
+  line = document.caret_line
   var rows = layout.rows(line)
   (column, row_in_line) = locate(layout.text_rows(line), document.line_before_caret().size)
   var caret_row = row_in_line

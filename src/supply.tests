@@ -31,12 +31,13 @@ type Link { from: Junction, to: Junction, valve: Position? }
 fn network_of(sources: [Junction], links: [Link]) -> Network {
   var network = Network.new()
   for _ in 0..6 { _ = network.add_junction() }
+  street = network.add_street("High Street")
   for junction in sources { network.add_source(Source { name: "S", junction }) }
   for at, link in links {
     if link.valve is some(normal) {
       network.add_valve(Valve { name: "V{at}", from: link.from, to: link.to, normal, place: "" })
     } else {
-      network.add_pipe(Pipe { name: "P{at}", from: link.from, to: link.to, street: none })
+      network.add_pipe(Pipe { name: "P{at}", from: link.from, to: link.to, street })
     }
   }
 

@@ -57,7 +57,7 @@ test "Ctrl-N goes to each flagged step in turn" {
   var desk = Desk("Wait\nShut V99\nWait\nCut P3")
   for line in [1, 3, 1] {
     desk.press(next_flag)
-    expect desk.app.document.caret_line() == line
+    expect desk.app.document.caret_line == line
   }
 
   desk = Desk("Wait")
@@ -72,7 +72,7 @@ test "the caret stays in view in a long text, and in a long line" {
   desk.press("\x1b[1;5F")
   expect desk.before_caret().ends_with("水 end")
   desk.press("\x1b[1;5H{up}{down}")
-  expect desk.app.document.caret_line() == 1
+  expect desk.app.document.caret_line == 1
 }
 
 test "any text and any keys can be drawn at any size" (

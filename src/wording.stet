@@ -2,6 +2,7 @@
 import ./network { Network }
 import ./procedure { Problem }
 import ./sentence { Doubt }
+import ./situation { Outage }
 import ./supply { Feeder }
 
 // The valves nearest a pipe are the ones worth shutting, so a long route is cut short.
@@ -38,4 +39,9 @@ fn explain(network: Network, doubt: Doubt) -> Text {
     :no_valve_named => "Name the valve. Nothing counts as operated without its name."
     :no_pipe_named => "Name the pipe, so that it can be checked."
   }
+}
+
+pub fn outage(network: Network, outage: Outage) -> Text {
+  name = network.streets[outage.street]
+  if outage.is_partial { "{name} (part)" } else { name }
 }

@@ -1,0 +1,99 @@
+// How the network stands at some point in a procedure.
+import ./network { Network, Position }
+import ./procedure { Entry, is_live, positions_after, replay }
+import ./supply
+
+// A street that has lost supply. It's partial if one of the street's pipes still has water.
+pub data Outage { street: Size, is_partial: Bool }
+
+pub data Situation {
+  positions: List<Position>,
+  // Whether each pipe is connected to a source.
+  is_supplied: List<Bool>,
+  outages: List<Outage>,
+}
+
+// Whether one of the street's pipes has water in normal conditions, and has none now.
+pub spec fn has_lost_supply(network: Network, positions: [Position], street: Int) -> Bool {
+  any at, pipe in network.pipes {
+    pipe.street == street
+      and is_live(network, positions_after(network, []), at)
+      and not is_live(network, positions, at)
+  }
+}
+
+// Returns the situation once every step down to this line has been done, including the line's own.
+pub fn at_line(network: Network, entries: [Entry], line: Size) -> Situation {
+  claim result.positions == positions_after(network, entries.filter(entry => entry.line <= line))
+  claim describes(network, result)
+
+  with_positions(network, replay(network, entries.filter(entry => entry.line <= line)))
+}
+
+pub spec fn describes(network: Network, situation: Situation) -> Bool {
+  situation.is_supplied.size == network.pipes.size
+    and (every pipe, is_supplied in situation.is_supplied {
+      is_supplied == is_live(network, situation.positions, pipe)
+    })
+    and every street in 0..network.streets.size {
+      (any outage in situation.outages { outage.street == street })
+        == has_lost_supply(network, situation.positions, street)
+    }
+}
+
+pub fn with_positions(network: Network, take positions: List<Position>) -> Situation {
+  claim result.positions == old positions and describes(network, result)
+
+  is_supplied = supplied_pipes(network, positions)
+  outages = find_outages(network, supplied_pipes(network, network.normal_positions()), is_supplied)
+  Situation { positions, is_supplied, outages }
+}
+
+fn supplied_pipes(network: Network, positions: [Position]) -> List<Bool> {
+  claim result.size == network.pipes.size
+  claim every pipe, is_supplied in result { is_supplied == is_live(network, positions, pipe) }
+
+  water = supply.find(network, positions)
+  network.pipes.map(pipe => water.reaches(pipe))
+}
+
+fn find_outages(network: Network, normally: [Bool], now: [Bool]) -> List<Outage> {
+  require normally.size == network.pipes.size and now.size == network.pipes.size
+  claim every street in 0..network.streets.size {
+    (any outage in result { outage.street == street })
+      == any at, pipe in network.pipes { pipe.street == street and normally[at] and not now[at] }
+  }
+
+  var has_loss = List.filled(network.streets.size, false)
+  var has_water = List.filled(network.streets.size, false)
+  for at, pipe in network.pipes {
+    invariant has_loss.size == network.streets.size
+    invariant every street, is_lost in has_loss {
+      is_lost == any done in 0..at {
+        network.pipes[done].street == street and normally[done] and not now[done]
+      }
+    }
+
+    if now[at] {
+      has_water[pipe.street] = true
+    } else if normally[at] {
+      has_loss[pipe.street] = true
+    }
+  }
+
+  var outages = List<Outage>()
+  for street, is_lost in has_loss {
+    invariant every outage in outages { outage.street < street and has_loss[outage.street] }
+    invariant every done in 0..street {
+      if has_loss[done] {
+        any outage in outages { outage.street == done }
+      }
+    }
+
+    if is_lost {
+      outages.push(Outage { street, is_partial: has_water[street] })
+    }
+  }
+
+  outages
+}
