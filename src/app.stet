@@ -4,8 +4,12 @@ import ./document { Document }
 
 const page_lines = 10
 
+// Something to read, which covers the steps until it's closed.
+pub data Page { title: Text, lines: Frozen<List<Text>> }
+
 pub data App {
   document: Document,
+  page: Page? = none,
   // A message that lasts until the next key.
   notice: Text = "",
 }
@@ -35,4 +39,13 @@ pub fn App.go_to_next_flag(edit self) {
   flags = @document.procedure.flags
   next = flags.first_where(flag => flag.line > line) else flags.first()
   if next is some(flag) { @document.go_to_line(flag.line) } else { @notice = "No step is flagged." }
+}
+
+pub fn App.toggle_page(edit self, title: Str, text: Str) {
+  is_open = @page is some(page) and page.title == title
+  @page = if is_open {
+    none
+  } else {
+    Page { title, lines: Frozen.of(text.lines().map(line => Text(line))) }
+  }
 }

@@ -1,36 +1,65 @@
 // What the screen shows, and what each key does.
 import extra/term_ui as ui
 import extra/tui { Event }
-import ./app { App }
+import ./app { App, Page }
+import ./document { Document }
 import ./steps_pane
 import ./styles
+import ./summary
 
 // This runs again after every key, so it changes the state only inside a handler.
 pub fn show(edit app: App) {
   ui.intercept_keys(event => handle(edit app, event))
-  ui.panel(
-    "Steps",
-    height: :fill,
-    () => ui.canvas((edit frame) => steps_pane.draw(edit frame, app.document)),
-  )
+  if app.page is some(page) { show_page(page) } else { show_document(app.document) }
   status_line(app)
 }
 
 fn handle(edit app: App, event: Event) -> Bool {
   app.notice.clear()
   match event {
-    :key(:char('n'), :ctrl) => app.go_to_next_flag()
     :key(:char('q'), :ctrl) => ui.quit()
+    :key(:function(2), _) => app.toggle_page("All the lists", summary.full_text(app.document))
+    :key(:escape, _) if app.page is not none => app.page = none
+    _ if app.page is not none => return false  // The page scrolls itself.
+    :key(:char('n'), :ctrl) => app.go_to_next_flag()
     else => return app.edit_text(event)
   }
 
   true
 }
 
+fn show_document(document: Document) {
+  ui.row(height: :fill, () => {
+    ui.column(width: :weighted(3), () => {
+      ui.panel(
+        "Steps",
+        height: :fill,
+        () => ui.canvas((edit frame) => steps_pane.draw(edit frame, document)),
+      )
+      ui.panel("At the end", height: :fixed(5), () => ui.canvas((edit frame) => {
+        summary.draw(edit frame, [summary.at_end(document, summary.room_in(frame))])
+      }))
+    })
+
+    ui.panel(summary.caret_title(document), width: :weighted(2), () => ui.canvas((edit frame) => {
+      summary.draw(edit frame, summary.at_caret(document, summary.room_in(frame)))
+    }))
+  })
+}
+
+fn show_page(page: Page) {
+  ui.panel(page.title, height: :fill, () => {
+    ui.scroll_list(page.title, page.lines.size, at => ui.text(page.lines[at]))
+  })
+}
+
 fn status_line(app: App) {
-  if app.notice.is_empty() {
-    ui.label("^N next flag  ^Q quit", style: styles.muted)
+  if not app.notice.is_empty() { return ui.text(app.notice, style: styles.caution) }
+  keys = if app.page is none {
+    "F2 lists  ^N next flag  ^Q quit"
   } else {
-    ui.text(app.notice, style: styles.caution)
+    "↑ ↓ PgUp PgDn scroll  Esc back"
   }
+
+  ui.label(keys, style: styles.muted)
 }

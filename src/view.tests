@@ -1,6 +1,5 @@
 // A Session runs the view with no terminal.
 import unicode
-import ./document { Document }
 import ./samples { town }
 
 const example = town()
@@ -8,6 +7,8 @@ const example = town()
 const up = "\x1b[A"
 const down = "\x1b[B"
 const next_flag = "\x0e"
+const lists = "\x1bOQ"
+const escape = "\x1b"
 const undo = "\x1a"
 
 type Desk { app: App, session: ui.Session, frame: tui.Frame }
@@ -73,6 +74,31 @@ test "the caret stays in view in a long text, and in a long line" {
   expect desk.before_caret().ends_with("水 end")
   desk.press("\x1b[1;5H{up}{down}")
   expect desk.app.document.caret_line == 1
+}
+
+test "the lists follow the caret, and the end of the procedure doesn't" {
+  var desk = Desk("# Burst\nShut V3\nShut V4\nOpen V10\n")
+  expect desk.shows("Before the first step") and desk.shows("Valves shut: none")
+  expect desk.shows("Shut as normal (1)") and desk.shows("V3 shut, V4 shut, V10 open")
+
+  desk.press(down.repeat(2))
+  expect desk.shows("After step 2") and desk.shows("│ V3, V4 ") and desk.shows("│ Weir Close ")
+  expect desk.shows("│ P4, P5, P6, P8, P9 ") and desk.shows("│ P1, P2, P3, P7, P10 ")
+
+  desk.press(down.repeat(2))
+  expect desk.shows("After step 3") and desk.shows("Valves opened (1)")
+  expect desk.shows("Streets without supply: none") and desk.shows("Pipes isolated: none")
+}
+
+test "a list that doesn't fit says so, and F2 shows all of it" {
+  var desk = Desk("Shut V1", (80, 12))
+  expect desk.shows("Streets without supply (6)")
+    and desk.shows("(6) …F2")
+    and not desk.shows("Orchard")
+  desk.press(lists + "x" + down.repeat(5))
+  expect desk.shows("Orchard Way")
+  desk.press(escape)
+  expect desk.shows("1. Shut V1") and desk.app.document.text == "Shut V1"
 }
 
 test "any text and any keys can be drawn at any size" (

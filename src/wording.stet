@@ -45,3 +45,8 @@ pub fn outage(network: Network, outage: Outage) -> Text {
   name = network.streets[outage.street]
   if outage.is_partial { "{name} (part)" } else { name }
 }
+
+// Says where a valve is, once it has left its normal position.
+pub fn moved_valve(network: Network, valve: Size) -> Text {
+  "{network.valves[valve].name} {network.valves[valve].normal.opposite().name}"
+}
