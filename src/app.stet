@@ -1,5 +1,6 @@
 // The editor's state, and what the planner can do to it. There's no drawing or saving here.
 import extra/tui { Event }
+import ./completion { Suggestions }
 import ./document { Document }
 
 const page_lines = 10
@@ -10,8 +11,33 @@ pub data Page { title: Text, lines: Frozen<List<Text>> }
 pub data App {
   document: Document,
   page: Page? = none,
+  suggestions: Suggestions? = none,
   // A message that lasts until the next key.
   notice: Text = "",
+}
+
+// Returns false if the key has nothing to do with the names that are suggested, which then go away.
+pub fn App.use_suggestions(edit self, event: Event) -> Bool {
+  var suggestions = @suggestions.take() else return false
+  match event {
+    :key(:tab, :plain) => suggestions.accept(edit @document)
+    :key(:escape, _) => {}
+    :key(:up | :down, :plain) => {
+      suggestions.move_by(if event is :key(:up, _) { -1 } else { 1 })
+      @suggestions = suggestions
+    }
+    else => return false
+  }
+
+  true
+}
+
+pub fn App.complete_name(edit self) {
+  match completion.suggest(@document) {
+    none => @notice = "There's no name to complete here."
+    some(only) if only.assets.value.size == 1 => only.accept(edit @document)
+    some(several) => @suggestions = several
+  }
 }
 
 // Returns false if the key has nothing to do with the text.
@@ -28,6 +54,10 @@ pub fn App.edit_text(edit self, event: Event) -> Bool {
     :key(:char('z'), :ctrl) => @document.change((edit editor) => { _ = editor.undo() })
     :key(:char('z'), :alt) => @document.change((edit editor) => { _ = editor.redo() })
     else => @document.change((edit editor) => { is_handled = editor.handle_event(event) })
+  }
+
+  if event is :key(:char(_) | :backspace, :plain) {
+    @suggestions = completion.suggest_unasked(@document)
   }
 
   is_handled

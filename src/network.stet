@@ -131,6 +131,18 @@ pub fn Network.add_valve(edit self, take valve: Valve) {
   @valves.push(valve)
 }
 
-pub fn Network.street_name(self, pipe: Size) -> Str { @streets[@pipes[pipe].street] }
-
 pub fn Network.normal_positions(self) -> List<Position> { @valves.map(valve => valve.normal) }
+
+pub fn Network.name_of(self, asset: Asset) -> Str {
+  match asset {
+    :valve(valve) => @valves[valve].name
+    :pipe(pipe) => @pipes[pipe].name
+  }
+}
+
+pub fn Network.place_of(self, asset: Asset) -> Str {
+  match asset {
+    :valve(valve) => @valves[valve].place
+    :pipe(pipe) => @streets[@pipes[pipe].street]
+  }
+}

@@ -12,7 +12,7 @@ test "the example has its pipes, valves and sources" {
   network = town()
   expect (network.sources.size, network.pipes.size, network.valves.size) == (2, 10, 7)
   expect network.valves[1].place == "High Street, outside the bank"
-  expect network.valves[6].normal == :shut and network.street_name(3) == "Mill Lane"
+  expect network.valves[6].normal == :shut and network.place_of(:pipe(3)) == "Mill Lane"
 }
 
 test "a name is found whatever its case, but never by a near miss" {

@@ -1,9 +1,13 @@
 // Draws the steps, with their numbers beside them and their flags below them.
+import unicode
 import extra/tui { Frame, Run, Style, StyledRange }
+import ./completion { Suggestions }
 import ./document { Document }
 import ./procedure { Line }
 import ./styles
 import ./wording
+
+const max_suggestion_rows = 6
 
 // A row of the screen. A line of the text takes one or more.
 data Row { margin: Run = Run { text: "" }, runs: List<Run> }
@@ -110,4 +114,27 @@ fn highlights(line: Line) -> List<StyledRange> {
     start = line.indent + word.start
     StyledRange { start, end: start + word.text.size, style }
   })
+}
+
+// Draws a list under the word at the frame's cursor, or above it if there's more room there.
+pub fn draw_suggestions(edit frame: Frame, document: Document, suggestions: Suggestions) {
+  (column, row) = frame.cursor else return
+  assets = suggestions.assets.value
+  below = frame.rows - row - 1
+  height = min(min(assets.size, max_suggestion_rows), max(row, below))
+  if height < 1 { return }
+
+  first = max(suggestions.selected + 1 - height, 0)
+  network = document.network.value
+  labels = assets[first..first + height].map(
+    asset => " {network.name_of(asset)}  {network.place_of(asset)} "
+  )
+  width = min(labels.map(label => tui.display_width(label)).max() else 0, frame.columns)
+  word_start = column - tui.display_width(completion.typed_part(document))
+  left = (word_start - 1).clamp(0, frame.columns - width)
+  top = if height <= below { row + 1 } else { row - height }
+  for at, label in labels {
+    style = if first + at == suggestions.selected { styles.selected } else { styles.suggestion }
+    frame.put(left, top + at, unicode.fit(label, width), style)
+  }
 }

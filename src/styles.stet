@@ -5,6 +5,7 @@ pub const plain = Style {}
 pub const muted = Style { dim: true }
 pub const heading = Style { bold: true }
 pub const selected = Style { reverse: true }
+pub const suggestion = Style { color: :white, background: :numbered(238) }
 pub const valve = Style { color: :cyan, bold: true }
 pub const pipe = Style { color: :magenta, bold: true }
 pub const unknown_name = Style { color: :red, underline: true }

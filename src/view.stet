@@ -2,7 +2,6 @@
 import extra/term_ui as ui
 import extra/tui { Event }
 import ./app { App, Page }
-import ./document { Document }
 import ./steps_pane
 import ./styles
 import ./summary
@@ -10,17 +9,19 @@ import ./summary
 // This runs again after every key, so it changes the state only inside a handler.
 pub fn show(edit app: App) {
   ui.intercept_keys(event => handle(edit app, event))
-  if app.page is some(page) { show_page(page) } else { show_document(app.document) }
+  if app.page is some(page) { show_page(page) } else { show_document(app) }
   status_line(app)
 }
 
 fn handle(edit app: App, event: Event) -> Bool {
   app.notice.clear()
+  if app.use_suggestions(event) { return true }
   match event {
     :key(:char('q'), :ctrl) => ui.quit()
     :key(:function(2), _) => app.toggle_page("All the lists", summary.full_text(app.document))
     :key(:escape, _) if app.page is not none => app.page = none
     _ if app.page is not none => return false  // The page scrolls itself.
+    :key(:tab, :plain) => app.complete_name()
     :key(:char('n'), :ctrl) => app.go_to_next_flag()
     else => return app.edit_text(event)
   }
@@ -28,14 +29,17 @@ fn handle(edit app: App, event: Event) -> Bool {
   true
 }
 
-fn show_document(document: Document) {
+fn show_document(app: App) {
+  document = app.document
   ui.row(height: :fill, () => {
     ui.column(width: :weighted(3), () => {
-      ui.panel(
-        "Steps",
-        height: :fill,
-        () => ui.canvas((edit frame) => steps_pane.draw(edit frame, document)),
-      )
+      ui.panel("Steps", height: :fill, () => ui.canvas((edit frame) => {
+        steps_pane.draw(edit frame, document)
+        if app.suggestions is some(names) {
+          steps_pane.draw_suggestions(edit frame, document, names)
+        }
+      }))
+
       ui.panel("At the end", height: :fixed(5), () => ui.canvas((edit frame) => {
         summary.draw(edit frame, [summary.at_end(document, summary.room_in(frame))])
       }))
@@ -56,7 +60,7 @@ fn show_page(page: Page) {
 fn status_line(app: App) {
   if not app.notice.is_empty() { return ui.text(app.notice, style: styles.caution) }
   keys = if app.page is none {
-    "F2 lists  ^N next flag  ^Q quit"
+    "Tab name  F2 lists  ^N next flag  ^Q quit"
   } else {
     "↑ ↓ PgUp PgDn scroll  Esc back"
   }

@@ -1,6 +1,7 @@
 // A Session runs the view with no terminal.
 import unicode
 import ./samples { town }
+import ./document { Document }
 
 const example = town()
 
@@ -99,6 +100,34 @@ test "a list that doesn't fit says so, and F2 shows all of it" {
   expect desk.shows("Orchard Way")
   desk.press(escape)
   expect desk.shows("1. Shut V1") and desk.app.document.text == "Shut V1"
+}
+
+test "names are suggested with their places, and Tab takes one" {
+  var desk = Desk()
+  desk.press("Shut v")
+  expect desk.shows("V2  High Street, outside the bank") and not desk.shows("V10  Orchard")
+  desk.press(up)
+  expect ui.highlighted_text(desk.frame).contains("V10  Orchard Way")
+  desk.press("{down}{down}\t and (p1{down}\t)")
+  expect desk.app.document.text == "Shut V2 and (P10)"
+}
+
+test "a name is never changed without being asked for" {
+  var desk = Desk()
+  desk.press(each("Shut V1\t\r", "Shut V1\r", "Shut V{down}1\r", "Shut V10\x1b[D\t\x1b[3~\r"))
+  expect desk.app.document.text == "Shut V1\n"
+}
+
+test "Tab lists the valves between words, and Esc puts them away" {
+  var desk = Desk()
+  desk.press("Shut ")
+  expect not desk.shows("Reservoir Road")
+  desk.press("\t")
+  expect desk.shows("V1  Reservoir Road")
+  desk.press(escape)
+  expect not desk.shows("Reservoir Road") and desk.app.document.text == "Shut "
+  desk.press("V9\t")
+  expect desk.shows("no name to complete") and desk.app.document.text == "Shut V9"
 }
 
 test "any text and any keys can be drawn at any size" (
