@@ -2,6 +2,7 @@
 import extra/tui { Event }
 import ./completion { Suggestions }
 import ./document { Document }
+import ./reopening
 
 const page_lines = 10
 
@@ -69,6 +70,25 @@ pub fn App.go_to_next_flag(edit self) {
   flags = @document.procedure.flags
   next = flags.first_where(flag => flag.line > line) else flags.first()
   if next is some(flag) { @document.go_to_line(flag.line) } else { @notice = "No step is flagged." }
+}
+
+// Adds the steps at the end, wherever the caret is, as one change for undo.
+pub fn App.draft_reopening(edit self) {
+  steps = reopening.draft(@document.network.value, @document.procedure.value)
+  if steps.is_empty() {
+    @notice = "Every valve ends in its normal position, so there's nothing to reopen."
+    return
+  }
+
+  end = @document.text.size
+  gap = if @document.text.ends_with("\n") { "\n" } else { "\n\n" }
+  @document.change((edit editor) => {
+    editor.end_undo_step()
+    _ = editor.replace(end, end, "{gap}# Reopening\n{steps.join("\n")}")
+    editor.end_undo_step()
+  })
+
+  @notice = "Drafted {steps.size.with_noun("step", "steps")}. Ctrl-Z takes the draft away."
 }
 
 pub fn App.toggle_page(edit self, title: Str, text: Str) {

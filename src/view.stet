@@ -22,6 +22,7 @@ fn handle(edit app: App, event: Event) -> Bool {
     :key(:escape, _) if app.page is not none => app.page = none
     _ if app.page is not none => return false  // The page scrolls itself.
     :key(:tab, :plain) => app.complete_name()
+    :key(:char('r'), :ctrl) => app.draft_reopening()
     :key(:char('n'), :ctrl) => app.go_to_next_flag()
     else => return app.edit_text(event)
   }
@@ -60,7 +61,7 @@ fn show_page(page: Page) {
 fn status_line(app: App) {
   if not app.notice.is_empty() { return ui.text(app.notice, style: styles.caution) }
   keys = if app.page is none {
-    "Tab name  F2 lists  ^N next flag  ^Q quit"
+    "Tab name  F2 lists  ^R reopen  ^N next flag  ^Q quit"
   } else {
     "↑ ↓ PgUp PgDn scroll  Esc back"
   }

@@ -10,6 +10,7 @@ const down = "\x1b[B"
 const next_flag = "\x0e"
 const lists = "\x1bOQ"
 const escape = "\x1b"
+const reopen = "\x12"
 const undo = "\x1a"
 
 type Desk { app: App, session: ui.Session, frame: tui.Frame }
@@ -128,6 +129,17 @@ test "Tab lists the valves between words, and Esc puts them away" {
   expect not desk.shows("Reservoir Road") and desk.app.document.text == "Shut "
   desk.press("V9\t")
   expect desk.shows("no name to complete") and desk.app.document.text == "Shut V9"
+}
+
+test "Ctrl-R drafts the reopening at the end, and only once" {
+  var desk = Desk("Shut V2 and V3\nCut P3")
+  desk.press(reopen)
+  expect desk.shows("3. Open V3 slowly.") and desk.shows("4. Open V2 slowly.")
+  expect desk.shows("Left out of normal position: none")
+  desk.press(reopen)
+  expect desk.shows("nothing to reopen")
+  desk.press(undo)
+  expect desk.app.document.text == "Shut V2 and V3\nCut P3"
 }
 
 test "any text and any keys can be drawn at any size" (

@@ -1,0 +1,30 @@
+import ./network_file
+import ./procedure { follow }
+import ./samples { town }
+
+const example = town()
+
+test "valves are put back in reverse order, in both directions" {
+  procedure = follow(example, "Open V10\nShut V6, V1 and V3\nOpen V1\nShut V99\nCut P4")
+  expect draft(example, procedure) == ["Open V3 slowly.", "Open V6 slowly.", "Shut V10."]
+}
+
+test "after the draft, every valve is normal and nothing new is flagged" (
+  moves: List<(u8, Position)>,
+) {
+  steps = moves.map(
+    ((pick, position)) => "{position.name} {example.valves[pick % example.valves.size].name}"
+  )
+  drafted = draft(example, follow(example, steps.join("\n")))
+  finished = follow(example, (steps + drafted).join("\n"))
+  expect finished.left_out == [] and finished.flags == [] and draft(example, finished) == []
+}
+
+test "a draft can be read back, whatever shape the valve's name has" {
+  name = each("V1", "SV-104/a", "Ü7", "open1", "v1.2", "cut-2", "A_1")
+  network =
+    network_file.parse("kind,name,from,to,normal,street\nsource,T,A,,,\nvalve,{name},A,B,open,")
+  drafted = draft(network, follow(network, "Shut {name}"))
+  finished = follow(network, "Shut {name}\n{drafted.join("\n")}")
+  expect drafted.size == 1 and finished.left_out == [] and finished.flags == []
+}
