@@ -9,13 +9,32 @@ const page_lines = 10
 // Something to read, which covers the steps until it's closed.
 pub data Page { title: Text, lines: Frozen<List<Text>> }
 
+pub data Save { overwrites: Bool = false, then_quits: Bool = false }
+
+// Work for the code that has the files.
+pub type Request = save(Save)
+
+// Something that the next key answers.
+pub type Question = save_before_quitting | overwrite(Save)
+
 pub data App {
   document: Document,
+  file_name: Text,
+  // The text as it was last loaded or saved.
+  saved_text: Text,
+  request: Request? = none,
+  question: Question? = none,
   page: Page? = none,
   suggestions: Suggestions? = none,
   // A message that lasts until the next key.
   notice: Text = "",
 }
+
+pub fn App.new(take document: Document, file_name: Str) -> App {
+  App { saved_text: document.text, document, file_name }
+}
+
+pub fn App.has_unsaved_changes(self) -> Bool { @document.text != @saved_text }
 
 // Returns false if the key has nothing to do with the names that are suggested, which then go away.
 pub fn App.use_suggestions(edit self, event: Event) -> Bool {

@@ -1,6 +1,9 @@
 // These tests run the real main on a simulated machine.
 import extra/tui
-import server/scenarios { CommandResult, HostProcess, becomes_true, run_command, start_command }
+import server/scenarios {
+  CommandResult, HostProcess, becomes_true, run_command, start_command, read_file, write_file,
+  set_disk_fault,
+}
 import ./samples { town_list }
 
 fn with_town(scene: fn()) {
@@ -24,23 +27,102 @@ fn press(editor: HostProcess, keys: Str, expected: Str) {
   expect becomes_true(1s, () => screen(editor).contains(expected))
 }
 
-test "it checks what is typed, and Ctrl-Q quits" with scenarios {
+const save_key = "\x13"
+const quit_key = "\x11"
+
+fn open_editor() -> HostProcess {
+  editor = start_command("town.csv steps.txt", has_terminal: true)
+  press(editor, "", "steps.txt")
+  editor
+}
+
+test "steps are saved, and checked again when they're loaded" with scenarios {
   with_town(() => {
-    editor = start_command("town.csv", has_terminal: true)
-    press(editor, "Cut P3", "P3 is still live")
-    editor.type_text("\x11")
-    expect editor.wait_for_exit(1s) == 0
+    editor = open_editor()
+    press(editor, "Cut P3", "steps.txt (unsaved)")
+    press(editor, save_key, "Saved.")
+    editor.type_text(quit_key)
+    expect editor.wait_for_exit(1s) == 0 and read_file("steps.txt") == "Cut P3"
+    press(open_editor(), "", "P3 is still live")
+  })
+}
+
+test "a file from another editor is read, and can be saved" with scenarios {
+  with_town(() => {
+    write_file("steps.txt", "\u{feff}Shut V2\r\nShut V3\rCut P3")
+    editor = open_editor()
+    press(editor, "", "   3. Cut P3")
+    press(editor, save_key, "Saved.")
+    expect read_file("steps.txt") == "Shut V2\nShut V3\nCut P3"
+  })
+}
+
+test "quitting asks about unsaved changes" with scenarios {
+  with_town(() => {
+    editor = open_editor()
+    press(editor, "Wait{each(quit_key, "\x03")}", "There are unsaved changes")
+    press(editor, "d here", "1. Wait here")
+    discards = each(false, true)
+    editor.type_text(if discards { "{quit_key}\x04" } else { "{quit_key}{save_key}" })
+    expect editor.wait_for_exit(1s) == 0 and read_file("unsaved-steps-1.txt") is none
+    expect if discards {
+      read_file("steps.txt") is none
+    } else {
+      read_file("steps.txt") == "Wait here"
+    }
+  })
+}
+
+test "a failed save doesn't quit" with scenarios {
+  with_town(() => {
+    editor = open_editor()
+    set_disk_fault(:full)
+    press(editor, "Wait{quit_key}{save_key}", "Not saved")
+    set_disk_fault(:ok)
+    press(editor, save_key, "Saved.")
+    expect read_file("steps.txt") == "Wait"
+  })
+}
+
+test "of two editors that save at once, one is asked before it overwrites the other"
+    with scenarios {
+  with_town(() => {
+    editors = [open_editor(), open_editor()]
+    for at, editor in editors { editor.type_text("Wait {at}{save_key}") }
+    expect becomes_true(
+      2s,
+      () => editors.any(editor => screen(editor).contains("changed elsewhere")),
+    )
+    asked = if screen(editors[0]).contains("changed elsewhere") { 0 } else { 1 }
+    press(editors[1 - asked], "", "Saved.")
+    expect read_file("steps.txt") == "Wait {1 - asked}"
+    press(editors[asked], "\x0f", "Saved.")
+    expect read_file("steps.txt") == "Wait {asked}"
+  })
+}
+
+test "after a signal, unsaved steps are kept in a file of their own" with scenarios {
+  with_town(() => {
+    write_file("unsaved-steps-1.txt", "older")
+    editor = open_editor()
+    press(editor, "Shut V2", "(unsaved)")
+    editor.signal(each(:term, :hup))
+    _ = editor.wait_for_exit(10s)
+    expect read_file("unsaved-steps-2.txt") == "Shut V2" and read_file("steps.txt") is none
+    expect read_file("unsaved-steps-1.txt") == "older"
   })
 }
 
 test "it says why it can't start" with scenarios {
   with_town(() => {
-    expect run_command("bad.csv") == CommandResult {
+    expect run_command("bad.csv steps.txt") == CommandResult {
       exit_code: 2,
       stderr: "valves: can't use the network: line 1: there's no column called name\n",
     }
 
-    expect run_command("missing.csv").stderr.contains("can't read the network")
-    expect run_command("town.csv").stderr.contains("can't use the terminal")
+    expect run_command("missing.csv steps.txt").stderr.contains("can't read the network")
+    expect run_command("town.csv steps.txt").stderr.contains("can't use the terminal")
+    write_file("steps.txt", [0xff])
+    expect run_command("town.csv steps.txt").stderr.contains("can't read the steps")
   })
 }

@@ -1,7 +1,7 @@
 // What the screen shows, and what each key does.
 import extra/term_ui as ui
 import extra/tui { Event }
-import ./app { App, Page }
+import ./app { App, Page, Question, Save }
 import ./steps_pane
 import ./styles
 import ./summary
@@ -15,9 +15,17 @@ pub fn show(edit app: App) {
 
 fn handle(edit app: App, event: Event) -> Bool {
   app.notice.clear()
+  if app.question.take() is some(question) {
+    answer(edit app, question, event)
+    return true
+  }
+
   if app.use_suggestions(event) { return true }
   match event {
-    :key(:char('q'), :ctrl) => ui.quit()
+    :key(:char('q' | 'c'), :ctrl) if app.has_unsaved_changes() =>
+      app.question = :save_before_quitting
+    :key(:char('q' | 'c'), :ctrl) => ui.quit()
+    :key(:char('s'), :ctrl) => app.request = :save(Save {})
     :key(:function(2), _) => app.toggle_page("All the lists", summary.full_text(app.document))
     :key(:escape, _) if app.page is not none => app.page = none
     _ if app.page is not none => return false  // The page scrolls itself.
@@ -30,11 +38,29 @@ fn handle(edit app: App, event: Event) -> Bool {
   true
 }
 
+// Each answer needs Ctrl, so that typing on after a slip can't discard anything.
+fn answer(edit app: App, question: Question, event: Event) {
+  match (question, event) {
+    (:save_before_quitting, :key(:char('s'), :ctrl)) =>
+      app.request = :save(Save { then_quits: true })
+    (:save_before_quitting, :key(:char('d'), :ctrl)) => ui.quit()
+    (:overwrite(save), :key(:char('o'), :ctrl)) =>
+      app.request = :save(Save { ..save, overwrites: true })
+    else => {}
+  }
+}
+
+table prompt(question: Question) -> Str {
+  :save_before_quitting => "There are unsaved changes. ^S save and quit  ^D discard them  Esc go back"
+  :overwrite(_)         => "Not saved: the file was changed elsewhere. ^O overwrite it  Esc go back"
+}
+
 fn show_document(app: App) {
   document = app.document
+  title = if app.has_unsaved_changes() { "{app.file_name} (unsaved)" } else { app.file_name }
   ui.row(height: :fill, () => {
     ui.column(width: :weighted(3), () => {
-      ui.panel("Steps", height: :fill, () => ui.canvas((edit frame) => {
+      ui.panel(title, height: :fill, () => ui.canvas((edit frame) => {
         steps_pane.draw(edit frame, document)
         if app.suggestions is some(names) {
           steps_pane.draw_suggestions(edit frame, document, names)
@@ -59,9 +85,10 @@ fn show_page(page: Page) {
 }
 
 fn status_line(app: App) {
+  if app.question is some(question) { return ui.text(prompt(question), style: styles.caution) }
   if not app.notice.is_empty() { return ui.text(app.notice, style: styles.caution) }
   keys = if app.page is none {
-    "Tab name  F2 lists  ^R reopen  ^N next flag  ^Q quit"
+    "Tab name  F2 lists  ^R reopen  ^N next flag  ^S save  ^Q quit"
   } else {
     "↑ ↓ PgUp PgDn scroll  Esc back"
   }

@@ -17,7 +17,7 @@ type Desk { app: App, session: ui.Session, frame: tui.Frame }
 
 fn Desk.new(text: Str = "", size: (Int, Int) = (110, 30)) -> Desk {
   var desk = Desk {
-    app: App { document: Document.new(example, text) },
+    app: App.new(Document.new(example, text), "steps.txt"),
     session: ui.Session.new(size),
     frame: tui.Frame.new(size),
   }

@@ -29,15 +29,17 @@ fn main() {
   }
 
   io.save("network.csv", network)
-  :started(child) = exec.start("{program} network.csv", options) else panic("it didn't start")
+  :started(child) =
+    exec.start("{program} network.csv steps.txt", options) else panic("it didn't start")
   terminal = Exec.stream(child, :input) else panic("it has no terminal")
   var screen = tui.Pane.new(80, 24, 0)
-  wait_for(terminal, edit screen, "Steps")
+  wait_for(terminal, edit screen, "steps.txt")
   terminal.add("Cut P3".bytes)
   wait_for(terminal, edit screen, "P3 is still live")
-  terminal.add("\x11".bytes)
+  terminal.add("\x11\x13".bytes)
 
   // Read to the end, since it can't end while the terminal's buffer is full.
   while tasks.limit_waits(10s, () => terminal.next()) is not none {}
   if not exec.wait_for_end(child) is :exited(0) { panic("it didn't end cleanly") }
+  if io.read_text("steps.txt") != "Cut P3" { panic("it didn't save the step") }
 }
