@@ -1,5 +1,6 @@
 // The editor's state, and what the planner can do to it. There's no drawing or saving here.
 import extra/tui { Event }
+import ./checklist
 import ./completion { Suggestions }
 import ./document { Document }
 import ./reopening
@@ -9,10 +10,14 @@ const page_lines = 10
 // Something to read, which covers the steps until it's closed.
 pub data Page { title: Text, lines: Frozen<List<Text>> }
 
+fn Page.new(title: Str, text: Str) -> Page {
+  Page { title, lines: Frozen.of(text.lines().map(line => Text(line))) }
+}
+
 pub data Save { overwrites: Bool = false, then_quits: Bool = false }
 
 // Work for the code that has the files.
-pub type Request = save(Save)
+pub type Request = save(Save) | save_checklist(Text)
 
 // Something that the next key answers.
 pub type Question = save_before_quitting | overwrite(Save)
@@ -110,11 +115,13 @@ pub fn App.draft_reopening(edit self) {
   @notice = "Drafted {steps.size.with_noun("step", "steps")}. Ctrl-Z takes the draft away."
 }
 
+pub fn App.print_checklist(edit self) {
+  text = checklist.write(@document.network.value, @document.procedure.value, @file_name)
+  @page = Page("Checklist", text)
+  @request = :save_checklist(text)
+}
+
 pub fn App.toggle_page(edit self, title: Str, text: Str) {
   is_open = @page is some(page) and page.title == title
-  @page = if is_open {
-    none
-  } else {
-    Page { title, lines: Frozen.of(text.lines().map(line => Text(line))) }
-  }
+  @page = if is_open { none } else { Page(title, text) }
 }

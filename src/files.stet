@@ -1,12 +1,17 @@
-// Loads and saves the planner's steps.
+// Loads and saves the planner's steps, and saves the checklist.
 import io
+import ./checklist
 
 // The file no longer holds what this editor last read or saved.
 pub data ChangedElsewhere {}
 
+pub data NotAChecklist {}
+
+pub fn read_steps(path: Path) -> Text { plain_lines(io.read_text(path)) }
+
 // A file that isn't there yet is an empty procedure.
 pub fn load_steps(path: Path) -> Text {
-  plain_lines(io.read_text(path) catch io.Error { reason: :missing, .. } { "" })
+  read_steps(path) catch io.Error { reason: :missing, .. } { "" }
 }
 
 // Undoes what other editors add: a byte-order mark, and line breaks that aren't LF.
@@ -38,4 +43,15 @@ pub fn rescue_steps(text: Str) -> Text {
 
     return "unsaved-steps-{number}.txt"
   }
+}
+
+// Only replaces an earlier checklist, so that a slip can't destroy the steps or the network.
+pub fn save_checklist(path: Path, text: Str) {
+  io.update(path, held => {
+    if held is some(bytes) and not bytes.is_empty() and not bytes.starts_with(checklist.title) {
+      fail NotAChecklist {}
+    }
+
+    copy text.bytes
+  })
 }

@@ -7,19 +7,25 @@ import screen_io { ScreenIo }
 import terminal
 import extra/term_ui as ui
 import ./app { App, Save }
+import ./checklist
 import ./document { Document }
 import ./files
 import ./network { Network }
 import ./network_file
+import ./procedure
 import ./view
 
 // Edits the steps of a water main shutdown, and follows them through the network.
 data Options {
-  network: cli.File,  // the CSV list of pipes, valves and sources
-  steps: cli.File,    // the procedure, a text file that needn't exist yet
+  network: cli.File,     // the CSV list of pipes, valves and sources
+  steps: cli.File,       // the procedure, a text file that needn't exist yet
+  checklist: cli.File?,  // where Ctrl-P saves the checklist, in place of checklist.txt
+  print: Bool,           // print the checklist and exit, with 1 if a step is flagged
 }
 
-Options is cli.Cli { network as "NETWORK", steps as "STEPS" }
+Options is cli.Cli {
+  network as "NETWORK", steps as "STEPS", checklist as "--checklist FILE"
+}
 
 // How long the program has to finish after a signal such as SIGTERM.
 const time_to_stop = 5s
@@ -46,13 +52,30 @@ fn save(edit app: App, path: Path, how: Save) {
   if how.then_quits { ui.quit() }
 }
 
+// Returns what to tell the planner.
+fn save_checklist(path: Path, text: Str) -> Text {
+  files.save_checklist(path, text) catch e {
+    return match e {
+      files.NotAChecklist(_) =>
+        "Not saved: {path.display()} holds something other than a checklist."
+      io.Error(problem) => "Not saved: {problem}"
+    }
+  }
+
+  "Saved for printing as {path.display()}. Esc goes back."
+}
+
 // Takes over the terminal, runs the view until it ends, and then puts the terminal back.
-fn run_on_screen(edit app: App, steps: Path) -> ui.Ending {
+fn run_on_screen(edit app: App, steps: Path, checklist_file: Path) -> ui.Ending {
   options = ui.Options { uses_mouse: false }
   (ending, received) = terminal.full_screen(time_to_stop, screen => with ScreenIo = screen.io() {
     ui.run(edit app, options, (edit draft, edit provider) => with ui.View = edit provider {
       view.show(edit draft)
-      if draft.request.take() is some(:save(how)) { save(edit draft, steps, how) }
+      match draft.request.take() {
+        some(:save(how)) => save(edit draft, steps, how)
+        some(:save_checklist(text)) => draft.notice = save_checklist(checklist_file, text)
+        none => {}
+      }
     })
   })
 
@@ -72,12 +95,26 @@ fn rescue_unsaved(app: App) {
   Log.line("valves: the unsaved steps are in {name}")
 }
 
+fn print_checklist(network: Network, steps: Path, file_name: Str) -> u8 {
+  // An empty checklist for a mistyped name would look like a job with no risks.
+  text = files.read_steps(steps) catch e { fail Failure { message: "can't read the steps: {e}" } }
+  followed = procedure.follow(network, text)
+  io.write_stdout(checklist.write(network, followed, file_name)) catch e {
+    fail Failure { message: "can't print the checklist: {e}" }
+  }
+
+  if followed.flags.is_empty() { 0 } else { 1 }
+}
+
 fn run(options: Options) -> u8 {
   steps = options.steps.path()
   network = load_network(options.network.path())
+  if options.print { return print_checklist(network, steps, options.steps.text()) }
+
+  checklist_file: Path = if options.checklist is some(file) { file.path() } else { "checklist.txt" }
   text = files.load_steps(steps) catch e { fail Failure { message: "can't read the steps: {e}" } }
   var app = App.new(Document.new(network, text), options.steps.text())
-  ending = run_on_screen(edit app, steps) catch e {
+  ending = run_on_screen(edit app, steps, checklist_file) catch e {
     rescue_unsaved(app)
     fail Failure { message: "can't use the terminal: {e}" }
   }

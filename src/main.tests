@@ -113,6 +113,37 @@ test "after a signal, unsaved steps are kept in a file of their own" with scenar
   })
 }
 
+test "Ctrl-P shows the checklist, and saves what --print prints" with scenarios {
+  with_town(() => {
+    editor = open_editor()
+    press(editor, "Shut V6\x10", "School Street: off at step 1")
+    press(editor, "\x1b", "After step 1")
+    press(editor, "\rCut P8\x10", "Saved for printing as checklist.txt")
+    press(editor, save_key, "Saved.")
+    printed = run_command("town.csv steps.txt --print")
+    expect printed.exit_code == 0 and printed.stdout.contains("2. Cut P8")
+    expect read_file("checklist.txt") == printed.stdout
+  })
+}
+
+test "--print fails if a step is flagged, or there's no such procedure" with scenarios {
+  with_town(() => {
+    expect run_command("town.csv steps.txt --print").exit_code == 2
+    write_file("steps.txt", "Cut P3")
+    printed = run_command("town.csv steps.txt --print")
+    expect printed.exit_code == 1 and printed.stdout.contains("DO NOT ISSUE")
+  })
+}
+
+test "a checklist never replaces another kind of file" with scenarios {
+  with_town(() => {
+    editor = start_command("town.csv steps.txt --checklist town.csv", has_terminal: true)
+    press(editor, "", "steps.txt")
+    press(editor, "\x10", "Not saved")
+    expect read_file("town.csv") == town_list
+  })
+}
+
 test "it says why it can't start" with scenarios {
   with_town(() => {
     expect run_command("bad.csv steps.txt") == CommandResult {

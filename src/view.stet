@@ -26,6 +26,7 @@ fn handle(edit app: App, event: Event) -> Bool {
       app.question = :save_before_quitting
     :key(:char('q' | 'c'), :ctrl) => ui.quit()
     :key(:char('s'), :ctrl) => app.request = :save(Save {})
+    :key(:char('p'), :ctrl) => app.print_checklist()
     :key(:function(2), _) => app.toggle_page("All the lists", summary.full_text(app.document))
     :key(:escape, _) if app.page is not none => app.page = none
     _ if app.page is not none => return false  // The page scrolls itself.
@@ -88,7 +89,7 @@ fn status_line(app: App) {
   if app.question is some(question) { return ui.text(prompt(question), style: styles.caution) }
   if not app.notice.is_empty() { return ui.text(app.notice, style: styles.caution) }
   keys = if app.page is none {
-    "Tab name  F2 lists  ^R reopen  ^N next flag  ^S save  ^Q quit"
+    "F2 lists  ^N next flag  ^R reopen  ^P checklist  ^S save  ^Q quit"
   } else {
     "↑ ↓ PgUp PgDn scroll  Esc back"
   }
