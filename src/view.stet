@@ -6,6 +6,8 @@ import ./steps_pane
 import ./styles
 import ./summary
 
+const help: Str = embed "help.txt"
+
 // This runs again after every key, so it changes the state only inside a handler.
 pub fn show(edit app: App) {
   ui.intercept_keys(event => handle(edit app, event))
@@ -27,6 +29,7 @@ fn handle(edit app: App, event: Event) -> Bool {
     :key(:char('q' | 'c'), :ctrl) => ui.quit()
     :key(:char('s'), :ctrl) => app.request = :save(Save {})
     :key(:char('p'), :ctrl) => app.print_checklist()
+    :key(:function(1), _) => app.toggle_page("Help", help)
     :key(:function(2), _) => app.toggle_page("All the lists", summary.full_text(app.document))
     :key(:escape, _) if app.page is not none => app.page = none
     _ if app.page is not none => return false  // The page scrolls itself.
@@ -58,10 +61,9 @@ table prompt(question: Question) -> Str {
 
 fn show_document(app: App) {
   document = app.document
-  title = if app.has_unsaved_changes() { "{app.file_name} (unsaved)" } else { app.file_name }
   ui.row(height: :fill, () => {
     ui.column(width: :weighted(3), () => {
-      ui.panel(title, height: :fill, () => ui.canvas((edit frame) => {
+      ui.panel(steps_title(app), height: :fill, () => ui.canvas((edit frame) => {
         steps_pane.draw(edit frame, document)
         if app.suggestions is some(names) {
           steps_pane.draw_suggestions(edit frame, document, names)
@@ -79,6 +81,13 @@ fn show_document(app: App) {
   })
 }
 
+// The count comes first, since a flag may be out of sight and a long name gets cut off.
+fn steps_title(app: App) -> Text {
+  flags = app.document.procedure.flags.size
+  warning = if flags > 0 { "{flags.with_noun("flag", "flags")} in " } else { "" }
+  "{warning}{app.file_name}{if app.has_unsaved_changes() { " (unsaved)" } else { "" }}"
+}
+
 fn show_page(page: Page) {
   ui.panel(page.title, height: :fill, () => {
     ui.scroll_list(page.title, page.lines.size, at => ui.text(page.lines[at]))
@@ -89,7 +98,7 @@ fn status_line(app: App) {
   if app.question is some(question) { return ui.text(prompt(question), style: styles.caution) }
   if not app.notice.is_empty() { return ui.text(app.notice, style: styles.caution) }
   keys = if app.page is none {
-    "F2 lists  ^N next flag  ^R reopen  ^P checklist  ^S save  ^Q quit"
+    "F1 help  F2 lists  ^N next flag  ^R reopen  ^P checklist  ^S save  ^Q quit"
   } else {
     "↑ ↓ PgUp PgDn scroll  Esc back"
   }

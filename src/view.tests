@@ -142,6 +142,18 @@ test "Ctrl-R drafts the reopening at the end, and only once" {
   expect desk.app.document.text == "Shut V2 and V3\nCut P3"
 }
 
+test "the title counts the flags, wherever they are" {
+  expect Desk("Wait\n".repeat(99) + "Cut P3 and P4").shows("2 flags in steps.txt")
+}
+
+test "F1 opens and closes the help" {
+  var desk = Desk()
+  desk.press("\x1bOP")
+  expect desk.shows("Writing steps")
+  desk.press("\x1bOPWait")
+  expect desk.shows("1. Wait")
+}
+
 test "any text and any keys can be drawn at any size" (
   text: Text,
   events: List<Event>,
