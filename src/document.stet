@@ -1,7 +1,7 @@
 // The text that's being edited, and what follows from it.
 import extra/tui { Editor }
 import ./network { Network }
-import ./procedure { Procedure, follow }
+import ./procedure { Procedure, examine, follow, read_lines }
 import ./situation { Situation, at_line }
 
 // The whole state is copied for each key, so what's large is Frozen.
@@ -14,7 +14,9 @@ pub type Document {
   pub readonly situation: Frozen<Situation>,
 }
   // What's shown is never out of date.
-  claim @text == @editor.text() and @procedure.value == follow(@network.value, @text)
+  claim @text == @editor.text()
+  claim (@procedure.lines, @procedure.entries) == read_lines(@network.value, @text)
+  claim (@procedure.flags, @procedure.left_out) == examine(@network.value, @procedure.entries)
   claim @caret_line == @editor.before_cursor.count("\n")
   claim @situation.value == at_line(@network.value, @procedure.entries, @caret_line)
 
@@ -40,9 +42,23 @@ pub fn Document.change(edit self, apply: fn(edit Editor)) {
   text = @editor.text()
   caret_line = @editor.before_cursor.count("\n")
   if text == @text and caret_line == @caret_line { return }
-  if text != @text { @procedure = Frozen.of(follow(@network.value, text)) }
+  if text != @text {
+    @procedure = Frozen.of(follow_again(@network.value, text, @procedure.value))
+  }
+
   @situation = Frozen.of(at_line(@network.value, @procedure.entries, caret_line))
   (@text, @caret_line) = (text, caret_line)
+}
+
+// Each pipe that's opened up costs a search of the network, and most keys change no action.
+fn follow_again(network: Network, text: Str, earlier: Procedure) -> Procedure {
+  (lines, entries) = read_lines(network, text)
+  if entries == earlier.entries {
+    return Procedure { lines, entries, flags: copy earlier.flags, left_out: copy earlier.left_out }
+  }
+
+  (flags, left_out) = examine(network, entries)
+  Procedure { lines, entries, flags, left_out }
 }
 
 // The part of the caret's line that's before the caret.

@@ -94,19 +94,25 @@ pub spec fn is_named_on_its_line(network: Network, lines: [Line], entry: Entry) 
 }
 
 pub fn follow(network: Network, text: Str) -> Procedure {
-  claim flags_live_pipes(network, result.entries, result.entries.size, result.flags)
-  claim every entry in result.entries { is_named_on_its_line(network, result.lines, entry) }
-  claim every at, valve in network.valves {
-    result.left_out.has(at) == (positions_after(network, result.entries)[at] != valve.normal)
-  }
+  claim (result.lines, result.entries) == read_lines(network, text)
+  claim (result.flags, result.left_out) == examine(network, result.entries)
 
   (lines, entries) = read_lines(network, text)
-  flags = find_flags(network, entries)
-  left_out = out_of_normal(network, replay(network, entries))
+  (flags, left_out) = examine(network, entries)
   Procedure { lines, entries, flags, left_out }
 }
 
-fn read_lines(network: Network, text: Str) -> (List<Line>, List<Entry>) {
+// Returns the flags, and the valves that are left out of their normal positions.
+pub fn examine(network: Network, entries: [Entry]) -> (List<Flag>, List<Size>) {
+  claim flags_live_pipes(network, entries, entries.size, result.0)
+  claim every at, valve in network.valves {
+    result.1.has(at) == (positions_after(network, entries)[at] != valve.normal)
+  }
+
+  (find_flags(network, entries), out_of_normal(network, replay(network, entries)))
+}
+
+pub fn read_lines(network: Network, text: Str) -> (List<Line>, List<Entry>) {
   claim every entry in result.1 { is_named_on_its_line(network, result.0, entry) }
 
   var lines = List<Line>(), entries = List<Entry>(), step_count: Size = 0
@@ -199,7 +205,7 @@ pub fn replay(network: Network, entries: [Entry]) -> List<Position> {
   positions
 }
 
-pub fn out_of_normal(network: Network, positions: [Position]) -> List<Size> {
+fn out_of_normal(network: Network, positions: [Position]) -> List<Size> {
   require positions.size == network.valves.size
   claim every at, valve in network.valves { result.has(at) == (positions[at] != valve.normal) }
 

@@ -1,0 +1,77 @@
+#!/usr/bin/env python3
+"""Runs the built program on a city of 100,000 pipes, with a procedure of 400 steps."""
+import fcntl
+import os
+import pty
+import struct
+import subprocess
+import termios
+import time
+
+SIDE = 224
+JOBS = 100
+
+
+def write_city():
+    """A grid in which each pipe has a valve at both ends."""
+    rows = ["kind,name,from,to,normal,street", "source,Reservoir,J0-0,,,"]
+    count = 0
+    for x in range(SIDE):
+        for y in range(SIDE):
+            for to_x, to_y in (x + 1, y), (x, y + 1):
+                count += 1
+                rows.append(f"valve,V{count}a,J{x}-{y},A{count},open,")
+                rows.append(f"pipe,P{count},A{count},B{count},,Street {count // 5}")
+                rows.append(f"valve,V{count}b,B{count},J{to_x}-{to_y},open,")
+    with open("city.csv", "w") as file:
+        file.write("\n".join(rows))
+
+
+def write_steps():
+    with open("steps.txt", "w") as file:
+        for job in range(1, JOBS + 1):
+            pipe = job * 997
+            file.write(f"Shut V{pipe}a\nShut V{pipe}b\nCut P{pipe}\nOpen V{pipe}a and V{pipe}b\n")
+
+
+def check_checklist():
+    command = [os.environ["PROGRAM"], "city.csv", "steps.txt", "--print"]
+    sheet = subprocess.run(command, check=True, capture_output=True, text=True).stdout
+    assert sheet.count("(part): off at step") == JOBS, sheet
+
+
+def check_editor():
+    keyboard, terminal = pty.openpty()
+    fcntl.ioctl(terminal, termios.TIOCSWINSZ, struct.pack("4H", 40, 120, 0, 0))
+    command = [os.environ["PROGRAM"], "city.csv", "steps.txt"]
+    editor = subprocess.Popen(command, stdin=terminal, stdout=terminal)
+    os.close(terminal)
+
+    def press(keys, expected):
+        start = time.monotonic()
+        os.write(keyboard, keys)
+        screen = b""
+        while expected not in screen:
+            screen += os.read(keyboard, 65536)
+        print(f"{keys}: {time.monotonic() - start:.2f} s")
+
+    press(b"", b"After step 1")
+    press(b"\x1b[B", b"Street 199 (part)")
+    press(b"\x1b[1;5F", b"After step 400")
+    press(b"Warn the residents, then shut V7a", b"V7a shut")
+    press(b"\rCut P7", b"fed through V7b")
+    press(b"\x12", b"Reopening")
+    press(b"\x1bOQ", b"All the lists")
+    os.write(keyboard, b"\x11\x04")
+    try:
+        while os.read(keyboard, 65536):
+            pass
+    except OSError:
+        pass  # This is how Linux says that the program has closed the terminal.
+    assert editor.wait() == 0
+
+
+write_city()
+write_steps()
+check_checklist()
+check_editor()
