@@ -153,10 +153,28 @@ fn speaks_of_a_position(words: [Word]) -> Bool {
   speaks_of(words, :open) or speaks_of(words, :shut)
 }
 
-// "Repair" is work, and "the repair" is only spoken of.
 fn Clause.has_work(self) -> Bool {
   for at, word in @words {
-    if word.is_a(:works) and not (at > 0 and @words[at - 1].is_a(:article)) { return true }
+    if word.is_a(:works) and not is_only_spoken_of(@words[..at]) { return true }
+  }
+
+  false
+}
+
+// "Start the repair" is work. "After the repair" and "check the repair" only speak of it.
+fn is_only_spoken_of(before: [Word]) -> Bool {
+  before.last_items(2) is [lead, article]
+    and article.is_a(:article)
+    and lead.meaning is :other(:concerns | :reorders | :looks)
+}
+
+// As in "Tell the fitter to grind through P3". A capital letter starts the name of a place.
+fn Clause.has_unknown_purpose(self) -> Bool {
+  for at in 1..@words.size {
+    verb = @words[at]
+    if @words[at - 1].is_a(:to) and verb.is_a(:ordinary) and verb.text[0] is 'a'..='z' {
+      return true
+    }
   }
 
   false
@@ -223,7 +241,7 @@ fn Clause.use_in_look(self) -> Use {
 }
 
 fn Clause.opens_up_pipe(self, at: Size) -> Bool {
-  if @has_work() or has_role(@words, :may_work) { return true }
+  if @has_work() or has_role(@words, :may_work) or @has_unknown_purpose() { return true }
   match @kind {
     :command(position, end) => position == :open and (at < end or not names_valve(@words))
     :prohibition => false
@@ -241,6 +259,20 @@ fn Clause.is_about_site(self) -> Bool {
   site == 0 or (site == object.size - 1 and object[..site].all(word => word.text[0] is 'A'..='Z'))
 }
 
+// "If it's dry" and "after the repair" say when, and don't tell the crew to do anything.
+fn Clause.is_instruction(self) -> Bool {
+  head = @words.first_where(word => not word.is_a(:filler)) else return false
+  head.meaning is not :other(:hedges | :reorders)
+}
+
+// As in "Locate V10 and wind it back".
+fn Clause.refers_to_valve(self) -> Bool {
+  @is_instruction()
+    and has_role(@words, :refers_back)
+    and names_valve(@step)
+    and not names_pipe(@step)
+}
+
 // Whether the clause seems to operate a valve, and doesn't say which.
 fn Clause.lacks_valve(self) -> Bool {
   if @kind is :command(:shut, end) and names_pipe(@words[..end]) { return true }
@@ -253,6 +285,7 @@ fn Clause.lacks_valve(self) -> Bool {
     }
     :prohibition => false
     :look | :harmless => says_valve and speaks_of_a_position(@words)
+    :unknown if @refers_to_valve() => true
     :unknown => says_valve or (speaks_of_a_position(@words) and not names_pipe(@words))
   }
 }
@@ -266,8 +299,13 @@ fn Clause.works_on_unnamed_pipe(self) -> Bool {
 
 fn Clause.lacks_pipe(self) -> Bool { @works_on_unnamed_pipe() and not names_pipe(@step) }
 
-// As in "Locate P3 and cut it", where every pipe in the step counts as opened up.
+// As in "Locate P3 and cut it" or "Expose P3 and take out the split length", where every pipe in
+// the step counts as opened up.
 fn Clause.refers_to_pipes(self) -> Bool {
-  is_vague = has_role(@words, :may_work) or has_role(@words, :refers_back)
-  @works_on_unnamed_pipe() or (@kind is :unknown and is_vague and not names_pipe(@words))
+  if @works_on_unnamed_pipe() { return true }
+  if @kind is not :unknown or names_pipe(@words) { return false }
+
+  // "take a sample"
+  ends_harmlessly = @words.last()?.meaning is some(:other(:looks | :spares_pipes))
+  has_role(@words, :may_work) or (@is_instruction() and not ends_harmlessly)
 }

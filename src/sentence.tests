@@ -167,3 +167,19 @@ test "whatever surrounds it, cutting a pipe opens it up" (before: List<u8>, afte
   said = words_from(before) + ["now cut P3"] + words_from(after)
   expect actions(words.read(example, said.join(" "))).has(:open_up(2))
 }
+
+test "a harmless verb doesn't cover for the rest of its step" {
+  expect reading(
+    each(
+      "Flush P3, then grind the collar off",
+      "Expose P3 and take out the split length",
+      "Wait for the fitter to grind through P3",
+      "Check P3 by making a cut",
+      "Isolate P3 and start the repair",
+    )
+  ) == "open up P3"
+  expect reading("Carry out the repair") == "which pipe?"
+  expect reading(each("Locate V10 and wind it anticlockwise", "Repeat step 3")) == "which valve?"
+  expect reading(each("Go to Mill Lane and locate P3.", "Check the repair on P3")) == ""
+  expect reading("After the repair, open V1 to feed P3") == "open V1"
+}

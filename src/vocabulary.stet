@@ -5,8 +5,8 @@ pub type Role =
   | moves(Position)      // operates the valves after it, if it starts a clause
   | describes(Position)  // speaks of a position, and never operates anything
   | works                // opens up a pipe, wherever it stands
-  | may_work             // opens up a pipe, if the step names one
-  | refers_back          // may stand for a pipe that's named elsewhere in the step
+  | may_work             // opens up a pipe, but is said of other things too
+  | refers_back          // may stand for a valve that's named elsewhere in the step
   | looks                // a verb that leaves both valves and pipes as they are
   | spares_pipes         // a verb that doesn't open up a pipe, but may be done with a valve
   | about_valves
@@ -18,6 +18,8 @@ pub type Role =
   | reorders  // says that things may not be done in the order that they're written
   | links     // as in "V1 is"
   | locates   // the valves after it are landmarks
+  | concerns  // as in "about the repair"
+  | to
   | joins
   | article
   | filler
@@ -32,12 +34,13 @@ const groups: List<(Role, Text)> = [
   (:works, "cut cutting cut-in drill drilling tap tapping saw sawing break breaking"),
   (:works, "repair repairing dismantle dismantling disconnect disconnecting unbolt unbolting"),
   (:may_work, "remove removing replace replacing fit install insert connect weld drain"),
-  (:refers_back, "it them section"),
+  (:refers_back, "it them"),
   (:looks, "check confirm ensure verify sure leave keep"),
-  (:looks, "locate find mark tag label inspect expose sound listen note record photograph"),
+  (:looks, "locate find mark tag lock label inspect expose sound listen note record photograph"),
   (:spares_pipes, "isolate flush sample chlorinate disinfect recharge refill restore"),
+  (:spares_pipes, "feed supply fill stop go drive walk"),
   (:spares_pipes, "excavate dig backfill warn notify inform tell call phone wait fetch bring"),
-  (:about_valves, "valve valves turn operate crack"),
+  (:about_valves, "valve valves turn operate crack repeat reverse"),
   (:about_pipes, "pipe pipes main mains"),
   (:about_site, "road street lane footpath footway site trench chamber cover lid"),
   (:about_site, "hydrant hydrants washout permit job"),
@@ -46,11 +49,13 @@ const groups: List<(Role, Text)> = [
     :hedges,
     "? if unless or and/or either except but instead maybe perhaps possibly may might should",
   ),
-  (:hedges, "optional optionally needed necessary required later"),
+  (:hedges, "optional optionally needed necessary required later cancelled canceled"),
   (:partly, "half halfway half-way quarter part partly partially almost nearly slightly"),
   (:reorders, "before after once when while having"),
   (:links, "is are stay stays remain remains must can will"),
   (:locates, "between near beside opposite"),
+  (:concerns, "about of for"),
+  (:to, "to"),
   (:joins, ", & and then"),
   (:article, "the a an"),
   (:filler, "first next now finally also please do make both up off down"),
