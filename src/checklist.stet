@@ -8,7 +8,7 @@ import ./wording
 
 pub const title = "WATER MAIN SHUTDOWN CHECKLIST"
 
-const page_columns = 78
+const page_columns = 76
 
 type Sheet { network: read Network, procedure: read Procedure, text: Text = "" }
 

@@ -52,7 +52,8 @@ test "an unsafe procedure says so at the top, and at each step" {
               - V6: Mill Lane at School Street
               - Without supply: School Street, Orchard Way
       [ ]  2. Cut P4
-              !! P4 is still live, fed through V3, V2, V1 from Hilltop Reservoir.
+              !! P4 is still live, fed through V3, V2, V1 from Hilltop
+                 Reservoir.
 
     VALVES LEFT OUT OF NORMAL POSITION
       V6 shut, normally open: Mill Lane at School Street

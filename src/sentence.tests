@@ -149,12 +149,15 @@ fn words_from(picks: [u8]) -> List<Text> {
 test "in any sentence, a move needs its verb and its name, and no slip is silent" (
   picks: List<u8>,
 ) {
-  said = words_from(picks)
-  found = actions(words.read(example, said.join(" ")))
+  said = [Text(each("Shut V1", "open V10", "cut"))] + words_from(picks)
+  text = said.join(" ")
+  found = actions(words.read(example, text))
   for action in found {
     if action is :move(valve, position) {
-      expect said.has(example.valves[valve].name) and not said.has("if") and not said.has("not")
-      expect said.has(if position == :shut { "Shut" } else { "open" })
+      expect text.words().has(example.valves[valve].name)
+        and not said.has("if")
+        and not said.has("not")
+      expect text.words().has(if position == :shut { "Shut" } else { "open" })
     }
   }
 
