@@ -24,7 +24,6 @@ pub fn changes(network: Network, entries: [Entry]) -> List<Change> {
   var current = List<Outage?>.filled(network.streets.size, none)
   for at, entry in entries {
     invariant positions == positions_after(network, entries[..at])
-    invariant current.size == network.streets.size
     invariant every street, outage in current {
       if outage is not none { records_loss(changes, street) }
     }

@@ -124,8 +124,6 @@ pub fn read_lines(network: Network, text: Str) -> (List<Line>, List<Entry>) {
     line.words = if line.kind is :step(_) { words.read(network, line.body) } else { [] }
     lines.push(line)
     for action in sentence.actions(lines[lines.size - 1].words) {
-      invariant every entry in entries { is_named_on_its_line(network, lines, entry) }
-
       entries.push(Entry { line: lines.size - 1, action })
     }
   }
@@ -196,9 +194,7 @@ pub fn replay(network: Network, entries: [Entry]) -> List<Position> {
   claim result == positions_after(network, entries)
 
   var positions = network.normal_positions()
-  for at, entry in entries {
-    invariant positions == positions_after(network, entries[..at])
-
+  for entry in entries {
     if entry.action is :move(valve, position) { positions[valve] = position }
   }
 

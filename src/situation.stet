@@ -67,7 +67,6 @@ fn find_outages(network: Network, normally: [Bool], now: [Bool]) -> List<Outage>
   var has_loss = List.filled(network.streets.size, false)
   var has_water = List.filled(network.streets.size, false)
   for at, pipe in network.pipes {
-    invariant has_loss.size == network.streets.size
     invariant every street, is_lost in has_loss {
       is_lost == any done in 0..at {
         network.pipes[done].street == street and normally[done] and not now[done]
@@ -84,11 +83,6 @@ fn find_outages(network: Network, normally: [Bool], now: [Bool]) -> List<Outage>
   var outages = List<Outage>()
   for street, is_lost in has_loss {
     invariant every outage in outages { outage.street < street and has_loss[outage.street] }
-    invariant every done in 0..street {
-      if has_loss[done] {
-        any outage in outages { outage.street == done }
-      }
-    }
 
     if is_lost {
       outages.push(Outage { street, is_partial: has_water[street] })

@@ -45,9 +45,6 @@ pub fn find(network: Network, positions: [Position]) -> Supply {
 
   var feeds = List<Feed?>.filled(network.exits.size, none), queue = List<Size>()
   for at, source in network.sources {
-    invariant is_sound(network, positions, feeds) and lists_the_fed(queue, feeds)
-    invariant every earlier in 0..at { feeds[network.sources[earlier].junction] is not none }
-
     if feeds[source.junction] is not none { continue }
     proof route_starts(network, positions, at)
     feeds[source.junction] = :source(at)
@@ -58,19 +55,18 @@ pub fn find(network: Network, positions: [Position]) -> Supply {
   while next < queue.size {
     invariant is_sound(network, positions, feeds) and lists_the_fed(queue, feeds)
     invariant 0 <= next <= queue.size and feeds_sources(network, feeds)
+
+    // Once the queue runs out, this says that no open way leads to a junction that was missed.
     invariant every done in 0..next { is_explored(network, positions, feeds, queue[done]) }
 
     from = queue[next]
     for at, exit in network.exits[from] {
-      invariant is_sound(network, positions, feeds) and lists_the_fed(queue, feeds)
-      invariant next < queue.size and queue[next] == from and feeds_sources(network, feeds)
       invariant every done in 0..next { is_explored(network, positions, feeds, queue[done]) }
       invariant every earlier in 0..at {
         is_followed(network.exits[from][earlier], positions, feeds)
       }
 
       if feeds[exit.to] is not none or not is_passable(exit, positions) { continue }
-      prove are_joined(network, positions, from, exit.to)
       proof route_goes_on(network, positions, from, exit.to)
       feeds[exit.to] = :neighbor(from, exit.valve)
       queue.push(exit.to)

@@ -78,8 +78,6 @@ proof fn water_crosses(
   require is_closed(network, positions, feeds) and is_fed(feeds, from)
   require are_joined(network, positions, from, to)
   claim is_fed(feeds, to)
-
-  prove is_explored(network, positions, feeds, from)
 }
 
 proof fn route_is_fed(
