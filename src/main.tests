@@ -135,6 +135,14 @@ test "--print fails if a step is flagged, or there's no such procedure" with sce
   })
 }
 
+test "--print fails if a cut relies on a valve that wasn't plainly shut" with scenarios {
+  with_town(() => {
+    write_file("steps.txt", "Shut V3.\nClose the V4 cover.\nCut P5.")
+    printed = run_command("town.csv steps.txt --print")
+    expect printed.exit_code == 1 and printed.stdout.contains("Flagged steps: 2, 3.")
+  })
+}
+
 test "a checklist never replaces another kind of file" with scenarios {
   with_town(() => {
     editor = start_command("town.csv steps.txt --checklist town.csv", has_terminal: true)

@@ -1,3 +1,5 @@
+import ./interruptions
+import ./reopening
 import ./samples { town }
 import ./wording
 
@@ -11,6 +13,18 @@ fn flags_of(text: Str) -> List<Text> {
 
 fn left_out_of(text: Str) -> List<Text> {
   follow(example, text).left_out.map(valve => example.valves[valve].name)
+}
+
+fn flagged_steps(text: Str) -> List<Int> {
+  var steps = follow(example, text).flags.map(flag => flag.line + 1)
+  steps.dedup()
+  steps
+}
+
+// Returns each affected street, with the step at which it goes off.
+fn streets_of(text: Str) -> List<Text> {
+  interruptions.summarize(interruptions.changes(example, follow(example, text).entries))
+    .map((_, street) => "{wording.outage(example, street.worst)} at {street.first_line + 1}")
 }
 
 test "steps are numbered, and blank lines and headings aren't" {
@@ -55,6 +69,68 @@ test "a check is flagged if the steps haven't made it true" {
 test "valves are left out in either direction, until they're put back" {
   expect left_out_of("Open V10\nShut V1 and V2\nShut V2\nOpen V1 and V3") == ["V2", "V10"]
   expect left_out_of("") == [] and left_out_of("Shut V10") == []
+}
+
+test "closing a valve's cover leaves the pipe live, and the flag says what's in the way" {
+  expect flags_of("Shut V3.\nClose the V4 cover.\nCut P5.") == [
+    "2: V4 doesn't count as operated, because the step says \"cover\". "
+      + "Put a remark in a sentence of its own.",
+    "3: P5 is still live, fed through V4, V5, V1 from Hilltop Reservoir.",
+  ]
+}
+
+test "a shutting that isn't plain isolates nothing" {
+  step = each(
+    "Close the V4 cover.",
+    "In an emergency, shut V4.",
+    "Shut V4 in an emergency.",
+    "Shut V4, in an emergency.",
+    "Shut V4 after the repair.",
+    "Close V4 by 3 turns.",
+    "Shut V4 to 50%.",
+    "Shut the V4 bypass.",
+    "Shut V4 - no",
+  )
+  text = "Shut V3.\n{step}\nCut P5."
+  expect flagged_steps(text) == [2, 3] and streets_of(text) == [] and left_out_of(text) == ["V3"]
+}
+
+test "opening a valve's chamber leaves the valve shut" {
+  text = "Shut V3 and V4.\nCut P5.\nOpen V3.\nOpen the V4 chamber."
+  expect flagged_steps(text) == [4] and left_out_of(text) == ["V4"]
+  expect reopening.draft(example, follow(example, text)) == ["Open V4 slowly."]
+}
+
+test "an opening that isn't plain feeds no street" {
+  text = "In an emergency, open V10.\nShut V6."
+  expect flagged_steps(text) == [1] and left_out_of(text) == ["V6"]
+  expect streets_of(text) == ["School Street at 2", "Orchard Way at 2"]
+}
+
+test "plain commands aren't flagged" {
+  (text, left_out) = each(
+    (
+      "Shut V3 slowly at High Street.\n"
+        + "Close valve V4 in Mill Lane to isolate P5, and tag V4.\nCut P5.",
+      "V3 V4",
+    ),
+    ("Warn residents, then shut V3 and V4. Expect 12 turns.\nCut P5.", "V3 V4"),
+    (
+      "Shut V3 and V4, then cut P5.\n"
+        + "When the repair is complete, open V3 a quarter turn to refill P5.\n"
+        + "Open V3 fully, then open V4 slowly.",
+      "",
+    ),
+    ("Shut V2 at High Street, outside the bank.\nShut V3, open V10.", "V2 V3 V10"),
+  )
+  expect flags_of(text) == [] and left_out_of(text).join(" ") == left_out
+}
+
+const example_steps: Str = embed "../example/mill-lane.txt"
+
+test "the example has no flags, and nor has its reopening" {
+  drafted = reopening.draft(example, follow(example, example_steps))
+  expect drafted.size == 4 and flags_of("{example_steps}\n{drafted.join("\n")}") == []
 }
 
 test "any text can be followed" (text: Text) {
