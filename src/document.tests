@@ -5,7 +5,7 @@ import ./summary
 
 type Junction = Int where 0 <= it < 5
 type Link { from: Junction, to: Junction, is_valve: Bool, is_shut: Bool, is_uphill: Bool }
-type Step = shut(u8) | open(u8) | cut(u8) | misspell(u8) | wait
+type Step = shut(u8) | open(u8) | cut(u8) | misspell(u8) | remark(u8, Bool) | wait
 
 type Model { links: List<Link>, sources: List<Junction>, shut: List<Bool> }
 
@@ -73,6 +73,8 @@ fn Model.perform(edit self, step: Step) -> (Text, Bool) {
     :cut(pick) if pipes.size > 0 =>
       ("Cut into P{pipes[pick % pipes.size]}", @has_water(pipes[pick % pipes.size]))
     :misspell(pick) => ("Shut V{pick % 9}0", true)
+    :remark(pick, shuts) if valves.size > 0 =>
+      ("{if shuts { "Close" } else { "Open" }} the V{valves[pick % valves.size]} cover.", true)
     else => ("Wait 10 minutes", false)
   }
 }

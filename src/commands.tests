@@ -1,0 +1,151 @@
+// Builds commands from pieces that README.md's rule allows or doesn't, and checks which count.
+import ./network { Position }
+import ./procedure { follow }
+import ./samples { town }
+import ./wording
+
+const example = town()
+
+// Each piece comes with the word of it that's in the way of a shutting, and of an opening.
+type Piece { text: Text, for_shutting: Text?, for_opening: Text? }
+
+fn allowed(text: Str) -> Piece { Piece { text, for_shutting: none, for_opening: none } }
+
+fn remark(text: Str, word: Str) -> Piece { Piece { text, for_shutting: word, for_opening: word } }
+
+fn only_to_open(text: Str, word: Str) -> Piece {
+  Piece { text, for_shutting: word, for_opening: none }
+}
+
+const beginnings: List<Piece> = [
+  allowed(""),
+  allowed("First, "),
+  allowed("Bad access here. "),
+  only_to_open("When it's safe, ", "When"),
+  only_to_open("Once ready, ", "Once"),
+  only_to_open("Finally, after lunch, ", "after"),
+  remark("Before noon, ", "Before"),
+]
+
+const earlier_parts: List<Piece> = [
+  allowed("warn residents, "),
+  allowed("first go to Weir Close and "),
+  allowed("locate V5 and V6, then "),
+  allowed("remove the barriers, and then "),
+  remark("in an emergency, ", "in"),
+  remark("only then, ", "only"),
+  remark("telephone control and ", "telephone"),
+  remark("warn the school, once approved, ", "once"),
+]
+
+// V2 is in every list, so its place is always allowed.
+const lists: List<(Text, List<Text>)> = [
+  ("V2", ["V2"]),
+  ("the valve v2", ["V2"]),
+  ("V3 and V2", ["V3", "V2"]),
+  ("both valves V2, V3 & V4", ["V2", "V3", "V4"]),
+]
+
+const additions: List<Piece> = [
+  allowed(" slowly"),
+  allowed(", fully"),
+  allowed(" on P3"),
+  allowed(" in Weir Close"),
+  allowed(" at high street"),
+  allowed(" at High Street, outside the bank"),
+  only_to_open(" a quarter turn", "a"),
+  only_to_open(" by 3 turns", "by"),
+  remark(" cover", "cover"),
+  remark(" - no", "no"),
+  remark(" (by hand)", "by"),
+  remark(" in an emergency", "in"),
+  remark(" on Tuesday", "on"),
+  remark(" at Orchard Way, zone boundary", "zone"),
+  remark(" to 50%", "to"),
+  remark(" when told", "when"),
+]
+
+const purposes: List<Piece> = [
+  allowed(""),
+  allowed(" to isolate P3 and P4"),
+  allowed(" to feed School Street from the east"),
+  remark(" to isolate P3, in an emergency", "in"),
+  remark(" to suit", "to"),
+]
+
+const endings: List<Piece> = [
+  allowed(""),
+  allowed(". Expect 12 turns."),
+  allowed(" and take the key."),
+  allowed(", then wait."),
+  allowed(", now tag V2."),
+  remark(", only on Sunday.", "only"),
+  remark(", tomorrow.", "tomorrow"),
+]
+
+fn pick(pieces: [Piece], number: u8) -> Piece { pieces[number % pieces.size] }
+
+// The step has to operate all of the valves, or else none, with a flag that quotes the word.
+fn check(step: Str, valves: [Text], position: Position, in_the_way: Text?) {
+  procedure = follow(example, step)
+  moves = procedure.entries.filter_map(entry => {
+    :move(valve, to) = entry.action else return none
+    "{to.name} {example.valves[valve].name}"
+  })
+
+  doubts = procedure.flags
+    .filter(flag => flag.problem is :doubt(_))
+    .map(flag => wording.problem(example, flag.problem))
+  if in_the_way is some(word) {
+    expect (step, moves.size) == (step, 0)
+    for valve in valves {
+      expect doubts.has(
+        "{valve} doesn't count as operated, because the step says \"{word}\". "
+          + "Put a remark in a sentence of its own."
+      )
+    }
+  } else {
+    expect (step, moves) == (step, valves.map(valve => "{position.name} {valve}"))
+    expect doubts == []
+  }
+}
+
+type Picks { beginning: u8, earlier: List<u8>, list: u8, added: List<u8>, purpose: u8, ending: u8 }
+
+test "a command counts exactly when it's plain" (picks: Picks, position: Position) {
+  before = [pick(beginnings, picks.beginning)]
+    + picks.earlier.first_items(2).map(number => pick(earlier_parts, number))
+  (list, valves) = lists[picks.list % lists.size]
+  after = picks.added.first_items(3).map(number => pick(additions, number))
+    + [pick(purposes, picks.purpose), pick(endings, picks.ending)]
+
+  // Most commands would have a remark, so each is also tried without the pieces that are in the
+  // way.
+  keeps_remarks = each(true, false)
+  kept = (before + [allowed("{position.name} {list}")] + after).filter(
+    piece => keeps_remarks or piece.in_the_way(position) is none
+  )
+  in_the_way = kept.filter_map(piece => piece.in_the_way(position))
+  check(kept.map(piece => piece.text).join(""), valves, position, in_the_way.first())
+}
+
+fn Piece.in_the_way(self, position: Position) -> Text? {
+  if position == :shut { @for_shutting } else { @for_opening }
+}
+
+test "a word that the editor doesn't know is always in the way" (
+  letters: List<u8>,
+  position: Position,
+) {
+  word = "q" + letters.map(letter => "{Char('a' + letter % 26)}").join("")
+  if word is "quarter" { return }
+  command = "{position.name} V3 and V4"
+  step = each(
+    "{command} {word}",
+    "{command}, {word}",
+    "{command} slowly in Mill Lane {word}.",
+    "{word}, {command}",
+    "Warn residents and {word}, then {command}",
+  )
+  check(step, ["V3", "V4"], position, word)
+}
