@@ -85,6 +85,10 @@ const endings: List<Piece> = [
 
 fn pick(pieces: [Piece], number: u8) -> Piece { pieces[number % pieces.size] }
 
+fn names_valve(clause: Str) -> Bool {
+  ["v2", "v3", "v4"].any(name => clause.lower_ascii().contains(name))
+}
+
 // The step has to operate all of the valves, or else none, with a flag that quotes the word.
 fn check(step: Str, valves: [Text], position: Position, in_the_way: Text?) {
   procedure = follow(example, step)
@@ -106,7 +110,12 @@ fn check(step: Str, valves: [Text], position: Position, in_the_way: Text?) {
     }
   } else {
     expect (step, moves) == (step, valves.map(valve => "{position.name} {valve}"))
-    expect doubts == []
+
+    // A clause that speaks of a turn and names no valve is flagged for that, as a separate matter.
+    has_lone_turn =
+      step.split(',').any(clause => clause.contains("quarter turn") and not names_valve(clause))
+    expect doubts.map(doubt => doubt.starts_with("Name the valve."))
+      == List.filled(if has_lone_turn { 1 } else { 0 }, true)
   }
 }
 

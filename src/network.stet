@@ -3,6 +3,7 @@
 // A pipe or a valve runs between two junctions, and a source feeds one. Junctions, pipes, valves
 // and streets are each known by their position in a list.
 import unicode
+import ./words { phrase_keys }
 
 pub type Position = open | shut
 
@@ -31,6 +32,9 @@ pub type Network {
   pub readonly assets: Map<Text, Asset> = Map(),
   street_numbers: Map<Text, Size> = Map(),
   name_prefixes: Set<Text> = Set(),
+  // Each street's `phrase_keys`, joined by spaces.
+  street_phrases: Set<Text> = Set(),
+  pub readonly max_street_words: Size = 0,
 }
   claim every key, asset in @assets { has_key(@pipes, @valves, asset, key) }
   claim every source in @sources { source.junction < @exits.size }
@@ -92,6 +96,8 @@ pub fn name_prefix(word: Str) -> Text? {
   if letters.is_empty() { none } else { unicode.name_key(letters) }
 }
 
+pub fn Network.has_street(self, keys: [Text]) -> Bool { @street_phrases.has(keys.join(" ")) }
+
 pub fn Network.add_junction(edit self) -> Size {
   @exits.push([])
   @exits.size - 1
@@ -101,6 +107,9 @@ pub fn Network.add_street(edit self, name: Str) -> Size {
   key = unicode.name_key(name)
   if @street_numbers.get(key) is some(street) { return street }
   @street_numbers[key] = @streets.size
+  keys = phrase_keys(name)
+  @street_phrases.add(keys.join(" "))
+  @max_street_words = max(@max_street_words, keys.size)
   @streets.push(name)
   @streets.size - 1
 }

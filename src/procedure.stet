@@ -123,7 +123,7 @@ pub fn read_lines(network: Network, text: Str) -> (List<Line>, List<Entry>) {
     if line.kind is :step(_) { step_count += 1 }
     line.words = if line.kind is :step(_) { words.read(network, line.body) } else { [] }
     lines.push(line)
-    for action in sentence.actions(lines[lines.size - 1].words) {
+    for action in sentence.actions(network, lines[lines.size - 1].words) {
       entries.push(Entry { line: lines.size - 1, action })
     }
   }

@@ -3,7 +3,9 @@
 // A misreading must never make a live pipe look safe. So a valve is operated only by a plain
 // command, a pipe that's named is opened up unless the verb is known to be harmless, and whatever
 // falls between is a doubt, for which the step is flagged.
-import ./network { Position }
+part plain
+
+import ./network { Network, Position, name_prefix }
 import ./vocabulary { Role }
 import ./words { Word }
 
@@ -19,11 +21,20 @@ pub type Doubt =
   | not_operated(Size)
   // The valve isn't operated, because of this word.
   | hedged(Size, Text)
+  // The valve isn't operated, because this word keeps its command from being plain.
+  | not_plain(Size, Text)
   | no_valve_named
   | no_pipe_named
 
 // What a clause does with a name in it.
-type Use = mentions | operates(Position) | hedged_by(Text) | confirms(Position) | unclear | opens_up
+type Use =
+  | mentions
+  | operates(Position)
+  | hedged_by(Text)
+  | blocked_by(Text)
+  | confirms(Position)
+  | unclear
+  | opens_up
 
 // Whether the valve or the pipe that an action is done to is named by a word of the step.
 pub spec fn is_named_in(step: [Word], action: Action) -> Bool {
@@ -37,12 +48,13 @@ pub spec fn is_named_in(step: [Word], action: Action) -> Bool {
 }
 
 // Returns the step's actions, in the order that they're written.
-pub fn actions(step: [Word]) -> List<Action> {
+pub fn actions(network: Network, step: [Word]) -> List<Action> {
   claim every action in result { is_named_in(step, action) }
 
   var actions = List<Action>()
+  in_the_way = find_words_in_the_way(network, step)
   for (start, end) in clauses(step) {
-    clause = Clause.new(step[start..end], step)
+    clause = Clause.new(step[start..end], step, in_the_way.get(start))
     for at in start..end {
       if action_for(step[at], clause.use_of(at - start)) is some(action) { actions.push(action) }
     }
@@ -69,6 +81,7 @@ fn action_for(word: Word, use: Use) -> Action? {
       :operates(position) => :move(valve, position)
       :confirms(position) => :confirm(valve, position)
       :hedged_by(hedge) => :doubt(:hedged(valve, hedge))
+      :blocked_by(in_the_way) => :doubt(:not_plain(valve, in_the_way))
       :unclear | :opens_up => :doubt(:not_operated(valve))
     }
   }
@@ -106,10 +119,11 @@ type Kind =
   | harmless
   | unknown
 
-type Clause { words: [Word], step: [Word], kind: Kind }
+// `in_the_way` is the first word that keeps a command from being plain.
+type Clause { words: [Word], step: [Word], kind: Kind, in_the_way: Text? }
 
-fn Clause.new(words: [Word], step: [Word]) -> Clause {
-  Clause { words, step, kind: kind_of(words) }
+fn Clause.new(words: [Word], step: [Word], take in_the_way: Text?) -> Clause {
+  Clause { words, step, kind: kind_of(words), in_the_way }
 }
 
 fn kind_of(words: [Word]) -> Kind {
@@ -201,12 +215,12 @@ fn Clause.use_of_valve(self, at: Size) -> Use {
   }
 }
 
-// `rest` is what follows the list of valves. It may say where they are, but "Shut V1 and V2 stays
-// open" and "Shut V1 after cutting P3" say more than that.
+// `rest` is what follows the list of valves. Even a plain command can be in doubt, as "Shut V1 to
+// isolate P3 if needed" and "Shut V1 to keep P3 open" are.
 fn Clause.use_of_object(self, position: Position, rest: [Word]) -> Use {
+  if @in_the_way is some(word) { return :blocked_by(word) }
   if hedge_against(@step, position) is some(hedge) { return :hedged_by(hedge) }
-  goes_on = rest.first() is some(next) and next.is_a(:links)
-  if goes_on or speaks_of_a_position(rest) or @has_work() { :unclear } else { :operates(position) }
+  if speaks_of_a_position(rest) or @has_work() { :unclear } else { :operates(position) }
 }
 
 // Returns a word, from anywhere in the step, that leaves it uncertain whether a valve gets to this

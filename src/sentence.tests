@@ -1,16 +1,19 @@
+import ./network_file
 import ./samples { town }
 
 const example = town()
 
-fn reading(step: Str) -> Text {
-  actions(words.read(example, step))
+// "V1?" is a valve that's in doubt, and "V1! word" is one whose command isn't plain.
+fn reading(step: Str, network: Network = example) -> Text {
+  actions(network, words.read(network, step))
     .map(action => match action {
-      :move(valve, position) => "{position.name} {example.valves[valve].name}"
-      :open_up(pipe) => "open up {example.pipes[pipe].name}"
-      :confirm(valve, position) => "{example.valves[valve].name} is {position.name}"
+      :move(valve, position) => "{position.name} {network.valves[valve].name}"
+      :open_up(pipe) => "open up {network.pipes[pipe].name}"
+      :confirm(valve, position) => "{network.valves[valve].name} is {position.name}"
       :doubt(:unknown_name(name)) => "unknown {name}"
-      :doubt(:not_operated(valve)) => "{example.valves[valve].name}?"
-      :doubt(:hedged(valve, hedge)) => "{example.valves[valve].name}? {hedge}"
+      :doubt(:not_operated(valve)) => "{network.valves[valve].name}?"
+      :doubt(:hedged(valve, hedge)) => "{network.valves[valve].name}? {hedge}"
+      :doubt(:not_plain(valve, word)) => "{network.valves[valve].name}! {word}"
       :doubt(:no_valve_named) => "which valve?"
       :doubt(:no_pipe_named) => "which pipe?"
     })
@@ -22,17 +25,72 @@ test "a plain command operates its valves" {
     each(
       "Shut V1.",
       "close valve v1",
-      "Slowly shut off the valve V1 outside the bank (12 turns)",
+      "Slowly shut off the valve V1 at Reservoir Road at High Street. (12 turns)",
       "Go to Weir Close and shut V1",
-      "Close V1 in Weir Close, near V2",
+      "Close V1 in Weir Close",
       "Shut V1 on P2 to isolate P3",
-      "Shut V1 before 9am and tag it",
+      "Shut V1 and tag it",
     )
   ) == "shut V1"
   expect reading(each("Shut V1, V2, and V3", "Shut V1 & V2, then V3", "Shut V1. Shut V2; shut V3"))
     == "shut V1, shut V2, shut V3"
   expect reading(each("Reopen V1", "Open V1 a quarter turn", "Open V1 to recharge P3")) == "open V1"
   expect reading("Open V10, shut V6 and then cut P4") == "open V10, shut V6, open up P4"
+}
+
+test "even a harmless remark is in the way" {
+  expect reading("Slowly shut off the valve V1 outside the bank (12 turns)") == "V1! outside"
+  expect reading("Close V1 in Weir Close, near V2") == "V1! near"
+  expect reading("Shut V1 before 9am and tag it") == "V1! before"
+  expect reading("Shut V1 (12 turns)") == "V1! 12"
+}
+
+test "a remark can't hide in a list of names" {
+  expect reading("Close the V3 main and V4") == "V3! main, V4! main"
+  expect reading("Shut V3 and crack V4") == "V3! crack, V4! crack"
+  expect reading("Shut V4, no") == "V4! no, unknown no"
+  expect reading("Shut V4 on P5 and P7 in an emergency") == "V4! in"
+  expect reading("Shut V4 to feed the school, P5 permitting") == "V4! P5"
+  expect reading("Warn residents, P5 permitting, shut V4") == "V4! P5"
+  expect reading("Locate V5 and V6, then only then, open V2") == "unknown only, V2! only"
+}
+
+test "each command in a sentence is judged for itself" {
+  expect reading("Shut V3 by hand, then shut V4") == "V3! by, shut V4"
+  expect reading("Shut V3, in an emergency, shut V4") == "V3! in, V4! in"
+  expect reading("Once it's safe, open V3 and shut V10") == "open V3, V10! Once"
+  expect reading("Shut V2 at High Street, outside the bank, then shut V3") == "shut V2, shut V3"
+  expect reading("Shut V4, replacing the cover") == "V4! replacing"
+}
+
+test "an opening may say how far, and nothing else" {
+  amount = each("halfway", "part way", "half a turn", "a quarter of a turn", "by two turns")
+  expect reading("Open V1 {amount}") == "open V1"
+  expect reading("Open V1 {amount} tomorrow") == "V1! tomorrow"
+  expect reading("Open V1 0 turns") == "V1! 0" and reading("Open V1 by 9") == "V1! by"
+  expect reading("Open V1 by 9, slightly") == "V1! by"
+}
+
+test "a plain command keeps a doubt about the words after its comma" {
+  expect reading("Open V2 at High Street, outside the bank a quarter turn")
+    == "open V2, which valve?"
+}
+
+test "a street or a place is read as the network gives it, marks and all" {
+  network = network_file.parse("""
+    kind,name,from,to,normal,street
+    source,Tower,A,,,
+    valve,V1,A,B,open,Corner of Mill St. and Elm Row (north)
+    pipe,P1,B,C,,St. John's Road
+    valve,V2,C,D,open,
+    pipe,P2,D,E,,Mill St.
+    """)
+  place = each("St. John's Road", "Mill St.", "corner of Mill St. and Elm Row (north)")
+  expect reading("Shut V1 at {place}, then shut V2", network) == "shut V1, shut V2"
+  expect reading("Shut V1 at {place} tomorrow", network) == "V1! tomorrow"
+  expect reading("Later on, shut V1 at {place} and shut V2", network) == "V1! Later, V2! Later"
+  expect reading("Shut V1 in Mill St. Expect 12 turns.", network) == "shut V1"
+  expect reading("Shut V2 at dawn", network) == "V2! at"
 }
 
 test "an unknown name is never operated, and its neighbors still are" {
@@ -54,14 +112,23 @@ test "an unknown name is never operated, and its neighbors still are" {
 }
 
 test "a command that may not be carried out doesn't count" {
-  expect reading("If needed, shut V1") == "V1? If"
-  expect reading("Shut V1 in Mill St. unless it rains") == "V1? unless"
-  expect reading("Shut V1 or V2") == "V1? or, V2?"
-  expect reading("Shut V1 but not V2") == "V1? but, V2?"
-  expect reading("Shut V1 halfway") == "V1? halfway"
-  expect reading("Shut V1?") == "V1? ?"
-  expect reading("Do not shut V1 and open V2") == "V2? not"
-  expect reading("Shut V2, after cutting P3") == "V2? after, open up P3"
+  expect reading("If needed, shut V1") == "V1! If"
+  expect reading("Shut V1 in Mill St. unless it rains") == "V1! in"
+  expect reading("Shut V1 or V2") == "V1! or, V2?"
+  expect reading("Shut V1 but not V2") == "V1! but, V2?"
+  expect reading("Shut V1 halfway") == "V1! halfway"
+  expect reading("Shut V1?") == "V1! ?"
+  expect reading("Do not shut V1 and open V2") == "V2! not"
+  expect reading("Shut V2, after cutting P3") == "V2! after, open up P3"
+}
+
+test "a doubtful word stops a plain command, from anywhere in the step" {
+  expect reading("Shut V1. Wait, unless it rains") == "V1? unless"
+  expect reading("Open V1 to feed P3 if needed") == "V1? if"
+  expect reading("Shut V1 and stop halfway") == "V1? halfway"
+  expect reading("Shut V2 to isolate P3 after lunch") == "V2? after"
+  expect reading("Shut V1 to keep P3 open") == "V1?"
+  expect reading("Shut V2 to cut P3") == "V2?, open up P3"
 }
 
 test "a valve that's named in some other way is a doubt" {
@@ -77,8 +144,8 @@ test "a valve that's named in some other way is a doubt" {
       "Replace V1",
     )
   ) == "V1?"
-  expect reading("Shut V1 to V4") == "shut V1, V4?"
-  expect reading("Shut V1, and V2 stays as it is") == "V1?, V2?"
+  expect reading("Shut V1 to V4") == "V1! to, V4?"
+  expect reading("Shut V1, and V2 stays as it is") == "V1! stays, V2! stays"
   expect reading("Locate V1 and open it") == "which valve?"
 }
 
@@ -107,7 +174,7 @@ test "a pipe is opened up by any verb that isn't known to be harmless" {
     )
   ) == "open up P3"
   expect reading("Cut P3 and P4") == "open up P3, open up P4"
-  expect reading("Shut V2 ready to cut P3") == "V2?, open up P3"
+  expect reading("Shut V2 ready to cut P3") == "V2! ready, open up P3"
 }
 
 test "work on a pipe that isn't named is a doubt" {
@@ -151,7 +218,7 @@ test "in any sentence, a move needs its verb and its name, and no slip is silent
 ) {
   said = [Text(each("Shut V1", "open V10", "cut"))] + words_from(picks)
   text = said.join(" ")
-  found = actions(words.read(example, text))
+  found = actions(example, words.read(example, text))
   for action in found {
     if action is :move(valve, position) {
       expect text.words().has(example.valves[valve].name)
@@ -168,7 +235,7 @@ test "in any sentence, a move needs its verb and its name, and no slip is silent
 
 test "whatever surrounds it, cutting a pipe opens it up" (before: List<u8>, after: List<u8>) {
   said = words_from(before) + ["now cut P3"] + words_from(after)
-  expect actions(words.read(example, said.join(" "))).has(:open_up(2))
+  expect actions(example, words.read(example, said.join(" "))).has(:open_up(2))
 }
 
 test "a harmless verb doesn't cover for the rest of its step" {

@@ -63,6 +63,15 @@ const groups: List<(Role, Text)> = [
   (:stop, ". ; !"),
 ]
 
+// A plain command may also have these words, whatever their roles, and the fillers.
+pub const valve_nouns = "valve valves"
+pub const before_place = "in at on"
+pub const before_opening = "when once after"
+pub const within_amount = "by to a of"
+pub const numbers = "one two three four five six seven eight nine ten"
+pub const after_number = "turn turns of"
+pub const ends_amount = "turn turns way"
+
 const roles: Map<Text, Role> = index_groups()
 
 fn index_groups() -> Map<Text, Role> {

@@ -34,11 +34,16 @@ fn explain(network: Network, doubt: Doubt) -> Text {
       name = network.valves[valve].name
       "{name} doesn't count as operated. Write \"Shut {name}\" or \"Open {name}\"."
     }
-    :hedged(valve, hedge) =>
-      "{network.valves[valve].name} doesn't count as operated, because the step says \"{hedge}\"."
+    :hedged(valve, hedge) => stopped_by(network, valve, hedge)
+    :not_plain(valve, word) =>
+      "{stopped_by(network, valve, word)} Put a remark in a sentence of its own."
     :no_valve_named => "Name the valve. Nothing counts as operated without its name."
     :no_pipe_named => "Name the pipe, so that it can be checked."
   }
+}
+
+fn stopped_by(network: Network, valve: Size, word: Str) -> Text {
+  "{network.valves[valve].name} doesn't count as operated, because the step says \"{word}\"."
 }
 
 pub fn outage(network: Network, outage: Outage) -> Text {

@@ -12,6 +12,9 @@ pub fn Word.is_a(self, role: Role) -> Bool { @meaning == :other(role) }
 
 pub fn Word.is_name(self) -> Bool { @meaning is not :other(_) }
 
+// Whether the word is in this list from the vocabulary.
+pub fn Word.is_among(self, list: Str) -> Bool { list.words().has(@text.lower_ascii()) }
+
 // Whether the word stands for a valve or a pipe only if it's that one's own name.
 pub spec fn is_truly_named(network: Network, word: Word) -> Bool {
   if word.meaning is :name(asset) {
@@ -43,6 +46,30 @@ pub fn read(network: Network, step: Str) -> List<Word> {
   }
 
   words
+}
+
+// Returns the words of a street or a place, in the form in which a step's are compared with them.
+// A last full stop, as in "Mill St.", is left for the sentence.
+pub fn phrase_keys(phrase: Str) -> List<Text> {
+  split(phrase.trim_suffix(".")).map(((start, end)) => unicode.name_key(phrase[start..end]))
+}
+
+fn keys_of(words: [Word]) -> List<Text> { words.map(word => unicode.name_key(word.text)) }
+
+// Returns how many words the phrase has, if these words start with it, and otherwise 0.
+pub fn phrase_size(phrase: Str, words: [Word]) -> Size {
+  keys = phrase_keys(phrase)
+  if keys_of(words.first_items(keys.size)) == keys { keys.size } else { 0 }
+}
+
+// Returns how many words the longest street that they start with has, or 0 if there's none.
+pub fn street_size(network: Network, words: [Word]) -> Size {
+  keys = keys_of(words.first_items(network.max_street_words))
+  for size in reverse 1..keys.size + 1 {
+    if network.has_street(keys[..size]) { return size }
+  }
+
+  0
 }
 
 // Whether this character ends a word even with no space beside it. No other one does, so V1-4 and

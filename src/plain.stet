@@ -1,0 +1,184 @@
+// Decides whether a command is plain, by the rule in README.md.
+//
+// This only lists what's allowed. A word that nothing here accounts for is in the way.
+part of sentence
+
+// For each command that isn't plain, returns where its clause starts and the first word in the way.
+fn find_words_in_the_way(network: Network, step: [Word]) -> Map<Size, Text> {
+  var in_the_way = Map<Size, Text>()
+
+  // The words that start the sentence's parts so far, and how far its latest command reached.
+  // A comma or a full stop in a valve's place doesn't start a new part.
+  var heads = List<Word>(), reached: Size = 0
+  var next: Size = 0
+  while next < step.size {
+    start = next
+    end = end_of_part(step, start)
+    next = end + 1
+    if start > reached and ends_sentence(step, start - 1) { heads.clear() }
+    head = start + (step[start..end].find_where(word => not word.is_a(:filler)) else continue)
+    is_own_part = head >= reached
+    if step[head].meaning is :other(:moves(position)) {
+      (stop, is_over) = read_command(network, step, head + 1, position)
+      if not is_over { in_the_way[start] = step[stop].text }
+      if first_stray_head(heads, position) is some(word) { in_the_way[start] = word }
+      reached = stop
+    }
+
+    if is_own_part { heads.push(step[head]) }
+  }
+
+  in_the_way
+}
+
+// A part ends at a full stop, and at a comma, "and" or "then" that isn't between two names.
+fn end_of_part(step: [Word], start: Size) -> Size {
+  for at in start..step.size {
+    if step[at].is_a(:stop) or (step[at].is_a(:joins) and not is_between_names(step, at)) {
+      return at
+    }
+  }
+
+  step.size
+}
+
+fn is_between_names(step: [Word], at: Size) -> Bool {
+  step[..at].last_where(word => not is_list_padding(word)) is some(before)
+    and step[at..].first_where(word => not is_list_padding(word)) is some(after)
+    and is_like_name(before)
+    and is_like_name(after)
+}
+
+fn first_stray_head(heads: [Word], position: Position) -> Text? {
+  for at, word in heads {
+    says_when = at == 0 and position == :open and word.is_among(vocabulary.before_opening)
+    if not is_verb(word) and not says_when { return word.text }
+  }
+
+  none
+}
+
+// Reads what follows the verb. Returns where it stopped, and whether the command was over there.
+fn read_command(network: Network, step: [Word], start: Size, position: Position) -> (Size, Bool) {
+  list = step[start..end_of_list(step, start)]
+  names = list[..list.find_last_where(word => is_like_name(word)).map(at => at + 1) else 0]
+  if find_stray_in_list(names) is some(at) { return (start + at, false) }
+
+  var at = start + names.size
+  while at < step.size and not ends_command(step, at) {
+    size = allowed_size(network, step[at..], names, position)
+    if size == 0 { return (at, false) }
+    at += size
+  }
+
+  (at, true)
+}
+
+// "Shut V4, tomorrow" has an unknown word in a name's place, but that's a remark.
+fn is_like_name(word: Word) -> Bool { word.is_name() and name_prefix(word.text) is not none }
+
+// As in "Shut V3 and crack V4" or "Close the V3 main and V4".
+fn find_stray_in_list(list: [Word]) -> Size? {
+  var expects_name = true
+  for at, word in list {
+    if is_like_name(word) or word.is_a(:joins) {
+      expects_name = word.is_a(:joins)
+    } else if not is_harmless(word)
+        and not (expects_name and word.meaning is :other(:article | :about_pipes)) {
+      return at
+    }
+  }
+
+  none
+}
+
+// Returns how many of the first words make up one thing that may follow these names, or 0.
+fn allowed_size(network: Network, rest: [Word], names: [Word], position: Position) -> Size {
+  word = rest[0]
+  if is_harmless(word) or is_pause(word) { return 1 }
+  if word.is_among(vocabulary.before_place) {
+    size = place_size(network, rest[1..], names)
+    return if size > 0 { 1 + size } else { 0 }
+  }
+
+  // A purpose is the rest of its part.
+  if word.is_a(:to) and starts_with_verb(rest[1..]) { return end_of_part(rest, 0) }
+  if position == :open { amount_size(rest) } else { 0 }
+}
+
+// Returns how many of the first words name pipes, a street, or the place of one of the valves.
+fn place_size(network: Network, rest: [Word], names: [Word]) -> Size {
+  var size = words.street_size(network, rest)
+  for name in names {
+    if name.meaning is :name(:valve(valve)) {
+      size = max(size, words.phrase_size(network.valves[valve].place, rest))
+    }
+  }
+
+  // In "on P3 and P4", the "and" doesn't start another instruction.
+  var at: Size = 0
+  while names_pipe(rest[at..].first_items(1)) {
+    size = max(size, at + 1)
+    if not has_role(rest[at + 1..].first_items(1), :joins) { break }
+    at += 2
+  }
+
+  size
+}
+
+// Returns how many of the first words say how far to open a valve, as "a quarter turn" does.
+fn amount_size(rest: [Word]) -> Size {
+  var size: Size = 0
+  for at, word in rest {
+    if word.is_a(:partly) or (at > 0 and word.is_among(vocabulary.ends_amount)) {
+      size = at + 1
+    } else if not word.is_among(vocabulary.within_amount) and not counts_turns(rest[at..]) {
+      break
+    }
+  }
+
+  size
+}
+
+// As in "two turns" or "1/4 of a turn", but not "0 turns".
+fn counts_turns(rest: [Word]) -> Bool {
+  [count, next, ..] = rest else return false
+  is_figure = count.text.chars.all(c => c is '0'..='9' | '.' | '/')
+    and count.text.chars.any(c => c is '1'..='9')
+  (is_figure or count.is_among(vocabulary.numbers)) and next.is_among(vocabulary.after_number)
+}
+
+// Whether the sentence ends with this word, or its next instruction begins after it.
+fn ends_command(step: [Word], at: Size) -> Bool {
+  if ends_sentence(step, at) { return true }
+  if is_pause(step[at]) { starts_with_verb(step[at + 1..]) } else { step[at].is_a(:joins) }
+}
+
+// The full stop in "Mill St. in an emergency" or "Mill St., then" only shortens a word.
+fn ends_sentence(step: [Word], at: Size) -> Bool {
+  shortens_word = step[at].text == "."
+    and step[..at].last() is some(before)
+    and before.is_a(:ordinary)
+    and before.text[0] is 'A'..='Z'
+    and step.get(at + 1) is some(after)
+    and after.text[0] is 'a'..='z' | ','
+  step[at].is_a(:stop) and not shortens_word
+}
+
+// A full stop that doesn't end the sentence is read as a comma.
+fn is_pause(word: Word) -> Bool { word.text is "," | "." }
+
+fn is_harmless(word: Word) -> Bool { word.is_a(:filler) or word.is_among(vocabulary.valve_nouns) }
+
+fn starts_with_verb(words: [Word]) -> Bool {
+  words.first_where(word => not word.is_a(:filler)) is some(first) and is_verb(first)
+}
+
+// "Cutting" and "replacing" don't start an instruction.
+fn is_verb(word: Word) -> Bool {
+  match word.meaning {
+    :other(:moves(_) | :looks | :spares_pipes) => true
+    :other(:works | :may_work) => not word.text.lower_ascii().ends_with("ing")
+    else => false
+  }
+}
