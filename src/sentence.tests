@@ -149,6 +149,26 @@ test "a valve that's named in some other way is a doubt" {
   expect reading("Locate V1 and open it") == "which valve?"
 }
 
+test "a command that doesn't count is flagged, whatever else its clause names" {
+  expect reading(each("Shut the valve near V4", "Open the bypass beside V4")) == "which valve?"
+  expect reading("Open up a section of P3 between V2 and V3") == "open up P3"
+  expect reading("Open up the main between V2 and V3") == "which pipe?"
+  expect reading("Do not open V10 - shut V4") == "V4?"
+  expect reading("Check pressure: Close V4") == "V4 is shut"
+}
+
+test "a landmark, a prohibition or a street isn't taken for a command" {
+  expect reading(
+    each(
+      "Close Mill Lane near V4",
+      "Open the hydrant between V3 and V4",
+      "Do not open or shut V4",
+      "Do not open V10 or shut V4",
+      "Locate the Weir Close valve V4",
+    )
+  ) == ""
+}
+
 test "a check operates nothing" {
   expect reading(each("Check that V1 is shut", "Leave V1 closed")) == "V1 is shut"
   expect reading("Make sure V1 and V2 are open") == "V1 is open, V2 is open"
