@@ -158,3 +158,31 @@ test "a word that the editor doesn't know is always in the way" (
   )
   check(step, ["V3", "V4"], position, word)
 }
+
+const openers: List<Text> = [
+  "",
+  "Check pressure",
+  "Wait near V1",
+  "Flush P3",
+  "Never shut V1",
+  "Do not open the road",
+  "Emergency",
+  "Shut V1",
+  "Note",
+]
+
+test "whatever comes before it, a command moves its valve or is flagged" {
+  (verb, name) = each(("Close", "V4"), ("shut", "V4"), ("Open", "V10"))
+  object = each("", "the valve ", "the valve near ", "the bypass between V1 and ", "it beside ")
+  step = "{each(openers)}{each(", ", ": ", " - ", " and ", ". ")}{verb} {object}{name}"
+  procedure = follow(example, step)
+  is_moved = procedure.left_out.any(valve => example.valves[valve].name == name)
+  if not is_moved { expect (step, procedure.flags.is_empty()) == (step, false) }
+}
+
+test "a landmark never takes a flag away" {
+  step = "{each("Shut", "Open", "Open up", "Cut", "Grind through")} "
+    + each("the valve", "the main", "P3", "a section of P3", "the bypass", "the hydrant")
+  landmark = each("near V4", "between V2 and V3")
+  expect follow(example, "{step} {landmark}").flags == follow(example, step).flags
+}
