@@ -23,6 +23,8 @@ fn find_words_in_the_way(network: Network, step: [Word]) -> Map<Size, Text> {
       if not is_over { in_the_way[start] = step[stop].text }
       if first_stray_head(heads, position) is some(word) { in_the_way[start] = word }
       reached = stop
+    } else if find_buried_command(step[start..end]) is some(position) {
+      in_the_way[start] = first_stray_head(heads, position) else step[head].text
     }
 
     if is_own_part { heads.push(step[head]) }

@@ -207,6 +207,10 @@ fn Clause.use_of_valve(self, at: Size) -> Use {
     return @use_of_object(position, @words[end..])
   }
 
+  if @follows_buried_command(at) and (@kind is not :look or @is_landmark(at)) {
+    return if @in_the_way is some(word) { :blocked_by(word) } else { :unclear }
+  }
+
   if @is_landmark(at) { return :mentions }
   match @kind {
     :prohibition => :mentions
@@ -243,6 +247,38 @@ fn Clause.is_landmark(self, at: Size) -> Bool {
   at < end_of_list(@words, start + 1) and not speaks_of_a_position(@words[start..])
 }
 
+fn Clause.names_own_valve(self) -> Bool {
+  for at, word in @words {
+    if word.meaning is :name(:valve(_)) and not @is_landmark(at) { return true }
+  }
+
+  false
+}
+
+fn Clause.follows_buried_command(self, at: Size) -> Bool {
+  find_buried_command(@words[..at + 1]) is not none
+}
+
+// Finds a command that doesn't start its clause, as in "In an emergency shut V4" or "Do not open
+// V10 - shut V4". The verbs in "Do not open or shut V4" and "the shut valve V4" aren't commands.
+fn find_buried_command(words: [Word]) -> Position? {
+  head = try words.find_where(word => not word.is_a(:filler))
+  for at in head + 1..words.size - 1 {
+    if words[at].meaning is :other(:moves(position))
+        and words[at - 1].meaning is not :other(:negates | :article | :to)
+        and not words[at - 1].is_among(vocabulary.alternatives)
+        and starts_object(words[at + 1]) {
+      return position
+    }
+  }
+
+  none
+}
+
+fn starts_object(word: Word) -> Bool {
+  word.is_name() or word.meaning is :other(:article | :filler | :about_valves | :refers_back)
+}
+
 // A crew that's told to "make sure V3 is open" will open it, so that has to be so already.
 fn Clause.use_in_look(self) -> Use {
   match (speaks_of(@words, :open), speaks_of(@words, :shut)) {
@@ -257,9 +293,9 @@ fn Clause.use_in_look(self) -> Use {
 fn Clause.opens_up_pipe(self, at: Size) -> Bool {
   if @has_work() or has_role(@words, :may_work) or @has_unknown_purpose() { return true }
   match @kind {
-    :command(position, end) => position == :open and (at < end or not names_valve(@words))
+    :command(position, end) => position == :open and (at < end or not @names_own_valve())
     :prohibition => false
-    :look | :harmless => speaks_of(@words, :open) and not names_valve(@words)
+    :look | :harmless => speaks_of(@words, :open) and not @names_own_valve()
     :unknown => true
   }
 }
@@ -268,7 +304,10 @@ fn Clause.has_unknown_name(self) -> Bool { @words.any(word => word.meaning is :u
 
 // As in "Open the hydrant" or "Close Mill Lane", but not "Open the bypass in Mill Lane".
 fn Clause.is_about_site(self) -> Bool {
-  object = @words.filter(word => word.meaning is not :other(:moves(_) | :article | :filler))
+  landmark = if names_valve(@words) { @words.find_where(word => word.is_a(:locates)) } else { none }
+  object = @words[..landmark else @words.size].filter(
+    word => word.meaning is not :other(:moves(_) | :article | :filler)
+  )
   site = object.find_where(word => word.is_a(:about_site)) else return false
   site == 0 or (site == object.size - 1 and object[..site].all(word => word.text[0] is 'A'..='Z'))
 }
@@ -284,13 +323,14 @@ fn Clause.refers_to_valve(self) -> Bool {
   @is_instruction()
     and has_role(@words, :refers_back)
     and names_valve(@step)
+    and not names_valve(@words)
     and not names_pipe(@step)
 }
 
 // Whether the clause seems to operate a valve, and doesn't say which.
 fn Clause.lacks_valve(self) -> Bool {
   if @kind is :command(:shut, end) and names_pipe(@words[..end]) { return true }
-  if names_valve(@words) or @has_unknown_name() { return false }
+  if @names_own_valve() or @has_unknown_name() { return false }
   says_valve = has_role(@words, :about_valves)
   match @kind {
     :command(position, _) => {
@@ -307,7 +347,7 @@ fn Clause.lacks_valve(self) -> Bool {
 // Whether the clause seems to open up a pipe, and doesn't name one itself.
 fn Clause.works_on_unnamed_pipe(self) -> Bool {
   if names_pipe(@words) or @has_unknown_name() { return false }
-  says_pipe = has_role(@words, :about_pipes) and not names_valve(@words)
+  says_pipe = has_role(@words, :about_pipes) and not @names_own_valve()
   @has_work() or (says_pipe and @kind is :unknown | :command(:open, _))
 }
 

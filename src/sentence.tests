@@ -153,7 +153,8 @@ test "a command that doesn't count is flagged, whatever else its clause names" {
   expect reading(each("Shut the valve near V4", "Open the bypass beside V4")) == "which valve?"
   expect reading("Open up a section of P3 between V2 and V3") == "open up P3"
   expect reading("Open up the main between V2 and V3") == "which pipe?"
-  expect reading("Do not open V10 - shut V4") == "V4?"
+  expect reading("Do not open V10 - shut V4") == "V4! not"
+  expect reading(each("In an emergency shut V4", "In an emergency, quickly shut V4")) == "V4! In"
   expect reading("Check pressure: Close V4") == "V4 is shut"
 }
 
@@ -161,6 +162,7 @@ test "a landmark, a prohibition or a street isn't taken for a command" {
   expect reading(
     each(
       "Close Mill Lane near V4",
+      "Put a cone near V4 to mark it",
       "Open the hydrant between V3 and V4",
       "Do not open or shut V4",
       "Do not open V10 or shut V4",

@@ -72,6 +72,8 @@ pub const numbers = "one two three four five six seven eight nine ten"
 pub const after_number = "turn turns of"
 pub const ends_amount = "turn turns way"
 
+pub const alternatives = "or nor and/or"
+
 const roles: Map<Text, Role> = index_groups()
 
 fn index_groups() -> Map<Text, Role> {

@@ -36,7 +36,7 @@ pub fn read(network: Network, step: Str) -> List<Word> {
       :name(asset)
     } else if resembles_name(network, text) or stands_for_name(words, text, next) {
       :unknown_name
-    } else if is_in_street_name(words, text) {
+    } else if is_in_street_name(words, step[..start], text) {
       :other(:ordinary)
     } else {
       :other(role_of(text))
@@ -128,7 +128,10 @@ fn stands_for_name(earlier: [Word], text: Str, next: Role) -> Bool {
   }
 }
 
-// As in "Weir Close" or "in Main Street".
-fn is_in_street_name(earlier: [Word], text: Str) -> Bool {
-  text is "Close" | "Main" and earlier.last() is some(word) and word.is_a(:ordinary)
+// As in "Weir Close" or "in Main Street", but not "Check pressure: Close V4".
+fn is_in_street_name(earlier: [Word], before: Str, text: Str) -> Bool {
+  text is "Close" | "Main"
+    and earlier.last() is some(word)
+    and before[word.start + word.text.size..].is_blank()
+    and word.is_a(:ordinary)
 }
