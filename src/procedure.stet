@@ -82,6 +82,15 @@ pub spec fn flags_live_pipes(network: Network, entries: [Entry], done: Int, flag
     }
 }
 
+// Whether each doubt, such as a command that doesn't count, is flagged on its line.
+pub spec fn flags_doubts(entries: [Entry], flags: [Flag]) -> Bool {
+  every entry in entries {
+    if entry.action is :doubt(doubt) {
+      flags.has(Flag { line: entry.line, problem: :doubt(doubt) })
+    }
+  }
+}
+
 // Whether a move is of a valve whose own name is a word on its line.
 pub spec fn is_named_on_its_line(network: Network, lines: [Line], entry: Entry) -> Bool {
   if entry.action is :move(valve, _) {
@@ -105,6 +114,7 @@ pub fn follow(network: Network, text: Str) -> Procedure {
 // Returns the flags, and the valves that are left out of their normal positions.
 pub fn examine(network: Network, entries: [Entry]) -> (List<Flag>, List<Size>) {
   claim flags_live_pipes(network, entries, entries.size, result.0)
+  claim flags_doubts(entries, result.0)
   claim every at, valve in network.valves {
     result.1.has(at) == (positions_after(network, entries)[at] != valve.normal)
   }
@@ -157,11 +167,13 @@ fn without_number(text: Str) -> Str {
 
 fn find_flags(network: Network, entries: [Entry]) -> List<Flag> {
   claim flags_live_pipes(network, entries, entries.size, result)
+  claim flags_doubts(entries, result)
 
   var positions = network.normal_positions(), flags = List<Flag>()
   for at, entry in entries {
     invariant positions == positions_after(network, entries[..at])
     invariant flags_live_pipes(network, entries, at, flags)
+    invariant flags_doubts(entries[..at], flags)
 
     if entry.action is :move(valve, position) { positions[valve] = position }
     if problem_with(network, positions, entry.action) is some(problem) {
@@ -176,6 +188,7 @@ fn problem_with(network: Network, positions: [Position], action: Action) -> Prob
   claim (result is some(:live_pipe(..)))
     == (action is :open_up(pipe) and is_live(network, positions, pipe))
   claim if result is some(:live_pipe(pipe, _)) { action == :open_up(pipe) }
+  claim if action is :doubt(doubt) { result == :doubt(doubt) }
 
   match action {
     :move(..) => none
