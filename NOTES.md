@@ -1,10 +1,7 @@
 # Notes
 
 ## Open questions
-- **Should a pipe stay "opened up" until a later step closes it?** The spec only flags the step that opens it up. So a later step that lets water back in isn't flagged, whether or not the repair is finished.
-- **Which sentences does the authority use?** The spec gives no wording. Where a sentence leaves doubt, the editor takes the safer reading: a valve isn't operated and the step is flagged, and a pipe counts as opened up. Some harmless steps have to be reworded for that, since a flag can't be dismissed.
-- **Should an opening that's in doubt count as open?** "Open V10 if needed" is flagged and doesn't count, so a later cut isn't also flagged for the route through V10.
-- **Are there real lists with pipes that nothing can feed?** Such a list is refused, since a misspelled junction would make a live pipe look safe. An abandoned main has to be left out of it.
+- **Should a flag stay if it came from a valve that no longer counts?** The rule for plain commands was to leave every flagged step flagged, and also says that a doubtful opening doesn't count. After "In an emergency, open V10", the opening is flagged, and a later cut isn't also flagged for the route through V10. The checklist says "DO NOT ISSUE" until the opening is reworded, and the cut is then checked against it.
 
 ## What must always hold
 1. A step that opens up a pipe is flagged while any open route connects that pipe to a source.
@@ -14,13 +11,20 @@
 5. Every street that loses supply at any step is on the checklist, and so is every flag.
 6. The drafted reopening steps put every valve back in its normal position.
 7. What the planner has typed isn't lost, unless she chooses to discard it.
+8. A valve counts as operated only by a plain command, and a command that doesn't count is always flagged.
 
 ## Other rules
 - Water runs either way through every pipe and open valve. Pressure, one-way valves and water that's left in a pipe aren't modeled.
-- A list is refused if it has no source, uses a name twice, or has a pipe or a valve with both ends at one junction. Extra columns are ignored.
+- A list is refused if it has no source, uses a name twice, has a pipe that nothing could feed, or has a pipe or a valve with both ends at one junction. Extra columns are ignored.
 - Every procedure starts with the valves in their normal positions. Within a step, things happen in the order that they're written.
 - A street has lost supply if one of its pipes that normally has water has none. It's marked "(part)" if another still has water. A pipe with no street is listed as "Along P7".
-- A word such as "if", "or" or "not" anywhere in a step keeps all of its valves from being operated. "Half" or "partly" stops a shutting, but not an opening.
+- Letting water back in after a cut isn't flagged, whether or not the repair is finished.
+- A doubtful sentence takes the safer reading: a valve isn't operated and the step is flagged, and a pipe counts as opened up. That goes for an opening too. A flag can't be dismissed.
+- Even a plain command can be in doubt. A word such as "if", "or" or "not" anywhere in a step keeps all of its valves from being operated. "Half" or "partly" stops a shutting, but not an opening, and so does a word such as "after" in a step that names a pipe.
+- A sentence ends at a full stop, ";" or "!", but not at the full stop in "Mill St., then" or "Mill St. tomorrow". Its parts end at a comma, "and", "&" or "then", unless that's between two names or in a valve's place. Dashes, colons and brackets are ignored.
+- Case doesn't matter in a street or a place, but its commas do. After a list of valves, the place may be that of any of them.
+- A partial opening is given by a word such as "halfway" or "slightly", or in turns, and leaves the valve counted as open. A percentage is flagged.
+- A valve after "near", "beside", "opposite" or "between" is a landmark, so "Shut the valve near V4" names no valve and is flagged.
 - A word is flagged as an unknown name if it starts as a listed name does (V99), or stands where a name belongs. The road A38 isn't.
 - A number that's typed before a step, as in "3." or "3)", is ignored, and the checklist has the editor's own number. A heading is printed, but never checked.
 - The reopening is added at the end, wherever the caret is, and undoes the latest move first.

@@ -2,7 +2,7 @@ Writing steps
   Each line is a step, and is numbered for you. "# " starts a heading.
 
   Shut V1 and V2.     Shut, close, open and reopen operate the valves that
-  Open V3 slowly.     are listed straight after them. Nothing else does.
+  Open V3 slowly.     are listed straight after them, in a plain command.
   Cut P3.             Cut, drill, open up, or any verb that the editor
                       doesn't know, opens up the pipe. Flagged while live.
   Flush P3.           Flush, isolate, locate, expose and warn don't.
@@ -10,6 +10,22 @@ Writing steps
 
   A step is also flagged if it's in doubt, as "Shut V1 if needed" is, or
   if it has a name that isn't listed. Those valves don't count as operated.
+
+Plain commands
+  Only a plain command operates a valve. Any other is flagged, and none of
+  its valves counts. Put a remark in a sentence of its own.
+
+  Each earlier part of the sentence starts with a verb that the editor
+  knows, perhaps after "first": Warn residents, then shut V3.
+
+  After the valves, only these may come before the sentence ends, or before
+  "and", "then", or a comma with a known verb:
+    a word such as slowly or fully
+    in, at or on, with a pipe, a street or the valve's place, as listed
+    a purpose, which is "to" and a known verb: to isolate P5
+
+  An opening may also be partial (a quarter turn), and its sentence may
+  begin with a part that starts with When, Once or After.
 
 Keys
   Tab       complete a name (↑ and ↓ choose, Esc closes the list)

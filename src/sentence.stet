@@ -259,8 +259,8 @@ fn Clause.follows_buried_command(self, at: Size) -> Bool {
   find_buried_command(@words[..at + 1]) is not none
 }
 
-// Finds a command that doesn't start its clause, as in "In an emergency shut V4" or "Do not open
-// V10 - shut V4". The verbs in "Do not open or shut V4" and "the shut valve V4" aren't commands.
+// Returns the position asked for by a command that doesn't start its clause, as in "In an emergency
+// shut V4". The verbs in "Do not open or shut V4" and "the shut valve V4" aren't commands.
 fn find_buried_command(words: [Word]) -> Position? {
   head = try words.find_where(word => not word.is_a(:filler))
   for at in head + 1..words.size - 1 {

@@ -149,7 +149,7 @@ test "the title counts the flags, wherever they are" {
 test "F1 opens and closes the help" {
   var desk = Desk()
   desk.press("\x1bOP")
-  expect desk.shows("Writing steps")
+  expect desk.shows("Writing steps") and desk.shows("Only a plain command operates a valve.")
   desk.press("\x1bOPWait")
   expect desk.shows("1. Wait")
 }

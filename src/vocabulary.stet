@@ -72,6 +72,7 @@ pub const numbers = "one two three four five six seven eight nine ten"
 pub const after_number = "turn turns of"
 pub const ends_amount = "turn turns way"
 
+// These carry a prohibition on to the next verb.
 pub const alternatives = "or nor and/or"
 
 const roles: Map<Text, Role> = index_groups()
