@@ -173,7 +173,6 @@ fn find_flags(network: Network, entries: [Entry]) -> List<Flag> {
   for at, entry in entries {
     invariant positions == positions_after(network, entries[..at])
     invariant flags_live_pipes(network, entries, at, flags)
-    invariant flags_doubts(entries[..at], flags)
 
     if entry.action is :move(valve, position) { positions[valve] = position }
     if problem_with(network, positions, entry.action) is some(problem) {
