@@ -1,34 +1,129 @@
 // Compares the editor with a slow, plain model, from the CSV and the typed text to what's listed.
+import random
+import ./app { App }
 import ./checklist
 import ./network_file
 import ./summary
+import ./wording
 
 type Junction = Int where 0 <= it < 5
-type Link { from: Junction, to: Junction, is_valve: Bool, is_shut: Bool, is_uphill: Bool }
-type Step = shut(u8) | open(u8) | cut(u8) | misspell(u8) | remark(u8, Bool) | wait
+type Link { from: Size, to: Size, is_valve: Bool, is_shut: Bool, street: Size }
+type SmallLink { from: Junction, to: Junction, is_valve: Bool, is_shut: Bool, is_uphill: Bool }
 
-type Model { links: List<Link>, sources: List<Junction>, shut: List<Bool> }
+type Instruction =
+  | shut(u8)
+  | open(u8)
+  | move_both(u8, u8, Bool)
+  | cut(u8)
+  | flush(u8)
+  | check(u8, Bool)
+  | misspell(u8)
+  | remark(u8, Bool)
+  | wait
+
+table Joint | text: Str {
+  full_stop | ". "
+  semicolon | "; "
+  comma     | ", "
+  then      | ", then "
+  plus      | " and "
+}
+
+type Typed = step(Instruction, List<(Joint, Instruction)>) | numbered(Instruction) | heading | blank
+
+// A street's time without supply, by the numbers of the steps.
+type Loss { off_at: Size, back_at: Size?, is_whole: Bool }
+
+type Model {
+  links: List<Link>,
+  sources: List<Size>,
+  shut: List<Bool>,
+  step_count: Size = 0,
+  losses: Map<Size, Loss> = Map(),
+  // The latest line's flags, as far as `gist` keeps them.
+  flags: List<Text> = [],
+}
+
+fn Model.new(take links: List<Link>, take sources: List<Size>) -> Model {
+  Model { shut: links.map(link => link.is_valve and link.is_shut), links, sources }
+}
 
 // The first four links make a chain, so that every pipe could get water.
-fn Model.new(links: [Link], sources: [Junction]) -> Model {
-  var all = links.first_items(9).filter(link => link.from != link.to)
+fn village(links: [SmallLink], sources: (Junction, Junction)) -> Model {
+  var all = links.first_items(9).filter(link => link.from != link.to).map(link => Link {
+    from: link.from,
+    to: link.to,
+    is_valve: link.is_valve,
+    is_shut: link.is_shut,
+    street: if link.is_uphill { 1 } else { 0 },
+  })
+
   for at, edit link in all {
     if at < 4 { (link.from, link.to) = (at, at + 1) }
   }
 
   for at in min(all.size, 4)..4 {
-    all.push(Link { from: at, to: at + 1, is_valve: at % 2 == 0, is_shut: false, is_uphill: false })
+    all.push(Link { from: at, to: at + 1, is_valve: at % 2 == 0, is_shut: false, street: 0 })
   }
 
-  Model { shut: all.map(link => link.is_valve and link.is_shut), links: all, sources }
+  Model(all, [sources.0, sources.1])
+}
+
+// Long branches with a few rings, so that one valve often matters and two sometimes do.
+fn town(edit rng: random.Rng) -> Model {
+  junctions = 10 + rng.below(50)
+  var ends = List.filled_by(junctions - 1, at => (at + 1, max(at - rng.below(5), 0)))
+  for _ in 0..rng.below(8) {
+    from = 1 + rng.below(junctions - 1)
+    ends.push((from, rng.below(from)))
+  }
+
+  rng.shuffle(edit ends)
+  links = ends.map(((a, b)) => {
+    (from, to) = if rng.below(2) == 0 { (a, b) } else { (b, a) }
+    Link { from, to, is_valve: rng.below(2) == 0, is_shut: rng.below(12) == 0, street: a / 4 }
+  })
+
+  Model(links, List.filled_by(1 + rng.below(3), _ => Size(rng.below(junctions))))
+}
+
+fn some_instruction(edit rng: random.Rng) -> Instruction {
+  (pick, other, shuts) = (u8(rng.below(256)), u8(rng.below(256)), rng.below(2) == 0)
+  match rng.below(16) {
+    0..=2 => :shut(pick)
+    3..=6 => :open(pick)
+    7 => :move_both(pick, other, shuts)
+    8..=10 => :cut(pick)
+    11 => :flush(pick)
+    12 => :check(pick, shuts)
+    13 => :misspell(pick)
+    14 => :remark(pick, shuts)
+    else => :wait
+  }
+}
+
+fn some_line(edit rng: random.Rng) -> Typed {
+  match rng.below(10) {
+    0 => :heading
+    1 => :blank
+    2 => :numbered(some_instruction(edit rng))
+    else => :step(
+      some_instruction(edit rng),
+      List.filled_by(rng.below(4), _ => (Joint.all[rng.below(5)], some_instruction(edit rng))),
+    )
+  }
 }
 
 fn Model.name(self, at: Size) -> Text {
   if @links[at].is_valve { "V{at}" } else { "P{at}" }
 }
 
-fn Model.street(self, at: Size) -> Text {
-  if @links[at].is_uphill { "Hill Road" } else { "Low Road" }
+fn street_name(street: Size, is_whole: Bool = true) -> Text {
+  "Road {Char(u8('A' + street))}{if is_whole { "" } else { " (part)" }}"
+}
+
+fn position_name(is_shut: Bool) -> Text {
+  if is_shut { "shut" } else { "open" }
 }
 
 fn Model.csv(self) -> Text {
@@ -36,47 +131,117 @@ fn Model.csv(self) -> Text {
   for source in @sources { csv.add("source,Tower,J{source},,,\n") }
   for at, link in @links {
     kind = if link.is_valve { "valve" } else { "pipe" }
-    normal = if @shut[at] { "shut" } else { "open" }
-    csv.add("{kind},{@name(at)},J{link.from},J{link.to},{normal},{@street(at)}\n")
+    normal = position_name(@shut[at])
+    csv.add("{kind},{@name(at)},J{link.from},J{link.to},{normal},{street_name(link.street)}\n")
   }
 
   csv
-}
-
-fn Model.has_water(self, pipe: Size) -> Bool {
-  var wet = Set.of(@sources)
-  for _ in 0..5 {
-    for at, link in @links {
-      if not @shut[at] and (wet.has(link.from) or wet.has(link.to)) {
-        wet.extend([link.from, link.to])
-      }
-    }
-  }
-
-  wet.has(@links[pipe].from)
 }
 
 fn Model.links_where(self, is_wanted: fn(Size) -> Bool) -> List<Size> {
   List.filled_by(@links.size, at => Size(at)).filter(at => is_wanted(at))
 }
 
-// Takes the step, and returns its sentence and whether it deserves a flag.
-fn Model.perform(edit self, step: Step) -> (Text, Bool) {
-  valves = @links_where(at => @links[at].is_valve)
-  pipes = @links_where(at => not @links[at].is_valve)
-  match step {
-    :shut(pick) | :open(pick) if valves.size > 0 => {
-      valve = valves[pick % valves.size]
-      @shut[valve] = step is :shut(_)
-      ("{if @shut[valve] { "Close" } else { "Open" }} valve v{valve}.", false)
+fn Model.valves(self) -> List<Size> { @links_where(at => @links[at].is_valve) }
+
+fn Model.pipes(self) -> List<Size> { @links_where(at => not @links[at].is_valve) }
+
+// Spreads the water one link at a time, until it gets no further.
+fn Model.wet_pipes(self) -> List<Size> {
+  var wet = Set.of(@sources), before = 0
+  while wet.size > before {
+    before = wet.size
+    for at, link in @links {
+      if not @shut[at] and wet.has(link.from) != wet.has(link.to) {
+        wet.extend([link.from, link.to])
+      }
     }
-    :cut(pick) if pipes.size > 0 =>
-      ("Cut into P{pipes[pick % pipes.size]}", @has_water(pipes[pick % pipes.size]))
-    :misspell(pick) => ("Shut V{pick % 9}0", true)
-    :remark(pick, shuts) if valves.size > 0 =>
-      ("{if shuts { "Close" } else { "Open" }} the V{valves[pick % valves.size]} cover.", true)
-    else => ("Wait 10 minutes", false)
   }
+
+  @pipes().filter(pipe => wet.has(@links[pipe].from))
+}
+
+// Returns each street that has lost supply, and whether all of it is dry.
+fn Model.outages(self) -> Map<Size, Bool> {
+  wet = @wet_pipes()
+  lost = Model(copy @links, copy @sources).wet_pipes().filter(pipe => not wet.has(pipe))
+  streets = lost.map(pipe => @links[pipe].street)
+  Map.of(streets, street => (street, wet.all(pipe => @links[pipe].street != street)))
+}
+
+fn Model.move(edit self, valve: Size, shuts: Bool) {
+  @shut[valve] = shuts
+  (outages, step) = (@outages(), @step_count)
+  for street, is_whole in outages {
+    edit loss = @losses.get_or_insert(street, Loss { off_at: step, back_at: none, is_whole })
+    (loss.back_at, loss.is_whole) = (none, loss.is_whole or is_whole)
+  }
+
+  for street in @losses.keys() {
+    if not outages.has(street) and @losses[street].back_at is none {
+      @losses[street].back_at = step
+    }
+  }
+}
+
+fn one_of(links: [Size], pick: u8) -> Size { links[pick % links.size] }
+
+// Carries out the instruction, and returns its words.
+fn Model.perform(edit self, instruction: Instruction) -> Text {
+  (valves, pipes) = (@valves(), @pipes())
+  match instruction {
+    :shut(pick) | :open(pick) if valves.size > 0 => {
+      @move(one_of(valves, pick), instruction is :shut(_))
+      "{if instruction is :shut(_) { "Close" } else { "Open" }} valve v{one_of(valves, pick)}"
+    }
+    :move_both(first, second, shuts) if valves.size > 0 => {
+      for pick in [first, second] { @move(one_of(valves, pick), shuts) }
+      "{position_name(shuts)} V{one_of(valves, first)} and V{one_of(valves, second)} slowly"
+    }
+    :cut(pick) if pipes.size > 0 => {
+      pipe = one_of(pipes, pick)
+      if @wet_pipes().has(pipe) { @flags.push_unique("P{pipe} is still") }
+      "Cut into P{pipe}"
+    }
+    :flush(pick) if pipes.size > 0 => "flush P{one_of(pipes, pick)}"
+    :check(pick, is_shut) if valves.size > 0 => {
+      (valve, position) = (one_of(valves, pick), position_name(is_shut))
+      if @shut[valve] != is_shut { @flags.push_unique("V{valve} isn't {position}") }
+      "check that V{valve} is {position}"
+    }
+    :misspell(pick) => {
+      @flags.push_unique("\"V{pick % 9}00\" isn't a")
+      "Shut V{pick % 9}00"
+    }
+    :remark(pick, shuts) if valves.size > 0 => {
+      @flags.push_unique("V{one_of(valves, pick)} doesn't count")
+      "{if shuts { "Close" } else { "Open" }} the V{one_of(valves, pick)} cover"
+    }
+    else => "Wait 10 minutes"
+  }
+}
+
+// Carries out the line, and returns its text.
+fn Model.follow(edit self, line: Typed) -> Text {
+  @flags.clear()
+  if line is :step(..) | :numbered(_) { @step_count += 1 }
+  match line {
+    :heading => "# Shut V1 and cut P0"
+    :blank => " "
+    :numbered(instruction) => " 7) {@perform(instruction)}."
+    :step(first, others) => {
+      var text = @perform(first)
+      for (joint, next) in others.first_items(3) { text.add("{joint.text}{@perform(next)}") }
+      text
+    }
+  }
+}
+
+// The first three words of each flag, which say what it's about.
+fn gist(flags: [Text]) -> List<Text> {
+  var gists = List<Text>()
+  for flag in flags { gists.push_unique(flag.words().list()[..3].join(" ")) }
+  gists
 }
 
 fn listed(document: Document, title: Str) -> List<Text> {
@@ -85,45 +250,99 @@ fn listed(document: Document, title: Str) -> List<Text> {
     .flat_map(section => section.items)
 }
 
-test "the editor agrees with a plain model at every line" (
-  links: List<Link>,
-  sources: (Junction, Junction),
-  steps: List<Step>,
-) {
-  normal = Model(links, [sources.0, sources.1])
-  var model = copy normal, history = List<Model>(), lines = List<(Text, Bool)>()
-  for step in steps.first_items(10) {
-    lines.push(model.perform(step))
+fn Model.check_caret_line(self, document: Document) {
+  flags = document.procedure.flags.filter(flag => flag.line == document.caret_line)
+  expect gist(flags.map(flag => wording.problem(document.network.value, flag.problem))) == @flags
+
+  for (title, was_shut, is_shut) in [
+    ("Valves shut", false, true),
+    ("Valves opened", true, false),
+    ("Shut as normal", true, true),
+  ] {
+    valves = @valves().filter(at => @links[at].is_shut == was_shut and @shut[at] == is_shut)
+    expect listed(document, title) == valves.map(at => @name(at))
+  }
+
+  wet = @wet_pipes()
+  expect listed(document, "Pipes connected") == wet.map(at => @name(at))
+  expect listed(document, "Pipes isolated")
+    == @pipes().filter(at => not wet.has(at)).map(at => @name(at))
+  expect listed(document, "Streets without supply").sorted()
+    == @outages().map((street, is_whole) => street_name(street, is_whole)).sorted()
+}
+
+// Returns the items of the checklist between two headings, each joined up again on one line.
+fn items_between(sheet: Str, heading: Str, next: Str) -> List<Text> {
+  body = (sheet.cut_text(heading).1 else panic("there's no {heading}")).cut_text(next).0
+  body.split_text("[ ]").list()[1..].map(item => item.words().list().join(" "))
+}
+
+fn Model.check_sheet(self, sheet: Str, steps: [Model]) {
+  streets = @losses.map((street, loss) => {
+    ending = if loss.back_at is some(step) { "back at step {step}" } else { "STILL OFF at the end" }
+    "{street_name(street, loss.is_whole)}: off at step {loss.off_at}, {ending}"
+  })
+
+  expect items_between(sheet, "\nAFFECTED STREETS", "\nSTEPS").sorted() == streets.sorted()
+
+  printed = items_between(sheet, "\nSTEPS", "\nVALVES")
+  expect printed.map(step => gist(step.split_text("!!").list()[1..].map(flag => Text(flag))))
+    == steps.map(step => step.flags)
+  flagged = steps.filter(step => not step.flags.is_empty()).map(step => "{step.step_count}")
+  expect sheet.contains("DO NOT ISSUE") == not flagged.is_empty()
+  expect sheet.words().list().join(" ").contains("Flagged steps: {flagged.join(", ")}.")
+    == not flagged.is_empty()
+
+  left_out = @left_out().map(at => {
+    (normal, place) = (position_name(not @shut[at]), street_name(@links[at].street))
+    "  V{at} {position_name(@shut[at])}, normally {normal}: {place}\n"
+  })
+
+  expect sheet.cut_text("VALVES LEFT OUT OF NORMAL POSITION\n").1
+    == if left_out.is_empty() { "  None\n" } else { left_out.join("") }
+}
+
+fn Model.left_out(self) -> List<Size> { @valves().filter(at => @shut[at] != @links[at].is_shut) }
+
+fn compare(normal: Model, lines: [Typed]) {
+  var model = copy normal, history = List<Model>(), typed = List<Text>()
+  for line in lines {
+    typed.push(model.follow(line))
     history.push(model)
   }
 
-  var document =
-    Document.new(network_file.parse(normal.csv()), lines.map(line => line.0).join("\n"))
-  var affected = Set<Text>()
+  var document = Document.new(network_file.parse(normal.csv()), typed.join("\n"))
+  var steps = List<Model>()
   for line, now in history {
     document.go_to_line(line)
-    expect document.procedure.flags.any(flag => flag.line == line) == lines[line].1
-    expect (listed(document, "Valves shut") + listed(document, "Shut as normal")).sorted()
-      == now.links_where(at => now.shut[at]).map(at => now.name(at))
-
-    dry = now.links_where(at => not now.links[at].is_valve and not now.has_water(at))
-    expect listed(document, "Pipes isolated") == dry.map(at => now.name(at))
-    lost = Set.of(dry.filter(at => normal.has_water(at)).map(at => now.street(at)))
-    expect Set.of(
-      listed(document, "Streets without supply").map(street => Text(street.trim_suffix(" (part)")))
-    ) == lost
-    affected.add_all(lost)
+    now.check_caret_line(document)
+    if now.step_count > steps.size { steps.push(now) }
   }
 
-  left_out = model
-    .links_where(at => model.shut[at] != normal.shut[at])
-    .map(at => "V{at} {if model.shut[at] { "shut" } else { "open" }}")
-  expect summary.at_end(document, 99).items == left_out
+  expect summary.at_end(document, 99).items
+    == model.left_out().map(at => "V{at} {position_name(model.shut[at])}")
+  model.check_sheet(checklist.write(document.network.value, document.procedure.value, "job"), steps)
 
-  sheet = checklist.write(document.network.value, document.procedure.value, "job")
-  expect left_out.all(valve => sheet.contains("{valve}, normally"))
-  expect sheet.contains("DO NOT ISSUE") == lines.any(line => line.1)
-  for street in ["Hill Road", "Low Road"] {
-    expect sheet.contains("[ ] {street}") == affected.has(street)
-  }
+  // The draft adds a step for each valve that's left out, which puts it back and isn't flagged.
+  var app = App.new(copy document, "job")
+  app.draft_reopening()
+  finished = app.document.procedure.value
+  expect app.document.text.starts_with(document.text)
+  expect finished.entries.size == document.procedure.entries.size + model.left_out().size
+  expect finished.left_out == [] and finished.flags == document.procedure.flags
+}
+
+test "the editor agrees with a plain model at every line" (
+  links: List<SmallLink>,
+  sources: (Junction, Junction),
+  lines: List<Typed>,
+) {
+  compare(village(links, sources), lines.first_items(10))
+}
+
+// Generated lists are short, so this one draws its own.
+test "it agrees on a town of up to 59 junctions, too" (seed: u64) {
+  set_time_limit(120s)
+  var rng = random.new(seed)
+  compare(town(edit rng), List.filled_by(rng.below(25), _ => some_line(edit rng)))
 }
