@@ -173,7 +173,14 @@ const openers: List<Text> = [
 
 test "whatever comes before it, a command moves its valve or is flagged" {
   (verb, name) = each(("Close", "V4"), ("shut", "V4"), ("Open", "V10"))
-  object = each("", "the valve ", "the valve near ", "the bypass between V1 and ", "it beside ")
+  object = each(
+    "",
+    "the valve ",
+    "boundary valve ",
+    "the valve near ",
+    "the bypass between V1 and ",
+    "it beside ",
+  )
   step = "{each(openers)}{each(", ", ": ", " - ", " and ", ". ")}{verb} {object}{name}"
   procedure = follow(example, step)
   is_moved = procedure.left_out.any(valve => example.valves[valve].name == name)

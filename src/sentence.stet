@@ -213,7 +213,7 @@ fn Clause.use_of_valve(self, at: Size) -> Use {
 
   if @is_landmark(at) { return :mentions }
   match @kind {
-    :prohibition => :mentions
+    :prohibition => if has_unforbidden_verb(@words[..at]) { :unclear } else { :mentions }
     :look => @use_in_look()
     :command(..) | :harmless | :unknown => :unclear
   }
@@ -273,6 +273,20 @@ fn find_buried_command(words: [Word]) -> Position? {
   }
 
   none
+}
+
+// As in "Never open V10: shut boundary valve V4", but not "Do not open or shut V4" or "Do not shut
+// V3 while V4 is open".
+fn has_unforbidden_verb(words: [Word]) -> Bool {
+  for at in 1..words.size {
+    if words[at].meaning is :other(:moves(_))
+        and words[at - 1].meaning is not :other(:negates | :article | :links)
+        and not words[at - 1].is_among(vocabulary.alternatives) {
+      return true
+    }
+  }
+
+  false
 }
 
 fn starts_object(word: Word) -> Bool {

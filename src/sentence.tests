@@ -275,3 +275,20 @@ test "a harmless verb doesn't cover for the rest of its step" {
   expect reading(each("Go to Mill Lane and locate P3.", "Check the repair on P3")) == ""
   expect reading("After the repair, open V1 to feed P3") == "open V1"
 }
+
+test "a prohibition doesn't cover for a command later in its clause" {
+  expect reading(
+    each(
+      "Never open V10: shut boundary valve V4",
+      "Do not open V10 - be sure to shut V4",
+      "Do not open or shut V10 (close 6in valve V4)",
+    )
+  ) == "V4?"
+  expect reading(
+    each(
+      "Do not open V10 until V4 is shut",
+      "Do not shut V3 while V4 is open and V5 is shut",
+      "Never open V10 or the shut valve V4",
+    )
+  ) == ""
+}
