@@ -59,9 +59,16 @@ pub fn actions(network: Network, step: [Word]) -> List<Action> {
       if action_for(step[at], clause.use_of(at - start)) is some(action) { actions.push(action) }
     }
 
-    if clause.lacks_valve() { actions.push(:doubt(:no_valve_named)) }
-    if clause.lacks_pipe() { actions.push(:doubt(:no_pipe_named)) }
-    if clause.refers_to_pipes() {
+    asides = clause.asides()
+    if clause.lacks_valve() or asides.any(aside => aside.lacks_valve()) {
+      actions.push(:doubt(:no_valve_named))
+    }
+
+    if clause.lacks_pipe() or asides.any(aside => aside.lacks_pipe()) {
+      actions.push(:doubt(:no_pipe_named))
+    }
+
+    if clause.refers_to_pipes() or asides.any(aside => aside.may_open_up_pipes()) {
       for word in step {
         if word.meaning is :name(:pipe(pipe)) { actions.push(:open_up(pipe)) }
       }
@@ -124,6 +131,22 @@ type Clause { words: [Word], step: [Word], kind: Kind, in_the_way: Text? }
 
 fn Clause.new(words: [Word], step: [Word], take in_the_way: Text?) -> Clause {
   Clause { words, step, kind: kind_of(words), in_the_way }
+}
+
+// What follows a colon or a dash may be an instruction of its own, as in "Flush P3: grind the
+// collar off". It can add a flag, and never operates a valve. In a valve's command, it's in the way
+// already.
+fn Clause.asides(self) -> List<Clause> {
+  var asides = List<Clause>()
+  if @kind is :command(..) and @names_own_valve() { return asides }
+  for at in 1..@words.size {
+    word = @words[at]
+    if word.follows_colon_or_dash and not word.is_name() and not word.text[0].is_digit() {
+      asides.push(Clause.new(@words[at..], @step, none))
+    }
+  }
+
+  asides
 }
 
 fn kind_of(words: [Word]) -> Kind {
@@ -376,4 +399,8 @@ fn Clause.refers_to_pipes(self) -> Bool {
   // "take a sample"
   ends_harmlessly = @words.last()?.meaning is some(:other(:looks | :spares_pipes))
   has_role(@words, :may_work) or (@is_instruction() and not ends_harmlessly)
+}
+
+fn Clause.may_open_up_pipes(self) -> Bool {
+  @refers_to_pipes() or (@kind is :unknown and names_pipe(@words))
 }

@@ -292,3 +292,20 @@ test "a prohibition doesn't cover for a command later in its clause" {
     )
   ) == ""
 }
+
+test "a colon or a dash doesn't hide work on a pipe, or a command that names no valve" {
+  mark = each(": ", " - ", " – ", " — ")
+  expect reading("Flush P3{mark}grind the collar off") == "open up P3"
+  expect reading("Do not open V10{mark}grind through P3") == "open up P3"
+  expect reading("Flush P3{mark}shut it") == "which valve?"
+  expect reading("Never open V10{mark}close the sluice") == "which valve?"
+  expect reading("Close the road{mark}shut the sluice") == "which valve?"
+  expect reading("Locate V4{mark}turn off") == "which valve?"
+}
+
+test "what's harmless is still so after a colon or a dash" {
+  mark = each(": ", " - ")
+  step = each("Flush P3{mark}10 minutes", "Flush{mark}P3", "Locate P3{mark}mark it")
+  expect reading(step) == ""
+  expect reading("Shut V1{mark}slowly{mark}on P2") == "shut V1"
+}

@@ -6,7 +6,7 @@ import ./vocabulary { Role, role_of }
 pub type Meaning = name(Asset) | unknown_name | other(Role)
 
 // A word or a punctuation mark. `start` is its offset in the step's bytes.
-pub data Word { text: Text, start: Size, meaning: Meaning }
+pub data Word { text: Text, start: Size, meaning: Meaning, follows_colon_or_dash: Bool }
 
 pub fn Word.is_a(self, role: Role) -> Bool { @meaning == :other(role) }
 
@@ -42,7 +42,9 @@ pub fn read(network: Network, step: Str) -> List<Word> {
       :other(role_of(text))
     }
 
-    words.push(Word { text, start, meaning })
+    gap = step[if at > 0 { spans[at - 1].1 } else { 0 }..start]
+    follows_colon_or_dash = gap.chars.any(c => c is ':' | '-' | '–' | '—')
+    words.push(Word { text, start, meaning, follows_colon_or_dash })
   }
 
   words
