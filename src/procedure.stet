@@ -102,6 +102,37 @@ pub spec fn is_named_on_its_line(network: Network, lines: [Line], entry: Entry) 
   }
 }
 
+pub spec fn on_line(line: Size, actions: [Action]) -> [Entry] {
+  actions.map(action => Entry { line, action })
+}
+
+// All that each line says to do, line by line.
+pub spec fn all_entries(network: Network, lines: [Line]) -> [Entry] {
+  last = lines.last() else return []
+  line = Size.of(lines.size - 1) else return []
+  all_entries(network, lines[..line]) + on_line(line, sentence.actions(network, last.words))
+}
+
+// Whether the body is all that was typed, but for spaces and a number or a heading's mark, and the
+// line is a step unless it's empty or has that mark.
+pub spec fn is_line_for(typed: [u8], line: Line) -> Bool {
+  appears_at(typed, line.body, line.indent)
+    and (every byte in typed[..line.indent] { not byte.is_letter() })
+    and shows_no_ascii(typed[line.indent + line.body.size..])
+    and match line.kind {
+      :blank => line.body.size == 0
+      :heading => any at in 0..line.indent {
+        shows_no_ascii(typed[..at]) and appears_at(typed, "# ", at)
+      }
+      :step(_) => true
+    }
+}
+
+// This is as much as the proofs know about a run of spaces, which needn't be ASCII ones.
+pub spec fn shows_no_ascii(bytes: [u8]) -> Bool {
+  every byte in bytes { byte <= ' ' or byte >= 128 }
+}
+
 pub fn follow(network: Network, text: Str) -> Procedure {
   claim (result.lines, result.entries) == read_lines(network, text)
   claim (result.flags, result.left_out) == examine(network, result.entries)
@@ -122,18 +153,40 @@ pub fn examine(network: Network, entries: [Entry]) -> (List<Flag>, List<Size>) {
   (find_flags(network, entries), out_of_normal(network, replay(network, entries)))
 }
 
+// Returns a Line for each line of the text, and all of their actions in the order that they're
+// written.
 pub fn read_lines(network: Network, text: Str) -> (List<Line>, List<Entry>) {
+  claim result.0.size == text.parts('\n').size
+  claim every at, line in result.0 { is_line_for(text.parts('\n')[at], line) }
+  claim every at, line in result.0 {
+    if line.kind is :step(number) {
+      number == result.0[..at].count(earlier => earlier.kind is :step(_)) + 1
+        and line.words == words.read(network, line.body)
+    } else {
+      line.words == []
+    }
+  }
+
+  claim result.1 == all_entries(network, result.0)
   claim every entry in result.1 { is_named_on_its_line(network, result.0, entry) }
 
   var lines = List<Line>(), entries = List<Entry>(), step_count: Size = 0
   for typed in text.split('\n') {
     invariant every entry in entries { is_named_on_its_line(network, lines, entry) }
+    invariant lines.size <= text.parts('\n').size
+      and _rest.remaining() == text.parts('\n')[lines.size..]
+    invariant step_count == lines.count(earlier => earlier.kind is :step(_))
+    invariant entries == all_entries(network, lines)
 
     var line = unread_line(typed, step_count + 1)
     if line.kind is :step(_) { step_count += 1 }
     line.words = if line.kind is :step(_) { words.read(network, line.body) } else { [] }
     lines.push(line)
-    for action in sentence.actions(network, lines[lines.size - 1].words) {
+    spec before = entries
+    actions = sentence.actions(network, lines[lines.size - 1].words)
+    for done, action in actions {
+      invariant entries == before + on_line(lines.size - 1, actions[..done])
+
       entries.push(Entry { line: lines.size - 1, action })
     }
   }
@@ -143,6 +196,9 @@ pub fn read_lines(network: Network, text: Str) -> (List<Line>, List<Entry>) {
 
 // A heading's mark needs its space, so that "#3 Cut P3" is still checked as a step.
 fn unread_line(typed: Str, number: Size) -> Line {
+  claim is_line_for(typed, result)
+  claim if result.kind is :step(given) { given == number }
+
   title = trim_start(typed).strip_prefix("# ")
   rest = trim_start(title else without_number(trim_start(typed)))
   kind: LineKind = if rest.is_empty() {
@@ -153,13 +209,26 @@ fn unread_line(typed: Str, number: Size) -> Line {
     :heading
   }
 
-  Line { kind, body: unicode.trim(rest), indent: typed.size - rest.size }
+  Line { kind, body: trim_end(rest), indent: typed.size - rest.size }
 }
 
-fn trim_start(text: Str) -> Str { unicode.split_prefix_where(text, c => c.is_space()).1 }
+fn trim_start(text: Str) -> Str {
+  claim text.ends_with(result) and shows_no_ascii(text.bytes[..text.size - result.size])
+
+  unicode.split_prefix_where(text, c => c.is_space()).1
+}
+
+fn trim_end(text: Str) -> Str {
+  claim text.starts_with(result) and shows_no_ascii(text.bytes[result.size..])
+
+  unicode.split_suffix_where(text, c => c.is_space()).0
+}
 
 // The editor numbers the steps itself, but a list that's pasted in may have its own "1." or "1)".
 fn without_number(text: Str) -> Str {
+  claim text.ends_with(result)
+  claim every byte in text.bytes[..text.size - result.size] { byte is '0'..='9' | '.' | ')' }
+
   (digits, rest) = unicode.split_prefix_where(text, c => c.is_digit())
   is_number = not digits.is_empty() and rest.words().first() is some("." | ")")
   if is_number and rest[0] is '.' | ')' { rest[1..] } else { text }
