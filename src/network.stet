@@ -37,6 +37,9 @@ pub type Network {
   pub readonly max_street_words: Size = 0,
 }
   claim every key, asset in @assets { has_key(@pipes, @valves, asset, key) }
+  // Every listed name finds its own pipe or valve, so none is hidden by another.
+  claim every at, pipe in @pipes { @assets.get(unicode.name_key(pipe.name)) == :pipe(at) }
+  claim every at, valve in @valves { @assets.get(unicode.name_key(valve.name)) == :valve(at) }
   claim every source in @sources { source.junction < @exits.size }
   // Each pipe and valve is an exit from both of its ends, and there are no other exits.
   claim every pipe in @pipes { has_both_ways(@exits, pipe.from, pipe.to, none) }
@@ -79,6 +82,13 @@ pub fn Network.new() -> Network { Network {} }
 // Only the case of its letters may differ from the listed name. A near miss finds nothing.
 pub fn Network.find(self, name: Str) -> Asset? {
   claim if result is some(asset) { has_key(@pipes, @valves, asset, unicode.name_key(name)) }
+  claim every at, pipe in @pipes {
+    if unicode.name_key(pipe.name) == unicode.name_key(name) { result == :pipe(at) }
+  }
+
+  claim every at, valve in @valves {
+    if unicode.name_key(valve.name) == unicode.name_key(name) { result == :valve(at) }
+  }
 
   @assets.get(unicode.name_key(name))
 }
@@ -122,6 +132,8 @@ pub fn Network.add_source(edit self, take source: Source) {
 
 pub fn Network.add_pipe(edit self, take pipe: Pipe) {
   require pipe.from < @exits.size and pipe.to < @exits.size and pipe.street < @streets.size
+  proved require @find(pipe.name) is none
+  claim @pipes == old @pipes + [old pipe]
 
   if name_prefix(pipe.name) is some(prefix) { @name_prefixes.add(prefix) }
   @assets[unicode.name_key(pipe.name)] = :pipe(@pipes.size)
@@ -132,6 +144,8 @@ pub fn Network.add_pipe(edit self, take pipe: Pipe) {
 
 pub fn Network.add_valve(edit self, take valve: Valve) {
   require valve.from < @exits.size and valve.to < @exits.size
+  proved require @find(valve.name) is none
+  claim @valves == old @valves + [old valve]
 
   if name_prefix(valve.name) is some(prefix) { @name_prefixes.add(prefix) }
   @assets[unicode.name_key(valve.name)] = :valve(@valves.size)

@@ -24,12 +24,64 @@ pub spec fn is_truly_named(network: Network, word: Word) -> Bool {
   }
 }
 
+// Whether a listed name is taken as that name, and a word of the vocabulary keeps its role.
+pub spec fn is_understood(network: Network, word: Word) -> Bool {
+  match word.meaning {
+    :name(asset) => network.find(word.text) == asset
+    :unknown_name => network.find(word.text) is none
+      and (role_of(word.text) == :ordinary or resembles_name(network, word.text))
+    :other(role) => network.find(word.text) is none
+      and not network.has_names_like(word.text)
+      and (role == role_of(word.text) or (role == :ordinary and word.text is "Close" | "Main"))
+  }
+}
+
+pub spec fn is_letter_or_digit(byte: u8) -> Bool { byte.is_letter() or byte.is_digit() }
+
+// Any byte that isn't ASCII may be part of a space.
+pub spec fn may_separate(byte: u8) -> Bool {
+  byte <= ' ' or byte >= 128 or byte is ',' | ';' | ':' | '&' | '(' | ')' | '[' | ']' | '?' | '!'
+}
+
+// Whether these bytes go from a letter or a digit to another with nothing to part them, as "V1-4"
+// does.
+pub spec fn is_unbroken(step: [u8], first: Int, last: Int) -> Bool {
+  0 <= first <= last < step.size
+    and is_letter_or_digit(step[first])
+    and is_letter_or_digit(step[last])
+    and every at in first..last { not may_separate(step[at]) }
+}
+
+pub spec fn Word.end(self) -> Int { @start + @text.size }
+
 pub fn read(network: Network, step: Str) -> List<Word> {
   claim every word in result { is_truly_named(network, word) }
+  claim every word in result { is_understood(network, word) }
+
+  // Each word is the text at its place, in order.
+  claim every word in result {
+    word.text.size > 0 and appears_at(step, word.text, word.start)
+  }
+
+  claim every at in 1..result.size { result[at - 1].end() <= result[at].start }
+
+  // No letter or digit is dropped, and no word is cut in two.
+  claim every last in 0..step.size {
+    every first in 0..=last {
+      if is_unbroken(step, first, last) {
+        any word in result { word.start <= first and last < word.end() }
+      }
+    }
+  }
 
   var words = List<Word>()
   spans = split(step)
   for at, (start, end) in spans {
+    invariant words.size == at
+    invariant every done, word in words {
+      word.start == spans[done].0 and word.end() == spans[done].1
+    }
+
     text = step[start..end]
     next: Role = if spans.get(at + 1) is some((from, to)) { role_of(step[from..to]) } else { :stop }
     meaning: Meaning = if network.find(text) is some(asset) {
@@ -82,8 +134,15 @@ pub fn is_separator(c: Char) -> Bool {
 
 // Returns where each word, and each mark that has a role, starts and ends.
 fn split(step: Str) -> List<(Size, Size)> {
+  claim are_in_order(result, step.size) and keep_words_whole(result, step, step.size)
+
   var spans = List<(Size, Size)>(), start: Size = 0
   for (at, c) in unicode.char_indices(step) {
+    invariant start <= step.size
+      and are_in_order(spans, start)
+      and keep_words_whole(spans, step, start)
+    invariant start == 0 or may_separate(step[start - 1])
+
     if not is_separator(c) { continue }
     add_word(edit spans, step[start..at], start)
     start = at + c.utf8_size()
@@ -96,13 +155,41 @@ fn split(step: Str) -> List<(Size, Size)> {
 
 // Adds the word without the quotes or other marks around it, and then its full stop if it has one.
 fn add_word(edit spans: List<(Size, Size)>, text: Str, start: Size) {
-  (leading, rest) = unicode.split_prefix_where(text, c => unicode.is_punctuation_or_symbol(c))
-  word = unicode.trim_where(rest, c => unicode.is_punctuation_or_symbol(c))
+  proved require are_in_order(spans, start)
+  claim are_in_order(spans, start + text.size) and (old spans).is_prefix_of(spans)
+  claim every at, byte in text.bytes {
+    if is_letter_or_digit(byte) {
+      spans.size > old spans.size
+        and spans[old spans.size].0 <= start + at < spans[old spans.size].1
+    }
+  }
+
+  leading = leading_marks(text)
+  word = without_trailing_marks(text[leading.size..])
   end = start + leading.size + word.size
   if not word.is_empty() { spans.push((start + leading.size, end)) }
   if text.find_last('.') is some(at) and (word.is_empty() or start + at >= end) {
     spans.push((start + at, start + at + 1))
   }
+}
+
+fn is_mark(c: Char) -> Bool {
+  claim if c is 'a'..='z' | 'A'..='Z' | '0'..='9' { not result }
+
+  unicode.is_punctuation_or_symbol(c)
+}
+
+fn leading_marks(text: Str) -> Str {
+  claim text.starts_with(result) and every byte in result.bytes { not is_letter_or_digit(byte) }
+
+  unicode.split_prefix_where(text, c => is_mark(c)).0
+}
+
+fn without_trailing_marks(text: Str) -> Str {
+  claim text.starts_with(result)
+  claim every byte in text.bytes[result.size..] { not is_letter_or_digit(byte) }
+
+  unicode.split_suffix_where(text, c => is_mark(c)).0
 }
 
 // A listed name may also be buried in a longer word, as in "cut-P3".
@@ -136,4 +223,19 @@ fn is_in_street_name(earlier: [Word], before: Str, text: Str) -> Bool {
     and earlier.last() is some(word)
     and before[word.start + word.text.size..].is_blank()
     and word.is_a(:ordinary)
+}
+
+spec fn are_in_order(spans: [(Size, Size)], limit: Int) -> Bool {
+  (every span in spans { span.0 < span.1 <= limit })
+    and every at in 1..spans.size { spans[at - 1].1 <= spans[at].0 }
+}
+
+spec fn keep_words_whole(spans: [(Size, Size)], step: [u8], done: Int) -> Bool {
+  every last in 0..done {
+    every first in 0..=last {
+      if is_unbroken(step, first, last) {
+        any span in spans { span.0 <= first and last < span.1 }
+      }
+    }
+  }
 }
