@@ -5,29 +5,67 @@ part of sentence
 
 // For each command that isn't plain, returns where its clause starts and the first word in the way.
 fn find_words_in_the_way(network: Network, step: [Word]) -> Map<Size, Text> {
+  claim are_judged(network, step, result, step.size)
+
   var in_the_way = Map<Size, Text>()
 
   // The words that start the sentence's parts so far, and how far its latest command reached.
   // A comma or a full stop in a valve's place doesn't start a new part.
   var heads = List<Word>(), reached: Size = 0
   var next: Size = 0
+  spec var since = 0
   while next < step.size {
+    invariant next <= step.size + 1 and (next > step.size or starts_part(step, next))
+    invariant are_judged(network, step, in_the_way, next)
+    invariant 0 <= since <= next and starts_sentence(step, since)
+    invariant every position: Position {
+      if are_known(heads, position) { are_plain_parts(network, step, since, next, position) }
+    }
+
+    invariant if heads.size == 0 {
+      reached <= next and every earlier in since..next { not heads_part(step, earlier) }
+    }
+
+    invariant every at in next..reached { is_within_a_command(network, step, at) }
+
     start = next
     end = end_of_part(step, start)
     next = end + 1
-    if start > reached and ends_sentence(step, start - 1) { heads.clear() }
+    if start > reached and ends_sentence(step, start - 1) {
+      heads.clear()
+      spec since = start
+    }
+
+    prove every at in start..next {
+      if heads_part(step, at) { is_head(step, start, at) and at < end }
+    }
+
     head = start + (step[start..end].find_where(word => not word.is_a(:filler)) else continue)
+    prove is_head(step, start, head)
+    prove every at in start..next {
+      if heads_part(step, at) { at == head }
+    }
+
+    prove every position: Position {
+      if are_known(heads, position) { are_plain_parts(network, step, since, head, position) }
+    }
+
     is_own_part = head >= reached
     if step[head].meaning is :other(:moves(position)) {
       (stop, is_over) = read_command(network, step, head + 1, position)
       if not is_over { in_the_way[start] = step[stop].text }
       if first_stray_head(heads, position) is some(word) { in_the_way[start] = word }
+      prove in_the_way.has(start) or is_plain(network, step, head, position)
       reached = stop
     } else if find_buried_command(step[start..end]) is some(position) {
       in_the_way[start] = first_stray_head(heads, position) else step[head].text
     }
 
+    spec known = heads
     if is_own_part { heads.push(step[head]) }
+    prove every position: Position {
+      if are_known(heads, position) { are_known(known, position) }
+    }
   }
 
   in_the_way
@@ -35,6 +73,10 @@ fn find_words_in_the_way(network: Network, step: [Word]) -> Map<Size, Text> {
 
 // A part ends at a full stop, and at a comma, "and" or "then" that isn't between two names.
 fn end_of_part(step: [Word], start: Size) -> Size {
+  proved require start <= step.size
+  claim start <= result <= step.size and (result == step.size or ends_part(step, result))
+  claim every at in start..result { not ends_part(step, at) }
+
   for at in start..step.size {
     if step[at].is_a(:stop) or (step[at].is_a(:joins) and not is_between_names(step, at)) {
       return at
@@ -52,6 +94,8 @@ fn is_between_names(step: [Word], at: Size) -> Bool {
 }
 
 fn first_stray_head(heads: [Word], position: Position) -> Text? {
+  claim (result is none) == are_known(heads, position)
+
   for at, word in heads {
     says_when = at == 0 and position == :open and word.is_among(vocabulary.before_opening)
     if not is_verb(word) and not says_when { return word.text }
@@ -62,17 +106,34 @@ fn first_stray_head(heads: [Word], position: Position) -> Text? {
 
 // Reads what follows the verb. Returns where it stopped, and whether the command was over there.
 fn read_command(network: Network, step: [Word], start: Size, position: Position) -> (Size, Bool) {
+  proved require 1 <= start <= step.size
+  claim if result.1 { has_plain_tail(network, step, start - 1, position) }
+  claim result.0 <= step.size
+    and every at in start..result.0 { is_within(network, step, start - 1, position, at) }
+
   list = step[start..end_of_list(step, start)]
   names = list[..list.find_last_where(word => is_like_name(word)).map(at => at + 1) else 0]
+  prove if names.size > 0 {
+    is_object(step, start - 1, start + names.size - 1)
+      and is_like_name(step[start + names.size - 1])
+  }
+
   if find_stray_in_list(names) is some(at) { return (start + at, false) }
 
+  prove not list_goes_on(step, start + names.size)
+  prove names == step[start..start + names.size]
   var at = start + names.size
   while at < step.size and not ends_command(step, at) {
+    invariant start + names.size <= at <= step.size
+      and are_allowed(network, step, names, position, start + names.size, at)
+
+    prove is_plain_up_to(network, step, start - 1, position, at)
     size = allowed_size(network, step[at..], names, position)
     if size == 0 { return (at, false) }
     at += size
   }
 
+  prove is_plain_up_to(network, step, start - 1, position, at)
   (at, true)
 }
 
@@ -81,8 +142,12 @@ fn is_like_name(word: Word) -> Bool { word.is_name() and name_prefix(word.text) 
 
 // As in "Shut V3 and crack V4" or "Close the V3 main and V4".
 fn find_stray_in_list(list: [Word]) -> Size? {
+  claim if result is some(at) { at < list.size } else { is_plain_list(list) }
+
   var expects_name = true
   for at, word in list {
+    invariant if expects_name { is_before_name(list, at) }
+
     if is_like_name(word) or word.is_a(:joins) {
       expects_name = word.is_a(:joins)
     } else if not is_harmless(word)
@@ -96,6 +161,9 @@ fn find_stray_in_list(list: [Word]) -> Size? {
 
 // Returns how many of the first words make up one thing that may follow these names, or 0.
 fn allowed_size(network: Network, rest: [Word], names: [Word], position: Position) -> Size {
+  claim result == 0 or is_allowed(network, rest, result, names, position)
+  claim result <= rest.size
+
   word = rest[0]
   if is_harmless(word) or is_pause(word) { return 1 }
   if word.is_among(vocabulary.before_place) {
@@ -110,8 +178,12 @@ fn allowed_size(network: Network, rest: [Word], names: [Word], position: Positio
 
 // Returns how many of the first words name pipes, a street, or the place of one of the valves.
 fn place_size(network: Network, rest: [Word], names: [Word]) -> Size {
+  claim result == 0 or (result <= rest.size and is_place(network, rest[..result], names))
+
   var size = words.street_size(network, rest)
   for name in names {
+    invariant size == 0 or (size <= rest.size and is_place(network, rest[..size], names))
+
     if name.meaning is :name(:valve(valve)) {
       size = max(size, words.phrase_size(network.valves[valve].place, rest))
     }
@@ -120,6 +192,11 @@ fn place_size(network: Network, rest: [Word], names: [Word]) -> Size {
   // In "on P3 and P4", the "and" doesn't start another instruction.
   var at: Size = 0
   while names_pipe(rest[at..].first_items(1)) {
+    invariant size == 0 or (size <= rest.size and is_place(network, rest[..size], names))
+    invariant at % 2 == 0 and at <= rest.size and every done in 0..at {
+      if done % 2 == 0 { rest[done].meaning is :name(:pipe(_)) } else { rest[done].is_a(:joins) }
+    }
+
     size = max(size, at + 1)
     if not has_role(rest[at + 1..].first_items(1), :joins) { break }
     at += 2
@@ -130,8 +207,13 @@ fn place_size(network: Network, rest: [Word], names: [Word]) -> Size {
 
 // Returns how many of the first words say how far to open a valve, as "a quarter turn" does.
 fn amount_size(rest: [Word]) -> Size {
+  claim result == 0 or is_amount(rest, result)
+
   var size: Size = 0
   for at, word in rest {
+    invariant size == 0 or is_amount(rest, size)
+    invariant every done in 0..at { may_be_in_amount(rest, done) }
+
     if word.is_a(:partly) or (at > 0 and word.is_among(vocabulary.ends_amount)) {
       size = at + 1
     } else if not word.is_among(vocabulary.within_amount) and not counts_turns(rest[at..]) {
@@ -152,6 +234,8 @@ fn counts_turns(rest: [Word]) -> Bool {
 
 // Whether the sentence ends with this word, or its next instruction begins after it.
 fn ends_command(step: [Word], at: Size) -> Bool {
+  claim result == is_over_at(step, at)
+
   if ends_sentence(step, at) { return true }
   if is_pause(step[at]) { starts_with_verb(step[at + 1..]) } else { step[at].is_a(:joins) }
 }
@@ -173,6 +257,8 @@ fn is_pause(word: Word) -> Bool { word.text is "," | "." }
 fn is_harmless(word: Word) -> Bool { word.is_a(:filler) or word.is_among(vocabulary.valve_nouns) }
 
 fn starts_with_verb(words: [Word]) -> Bool {
+  claim result == has_verb_first(words)
+
   words.first_where(word => not word.is_a(:filler)) is some(first) and is_verb(first)
 }
 
@@ -182,5 +268,24 @@ fn is_verb(word: Word) -> Bool {
     :other(:moves(_) | :looks | :spares_pipes) => true
     :other(:works | :may_work) => not word.text.lower_ascii().ends_with("ing")
     else => false
+  }
+}
+
+spec fn are_known(heads: [Word], position: Position) -> Bool {
+  every at, word in heads {
+    is_verb(word) or (at == 0 and position == :open and word.is_among(vocabulary.before_opening))
+  }
+}
+
+// Whether each command that starts before `end` is plain, or else has a word in its way.
+spec fn are_judged(network: Network, step: [Word], in_the_way: Map<Size, Text>, end: Int) -> Bool {
+  every start in 0..min(end, step.size) {
+    every verb in start..step.size {
+      if starts_part(step, start)
+          and is_head(step, start, verb)
+          and step[verb].meaning is :other(:moves(position)) {
+        in_the_way.has(start) or is_plain(network, step, verb, position)
+      }
+    }
   }
 }

@@ -3,11 +3,11 @@
 // A misreading must never make a live pipe look safe. So a valve is operated only by a plain
 // command, a pipe that's named is opened up unless the verb is known to be harmless, and whatever
 // falls between is a doubt, for which the step is flagged.
-part plain
+part plain, plain_rule, reading_rule, proofs/sentence
 
 import ./network { Network, Position, name_prefix }
 import ./vocabulary { Role }
-import ./words { Word }
+import ./words { Word, is_phrase, is_street }
 
 pub type Action =
   | move(Size, Position)
@@ -47,31 +47,71 @@ pub spec fn is_named_in(step: [Word], action: Action) -> Bool {
   }
 }
 
+// An action, and the position of the word that gives it. One that comes from a clause as a whole is
+// placed at the clause's end.
+pub data Finding { at: Size, action: Action }
+
 // Returns the step's actions, in the order that they're written.
 pub fn actions(network: Network, step: [Word]) -> List<Action> {
+  claim result == findings(network, step).map(finding => finding.action)
   claim every action in result { is_named_in(step, action) }
 
-  var actions = List<Action>()
+  findings(network, step).map(finding => finding.action)
+}
+
+fn findings(network: Network, step: [Word]) -> List<Finding> {
+  claim every finding in result { is_named_in(step, finding.action) }
+  claim every finding in result { may_give(network, step, finding.at, finding.action) }
+  claim every at in 1..result.size { result[at - 1].at <= result[at].at }
+
+  var found = List<Finding>()
   in_the_way = find_words_in_the_way(network, step)
-  for (start, end) in clauses(step) {
+  spans = clauses(step)
+  for index, (start, end) in spans {
+    invariant every finding in found { index > 0 and finding.at <= spans[index - 1].1 }
+
     clause = Clause.new(step[start..end], step, in_the_way.get(start))
     for at in start..end {
-      if action_for(step[at], clause.use_of(at - start)) is some(action) { actions.push(action) }
-    }
+      invariant every finding in found { finding.at <= at }
 
-    asides = clause.asides()
-    if clause.lacks_valve() or asides.any(aside => aside.lacks_valve()) {
-      actions.push(:doubt(:no_valve_named))
-    }
-
-    if clause.lacks_pipe() or asides.any(aside => aside.lacks_pipe()) {
-      actions.push(:doubt(:no_pipe_named))
-    }
-
-    if clause.refers_to_pipes() or asides.any(aside => aside.may_open_up_pipes()) {
-      for word in step {
-        if word.meaning is :name(:pipe(pipe)) { actions.push(:open_up(pipe)) }
+      use = clause.use_of(at - start)
+      proof use_is_fair(network, step, start, end, in_the_way, at, use)
+      if action_for(step[at], use) is some(action) {
+        prove may_give(network, step, at, action)
+        found.push(Finding { at, action })
       }
+    }
+
+    for action in clause.implied_actions() {
+      invariant every finding in found { finding.at <= end }
+
+      prove may_give(network, step, end, action)
+      found.push(Finding { at: end, action })
+    }
+  }
+
+  found
+}
+
+// Returns what the clause does to a valve or a pipe that it doesn't name.
+fn Clause.implied_actions(self) -> List<Action> {
+  claim every action in result {
+    action is :doubt(_) | :open_up(_) and is_named_in(@step, action)
+  }
+
+  var actions = List<Action>()
+  asides = @asides()
+  if @lacks_valve() or asides.any(aside => aside.lacks_valve()) {
+    actions.push(:doubt(:no_valve_named))
+  }
+
+  if @lacks_pipe() or asides.any(aside => aside.lacks_pipe()) {
+    actions.push(:doubt(:no_pipe_named))
+  }
+
+  if @refers_to_pipes() or asides.any(aside => aside.may_open_up_pipes()) {
+    for word in @step {
+      if word.meaning is :name(:pipe(pipe)) { actions.push(:open_up(pipe)) }
     }
   }
 
@@ -97,8 +137,20 @@ fn action_for(word: Word, use: Use) -> Action? {
 // Returns where each clause starts and ends. One ends at a full stop, and at a comma, "and" or
 // "then" that doesn't just lead to another name.
 fn clauses(step: [Word]) -> List<(Size, Size)> {
+  claim every span in result { is_clause(step, span.0, span.1) }
+  claim result.size > 0 and result[0].0 == 0 and result[result.size - 1].1 == step.size
+  claim every at in 1..result.size { result[at].0 == result[at - 1].1 + 1 }
+
   var clauses = List<(Size, Size)>(), start: Size = 0
   for at, word in step {
+    invariant start <= at and starts_clause(step, start) and is_unbroken(step, start, at)
+    invariant if clauses.size == 0 {
+      start == 0
+    } else {
+      clauses[0].0 == 0 and start == clauses[clauses.size - 1].1 + 1
+    }
+
+    prove starts_with_name(step[at..]) == leads_to_name(step, at)
     if word.is_a(:stop) or (word.is_a(:joins) and not starts_with_name(step[at..])) {
       clauses.push((start, at))
       start = at + 1
@@ -110,6 +162,8 @@ fn clauses(step: [Word]) -> List<(Size, Size)> {
 }
 
 fn starts_with_name(words: [Word]) -> Bool {
+  claim result == leads_to_name(words, 0)
+
   words.first_where(word => not is_list_padding(word)) is some(first) and first.is_name()
 }
 
@@ -128,6 +182,7 @@ type Kind =
 
 // `in_the_way` is the first word that keeps a command from being plain.
 type Clause { words: [Word], step: [Word], kind: Kind, in_the_way: Text? }
+  claim is_kind_of(@words, @kind)
 
 fn Clause.new(words: [Word], step: [Word], take in_the_way: Text?) -> Clause {
   Clause { words, step, kind: kind_of(words), in_the_way }
@@ -150,6 +205,8 @@ fn Clause.asides(self) -> List<Clause> {
 }
 
 fn kind_of(words: [Word]) -> Kind {
+  claim is_kind_of(words, result)
+
   head = words.find_where(word => not word.is_a(:filler)) else return :unknown
   match words[head].meaning {
     :other(:moves(position)) => :command(position, end_of_list(words, head + 1))
@@ -162,8 +219,23 @@ fn kind_of(words: [Word]) -> Kind {
 
 // Returns the position after the last name in a list such as "the valves V1, V2 and V3".
 fn end_of_list(words: [Word], start: Size) -> Size {
+  proved require start <= words.size
+  claim start <= result <= words.size and (result == start or words[result - 1].is_name())
+  claim every at in start..result { words[at].is_name() or is_list_padding(words[at]) }
+  claim every name in result..words.size {
+    if words[name].is_name() and is_padding(words, result, name) {
+      result > start and every at in result..name { not words[at].is_a(:joins) }
+    }
+  }
+
   var end = start, expects_name = true
   for at in start..words.size {
+    invariant start <= end <= at
+      and (end == start or words[end - 1].is_name())
+      and is_padding(words, end, at)
+    invariant every done in start..at { words[done].is_name() or is_list_padding(words[done]) }
+    invariant expects_name == (end == start or any done in end..at { words[done].is_a(:joins) })
+
     if words[at].is_name() and expects_name {
       (end, expects_name) = (at + 1, false)
     } else if words[at].is_a(:joins) {
@@ -218,6 +290,8 @@ fn Clause.has_unknown_purpose(self) -> Bool {
 }
 
 fn Clause.use_of(self, at: Size) -> Use {
+  claim is_use_of(@words, @step, @in_the_way is not none, at, result)
+
   match @words[at].meaning {
     :name(:valve(_)) => @use_of_valve(at)
     :name(:pipe(_)) if @opens_up_pipe(at) => :opens_up
@@ -253,6 +327,8 @@ fn Clause.use_of_object(self, position: Position, rest: [Word]) -> Use {
 // Returns a word, from anywhere in the step, that leaves it uncertain whether a valve gets to this
 // position in time. Opening a valve partly, or early, still lets water through.
 fn hedge_against(step: [Word], position: Position) -> Text? {
+  claim if result is none { has_no_hedge(step, position) }
+
   has_pipe = names_pipe(step)
   hedge = try step.first_where(word => match word.meaning {
     :other(:hedges | :negates) => true

@@ -7,6 +7,7 @@ pub type Meaning = name(Asset) | unknown_name | other(Role)
 
 // A word or a punctuation mark. `start` is its offset in the step's bytes.
 pub data Word { text: Text, start: Size, meaning: Meaning, follows_colon_or_dash: Bool }
+  where text.size > 0
 
 pub fn Word.is_a(self, role: Role) -> Bool { @meaning == :other(role) }
 
@@ -59,9 +60,7 @@ pub fn read(network: Network, step: Str) -> List<Word> {
   claim every word in result { is_understood(network, word) }
 
   // Each word is the text at its place, in order.
-  claim every word in result {
-    word.text.size > 0 and appears_at(step, word.text, word.start)
-  }
+  claim every word in result { appears_at(step, word.text, word.start) }
 
   claim every at in 1..result.size { result[at - 1].end() <= result[at].start }
 
@@ -110,14 +109,26 @@ pub fn phrase_keys(phrase: Str) -> List<Text> {
 
 fn keys_of(words: [Word]) -> List<Text> { words.map(word => unicode.name_key(word.text)) }
 
+pub spec fn is_phrase(phrase: Str, words: [Word]) -> Bool {
+  words.map(word => unicode.name_key(word.text)) == phrase_keys(phrase)
+}
+
+pub spec fn is_street(network: Network, words: [Word]) -> Bool {
+  network.has_street(words.map(word => unicode.name_key(word.text)))
+}
+
 // Returns how many words the phrase has, if these words start with it, and otherwise 0.
 pub fn phrase_size(phrase: Str, words: [Word]) -> Size {
+  claim result == 0 or (result <= words.size and is_phrase(phrase, words[..result]))
+
   keys = phrase_keys(phrase)
   if keys_of(words.first_items(keys.size)) == keys { keys.size } else { 0 }
 }
 
 // Returns how many words the longest street that they start with has, or 0 if there's none.
 pub fn street_size(network: Network, words: [Word]) -> Size {
+  claim result == 0 or (result <= words.size and is_street(network, words[..result]))
+
   keys = keys_of(words.first_items(network.max_street_words))
   for size in reverse 1..keys.size + 1 {
     if network.has_street(keys[..size]) { return size }

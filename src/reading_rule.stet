@@ -1,0 +1,68 @@
+// What each word of a step may be read as, as the claims state it.
+part of sentence
+
+// A valve is operated only by a plain command, in a step that has no doubtful word.
+spec fn may_operate(network: Network, step: [Word], name: Int, position: Position) -> Bool {
+  opaque
+  has_no_hedge(step, position) and any verb in 0..name {
+    is_command(step, verb, position)
+      and is_object(step, verb, name)
+      and is_plain(network, step, verb, position)
+  }
+}
+
+spec fn has_no_hedge(step: [Word], position: Position) -> Bool {
+  every word in step {
+    word.meaning is not :other(:hedges | :negates)
+      and not (word.is_a(:partly) and position == :shut)
+  }
+}
+
+spec fn is_command(step: [Word], verb: Int, position: Position) -> Bool {
+  heads_clause(step, verb) and step[verb].is_a(:moves(position))
+}
+
+spec fn heads_clause(step: [Word], head: Int) -> Bool {
+  0 <= head < step.size
+    and any start in 0..=head { starts_clause(step, start) and is_head(step, start, head) }
+}
+
+spec fn starts_clause(step: [Word], at: Int) -> Bool { at == 0 or ends_clause(step, at - 1) }
+
+spec fn ends_clause(step: [Word], at: Int) -> Bool {
+  0 <= at < step.size
+    and (step[at].is_a(:stop) or (step[at].is_a(:joins) and not leads_to_name(step, at)))
+}
+
+spec fn leads_to_name(step: [Word], at: Int) -> Bool {
+  any name in at..step.size { is_padding(step, at, name) and step[name].is_name() }
+}
+
+spec fn is_unbroken(step: [Word], start: Int, end: Int) -> Bool {
+  every at in start..end { not ends_clause(step, at) }
+}
+
+spec fn is_clause(step: [Word], start: Int, end: Int) -> Bool {
+  0 <= start <= end <= step.size
+    and starts_clause(step, start)
+    and is_unbroken(step, start, end)
+    and (end == step.size or ends_clause(step, end))
+}
+
+// Whether the word may be read as this action.
+spec fn may_give(network: Network, step: [Word], at: Int, action: Action) -> Bool {
+  opaque
+  if at < 0 or at >= step.size { return action is :doubt(_) | :open_up(_) }
+  match step[at].meaning {
+    :other(_) => action is :doubt(_) | :open_up(_)
+    :unknown_name => action is :doubt(:unknown_name(name)) and name == step[at].text
+    :name(:pipe(pipe)) => action == :open_up(pipe)
+    :name(:valve(valve)) => match action {
+      :move(moved, position) => moved == valve and may_operate(network, step, at, position)
+      :confirm(checked, _) => checked == valve
+      :doubt(:not_operated(doubted) | :hedged(doubted, _) | :not_plain(doubted, _)) =>
+        doubted == valve
+      :doubt(_) | :open_up(_) => false
+    }
+  }
+}
