@@ -59,10 +59,75 @@ spec fn may_give(network: Network, step: [Word], at: Int, action: Action) -> Boo
     :name(:pipe(pipe)) => action == :open_up(pipe)
     :name(:valve(valve)) => match action {
       :move(moved, position) => moved == valve and may_operate(network, step, at, position)
-      :confirm(checked, _) => checked == valve
+      :confirm(checked, _) => checked == valve and not is_commanded(step, at)
       :doubt(:not_operated(doubted) | :hedged(doubted, _) | :not_plain(doubted, _)) =>
         doubted == valve
       :doubt(_) | :open_up(_) => false
     }
   }
+}
+
+// Whether the word may give no action at all, so that the step is neither flagged nor followed for
+// it.
+spec fn may_pass_over(step: [Word], at: Int) -> Bool {
+  opaque
+  0 <= at < step.size and match step[at].meaning {
+    :other(_) => true
+    :unknown_name => false
+    :name(:valve(_)) => not is_commanded(step, at) and every verb in 0..at {
+      if step[verb].meaning is :other(:moves(_)) and is_unbroken(step, verb, at) {
+        is_excused(step, verb, at)
+      }
+    }
+    :name(:pipe(_)) => any head in 0..at {
+      heads_clause(step, head)
+        and is_unbroken(step, head, at)
+        and spares(step, head, at)
+        and every other in head..step.size {
+          if is_unbroken(step, head, other) { not is_work(step, other) }
+        }
+    }
+  }
+}
+
+spec fn is_commanded(step: [Word], name: Int) -> Bool {
+  any verb in 0..min(name, step.size) {
+    step[verb].meaning is :other(:moves(position))
+      and is_command(step, verb, position)
+      and is_object(step, verb, name)
+  }
+}
+
+// The valve is a landmark, or else the verb is forbidden ("not shut", "or shut") or only says how
+// something stands ("the shut valve", "is shut").
+spec fn is_excused(step: [Word], verb: Int, name: Int) -> Bool {
+  0 <= verb < name < step.size
+    and ((any at in verb..name { step[at].is_a(:locates) })
+      or (verb > 0 and is_no_order(step[verb - 1])))
+}
+
+spec fn is_no_order(before_verb: Word) -> Bool {
+  before_verb.meaning is :other(:negates | :article | :links)
+    or before_verb.is_among(vocabulary.alternatives)
+}
+
+// Whether the first word of a clause is known to leave this pipe alone, as "Flush" does, or "Open"
+// with something else to open.
+spec fn spares(step: [Word], head: Int, pipe: Int) -> Bool {
+  0 <= head < pipe < step.size and match step[head].meaning {
+    :other(:looks | :spares_pipes | :moves(:shut)) => true
+    :other(:moves(:open)) => not is_padding(step, head + 1, pipe)
+    :other(:negates) => step[head + 1].meaning is :other(:moves(_))
+    else => false
+  }
+}
+
+// "About the repair" only speaks of work.
+spec fn is_work(step: [Word], at: Int) -> Bool {
+  0 <= at < step.size
+    and (step[at].is_a(:may_work)
+      or (step[at].is_a(:works)
+        and not (at >= 2
+          and step[at - 1].is_a(:article)
+          and step[at - 2].meaning is :other(:concerns | :reorders | :looks))))
 }

@@ -63,16 +63,21 @@ fn findings(network: Network, step: [Word]) -> List<Finding> {
   claim every finding in result { is_named_in(step, finding.action) }
   claim every finding in result { may_give(network, step, finding.at, finding.action) }
   claim every at in 1..result.size { result[at - 1].at <= result[at].at }
+  claim every at in 0..step.size {
+    may_pass_over(step, at) or any finding in result { finding.at == at }
+  }
 
   var found = List<Finding>()
   in_the_way = find_words_in_the_way(network, step)
   spans = clauses(step)
   for index, (start, end) in spans {
     invariant every finding in found { index > 0 and finding.at <= spans[index - 1].1 }
+    invariant are_accounted_for(step, found, if index == 0 { 0 } else { spans[index - 1].1 + 1 })
 
     clause = Clause.new(step[start..end], step, in_the_way.get(start))
     for at in start..end {
       invariant every finding in found { finding.at <= at }
+      invariant are_accounted_for(step, found, at)
 
       use = clause.use_of(at - start)
       proof use_is_fair(network, step, start, end, in_the_way, at, use)
@@ -82,8 +87,10 @@ fn findings(network: Network, step: [Word]) -> List<Finding> {
       }
     }
 
+    prove end == step.size or may_pass_over(step, end)
     for action in clause.implied_actions() {
       invariant every finding in found { finding.at <= end }
+      invariant are_accounted_for(step, found, end + 1)
 
       prove may_give(network, step, end, action)
       found.push(Finding { at: end, action })
@@ -263,6 +270,12 @@ fn speaks_of_a_position(words: [Word]) -> Bool {
 }
 
 fn Clause.has_work(self) -> Bool {
+  claim if not result {
+    every at, word in @words {
+      if word.is_a(:works) { not is_work(@words, at) }
+    }
+  }
+
   for at, word in @words {
     if word.is_a(:works) and not is_only_spoken_of(@words[..at]) { return true }
   }
@@ -300,6 +313,9 @@ fn Clause.use_of(self, at: Size) -> Use {
 }
 
 fn Clause.use_of_valve(self, at: Size) -> Use {
+  proved require at < @words.size and @words[at].meaning is :name(:valve(_))
+  claim is_use_of(@words, @step, @in_the_way is not none, at, result)
+
   if @kind is :command(position, end) and at < end {
     return @use_of_object(position, @words[end..])
   }
@@ -342,6 +358,13 @@ fn hedge_against(step: [Word], position: Position) -> Text? {
 
 // As in "Cut P3 between V2 and V3".
 fn Clause.is_landmark(self, at: Size) -> Bool {
+  claim if result {
+    any start in 0..at {
+      @words[start].is_a(:locates)
+        and every later in start..@words.size { @words[later].meaning is not :other(:moves(_)) }
+    }
+  }
+
   start = @words[..at].find_last_where(word => word.is_a(:locates)) else return false
   at < end_of_list(@words, start + 1) and not speaks_of_a_position(@words[start..])
 }
@@ -377,6 +400,12 @@ fn find_buried_command(words: [Word]) -> Position? {
 // As in "Never open V10: shut boundary valve V4", but not "Do not open or shut V4" or "Do not shut
 // V3 while V4 is open".
 fn has_unforbidden_verb(words: [Word]) -> Bool {
+  claim if not result {
+    every at in 1..words.size {
+      if words[at].meaning is :other(:moves(_)) { is_no_order(words[at - 1]) }
+    }
+  }
+
   for at in 1..words.size {
     if words[at].meaning is :other(:moves(_))
         and words[at - 1].meaning is not :other(:negates | :article | :links)
@@ -404,6 +433,9 @@ fn Clause.use_in_look(self) -> Use {
 }
 
 fn Clause.opens_up_pipe(self, at: Size) -> Bool {
+  proved require at < @words.size and @words[at].meaning is :name(:pipe(_))
+  claim result or is_spared(@words, at)
+
   if @has_work() or has_role(@words, :may_work) or @has_unknown_purpose() { return true }
   match @kind {
     :command(position, end) => position == :open and (at < end or not @names_own_valve())
