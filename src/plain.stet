@@ -6,6 +6,7 @@ part of sentence
 // For each command that isn't plain, returns where its clause starts and the first word in the way.
 fn find_words_in_the_way(network: Network, step: [Word]) -> Map<Size, Text> {
   claim are_judged(network, step, result, step.size)
+  claim if is_bare(step) { not result.has(0) }
 
   var in_the_way = Map<Size, Text>()
 
@@ -16,6 +17,8 @@ fn find_words_in_the_way(network: Network, step: [Word]) -> Map<Size, Text> {
   spec var since = 0
   while next < step.size {
     invariant next <= step.size + 1 and (next > step.size or starts_part(step, next))
+    invariant if is_bare(step) { not in_the_way.has(0) }
+    invariant if next == 0 { heads.size == 0 }
     invariant are_judged(network, step, in_the_way, next)
     invariant 0 <= since <= next and starts_sentence(step, since)
     invariant every position: Position {
@@ -107,6 +110,7 @@ fn first_stray_head(heads: [Word], position: Position) -> Text? {
 // Reads what follows the verb. Returns where it stopped, and whether the command was over there.
 fn read_command(network: Network, step: [Word], start: Size, position: Position) -> (Size, Bool) {
   proved require 1 <= start <= step.size
+  claim if is_bare(step) and start == 1 { result.1 }
   claim if result.1 { has_plain_tail(network, step, start - 1, position) }
   claim result.0 <= step.size
     and every at in start..result.0 { is_within(network, step, start - 1, position, at) }
@@ -143,6 +147,7 @@ fn is_like_name(word: Word) -> Bool { word.is_name() and name_prefix(word.text) 
 // As in "Shut V3 and crack V4" or "Close the V3 main and V4".
 fn find_stray_in_list(list: [Word]) -> Size? {
   claim if result is some(at) { at < list.size } else { is_plain_list(list) }
+  claim if result is some(at) { not is_like_name(list[at]) }
 
   var expects_name = true
   for at, word in list {
@@ -163,6 +168,7 @@ fn find_stray_in_list(list: [Word]) -> Size? {
 fn allowed_size(network: Network, rest: [Word], names: [Word], position: Position) -> Size {
   claim result == 0 or is_allowed(network, rest, result, names, position)
   claim result <= rest.size
+  claim if rest[0].is_a(:filler) or is_pause(rest[0]) { result == 1 }
 
   word = rest[0]
   if is_harmless(word) or is_pause(word) { return 1 }

@@ -131,3 +131,18 @@ spec fn is_work(step: [Word], at: Int) -> Bool {
           and step[at - 1].is_a(:article)
           and step[at - 2].meaning is :other(:concerns | :reorders | :looks))))
 }
+
+// A step such as "Shut V1." or "Open V1 slowly.", which has to count.
+pub spec fn is_bare_command(step: [Word], valve: Size, position: Position) -> Bool {
+  is_bare(step) and step[0].is_a(:moves(position)) and step[1].meaning == :name(:valve(valve))
+}
+
+spec fn is_bare(step: [Word]) -> Bool {
+  step.size >= 2
+    and step[0].meaning is :other(:moves(_))
+    and step[1].meaning is :name(:valve(_))
+    and is_like_name(step[1])
+    and every at in 2..step.size {
+      step[at].is_a(:filler) or (step[at].is_a(:stop) and at == step.size - 1)
+    }
+}

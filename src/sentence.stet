@@ -55,6 +55,11 @@ pub data Finding { at: Size, action: Action }
 pub fn actions(network: Network, step: [Word]) -> List<Action> {
   claim result == findings(network, step).map(finding => finding.action)
   claim every action in result { is_named_in(step, action) }
+  claim every valve: Size {
+    every position: Position {
+      if is_bare_command(step, valve, position) { result == [:move(valve, position)] }
+    }
+  }
 
   findings(network, step).map(finding => finding.action)
 }
@@ -67,19 +72,37 @@ fn findings(network: Network, step: [Word]) -> List<Finding> {
     may_pass_over(step, at) or any finding in result { finding.at == at }
   }
 
+  claim if is_bare(step) { is_just_the_move(step, result) }
+
   var found = List<Finding>()
   in_the_way = find_words_in_the_way(network, step)
   spans = clauses(step)
   for index, (start, end) in spans {
     invariant every finding in found { index > 0 and finding.at <= spans[index - 1].1 }
+    invariant if is_bare(step) {
+      if index == 0 {
+        found.size == 0
+      } else {
+        spans[index - 1].1 >= 2 and is_just_the_move(step, found)
+      }
+    }
+
     invariant are_accounted_for(step, found, if index == 0 { 0 } else { spans[index - 1].1 + 1 })
 
     clause = Clause.new(step[start..end], step, in_the_way.get(start))
     for at in start..end {
       invariant every finding in found { finding.at <= at }
+      invariant if is_bare(step) {
+        if at <= 1 { found.size == 0 } else { is_just_the_move(step, found) }
+      }
+
       invariant are_accounted_for(step, found, at)
 
       use = clause.use_of(at - start)
+      prove if is_bare(step) and at == 1 {
+        start == 0 and is_bare(clause.words) and clause.in_the_way is none
+      }
+
       proof use_is_fair(network, step, start, end, in_the_way, at, use)
       if action_for(step[at], use) is some(action) {
         prove may_give(network, step, at, action)
@@ -88,8 +111,10 @@ fn findings(network: Network, step: [Word]) -> List<Finding> {
     }
 
     prove end == step.size or may_pass_over(step, end)
+    prove if is_bare(step) { is_bare(clause.words) or clause.words.size == 0 }
     for action in clause.implied_actions() {
       invariant every finding in found { finding.at <= end }
+      invariant if is_bare(step) { is_just_the_move(step, found) }
       invariant are_accounted_for(step, found, end + 1)
 
       prove may_give(network, step, end, action)
@@ -105,6 +130,8 @@ fn Clause.implied_actions(self) -> List<Action> {
   claim every action in result {
     action is :doubt(_) | :open_up(_) and is_named_in(@step, action)
   }
+
+  claim if is_bare(@step) and (is_bare(@words) or @words.size == 0) { result.size == 0 }
 
   var actions = List<Action>()
   asides = @asides()
@@ -199,6 +226,8 @@ fn Clause.new(words: [Word], step: [Word], take in_the_way: Text?) -> Clause {
 // collar off". It can add a flag, and never operates a valve. In a valve's command, it's in the way
 // already.
 fn Clause.asides(self) -> List<Clause> {
+  claim if is_bare(@words) or @words.size == 0 { result.size == 0 }
+
   var asides = List<Clause>()
   if @kind is :command(..) and @names_own_valve() { return asides }
   for at in 1..@words.size {
@@ -270,6 +299,7 @@ fn speaks_of_a_position(words: [Word]) -> Bool {
 }
 
 fn Clause.has_work(self) -> Bool {
+  claim if result { has_role(@words, :works) }
   claim if not result {
     every at, word in @words {
       if word.is_a(:works) { not is_work(@words, at) }
@@ -303,6 +333,10 @@ fn Clause.has_unknown_purpose(self) -> Bool {
 }
 
 fn Clause.use_of(self, at: Size) -> Use {
+  claim if is_bare(@step) and is_bare(@words) and at == 1 and @in_the_way is none {
+    result is :operates(position) and @words[0].is_a(:moves(position))
+  }
+
   claim is_use_of(@words, @step, @in_the_way is not none, at, result)
 
   match @words[at].meaning {
@@ -370,6 +404,8 @@ fn Clause.is_landmark(self, at: Size) -> Bool {
 }
 
 fn Clause.names_own_valve(self) -> Bool {
+  claim if is_bare(@words) { result }
+
   for at, word in @words {
     if word.meaning is :name(:valve(_)) and not @is_landmark(at) { return true }
   }

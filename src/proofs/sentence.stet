@@ -8,7 +8,11 @@ spec fn are_accounted_for(step: [Word], found: [Finding], end: Int) -> Bool {
 }
 
 spec fn is_kind_of(words: [Word], kind: Kind) -> Bool {
-  kind is :unknown or any head in 0..words.size {
+  if kind is :unknown {
+    return words.size == 0 or words[0].meaning is not :other(:moves(_))
+  }
+
+  any head in 0..words.size {
     is_head(words, 0, head) and match kind {
       :command(position, end) => words[head].is_a(:moves(position))
         and head < end <= words.size
@@ -187,4 +191,10 @@ proof fn pipe_is_passed_over(step: [Word], start: Int, end: Int, pipe: Int) {
       if is_unbroken(step, start + head, other) { not is_work(step, other) }
     }
   }
+}
+
+spec fn is_just_the_move(step: [Word], found: [Finding]) -> Bool {
+  found.size == 1
+    and found[0].action is :move(valve, position)
+    and is_bare_command(step, valve, position)
 }
