@@ -40,6 +40,8 @@ pub type Network {
   // Every listed name finds its own pipe or valve, so none is hidden by another.
   claim every at, pipe in @pipes { @assets.get(unicode.name_key(pipe.name)) == :pipe(at) }
   claim every at, valve in @valves { @assets.get(unicode.name_key(valve.name)) == :valve(at) }
+  claim every pipe in @pipes { has_digit(pipe.name) }
+  claim every valve in @valves { has_digit(valve.name) }
   claim every source in @sources { source.junction < @exits.size }
   // Each pipe and valve is an exit from both of its ends, and there are no other exits.
   claim every pipe in @pipes { has_both_ways(@exits, pipe.from, pipe.to, none) }
@@ -77,20 +79,36 @@ pub spec fn are_ends(from: Int, to: Int, a: Int, b: Int) -> Bool {
   (from == a and to == b) or (from == b and to == a)
 }
 
+pub fn has_digit(text: Str) -> Bool { text.bytes.any(byte => byte.is_digit()) }
+
+// Whether this is a valid name, such as SV-104a, with no letter beyond ASCII.
+pub spec fn is_ascii_name(name: [u8]) -> Bool {
+  name.size > 0
+    and name[0].is_letter()
+    and (name[name.size - 1].is_letter() or name[name.size - 1].is_digit())
+    and (any byte in name { byte.is_digit() })
+    and every byte in name {
+      byte.is_letter() or byte.is_digit() or byte is '-' | '_' | '/' | '.'
+    }
+}
+
 pub fn Network.new() -> Network { Network {} }
 
 // Only the case of its letters may differ from the listed name. A near miss finds nothing.
 pub fn Network.find(self, name: Str) -> Asset? {
   claim if result is some(asset) { has_key(@pipes, @valves, asset, unicode.name_key(name)) }
   claim every at, pipe in @pipes {
-    if unicode.name_key(pipe.name) == unicode.name_key(name) { result == :pipe(at) }
+    if pipe.name == name { result == :pipe(at) }
   }
 
   claim every at, valve in @valves {
-    if unicode.name_key(valve.name) == unicode.name_key(name) { result == :valve(at) }
+    if valve.name == name { result == :valve(at) }
   }
 
-  @assets.get(unicode.name_key(name))
+  claim if has_digit(name) { result == @assets.get(unicode.name_key(name)) } else { result is none }
+
+  // Every name has a digit, so no word of the vocabulary can be one.
+  if has_digit(name) { @assets.get(unicode.name_key(name)) } else { none }
 }
 
 // Whether the word starts as a listed name does, so that V99 is like V1 and the road A38 isn't.
@@ -100,6 +118,9 @@ pub fn Network.has_names_like(self, word: Str) -> Bool {
 
 // Returns the letters before the first digit, if the word has a name's shape.
 pub fn name_prefix(word: Str) -> Text? {
+  claim if is_ascii_name(word) { result is not none }
+  claim if not has_digit(word) { result is none }
+
   (before, rest) = unicode.split_prefix_where(word, c => not c.is_digit())
   if rest.is_empty() { return none }
   (letters, _) = unicode.split_prefix_where(before, c => unicode.is_letter(c))
@@ -132,7 +153,7 @@ pub fn Network.add_source(edit self, take source: Source) {
 
 pub fn Network.add_pipe(edit self, take pipe: Pipe) {
   require pipe.from < @exits.size and pipe.to < @exits.size and pipe.street < @streets.size
-  proved require @find(pipe.name) is none
+  proved require has_digit(pipe.name) and @find(pipe.name) is none
   claim @pipes == old @pipes + [old pipe]
 
   if name_prefix(pipe.name) is some(prefix) { @name_prefixes.add(prefix) }
@@ -144,7 +165,7 @@ pub fn Network.add_pipe(edit self, take pipe: Pipe) {
 
 pub fn Network.add_valve(edit self, take valve: Valve) {
   require valve.from < @exits.size and valve.to < @exits.size
-  proved require @find(valve.name) is none
+  proved require has_digit(valve.name) and @find(valve.name) is none
   claim @valves == old @valves + [old valve]
 
   if name_prefix(valve.name) is some(prefix) { @name_prefixes.add(prefix) }

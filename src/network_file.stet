@@ -2,7 +2,7 @@
 import csv
 import system
 import unicode
-import ./network { Network, Pipe, Position, Source, Valve }
+import ./network { Network, Pipe, Position, Source, Valve, has_digit }
 import ./supply
 
 const columns = ["kind", "name", "from", "to", "normal", "street"]
@@ -128,7 +128,7 @@ fn Loader.check_name(self, row: Row) {
 // A name of this shape can't be mistaken for an ordinary word or a number in a sentence.
 fn is_valid_name(name: Str) -> Bool {
   chars = name.char_list()
-  chars.any(c => c.is_digit())
+  has_digit(name)
     and chars.all(c => unicode.is_letter(c) or c.is_digit() or c is '-' | '_' | '/' | '.')
     and unicode.is_letter(chars[0])
     and chars[chars.size - 1] is not '-' | '_' | '/' | '.'

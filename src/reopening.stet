@@ -1,5 +1,10 @@
 // Drafts the steps that put the network back to normal.
-import ./network { Network, Position }
+part proofs/reopening
+
+import ./sentence { is_bare_command }
+import ./words { Word, is_trimmed, is_understood }
+import ./vocabulary { Role, role_of }
+import ./network { Network, Position, has_digit, is_ascii_name }
 import ./procedure { Procedure }
 
 // Undoes the latest move first, so that a boundary valve that was opened to keep a street supplied

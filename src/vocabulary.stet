@@ -90,3 +90,22 @@ fn index_groups() -> Map<Text, Role> {
 }
 
 pub fn role_of(word: Str) -> Role { roles.get(word.lower_ascii()) else :ordinary }
+
+// A proof can't follow both the lowering and the lookup of a constant at once, so this parts them.
+proof fn has_role(word: Str, key: Str, role: Role) {
+  require word.lower_ascii() == key and roles.get(key) == role
+  claim role_of(word) == role
+}
+
+// The words that the reopening steps are drafted in.
+pub proof fn knows_drafted_words() {
+  claim role_of("Open") == :moves(:open) and role_of("Shut") == :moves(:shut)
+  claim role_of("slowly") == :filler and role_of(".") == :stop
+
+  prove every at in 0..6 { "slowly".lower_ascii()[at] == "slowly"[at] } by { cases at }
+
+  has_role("Open", "open", :moves(:open))
+  has_role("Shut", "shut", :moves(:shut))
+  has_role("slowly", "slowly", :filler)
+  has_role(".", ".", :stop)
+}

@@ -1,6 +1,6 @@
 // Splits a step into words, and says which of them are names.
 import unicode
-import ./network { Asset, Network, has_key, name_prefix }
+import ./network { Asset, Network, has_digit, has_key, name_prefix }
 import ./vocabulary { Role, role_of }
 
 pub type Meaning = name(Asset) | unknown_name | other(Role)
@@ -27,12 +27,11 @@ pub spec fn is_truly_named(network: Network, word: Word) -> Bool {
 
 // Whether a listed name is taken as that name, and a word of the vocabulary keeps its role.
 pub spec fn is_understood(network: Network, word: Word) -> Bool {
+  listed = if has_digit(word.text) { network.assets.get(unicode.name_key(word.text)) } else { none }
   match word.meaning {
-    :name(asset) => network.find(word.text) == asset
-    :unknown_name => network.find(word.text) is none
-      and (role_of(word.text) == :ordinary or resembles_name(network, word.text))
-    :other(role) => network.find(word.text) is none
-      and not network.has_names_like(word.text)
+    :name(asset) => listed == asset
+    :unknown_name => listed is none and (role_of(word.text) == :ordinary or has_digit(word.text))
+    :other(role) => listed is none
       and (role == role_of(word.text) or (role == :ordinary and word.text is "Close" | "Main"))
   }
 }
@@ -53,16 +52,29 @@ pub spec fn is_unbroken(step: [u8], first: Int, last: Int) -> Bool {
     and every at in first..last { not may_separate(step[at]) }
 }
 
+// Whether these bytes have no space in them, and no full stop at the end of anything else.
+pub spec fn is_trimmed(step: [u8], start: Int, end: Int) -> Bool {
+  0 <= start < end <= step.size
+    and (every at in start..end { step[at] != ' ' })
+    and (end == start + 1 or step[end - 1] != '.')
+}
+
 pub spec fn Word.end(self) -> Int { @start + @text.size }
 
 pub fn read(network: Network, step: Str) -> List<Word> {
   claim every word in result { is_truly_named(network, word) }
   claim every word in result { is_understood(network, word) }
 
+  // A near miss, such as V99, is never taken for an ordinary word.
+  claim every word in result {
+    if network.has_names_like(word.text) { word.is_name() }
+  }
+
   // Each word is the text at its place, in order.
   claim every word in result { appears_at(step, word.text, word.start) }
 
   claim every at in 1..result.size { result[at - 1].end() <= result[at].start }
+  claim every word in result { is_trimmed(step, word.start, word.end()) }
 
   // No letter or digit is dropped, and no word is cut in two.
   claim every last in 0..step.size {
@@ -146,16 +158,27 @@ pub fn is_separator(c: Char) -> Bool {
 // Returns where each word, and each mark that has a role, starts and ends.
 fn split(step: Str) -> List<(Size, Size)> {
   claim are_in_order(result, step.size) and keep_words_whole(result, step, step.size)
+  claim every span in result { is_trimmed(step, span.0, span.1) }
 
   var spans = List<(Size, Size)>(), start: Size = 0
+  spec var done = 0
   for (at, c) in unicode.char_indices(step) {
     invariant start <= step.size
       and are_in_order(spans, start)
       and keep_words_whole(spans, step, start)
+    invariant every span in spans { is_trimmed(step, span.0, span.1) }
+    invariant every since in start..done { step[since] != ' ' }
+    invariant start <= done <= step.size
     invariant start == 0 or may_separate(step[start - 1])
 
+    prove at == done
+    spec done = at + c.utf8_size()
     if not is_separator(c) { continue }
     add_word(edit spans, step[start..at], start)
+    prove every span in spans { is_trimmed(step, span.0, span.1) }
+    prove c == ' ' or is_trimmed(step, at, done)
+    prove role_of(" ") == :ordinary
+    prove if c == ' ' { step[at..at + 1] == " " }
     start = at + c.utf8_size()
     if role_of(step[at..start]) != :ordinary { spans.push((at, start)) }
   }
@@ -168,6 +191,10 @@ fn split(step: Str) -> List<(Size, Size)> {
 fn add_word(edit spans: List<(Size, Size)>, text: Str, start: Size) {
   proved require are_in_order(spans, start)
   claim are_in_order(spans, start + text.size) and (old spans).is_prefix_of(spans)
+  claim every span in spans[old spans.size..] {
+    start <= span.0 and (span.1 == span.0 + 1 or text.get(span.1 - 1 - start) != '.')
+  }
+
   claim every at, byte in text.bytes {
     if is_letter_or_digit(byte) {
       spans.size > old spans.size
@@ -186,6 +213,7 @@ fn add_word(edit spans: List<(Size, Size)>, text: Str, start: Size) {
 
 fn is_mark(c: Char) -> Bool {
   claim if c is 'a'..='z' | 'A'..='Z' | '0'..='9' { not result }
+  claim if c == '.' { result }
 
   unicode.is_punctuation_or_symbol(c)
 }
@@ -197,7 +225,7 @@ fn leading_marks(text: Str) -> Str {
 }
 
 fn without_trailing_marks(text: Str) -> Str {
-  claim text.starts_with(result)
+  claim text.starts_with(result) and (result.size == 0 or result[result.size - 1] != '.')
   claim every byte in text.bytes[result.size..] { not is_letter_or_digit(byte) }
 
   unicode.split_suffix_where(text, c => is_mark(c)).0
@@ -205,6 +233,7 @@ fn without_trailing_marks(text: Str) -> Str {
 
 // A listed name may also be buried in a longer word, as in "cut-P3".
 fn resembles_name(network: Network, text: Str) -> Bool {
+  if not has_digit(text) { return false }
   network.has_names_like(text)
     or unicode
       .split_where(text, c => unicode.is_punctuation_or_symbol(c))
