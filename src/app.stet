@@ -98,6 +98,14 @@ pub fn App.go_to_next_flag(edit self) {
 
 // Adds the steps at the end, wherever the caret is, as one change for undo.
 pub fn App.draft_reopening(edit self) {
+  claim @document.text.starts_with(old @document.text)
+  claim if reopening.have_ascii_names(
+    old @document.network.value,
+    old @document.procedure.left_out,
+  ) {
+    @document.procedure.left_out == []
+  }
+
   steps = reopening.draft(@document.network.value, @document.procedure.value)
   if steps.is_empty() {
     @notice = "Every valve ends in its normal position, so there's nothing to reopen."
@@ -105,12 +113,21 @@ pub fn App.draft_reopening(edit self) {
   }
 
   end = @document.text.size
-  gap = if @document.text.ends_with("\n") { "\n" } else { "\n\n" }
+  addition = reopening.addition(@document.text, steps)
+  spec before = @document
   @document.change((edit editor) => {
     editor.end_undo_step()
-    _ = editor.replace(end, end, "{gap}# Reopening\n{steps.join("\n")}")
+    _ = editor.replace(end, end, addition)
     editor.end_undo_step()
   })
+
+  prove @document.text == before.text + addition
+  proof if reopening.have_ascii_names(before.network.value, before.procedure.left_out) {
+    reopening.draft_restores(
+      before.network.value, before.text, before.procedure.value, steps, addition,
+      @document.procedure.value,
+    )
+  }
 
   @notice = "Drafted {steps.size.with_noun("step", "steps")}. Ctrl-Z takes the draft away."
 }

@@ -1,7 +1,7 @@
 // The text that's being edited, and what follows from it.
 import extra/tui { Editor }
 import ./network { Network }
-import ./procedure { Procedure, examine, follow, read_lines }
+import ./procedure { Procedure, examine, follow, follows_from, read_lines }
 import ./situation { Situation, at_line }
 
 // The whole state is copied for each key, so what's large is Frozen.
@@ -17,6 +17,7 @@ pub type Document {
   claim @text == @editor.text()
   claim (@procedure.lines, @procedure.entries) == read_lines(@network.value, @text)
   claim (@procedure.flags, @procedure.left_out) == examine(@network.value, @procedure.entries)
+  claim follows_from(@network.value, @text, @procedure.value)
   claim @caret_line == @editor.before_cursor.count("\n")
   claim @situation.value == at_line(@network.value, @procedure.entries, @caret_line)
 

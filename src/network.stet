@@ -117,15 +117,19 @@ pub fn Network.has_names_like(self, word: Str) -> Bool {
 }
 
 // Returns the letters before the first digit, if the word has a name's shape.
-pub fn name_prefix(word: Str) -> Text? {
+pub fn name_letters(word: Str) -> Str? {
+  claim never panics
+  claim terminates
   claim if is_ascii_name(word) { result is not none }
   claim if not has_digit(word) { result is none }
 
   (before, rest) = unicode.split_prefix_where(word, c => not c.is_digit())
   if rest.is_empty() { return none }
   (letters, _) = unicode.split_prefix_where(before, c => unicode.is_letter(c))
-  if letters.is_empty() { none } else { unicode.name_key(letters) }
+  if letters.is_empty() { none } else { letters }
 }
+
+pub fn name_prefix(word: Str) -> Text? { unicode.name_key(try name_letters(word)) }
 
 pub fn Network.has_street(self, keys: [Text]) -> Bool { @street_phrases.has(keys.join(" ")) }
 

@@ -142,7 +142,7 @@ fn read_command(network: Network, step: [Word], start: Size, position: Position)
 }
 
 // "Shut V4, tomorrow" has an unknown word in a name's place, but that's a remark.
-fn is_like_name(word: Word) -> Bool { word.is_name() and name_prefix(word.text) is not none }
+fn is_like_name(word: Word) -> Bool { word.is_name() and name_letters(word.text) is not none }
 
 // As in "Shut V3 and crack V4" or "Close the V3 main and V4".
 fn find_stray_in_list(list: [Word]) -> Size? {

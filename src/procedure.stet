@@ -124,7 +124,7 @@ pub spec fn is_line_for(typed: [u8], line: Line) -> Bool {
       :heading => any at in 0..line.indent {
         shows_no_ascii(typed[..at]) and appears_at(typed, "# ", at)
       }
-      :step(_) => true
+      :step(_) => not typed.starts_with("# ")
     }
 }
 
@@ -133,9 +133,60 @@ pub spec fn shows_no_ascii(bytes: [u8]) -> Bool {
   every byte in bytes { byte <= ' ' or byte >= 128 }
 }
 
+// A line's words depend on nothing but its own text.
+pub spec fn words_on(network: Network, typed: [u8]) -> [Word] {
+  opaque
+  text = typed.utf8() else return []
+  line = unread_line(text, 1)
+  if line.kind is :step(_) { words.read(network, line.body) } else { [] }
+}
+
+// Whether there's a Line for each line of the text, and the entries are all of their actions in
+// order.
+pub spec fn is_reading_of(network: Network, text: [u8], lines: [Line], entries: [Entry]) -> Bool {
+  lines.size == text.parts('\n').size
+    and entries == all_entries(network, lines)
+    and are_numbered(lines)
+    and every at, line in lines { is_read_from(network, text.parts('\n')[at], line) }
+}
+
+pub spec fn are_numbered(lines: [Line]) -> Bool {
+  every at, line in lines {
+    if line.kind is :step(number) {
+      number == lines[..at].count(earlier => earlier.kind is :step(_)) + 1
+    }
+  }
+}
+
+pub spec fn is_read_from(network: Network, typed: [u8], line: Line) -> Bool {
+  opaque
+  is_line_for(typed, line)
+    and line.words == words_on(network, typed)
+    and (if line.kind is :step(_) {
+      words.read(network, line.body) returns _ and line.words == words.read(network, line.body)
+    } else {
+      line.words == []
+    })
+    and sentence.actions(network, line.words) returns _
+}
+
+// Whether these are just the valves that end out of their normal positions.
+pub spec fn lists_left_out(network: Network, entries: [Entry], left_out: [Size]) -> Bool {
+  (every valve in left_out { valve < network.valves.size }) and every at, valve in network.valves {
+    left_out.has(at) == (positions_after(network, entries)[at] != valve.normal)
+  }
+}
+
+pub spec fn follows_from(network: Network, text: [u8], procedure: Procedure) -> Bool {
+  opaque
+  is_reading_of(network, text, procedure.lines, procedure.entries)
+    and lists_left_out(network, procedure.entries, procedure.left_out)
+}
+
 pub fn follow(network: Network, text: Str) -> Procedure {
   claim (result.lines, result.entries) == read_lines(network, text)
   claim (result.flags, result.left_out) == examine(network, result.entries)
+  claim follows_from(network, text, result)
 
   (lines, entries) = read_lines(network, text)
   (flags, left_out) = examine(network, entries)
@@ -146,9 +197,7 @@ pub fn follow(network: Network, text: Str) -> Procedure {
 pub fn examine(network: Network, entries: [Entry]) -> (List<Flag>, List<Size>) {
   claim flags_live_pipes(network, entries, entries.size, result.0)
   claim flags_doubts(entries, result.0)
-  claim every at, valve in network.valves {
-    result.1.has(at) == (positions_after(network, entries)[at] != valve.normal)
-  }
+  claim lists_left_out(network, entries, result.1)
 
   (find_flags(network, entries), out_of_normal(network, replay(network, entries)))
 }
@@ -156,18 +205,7 @@ pub fn examine(network: Network, entries: [Entry]) -> (List<Flag>, List<Size>) {
 // Returns a Line for each line of the text, and all of their actions in the order that they're
 // written.
 pub fn read_lines(network: Network, text: Str) -> (List<Line>, List<Entry>) {
-  claim result.0.size == text.parts('\n').size
-  claim every at, line in result.0 { is_line_for(text.parts('\n')[at], line) }
-  claim every at, line in result.0 {
-    if line.kind is :step(number) {
-      number == result.0[..at].count(earlier => earlier.kind is :step(_)) + 1
-        and line.words == words.read(network, line.body)
-    } else {
-      line.words == []
-    }
-  }
-
-  claim result.1 == all_entries(network, result.0)
+  claim is_reading_of(network, text, result.0, result.1)
   claim every entry in result.1 { is_named_on_its_line(network, result.0, entry) }
 
   var lines = List<Line>(), entries = List<Entry>(), step_count: Size = 0
@@ -176,14 +214,17 @@ pub fn read_lines(network: Network, text: Str) -> (List<Line>, List<Entry>) {
     invariant lines.size <= text.parts('\n').size
       and _rest.remaining() == text.parts('\n')[lines.size..]
     invariant step_count == lines.count(earlier => earlier.kind is :step(_))
-    invariant entries == all_entries(network, lines)
+    invariant entries == all_entries(network, lines) and are_numbered(lines)
+    invariant every at, line in lines { is_read_from(network, text.parts('\n')[at], line) }
 
     var line = unread_line(typed, step_count + 1)
     if line.kind is :step(_) { step_count += 1 }
     line.words = if line.kind is :step(_) { words.read(network, line.body) } else { [] }
+    prove line.words == words_on(network, typed)
     lines.push(line)
     spec before = entries
     actions = sentence.actions(network, lines[lines.size - 1].words)
+    prove is_read_from(network, typed, lines[lines.size - 1])
     for done, action in actions {
       invariant entries == before + on_line(lines.size - 1, actions[..done])
 
@@ -285,6 +326,7 @@ pub fn replay(network: Network, entries: [Entry]) -> List<Position> {
 fn out_of_normal(network: Network, positions: [Position]) -> List<Size> {
   require positions.size == network.valves.size
   claim every at, valve in network.valves { result.has(at) == (positions[at] != valve.normal) }
+  claim every valve in result { valve < network.valves.size }
 
   var moved = List<Size>()
   for at, valve in network.valves {

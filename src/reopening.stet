@@ -1,11 +1,11 @@
 // Drafts the steps that put the network back to normal.
 part proofs/reopening
 
-import ./sentence { is_bare_command }
-import ./words { Word, is_trimmed, is_understood }
-import ./vocabulary { Role, role_of }
 import ./network { Network, Position, has_digit, is_ascii_name }
-import ./procedure { Procedure }
+import ./procedure { Line, Procedure, all_entries, follows_from, is_read_from, positions_after }
+import ./sentence { is_bare_command }
+import ./vocabulary { Role }
+import ./words { Word, is_trimmed, is_understood }
 
 // Undoes the latest move first, so that a boundary valve that was opened to keep a street supplied
 // stays open until that street's usual supply is back.
@@ -24,7 +24,23 @@ fn order(procedure: Procedure) -> List<Size> {
 
 // Returns a line for each valve that the procedure leaves out of its normal position.
 pub fn draft(network: Network, procedure: Procedure) -> List<Text> {
+  claim are_commands_for(network, result, procedure.left_out)
+
   order(procedure).map(valve => command(network.valves[valve].name, network.valves[valve].normal))
+}
+
+// Returns what to add to the end of the text, so that the steps have a heading of their own.
+pub fn addition(text: Str, steps: [Text]) -> Text {
+  claim is_addition(result, steps)
+
+  gap = if text.ends_with("\n") { "\n" } else { "\n\n" }
+  "{gap}# Reopening\n{steps.join("\n")}"
+}
+
+pub spec fn have_ascii_names(network: Network, valves: [Size]) -> Bool {
+  every valve in valves {
+    valve < network.valves.size and is_ascii_name(network.valves[valve].name)
+  }
 }
 
 fn command(name: Str, position: Position) -> Text {

@@ -1,3 +1,4 @@
+import unicode
 import ./network_file
 import ./procedure { follow }
 import ./samples { town }
@@ -26,5 +27,28 @@ test "a draft can be read back, whatever shape the valve's name has" {
     network_file.parse("kind,name,from,to,normal,street\nsource,T,A,,,\nvalve,{name},A,B,open,")
   drafted = draft(network, follow(network, "Shut {name}"))
   finished = follow(network, "Shut {name}\n{drafted.join("\n")}")
+  expect drafted.size == 1 and finished.left_out == [] and finished.flags == []
+}
+
+// The proof leaves out names that aren't in ASCII. Some of these letters change when case is
+// folded.
+const name_pieces = [
+  "é", "ß", "İ", "ı", "ǅ", "ﬁ", "Σ", "ς", "水", "ʼ", "ᄀ", "ᅡ", "V", "7", ".", "-",
+]
+
+test "a draft can be read back, whatever letters the name has" (
+  picks: List<u8>,
+  letter: Char,
+  normal: Position,
+) {
+  pieces = picks.map(pick => name_pieces[pick % name_pieces.size]).join("")
+  edge = if unicode.is_letter(letter) { letter } else { 'Ж' }
+  name = "{edge}{pieces}1{edge}"
+  network = network_file.parse(
+    "kind,name,from,to,normal,street\nsource,T,A,,,\nvalve,{name},A,B,{normal.name},"
+  )
+  text = "{normal.opposite().name} {name}"
+  drafted = draft(network, follow(network, text))
+  finished = follow(network, text + addition(text, drafted))
   expect drafted.size == 1 and finished.left_out == [] and finished.flags == []
 }

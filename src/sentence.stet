@@ -5,7 +5,7 @@
 // falls between is a doubt, for which the step is flagged.
 part plain, plain_rule, reading_rule, proofs/sentence
 
-import ./network { Network, Position, name_prefix }
+import ./network { Network, Position, name_letters }
 import ./vocabulary { Role }
 import ./words { Word, is_phrase, is_street }
 
@@ -55,6 +55,7 @@ pub data Finding { at: Size, action: Action }
 pub fn actions(network: Network, step: [Word]) -> List<Action> {
   claim result == findings(network, step).map(finding => finding.action)
   claim every action in result { is_named_in(step, action) }
+  claim if step.size == 0 { result.size == 0 }
   claim every valve: Size {
     every position: Position {
       if is_bare_command(step, valve, position) { result == [:move(valve, position)] }
@@ -73,6 +74,7 @@ fn findings(network: Network, step: [Word]) -> List<Finding> {
   }
 
   claim if is_bare(step) { is_just_the_move(step, result) }
+  claim if step.size == 0 { result.size == 0 }
 
   var found = List<Finding>()
   in_the_way = find_words_in_the_way(network, step)
@@ -131,6 +133,7 @@ fn Clause.implied_actions(self) -> List<Action> {
     action is :doubt(_) | :open_up(_) and is_named_in(@step, action)
   }
 
+  claim if @step.size == 0 and @words.size == 0 { result.size == 0 }
   claim if is_bare(@step) and (is_bare(@words) or @words.size == 0) { result.size == 0 }
 
   var actions = List<Action>()

@@ -109,3 +109,191 @@ pub proof fn command_is_bare(
     only_a_stop_is_left(text, found, 2)
   }
 }
+
+spec fn is_command_for(network: Network, step: [u8], valve: Size) -> Bool {
+  valve < network.valves.size
+    and is_command_text(step, network.valves[valve].name, network.valves[valve].normal)
+}
+
+spec fn are_commands_for(network: Network, steps: [Text], valves: [Size]) -> Bool {
+  (every step in steps {
+    any valve in valves { is_command_for(network, step, valve) }
+  })
+    and every valve in valves {
+      any step in steps { is_command_for(network, step, valve) }
+    }
+}
+
+spec fn is_addition(added: [u8], steps: [Text]) -> Bool {
+  added == "\n# Reopening\n" + steps.join("\n") or added == "\n\n# Reopening\n" + steps.join("\n")
+}
+
+proof fn joined_lines_split_again(steps: [[u8]]) {
+  require steps.size > 0, every step in steps { not step.has('\n') }
+  claim steps.join("\n").parts('\n') == steps
+  decreases steps.size
+
+  if steps.size == 1 {
+    parts_one(steps[0], '\n')
+  } else {
+    joined_lines_split_again(steps[..steps.size - 1])
+    parts_join(steps[..steps.size - 1].join("\n"), '\n', steps[steps.size - 1])
+  }
+}
+
+proof fn lines_are_added(text: [u8], added: [u8], steps: [Text]) {
+  require steps.size > 0 and is_addition(added, steps)
+  require every step in steps { not step.bytes.has('\n') }
+  claim (text + added).parts('\n') == text.parts('\n') + ["# Reopening"] + steps
+    or (text + added).parts('\n') == text.parts('\n') + ["", "# Reopening"] + steps
+
+  joined_lines_split_again(steps)
+  section = "# Reopening".bytes + ['\n'] + steps.join("\n")
+  parts_join("# Reopening", '\n', steps.join("\n"))
+  prove section.parts('\n') == ["# Reopening"] + steps
+  if added == "\n# Reopening\n" + steps.join("\n") {
+    prove text + added == text + ['\n'] + section
+    parts_join(text, '\n', section)
+  } else {
+    gap = "".bytes + ['\n'] + section
+    prove text + added == text + ['\n'] + gap
+    parts_join("", '\n', section)
+    parts_join(text, '\n', gap)
+  }
+}
+
+spec fn is_restored_by(network: Network, line: Line, valve: Size) -> Bool {
+  valve < network.valves.size
+    and sentence.actions(network, line.words) == [:move(valve, network.valves[valve].normal)]
+}
+
+proof fn same_words_give_same_entries(network: Network, before: [Line], after: [Line]) {
+  require before.size <= after.size <= 1 << 48
+  require every at, line in after {
+    if at < before.size {
+      line.words == before[at].words
+    } else {
+      sentence.actions(network, line.words).size == 0
+    }
+  }
+
+  claim all_entries(network, after) == all_entries(network, before)
+  decreases after.size
+
+  if after.size > 0 {
+    same_words_give_same_entries(
+      network,
+      before[..min(before.size, after.size - 1)],
+      after[..after.size - 1],
+    )
+  }
+}
+
+proof fn last_lines_restore(network: Network, lines: [Line], first: Int, valve: Size) {
+  require 0 <= first <= lines.size <= 1 << 48 and valve < network.valves.size
+  require every at in first..lines.size {
+    any other in 0..network.valves.size { is_restored_by(network, lines[at], other) }
+  }
+
+  require ends_normal(network, lines[..first], valve)
+    or any at in first..lines.size { is_restored_by(network, lines[at], valve) }
+  claim ends_normal(network, lines, valve)
+  decreases lines.size
+
+  last = lines.size - 1
+  if first <= last and not is_restored_by(network, lines[last], valve) {
+    last_lines_restore(network, lines[..last], first, valve)
+  }
+}
+
+spec fn ends_normal(network: Network, lines: [Line], valve: Size) -> Bool {
+  valve < network.valves.size
+    and positions_after(network, all_entries(network, lines))[valve] == network.valves[valve].normal
+}
+
+proof fn command_restores(network: Network, typed: [u8], line: Line, valve: Size) {
+  require is_read_from(network, typed, line) and is_command_for(network, typed, valve)
+  require is_ascii_name(network.valves[valve].name)
+  claim is_restored_by(network, line, valve)
+
+  prove procedure.is_line_for(typed, line)
+  prove typed[0].is_letter() and typed[typed.size - 1] == '.'
+  prove line.indent == 0 and line.body == typed and line.kind is :step(_)
+
+  command_is_bare(network, valve, network.valves[valve].normal, line.body, line.words)
+}
+
+proof fn heading_does_nothing(network: Network, typed: [u8], line: Line) {
+  require is_read_from(network, typed, line) and (typed == "" or typed == "# Reopening")
+  claim sentence.actions(network, line.words).size == 0
+
+  prove procedure.is_line_for(typed, line)
+  prove if line.words.size > 0 {
+    appears_at(line.body, line.words[0].text, line.words[0].start)
+  }
+
+  prove line.words.size == 0
+}
+
+pub proof fn draft_restores(
+  network: Network,
+  text: Str,
+  before: Procedure,
+  steps: [Text],
+  added: Str,
+  after: Procedure,
+) {
+  require follows_from(network, text, before) and have_ascii_names(network, before.left_out)
+  require are_commands_for(network, steps, before.left_out)
+    and steps.size > 0
+    and is_addition(added, steps)
+  require follows_from(network, text + added, after)
+  claim after.left_out == []
+
+  prove every step in steps { not step.bytes.has('\n') }
+
+  lines_are_added(text, added, steps)
+  typed = (text + added).parts('\n')
+  first = after.lines.size - steps.size
+  prove before.lines.size < first and typed.size == after.lines.size
+  prove every at, line in after.lines { is_read_from(network, typed[at], line) }
+
+  // The lines before the steps do just what they did.
+  prove every at, line in before.lines { after.lines[at].words == line.words } by {
+    prove is_read_from(network, typed[at], line)
+      and is_read_from(network, typed[at], after.lines[at])
+  }
+
+  prove every at in before.lines.size..first {
+    sentence.actions(network, after.lines[at].words).size == 0
+  } by {
+    heading_does_nothing(network, typed[at], after.lines[at])
+  }
+
+  same_words_give_same_entries(network, before.lines, after.lines[..first])
+
+  // Each step puts its valve back.
+  prove every at, step in steps {
+    every valve in before.left_out {
+      if is_command_for(network, step, valve) {
+        is_restored_by(network, after.lines[first + at], valve)
+      }
+    }
+  } by {
+    command_restores(network, step, after.lines[first + at], valve)
+  }
+
+  prove every at in first..after.lines.size {
+    any other in 0..network.valves.size { is_restored_by(network, after.lines[at], other) }
+  } by {
+    prove any valve in before.left_out { is_command_for(network, steps[at - first], valve) }
+  }
+
+  prove every valve in 0..network.valves.size { ends_normal(network, after.lines, valve) } by {
+    last_lines_restore(network, after.lines, first, valve)
+  }
+
+  prove if after.left_out.size > 0 {
+    after.left_out.has(after.left_out[0]) and ends_normal(network, after.lines, after.left_out[0])
+  }
+}
