@@ -1,95 +1,209 @@
 // The sheet that the field crew takes with them, as plain text.
 import printf
 import extra/tui { Run }
-import ./interruptions { Change }
+import ./interruptions { Change, Interruption, records_loss }
 import ./network { Network }
-import ./procedure { Procedure }
+import ./procedure { Flag, Line, Procedure, positions_after }
+import ./situation { has_lost_supply }
 import ./wording
 
 pub const title = "WATER MAIN SHUTDOWN CHECKLIST"
 
 const page_columns = 76
 
-type Sheet { network: read Network, procedure: read Procedure, text: Text = "" }
+pub data Paragraph { label: Text = "", text: Text, follows_gap: Bool = false }
+
+type Sheet { network: read Network, procedure: read Procedure }
 
 pub fn write(network: Network, procedure: Procedure, file_name: Str) -> Text {
-  changes = interruptions.changes(network, procedure.entries)
-  var sheet = Sheet { network, procedure }
-  sheet.add("", title)
-  sheet.add("Procedure: ", file_name)
-  sheet.add_warnings()
-  sheet.add_streets(changes)
-  sheet.add_heading("STEPS")
-  for line in 0..procedure.lines.size { sheet.add_line(line, changes) }
-  sheet.add_valves_left_out()
-  sheet.text
+  claim result
+    == contents(network, procedure, file_name).map(paragraph => paragraph.wrapped()).join("")
+
+  contents(network, procedure, file_name).map(paragraph => paragraph.wrapped()).join("")
 }
 
-// Wraps a paragraph to the page, with its later rows lined up after the label.
-fn Sheet.add(edit self, label: Str, paragraph: Str) {
-  safe = printf.replace_control_chars(paragraph.replace("\t", " "))
-  for at, runs in tui.wrap([Run { text: safe }], page_columns - label.size) {
-    margin = if at == 0 { Text(label) } else { " ".repeat(label.size) }
-    @text.add("{margin}{runs.map(run => run.text).join("").trim_end()}\n")
+spec fn has_item(paragraphs: [Paragraph], label: [u8], start: [u8]) -> Bool {
+  any paragraph in paragraphs {
+    paragraph.label.bytes.ends_with(label) and paragraph.text.bytes.starts_with(start)
   }
 }
 
-fn Sheet.add_heading(edit self, heading: Str) { @text.add("\n{heading}\n") }
+spec fn has_flag(paragraphs: [Paragraph], network: Network, flag: Flag) -> Bool {
+  any paragraph in paragraphs {
+    paragraph.label.bytes.ends_with("!! ")
+      and paragraph.text == wording.problem(network, flag.problem)
+  }
+}
+
+spec fn has_line(paragraphs: [Paragraph], line: Line) -> Bool {
+  line.kind is :blank or any paragraph in paragraphs { paragraph.text == line.body }
+}
+
+spec fn has_street(paragraphs: [Paragraph], network: Network, street: Int) -> Bool {
+  0 <= street < network.streets.size and has_item(paragraphs, "  [ ] ", network.streets[street])
+}
+
+spec fn has_valve(paragraphs: [Paragraph], network: Network, at: Size) -> Bool {
+  at < network.valves.size
+    and has_item(
+      paragraphs,
+      "  ",
+      network.valves[at].name
+        + if network.valves[at].normal == :open {
+          " shut, normally open"
+        } else {
+          " open, normally shut"
+        },
+    )
+}
+
+fn contents(network: Network, procedure: Procedure, file_name: Str) -> List<Paragraph> {
+  claim every line in procedure.lines { has_line(result, line) }
+  claim every flag in procedure.flags { has_flag(result, network, flag) }
+  claim if procedure.flags.size > 0 { has_item(result, "!! ", "DO NOT ISSUE") }
+  claim every valve in procedure.left_out { has_valve(result, network, valve) }
+  claim every done in 0..=procedure.entries.size {
+    every street in 0..network.streets.size {
+      if has_lost_supply(network, positions_after(network, procedure.entries[..done]), street) {
+        has_street(result, network, street)
+      }
+    }
+  }
+
+  changes = interruptions.changes(network, procedure.entries)
+  sheet = Sheet { network, procedure }
+  [Paragraph { text: title }, Paragraph { label: "Procedure: ", text: file_name }]
+    + sheet.warnings()
+    + section("AFFECTED STREETS", sheet.streets(changes))
+    + [heading("STEPS")]
+    + sheet.steps(changes)
+    + section("VALVES LEFT OUT OF NORMAL POSITION", sheet.valves_left_out())
+}
+
+// Wraps it to the page, with its later rows lined up after the label.
+fn Paragraph.wrapped(self) -> Text {
+  var rows = if @follows_gap { "\n" } else { "" }
+  safe = printf.replace_control_chars(@text.replace("\t", " "))
+  for at, runs in tui.wrap([Run { text: safe }], page_columns - @label.size) {
+    margin = if at == 0 { copy @label } else { " ".repeat(@label.size) }
+    rows.add("{margin}{runs.map(run => run.text).join("").trim_end()}\n")
+  }
+
+  rows
+}
+
+fn heading(text: Str) -> Paragraph { Paragraph { text, follows_gap: true } }
+
+fn section(name: Str, take items: List<Paragraph>) -> List<Paragraph> {
+  [heading(name)] + if items.is_empty() { [Paragraph { label: "  ", text: "None" }] } else { items }
+}
 
 fn step_number(procedure: Procedure, line: Size) -> Size {
   :step(number) = procedure.lines[line].kind else panic("only a step has actions")
   number
 }
 
-fn Sheet.add_warnings(edit self) {
-  var flagged = @procedure.flags.map(flag => "{step_number(@procedure, flag.line)}")
+fn Sheet.warnings(self) -> List<Paragraph> {
+  claim if @procedure.flags.size > 0 { has_item(result, "!! ", "DO NOT ISSUE") }
+  claim every flag in @procedure.flags {
+    flag.line < @procedure.lines.size and @procedure.lines[flag.line].kind is :step(_)
+  }
+
+  var flagged = List<Text>()
+  for flag in @procedure.flags { flagged.push("{step_number(@procedure, flag.line)}") }
   flagged.dedup()
-  if flagged.size > 0 or @procedure.left_out.size > 0 { @text.add("\n") }
+  var warnings = List<Paragraph>()
   if flagged.size > 0 {
-    @add("!! ", "DO NOT ISSUE. Flagged steps: {flagged.join(", ")}.")
+    text = "DO NOT ISSUE. Flagged steps: {flagged.join(", ")}."
+    warnings.push(Paragraph { label: "!! ", text, follows_gap: true })
   }
 
   if @procedure.left_out.size > 0 {
     valves = @procedure.left_out.size.with_noun("valve is", "valves are")
-    @add("!! ", "{valves} left out of normal position. See the last section.")
+    text = "{valves} left out of normal position. See the last section."
+    warnings.push(Paragraph { label: "!! ", text, follows_gap: flagged.is_empty() })
+  }
+
+  warnings
+}
+
+fn Sheet.streets(self, changes: [Change]) -> List<Paragraph> {
+  claim every change in changes {
+    if change.outage is not none { has_street(result, @network, change.street) }
+  }
+
+  var streets = List<Paragraph>()
+  for _, street in interruptions.summarize(changes) { streets.push(@street(street)) }
+  streets
+}
+
+fn Sheet.street(self, street: Interruption) -> Paragraph {
+  claim street.worst.street < @network.streets.size
+  claim result.label == "  [ ] " and result.text.starts_with(@network.streets[street.worst.street])
+
+  name = wording.outage(@network, street.worst)
+  ending = if street.restored_line is some(line) {
+    "back at step {step_number(@procedure, line)}"
+  } else {
+    "STILL OFF at the end"
+  }
+
+  Paragraph {
+    label: "  [ ] ",
+    text: "{name}: off at step {step_number(@procedure, street.first_line)}, {ending}",
   }
 }
 
-fn Sheet.add_streets(edit self, changes: [Change]) {
-  @add_heading("AFFECTED STREETS")
-  streets = interruptions.summarize(changes)
-  if streets.is_empty() { @add("  ", "None") }
-  for _, street in streets {
-    name = wording.outage(@network, street.worst)
-    ending = if street.restored_line is some(line) {
-      "back at step {step_number(@procedure, line)}"
-    } else {
-      "STILL OFF at the end"
+fn Sheet.steps(self, changes: [Change]) -> List<Paragraph> {
+  claim every line in @procedure.lines { has_line(result, line) }
+  claim every flag in @procedure.flags {
+    if flag.line < @procedure.lines.size and @procedure.lines[flag.line].kind is :step(_) {
+      has_flag(result, @network, flag)
     }
-
-    @add("  [ ] ", "{name}: off at step {step_number(@procedure, street.first_line)}, {ending}")
   }
-}
 
-fn Sheet.add_line(edit self, at: Size, changes: [Change]) {
-  line = @procedure.lines[at]
-  match line.kind {
-    :blank => {}
-    :heading => {
-      @text.add("\n")
-      @add("  ", line.body)
-    }
-    :step(number) => {
-      label = "  [ ] {"{number}".pad_start(2)}. "
-      @add(label, line.body)
-      margin = " ".repeat(label.size)
-      for flag in @procedure.flags {
-        if flag.line == at { @add("{margin}!! ", wording.problem(@network, flag.problem)) }
+  var steps = List<Paragraph>()
+  for at, line in @procedure.lines {
+    invariant every done in 0..at { has_line(steps, @procedure.lines[done]) }
+    invariant every flag in @procedure.flags {
+      if flag.line < at and @procedure.lines[flag.line].kind is :step(_) {
+        has_flag(steps, @network, flag)
       }
+    }
 
-      for note in @places(at) + @effects(at, changes) { @add("{margin}- ", note) }
+    match line.kind {
+      :blank => {}
+      :heading => steps.push(Paragraph { label: "  ", text: line.body, follows_gap: true })
+      :step(number) => steps.append(@step(at, number, changes))
     }
   }
+
+  steps
+}
+
+// The step, with its flags and notes below it.
+fn Sheet.step(self, at: Size, number: Size, changes: [Change]) -> List<Paragraph> {
+  claim at < @procedure.lines.size
+    and result.size > 0
+    and result[0].text == @procedure.lines[at].body
+  claim every flag in @procedure.flags {
+    if flag.line == at { has_flag(result, @network, flag) }
+  }
+
+  label = "  [ ] {"{number}".pad_start(2)}. "
+  margin = " ".repeat(label.size)
+  var step: List<Paragraph> = [Paragraph { label, text: @procedure.lines[at].body }]
+  for done, flag in @procedure.flags {
+    invariant every earlier in @procedure.flags[..done] {
+      if earlier.line == at { has_flag(step, @network, earlier) }
+    }
+
+    if flag.line != at { continue }
+    step.push(Paragraph { label: "{margin}!! ", text: wording.problem(@network, flag.problem) })
+    prove step[step.size - 1].label.ends_with("!! ") and has_flag(step, @network, flag)
+  }
+
+  step + (@places(at) + @effects(at, changes)).map(text => Paragraph { label: "{margin}- ", text })
 }
 
 // Where to find each valve that the line operates.
@@ -119,12 +233,16 @@ fn Sheet.effects(self, line: Size, changes: [Change]) -> List<Text> {
   notes
 }
 
-fn Sheet.add_valves_left_out(edit self) {
-  @add_heading("VALVES LEFT OUT OF NORMAL POSITION")
-  if @procedure.left_out.is_empty() { @add("  ", "None") }
+fn Sheet.valves_left_out(self) -> List<Paragraph> {
+  claim every valve in @procedure.left_out { has_valve(result, @network, valve) }
+
+  var valves = List<Paragraph>()
   for at in @procedure.left_out {
     valve = @network.valves[at]
     place = if valve.place.is_empty() { "" } else { ": {valve.place}" }
-    @add("  ", "{wording.moved_valve(@network, at)}, normally {valve.normal.name}{place}")
+    text = "{wording.moved_valve(@network, at)}, normally {valve.normal.name}{place}"
+    valves.push(Paragraph { label: "  ", text })
   }
+
+  valves
 }

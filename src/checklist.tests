@@ -1,3 +1,4 @@
+import ./network_file
 import ./procedure { follow }
 import ./samples { town }
 
@@ -65,4 +66,39 @@ test "any text fits the page, and sends the printer no control characters" (text
   for row in checklist_of("{text}\n{"wait ".repeat(40)}\x1b").lines() {
     expect tui.display_width(row) <= page_columns and row.bytes.all(byte => byte >= ' ')
   }
+}
+
+// The claims stop at the paragraphs, so this is what shows that each one gets onto the page.
+test "wrapping a paragraph loses nothing but spaces" (pieces: List<(Text, u8)>, indent: u8) {
+  text = pieces.map(((piece, times)) => piece.repeat(times % 30)).join(" ")
+  label = "{" ".repeat(indent % 16)}!! "
+  visible = "{label}{text}".chars
+    .filter(c => c is not ' ' | '\t')
+    .map(c => if c.is_unsafe_to_print() { '\u{fffd}' } else { c })
+  rows = Paragraph { label, text: "{text}." }.wrapped()
+  expect rows.chars.filter(c => c is not ' ' | '\n') == visible + ['.']
+  expect rows.lines()[1..].all(row => row.is_blank() or row.starts_with(" ".repeat(label.size)))
+}
+
+test "a valve with no place, and a long route, are worded too" {
+  chain = List.filled_by(6, at => "valve,V{at},J{at},J{at + 1},open,\n").join("")
+  network = network_file.parse(
+    "kind,name,from,to,normal,street\nsource,Tower,J0,,,\n{chain}pipe,P1,J6,J7,,"
+  )
+  sheet = write(network, follow(network, "Cut P1\nShut V0\nIsolate V1\nShut V2. Or not."), "job")
+  expect sheet.cut_text("STEPS\n").1 == """
+      [ ]  1. Cut P1
+              !! P1 is still live, fed through V5, V4, V3, V2 and 2 more from
+                 Tower.
+      [ ]  2. Shut V0
+              - Without supply: Along P1
+      [ ]  3. Isolate V1
+              !! V1 doesn't count as operated. Write "Shut V1" or "Open V1".
+      [ ]  4. Shut V2. Or not.
+              !! V2 doesn't count as operated, because the step says "Or".
+
+    VALVES LEFT OUT OF NORMAL POSITION
+      V0 shut, normally open
+
+    """
 }

@@ -5,6 +5,7 @@ import ./situation { Outage, has_lost_supply, with_positions }
 
 // From this line on, the street has this outage, or none.
 pub data Change { line: Size, street: Size, outage: Outage? }
+  where outage is none or outage?.street == street
 
 pub spec fn records_loss(changes: [Change], street: Int) -> Bool {
   any change in changes { change.street == street and change.outage is not none }
@@ -77,6 +78,8 @@ pub fn summarize(changes: [Change]) -> Map<Size, Interruption> {
   claim every change in changes {
     if change.outage is not none { result.has(change.street) }
   }
+
+  claim every street, interruption in result { interruption.worst.street == street }
 
   var streets = Map<Size, Interruption>()
   for change in changes {
