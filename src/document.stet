@@ -22,6 +22,8 @@ pub type Document {
   claim @situation.value == at_line(@network.value, @procedure.entries, @caret_line)
 
 pub fn Document.new(take network: Network, text: Str) -> Document {
+  claim result.text == text
+
   var editor = Editor.with_text(text, [])
   editor.set_cursor(0)
   procedure = Frozen.of(follow(network, editor.text()))

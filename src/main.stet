@@ -38,6 +38,14 @@ fn load_network(path: Path) -> Network {
 }
 
 fn save(edit app: App, path: Path, how: Save) {
+  // The text counts as saved, and the program quits, only once that very text is in the file.
+  claim app.document.text == old app.document.text
+  claim app.saved_text == old app.saved_text
+    or any files.save_steps(_, text, _) returned _ { text == app.saved_text }
+  claim before ui.quit() {
+    any files.save_steps(_, text, _) returned _ { text == old app.document.text }
+  }
+
   expected: Text? = if how.overwrites { none } else { app.saved_text }
   files.save_steps(path, app.document.text, expected) catch e {
     match e {
@@ -86,6 +94,10 @@ fn run_on_screen(edit app: App, steps: Path, checklist_file: Path) -> ui.Ending 
 
 // She may not have meant to keep these changes, so they don't go in her own file.
 fn rescue_unsaved(app: App) {
+  claim if succeeds and app.document.text != app.saved_text {
+    any files.rescue_steps(text) returned _ { text == app.document.text }
+  }
+
   if not app.has_unsaved_changes() { return }
   name = files.rescue_steps(app.document.text) catch e {
     Console.print(app.document.text)
@@ -96,6 +108,10 @@ fn rescue_unsaved(app: App) {
 }
 
 fn print_checklist(network: Network, steps: Path, file_name: Str) -> u8 {
+  claim if succeeds {
+    any procedure.follow(_, _) returned followed { (result == 0) == (followed.flags.size == 0) }
+  }
+
   // An empty checklist for a mistyped name would look like a job with no risks.
   text = files.read_steps(steps) catch e { fail Failure { message: "can't read the steps: {e}" } }
   followed = procedure.follow(network, text)

@@ -165,3 +165,14 @@ test "it says why it can't start" with scenarios {
     expect run_command("town.csv steps.txt").stderr.contains("can't read the steps")
   })
 }
+
+test "if unsaved steps can't be kept after a signal, they're printed" with scenarios {
+  with_town(() => {
+    editor = open_editor()
+    press(editor, "Shut V2", "(unsaved)")
+    set_disk_fault(:full)
+    editor.signal(:term)
+    _ = editor.wait_for_exit(10s)
+    expect screen(editor).contains("Shut V2") and screen(editor).contains("are printed above")
+  })
+}

@@ -56,6 +56,9 @@ pub fn at_caret(document: Document, limit: Size) -> List<Section> {
 }
 
 pub fn at_end(document: Document, limit: Size) -> Section {
+  claim result.count == document.procedure.left_out.size
+    and result.items.size == min(result.count, limit)
+
   var section = Section { title: "Left out of normal position", style: styles.caution }
   for valve in document.procedure.left_out {
     section.add(limit, () => wording.moved_valve(document.network.value, valve))

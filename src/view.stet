@@ -16,6 +16,15 @@ pub fn show(edit app: App) {
 }
 
 fn handle(edit app: App, event: Event) -> Bool {
+  // Unsaved changes are only discarded by Ctrl-D, in answer to the question about them.
+  claim before ui.quit() {
+    old app.document.text == old app.saved_text
+      or (old app.question is some(:save_before_quitting) and event is :key(:char('d'), :ctrl))
+  }
+
+  // No key makes the text count as saved. Only writing the file does.
+  claim app.saved_text == old app.saved_text
+
   app.notice.clear()
   if app.question.take() is some(question) {
     answer(edit app, question, event)
