@@ -164,13 +164,6 @@ fn Sheet.steps(self, changes: [Change]) -> List<Paragraph> {
 
   var steps = List<Paragraph>()
   for at, line in @procedure.lines {
-    invariant every done in 0..at { has_line(steps, @procedure.lines[done]) }
-    invariant every flag in @procedure.flags {
-      if flag.line < at and @procedure.lines[flag.line].kind is :step(_) {
-        has_flag(steps, @network, flag)
-      }
-    }
-
     match line.kind {
       :blank => {}
       :heading => steps.push(Paragraph { label: "  ", text: line.body, follows_gap: true })

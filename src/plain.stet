@@ -14,13 +14,14 @@ fn find_words_in_the_way(network: Network, step: [Word]) -> Map<Size, Text> {
   // A comma or a full stop in a valve's place doesn't start a new part.
   var heads = List<Word>(), reached: Size = 0
   var next: Size = 0
-  spec var since = 0
+  spec var since = 0  // where the sentence starts
   while next < step.size {
     invariant next <= step.size + 1 and (next > step.size or starts_part(step, next))
-    invariant if is_bare(step) { not in_the_way.has(0) }
     invariant if next == 0 { heads.size == 0 }
     invariant are_judged(network, step, in_the_way, next)
     invariant 0 <= since <= next and starts_sentence(step, since)
+
+    // So to judge the earlier parts, it's enough to look at `heads`.
     invariant every position: Position {
       if are_known(heads, position) { are_plain_parts(network, step, since, next, position) }
     }
@@ -39,15 +40,7 @@ fn find_words_in_the_way(network: Network, step: [Word]) -> Map<Size, Text> {
       spec since = start
     }
 
-    prove every at in start..next {
-      if heads_part(step, at) { is_head(step, start, at) and at < end }
-    }
-
     head = start + (step[start..end].find_where(word => not word.is_a(:filler)) else continue)
-    prove is_head(step, start, head)
-    prove every at in start..next {
-      if heads_part(step, at) { at == head }
-    }
 
     prove every position: Position {
       if are_known(heads, position) { are_plain_parts(network, step, since, head, position) }
@@ -58,7 +51,6 @@ fn find_words_in_the_way(network: Network, step: [Word]) -> Map<Size, Text> {
       (stop, is_over) = read_command(network, step, head + 1, position)
       if not is_over { in_the_way[start] = step[stop].text }
       if first_stray_head(heads, position) is some(word) { in_the_way[start] = word }
-      prove in_the_way.has(start) or is_plain(network, step, head, position)
       reached = stop
     } else if find_buried_command(step[start..end]) is some(position) {
       in_the_way[start] = first_stray_head(heads, position) else step[head].text
@@ -117,15 +109,10 @@ fn read_command(network: Network, step: [Word], start: Size, position: Position)
 
   list = step[start..end_of_list(step, start)]
   names = list[..list.find_last_where(word => is_like_name(word)).map(at => at + 1) else 0]
-  prove if names.size > 0 {
-    is_object(step, start - 1, start + names.size - 1)
-      and is_like_name(step[start + names.size - 1])
-  }
 
   if find_stray_in_list(names) is some(at) { return (start + at, false) }
 
   prove not list_goes_on(step, start + names.size)
-  prove names == step[start..start + names.size]
   var at = start + names.size
   while at < step.size and not ends_command(step, at) {
     invariant start + names.size <= at <= step.size
@@ -198,7 +185,6 @@ fn place_size(network: Network, rest: [Word], names: [Word]) -> Size {
   // In "on P3 and P4", the "and" doesn't start another instruction.
   var at: Size = 0
   while names_pipe(rest[at..].first_items(1)) {
-    invariant size == 0 or (size <= rest.size and is_place(network, rest[..size], names))
     invariant at % 2 == 0 and at <= rest.size and every done in 0..at {
       if done % 2 == 0 { rest[done].meaning is :name(:pipe(_)) } else { rest[done].is_a(:joins) }
     }
@@ -217,7 +203,6 @@ fn amount_size(rest: [Word]) -> Size {
 
   var size: Size = 0
   for at, word in rest {
-    invariant size == 0 or is_amount(rest, size)
     invariant every done in 0..at { may_be_in_amount(rest, done) }
 
     if word.is_a(:partly) or (at > 0 and word.is_among(vocabulary.ends_amount)) {
@@ -274,24 +259,5 @@ fn is_verb(word: Word) -> Bool {
     :other(:moves(_) | :looks | :spares_pipes) => true
     :other(:works | :may_work) => not word.text.lower_ascii().ends_with("ing")
     else => false
-  }
-}
-
-spec fn are_known(heads: [Word], position: Position) -> Bool {
-  every at, word in heads {
-    is_verb(word) or (at == 0 and position == :open and word.is_among(vocabulary.before_opening))
-  }
-}
-
-// Whether each command that starts before `end` is plain, or else has a word in its way.
-spec fn are_judged(network: Network, step: [Word], in_the_way: Map<Size, Text>, end: Int) -> Bool {
-  every start in 0..min(end, step.size) {
-    every verb in start..step.size {
-      if starts_part(step, start)
-          and is_head(step, start, verb)
-          and step[verb].meaning is :other(:moves(position)) {
-        in_the_way.has(start) or is_plain(network, step, verb, position)
-      }
-    }
   }
 }

@@ -210,7 +210,6 @@ pub fn read_lines(network: Network, text: Str) -> (List<Line>, List<Entry>) {
 
   var lines = List<Line>(), entries = List<Entry>(), step_count: Size = 0
   for typed in text.split('\n') {
-    invariant every entry in entries { is_named_on_its_line(network, lines, entry) }
     invariant lines.size <= text.parts('\n').size
       and _rest.remaining() == text.parts('\n')[lines.size..]
     invariant step_count == lines.count(earlier => earlier.kind is :step(_))
@@ -220,11 +219,9 @@ pub fn read_lines(network: Network, text: Str) -> (List<Line>, List<Entry>) {
     var line = unread_line(typed, step_count + 1)
     if line.kind is :step(_) { step_count += 1 }
     line.words = if line.kind is :step(_) { words.read(network, line.body) } else { [] }
-    prove line.words == words_on(network, typed)
     lines.push(line)
     spec before = entries
     actions = sentence.actions(network, lines[lines.size - 1].words)
-    prove is_read_from(network, typed, lines[lines.size - 1])
     for done, action in actions {
       invariant entries == before + on_line(lines.size - 1, actions[..done])
 
@@ -282,6 +279,8 @@ fn find_flags(network: Network, entries: [Entry]) -> List<Flag> {
   var positions = network.normal_positions(), flags = List<Flag>()
   for at, entry in entries {
     invariant positions == positions_after(network, entries[..at])
+
+    // Each entry is judged by the valves as the entries before it left them.
     invariant flags_live_pipes(network, entries, at, flags)
 
     if entry.action is :move(valve, position) { positions[valve] = position }

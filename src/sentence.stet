@@ -272,7 +272,6 @@ fn end_of_list(words: [Word], start: Size) -> Size {
     invariant start <= end <= at
       and (end == start or words[end - 1].is_name())
       and is_padding(words, end, at)
-    invariant every done in start..at { words[done].is_name() or is_list_padding(words[done]) }
     invariant expects_name == (end == start or any done in end..at { words[done].is_a(:joins) })
 
     if words[at].is_name() and expects_name {

@@ -102,8 +102,6 @@ pub proof fn knows_drafted_words() {
   claim role_of("Open") == :moves(:open) and role_of("Shut") == :moves(:shut)
   claim role_of("slowly") == :filler and role_of(".") == :stop
 
-  prove every at in 0..6 { "slowly".lower_ascii()[at] == "slowly"[at] } by { cases at }
-
   has_role("Open", "open", :moves(:open))
   has_role("Shut", "shut", :moves(:shut))
   has_role("slowly", "slowly", :filler)

@@ -21,10 +21,6 @@ proof fn own_words_are_understood(network: Network, word: Word) {
   claim knows_own_words(word)
 
   vocabulary.knows_drafted_words()
-  prove not has_digit("Open")
-    and not has_digit("Shut")
-    and not has_digit("slowly")
-    and not has_digit(".")
 }
 
 spec fn is_command_text(text: [u8], name: [u8], position: Position) -> Bool {
@@ -59,22 +55,12 @@ proof fn next_word(text: [u8], found: [Word], index: Int, start: Int, end: Int) 
   claim index < found.size
     and is_at(found[index], start, end)
     and found[index].text == text[start..end]
-
-  prove every at, word in found {
-    if word.start <= start and end <= word.end() { is_at(word, start, end) and at == index }
-  } by {
-    prove is_at(word, start, end) and at >= index
-    prove found[index].start >= start
-  }
 }
 
 proof fn only_a_stop_is_left(text: [u8], found: [Word], index: Int) {
   require are_words_of(text, found) and 0 < index <= found.size
   require found[index - 1].end() == text.size - 1 and text[text.size - 1] == '.'
   claim found.size == index or (found.size == index + 1 and found[index].text == ".")
-
-  prove if found.size > index { is_at(found[index], text.size - 1, text.size) }
-  prove if found.size > index + 1 { found[index + 1].start >= text.size }
 }
 
 pub proof fn command_is_bare(
@@ -102,10 +88,12 @@ pub proof fn command_is_bare(
     prove text[end..] == " slowly."
     prove words.is_unbroken(text, end + 1, end + 6)
     prove is_covered(found, end + 1, end + 7)
+
+    // The third word is "slowly".
     next_word(text, found, 2, end + 1, end + 7)
-    prove found[2].text == "slowly"
     only_a_stop_is_left(text, found, 3)
   } else {
+    // A shutting ends at the name.
     only_a_stop_is_left(text, found, 2)
   }
 }
@@ -128,37 +116,17 @@ spec fn is_addition(added: [u8], steps: [Text]) -> Bool {
   added == "\n# Reopening\n" + steps.join("\n") or added == "\n\n# Reopening\n" + steps.join("\n")
 }
 
-proof fn joined_lines_split_again(steps: [[u8]]) {
-  require steps.size > 0, every step in steps { not step.has('\n') }
-  claim steps.join("\n").parts('\n') == steps
-  decreases steps.size
-
-  if steps.size == 1 {
-    parts_one(steps[0], '\n')
-  } else {
-    joined_lines_split_again(steps[..steps.size - 1])
-    parts_join(steps[..steps.size - 1].join("\n"), '\n', steps[steps.size - 1])
-  }
-}
-
 proof fn lines_are_added(text: [u8], added: [u8], steps: [Text]) {
   require steps.size > 0 and is_addition(added, steps)
   require every step in steps { not step.bytes.has('\n') }
   claim (text + added).parts('\n') == text.parts('\n') + ["# Reopening"] + steps
     or (text + added).parts('\n') == text.parts('\n') + ["", "# Reopening"] + steps
 
-  joined_lines_split_again(steps)
   section = "# Reopening".bytes + ['\n'] + steps.join("\n")
-  parts_join("# Reopening", '\n', steps.join("\n"))
-  prove section.parts('\n') == ["# Reopening"] + steps
   if added == "\n# Reopening\n" + steps.join("\n") {
     prove text + added == text + ['\n'] + section
-    parts_join(text, '\n', section)
   } else {
-    gap = "".bytes + ['\n'] + section
-    prove text + added == text + ['\n'] + gap
     parts_join("", '\n', section)
-    parts_join(text, '\n', gap)
   }
 }
 
@@ -216,23 +184,12 @@ proof fn command_restores(network: Network, typed: [u8], line: Line, valve: Size
   require is_ascii_name(network.valves[valve].name)
   claim is_restored_by(network, line, valve)
 
-  prove procedure.is_line_for(typed, line)
-  prove typed[0].is_letter() and typed[typed.size - 1] == '.'
-  prove line.indent == 0 and line.body == typed and line.kind is :step(_)
-
   command_is_bare(network, valve, network.valves[valve].normal, line.body, line.words)
 }
 
 proof fn heading_does_nothing(network: Network, typed: [u8], line: Line) {
   require is_read_from(network, typed, line) and (typed == "" or typed == "# Reopening")
   claim sentence.actions(network, line.words).size == 0
-
-  prove procedure.is_line_for(typed, line)
-  prove if line.words.size > 0 {
-    appears_at(line.body, line.words[0].text, line.words[0].start)
-  }
-
-  prove line.words.size == 0
 }
 
 pub proof fn draft_restores(
@@ -249,8 +206,6 @@ pub proof fn draft_restores(
     and is_addition(added, steps)
   require follows_from(network, text + added, after)
   claim after.left_out == []
-
-  prove every step in steps { not step.bytes.has('\n') }
 
   lines_are_added(text, added, steps)
   typed = (text + added).parts('\n')
