@@ -30,6 +30,9 @@ Options is cli.Cli {
 // How long the program has to finish after a signal such as SIGTERM.
 const time_to_stop = 5s
 
+// Each of these has a claim about when it may quit.
+claim never uses ui.quit except [view.handle, save]
+
 type Failure { message: LogLine }
 
 fn load_network(path: Path) -> Network {
