@@ -24,7 +24,7 @@
 - Even a plain command can be in doubt. A word such as "if", "or" or "not" anywhere in a step keeps all of its valves from being operated. "Half" or "partly" stops a shutting, but not an opening, and so does a word such as "after" in a step that names a pipe.
 - A sentence ends at a full stop, ";" or "!", but not at the full stop in "Mill St., then" or "Mill St. tomorrow". Its parts end at a comma, "and", "&" or "then", unless that's between two names or in a valve's place. Brackets are ignored.
 - A colon or a dash doesn't end a part, but the words after it are also checked as an instruction, unless they start with a name or a number. That can only add a flag, as it does to "Flush P3: grind the collar off" and "Flush P3: shut it".
-- "Do not open V10" only covers a later verb that follows "or". So "Never open V10: shut boundary valve V4" is flagged.
+- "Do not open V10" only covers a later *shut* or *open* that follows "or" or "nor". So "Never open V10: shut boundary valve V4" is flagged.
 - Case doesn't matter in a street or a place, but its commas do. After a list of valves, the place may be that of any of them.
 - A partial opening is given by a word such as "halfway" or "slightly", or in turns, and leaves the valve counted as open. A percentage is flagged.
 - A valve after "near", "beside", "opposite" or "between" is a landmark, so "Shut the valve near V4" names no valve and is flagged.

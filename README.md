@@ -45,15 +45,37 @@ If a command isn't plain, none of its valves is operated, and the flag quotes th
 **The rule has a limit.** Words inside a purpose, or in another sentence or instruction, aren't understood, beyond doubtful words such as "if", "or" and "not". So "Shut V4 to isolate P5 in an emergency" and "Shut V4. Only in an emergency." both count as shutting V4.
 
 ## What's proved
-These hold for any network, and for the actions that the editor has read from the steps.
+These hold for any network and any text, on every call that returns. Nothing proves that the program can't panic.
+
+**From the text to its actions**
+- Every line is read, in order, and only one that starts with `# ` is a heading. The procedure has all of each step's actions, in the order that they're written.
+- A step's words are its own text, in order. No ASCII letter is dropped, and nor is a digit, except in front of the step, where its number goes. An ASCII word is never cut in two, so V1-4 isn't taken for V1.
+- A word that's a listed name is always recognized, and a valve is operated only if its listed name is a word of that step. A word that's taken for an unknown name is flagged.
+- A valve is operated only by a plain command, in a step with no word such as "if", "or" or "not". If a clause starts with a verb such as *shut*, each valve in the list after it is either operated or flagged. The bare commands "Shut V1." and "Open V1 slowly." always count, for any name in ASCII.
+- Any other valve that follows such a verb in its clause is flagged, or is read as a check of its position. The exceptions are a landmark, and a verb that's forbidden or only describes, as in "not shut", "or shut", "the shut" and "is shut".
+- A pipe that's named counts as opened up, unless its clause starts with a verb that's known to spare it and has no word such as *cut* or *remove*, other than in a phrase such as "about the repair".
+
+**From the actions to what's shown**
 - A pipe that's opened up is flagged exactly when some route of pipes and open valves joins it to a source at that point.
-- A valve only counts as operated if its listed name is a word of that step.
-- Once a command has been read as not counting, it's flagged on its line.
-- The valves that are found to be left out at the end are exactly those out of their normal positions. The reopening is drafted from just those valves.
+- The valves that are found to be left out at the end are exactly those out of their normal positions.
 - The positions, connected pipes and streets without supply that are worked out for the caret's line follow from the steps down to that line, and are never out of date.
-- Every street that loses supply at any point, even within one step, is among the affected streets.
+- After Ctrl-R, the text that was there is unchanged and no valve is left out, provided that the names of those valves are in ASCII.
+- The checklist has a paragraph for every step, every flag, every valve that's left out, and every street that loses supply at any point, even within one step. If there's a flag, it says "DO NOT ISSUE", and `--print` doesn't exit with 0.
+- The editor quits by itself only if the text is saved, or if Ctrl-D answers the question about discarding it.
+
+**Where the proofs stop.** src/plain_rule.stet and src/reading_rule.stet state the rules for reading a step. They share the vocabulary with the code, along with the small tests of what a verb, a name or a number of turns is, of whether words are a street or a place, and of whether a mark ends a sentence or a part. Those are only tested. The stated rule is also a little looser than the code: it lets the full stop in "St. John's Road" start a sentence, for instance. And no proof can show that the rules catch **what an English sentence tells the crew to do**, so read the checklist before you issue it.
+
+Three things are checked at run time, and would stop the program or the key before they gave a wrong answer: that a word isn't empty, that a flag is on a step, and that an outage is recorded under its own street.
 
 ## What's only tested
-Reading the CSV file, splitting a step into words, and **deciding what an English sentence tells the crew to do**, which includes finding its commands and whether they're plain. So read the checklist before you issue it.
+- Reading the CSV file.
+- Spotting an unknown name, such as V99.
+- That the other plain commands count, which word a flag quotes, and the flags for a step that doesn't name its valve or pipe.
+- Work that's found in other ways, as in "Locate P3 and cut it" or "Flush P3: grind the collar off", and that a check is flagged unless it's true.
+- Splitting text that isn't ASCII into words, and reading back a draft for such a name.
+- The order of the reopening steps, and that they add no flag.
+- The wording of flags, the route that one names, and the mark "(part)".
+- On the checklist: that each flag is below its own step, the steps at which a street goes off and comes back, that no other street is listed, and wrapping the paragraphs to the page.
+- Drawing the screen and its lists, completion, writing the files, and keeping unsaved steps after a signal.
 
-Also only tested are the other flags, the route that a flag names, the mark "(part)", the wording and order of the reopening steps, completion, saving, and putting all of this on the screen and the checklist. One test builds commands from pieces that the rule allows or doesn't, another compares the lists and the flags with a plain model on generated networks, and a third runs the built program on 100,000 pipes.
+One test builds commands from pieces that the rule allows or doesn't. Two compare the lists, the flags, the checklist and the draft with a plain model, on generated networks of up to 59 junctions, with up to four instructions on a line. Another cuts the power during a save, and a script runs the built program on 100,000 pipes.
