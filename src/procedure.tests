@@ -139,3 +139,26 @@ test "any text can be followed" (text: Text) {
   expect lines.size == typed.size
   for at, line in lines { expect typed[at][line.indent..].starts_with(line.body) }
 }
+
+test "a check doesn't cover for a valve that another verb turns" {
+  step = each(
+    "Make sure to turn on V3.",
+    "Check the flow by cracking V3.",
+    "Check V4 is shut before winding V3 back.",
+    "Do not open V4 but crack V3.",
+    "Check pressure Close V5.",
+    "Check the pressure Close valve V5.",
+  )
+  expect (step, flagged_steps("Shut V3 and V4.\n{step}\nCut P5.")) == (step, [2])
+}
+
+test "a harmless verb doesn't cover for a pipe that another verb opens up" {
+  step = each(
+    "Check V2 is open before opening up P3.",
+    "Leave V10 shut while you grind through P3.",
+    "Do not open V10 when you open up P3.",
+    "Tell the fitter to carefully grind through P3.",
+    "TELL THE FITTER TO GRIND THROUGH P3.",
+  )
+  expect (step, flagged_steps(step)) == (step, [1])
+}
