@@ -1,0 +1,73 @@
+// Puts an instruction that has to be flagged among harmless words, and checks that it still is.
+import ./procedure { Problem, follow }
+import ./samples { town }
+
+const example = town()
+
+// These leave P5 dry and P3 live.
+const isolation = "Shut V3 and V4."
+
+const harmless: List<Text> = [
+  "Check the pressure",
+  "Locate V1",
+  "Check that V3 is shut",
+  "Leave V1 open",
+  "Do not open V10",
+  "Flush P2",
+  "Warn the residents of Weir Close",
+]
+
+fn pick(pieces: [Text], number: u8) -> Text { pieces[number % pieces.size] }
+
+// No word of the vocabulary starts with "x".
+fn unknown_verb(letters: [u8]) -> Text {
+  "x" + letters.first_items(8).map(letter => "{Char('a' + letter % 26)}").join("") + "e"
+}
+
+// Returns the step's problems, which mustn't depend on whether it's typed in capitals.
+fn problems_in(step: Str, in_capitals: Bool) -> List<Problem> {
+  typed = if in_capitals { step.upper_ascii() } else { Text(step) }
+  follow(example, "{isolation}\n{typed}").flags.map(flag => flag.problem)
+}
+
+fn expect_flag_for_v4(step: Str, in_capitals: Bool) {
+  is_flagged = problems_in(step, in_capitals).any(
+    problem => problem is :doubt(:not_operated(valve) | :not_plain(valve, _))
+      and example.valves[valve].name == "V4"
+  )
+  expect (step, is_flagged) == (step, true)
+}
+
+fn expect_flag_for_p3(step: Str, in_capitals: Bool) {
+  is_flagged = problems_in(step, in_capitals)
+    .any(problem => problem is :live_pipe(pipe, _) and example.pipes[pipe].name == "P3")
+  expect (step, is_flagged) == (step, true)
+}
+
+test "the harmless steps are harmless" {
+  expect problems_in(each(harmless), each(false, true)) == []
+}
+
+type Picks { opener: u8, link: u8, letters: List<u8>, object: u8, in_capitals: Bool }
+
+const links: List<Text> = [
+  " while ", " before ", " by ", " but ", " until you ", " so you can ", " to ", " to carefully ",
+]
+
+test "a valve is flagged whatever verb acts on it, and whatever harmless one came first" (
+  picks: Picks,
+) {
+  verb = each(unknown_verb(picks.letters), "crack", "turn on", "turning off", "operating")
+  object = pick(["V4", "valve V4", "the boundary valve V4", "both V3 and V4"], picks.object)
+  step = "{pick(harmless, picks.opener)}{pick(links, picks.link)}{verb} {object}"
+  expect_flag_for_v4(step, picks.in_capitals)
+}
+
+test "a live pipe is flagged whatever verb acts on it, and whatever harmless one came first" (
+  picks: Picks,
+) {
+  verb = each(unknown_verb(picks.letters), "open up", "opening up", "crack")
+  object = pick(["P3", "through P3", "pipe P3", "the old main P3", "P5 and P3"], picks.object)
+  step = "{pick(harmless, picks.opener)}{pick(links, picks.link)}{verb} {object}"
+  expect_flag_for_p3(step, picks.in_capitals)
+}
