@@ -24,6 +24,7 @@
 - Even a plain command can be in doubt. A word such as "if", "or" or "not" anywhere in a step keeps all of its valves from being operated. "Half" or "partly" stops a shutting, but not an opening, and so does a word such as "after" in a step that names a pipe.
 - A sentence ends at a full stop, ";" or "!", but not at the full stop in "Mill St., then" or "Mill St. tomorrow". Its parts end at a comma, "and", "&" or "then", unless that's between two names or in a valve's place. Brackets are ignored.
 - A colon or a dash doesn't end a part, but the words after it are also checked as an instruction, unless they start with a name or a number. That can only add a flag, as it does to "Flush P3: grind the collar off" and "Flush P3: shut it".
+- A harmless verb doesn't cover a name that another verb leads to. In "Check the flow by cracking V3" the valve is flagged, and in "Leave V10 shut while you grind through P3" the pipe counts as opened up. A word such as "at", "of" or "until" may lead to a name, and any word that the editor doesn't know is taken for a verb.
 - "Do not open V10" only covers a later *shut* or *open* that follows "or" or "nor". So "Never open V10: shut boundary valve V4" is flagged.
 - Case doesn't matter in a street or a place, but its commas do. After a list of valves, the place may be that of any of them.
 - A partial opening is given by a word such as "halfway" or "slightly", or in turns, and leaves the valve counted as open. A percentage is flagged.

@@ -57,7 +57,7 @@ const links: List<Text> = [
 test "a valve is flagged whatever verb acts on it, and whatever harmless one came first" (
   picks: Picks,
 ) {
-  verb = each(unknown_verb(picks.letters), "crack", "turn on", "turning off", "operating")
+  verb = each(unknown_verb(picks.letters), "shut", "crack", "turn on", "turning off", "operating")
   object = pick(["V4", "valve V4", "the boundary valve V4", "both V3 and V4"], picks.object)
   step = "{pick(harmless, picks.opener)}{pick(links, picks.link)}{verb} {object}"
   expect_flag_for_v4(step, picks.in_capitals)

@@ -155,6 +155,7 @@ test "a check doesn't cover for a valve that another verb turns" {
 test "a harmless verb doesn't cover for a pipe that another verb opens up" {
   step = each(
     "Check V2 is open before opening up P3.",
+    "Check V2 or open up P3.",
     "Leave V10 shut while you grind through P3.",
     "Do not open V10 when you open up P3.",
     "Tell the fitter to carefully grind through P3.",

@@ -3,7 +3,7 @@
 // A misreading must never make a live pipe look safe. So a valve is operated only by a plain
 // command, a pipe that's named is opened up unless the verb is known to be harmless, and whatever
 // falls between is a doubt, for which the step is flagged.
-part plain, plain_rule, reading_rule, proofs/sentence
+part leads, plain, plain_rule, reading_rule, proofs/sentence
 
 import ./network { Network, Position, name_letters }
 import ./vocabulary { Role }
@@ -148,11 +148,21 @@ fn Clause.implied_actions(self) -> List<Action> {
 
   if @refers_to_pipes() or asides.any(aside => aside.may_open_up_pipes()) {
     for word in @step {
-      if word.meaning is :name(:pipe(pipe)) { actions.push(:open_up(pipe)) }
+      if word.meaning is :name(:pipe(pipe)) and not @opens_up_by_name(pipe) {
+        actions.push(:open_up(pipe))
+      }
     }
   }
 
   actions
+}
+
+fn Clause.opens_up_by_name(self, pipe: Size) -> Bool {
+  for at, word in @words {
+    if word.meaning == :name(:pipe(pipe)) and @opens_up_pipe(at) { return true }
+  }
+
+  false
 }
 
 fn action_for(word: Word, use: Use) -> Action? {
@@ -322,6 +332,11 @@ fn is_only_spoken_of(before: [Word]) -> Bool {
     and lead.meaning is :other(:concerns | :reorders | :looks)
 }
 
+// As in "Make sure to turn on V3".
+fn Clause.has_turning_verb(self) -> Bool {
+  @words.any(word => word.is_among(vocabulary.turning_verbs))
+}
+
 // As in "Tell the fitter to grind through P3". A capital letter starts the name of a place.
 fn Clause.has_unknown_purpose(self) -> Bool {
   for at in 1..@words.size {
@@ -361,6 +376,7 @@ fn Clause.use_of_valve(self, at: Size) -> Use {
   }
 
   if @is_landmark(at) { return :mentions }
+  if @has_turning_verb() or not has_harmless_lead(@words, at) { return :unclear }
   match @kind {
     :prohibition => if has_unforbidden_verb(@words[..at]) { :unclear } else { :mentions }
     :look => @use_in_look()
@@ -477,6 +493,7 @@ fn Clause.opens_up_pipe(self, at: Size) -> Bool {
   if @has_work() or has_role(@words, :may_work) or @has_unknown_purpose() { return true }
   match @kind {
     :command(position, end) => position == :open and (at < end or not @names_own_valve())
+    _ if not has_harmless_lead(@words, at) => true
     :prohibition => false
     :look | :harmless => speaks_of(@words, :open) and not @names_own_valve()
     :unknown => true

@@ -155,7 +155,7 @@ test "a command that doesn't count is flagged, whatever else its clause names" {
   expect reading("Open up the main between V2 and V3") == "which pipe?"
   expect reading("Do not open V10 - shut V4") == "V4! not"
   expect reading(each("In an emergency shut V4", "In an emergency, quickly shut V4")) == "V4! In"
-  expect reading("Check pressure: Close V4") == "V4 is shut"
+  expect reading("Check pressure: Close V4") == "V4?"
 }
 
 test "a landmark, a prohibition or a street isn't taken for a command" {
@@ -300,7 +300,7 @@ test "a colon or a dash doesn't hide work on a pipe, or a command that names no 
   expect reading("Flush P3{mark}shut it") == "which valve?"
   expect reading("Never open V10{mark}close the sluice") == "which valve?"
   expect reading("Close the road{mark}shut the sluice") == "which valve?"
-  expect reading("Locate V4{mark}turn off") == "which valve?"
+  expect reading("Locate V4{mark}turn off") == "V4?, which valve?"
 }
 
 test "what's harmless is still so after a colon or a dash" {
@@ -308,4 +308,19 @@ test "what's harmless is still so after a colon or a dash" {
   step = each("Flush P3{mark}10 minutes", "Flush{mark}P3", "Locate P3{mark}mark it")
   expect reading(step) == ""
   expect reading("Shut V1{mark}slowly{mark}on P2") == "shut V1"
+}
+
+test "a harmless verb covers a name that's described, or that a word such as \"at\" leads to" {
+  expect reading(
+    each(
+      "Check the pressure at V3",
+      "Do not open boundary valve V10",
+      "Locate both boundary valves V1 and V10",
+      "Never open V10 nor V4",
+      "Flush through the new main P3",
+      "Flush the hydrant and P3",
+      "Warn residents before the repair to P3",
+    )
+  ) == ""
+  expect reading("Open V10 to feed Orchard Way through P10") == "open V10"
 }

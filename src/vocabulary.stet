@@ -75,6 +75,14 @@ pub const ends_amount = "turn turns way"
 // These carry a prohibition on to the next verb.
 pub const alternatives = "or nor and/or"
 
+// These can lead to a name without saying to do anything to it.
+pub const before_name = "in at on from via that whether until nor"
+
+// In "grind through P3", it's the word before one of these that says what's done.
+pub const particles = "through along"
+
+pub const turning_verbs = "turn turning operate operating crack cracking"
+
 const roles: Map<Text, Role> = index_groups()
 
 fn index_groups() -> Map<Text, Role> {

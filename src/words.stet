@@ -257,12 +257,13 @@ fn stands_for_name(earlier: [Word], text: Str, next: Role) -> Bool {
   }
 }
 
-// As in "Weir Close" or "in Main Street", but not "Check pressure: Close V4".
+// As in "Weir Close" or "in Main Street", but not "Check pressure Close V4".
 fn is_in_street_name(earlier: [Word], before: Str, text: Str) -> Bool {
   text is "Close" | "Main"
     and earlier.last() is some(word)
     and before[word.start + word.text.size..].is_blank()
     and word.is_a(:ordinary)
+    and (text == "Main" or word.text[0] is not 'a'..='z')
 }
 
 spec fn are_in_order(spans: [(Size, Size)], limit: Int) -> Bool {

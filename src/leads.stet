@@ -1,0 +1,54 @@
+// Decides whether a harmless verb reaches a name further on in its clause.
+//
+// In "Leave V10 shut while you grind through P3", it's "grind" that leads to P3, and "Leave" says
+// nothing for it. This only lists the leads that are harmless.
+part of sentence
+
+fn has_harmless_lead(words: [Word], name: Size) -> Bool {
+  at = find_lead(words, name) else return false
+  match words[at].meaning {
+    :other(:looks | :spares_pipes | :about_site) => true
+    :other(:concerns | :locates | :reorders | :hedges | :to | :joins) => true
+    :other(:moves(_) | :describes(_)) => forbids_or_describes(words[..at])
+    else => words[at].is_among(vocabulary.before_name)
+  }
+}
+
+// As before the verbs in "Do not open or shut V4" and "the shut valve V4".
+fn forbids_or_describes(before: [Word]) -> Bool {
+  last = before.last() else return false
+  last.meaning is :other(:negates | :article)
+    or (last.is_among(vocabulary.alternatives) and has_role(before, :negates))
+}
+
+// Returns the position of the word before the name's list, as "at" is in "at the new valves V1 and
+// V2".
+fn find_lead(words: [Word], name: Size) -> Size? {
+  for at in reverse 0..name {
+    word = words[at]
+    is_in_list = word.is_name()
+      or word.meaning is :other(:article | :filler)
+      or word.is_among(vocabulary.particles)
+      or is_noun(word)
+      or is_description(words, at)
+      or (word.is_a(:joins) and is_between_names(words, at))
+    if not is_in_list { return at }
+  }
+
+  none
+}
+
+fn is_noun(word: Word) -> Bool {
+  word.is_a(:about_pipes) or word.is_among(vocabulary.valve_nouns)
+}
+
+// As in "the new P3" or "Locate boundary valve V10", but not "while grinding pipe P3".
+fn is_description(words: [Word], at: Size) -> Bool {
+  if not words[at].is_a(:ordinary) or words[at].follows_colon_or_dash { return false }
+  before = words[..at].last_where(word => not word.is_a(:filler)) else return false
+  match before.meaning {
+    :other(:article) => true
+    :name(_) | :other(:to | :reorders | :hedges) => false
+    else => words.get(at + 1) is some(next) and is_noun(next)
+  }
+}
