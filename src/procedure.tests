@@ -163,3 +163,14 @@ test "a harmless verb doesn't cover for a pipe that another verb opens up" {
   )
   expect (step, flagged_steps(step)) == (step, [1])
 }
+
+test "a second instruction isn't hidden in brackets, after a list of names or in a purpose" {
+  step = each(
+    "Flush P3 (grind the collar off).",
+    "Don't shut V3, V4 must be closed.",
+    "Flush P2, P3 needs grinding through.",
+    "Locate V3, V10 to be wound back.",
+    "Shut V2 to isolate P3: grind the collar off.",
+  )
+  expect (step, flagged_steps(step)) == (step, [1])
+}
