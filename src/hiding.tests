@@ -71,3 +71,42 @@ test "a live pipe is flagged whatever verb acts on it, and whatever harmless one
   step = "{pick(harmless, picks.opener)}{pick(links, picks.link)}{verb} {object}"
   expect_flag_for_p3(step, picks.in_capitals)
 }
+
+// Each of these goes around a second instruction.
+const joints: List<(Text, Text)> = [
+  (". ", ""),
+  (", ", ""),
+  (" and ", ""),
+  (": ", ""),
+  (" - ", ""),
+  (" (", ")"),
+  (" [", "]"),
+]
+
+fn joined(first: Str, joint: u8, second: Str) -> Text {
+  (before, after) = joints[joint % joints.size]
+  "{first}{before}{second}{after}"
+}
+
+test "an instruction about a valve is flagged, however it's joined to a harmless one" (
+  picks: Picks,
+) {
+  verb = unknown_verb(picks.letters)
+  second = each("{verb} valve V4", "V4 must be {verb}d", "valve V4 needs {verb}ing")
+  expect_flag_for_v4(joined(pick(harmless, picks.opener), picks.link, second), picks.in_capitals)
+}
+
+test "work on a live pipe is flagged, however it's joined to a harmless instruction" (
+  picks: Picks,
+) {
+  verb = unknown_verb(picks.letters)
+  opener = pick(harmless + ["Shut V5 to isolate P2"], picks.opener)
+  (first, second) = each(
+    (opener, "{verb} on P3"),
+    (opener, "P3 must be {verb}d"),
+    (opener, "pipe P3 needs {verb}ing"),
+    ("Expose P3", "{verb} the collar off"),
+    ("Shut V5 to isolate P3", "{verb} the collar off"),
+  )
+  expect_flag_for_p3(joined(first, picks.link, second), picks.in_capitals)
+}
