@@ -2,7 +2,7 @@
 
 ## Open questions
 - **Should a flag stay if it came from a valve that no longer counts?** The rule for plain commands was to leave every flagged step flagged, and also says that a doubtful opening doesn't count. After "In an emergency, open V10", the opening is flagged, and a later cut isn't also flagged for the route through V10. The checklist says "DO NOT ISSUE" until the opening is reworded, and the cut is then checked against it.
-- **Should a remark after a colon or a dash be flagged?** "Flush P3: grind the collar off" has to be flagged while P3 is live, and the editor can't tell it from "Flush P3 - east end first". It takes the safer reading and flags both, as it does after a comma. A remark in brackets is still taken to be harmless.
+- **Should a remark after a colon or a dash, or in brackets, be flagged?** "Flush P3: grind the collar off" has to be flagged while P3 is live, and the editor can't tell it from "Flush P3 - east end first" or "Flush P3 (High Street)". It takes the safer reading and flags them all, as it does after a comma.
 
 ## What must always hold
 1. A step that opens up a pipe is flagged while any open route connects that pipe to a source.
@@ -22,8 +22,8 @@
 - Letting water back in after a cut isn't flagged, whether or not the repair is finished.
 - A doubtful sentence takes the safer reading: a valve isn't operated and the step is flagged, and a pipe counts as opened up. That goes for an opening too. A flag can't be dismissed.
 - Even a plain command can be in doubt. A word such as "if", "or" or "not" anywhere in a step keeps all of its valves from being operated. "Half" or "partly" stops a shutting, but not an opening, and so does a word such as "after" in a step that names a pipe.
-- A sentence ends at a full stop, ";" or "!", but not at the full stop in "Mill St., then" or "Mill St. tomorrow". Its parts end at a comma, "and", "&" or "then", unless that's between two names or in a valve's place. Brackets are ignored.
-- A colon or a dash doesn't end a part, but the words after it are also checked as an instruction, unless they start with a name or a number. That can only add a flag, as it does to "Flush P3: grind the collar off" and "Flush P3: shut it".
+- A sentence ends at a full stop, ";" or "!", but not at the full stop in "Mill St., then" or "Mill St. tomorrow". Its parts end at a comma, "and", "&" or "then", unless that's between two names or in a valve's place.
+- A colon, a dash or a bracket doesn't end a part, but the words after it are also checked as an instruction, unless they start with a name or a number. That can only add a flag, as it does to "Flush P3 (grind the collar off)" and "Flush P3: shut it". So can a name that starts an instruction of its own, as in "Don't shut V3, V4 must be closed".
 - A harmless verb doesn't cover a name that another verb leads to. In "Check the flow by cracking V3" the valve is flagged, and in "Leave V10 shut while you grind through P3" the pipe counts as opened up. A word such as "at", "of" or "until" may lead to a name, and any word that the editor doesn't know is taken for a verb.
 - "Do not open V10" only covers a later *shut* or *open* that follows "or" or "nor". So "Never open V10: shut boundary valve V4" is flagged.
 - Case doesn't matter in a street or a place, but its commas do. After a list of valves, the place may be that of any of them.

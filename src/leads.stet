@@ -44,7 +44,7 @@ fn is_noun(word: Word) -> Bool {
 
 // As in "the new P3" or "Locate boundary valve V10", but not "while grinding pipe P3".
 fn is_description(words: [Word], at: Size) -> Bool {
-  if not words[at].is_a(:ordinary) or words[at].follows_colon_or_dash { return false }
+  if not words[at].is_a(:ordinary) or words[at].follows_break { return false }
   before = words[..at].last_where(word => not word.is_a(:filler)) else return false
   match before.meaning {
     :other(:article) => true

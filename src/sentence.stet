@@ -235,22 +235,34 @@ fn Clause.new(words: [Word], step: [Word], take in_the_way: Text?) -> Clause {
   Clause { words, step, kind: kind_of(words), in_the_way }
 }
 
-// What follows a colon or a dash may be an instruction of its own, as in "Flush P3: grind the
-// collar off". It can add a flag, and never operates a valve. In a valve's command, it's in the way
-// already.
+// What follows a break may be an instruction of its own, as in "Flush P3: grind the collar off". It
+// can add a flag, and never operates a valve. In a valve's command it's in the way already, unless
+// it's inside a purpose.
 fn Clause.asides(self) -> List<Clause> {
   claim if is_bare(@words) or @words.size == 0 { result.size == 0 }
 
   var asides = List<Clause>()
-  if @kind is :command(..) and @names_own_valve() { return asides }
+  is_command = @kind is :command(..) and @names_own_valve()
   for at in 1..@words.size {
+    if is_command and not has_role(@words[..at], :to) { continue }
     word = @words[at]
-    if word.follows_colon_or_dash and not word.is_name() and not word.text[0].is_digit() {
-      asides.push(Clause.new(@words[at..], @step, none))
-    }
+    is_remark = word.follows_break and not word.is_name() and not word.text[0].is_digit()
+    if is_remark or @is_subject(at) { asides.push(Clause.new(@words[at..], @step, none)) }
   }
 
   asides
+}
+
+// Whether this name starts an instruction of its own, though it seems to go on with a list, as V4
+// does in "Don't shut V3, V4 must be closed".
+fn Clause.is_subject(self, at: Size) -> Bool {
+  [name, next, ..] = @words[at..] else return false
+  if not name.is_name() { return false }
+  gap = @words[..at].find_last_where(word => not word.is_a(:article) and not is_noun(word))
+    else return false
+  follows_pause = is_pause(@words[gap]) or @words[gap + 1..at + 1].any(word => word.follows_break)
+  if next.is_among(vocabulary.obligations) { return follows_pause or @words[gap].is_a(:joins) }
+  follows_pause and (next.is_a(:to) or (next.is_a(:links) and @kind is not :look))
 }
 
 fn kind_of(words: [Word]) -> Kind {
@@ -376,7 +388,7 @@ fn Clause.use_of_valve(self, at: Size) -> Use {
   }
 
   if @is_landmark(at) { return :mentions }
-  if @has_turning_verb() or not has_harmless_lead(@words, at) { return :unclear }
+  if @has_turning_verb() or @is_subject(at) or not has_harmless_lead(@words, at) { return :unclear }
   match @kind {
     :prohibition => if has_unforbidden_verb(@words[..at]) { :unclear } else { :mentions }
     :look => @use_in_look()

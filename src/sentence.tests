@@ -324,3 +324,16 @@ test "a harmless verb covers a name that's described, or that a word such as \"a
   ) == ""
   expect reading("Open V10 to feed Orchard Way through P10") == "open V10"
 }
+
+test "brackets and lists needn't hold an instruction" {
+  expect reading(
+    each(
+      "Flush P3 (10 minutes)",
+      "Flush the main (P3) until it runs clear",
+      "Locate V3 (outside the bank)",
+      "Do not open V3, V4 or V10",
+      "Do not open V10 until V3 and V4 are shut",
+    )
+  ) == ""
+  expect reading("Check: V3 is shut, V4 is shut") == "V3 is shut, V4 is shut"
+}

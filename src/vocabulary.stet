@@ -81,6 +81,9 @@ pub const before_name = "in at on from via that whether until nor"
 // In "grind through P3", it's the word before one of these that says what's done.
 pub const particles = "through along"
 
+// After a name, these say that something is to be done to it.
+pub const obligations = "must should shall need needs"
+
 pub const turning_verbs = "turn turning operate operating crack cracking"
 
 const roles: Map<Text, Role> = index_groups()

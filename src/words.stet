@@ -5,9 +5,9 @@ import ./vocabulary { Role, role_of }
 
 pub type Meaning = name(Asset) | unknown_name | other(Role)
 
-// A word or a punctuation mark. `start` is its offset in the step's bytes.
-pub data Word { text: Text, start: Size, meaning: Meaning, follows_colon_or_dash: Bool }
-  where text.size > 0
+// A word or a punctuation mark. `start` is its offset in the step's bytes. A break is a colon, a
+// dash or an opening bracket.
+pub data Word { text: Text, start: Size, meaning: Meaning, follows_break: Bool } where text.size > 0
 
 pub fn Word.is_a(self, role: Role) -> Bool { @meaning == :other(role) }
 
@@ -106,8 +106,8 @@ pub fn read(network: Network, step: Str) -> List<Word> {
     }
 
     gap = step[if at > 0 { spans[at - 1].1 } else { 0 }..start]
-    follows_colon_or_dash = gap.chars.any(c => c is ':' | '-' | '–' | '—')
-    words.push(Word { text, start, meaning, follows_colon_or_dash })
+    follows_break = gap.chars.any(c => c is ':' | '-' | '–' | '—' | '(' | '[')
+    words.push(Word { text, start, meaning, follows_break })
   }
 
   words
