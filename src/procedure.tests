@@ -174,3 +174,17 @@ test "a second instruction isn't hidden in brackets, after a list of names or in
   )
   expect (step, flagged_steps(step)) == (step, [1])
 }
+
+test "work is flagged when the words for it don't name the pipe" {
+  step = each(
+    "Expose P3 and cut it back to P5.",
+    "Expose P3 and grind the collar off next to P5.",
+    "Expose P3, then grind out a sample.",
+    "Expose P3. When ready grind it through.",
+    "Expose P3 to carefully split it.",
+    "EXPOSE P3 TO SPLIT IT.",
+    "Excavate to open up the main.",
+    "Go to High Street to replace the main.",
+  )
+  expect (step, flagged_steps("Shut V3 and V4.\n{step}")) == (step, [2])
+}
