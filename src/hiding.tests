@@ -110,3 +110,21 @@ test "work on a live pipe is flagged, however it's joined to a harmless instruct
   )
   expect_flag_for_p3(joined(first, picks.link, second), picks.in_capitals)
 }
+
+const lead_ins: List<Text> = [
+  " and ", ", then ", ". ", ". When ready ", " and if needed ", ". Once it's dry, ", " to ",
+  " to carefully ",
+]
+
+test "work on the pipe that a step has named is flagged, however it's put" (picks: Picks) {
+  verb = each(unknown_verb(picks.letters), "cut", "remove")
+  object =
+    pick(["it", "out a sample", "the supply", "it back to P5", "a hole near P5"], picks.object)
+  expect_flag_for_p3("Expose P3{pick(lead_ins, picks.link)}{verb} {object}.", picks.in_capitals)
+}
+
+test "work on a pipe that a step doesn't name is flagged, however it's put" (picks: Picks) {
+  verb = each(unknown_verb(picks.letters), "cut", "remove", "open up")
+  step = "Go to Mill Lane{pick(lead_ins, picks.link)}{verb} the {each("main", "pipe")}."
+  expect (step, problems_in(step, picks.in_capitals).has(:doubt(:no_pipe_named))) == (step, true)
+}
