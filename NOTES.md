@@ -25,6 +25,7 @@
 - A sentence ends at a full stop, ";" or "!", but not at the full stop in "Mill St., then" or "Mill St. tomorrow". Its parts end at a comma, "and", "&" or "then", unless that's between two names or in a valve's place.
 - A colon, a dash or a bracket doesn't end a part, but the words after it are also checked as an instruction, unless they start with a name or a number. That can only add a flag, as it does to "Flush P3 (grind the collar off)" and "Flush P3: shut it". So can a name that starts an instruction of its own, as in "Don't shut V3, V4 must be closed".
 - A harmless verb doesn't cover a name that another verb leads to. In "Check the flow by cracking V3" the valve is flagged, and in "Leave V10 shut while you grind through P3" the pipe counts as opened up. A word such as "at", "of" or "until" may lead to a name, and any word that the editor doesn't know is taken for a verb.
+- An instruction with an unknown verb or with work in it, and no pipe of its own, opens up every pipe in its step, as in "Expose P3 and cut it back to P5". "Take a sample" doesn't, and nor does "if needed" when a comma sets it off.
 - "Do not open V10" only covers a later *shut* or *open* that follows "or" or "nor". So "Never open V10: shut boundary valve V4" is flagged.
 - Case doesn't matter in a street or a place, but its commas do. After a list of valves, the place may be that of any of them.
 - A partial opening is given by a word such as "halfway" or "slightly", or in turns, and leaves the valve counted as open. A percentage is flagged.

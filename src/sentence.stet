@@ -91,7 +91,7 @@ fn findings(network: Network, step: [Word]) -> List<Finding> {
 
     invariant are_accounted_for(step, found, if index == 0 { 0 } else { spans[index - 1].1 + 1 })
 
-    clause = Clause.new(step[start..end], step, in_the_way.get(start))
+    clause = Clause.new(step, start, end, in_the_way.get(start))
     for at in start..end {
       invariant every finding in found { finding.at <= at }
       invariant if is_bare(step) {
@@ -227,13 +227,17 @@ type Kind =
   | harmless
   | unknown
 
-// `in_the_way` is the first word that keeps a command from being plain.
-type Clause { words: [Word], step: [Word], kind: Kind, in_the_way: Text? }
+// `start` is where its words are in the step. `in_the_way` is the first word that keeps a command
+// from being plain.
+type Clause { words: [Word], step: [Word], start: Size, kind: Kind, in_the_way: Text? }
   claim is_kind_of(@words, @kind)
 
-fn Clause.new(words: [Word], step: [Word], take in_the_way: Text?) -> Clause {
-  Clause { words, step, kind: kind_of(words), in_the_way }
+fn Clause.new(step: [Word], start: Size, end: Size, take in_the_way: Text?) -> Clause {
+  words = step[start..end]
+  Clause { words, step, start, kind: kind_of(words), in_the_way }
 }
+
+fn Clause.end(self) -> Size { @start + @words.size }
 
 // What follows a break may be an instruction of its own, as in "Flush P3: grind the collar off". It
 // can add a flag, and never operates a valve. In a valve's command it's in the way already, unless
@@ -247,7 +251,7 @@ fn Clause.asides(self) -> List<Clause> {
     if is_command and not has_role(@words[..at], :to) { continue }
     word = @words[at]
     is_remark = word.follows_break and not word.is_name() and not word.text[0].is_digit()
-    if is_remark or @is_subject(at) { asides.push(Clause.new(@words[at..], @step, none)) }
+    if is_remark or @is_subject(at) { asides.push(Clause.new(@step, @start + at, @end(), none)) }
   }
 
   asides
@@ -349,17 +353,20 @@ fn Clause.has_turning_verb(self) -> Bool {
   @words.any(word => word.is_among(vocabulary.turning_verbs))
 }
 
-// As in "Tell the fitter to grind through P3". A capital letter starts the name of a place.
+// As in "Expose P3 to split it". A capital letter starts the name of a place, unless the whole word
+// is in capitals.
 fn Clause.has_unknown_purpose(self) -> Bool {
-  for at in 1..@words.size {
-    verb = @words[at]
-    if @words[at - 1].is_a(:to) and verb.is_a(:ordinary) and verb.text[0] is 'a'..='z' {
-      return true
-    }
+  for at, word in @words {
+    if not word.is_a(:to) { continue }
+    verb = @words[at + 1..].first_where(next => not next.is_a(:filler)) else continue
+    is_in_capitals = verb.text.bytes.all(byte => byte is 'A'..='Z')
+    if verb.is_a(:ordinary) and (verb.text[0] is 'a'..='z' or is_in_capitals) { return true }
   }
 
   false
 }
+
+fn Clause.may_have_work(self) -> Bool { has_role(@words, :may_work) or @has_unknown_purpose() }
 
 fn Clause.use_of(self, at: Size) -> Use {
   claim if is_bare(@step) and is_bare(@words) and at == 1 and @in_the_way is none {
@@ -502,7 +509,7 @@ fn Clause.opens_up_pipe(self, at: Size) -> Bool {
   proved require at < @words.size and @words[at].meaning is :name(:pipe(_))
   claim result or is_spared(@words, at)
 
-  if @has_work() or has_role(@words, :may_work) or @has_unknown_purpose() { return true }
+  if @has_work() or @may_have_work() { return true }
   match @kind {
     :command(position, end) => position == :open and (at < end or not @names_own_valve())
     _ if not has_harmless_lead(@words, at) => true
@@ -524,10 +531,20 @@ fn Clause.is_about_site(self) -> Bool {
   site == 0 or (site == object.size - 1 and object[..site].all(word => word.text[0] is 'A'..='Z'))
 }
 
-// "If it's dry" and "after the repair" say when, and don't tell the crew to do anything.
+// "If it's dry" and "after the repair" say when, and don't tell the crew to do anything. But "When
+// ready grind it" has no other clause for them to say it of.
 fn Clause.is_instruction(self) -> Bool {
   head = @words.first_where(word => not word.is_a(:filler)) else return false
-  head.meaning is not :other(:hedges | :reorders)
+  if head.meaning is not :other(:hedges | :reorders) { return true }
+  is_set_off = head.follows_break
+    or is_comma(@step, @start - 1)
+    or is_comma(@step, @end())
+    or (@step.get(@end()) is some(after) and after.is_among("then"))
+  not is_set_off
+}
+
+fn is_comma(step: [Word], at: Int) -> Bool {
+  step.get(at) is some(word) and is_pause(word) and not ends_sentence(step, at)
 }
 
 // As in "Locate V10 and wind it back".
@@ -560,8 +577,10 @@ fn Clause.lacks_valve(self) -> Bool {
 fn Clause.works_on_unnamed_pipe(self) -> Bool {
   if names_pipe(@words) or @has_unknown_name() { return false }
   says_pipe = has_role(@words, :about_pipes) and not @names_own_valve()
-  @has_work() or (says_pipe and @kind is :unknown | :command(:open, _))
+  @has_work() or (says_pipe and (@kind is :unknown or @may_have_work() or @says_to_open()))
 }
+
+fn Clause.says_to_open(self) -> Bool { @kind is not :prohibition and speaks_of(@words, :open) }
 
 fn Clause.lacks_pipe(self) -> Bool { @works_on_unnamed_pipe() and not names_pipe(@step) }
 
@@ -569,11 +588,23 @@ fn Clause.lacks_pipe(self) -> Bool { @works_on_unnamed_pipe() and not names_pipe
 // the step counts as opened up.
 fn Clause.refers_to_pipes(self) -> Bool {
   if @works_on_unnamed_pipe() { return true }
-  if @kind is not :unknown or names_pipe(@words) { return false }
+  if @kind is not :unknown or @names_own_pipe() { return false }
+  has_role(@words, :may_work) or (@is_instruction() and not @is_errand())
+}
 
-  // "take a sample"
-  ends_harmlessly = @words.last()?.meaning is some(:other(:looks | :spares_pipes))
-  has_role(@words, :may_work) or (@is_instruction() and not ends_harmlessly)
+// In "cut it back to P5" and "drill a hole near P5", the pipe only says where.
+fn Clause.names_own_pipe(self) -> Bool {
+  first = @words.find_where(word => word.meaning is :name(:pipe(_))) else return false
+  not @words[..first].any(word => word.meaning is :other(:refers_back | :locates))
+    and not (find_lead(@words, first) is some(lead) and @words[lead].is_a(:to))
+}
+
+// As in "take a sample" or "do not wait", but not "grind out a sample".
+fn Clause.is_errand(self) -> Bool {
+  said = @words.filter(word => not word.is_a(:filler) and not word.is_among(vocabulary.errands))
+  said is [first, .., last]
+    and first.meaning is :other(:article | :negates)
+    and last.meaning is :other(:looks | :spares_pipes)
 }
 
 fn Clause.may_open_up_pipes(self) -> Bool {

@@ -337,3 +337,16 @@ test "brackets and lists needn't hold an instruction" {
   ) == ""
   expect reading("Check: V3 is shut, V4 is shut") == "V3 is shut, V4 is shut"
 }
+
+test "a condition or an errand isn't work on the step's pipe" {
+  expect reading(
+    each(
+      "Flush P3, if needed",
+      "Flush P3 (if needed)",
+      "Flush P3. When it runs clear, take a chlorine sample.",
+      "If it's cloudy then flush P3 and make a note",
+      "Expose P3. Do not backfill.",
+      "FLUSH P3 AND TAKE A SAMPLE",
+    )
+  ) == ""
+}

@@ -84,6 +84,9 @@ pub const particles = "through along"
 // After a name, these say that something is to be done to it.
 pub const obligations = "must should shall need needs"
 
+// These do no work on a pipe in "take a sample".
+pub const errands = "take collect"
+
 pub const turning_verbs = "turn turning operate operating crack cracking"
 
 const roles: Map<Text, Role> = index_groups()
