@@ -188,3 +188,13 @@ test "work is flagged when the words for it don't name the pipe" {
   )
   expect (step, flagged_steps("Shut V3 and V4.\n{step}")) == (step, [2])
 }
+
+test "a valve or a pipe that's listed without its proper name is flagged" {
+  step = each(
+    "Open V2 and V 3.",
+    "Open V2 and the Mill Lane sluice.",
+    "Cut P5 and the High Street main.",
+    "Grind through P 3.",
+  )
+  expect (step, flagged_steps("Shut V3 and V4.\n{step}\nCut P5.")) == (step, [2])
+}
