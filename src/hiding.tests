@@ -128,3 +128,23 @@ test "work on a pipe that a step doesn't name is flagged, however it's put" (pic
   step = "Go to Mill Lane{pick(lead_ins, picks.link)}{verb} the {each("main", "pipe")}."
   expect (step, problems_in(step, picks.in_capitals).has(:doubt(:no_pipe_named))) == (step, true)
 }
+
+test "an item that's flagged by itself is flagged at the end of a list too" (
+  picks: Picks,
+  number: u8,
+) {
+  noun = unknown_verb(picks.letters)
+  (verb, name, item) = each(
+    ("Open", "V2", "V {number}"),
+    ("Shut", "V5", "valve V {number}"),
+    ("Open", "V2", "the Mill Lane {noun}"),
+    ("Shut", "V5", "the {noun} by the bank"),
+    ("Cut", "P5", "P {number}"),
+    ("Drill", "P5", "the {noun} main"),
+  )
+  joint = pick([" and ", " & ", ", ", ", then ", " carefully and "], picks.link)
+  ending = pick(["", " slowly", " in High Street."], picks.object)
+  step = each("{verb} {item}{ending}", "{verb} {name}{joint}{item}{ending}")
+  expect (step, problems_in(step, picks.in_capitals).any(problem => problem is :doubt(_)))
+    == (step, true)
+}
