@@ -30,7 +30,7 @@
 - Case doesn't matter in a street or a place, but its commas do. After a list of valves, the place may be that of any of them.
 - A partial opening is given by a word such as "halfway" or "slightly", or in turns, and leaves the valve counted as open. A percentage is flagged.
 - A valve after "near", "beside", "opposite" or "between" is a landmark, so "Shut the valve near V4" names no valve and is flagged.
-- A word is flagged as an unknown name if it starts as a listed name does (V99), or stands where a name belongs. The road A38 isn't.
+- A word is flagged as an unknown name if it starts as a listed name does (V99 or V 3), or stands where a name belongs. The road A38 isn't. An item with no name is flagged too, as in "Open V2 and the Mill Lane sluice".
 - A number that's typed before a step, as in "3." or "3)", is ignored, and the checklist has the editor's own number. A heading is printed, but never checked.
 - The reopening is added at the end, wherever the caret is, and undoes the latest move first.
 - A checklist with flags is still printed, under "DO NOT ISSUE". Valves that are left out get a warning there, but aren't a flag. A checklist never replaces a file that isn't one.

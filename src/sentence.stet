@@ -5,7 +5,7 @@
 // falls between is a doubt, for which the step is flagged.
 part leads, plain, plain_rule, reading_rule, proofs/sentence
 
-import ./network { Network, Position, name_letters }
+import ./network { Asset, Network, Position, name_letters }
 import ./vocabulary { Role }
 import ./words { Word, is_phrase, is_street }
 
@@ -314,6 +314,8 @@ fn end_of_list(words: [Word], start: Size) -> Size {
 
 fn has_role(words: [Word], role: Role) -> Bool { words.any(word => word.is_a(role)) }
 
+fn is_in_capitals(word: Word) -> Bool { word.text.bytes.all(byte => byte is 'A'..='Z') }
+
 fn names_valve(words: [Word]) -> Bool { words.any(word => word.meaning is :name(:valve(_))) }
 
 fn names_pipe(words: [Word]) -> Bool { words.any(word => word.meaning is :name(:pipe(_))) }
@@ -359,8 +361,7 @@ fn Clause.has_unknown_purpose(self) -> Bool {
   for at, word in @words {
     if not word.is_a(:to) { continue }
     verb = @words[at + 1..].first_where(next => not next.is_a(:filler)) else continue
-    is_in_capitals = verb.text.bytes.all(byte => byte is 'A'..='Z')
-    if verb.is_a(:ordinary) and (verb.text[0] is 'a'..='z' or is_in_capitals) { return true }
+    if verb.is_a(:ordinary) and (verb.text[0] is 'a'..='z' or is_in_capitals(verb)) { return true }
   }
 
   false
@@ -528,7 +529,12 @@ fn Clause.is_about_site(self) -> Bool {
     word => word.meaning is not :other(:moves(_) | :article | :filler)
   )
   site = object.find_where(word => word.is_a(:about_site)) else return false
-  site == 0 or (site == object.size - 1 and object[..site].all(word => word.text[0] is 'A'..='Z'))
+
+  // In capitals, only its length tells "MILL LANE" from "BYPASS IN MILL LANE".
+  is_street_name = object[..site].all(
+    word => word.text[0] is 'A'..='Z' and (site == 1 or not is_in_capitals(word))
+  )
+  site == 0 or (site == object.size - 1 and is_street_name)
 }
 
 // "If it's dry" and "after the repair" say when, and don't tell the crew to do anything. But "When
@@ -556,6 +562,22 @@ fn Clause.refers_to_valve(self) -> Bool {
     and not names_pipe(@step)
 }
 
+// Returns the name before a clause that has no verb and only goes on with its list, as in "Open V2
+// and the Mill Lane sluice".
+fn Clause.listed_after(self) -> Asset? {
+  if not has_role(@words.first_items(1), :article) { return none }
+  before = @step[..@start]
+  if not has_role(before.last_items(1), :joins) { return none }
+  item = try before.last_where(word => word.meaning is not :other(:joins | :filler))
+  if item.meaning is :name(asset) { asset } else { none }
+}
+
+fn Clause.is_unnamed_object(self) -> Bool {
+  @listed_after() is some(:valve(_))
+    and speaks_of_a_position(@step[..@start])
+    and not @is_about_site()
+}
+
 // Whether the clause seems to operate a valve, and doesn't say which.
 fn Clause.lacks_valve(self) -> Bool {
   if @kind is :command(:shut, end) and names_pipe(@words[..end]) { return true }
@@ -568,7 +590,7 @@ fn Clause.lacks_valve(self) -> Bool {
     }
     :prohibition => false
     :look | :harmless => says_valve and speaks_of_a_position(@words)
-    :unknown if @refers_to_valve() => true
+    :unknown if @refers_to_valve() or @is_unnamed_object() => true
     :unknown => says_valve or (speaks_of_a_position(@words) and not names_pipe(@words))
   }
 }
@@ -582,7 +604,10 @@ fn Clause.works_on_unnamed_pipe(self) -> Bool {
 
 fn Clause.says_to_open(self) -> Bool { @kind is not :prohibition and speaks_of(@words, :open) }
 
-fn Clause.lacks_pipe(self) -> Bool { @works_on_unnamed_pipe() and not names_pipe(@step) }
+// In "Cut P5 and the High Street main", the main isn't P5.
+fn Clause.lacks_pipe(self) -> Bool {
+  @works_on_unnamed_pipe() and (not names_pipe(@step) or @listed_after() is some(:pipe(_)))
+}
 
 // As in "Locate P3 and cut it" or "Expose P3 and take out the split length", where every pipe in
 // the step counts as opened up.

@@ -96,13 +96,15 @@ test "a street or a place is read as the network gives it, marks and all" {
 test "an unknown name is never operated, and its neighbors still are" {
   expect reading("Shut V11") == "unknown V11"
   expect reading("Shut V1, V99 and V2") == "shut V1, unknown V99, shut V2"
+  expect reading("Shut V 1") == "unknown V"
+  expect reading("Open V1 and the hydrant") == "open V1"
   expect reading("Shut V1-V4") == "unknown V1-V4"
   expect reading(
     each(
-      "Shut V 1",
       "Shut the Mill Lane valve",
       "Shut it",
       "Open the bypass in Mill Lane",
+      "OPEN THE BYPASS IN MILL LANE",
       "Open the Mill Lane sluice",
       "Shut off P3",
       "Turn off the water",
@@ -218,6 +220,7 @@ test "other instructions do nothing" {
       "Warn residents about the repair to P3",
       "Flush P3 and take a sample",
       "Close Church Road",
+      "CLOSE CHURCH ROAD",
       "Flush P3 until it runs clear",
       "Put out signs in Main Street",
       "Open the hydrant",

@@ -94,10 +94,12 @@ pub fn read(network: Network, step: Str) -> List<Word> {
     }
 
     text = step[start..end]
-    next: Role = if spans.get(at + 1) is some((from, to)) { role_of(step[from..to]) } else { :stop }
+    next = if spans.get(at + 1) is some((from, to)) { step[from..to] } else { "." }
     meaning: Meaning = if network.find(text) is some(asset) {
       :name(asset)
-    } else if resembles_name(network, text) or stands_for_name(words, text, next) {
+    } else if resembles_name(network, text)
+        or starts_split_name(network, text, next)
+        or stands_for_name(words, text, role_of(next)) {
       :unknown_name
     } else if is_in_street_name(words, step[..start], text) {
       :other(:ordinary)
@@ -238,6 +240,13 @@ fn resembles_name(network: Network, text: Str) -> Bool {
     or unicode
       .split_where(text, c => unicode.is_punctuation_or_symbol(c))
       .any(piece => network.has_names_like(piece))
+}
+
+// As the "V" of "V 3" does.
+fn starts_split_name(network: Network, text: Str, next: Str) -> Bool {
+  role_of(text) == :ordinary
+    and next.get(0) is some('0'..='9')
+    and network.has_names_like("{text}{next}")
 }
 
 // Whether the word is where a name belongs, as in "Shut W2", "Open V1 and 2" or "Open V1 and Mill".
