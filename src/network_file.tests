@@ -65,3 +65,8 @@ test "a pipe that water could never reach is refused" {
     == "line 4: P2 has no route to a source, even with every valve open"
   expect refusal_of("valve,V1,A,B,shut,\npipe,P2,B,C,,") == "accepted"
 }
+
+test "a source whose junction is misspelled is refused" {
+  expect refusal_of("valve,V1,A,B,open,\npipe,P1,B,J20,,\nsource,East Zone,J2O,,,")
+    == "line 5: no pipe or valve meets East Zone at J2O"
+}
