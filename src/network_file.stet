@@ -23,6 +23,12 @@ fn Row.refusal(self, reason: Str) -> BadList { BadList { line: @line, reason } }
 type Loader { network: Network = Network.new(), junctions: Map<Text, Size> = Map() }
 
 pub fn parse(text: Str) -> Network {
+  // There's a source, and each one's water has somewhere to go.
+  claim if succeeds {
+    result.sources.size > 0
+      and every source in result.sources { result.exits[source.junction].size > 0 }
+  }
+
   var loader = Loader {}
   rows = read_rows(text)
   for row in rows {
