@@ -16,7 +16,7 @@
 
 ## Other rules
 - Water runs either way through every pipe and open valve. Pressure, one-way valves and water that's left in a pipe aren't modeled.
-- A list is refused if it has no source, uses a name twice, has a pipe that nothing could feed, or has a pipe or a valve with both ends at one junction. Extra columns are ignored.
+- A list is refused if it has no source, uses a name twice, has a pipe that nothing could feed or a source that no pipe or valve meets, or has a pipe or a valve with both ends at one junction. Extra columns are ignored.
 - Every procedure starts with the valves in their normal positions. Within a step, things happen in the order that they're written.
 - A street has lost supply if one of its pipes that normally has water has none. It's marked "(part)" if another still has water. A pipe with no street is listed as "Along P7".
 - Letting water back in after a cut isn't flagged, whether or not the repair is finished.

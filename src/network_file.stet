@@ -43,6 +43,7 @@ pub fn parse(text: Str) -> Network {
   // With no source, every pipe would look safe to open up.
   if loader.network.sources.is_empty() { fail BadList { line: none, reason: "there's no source" } }
   check_connected(loader.network, rows.filter(row => row.kind == "pipe"))
+  check_sources(loader.network, rows.filter(row => row.kind == "source"))
   loader.network
 }
 
@@ -52,6 +53,20 @@ fn check_connected(network: Network, pipe_rows: [Row]) {
   for pipe, row in pipe_rows {
     if not all_open.reaches(network.pipes[pipe]) {
       fail row.refusal("{row.name} has no route to a source, even with every valve open")
+    }
+  }
+}
+
+// If a source is joined to nothing, the pipes that it really feeds can look safe.
+fn check_sources(network: Network, source_rows: [Row]) {
+  claim if succeeds {
+    every source in network.sources { network.exits[source.junction].size > 0 }
+  }
+
+  for at, source in network.sources {
+    if network.exits[source.junction].is_empty() {
+      row = source_rows[at]
+      fail row.refusal("no pipe or valve meets {row.name} at {row.from}")
     }
   }
 }
