@@ -49,6 +49,6 @@ fn is_description(words: [Word], at: Size) -> Bool {
   match before.meaning {
     :other(:article) => true
     :name(_) | :other(:to | :reorders | :hedges) => false
-    else => words.get(at + 1) is some(next) and is_noun(next)
+    else => not before.is_among("by") and words.get(at + 1) is some(next) and is_noun(next)
   }
 }

@@ -350,9 +350,14 @@ fn is_only_spoken_of(before: [Word]) -> Bool {
     and lead.meaning is :other(:concerns | :reorders | :looks)
 }
 
-// As in "Make sure to turn on V3".
+// As in "Make sure to turn on V3", but not "Tag V10 'Do not operate'".
 fn Clause.has_turning_verb(self) -> Bool {
-  @words.any(word => word.is_among(vocabulary.turning_verbs))
+  for at, word in @words {
+    is_forbidden = has_role(@words[..at].last_items(1), :negates)
+    if word.is_among(vocabulary.turning_verbs) and not is_forbidden { return true }
+  }
+
+  false
 }
 
 // As in "Expose P3 to split it". A capital letter starts the name of a place, unless the whole word
@@ -626,10 +631,10 @@ fn Clause.names_own_pipe(self) -> Bool {
 
 // As in "take a sample" or "do not wait", but not "grind out a sample".
 fn Clause.is_errand(self) -> Bool {
-  said = @words.filter(word => not word.is_a(:filler) and not word.is_among(vocabulary.errands))
-  said is [first, .., last]
-    and first.meaning is :other(:article | :negates)
-    and last.meaning is :other(:looks | :spares_pipes)
+  first =
+    @words.first_where(word => not word.is_a(:filler) and not word.is_among(vocabulary.errands))
+  first?.meaning is some(:other(:article | :negates))
+    and @words.last()?.meaning is some(:other(:looks | :spares_pipes))
 }
 
 fn Clause.may_open_up_pipes(self) -> Bool {

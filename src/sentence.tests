@@ -28,6 +28,7 @@ test "a plain command operates its valves" {
       "Slowly shut off the valve V1 at Reservoir Road at High Street. (12 turns)",
       "Go to Weir Close and shut V1",
       "Close V1 in Weir Close",
+      "Close V1 in weir Close",
       "Shut V1 on P2 to isolate P3",
       "Shut V1 and tag it",
     )
@@ -271,6 +272,7 @@ test "a harmless verb doesn't cover for the rest of its step" {
       "Wait for the fitter to grind through P3",
       "Check P3 by making a cut",
       "Isolate P3 and start the repair",
+      "Expose P3 and take the stop off",
     )
   ) == "open up P3"
   expect reading("Carry out the repair") == "which pipe?"
@@ -322,6 +324,10 @@ test "a harmless verb covers a name that's described, or that a word such as \"a
       "Never open V10 nor V4",
       "Flush through the new main P3",
       "Flush the hydrant and P3",
+      "Excavate around P3",
+      "Dig a trial hole above P3",
+      "Warn residents served by P3",
+      "Tag V10 \"Do not operate\"",
       "Warn residents before the repair to P3",
     )
   ) == ""

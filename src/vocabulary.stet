@@ -76,16 +76,16 @@ pub const ends_amount = "turn turns way"
 pub const alternatives = "or nor and/or"
 
 // These can lead to a name without saying to do anything to it.
-pub const before_name = "in at on from via that whether until nor"
+pub const before_name = "in at on by from via over above under below that whether until nor"
 
 // In "grind through P3", it's the word before one of these that says what's done.
-pub const particles = "through along"
+pub const particles = "through along around into out"
 
 // After a name, these say that something is to be done to it.
 pub const obligations = "must should shall need needs"
 
 // These do no work on a pipe in "take a sample".
-pub const errands = "take collect"
+pub const errands = "take collect obtain"
 
 pub const turning_verbs = "turn turning operate operating crack cracking"
 

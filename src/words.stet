@@ -101,7 +101,7 @@ pub fn read(network: Network, step: Str) -> List<Word> {
         or starts_split_name(network, text, next)
         or stands_for_name(words, text, role_of(next)) {
       :unknown_name
-    } else if is_in_street_name(words, step[..start], text) {
+    } else if is_in_street_name(words, step[..start], text, role_of(next)) {
       :other(:ordinary)
     } else {
       :other(role_of(text))
@@ -266,13 +266,13 @@ fn stands_for_name(earlier: [Word], text: Str, next: Role) -> Bool {
   }
 }
 
-// As in "Weir Close" or "in Main Street", but not "Check pressure Close V4".
-fn is_in_street_name(earlier: [Word], before: Str, text: Str) -> Bool {
+// As in "Weir Close" or "in Main Street", but not "Check pressure Close valve V4".
+fn is_in_street_name(earlier: [Word], before: Str, text: Str, next: Role) -> Bool {
   text is "Close" | "Main"
     and earlier.last() is some(word)
     and before[word.start + word.text.size..].is_blank()
     and word.is_a(:ordinary)
-    and (text == "Main" or word.text[0] is not 'a'..='z')
+    and not (text == "Close" and word.text[0] is 'a'..='z' and next is :about_valves | :article)
 }
 
 spec fn are_in_order(spans: [(Size, Size)], limit: Int) -> Bool {
