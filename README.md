@@ -24,11 +24,11 @@ They're a text file with a step on each line, which the editor numbers. A line t
 |-|-|
 | Shut V2 and V3. | *Shut*, *close*, *open* and *reopen* operate the valves that are listed straight after them, if the command is plain. |
 | Cut P3. | *Cut*, *drill*, *open up*, or any verb that the editor doesn't know, opens up the pipe. |
-| Flush P3. | *Flush*, *isolate*, *locate*, *warn* and a few others don't. |
+| Flush P3. | *Flush*, *isolate*, *locate*, *warn* and a few others don't, unless another verb leads to the pipe. |
 | Check that V2 is shut. | It operates nothing, and is flagged unless it's true. |
 | Close the V2 cover. | It isn't plain, so it's flagged, and V2 doesn't count as operated. The same goes for a name that isn't listed. |
 
-src/vocabulary.stet has all the words that matter. The editor can't check a step that names nothing, such as "Remove the bolts".
+src/vocabulary.stet has all the words that matter. The editor can't check a step that names nothing, such as "Remove the bolts", and it misses work that's only described after a harmless verb, as in "Flush P3 by cracking the flange". **Write each piece of work as a step of its own, with its pipe's name.**
 
 ## Plain commands
 **A valve is operated only by a plain command, and anything else is flagged.** A command is plain if both of these hold.
@@ -47,6 +47,8 @@ If a command isn't plain, none of its valves is operated, and the flag quotes th
 ## What's proved
 These hold for any network and any text, on every call that returns. Nothing proves that the program can't panic.
 
+A list is only accepted if it has a source, and a pipe or a valve meets each one.
+
 **From the text to its actions**
 - Every line is read, in order, and only one that starts with `# ` is a heading. The procedure has all of each step's actions, in the order that they're written.
 - A step's words are its own text, in order. No ASCII letter is dropped, and nor is a digit, except in front of the step, where its number goes. An ASCII word is never cut in two, so V1-4 isn't taken for V1.
@@ -60,22 +62,22 @@ These hold for any network and any text, on every call that returns. Nothing pro
 - The valves that are found to be left out at the end are exactly those out of their normal positions.
 - The positions, connected pipes and streets without supply that are worked out for the caret's line follow from the steps down to that line, and are never out of date.
 - After Ctrl-R, the text that was there is unchanged and no valve is left out, provided that the names of those valves are in ASCII.
-- The checklist has a paragraph for every step, every flag, every valve that's left out, and every street that loses supply at any point, even within one step. If there's a flag, it says "DO NOT ISSUE", and `--print` doesn't exit with 0.
+- The checklist has the words of every step and every flag, and names every valve that's left out and every street that loses supply at any point, even within one step. If there's a flag, it says "DO NOT ISSUE", and `--print` doesn't exit with 0.
 - The editor quits by itself only if the text is saved, or if Ctrl-D answers the question about discarding it.
 
-**Where the proofs stop.** src/plain_rule.stet and src/reading_rule.stet state the rules for reading a step. They share the vocabulary with the code, along with the small tests of what a verb, a name or a number of turns is, of whether words are a street or a place, and of whether a mark ends a sentence or a part. Those are only tested. The stated rule is also a little looser than the code: it lets the full stop in "St. John's Road" start a sentence, for instance. And no proof can show that the rules catch **what an English sentence tells the crew to do**, so read the checklist before you issue it.
+**Where the proofs stop.** src/plain_rule.stet and src/reading_rule.stet state the rules for reading a step. They share the vocabulary with the code, along with the small tests of what a verb, a name or a number of turns is, of whether words are a street or a place, of whether "Close" is a verb or part of a street, and of whether a mark ends a sentence or a part. Those are only tested. The stated rule is also a little looser than the code: it lets the full stop in "St. John's Road" start a sentence, for instance. And no proof can show that the rules catch **what an English sentence tells the crew to do**, so read the checklist before you issue it.
 
 Three things are checked at run time, and would stop the program or the key before they gave a wrong answer: that a word isn't empty, that a flag is on a step, and that an outage is recorded under its own street.
 
 ## What's only tested
-- Reading the CSV file.
+- The rest of reading the CSV file.
 - Spotting an unknown name, such as V99.
 - That the other plain commands count, which word a flag quotes, and the flags for a step that doesn't name its valve or pipe.
-- Work that's found in other ways, as in "Locate P3 and cut it" or "Flush P3: grind the collar off", and that a check is flagged unless it's true.
+- Work that's found in other ways, as in "Locate P3 and cut it" or "Flush P3 (grind the collar off)", a name that a second verb acts on, as in "Check the flow by cracking V3", and that a check is flagged unless it's true.
 - Splitting text that isn't ASCII into words, and reading back a draft for such a name.
 - The order of the reopening steps, and that they add no flag.
 - The wording of flags, the route that one names, and the mark "(part)".
-- On the checklist: that each flag is below its own step, the steps at which a street goes off and comes back, that no other street is listed, and wrapping the paragraphs to the page.
+- On the checklist: that the steps are in order, that a repeated step or flag is printed each time, that each flag is below its own step, the steps at which a street goes off and comes back, that Mill Lane has its own line beside Mill Lane East, that no other street is listed, and wrapping the paragraphs to the page.
 - Drawing the screen and its lists, completion, writing the files, and keeping unsaved steps after a signal.
 
-One test builds commands from pieces that the rule allows or doesn't. Two compare the lists, the flags, the checklist and the draft with a plain model, on generated networks of up to 59 junctions, with up to four instructions on a line. Another cuts the power during a save, and a script runs the built program on 100,000 pipes.
+One test builds commands from pieces that the rule allows or doesn't, and others hide a dangerous instruction among harmless words. Two compare the lists, the flags, the checklist and the draft with a plain model, on generated networks of up to 59 junctions, with up to four instructions on a line. Another cuts the power during a save, and a script runs the built program on 100,000 pipes.
