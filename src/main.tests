@@ -143,6 +143,18 @@ test "--print fails if a cut relies on a valve that wasn't plainly shut" with sc
   })
 }
 
+test "--print refuses a list in which a typing slip hides a route" with scenarios {
+  with_town(() => {
+    write_file("town.csv", town_list.replace("V4,J9,J11", "V4,J9,J1l"))
+    write_file("steps.txt", "Shut V3.\nCut P5.")
+    expect run_command("town.csv steps.txt --print") == CommandResult {
+      exit_code: 2,
+      stderr: "valves: can't use the network: line 13: "
+        + "V4 is normally open, but no other pipe, valve or source meets it at J1l\n",
+    }
+  })
+}
+
 test "a checklist never replaces another kind of file" with scenarios {
   with_town(() => {
     editor = start_command("town.csv steps.txt --checklist town.csv", has_terminal: true)

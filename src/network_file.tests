@@ -1,4 +1,4 @@
-import ./samples { town }
+import ./samples { town, town_list }
 
 const header = "kind,name,from,to,normal,street\n"
 
@@ -69,4 +69,43 @@ test "a pipe that water could never reach is refused" {
 test "a source whose junction is misspelled is refused" {
   expect refusal_of("valve,V1,A,B,open,\npipe,P1,B,J20,,\nsource,East Zone,J2O,,,")
     == "line 5: no pipe or valve meets East Zone at J2O"
+}
+
+// Returns why the example is refused with this change.
+fn refusal_with(listed: Str, typed: Str) -> Text {
+  expect town_list.contains(listed)
+  _ = parse(town_list.replace(listed, typed)) catch e { return "{e}" }
+  "accepted"
+}
+
+test "an open valve that a misspelled junction leaves leading nowhere is refused" {
+  expect refusal_with("V4,J9,J11", "V4,J9,J1l")
+    == "line 13: V4 is normally open, but no other pipe, valve or source meets it at J1l"
+  expect refusal_with("P7,J11", "P7,J1l")
+    == "line 13: V4 is normally open, but no other pipe, valve or source meets it at J11"
+}
+
+test "a washout may lead nowhere, if it's normally shut" {
+  last = "Station Road\n"
+  expect refusal_with(last, "{last}valve,WO1,J10,J30,shut,Weir Close") == "accepted"
+  expect refusal_with(last, "{last}valve,WO1,J10,J30,open,Weir Close")
+    == "line 21: WO1 is normally open, but no other pipe, valve or source meets it at J30"
+}
+
+test "the first open valve that leads nowhere is named, with the junction as its row spells it" {
+  expect refusal_of("valve,V1,A,B,shut,\nvalve,V2,c,A,open,\nvalve,V3,A,D,open,")
+    == "line 4: V2 is normally open, but no other pipe, valve or source meets it at c"
+  expect refusal_of("valve,V1,x,Y,open,").ends_with("meets it at x")
+}
+
+test "a source, a pipe or any other valve is enough to meet an open valve" {
+  other = each("source,Well,b,,,", "pipe,P1,C,b,,", "valve,V2,b,C,shut,", "valve,V2,A,B,open,")
+  expect refusal_of("valve,V1,A,B,open,\n{other}") == "accepted"
+}
+
+test "any other mistake is reported before a valve that leads nowhere" {
+  loose = "valve,V1,A,B,open,\n"
+  expect refusal_of("{loose}pipe,P1,C,D,,").starts_with("line 4: P1 has no route")
+  expect refusal_of("{loose}source,Well,C,,,") == "line 4: no pipe or valve meets Well at C"
+  expect refusal_of("{loose}pipe,V1,A,C,,") == "line 4: V1 is listed twice"
 }
