@@ -22,12 +22,31 @@ fn Row.refusal(self, reason: Str) -> BadList { BadList { line: @line, reason } }
 
 type Loader { network: Network = Network.new(), junctions: Map<Text, Size> = Map() }
 
+// Whether a source, a pipe or a valve other than this one meets the junction.
+spec fn is_met(network: Network, junction: Size, valve: Int) -> Bool {
+  (any source in network.sources { source.junction == junction })
+    or (any pipe in network.pipes { pipe.from == junction or pipe.to == junction })
+    or any at, other in network.valves {
+      at != valve and (other.from == junction or other.to == junction)
+    }
+}
+
+spec fn open_valves_lead_somewhere(network: Network) -> Bool {
+  every at, valve in network.valves {
+    if valve.normal == :open {
+      is_met(network, valve.from, at) and is_met(network, valve.to, at)
+    }
+  }
+}
+
 pub fn parse(text: Str) -> Network {
   // There's a source, and each one's water has somewhere to go.
   claim if succeeds {
     result.sources.size > 0
       and every source in result.sources { result.exits[source.junction].size > 0 }
   }
+
+  claim if succeeds { open_valves_lead_somewhere(result) }
 
   var loader = Loader {}
   rows = read_rows(text)
