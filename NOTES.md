@@ -5,7 +5,6 @@
 - **Should a remark that takes a command back be flagged?** It's the accepted limit of the rule for plain commands, but a cut into a live main can pass by it. "Shut V4. Only in an emergency.", "Shut V4 to isolate P5 in an emergency" and "Shut V4 and stop at 3 turns" all count as shutting V4. "Cut P3. Open V2 first." is followed in the order that it's written. The alternative is to allow nothing else in a step that operates a valve.
 - **Should a step that names nothing be flagged?** "Restore supply" operates no valve, and "Remove the split length" after "Expose P3" opens up no pipe. "Cut the High Street main, then flush P5" is only checked against P5, and the heading "# Cut P3" isn't checked at all. Flagging every unknown verb would also flag "Put out signs".
 - **Should a listed street's words be read as just its name?** "Shut V1 in May Road" is flagged and doesn't count, and so it is with Half Moon Lane, Saw Mill Lane and "weir close". That's safe, and the street can be left out of the step. Allowing them would take flags away, which the rule for plain commands wasn't to do.
-- **Should a valve that leads nowhere be refused?** A misspelled junction on a valve hides a route, so a live pipe can look dry. It's accepted, since it may be a washout or the edge of the list. A misspelling at a pipe's end looks like any dead end.
 - **Should a flag stay if it came from a valve that no longer counts?** The rule for plain commands was to leave every flagged step flagged, and also says that a doubtful opening doesn't count. After "In an emergency, open V10", the opening is flagged, and a later cut isn't also flagged for the route through V10. The checklist says "DO NOT ISSUE" until the opening is reworded, and the cut is then checked against it.
 - **Should a remark after a colon or a dash, or in brackets, be flagged?** "Flush P3: grind the collar off" has to be flagged while P3 is live, and the editor can't tell it from "Flush P3 - east end first" or "Flush P3 (High Street)". It takes the safer reading and flags them all, as it does after a comma.
 
@@ -22,6 +21,7 @@
 ## Other rules
 - Water runs either way through every pipe and open valve. Pressure, one-way valves and water that's left in a pipe aren't modeled.
 - A list is refused if it has no source, uses a name twice, has a pipe that nothing could feed or a source that no pipe or valve meets, or has a pipe or a valve with both ends at one junction. Extra columns are ignored, though no two may have the same name.
+- An open valve that leads nowhere is only reported if the list has no other mistake. The message has the first such valve's line, its name and the junction as its row spells it, which is `from` if both ends are loose.
 - Every procedure starts with the valves in their normal positions. Within a step, things happen in the order that they're written.
 - A street has lost supply if one of its pipes that normally has water has none. It's marked "(part)" if another still has water. A pipe with no street is listed as "Along P7".
 - Letting water back in after a cut isn't flagged, whether or not the repair is finished.

@@ -17,6 +17,8 @@ It's a CSV file with these columns. Pipes and valves run between junctions, whic
 
 The name of a pipe or a valve is one word that starts with a letter and has a digit, such as `V12` or `SV-104a`. Case doesn't matter.
 
+A list is refused if a normally open valve has an end that no other pipe, valve or source meets, since that's what a misspelled junction looks like. A normally shut valve may lead nowhere, as a washout does. **Other misspelled junctions can still hide a route, and make a live pipe look dry:** one between two pipes, at a shut valve or where three things meet, or one that spells another junction's name. Check the list against the drawings.
+
 ## The steps
 They're a text file with a step on each line, which the editor numbers. A line that starts with `# ` is a heading.
 
@@ -47,7 +49,7 @@ If a command isn't plain, none of its valves is operated, and the flag quotes th
 ## What's proved
 These hold for any network and any text, on every call that returns. Nothing proves that the program can't panic.
 
-A list is only accepted if it has a source, and a pipe or a valve meets each one.
+A list is only accepted if it has a source, a pipe or a valve meets each source, and another pipe, valve or source meets each end of every normally open valve.
 
 **From the text to its actions**
 - Every line is read, in order, and only one that starts with `# ` is a heading. The procedure has all of each step's actions, in the order that they're written.

@@ -2,7 +2,7 @@
 import random
 import ./app { App }
 import ./checklist
-import ./network_file
+import ./network_file { BadList }
 import ./summary
 import ./wording
 
@@ -304,7 +304,34 @@ fn Model.check_sheet(self, sheet: Str, steps: [Model]) {
 
 fn Model.left_out(self) -> List<Size> { @valves().filter(at => @shut[at] != @links[at].is_shut) }
 
-fn compare(normal: Model, lines: [Typed]) {
+// Returns each open valve's ends that nothing else meets.
+fn Model.loose_ends(self) -> List<(Size, Size)> {
+  ends = @sources + @links.flat_map(link => [link.from, link.to])
+  @valves()
+    .filter(at => not @shut[at])
+    .flat_map(at => [(at, @links[at].from), (at, @links[at].to)])
+    .filter(((_, junction)) => ends.count(end => end == junction) == 1)
+}
+
+// Checks that the list is refused for each loose end in turn, and lays a pipe there.
+fn Model.mended(self) -> Model {
+  var links = copy @links
+  for (valve, junction) in @loose_ends() {
+    reason = "V{valve} is normally open, but no other pipe, valve or source meets it at J{junction}"
+    expect network_file.parse(Model(copy links, copy @sources).csv()) fails BadList {
+      line: 2 + @sources.size + valve,
+      reason,
+    }
+
+    street = links[valve].street
+    links.push(Link { from: junction, to: 100 + junction, is_valve: false, is_shut: false, street })
+  }
+
+  Model(links, copy @sources)
+}
+
+fn compare(drawn: Model, lines: [Typed]) {
+  normal = drawn.mended()
   var model = copy normal, history = List<Model>(), typed = List<Text>()
   for line in lines {
     typed.push(model.follow(line))

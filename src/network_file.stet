@@ -63,6 +63,7 @@ pub fn parse(text: Str) -> Network {
   if loader.network.sources.is_empty() { fail BadList { line: none, reason: "there's no source" } }
   check_connected(loader.network, rows.filter(row => row.kind == "pipe"))
   check_sources(loader.network, rows.filter(row => row.kind == "source"))
+  check_valves(loader.network, rows.filter(row => row.kind == "valve"))
   loader.network
 }
 
@@ -88,6 +89,28 @@ fn check_sources(network: Network, source_rows: [Row]) {
       fail row.refusal("no pipe or valve meets {row.name} at {row.from}")
     }
   }
+}
+
+// A misspelled junction beside an open valve hides the route through it. A shut valve may really
+// lead nowhere, as a washout does.
+fn check_valves(network: Network, valve_rows: [Row]) {
+  claim succeeds == open_valves_lead_somewhere(network)
+
+  fed = Set.of(network.sources.map(source => source.junction))
+  for at, valve in network.valves {
+    if valve.normal == :shut { continue }
+    row = valve_rows[at]
+    if is_loose_end(network, fed, valve.from, at) { fail row.loose_end(row.from) }
+    if is_loose_end(network, fed, valve.to, at) { fail row.loose_end(row.to) }
+  }
+}
+
+fn is_loose_end(network: Network, fed: Set<Size>, junction: Size, valve: Size) -> Bool {
+  network.exits[junction].all(exit => exit.valve == valve) and not fed.has(junction)
+}
+
+fn Row.loose_end(self, junction: Str) -> BadList {
+  @refusal("{@name} is normally open, but no other pipe, valve or source meets it at {junction}")
 }
 
 fn read_rows(text: Str) -> List<Row> {

@@ -95,7 +95,7 @@ test "a washout may lead nowhere, if it's normally shut" {
 test "the first open valve that leads nowhere is named, with the junction as its row spells it" {
   expect refusal_of("valve,V1,A,B,shut,\nvalve,V2,c,A,open,\nvalve,V3,A,D,open,")
     == "line 4: V2 is normally open, but no other pipe, valve or source meets it at c"
-  expect refusal_of("valve,V1,x,Y,open,").ends_with("meets it at x")
+  expect refusal_of("pipe,P1,A,B,,\nvalve,V1,x,Y,open,").ends_with("meets it at x")
 }
 
 test "a source, a pipe or any other valve is enough to meet an open valve" {

@@ -21,10 +21,15 @@ test "after the draft, every valve is normal and nothing new is flagged" (
   expect finished.left_out == [] and finished.flags == [] and draft(example, finished) == []
 }
 
+fn one_valve(name: Str, normal: Position) -> Network {
+  network_file.parse(
+    "kind,name,from,to,normal,street\nsource,T,A,,,\nvalve,{name},A,B,{normal.name},\nsource,U,B,,,"
+  )
+}
+
 test "a draft can be read back, whatever shape the valve's name has" {
   name = each("V1", "SV-104/a", "Ü7", "open1", "v1.2", "cut-2", "A_1")
-  network =
-    network_file.parse("kind,name,from,to,normal,street\nsource,T,A,,,\nvalve,{name},A,B,open,")
+  network = one_valve(name, :open)
   drafted = draft(network, follow(network, "Shut {name}"))
   finished = follow(network, "Shut {name}\n{drafted.join("\n")}")
   expect drafted.size == 1 and finished.left_out == [] and finished.flags == []
@@ -44,9 +49,7 @@ test "a draft can be read back, whatever letters the name has" (
   pieces = picks.map(pick => name_pieces[pick % name_pieces.size]).join("")
   edge = if unicode.is_letter(letter) { letter } else { 'Ж' }
   name = "{edge}{pieces}1{edge}"
-  network = network_file.parse(
-    "kind,name,from,to,normal,street\nsource,T,A,,,\nvalve,{name},A,B,{normal.name},"
-  )
+  network = one_valve(name, normal)
   text = "{normal.opposite().name} {name}"
   drafted = draft(network, follow(network, text))
   finished = follow(network, text + addition(text, drafted))

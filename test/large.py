@@ -23,6 +23,10 @@ def write_city():
                 rows.append(f"valve,V{count}a,J{x}-{y},A{count},open,")
                 rows.append(f"pipe,P{count},A{count},B{count},,Street {count // 5}")
                 rows.append(f"valve,V{count}b,B{count},J{to_x}-{to_y},open,")
+    # An open valve has to lead somewhere, so those at the edges lead to washouts.
+    for at in range(SIDE):
+        rows.append(f"valve,WO{at}a,J{SIDE}-{at},East{at},shut,")
+        rows.append(f"valve,WO{at}b,J{at}-{SIDE},North{at},shut,")
     with open("city.csv", "w") as file:
         file.write("\n".join(rows))
 
