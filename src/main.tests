@@ -155,6 +155,17 @@ test "--print refuses a list in which a typing slip hides a route" with scenario
   })
 }
 
+test "--print fails if a step cuts a street's main, and only names another pipe" with scenarios {
+  with_town(() => {
+    step =
+      each("Cut the High Street main, then flush P5.", "Cut P5, then cut the main in Church Road.")
+    write_file("steps.txt", "Shut V3 and V4.\n{step}")
+    printed = run_command("town.csv steps.txt --print")
+    expect printed.exit_code == 1
+      and printed.stdout.contains("!! Name the pipe, so that it can be checked.")
+  })
+}
+
 test "a checklist never replaces another kind of file" with scenarios {
   with_town(() => {
     editor = start_command("town.csv steps.txt --checklist town.csv", has_terminal: true)

@@ -198,3 +198,47 @@ test "a valve or a pipe that's listed without its proper name is flagged" {
   )
   expect (step, flagged_steps("Shut V3 and V4.\n{step}\nCut P5.")) == (step, [2])
 }
+
+// These steps follow "Shut V3 and V4.", so P5 is dry, and High Street and Church Road are live.
+fn flags_after_isolating(step: Str) -> List<Text> { flags_of("Shut V3 and V4.\n{step}") }
+
+test "one pipe's name doesn't cover for the main in a street" {
+  step = each(
+    "Cut the High Street main.",
+    "Cut the High Street main, then flush P5.",
+    "Cut P5, then cut the main in Church Road.",
+    "Flush P5: cut the high street main.",
+    "Cut the High Street main (flush P5 first).",
+    "Cut the main (High Street) - flush P5.",
+    "Cut the High Street main, then P5 can be flushed.",
+    "Cut the High Street main and P5.",
+    "Cut High Street's main, then flush P5.",
+    "In High Street, cut the main, then flush P5.",
+    "Flush P5, then cut the main, in High Street.",
+  )
+  expect (step, flags_after_isolating(step))
+    == (step, ["2: Name the pipe, so that it can be checked."])
+}
+
+test "an instruction that names no street, or names its own pipe, needs no other name" {
+  step = each(
+    "Expose P5 and cut the main.",
+    "Expose P5 in Mill Lane, cut the main.",
+    "In Mill Lane, expose P5 and cut the main.",
+    "Expose P5 and cut the main, then warn residents of Mill Lane.",
+    "Cut P5 in Mill Lane.",
+    "Cut the Mill Lane main (P5).",
+    "Cut the Mill Lane main (pipe P5).",
+    "Cut the main in Mill Lane, P5.",
+    "Cut the Mill Lane main between V3 and V4 at P5.",
+    "Flush the High Street main, then cut P5.",
+  )
+  expect (step, flags_after_isolating(step)) == (step, [])
+}
+
+test "a step that's flagged for a street's main still opens up the pipes that it names" {
+  expect flags_of("Expose P3 and cut the High Street main.") == [
+    "1: Name the pipe, so that it can be checked.",
+    "1: P3 is still live, fed through V2, V1 from Hilltop Reservoir.",
+  ]
+}
