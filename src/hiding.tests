@@ -1,6 +1,7 @@
 // Puts an instruction that has to be flagged among harmless words, and checks that it still is.
+import ./network_file
 import ./procedure { Problem, follow }
-import ./samples { town }
+import ./samples { town, town_list }
 
 const example = town()
 
@@ -147,4 +148,55 @@ test "an item that's flagged by itself is flagged at the end of a list too" (
   step = each("{verb} {item}{ending}", "{verb} {name}{joint}{item}{ending}")
   expect (step, problems_in(step, picks.in_capitals).any(problem => problem is :doubt(_)))
     == (step, true)
+}
+
+// Some of these have marks or words that would otherwise end an instruction.
+const more_streets = """
+  pipe,P11,J10,J31,,St. John's Road
+  pipe,P12,J31,J32,,Rose and Crown Lane
+  pipe,P13,J32,J33,,Broadway
+  """
+
+// Each of these goes around a street.
+const work_in_street: List<(Text, Text)> = [
+  ("cut the ", " main"),
+  ("drill the pipe in ", ""),
+  ("open up the main in ", ""),
+  ("grind through the ", " main"),
+  ("start cutting at ", ""),
+  ("go to ", " to replace the main"),
+  ("cut the main (", ")"),
+  ("cut the main, in ", ""),
+  ("in ", ", cut the main"),
+]
+
+const naming_something: List<Text> = [
+  "flush P5",
+  "cut P4 and P5",
+  "expose P3 in High Street",
+  "shut V5 on P7",
+  "shut V5 to isolate P2",
+  "check V3 is shut",
+  "do not open V10 to feed P9",
+  "flush P99",
+]
+
+type Scene { work: u8, street: u8, joints: (u8, u8), others: (u8, u8), in_capitals: Bool }
+
+test "work on a street's main is flagged, whatever else its step names" (scene: Scene) {
+  network = network_file.parse(town_list + more_streets)
+  (lead, tail) = work_in_street[scene.work % work_in_street.size]
+  work = "{lead}{pick(network.streets, scene.street)}{tail}"
+  (before, after) = (pick(naming_something, scene.others.0), pick(naming_something, scene.others.1))
+  ending = joined(work, scene.joints.1, after)
+  step = each(
+    work,
+    ending,
+    "{work}, then {after}",
+    "{work} and P5 must be flushed",
+    joined(before, scene.joints.0, work),
+    joined(before, scene.joints.0, ending),
+  )
+  flags = follow(network, if scene.in_capitals { step.upper_ascii() } else { step }).flags
+  expect (step, flags.any(flag => flag.problem == :doubt(:no_pipe_named))) == (step, true)
 }
