@@ -3,7 +3,7 @@
 ## Open questions
 - **Should a check or a flush have to be plain, as a valve's command is?** Words that the editor doesn't know are let through after a harmless verb, unless they lead to a name. So "Flush P3 by cracking the flange" passes while P3 is live, and "Leave V3 on" and "Do not open V3 quickly" pass while V3 is shut. Flagging every such word would stop these, and would also flag "Flush P3 until it runs clear".
 - **Should a remark that takes a command back be flagged?** It's the accepted limit of the rule for plain commands, but a cut into a live main can pass by it. "Shut V4. Only in an emergency.", "Shut V4 to isolate P5 in an emergency" and "Shut V4 and stop at 3 turns" all count as shutting V4. "Cut P3. Open V2 first." is followed in the order that it's written. The alternative is to allow nothing else in a step that operates a valve.
-- **Should a step that names nothing be flagged?** "Restore supply" operates no valve, and "Remove the split length" after "Expose P3" opens up no pipe. "Cut the High Street main, then flush P5" is only checked against P5, and the heading "# Cut P3" isn't checked at all. Flagging every unknown verb would also flag "Put out signs".
+- **Should a step that names nothing be flagged?** "Restore supply" operates no valve, and "Remove the split length" after "Expose P3" opens up no pipe. The heading "# Cut P3" isn't checked at all. Flagging every unknown verb would also flag "Put out signs".
 - **Should a listed street's words be read as just its name?** "Shut V1 in May Road" is flagged and doesn't count, and so it is with Half Moon Lane, Saw Mill Lane and "weir close". That's safe, and the street can be left out of the step. Allowing them would take flags away, which the rule for plain commands wasn't to do.
 - **Should a flag stay if it came from a valve that no longer counts?** The rule for plain commands was to leave every flagged step flagged, and also says that a doubtful opening doesn't count. After "In an emergency, open V10", the opening is flagged, and a later cut isn't also flagged for the route through V10. The checklist says "DO NOT ISSUE" until the opening is reworded, and the cut is then checked against it.
 - **Should a remark after a colon or a dash, or in brackets, be flagged?** "Flush P3: grind the collar off" has to be flagged while P3 is live, and the editor can't tell it from "Flush P3 - east end first" or "Flush P3 (High Street)". It takes the safer reading and flags them all, as it does after a comma.
@@ -31,6 +31,7 @@
 - A colon, a dash or a bracket doesn't end a part, but the words after it are also checked as an instruction, unless they start with a name or a number. That can only add a flag, as it does to "Flush P3 (grind the collar off)" and "Flush P3: shut it". So can a name that starts an instruction of its own, as in "Don't shut V3, V4 must be closed".
 - A harmless verb doesn't cover a name that another verb leads to. In "Check the flow by cracking V3" the valve is flagged, and in "Leave V10 shut while you grind through P3" the pipe counts as opened up. A word such as "at", "of" or "until" may lead to a name, and any word that the editor doesn't know is taken for a verb.
 - An instruction with an unknown verb or with work in it, and no pipe of its own, opens up every pipe in its step, as in "Expose P3 and cut it back to P5". "Take a sample" doesn't, and nor does "if needed" when a comma sets it off.
+- An instruction that names a listed street, and would be flagged "Name the pipe" as a step of its own, is flagged so whatever else its step names. That holds even if the street is that of the step's pipe. A street also counts as named in "High Street's main", and where a comma sets it off, as in "In High Street, cut the main". The words before a colon, a dash or a bracket are an instruction too, and so are those before "and P5".
 - "Do not open V10" only covers a later *shut* or *open* that follows "or" or "nor". So "Never open V10: shut boundary valve V4" is flagged.
 - Case doesn't matter in a street or a place, except in "Close", but its commas do. After a list of valves, the place may be that of any of them.
 - A partial opening is given by a word such as "halfway" or "slightly", or in turns, and leaves the valve counted as open. A percentage is flagged.

@@ -3,7 +3,7 @@
 // A misreading must never make a live pipe look safe. So a valve is operated only by a plain
 // command, a pipe that's named is opened up unless the verb is known to be harmless, and whatever
 // falls between is a doubt, for which the step is flagged.
-part leads, plain, plain_rule, reading_rule, proofs/sentence
+part leads, plain, plain_rule, reading_rule, street_work, proofs/sentence
 
 import ./network { Asset, Network, Position, name_letters }
 import ./vocabulary { Role }
@@ -114,7 +114,7 @@ fn findings(network: Network, step: [Word]) -> List<Finding> {
 
     prove end == step.size or may_pass_over(step, end)
     prove if is_bare(step) { is_bare(clause.words) or clause.words.size == 0 }
-    for action in clause.implied_actions() {
+    for action in clause.implied_actions(network) {
       invariant every finding in found { finding.at <= end }
       invariant if is_bare(step) { is_just_the_move(step, found) }
       invariant are_accounted_for(step, found, end + 1)
@@ -128,7 +128,7 @@ fn findings(network: Network, step: [Word]) -> List<Finding> {
 }
 
 // Returns what the clause does to a valve or a pipe that it doesn't name.
-fn Clause.implied_actions(self) -> List<Action> {
+fn Clause.implied_actions(self, network: Network) -> List<Action> {
   claim every action in result {
     action is :doubt(_) | :open_up(_) and is_named_in(@step, action)
   }
@@ -142,7 +142,7 @@ fn Clause.implied_actions(self) -> List<Action> {
     actions.push(:doubt(:no_valve_named))
   }
 
-  if @lacks_pipe() or asides.any(aside => aside.lacks_pipe()) {
+  if @lacks_pipe() or asides.any(aside => aside.lacks_pipe()) or @works_on_street(network) {
     actions.push(:doubt(:no_pipe_named))
   }
 
@@ -249,12 +249,16 @@ fn Clause.asides(self) -> List<Clause> {
   is_command = @kind is :command(..) and @names_own_valve()
   for at in 1..@words.size {
     if is_command and not has_role(@words[..at], :to) { continue }
-    word = @words[at]
-    is_remark = word.follows_break and not word.is_name() and not word.text[0].is_digit()
-    if is_remark or @is_subject(at) { asides.push(Clause.new(@step, @start + at, @end(), none)) }
+    if starts_remark(@words[at]) or @is_subject(at) {
+      asides.push(Clause.new(@step, @start + at, @end(), none))
+    }
   }
 
   asides
+}
+
+fn starts_remark(word: Word) -> Bool {
+  word.follows_break and not word.is_name() and not word.text[0].is_digit()
 }
 
 // Whether this name starts an instruction of its own, though it seems to go on with a list, as V4

@@ -359,3 +359,14 @@ test "a condition or an errand isn't work on the step's pipe" {
     )
   ) == ""
 }
+
+test "a street's main in a valve's place isn't work" {
+  network = network_file.parse("""
+    kind,name,from,to,normal,street
+    source,Tower,A,,,
+    valve,V1,A,B,open,The bank (High Street main)
+    pipe,P1,B,C,,High Street
+    """)
+  expect reading("Shut V1 at the bank (High Street main) on P1", network) == "shut V1"
+  expect reading("Shut V1 at the bank (High Street main), then flush P1", network) == "shut V1"
+}

@@ -151,6 +151,17 @@ pub fn street_size(network: Network, words: [Word]) -> Size {
   0
 }
 
+// The same, but the street may be the owner of what follows, as in "High Street's main".
+pub fn mentioned_street_size(network: Network, words: [Word]) -> Size {
+  keys = keys_of(words.first_items(network.max_street_words))
+  for size in reverse 1..keys.size + 1 {
+    owner = keys[..size - 1] + [Text(keys[size - 1].trim_suffix("'s").trim_suffix("’s"))]
+    if network.has_street(keys[..size]) or network.has_street(owner) { return size }
+  }
+
+  0
+}
+
 // Whether this character ends a word even with no space beside it. No other one does, so V1-4 and
 // V1.2 are each one word, and neither is taken for V1.
 pub fn is_separator(c: Char) -> Bool {
