@@ -1,22 +1,19 @@
 # Notes
 
 ## Open questions
-- **Should a check or a flush have to be plain, as a valve's command is?** Words that the editor doesn't know are let through after a harmless verb, unless they lead to a name. So "Flush P3 by cracking the flange" passes while P3 is live, and "Leave V3 on" and "Do not open V3 quickly" pass while V3 is shut. Flagging every such word would stop these, and would also flag "Flush P3 until it runs clear".
-- **Should a remark that takes a command back be flagged?** It's the accepted limit of the rule for plain commands, but a cut into a live main can pass by it. "Shut V4. Only in an emergency.", "Shut V4 to isolate P5 in an emergency" and "Shut V4 and stop at 3 turns" all count as shutting V4. "Cut P3. Open V2 first." is followed in the order that it's written. The alternative is to allow nothing else in a step that operates a valve.
-- **Should a step that names nothing be flagged?** "Restore supply" operates no valve, and "Remove the split length" after "Expose P3" opens up no pipe. The heading "# Cut P3" isn't checked at all. Flagging every unknown verb would also flag "Put out signs".
-- **Should a listed street's words be read as just its name?** "Shut V1 in May Road" is flagged and doesn't count, and so it is with Half Moon Lane, Saw Mill Lane and "weir close". That's safe, and the street can be left out of the step. Allowing them would take flags away, which the rule for plain commands wasn't to do.
-- **Should a flag stay if it came from a valve that no longer counts?** The rule for plain commands was to leave every flagged step flagged, and also says that a doubtful opening doesn't count. After "In an emergency, open V10", the opening is flagged, and a later cut isn't also flagged for the route through V10. The checklist says "DO NOT ISSUE" until the opening is reworded, and the cut is then checked against it.
-- **Should a remark after a colon or a dash, or in brackets, be flagged?** "Flush P3: grind the collar off" has to be flagged while P3 is live, and the editor can't tell it from "Flush P3 - east end first" or "Flush P3 (High Street)". It takes the safer reading and flags them all, as it does after a comma.
+- **Should a street count when it's in the instruction before the work, or when the same instruction names another pipe?** "Go to High Street and cut the main, then flush P5" and "Cut the High Street main before flushing P5" are only checked against P5, so a live cut can pass. In the first, "cut the main" names no street, and the second isn't flagged as a step of its own. Flagging them would also flag "Go to Mill Lane, expose P5 and cut the main" and "Cut the Mill Lane main at P5".
 
 ## What must always hold
 1. A step that opens up a pipe is flagged while any open route connects that pipe to a source.
 2. A valve name that isn't recognized never counts as operated.
 3. Every valve that's left out of its normal position at the end is listed.
 4. The screen shows the valves and the supply as they are after the caret's line. No later step counts.
-5. Every street that loses supply at any step is on the checklist, and so is every flag.
+5. Every street that loses supply at any step has a line of its own on the checklist, and every flag is there too.
 6. The drafted reopening steps put every valve back in its normal position.
 7. What the planner has typed isn't lost, unless she chooses to discard it.
 8. A valve counts as operated only by a plain command, and a command that doesn't count is always flagged.
+9. However a step is worded, a live pipe that it names is either checked as opened up or marked LIVE on the checklist.
+10. No step loses a flag that it has today.
 
 ## Other rules
 - Water runs either way through every pipe and open valve. Pressure, one-way valves and water that's left in a pipe aren't modeled.
@@ -27,9 +24,14 @@
 - Letting water back in after a cut isn't flagged, whether or not the repair is finished.
 - A doubtful sentence takes the safer reading: a valve isn't operated and the step is flagged, and a pipe counts as opened up. That goes for an opening too. A flag can't be dismissed.
 - Even a plain command can be in doubt. A word such as "if", "or" or "not" anywhere in a step keeps all of its valves from being operated. "Half" or "partly" stops a shutting, but not an opening, and so does a word such as "after" in a step that names a pipe.
+- A remark that takes a command back, or reorders it, is the limit of plain commands. "Shut V4. Only in an emergency." and "Shut V4 and stop at 3 turns" count as shutting V4, and "Cut P3. Open V2 first." is followed in the order that it's written.
+- A listed street's words keep their meanings, so "Shut V1 in May Road" is flagged and doesn't count. So it is with Half Moon Lane, Saw Mill Lane and "weir close".
+- A cut isn't flagged for a route through a valve whose opening didn't count. The opening is flagged, and the cut is checked against it once it's reworded.
+- A step that names nothing, such as "Restore supply" or "Remove the split length", operates no valve and opens up no pipe, and an unknown verb doesn't get it flagged.
 - A sentence ends at a full stop, ";" or "!", but not at the full stop in "Mill St., then" or "Mill St. tomorrow". Its parts end at a comma, "and", "&" or "then", unless that's between two names or in a valve's place.
-- A colon, a dash or a bracket doesn't end a part, but the words after it are also checked as an instruction, unless they start with a name or a number. That can only add a flag, as it does to "Flush P3 (grind the collar off)" and "Flush P3: shut it". So can a name that starts an instruction of its own, as in "Don't shut V3, V4 must be closed".
+- A colon, a dash or a bracket doesn't end a part, but the words after it are also checked as an instruction, unless they start with a name or a number. That can only add a flag, as it does to "Flush P3 (grind the collar off)" and "Flush P3: shut it". A remark there gets the safer reading, so "Flush P3 (High Street)" is flagged too while P3 is live. A flag can also come from a name that starts an instruction of its own, as in "Don't shut V3, V4 must be closed".
 - A harmless verb doesn't cover a name that another verb leads to. In "Check the flow by cracking V3" the valve is flagged, and in "Leave V10 shut while you grind through P3" the pipe counts as opened up. A word such as "at", "of" or "until" may lead to a name, and any word that the editor doesn't know is taken for a verb.
+- Other unknown words after a harmless verb aren't flagged, as in "Flush P3 by cracking the flange" and "Leave V3 on". The checklist's notes state the facts instead.
 - An instruction with an unknown verb or with work in it, and no pipe of its own, opens up every pipe in its step, as in "Expose P3 and cut it back to P5". "Take a sample" doesn't, and nor does "if needed" when a comma sets it off.
 - An instruction that names a listed street, and would be flagged "Name the pipe" as a step of its own, is flagged so whatever else its step names. That holds even if the street is that of the step's pipe. A street also counts as named in "High Street's main", and where a comma sets it off, as in "In High Street, cut the main". The words before a colon, a dash or a bracket are an instruction too, and so are those before "and P5".
 - "Do not open V10" only covers a later *shut* or *open* that follows "or" or "nor". So "Never open V10: shut boundary valve V4" is flagged.
@@ -39,6 +41,8 @@
 - A word is flagged as an unknown name if it starts as a listed name does (V99 or V 3), or stands where a name belongs. The road A38 isn't. An item with no name is flagged too, as in "Open V2 and the Mill Lane sluice".
 - A number that's typed before a step, as in "3." or "3)", is ignored, and the checklist has the editor's own number. A heading is printed, but never checked.
 - The reopening is added at the end, wherever the caret is, and undoes the latest move first.
+- Below a step's other notes, the checklist has "LIVE, do not open up", "Stays shut" and "Stays open", in that order. The first lists each pipe that's connected to a source at any place where the step names it, after the valves that are operated before that place, unless the step counts as opening that pipe up anywhere. The others list each valve that the step names and never operates.
+- Each of those notes gives its names once, spelled as listed, in the order that the step first names them, even if a pipe was dry there. An empty note is left out. A flagged step gets them too, and a heading doesn't. They aren't flags, and don't change the exit code.
 - A checklist with flags is still printed, under "DO NOT ISSUE". Valves that are left out get a warning there, but aren't a flag. A checklist never replaces a file that isn't one.
 - Quitting asks about unsaved changes, and saving asks before it overwrites a file that was changed elsewhere. After a hangup or SIGTERM, unsaved steps go to unsaved-steps-N.txt in the working folder. A kill or a power cut loses them.
 - The exit code is 2 if a file or the terminal can't be used.
