@@ -39,8 +39,16 @@ spec fn has_line(paragraphs: [Paragraph], line: Line) -> Bool {
   line.kind is :blank or any paragraph in paragraphs { paragraph.text == line.body }
 }
 
+// The street's name has to end where the line's does, so Mill Lane East can't stand for Mill Lane.
+spec fn is_line_of(paragraph: Paragraph, network: Network, street: Int) -> Bool {
+  0 <= street < network.streets.size
+    and paragraph.label == "  [ ] "
+    and (paragraph.text.bytes.starts_with(network.streets[street] + ": off at step ")
+      or paragraph.text.bytes.starts_with(network.streets[street] + " (part): off at step "))
+}
+
 spec fn has_street(paragraphs: [Paragraph], network: Network, street: Int) -> Bool {
-  0 <= street < network.streets.size and has_item(paragraphs, "  [ ] ", network.streets[street])
+  any paragraph in paragraphs { is_line_of(paragraph, network, street) }
 }
 
 spec fn has_valve(paragraphs: [Paragraph], network: Network, at: Size) -> Bool {
@@ -132,14 +140,16 @@ fn Sheet.streets(self, changes: [Change]) -> List<Paragraph> {
     if change.outage is not none { has_street(result, @network, change.street) }
   }
 
+  // Nor can two streets share a line, whatever their names are.
+  claim result.size == interruptions.summarize(changes).size
+
   var streets = List<Paragraph>()
   for _, street in interruptions.summarize(changes) { streets.push(@street(street)) }
   streets
 }
 
 fn Sheet.street(self, street: Interruption) -> Paragraph {
-  claim street.worst.street < @network.streets.size
-  claim result.label == "  [ ] " and result.text.starts_with(@network.streets[street.worst.street])
+  claim is_line_of(result, @network, street.worst.street)
 
   name = wording.outage(@network, street.worst)
   ending = if street.restored_line is some(line) {

@@ -1,6 +1,6 @@
 import ./network_file
 import ./procedure { follow }
-import ./samples { town }
+import ./samples { town, town_list }
 
 const example = town()
 
@@ -58,6 +58,18 @@ test "an unsafe procedure says so at the top, and at each step" {
 
     VALVES LEFT OUT OF NORMAL POSITION
       V6 shut, normally open: Mill Lane at School Street
+
+    """
+}
+
+test "a street has its own line, even after one whose name starts with its own" {
+  network = network_file.parse(town_list.replace("J14,,School Street", "J14,,Mill Lane East"))
+  sheet = write(network, follow(network, "Shut V6.\nShut V3 and V4."), "job")
+  expect sheet.cut_text("\nSTEPS").0.cut_text("AFFECTED STREETS\n").1 == """
+      [ ] Mill Lane East: off at step 1, STILL OFF at the end
+      [ ] Orchard Way: off at step 1, STILL OFF at the end
+      [ ] Mill Lane: off at step 2, STILL OFF at the end
+      [ ] Weir Close: off at step 2, STILL OFF at the end
 
     """
 }

@@ -118,8 +118,10 @@ fn Model.name(self, at: Size) -> Text {
   if @links[at].is_valve { "V{at}" } else { "P{at}" }
 }
 
+// Every second name starts with the one before it.
 fn street_name(street: Size, is_whole: Bool = true) -> Text {
-  "Road {Char(u8('A' + street))}{if is_whole { "" } else { " (part)" }}"
+  name = "Road {Char(u8('A' + street / 2))}{if street % 2 == 1 { " East" } else { "" }}"
+  if is_whole { name } else { "{name} (part)" }
 }
 
 fn position_name(is_shut: Bool) -> Text {
