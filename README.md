@@ -31,7 +31,15 @@ They're a text file with a step on each line, which the editor numbers. A line t
 | Check that V2 is shut. | It operates nothing, and is flagged unless it's true. |
 | Close the V2 cover. | It isn't plain, so it's flagged, and V2 doesn't count as operated. The same goes for a name that isn't listed. |
 
-src/vocabulary.stet has all the words that matter. The editor can't check a step that names nothing, such as "Remove the bolts", and it misses work that's only described after a harmless verb, as in "Flush P3 by cracking the flange". **Write each piece of work as a step of its own, with its pipe's name.**
+src/vocabulary.stet has all the words that matter. The editor can't check a step that names nothing, such as "Remove the bolts", and it doesn't understand work that's only described after a harmless verb, as in "Flush P3 by cracking the flange" or "Leave V3 on". Nor does it notice a second main in "Go to High Street and cut the main, then flush P5" or "Cut the High Street main before flushing P5". None of these is flagged. **Write each piece of work as a step of its own, with its pipe's name.**
+
+Since it may not understand a step, the checklist states the facts about what the step names, in notes below it. A note isn't a flag, and doesn't change the exit code.
+
+| Note | What it lists |
+|-|-|
+| `- LIVE, do not open up: P3` | Each pipe that's connected to a source where the step names it, unless the step counts as opening it up |
+| `- Stays shut: V3` | Each shut valve that the step names and never operates |
+| `- Stays open: V2` | Each open valve that the step names and never operates |
 
 ## Plain commands
 **A valve is operated only by a plain command, and anything else is flagged.** A command is plain if both of these hold.

@@ -4,6 +4,7 @@ import extra/tui { Run }
 import ./interruptions { Change, Interruption, records_loss }
 import ./network { Network }
 import ./procedure { Flag, Line, Procedure, positions_after }
+import ./reminders { Reminders }
 import ./situation { has_lost_supply }
 import ./wording
 
@@ -173,11 +174,12 @@ fn Sheet.steps(self, changes: [Change]) -> List<Paragraph> {
   }
 
   var steps = List<Paragraph>()
+  reminded = reminders.find(@network, @procedure.lines)
   for at, line in @procedure.lines {
     match line.kind {
       :blank => {}
       :heading => steps.push(Paragraph { label: "  ", text: line.body, follows_gap: true })
-      :step(number) => steps.append(@step(at, number, changes))
+      :step(number) => steps.append(@step(at, number, changes, reminded[at]))
     }
   }
 
@@ -185,7 +187,13 @@ fn Sheet.steps(self, changes: [Change]) -> List<Paragraph> {
 }
 
 // The step, with its flags and notes below it.
-fn Sheet.step(self, at: Size, number: Size, changes: [Change]) -> List<Paragraph> {
+fn Sheet.step(
+  self,
+  at: Size,
+  number: Size,
+  changes: [Change],
+  reminded: Reminders,
+) -> List<Paragraph> {
   claim at < @procedure.lines.size
     and result.size > 0
     and result[0].text == @procedure.lines[at].body
@@ -206,7 +214,8 @@ fn Sheet.step(self, at: Size, number: Size, changes: [Change]) -> List<Paragraph
     prove step[step.size - 1].label.ends_with("!! ") and has_flag(step, @network, flag)
   }
 
-  step + (@places(at) + @effects(at, changes)).map(text => Paragraph { label: "{margin}- ", text })
+  notes = @places(at) + @effects(at, changes) + @reminders(reminded)
+  step + notes.map(text => Paragraph { label: "{margin}- ", text })
 }
 
 // Where to find each valve that the line operates.
@@ -230,10 +239,18 @@ fn Sheet.effects(self, line: Size, changes: [Change]) -> List<Text> {
   back = latest.values()
     .filter(change => change.outage is none)
     .map(change => @network.streets[change.street])
-  var notes = List<Text>()
-  if not lost.is_empty() { notes.push("Without supply: {lost.join(", ")}") }
-  if not back.is_empty() { notes.push("Supply back: {back.join(", ")}") }
-  notes
+  listing("Without supply", lost) + listing("Supply back", back)
+}
+
+fn Sheet.reminders(self, reminded: Reminders) -> List<Text> {
+  listing("LIVE, do not open up", reminded.live_pipes.map(pipe => @network.pipes[pipe].name))
+    + listing("Stays shut", reminded.shut_valves.map(valve => @network.valves[valve].name))
+    + listing("Stays open", reminded.open_valves.map(valve => @network.valves[valve].name))
+}
+
+// Returns a note with the names, or no note if there are none.
+fn listing(lead: Str, names: [Text]) -> List<Text> {
+  if names.is_empty() { [] } else { ["{lead}: {names.join(", ")}"] }
 }
 
 fn Sheet.valves_left_out(self) -> List<Paragraph> {

@@ -106,11 +106,75 @@ test "a valve with no place, and a long route, are worded too" {
               - Without supply: Along P1
       [ ]  3. Isolate V1
               !! V1 doesn't count as operated. Write "Shut V1" or "Open V1".
+              - Stays open: V1
       [ ]  4. Shut V2. Or not.
               !! V2 doesn't count as operated, because the step says "Or".
+              - Stays open: V2
 
     VALVES LEFT OUT OF NORMAL POSITION
       V0 shut, normally open
 
     """
+}
+
+// Returns the rows below each step, joined up on one line.
+fn notes_of(text: Str) -> List<Text> {
+  steps = (checklist_of(text).cut_text("STEPS\n").1 else panic("no steps")).cut_text("\nVALVES").0
+  steps.split_text("[ ]")
+    .list()[1..]
+    .map(
+      step => step.lines()[1..].map(row => row.trim()).filter(row => not row.is_empty()).join(" ")
+    )
+}
+
+test "a live pipe that a step doesn't open up is marked, and that's no flag" {
+  text = "Flush P3 by cracking the flange.\nFlush p3 and P2, then sample P3."
+  expect notes_of(text) == ["- LIVE, do not open up: P3", "- LIVE, do not open up: P3, P2"]
+  expect follow(example, text).flags == []
+}
+
+test "a pipe that a step opens up has no note, wherever else the step names it" {
+  expect notes_of("Cut P3.") == ["!! P3 is still live, fed through V2, V1 from Hilltop Reservoir."]
+  step = each(
+    "Flush P3, shut V2 and V3, then cut P3.",
+    "Shut V2 and V3, cut P3, open V2, then flush P3.",
+  )
+  expect not checklist_of(step).contains("LIVE")
+}
+
+test "a pipe is judged after the valves that are operated before its name" {
+  text = "Shut V3 to isolate P5.\nShut V4 to isolate P5.\nCut P5."
+  expect follow(example, text).flags == []
+    and notes_of(text) == [
+      "- V3: High Street at Mill Lane - LIVE, do not open up: P5",
+      "- V4: Mill Lane at Church Road - Without supply: Mill Lane, Weir Close, School Street, Orchard Way",
+      "",
+    ]
+
+  moves = "- V2: High Street, outside the bank - V3: High Street at Mill Lane"
+    + " - Without supply: High Street (part)"
+  expect notes_of("Flush P3, then shut V2 and V3.") == ["{moves} - LIVE, do not open up: P3"]
+  expect notes_of("Shut V2 and V3, then flush P3.") == [moves]
+}
+
+test "pipes are in the order that they're first named, even if one was dry there" {
+  expect notes_of("Shut V2 and V3.\nFlush P3 and P2, open V2, then flush P3.")[1]
+    .ends_with("- Supply back: High Street - LIVE, do not open up: P3, P2")
+}
+
+test "a valve that a step names and never operates stays as it is" {
+  text = "Shut V3 and V4.\nLeave V3 on.\nTag V2, V4 and V3.\nClose the V5 cover."
+  expect follow(example, text).flags.map(flag => flag.line) == [3]
+  expect notes_of(text)[1..] == [
+    "- Stays shut: V3",
+    "- Stays shut: V4, V3 - Stays open: V2",
+    "!! V5 doesn't count as operated, because the step says \"cover\". Put a remark in a sentence of its own. - Stays open: V5",
+  ]
+  expect notes_of(each("Shut V3, then tag V3.", "Tag V3, then shut V3.", "Tag V3 and open V3."))
+    == ["- V3: High Street at Mill Lane"]
+}
+
+test "the three notes are in order, and a heading has none" {
+  expect notes_of("Tag v1 and v10, then flush p1 and tag V1.\n# P3 and V2")
+    == ["- LIVE, do not open up: P1 - Stays shut: V10 - Stays open: V1 P3 and V2"]
 }

@@ -42,6 +42,11 @@ type Model {
   losses: Map<Size, Loss> = Map(),
   // The latest line's flags, as far as `gist` keeps them.
   flags: List<Text> = [],
+  // The links that the latest line names, in order, and those that it cuts or operates.
+  named: List<Size> = [],
+  worked_on: List<Size> = [],
+  // The pipes that were wet when it named them.
+  named_wet: List<Size> = [],
 }
 
 fn Model.new(take links: List<Link>, take sources: List<Size>) -> Model {
@@ -173,6 +178,7 @@ fn Model.outages(self) -> Map<Size, Bool> {
 
 fn Model.move(edit self, valve: Size, shuts: Bool) {
   @shut[valve] = shuts
+  @work_on(valve)
   (outages, step) = (@outages(), @step_count)
   for street, is_whole in outages {
     edit loss = @losses.get_or_insert(street, Loss { off_at: step, back_at: none, is_whole })
@@ -184,6 +190,30 @@ fn Model.move(edit self, valve: Size, shuts: Bool) {
       @losses[street].back_at = step
     }
   }
+}
+
+fn Model.mention(edit self, link: Size) -> Text {
+  @named.push_unique(link)
+  if @wet_pipes().has(link) { @named_wet.push(link) }
+  @name(link)
+}
+
+fn Model.work_on(edit self, link: Size) {
+  @named.push_unique(link)
+  @worked_on.push(link)
+}
+
+// The latest line's notes on what it names and leaves alone.
+fn Model.reminders(self) -> List<Text> {
+  alone = @named.filter(link => not @worked_on.has(link))
+  valves = alone.filter(link => @links[link].is_valve)
+  [
+    ("LIVE, do not open up", alone.filter(link => @named_wet.has(link))),
+    ("Stays shut", valves.filter(valve => @shut[valve])),
+    ("Stays open", valves.filter(valve => not @shut[valve])),
+  ]
+    .filter(((_, links)) => links.size > 0)
+    .map(((lead, links)) => "{lead}: {links.map(link => @name(link)).join(", ")}")
 }
 
 fn one_of(links: [Size], pick: u8) -> Size { links[pick % links.size] }
@@ -203,13 +233,14 @@ fn Model.perform(edit self, instruction: Instruction) -> Text {
     :cut(pick) if pipes.size > 0 => {
       pipe = one_of(pipes, pick)
       if @wet_pipes().has(pipe) { @flags.push_unique("P{pipe} is still") }
+      @work_on(pipe)
       "Cut into P{pipe}"
     }
-    :flush(pick) if pipes.size > 0 => "flush P{one_of(pipes, pick)}"
+    :flush(pick) if pipes.size > 0 => "flush {@mention(one_of(pipes, pick))}"
     :check(pick, is_shut) if valves.size > 0 => {
       (valve, position) = (one_of(valves, pick), position_name(is_shut))
       if @shut[valve] != is_shut { @flags.push_unique("V{valve} isn't {position}") }
-      "check that V{valve} is {position}"
+      "check that {@mention(valve)} is {position}"
     }
     :misspell(pick) => {
       @flags.push_unique("\"V{pick % 9}00\" isn't a")
@@ -217,18 +248,20 @@ fn Model.perform(edit self, instruction: Instruction) -> Text {
     }
     :remark(pick, shuts) if valves.size > 0 => {
       @flags.push_unique("V{one_of(valves, pick)} doesn't count")
-      "{if shuts { "Close" } else { "Open" }} the V{one_of(valves, pick)} cover"
+      "{if shuts { "Close" } else { "Open" }} the {@mention(one_of(valves, pick))} cover"
     }
     else => "Wait 10 minutes"
   }
 }
 
+const heading_text = "Shut V1 and cut P0"
+
 // Carries out the line, and returns its text.
 fn Model.follow(edit self, line: Typed) -> Text {
-  @flags.clear()
+  (@flags, @named, @worked_on, @named_wet) = ([], [], [], [])
   if line is :step(..) | :numbered(_) { @step_count += 1 }
   match line {
-    :heading => "# Shut V1 and cut P0"
+    :heading => "# {heading_text}"
     :blank => " "
     :numbered(instruction) => " 7) {@perform(instruction)}."
     :step(first, others) => {
@@ -279,6 +312,13 @@ fn items_between(sheet: Str, heading: Str, next: Str) -> List<Text> {
   body.split_text("[ ]").list()[1..].map(item => item.words().list().join(" "))
 }
 
+// Returns a printed step's notes from the first reminder on, without a heading that follows them.
+fn reminders_in(step: Str) -> List<Text> {
+  notes = step.cut_text(" {heading_text}").0.split_text(" - ").map(note => Text(note))
+  first = notes.find_where(note => note.starts_with("LIVE") or note.starts_with("Stays"))
+  copy notes[first else notes.size..]
+}
+
 fn Model.check_sheet(self, sheet: Str, steps: [Model]) {
   streets = @losses.map((street, loss) => {
     ending = if loss.back_at is some(step) { "back at step {step}" } else { "STILL OFF at the end" }
@@ -290,6 +330,7 @@ fn Model.check_sheet(self, sheet: Str, steps: [Model]) {
   printed = items_between(sheet, "\nSTEPS", "\nVALVES")
   expect printed.map(step => gist(step.split_text("!!").list()[1..].map(flag => Text(flag))))
     == steps.map(step => step.flags)
+  expect printed.map(step => reminders_in(step)) == steps.map(step => step.reminders())
   flagged = steps.filter(step => not step.flags.is_empty()).map(step => "{step.step_count}")
   expect sheet.contains("DO NOT ISSUE") == not flagged.is_empty()
   expect sheet.words().list().join(" ").contains("Flagged steps: {flagged.join(", ")}.")

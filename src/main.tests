@@ -166,6 +166,14 @@ test "--print fails if a step cuts a street's main, and only names another pipe"
   })
 }
 
+test "a note that a pipe is live doesn't make --print fail" with scenarios {
+  with_town(() => {
+    write_file("steps.txt", "Flush P3 by cracking the flange.")
+    printed = run_command("town.csv steps.txt --print")
+    expect printed.exit_code == 0 and printed.stdout.contains("- LIVE, do not open up: P3\n")
+  })
+}
+
 test "a checklist never replaces another kind of file" with scenarios {
   with_town(() => {
     editor = start_command("town.csv steps.txt --checklist town.csv", has_terminal: true)

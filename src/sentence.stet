@@ -65,7 +65,8 @@ pub fn actions(network: Network, step: [Word]) -> List<Action> {
   findings(network, step).map(finding => finding.action)
 }
 
-fn findings(network: Network, step: [Word]) -> List<Finding> {
+// The same, with where each one is.
+pub fn findings(network: Network, step: [Word]) -> List<Finding> {
   claim every finding in result { is_named_in(step, finding.action) }
   claim every finding in result { may_give(network, step, finding.at, finding.action) }
   claim every at in 1..result.size { result[at - 1].at <= result[at].at }
