@@ -73,7 +73,8 @@ A list is only accepted if it has a source, a pipe or a valve meets each source,
 - The valves that are found to be left out at the end are exactly those out of their normal positions.
 - The positions, connected pipes and streets without supply that are worked out for the caret's line follow from the steps down to that line, and are never out of date.
 - After Ctrl-R, the text that was there is unchanged and no valve is left out, provided that the names of those valves are in ASCII.
-- The checklist has the words of every step and every flag, and names every valve that's left out and every street that loses supply at any point, even within one step. If there's a flag, it says "DO NOT ISSUE", and `--print` doesn't exit with 0.
+- The checklist has the words of every step and every flag, and names every valve that's left out. Every street that loses supply at any point, even within one step, has a line under its full name, so Mill Lane East can't stand for Mill Lane. If there's a flag, it says "DO NOT ISSUE", and `--print` doesn't exit with 0.
+- However a step is worded, a pipe whose name is one of its words, and which is live at that word, either counts as opened up or is in a LIVE note on the checklist. The pipes and valves that are found for a step's three notes are exactly those that the table above describes.
 - The editor quits by itself only if the text is saved, or if Ctrl-D answers the question about discarding it.
 
 **Where the proofs stop.** src/plain_rule.stet and src/reading_rule.stet state the rules for reading a step. They share the vocabulary with the code, along with the small tests of what a verb, a name or a number of turns is, of whether words are a street or a place, of whether "Close" is a verb or part of a street, and of whether a mark ends a sentence or a part. Those are only tested. The stated rule is also a little looser than the code: it lets the full stop in "St. John's Road" start a sentence, for instance. And no proof can show that the rules catch **what an English sentence tells the crew to do**, so read the checklist before you issue it.
@@ -81,14 +82,14 @@ A list is only accepted if it has a source, a pipe or a valve meets each source,
 Three things are checked at run time, and would stop the program or the key before they gave a wrong answer: that a word isn't empty, that a flag is on a step, and that an outage is recorded under its own street.
 
 ## What's only tested
-- The rest of reading the CSV file.
+- The rest of reading the CSV file, including which mistake is reported.
 - Spotting an unknown name, such as V99.
-- That the other plain commands count, which word a flag quotes, and the flags for a step that doesn't name its valve or pipe.
+- That the other plain commands count, which word a flag quotes, and the flags for a step that doesn't name its valve or pipe, including the one for a street's main.
 - Work that's found in other ways, as in "Locate P3 and cut it" or "Flush P3 (grind the collar off)", a name that a second verb acts on, as in "Check the flow by cracking V3", and that a check is flagged unless it's true.
 - Splitting text that isn't ASCII into words, and reading back a draft for such a name.
 - The order of the reopening steps, and that they add no flag.
 - The wording of flags, the route that one names, and the mark "(part)".
-- On the checklist: that the steps are in order, that a repeated step or flag is printed each time, that each flag is below its own step, the steps at which a street goes off and comes back, that Mill Lane has its own line beside Mill Lane East, that no other street is listed, and wrapping the paragraphs to the page.
+- On the checklist: that the steps are in order, that a repeated step or flag is printed each time, that each flag and note is below its own step, printing the two notes on valves, the order of the notes and of their names, that no name is repeated, the steps at which a street goes off and comes back, that no other street is listed, and wrapping the paragraphs to the page.
 - Drawing the screen and its lists, completion, writing the files, and keeping unsaved steps after a signal.
 
-One test builds commands from pieces that the rule allows or doesn't, and others hide a dangerous instruction among harmless words. Two compare the lists, the flags, the checklist and the draft with a plain model, on generated networks of up to 59 junctions, with up to four instructions on a line. Another cuts the power during a save, and a script runs the built program on 100,000 pipes.
+One test builds commands from pieces that the rule allows or doesn't, and others hide a dangerous instruction among harmless words. Two compare the lists, the flags, the checklist with its notes, and the draft with a plain model, on generated networks of up to 59 junctions, with up to four instructions on a line. Another cuts the power during a save, and a script runs the built program on 100,000 pipes.

@@ -52,6 +52,18 @@ spec fn has_street(paragraphs: [Paragraph], network: Network, street: Int) -> Bo
   any paragraph in paragraphs { is_line_of(paragraph, network, street) }
 }
 
+spec fn marks_live(note: [u8], network: Network, pipes: [Size]) -> Bool {
+  (every pipe in pipes { pipe < network.pipes.size })
+    and note
+      == "LIVE, do not open up: ".bytes + pipes.map(pipe => network.pipes[pipe].name).join(", ")
+}
+
+spec fn has_live_note(paragraphs: [Paragraph], network: Network, pipes: [Size]) -> Bool {
+  pipes.size == 0 or any paragraph in paragraphs {
+    paragraph.label.bytes.ends_with("- ") and marks_live(paragraph.text, network, pipes)
+  }
+}
+
 spec fn has_valve(paragraphs: [Paragraph], network: Network, at: Size) -> Bool {
   at < network.valves.size
     and has_item(
@@ -71,6 +83,12 @@ fn contents(network: Network, procedure: Procedure, file_name: Str) -> List<Para
   claim every flag in procedure.flags { has_flag(result, network, flag) }
   claim if procedure.flags.size > 0 { has_item(result, "!! ", "DO NOT ISSUE") }
   claim every valve in procedure.left_out { has_valve(result, network, valve) }
+  claim every at, line in procedure.lines {
+    if line.kind is :step(_) {
+      has_live_note(result, network, reminders.find(network, procedure.lines)[at].live_pipes)
+    }
+  }
+
   claim every done in 0..=procedure.entries.size {
     every street in 0..network.streets.size {
       if has_lost_supply(network, positions_after(network, procedure.entries[..done]), street) {
@@ -173,6 +191,12 @@ fn Sheet.steps(self, changes: [Change]) -> List<Paragraph> {
     }
   }
 
+  claim every at, line in @procedure.lines {
+    if line.kind is :step(_) {
+      has_live_note(result, @network, reminders.find(@network, @procedure.lines)[at].live_pipes)
+    }
+  }
+
   var steps = List<Paragraph>()
   reminded = reminders.find(@network, @procedure.lines)
   for at, line in @procedure.lines {
@@ -200,6 +224,8 @@ fn Sheet.step(
   claim every flag in @procedure.flags {
     if flag.line == at { has_flag(result, @network, flag) }
   }
+
+  claim has_live_note(result, @network, reminded.live_pipes)
 
   label = "  [ ] {"{number}".pad_start(2)}. "
   margin = " ".repeat(label.size)
@@ -243,6 +269,10 @@ fn Sheet.effects(self, line: Size, changes: [Change]) -> List<Text> {
 }
 
 fn Sheet.reminders(self, reminded: Reminders) -> List<Text> {
+  claim if reminded.live_pipes.size > 0 {
+    result.size > 0 and marks_live(result[0], @network, reminded.live_pipes)
+  }
+
   listing("LIVE, do not open up", reminded.live_pipes.map(pipe => @network.pipes[pipe].name))
     + listing("Stays shut", reminded.shut_valves.map(valve => @network.valves[valve].name))
     + listing("Stays open", reminded.open_valves.map(valve => @network.valves[valve].name))
