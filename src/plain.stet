@@ -16,7 +16,6 @@ fn find_words_in_the_way(network: Network, step: [Word]) -> Map<Size, Text> {
   var next: Size = 0
   spec var since = 0  // where the sentence starts
   while next < step.size {
-    invariant next <= step.size + 1 and (next > step.size or starts_part(step, next))
     invariant if next == 0 { heads.size == 0 }
     invariant are_judged(network, step, in_the_way, next)
     invariant 0 <= since <= next and starts_sentence(step, since)
@@ -56,11 +55,7 @@ fn find_words_in_the_way(network: Network, step: [Word]) -> Map<Size, Text> {
       in_the_way[start] = first_stray_head(heads, position) else step[head].text
     }
 
-    spec known = heads
     if is_own_part { heads.push(step[head]) }
-    prove every position: Position {
-      if are_known(heads, position) { are_known(known, position) }
-    }
   }
 
   in_the_way

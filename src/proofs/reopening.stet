@@ -82,12 +82,15 @@ pub proof fn command_is_bare(
   next_word(text, found, 0, 0, 4)
   next_word(text, found, 1, 5, end)
   prove found[1].text == network.valves[valve].name
+
+  // So the second word is the valve.
   prove found[1].meaning == :name(:valve(valve))
+
+  // And the first is the verb that puts it back.
   prove found[0].is_a(:moves(position))
   if position == :open {
     prove text[end..] == " slowly."
     prove words.is_unbroken(text, end + 1, end + 6)
-    prove is_covered(found, end + 1, end + 7)
 
     // The third word is "slowly".
     next_word(text, found, 2, end + 1, end + 7)
@@ -210,8 +213,6 @@ pub proof fn draft_restores(
   lines_are_added(text, added, steps)
   typed = (text + added).parts('\n')
   first = after.lines.size - steps.size
-  prove before.lines.size < first and typed.size == after.lines.size
-  prove every at, line in after.lines { is_read_from(network, typed[at], line) }
 
   // The lines before the steps do just what they did.
   prove every at, line in before.lines { after.lines[at].words == line.words } by {
@@ -240,8 +241,6 @@ pub proof fn draft_restores(
 
   prove every at in first..after.lines.size {
     any other in 0..network.valves.size { is_restored_by(network, after.lines[at], other) }
-  } by {
-    prove any valve in before.left_out { is_command_for(network, steps[at - first], valve) }
   }
 
   prove every valve in 0..network.valves.size { ends_normal(network, after.lines, valve) } by {
