@@ -10,6 +10,7 @@ import time
 
 SIDE = 224
 JOBS = 100
+FLUSHES = 10_000
 
 
 def write_city():
@@ -42,6 +43,17 @@ def check_checklist():
     command = [os.environ["PROGRAM"], "city.csv", "steps.txt", "--print"]
     sheet = subprocess.run(command, check=True, capture_output=True, text=True).stdout
     assert sheet.count("(part): off at step") == JOBS, sheet
+
+
+def check_notes():
+    """If each of these steps searched the city again, this would take minutes."""
+    with open("flushes.txt", "w") as file:
+        file.write("Shut V1a and V1b\n")
+        file.writelines(f"Flush P{pipe} and tag V{pipe}a\n" for pipe in range(1, FLUSHES + 1))
+    command = [os.environ["PROGRAM"], "city.csv", "flushes.txt", "--print"]
+    sheet = subprocess.run(command, check=True, capture_output=True, text=True, timeout=60).stdout
+    notes = "- LIVE, do not open up: ", "- Stays shut: ", "- Stays open: "
+    assert [sheet.count(note) for note in notes] == [FLUSHES - 1, 1, FLUSHES - 1]
 
 
 def check_editor():
@@ -78,4 +90,5 @@ def check_editor():
 write_city()
 write_steps()
 check_checklist()
+check_notes()
 check_editor()
