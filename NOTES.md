@@ -1,7 +1,7 @@
 # Notes
 
 ## Open questions
-- **Should a street count when it's in the instruction before the work, or when the same instruction names another pipe?** "Go to High Street and cut the main, then flush P5" and "Cut the High Street main before flushing P5" are only checked against P5, so a live cut can pass. In the first, "cut the main" names no street, and the second isn't flagged as a step of its own. Flagging them would also flag "Go to Mill Lane, expose P5 and cut the main" and "Cut the Mill Lane main at P5".
+- **Should other words in the step open up a pipe that it checks or closes up?** For now they do, as they did before, since only "close up" and the testing verbs may remove flags. So "Confirm P5 is isolated and dry", "Always check P5 is dry", "Check P5 is dry before cutting" and "Close up P5 and tidy the site" all leave P5 open. The screen and the checklist show that, and letting water in is then flagged.
 
 ## What must always hold
 1. A step that opens up a pipe is flagged while any open route connects that pipe to a source.
@@ -9,11 +9,12 @@
 3. Every valve that's left out of its normal position at the end is listed.
 4. The screen shows the valves and the supply as they are after the caret's line. No later step counts.
 5. Every street that loses supply at any step has a line of its own on the checklist, and every flag is there too.
-6. The drafted reopening steps put every valve back in its normal position.
+6. After Ctrl-R, no pipe is left open and no valve is left out.
 7. What the planner has typed isn't lost, unless she chooses to discard it.
-8. A valve counts as operated only by a plain command, and a command that doesn't count is always flagged.
+8. A valve counts as operated, and a pipe as closed up, only by a plain command, and a command that doesn't count is always flagged.
 9. However a step is worded, a live pipe that it names is either checked as opened up or marked LIVE on the checklist.
-10. No step loses a flag that it has today.
+10. In a procedure with no flag, no open pipe is ever connected to a source.
+11. While the valves in an "isolated by" note stay shut, no other valve can let water into that pipe.
 
 ## Other rules
 - Water runs either way through every pipe and open valve. Pressure, one-way valves and water that's left in a pipe aren't modeled.
@@ -21,7 +22,12 @@
 - An open valve that leads nowhere is only reported if the list has no other mistake. The message has the first such valve's line, its name and the junction as its row spells it, which is `from` if both ends are loose.
 - Every procedure starts with the valves in their normal positions. Within a step, things happen in the order that they're written.
 - A street has lost supply if one of its pipes that normally has water has none. It's marked "(part)" if another still has water. A pipe with no street is listed as "Along P7".
-- Letting water back in after a cut isn't flagged, whether or not the repair is finished.
+- A pipe is open from where a step counts as opening it up, flagged or not, until it's closed up. Opening it up again meanwhile changes neither its step nor its place in the lists, which are in the order that the pipes became open.
+- An opening that connects an open pipe to a source, when it wasn't connected just before, gets a flag for each such pipe. The valve still counts as operated, and shutting it again doesn't remove the flag.
+- Only "close up" with a list of pipes closes them up, by the rules for shutting a valve. Valves in that list are shut. A pipe in it that isn't open is flagged, and the others still count.
+- Any other "close up" before a pipe's name is flagged and closes nothing, unless "not", "never" or "don't" forbids it. That includes "Close up the P5 valve", and one whose instruction has work in it, as "Close up P5 to drain P4" does.
+- "Test", "pressure test" and "pressure-test" are verbs like "flush". Where they may only describe a name, as in "the test main P3", it's the verb before them that counts.
+- "Check", "confirm", "ensure", "verify" or "make sure", perhaps with "that", then pipes, then "is" or "are" and "isolated" or "dry", is a check wherever it stands, as in "Shut V4 to ensure P5 is dry". It may have words such as "fully", and go on with "and P4 is dry". Each of its pipes that's live gets a cut's flag and keeps its LIVE note. The check itself opens nothing up.
 - A doubtful sentence takes the safer reading: a valve isn't operated and the step is flagged, and a pipe counts as opened up. That goes for an opening too. A flag can't be dismissed.
 - Even a plain command can be in doubt. A word such as "if", "or" or "not" anywhere in a step keeps all of its valves from being operated. "Half" or "partly" stops a shutting, but not an opening, and so does a word such as "after" in a step that names a pipe.
 - A remark that takes a command back, or reorders it, is the limit of plain commands. "Shut V4. Only in an emergency." and "Shut V4 and stop at 3 turns" count as shutting V4, and "Cut P3. Open V2 first." is followed in the order that it's written.
@@ -40,9 +46,10 @@
 - A valve after "near", "beside", "opposite" or "between" is a landmark, so "Shut the valve near V4" names no valve and is flagged.
 - A word is flagged as an unknown name if it starts as a listed name does (V99 or V 3), or stands where a name belongs. The road A38 isn't. An item with no name is flagged too, as in "Open V2 and the Mill Lane sluice".
 - A number that's typed before a step, as in "3." or "3)", is ignored, and the checklist has the editor's own number. A heading is printed, but never checked.
-- The reopening is added at the end, wherever the caret is, and undoes the latest move first.
-- Below a step's other notes, the checklist has "LIVE, do not open up", "Stays shut" and "Stays open", in that order. The first lists each pipe that's connected to a source at any place where the step names it, after the valves that are operated before that place, unless the step counts as opening that pipe up anywhere. The others list each valve that the step names and never operates.
+- The reopening is added at the end, wherever the caret is. It closes up each open pipe, even if no valve is left out, and then undoes the latest move first. It adds no flag.
+- Below a step's notes on places and supply, the checklist has "LIVE, do not open up", "Stays shut" and "Stays open", in that order. The first lists each pipe that's connected to a source at any place where the step names it, after the valves that are operated before that place, unless the step counts as opening that pipe up anywhere. The others list each valve that the step names and never operates.
 - Each of those notes gives its names once, spelled as listed, in the order that the step first names them, even if a pipe was dry there. An empty note is left out. A flagged step gets them too, and a heading doesn't. They aren't flags, and don't change the exit code.
-- A checklist with flags is still printed, under "DO NOT ISSUE". Valves that are left out get a warning there, but aren't a flag. A checklist never replaces a file that isn't one.
+- Last comes an "isolated by" note for each pipe that the step opens up, in that order. It's judged where the step first opens that pipe up, and left out if the pipe is live there. The pipe's stretch is all that's joined to it by pipes and open valves. The note lists, in the network's order, each shut valve on the stretch's edge that water could reach from a source, if every valve were open, without passing through the stretch.
+- A checklist with flags is still printed, under "DO NOT ISSUE". Valves that are left out get a warning there, and then pipes that are left open, but neither is a flag. A checklist never replaces a file that isn't one.
 - Quitting asks about unsaved changes, and saving asks before it overwrites a file that was changed elsewhere. After a hangup or SIGTERM, unsaved steps go to unsaved-steps-N.txt in the working folder. A kill or a power cut loses them.
 - The exit code is 2 if a file or the terminal can't be used.
