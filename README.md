@@ -26,7 +26,7 @@ They're a text file with a step on each line, which the editor numbers. A line t
 |-|-|
 | Shut V2 and V3. | *Shut*, *close*, *open* and *reopen* operate the valves that are listed straight after them, if the command is plain. |
 | Cut P3. | *Cut*, *drill*, *open up*, or any verb that the editor doesn't know, opens up the pipe. |
-| Flush P3. | *Flush*, *isolate*, *locate*, *warn* and a few others don't, unless another verb leads to the pipe. |
+| Flush P3. | *Flush*, *test*, *pressure test*, *isolate*, *locate*, *warn* and a few others don't, unless another verb leads to the pipe. |
 | Cut the High Street main. | It doesn't name its pipe, so it's flagged, even if another instruction in the step names one. |
 | Check that V2 is shut. | It operates nothing, and is flagged unless it's true. |
 | Close the V2 cover. | It isn't plain, so it's flagged, and V2 doesn't count as operated. The same goes for a name that isn't listed. |

@@ -5,7 +5,7 @@ Writing steps
   Open V3 slowly.     are listed straight after them, in a plain command.
   Cut P3.             Cut, drill, open up, or any verb that the editor
                       doesn't know, opens up the pipe. Flagged while live.
-  Flush P3.           Flush, isolate, locate, expose and warn don't.
+  Flush P3.           Flush, test, pressure test, locate and warn don't.
   Check V1 is shut.   Operates nothing, and is flagged unless it's true.
 
   A step is also flagged if it's in doubt, as "Shut V1 if needed" is, or

@@ -42,13 +42,17 @@ fn is_noun(word: Word) -> Bool {
   word.is_a(:about_pipes) or word.is_among(vocabulary.valve_nouns)
 }
 
-// As in "the new P3" or "Locate boundary valve V10", but not "while grinding pipe P3".
+// As in "the new P3", "Locate boundary valve V10" or "cracking pressure test valve V3", but not
+// "while grinding pipe P3".
 fn is_description(words: [Word], at: Size) -> Bool {
-  if not words[at].is_a(:ordinary) or words[at].follows_break { return false }
+  is_testing = words[at].is_among(vocabulary.testing)
+  if not (words[at].is_a(:ordinary) or is_testing) or words[at].follows_break { return false }
   before = words[..at].last_where(word => not word.is_a(:filler)) else return false
   match before.meaning {
     :other(:article) => true
     :name(_) | :other(:to | :reorders | :hedges) => false
-    else => not before.is_among("by") and words.get(at + 1) is some(next) and is_noun(next)
+    else => not before.is_among("by")
+      and words.get(at + 1) is some(next)
+      and (is_noun(next) or (is_testing and next.is_among("test")))
   }
 }

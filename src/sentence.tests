@@ -370,3 +370,31 @@ test "a street's main in a valve's place isn't work" {
   expect reading("Shut V1 at the bank (High Street main) on P1", network) == "shut V1"
   expect reading("Shut V1 at the bank (High Street main), then flush P1", network) == "shut V1"
 }
+
+test "testing is read as flushing is" {
+  (before, after) = each(
+    ("", " P3."),
+    ("First ", " pipe P3 and P4."),
+    ("Shut V2 to ", " P3."),
+    ("Shut V2, ", " P3, then open V2."),
+    ("Expose P3 and ", " it."),
+    ("Expose P3 and do a ", "."),
+    ("Locate P3: ", " the main."),
+    ("Leave V10 shut while you ", " P3."),
+    ("", " P3, then grind the collar off."),
+    ("", " V3."),
+  )
+  verb = each("Test", "pressure test", "PRESSURE  TEST", "pressure-test")
+  expect reading(before + verb + after) == reading(before + "flush" + after)
+}
+
+test "\"pressure\" alone isn't a verb that the editor knows" {
+  expect reading(each("Pressure P3", "Pressure wash P3", "Pressure: test P3")) == "open up P3"
+}
+
+test "a test main or a test valve doesn't hide the verb before it" {
+  kind = each("test", "the test", "pressure test", "the new pressure test", "pressure-test")
+  expect reading("Leave V10 shut while you grind through {kind} main P3")
+    == "V10 is shut, open up P3"
+  expect reading("Check the flow by cracking {kind} valve V3") == "V3?"
+}

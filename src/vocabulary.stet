@@ -38,7 +38,7 @@ const groups: List<(Role, Text)> = [
   (:looks, "check confirm ensure verify sure leave keep"),
   (:looks, "locate find mark tag lock label inspect expose sound listen note record photograph"),
   (:spares_pipes, "isolate flush sample chlorinate disinfect recharge refill restore"),
-  (:spares_pipes, "feed supply fill stop go drive walk"),
+  (:spares_pipes, "test pressure-test feed supply fill stop go drive walk"),
   (:spares_pipes, "excavate dig backfill warn notify inform tell call phone wait fetch bring"),
   (:about_valves, "valve valves turn operate crack repeat reverse"),
   (:about_pipes, "pipe pipes main mains"),
@@ -86,6 +86,9 @@ pub const obligations = "must should shall need needs"
 
 // These do no work on a pipe in "take a sample".
 pub const errands = "take collect obtain"
+
+// The words of the testing verbs, which may also describe something, as in "the test main".
+pub const testing = "test pressure pressure-test"
 
 pub const turning_verbs = "turn turning operate operating crack cracking"
 

@@ -32,7 +32,9 @@ pub spec fn is_understood(network: Network, word: Word) -> Bool {
     :name(asset) => listed == asset
     :unknown_name => listed is none and (role_of(word.text) == :ordinary or has_digit(word.text))
     :other(role) => listed is none
-      and (role == role_of(word.text) or (role == :ordinary and word.text is "Close" | "Main"))
+      and (role == role_of(word.text)
+        or (role == :ordinary and word.text is "Close" | "Main")
+        or (role == :spares_pipes and word.text.lower_ascii() == "pressure"))
   }
 }
 
@@ -103,6 +105,8 @@ pub fn read(network: Network, step: Str) -> List<Word> {
       :unknown_name
     } else if is_in_street_name(words, step[..start], text, role_of(next)) {
       :other(:ordinary)
+    } else if starts_pressure_test(text, next, step[end..]) {
+      :other(:spares_pipes)
     } else {
       :other(role_of(text))
     }
@@ -284,6 +288,13 @@ fn is_in_street_name(earlier: [Word], before: Str, text: Str, next: Role) -> Boo
     and before[word.start + word.text.size..].is_blank()
     and word.is_a(:ordinary)
     and not (text == "Close" and word.text[0] is 'a'..='z' and next is :about_valves | :article)
+}
+
+// "Pressure" is only a verb when nothing but spaces parts it from "test".
+fn starts_pressure_test(text: Str, next: Str, rest: Str) -> Bool {
+  text.lower_ascii() == "pressure"
+    and next.lower_ascii() == "test"
+    and unicode.trim(rest).starts_with(next)
 }
 
 spec fn are_in_order(spans: [(Size, Size)], limit: Int) -> Bool {
