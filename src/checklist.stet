@@ -151,6 +151,12 @@ fn Sheet.warnings(self) -> List<Paragraph> {
     warnings.push(Paragraph { label: "!! ", text, follows_gap: flagged.is_empty() })
   }
 
+  if @procedure.left_open.size > 0 {
+    pipes = @procedure.left_open.map(open => @network.pipes[open.pipe].name)
+    text = "Left open at the end: {pipes.join(", ")}."
+    warnings.push(Paragraph { label: "!! ", text, follows_gap: warnings.is_empty() })
+  }
+
   warnings
 }
 

@@ -11,6 +11,8 @@ test "a finished procedure" {
     WATER MAIN SHUTDOWN CHECKLIST
     Procedure: job.txt
 
+    !! Left open at the end: P3.
+
     AFFECTED STREETS
       [ ] High Street (part): off at step 1, back at step 3
 
@@ -42,6 +44,7 @@ test "an unsafe procedure says so at the top, and at each step" {
 
     !! DO NOT ISSUE. Flagged steps: 1, 2.
     !! 1 valve is left out of normal position. See the last section.
+    !! Left open at the end: P4.
 
     AFFECTED STREETS
       [ ] School Street: off at step 1, STILL OFF at the end
@@ -177,4 +180,17 @@ test "a valve that a step names and never operates stays as it is" {
 test "the three notes are in order, and a heading has none" {
   expect notes_of("Tag v1 and v10, then flush p1 and tag V1.\n# P3 and V2")
     == ["- LIVE, do not open up: P1 - Stays shut: V10 - Stays open: V1 P3 and V2"]
+}
+
+fn warnings_of(text: Str) -> List<Text> {
+  checklist_of(text).lines().filter(row => row.starts_with("!! ")).map(row => Text(row))
+}
+
+test "pipes that are left open are listed in the order that they became open, and that's no flag" {
+  text = "Shut V3, V4 and V6.\nCut P5.\nDrill P4.\nRepair P5."
+  expect follow(example, text).flags == []
+    and warnings_of(text) == [
+      "!! 3 valves are left out of normal position. See the last section.",
+      "!! Left open at the end: P5, P4.",
+    ]
 }

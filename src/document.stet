@@ -1,6 +1,7 @@
 // The text that's being edited, and what follows from it.
 import extra/tui { Editor }
 import ./network { Network }
+import ./open_pipes
 import ./procedure { Procedure, examine, follow, follows_from, read_lines }
 import ./situation { Situation, at_line }
 
@@ -56,12 +57,14 @@ pub fn Document.change(edit self, apply: fn(edit Editor)) {
 // Each pipe that's opened up costs a search of the network, and most keys change no action.
 fn follow_again(network: Network, text: Str, earlier: Procedure) -> Procedure {
   (lines, entries) = read_lines(network, text)
-  if entries == earlier.entries {
-    return Procedure { lines, entries, flags: copy earlier.flags, left_out: copy earlier.left_out }
+  left_open = open_pipes.after(entries)
+  (flags, left_out) = if entries == earlier.entries {
+    (copy earlier.flags, copy earlier.left_out)
+  } else {
+    examine(network, entries)
   }
 
-  (flags, left_out) = examine(network, entries)
-  Procedure { lines, entries, flags, left_out }
+  Procedure { lines, entries, flags, left_out, left_open }
 }
 
 // The part of the caret's line that's before the caret.

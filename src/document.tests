@@ -40,6 +40,8 @@ type Model {
   shut: List<Bool>,
   step_count: Size = 0,
   losses: Map<Size, Loss> = Map(),
+  // Each open pipe, with the step at which it became open.
+  open_since: Map<Size, Size> = Map(),
   // The latest line's flags, as far as `gist` keeps them.
   flags: List<Text> = [],
   // The links that the latest line names, in order, and those that it cuts or operates.
@@ -233,6 +235,7 @@ fn Model.perform(edit self, instruction: Instruction) -> Text {
     :cut(pick) if pipes.size > 0 => {
       pipe = one_of(pipes, pick)
       if @wet_pipes().has(pipe) { @flags.push_unique("P{pipe} is still") }
+      if not @open_since.has(pipe) { @open_since[pipe] = @step_count }
       @work_on(pipe)
       "Cut into P{pipe}"
     }
@@ -336,6 +339,9 @@ fn Model.check_sheet(self, sheet: Str, steps: [Model]) {
   expect sheet.words().list().join(" ").contains("Flagged steps: {flagged.join(", ")}.")
     == not flagged.is_empty()
 
+  warning = sheet.cut_text("!! Left open at the end: ").1 else ""
+  expect warning.cut_text(".\n\nAFFECTED").0.words().list().join(" ") == @open_names().join(", ")
+
   left_out = @left_out().map(at => {
     (normal, place) = (position_name(not @shut[at]), street_name(@links[at].street))
     "  V{at} {position_name(@shut[at])}, normally {normal}: {place}\n"
@@ -346,6 +352,8 @@ fn Model.check_sheet(self, sheet: Str, steps: [Model]) {
 }
 
 fn Model.left_out(self) -> List<Size> { @valves().filter(at => @shut[at] != @links[at].is_shut) }
+
+fn Model.open_names(self) -> List<Text> { @open_since.keys().map(pipe => @name(pipe)) }
 
 // Returns each open valve's ends that nothing else meets.
 fn Model.loose_ends(self) -> List<(Size, Size)> {

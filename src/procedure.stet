@@ -1,6 +1,7 @@
 // Numbers a procedure's steps, and follows them through the network.
 import unicode
 import ./network { Network, Position, has_key }
+import ./open_pipes { OpenPipe }
 import ./sentence { Action, Doubt }
 import ./supply { Feeder, has_open_route }
 import ./words { Word }
@@ -33,6 +34,7 @@ pub data Procedure {
   flags: List<Flag>,
   // The valves that are out of their normal positions at the end.
   left_out: List<Size>,
+  left_open: List<OpenPipe>,
 }
 
 // Each valve's position once these have been done.
@@ -190,7 +192,8 @@ pub fn follow(network: Network, text: Str) -> Procedure {
 
   (lines, entries) = read_lines(network, text)
   (flags, left_out) = examine(network, entries)
-  Procedure { lines, entries, flags, left_out }
+  left_open = open_pipes.after(entries)
+  Procedure { lines, entries, flags, left_out, left_open }
 }
 
 // Returns the flags, and the valves that are left out of their normal positions.
