@@ -194,3 +194,9 @@ test "pipes that are left open are listed in the order that they became open, an
       "!! Left open at the end: P5, P4.",
     ]
 }
+
+test "a repair that's closed up and tested leaves no warning" {
+  text = "Shut V3 and V4.\nCut P5 and fit a new section, then close up P5.\nPressure test P5.\n"
+    + "Open V3 and V4.\nTest P5."
+  expect warnings_of(text) == [] and notes_of(text)[4] == "- LIVE, do not open up: P5"
+}

@@ -193,3 +193,28 @@ test "a landmark never takes a flag away" {
   landmark = each("near V4", "between V2 and V3")
   expect follow(example, "{step} {landmark}").flags == follow(example, step).flags
 }
+
+test "a pipe is closed up exactly when the same words would shut a valve" (picks: Picks) {
+  before = [pick(beginnings, picks.beginning)]
+    + picks.earlier.first_items(2).map(number => pick(earlier_parts, number))
+
+  // A pipe has no place of its own, apart from its street.
+  after = picks.added.first_items(3)
+      .map(number => pick(additions, number))
+      .filter(piece => not piece.text.contains("outside the bank"))
+    + [pick(purposes, picks.purpose), pick(endings, picks.ending)]
+  keeps_remarks = each(true, false)
+  kept = (before + [allowed("close up P5 and P6")] + after).filter(
+    piece => keeps_remarks or piece.for_shutting is none
+  )
+  step = kept.map(piece => piece.text).join("")
+  actions = follow(example, step).entries.map(entry => entry.action)
+  closed = actions.filter(action => action is :close_up(_))
+  doubts = actions.filter(action => action is :doubt(:not_closed_up(..)))
+  if kept.filter_map(piece => piece.for_shutting).first() is some(word) {
+    expect (step, closed) == (step, [])
+    expect doubts == [:doubt(:not_closed_up(4, word)), :doubt(:not_closed_up(5, word))]
+  } else {
+    expect (step, closed, doubts) == (step, [:close_up(4), :close_up(5)], [])
+  }
+}

@@ -15,6 +15,7 @@ type Instruction =
   | open(u8)
   | move_both(u8, u8, Bool)
   | cut(u8)
+  | close_up(u8)
   | flush(u8)
   | check(u8, Bool)
   | misspell(u8)
@@ -96,7 +97,7 @@ fn town(edit rng: random.Rng) -> Model {
 
 fn some_instruction(edit rng: random.Rng) -> Instruction {
   (pick, other, shuts) = (u8(rng.below(256)), u8(rng.below(256)), rng.below(2) == 0)
-  match rng.below(16) {
+  match rng.below(18) {
     0..=2 => :shut(pick)
     3..=6 => :open(pick)
     7 => :move_both(pick, other, shuts)
@@ -105,6 +106,7 @@ fn some_instruction(edit rng: random.Rng) -> Instruction {
     12 => :check(pick, shuts)
     13 => :misspell(pick)
     14 => :remark(pick, shuts)
+    15..=16 => :close_up(pick)
     else => :wait
   }
 }
@@ -238,6 +240,14 @@ fn Model.perform(edit self, instruction: Instruction) -> Text {
       if not @open_since.has(pipe) { @open_since[pipe] = @step_count }
       @work_on(pipe)
       "Cut into P{pipe}"
+    }
+    :close_up(pick) if pipes.size > 0 => {
+      // It's usually a pipe that's open.
+      pipe =
+        one_of(if pick < 200 and @open_since.size > 0 { @open_since.keys() } else { pipes }, pick)
+      if not @open_since.has(pipe) { @flags.push_unique("P{pipe} isn't open") }
+      @open_since.retain((open, _) => open != pipe)
+      "Close up {@mention(pipe)}"
     }
     :flush(pick) if pipes.size > 0 => "flush {@mention(one_of(pipes, pick))}"
     :check(pick, is_shut) if valves.size > 0 => {

@@ -12,8 +12,10 @@ pub fn after(entries: [Entry]) -> List<OpenPipe> {
 }
 
 pub fn update(edit open: List<OpenPipe>, entry: Entry) {
-  if entry.action is :open_up(pipe) and not includes(open, pipe) {
-    open.push(OpenPipe { pipe, line: entry.line })
+  match entry.action {
+    :open_up(pipe) if not includes(open, pipe) => open.push(OpenPipe { pipe, line: entry.line })
+    :close_up(pipe) => open.retain(each => each.pipe != pipe)
+    else => {}
   }
 }
 

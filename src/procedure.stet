@@ -24,6 +24,8 @@ pub type Problem =
   | live_pipe(Size, Feeder)
   // The step expects the valve to be in this position, and it isn't.
   | wrong_position(Size, Position)
+  // The step closes up this pipe, which isn't open.
+  | not_open(Size)
   | doubt(Doubt)
 
 pub data Flag { line: Size, problem: Problem }
@@ -279,7 +281,7 @@ fn find_flags(network: Network, entries: [Entry]) -> List<Flag> {
   claim flags_live_pipes(network, entries, entries.size, result)
   claim flags_doubts(entries, result)
 
-  var positions = network.normal_positions(), flags = List<Flag>()
+  var positions = network.normal_positions(), open = List<OpenPipe>(), flags = List<Flag>()
   for at, entry in entries {
     invariant positions == positions_after(network, entries[..at])
 
@@ -287,15 +289,22 @@ fn find_flags(network: Network, entries: [Entry]) -> List<Flag> {
     invariant flags_live_pipes(network, entries, at, flags)
 
     if entry.action is :move(valve, position) { positions[valve] = position }
-    if problem_with(network, positions, entry.action) is some(problem) {
+    if problem_with(network, positions, open, entry.action) is some(problem) {
       flags.push_unique(Flag { line: entry.line, problem })
     }
+
+    open_pipes.update(edit open, entry)
   }
 
   flags
 }
 
-fn problem_with(network: Network, positions: [Position], action: Action) -> Problem? {
+fn problem_with(
+  network: Network,
+  positions: [Position],
+  open: [OpenPipe],
+  action: Action,
+) -> Problem? {
   claim (result is some(:live_pipe(..)))
     == (action is :open_up(pipe) and is_live(network, positions, pipe))
   claim if result is some(:live_pipe(pipe, _)) { action == :open_up(pipe) }
@@ -308,6 +317,7 @@ fn problem_with(network: Network, positions: [Position], action: Action) -> Prob
       if not water.reaches(network.pipes[pipe]) { return none }
       :live_pipe(pipe, water.feeder(network.pipes[pipe]))
     }
+    :close_up(pipe) => if open_pipes.includes(open, pipe) { none } else { :not_open(pipe) }
     :confirm(valve, position) if positions[valve] != position => :wrong_position(valve, position)
     :confirm(..) => none
     :doubt(doubt) => :doubt(doubt)

@@ -242,3 +242,37 @@ test "a step that's flagged for a street's main still opens up the pipes that it
     "1: P3 is still live, fed through V2, V1 from Hilltop Reservoir.",
   ]
 }
+
+fn left_open_of(text: Str) -> List<Text> {
+  follow(example, text).left_open.map(open => example.pipes[open.pipe].name)
+}
+
+const cut = "Shut V3 and V4.\nCut P5."
+
+test "a pipe stays open until a plain command closes it up" {
+  (step, is_flagged, left_open) = each(
+    ("Close up P5, then open V3.", false, ""),
+    ("Close up P5 if needed.", true, "P5"),
+    ("Close up P5 tomorrow.", true, "P5"),
+    ("Close P5.", true, "P5"),
+    ("Do not close up P5.", false, "P5"),
+    ("Seal P5.", false, "P5"),
+    ("Drill P4, close up P5, then drill P5.", false, "P4 P5"),
+  )
+  text = "{cut}\n{step}"
+  expect (step, flagged_steps(text)) == (step, if is_flagged { [3] } else { [] })
+  expect (step, left_open_of(text).join(" ")) == (step, left_open)
+  expect left_out_of("{cut}\nClose up V6.") == ["V3", "V4", "V6"]
+}
+
+test "a pipe that isn't open is flagged, and the others in its list still count" {
+  text = "{cut}\nClose up P4 and P5."
+  expect flags_of(text) == ["3: P4 isn't open at this step."] and left_open_of(text) == []
+}
+
+test "a closing up that doesn't count says what's in the way" {
+  expect flags_of("{cut}\nClose up P5 tomorrow.") == [
+    "3: P5 doesn't count as closed up, because the step says \"tomorrow\". "
+      + "Write \"Close up P5\" as a step of its own.",
+  ]
+}

@@ -3,7 +3,7 @@
 // A misreading must never make a live pipe look safe. So a valve is operated only by a plain
 // command, a pipe that's named is opened up unless the verb is known to be harmless, and whatever
 // falls between is a doubt, for which the step is flagged.
-part leads, plain, plain_rule, reading_rule, street_work, proofs/sentence
+part closing_up, leads, plain, plain_rule, reading_rule, street_work, proofs/sentence
 
 import ./network { Asset, Network, Position, name_letters }
 import ./vocabulary { Role }
@@ -12,6 +12,7 @@ import ./words { Word, is_phrase, is_street }
 pub type Action =
   | move(Size, Position)
   | open_up(Size)
+  | close_up(Size)
   // The step takes it that the valve is already in this position.
   | confirm(Size, Position)
   | doubt(Doubt)
@@ -23,6 +24,8 @@ pub type Doubt =
   | hedged(Size, Text)
   // The valve isn't operated, because this word keeps its command from being plain.
   | not_plain(Size, Text)
+  // The pipe isn't closed up, perhaps because of this word.
+  | not_closed_up(Size, Text?)
   | no_valve_named
   | no_pipe_named
 
@@ -35,6 +38,7 @@ type Use =
   | confirms(Position)
   | unclear
   | opens_up
+  | closes_up
 
 // Whether the valve or the pipe that an action is done to is named by a word of the step.
 pub spec fn is_named_in(step: [Word], action: Action) -> Bool {
@@ -42,7 +46,7 @@ pub spec fn is_named_in(step: [Word], action: Action) -> Bool {
     :move(valve, _) | :confirm(valve, _) => any word in step {
       word.meaning == :name(:valve(valve))
     }
-    :open_up(pipe) => any word in step { word.meaning == :name(:pipe(pipe)) }
+    :open_up(pipe) | :close_up(pipe) => any word in step { word.meaning == :name(:pipe(pipe)) }
     :doubt(_) => true
   }
 }
@@ -137,7 +141,7 @@ fn Clause.implied_actions(self, network: Network) -> List<Action> {
   claim if @step.size == 0 and @words.size == 0 { result.size == 0 }
   claim if is_bare(@step) and (is_bare(@words) or @words.size == 0) { result.size == 0 }
 
-  var actions = List<Action>()
+  var actions = @doubtful_closings()
   asides = @asides()
   if @lacks_valve() or asides.any(aside => aside.lacks_valve()) {
     actions.push(:doubt(:no_valve_named))
@@ -170,14 +174,18 @@ fn action_for(word: Word, use: Use) -> Action? {
   match word.meaning {
     :other(_) => none
     :unknown_name => :doubt(:unknown_name(word.text))
-    :name(:pipe(pipe)) => if use is :opens_up { :open_up(pipe) } else { none }
+    :name(:pipe(pipe)) => match use {
+      :opens_up => :open_up(pipe)
+      :closes_up => :close_up(pipe)
+      else => none
+    }
     :name(:valve(valve)) => match use {
       :mentions => none
       :operates(position) => :move(valve, position)
       :confirms(position) => :confirm(valve, position)
       :hedged_by(hedge) => :doubt(:hedged(valve, hedge))
       :blocked_by(in_the_way) => :doubt(:not_plain(valve, in_the_way))
-      :unclear | :opens_up => :doubt(:not_operated(valve))
+      :unclear | :opens_up | :closes_up => :doubt(:not_operated(valve))
     }
   }
 }
@@ -247,7 +255,8 @@ fn Clause.asides(self) -> List<Clause> {
   claim if is_bare(@words) or @words.size == 0 { result.size == 0 }
 
   var asides = List<Clause>()
-  is_command = @kind is :command(..) and @names_own_valve()
+  is_command =
+    (@kind is :command(..) and @names_own_valve()) or (@is_closing_up() and @in_the_way is none)
   for at in 1..@words.size {
     if is_command and not has_role(@words[..at], :to) { continue }
     if starts_remark(@words[at]) or @is_subject(at) {
@@ -389,6 +398,7 @@ fn Clause.use_of(self, at: Size) -> Use {
   match @words[at].meaning {
     :name(:valve(_)) => @use_of_valve(at)
     :name(:pipe(_)) if @opens_up_pipe(at) => :opens_up
+    :name(:pipe(_)) if @closes_up_pipe(at) => :closes_up
     else => :mentions
   }
 }
@@ -583,13 +593,14 @@ fn Clause.listed_after(self) -> Asset? {
 }
 
 fn Clause.is_unnamed_object(self) -> Bool {
-  @listed_after() is some(:valve(_))
+  (@listed_after() is some(:valve(_)) or (@listed_after() is not none and @follows_close_up()))
     and speaks_of_a_position(@step[..@start])
     and not @is_about_site()
 }
 
 // Whether the clause seems to operate a valve, and doesn't say which.
 fn Clause.lacks_valve(self) -> Bool {
+  if @is_closing_up() { return false }
   if @kind is :command(:shut, end) and names_pipe(@words[..end]) { return true }
   if @names_own_valve() or @has_unknown_name() { return false }
   says_valve = has_role(@words, :about_valves)

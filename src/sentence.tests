@@ -9,11 +9,13 @@ fn reading(step: Str, network: Network = example) -> Text {
     .map(action => match action {
       :move(valve, position) => "{position.name} {network.valves[valve].name}"
       :open_up(pipe) => "open up {network.pipes[pipe].name}"
+      :close_up(pipe) => "close up {network.pipes[pipe].name}"
       :confirm(valve, position) => "{network.valves[valve].name} is {position.name}"
       :doubt(:unknown_name(name)) => "unknown {name}"
       :doubt(:not_operated(valve)) => "{network.valves[valve].name}?"
       :doubt(:hedged(valve, hedge)) => "{network.valves[valve].name}? {hedge}"
       :doubt(:not_plain(valve, word)) => "{network.valves[valve].name}! {word}"
+      :doubt(:not_closed_up(pipe, word)) => "{network.pipes[pipe].name}! {word else "unclear"}"
       :doubt(:no_valve_named) => "which valve?"
       :doubt(:no_pipe_named) => "which pipe?"
     })
@@ -397,4 +399,52 @@ test "a test main or a test valve doesn't hide the verb before it" {
   expect reading("Leave V10 shut while you grind through {kind} main P3")
     == "V10 is shut, open up P3"
   expect reading("Check the flow by cracking {kind} valve V3") == "V3?"
+}
+
+test "a plain command closes up its pipes" {
+  expect reading(
+    each(
+      "Close up P5.",
+      "CLOSE UP THE MAIN P5",
+      "Warn residents, then carefully close up pipe p5 in Mill Lane",
+      "Close up P5 (in Mill Lane)",
+      "Close up P5 to refill P6",
+      "Close up P5 and pressure test it",
+    )
+  ) == "close up P5"
+  expect reading("Close up P4 and P5") == "close up P4, close up P5"
+  expect reading("Close up V6") == "shut V6"
+  expect reading("Close up V6, P99 and P5") == "shut V6, unknown P99, close up P5"
+}
+
+test "any other \"close up\" is a doubt, and closes nothing" {
+  (step, expected) = each(
+    ("Close up P5 if needed", "P5! if"),
+    ("Close up P4 and P5 tomorrow", "P4! tomorrow, P5! tomorrow"),
+    ("Close up P5. Or not.", "P5! Or, open up P5"),
+    ("Close up P5 to flush P6 after lunch", "P5! after"),
+    ("Close up P5 to keep P6 open", "P5! unclear"),
+    ("When it's mended, close up P5", "P5! When"),
+    ("Afterwards close up P5", "open up P5, P5! Afterwards"),
+    ("Afterwards Close up P5", "open up P5, P5! unclear"),
+    ("Do not forget to close up P5", "open up P5, P5! not"),
+    ("Flush P6: close up P5", "open up P5, P5! Flush"),
+    ("Close up P5 to drain P4", "open up P5, open up P4, P5! unclear"),
+    ("Close up P5 (grind through P3)", "P5! grind, open up P5, open up P3"),
+    ("Close up the P5 valve", "P5! unclear, which valve?"),
+  )
+  expect (step, reading(step)) == (step, expected)
+}
+
+test "no other wording closes a pipe up" {
+  expect reading(each("Close P5", "Shut up P5", "Close P5 up", "Close up the main", "Close it up"))
+    == "which valve?"
+  expect reading("Seal P5") == "open up P5"
+  expect reading(each("Do not close up P5", "Never close up P5", "Don't open V3 or close up P5"))
+    == ""
+}
+
+test "an item with no name isn't closed up in silence" {
+  expect reading("Close up P5 and the Mill Lane sluice") == "close up P5, which valve?, open up P5"
+  expect reading("Close up P5 and the Mill Lane main").contains("which pipe?")
 }

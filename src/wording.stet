@@ -14,6 +14,7 @@ pub fn problem(network: Network, problem: Problem) -> Text {
       "{network.pipes[pipe].name} is still live, {fed_by(network, feeder)}."
     :wrong_position(valve, position) =>
       "{network.valves[valve].name} isn't {position.name} at this step."
+    :not_open(pipe) => "{network.pipes[pipe].name} isn't open at this step."
     :doubt(doubt) => explain(network, doubt)
   }
 }
@@ -37,6 +38,11 @@ fn explain(network: Network, doubt: Doubt) -> Text {
     :hedged(valve, hedge) => stopped_by(network, valve, hedge)
     :not_plain(valve, word) =>
       "{stopped_by(network, valve, word)} Put a remark in a sentence of its own."
+    :not_closed_up(pipe, in_the_way) => {
+      name = network.pipes[pipe].name
+      reason = if in_the_way is some(word) { ", because the step says \"{word}\"" } else { "" }
+      "{name} doesn't count as closed up{reason}. Write \"Close up {name}\" as a step of its own."
+    }
     :no_valve_named => "Name the valve. Nothing counts as operated without its name."
     :no_pipe_named => "Name the pipe, so that it can be checked."
   }

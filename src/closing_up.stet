@@ -1,0 +1,68 @@
+// Reads "Close up P5", which is the only wording that closes a pipe up.
+//
+// It's judged as a command to shut a valve is, and it's flagged wherever it doesn't count.
+part of sentence
+
+fn says_close_up(words: [Word], verb: Int) -> Bool {
+  words.get(verb) is some(close)
+    and close.is_among("close")
+    and words.get(verb + 1) is some(up)
+    and up.is_among("up")
+}
+
+// Whether the clause starts with "close up" and a list that has a pipe in it. "Close up the P5
+// valve" is about a valve.
+fn Clause.is_closing_up(self) -> Bool {
+  :command(:shut, end) = @kind else return false
+  verb = @words.find_where(word => not word.is_a(:filler)) else return false
+  purpose = @words.find_where(word => word.is_a(:to)) else @words.size
+  says_close_up(@words, verb)
+    and names_pipe(@words[..end])
+    and not has_role(@words[..purpose], :about_valves)
+}
+
+fn Clause.closes_up_pipe(self, at: Size) -> Bool {
+  proved require at < @words.size and @words[at].meaning is :name(:pipe(_))
+
+  :command(:shut, end) = @kind else return false
+  at < end
+    and @is_closing_up()
+    and not @opens_up_pipe(at)
+    and @use_of_object(:shut, @words[end..]) is :operates(_)
+}
+
+// Whether the name is in a list after a "close up" that isn't forbidden, wherever that stands.
+fn is_to_be_closed_up(words: [Word], name: Size) -> Bool {
+  verb = find_before_list(words, name) else return false
+  says_close_up(words, verb) and not forbids(words[..verb])
+}
+
+fn find_before_list(words: [Word], name: Size) -> Size? {
+  words[..name].find_last_where(word => not is_part_of_list(word))
+}
+
+fn is_part_of_list(word: Word) -> Bool { word.is_name() or is_list_padding(word) }
+
+// As before the last verb in "Do not close up P5" and "Do not open V3 or close up P5".
+fn forbids(before: [Word]) -> Bool {
+  last = before.last_where(word => not word.is_a(:filler)) else return false
+  last.is_a(:negates) or (last.is_among(vocabulary.alternatives) and has_role(before, :negates))
+}
+
+// Returns a doubt for each pipe that the clause says to close up, and that doesn't count as closed.
+fn Clause.doubtful_closings(self) -> List<Action> {
+  var doubts = List<Action>()
+  for at, word in @words {
+    :name(:pipe(pipe)) = word.meaning else continue
+    if is_to_be_closed_up(@words, at) and not @closes_up_pipe(at) {
+      doubts.push(:doubt(:not_closed_up(pipe, @in_the_way else hedge_against(@step, :shut))))
+    }
+  }
+
+  doubts
+}
+
+// Whether a "close up" comes before the clause, so that it may go on with that list.
+fn Clause.follows_close_up(self) -> Bool {
+  find_before_list(@step, @start) is some(verb) and says_close_up(@step, verb)
+}
