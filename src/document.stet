@@ -54,7 +54,7 @@ pub fn Document.change(edit self, apply: fn(edit Editor)) {
   (@text, @caret_line) = (text, caret_line)
 }
 
-// Each pipe that's opened up costs a search of the network, and most keys change no action.
+// A pipe that's opened up may cost a search of the network, and most keys change no action.
 fn follow_again(network: Network, text: Str, earlier: Procedure) -> Procedure {
   (lines, entries) = read_lines(network, text)
   left_open = open_pipes.after(entries)

@@ -2,6 +2,7 @@
 import unicode
 import ./network { Network, Position, has_key }
 import ./open_pipes { OpenPipe }
+import ./progress { Progress }
 import ./sentence { Action, Doubt }
 import ./supply { Feeder, has_open_route }
 import ./words { Word }
@@ -281,15 +282,16 @@ fn find_flags(network: Network, entries: [Entry]) -> List<Flag> {
   claim flags_live_pipes(network, entries, entries.size, result)
   claim flags_doubts(entries, result)
 
-  var positions = network.normal_positions(), open = List<OpenPipe>(), flags = List<Flag>()
+  var progress = Progress(network), open = List<OpenPipe>(), flags = List<Flag>()
   for at, entry in entries {
-    invariant positions == positions_after(network, entries[..at])
+    invariant identical(progress.network, network)
+    invariant progress.positions == positions_after(network, entries[..at])
 
     // Each entry is judged by the valves as the entries before it left them.
     invariant flags_live_pipes(network, entries, at, flags)
 
-    if entry.action is :move(valve, position) { positions[valve] = position }
-    if problem_with(network, positions, open, entry.action) is some(problem) {
+    progress.apply(entry.action)
+    if problem_with(edit progress, open, entry.action) is some(problem) {
       flags.push_unique(Flag { line: entry.line, problem })
     }
 
@@ -299,26 +301,18 @@ fn find_flags(network: Network, entries: [Entry]) -> List<Flag> {
   flags
 }
 
-fn problem_with(
-  network: Network,
-  positions: [Position],
-  open: [OpenPipe],
-  action: Action,
-) -> Problem? {
+fn problem_with(edit progress: Progress, open: [OpenPipe], action: Action) -> Problem? {
   claim (result is some(:live_pipe(..)))
-    == (action is :open_up(pipe) and is_live(network, positions, pipe))
+    == (action is :open_up(pipe) and is_live(progress.network, progress.positions, pipe))
   claim if result is some(:live_pipe(pipe, _)) { action == :open_up(pipe) }
   claim if action is :doubt(doubt) { result == :doubt(doubt) }
 
   match action {
     :move(..) => none
-    :open_up(pipe) => {
-      water = supply.find(network, positions)
-      if not water.reaches(network.pipes[pipe]) { return none }
-      :live_pipe(pipe, water.feeder(network.pipes[pipe]))
-    }
+    :open_up(pipe) => :live_pipe(pipe, try progress.feeder(pipe))
     :close_up(pipe) => if open_pipes.includes(open, pipe) { none } else { :not_open(pipe) }
-    :confirm(valve, position) if positions[valve] != position => :wrong_position(valve, position)
+    :confirm(valve, position) if progress.positions[valve] != position =>
+      :wrong_position(valve, position)
     :confirm(..) => none
     :doubt(doubt) => :doubt(doubt)
   }

@@ -4,8 +4,8 @@
 // is live.
 import ./network { Asset, Network, Position }
 import ./procedure { Line, all_entries, is_live, on_line, positions_after }
-import ./sentence { Action, Finding }
-import ./supply { Supply, has_open_route }
+import ./progress { Progress }
+import ./sentence { Finding }
 import ./words { Word }
 
 // Each list is in the order that the step first names them.
@@ -60,34 +60,12 @@ pub spec fn are_for(network: Network, earlier: [Line], step: [Word], reminders: 
     }
 }
 
-// The valves' positions, with the search for water put off until a pipe is asked about.
-type Progress { network: read Network, positions: List<Position>, water: Supply? = none }
-  // The search is never out of date.
-  claim if @water is some(water) {
-    water.feeds.size == @network.exits.size and every junction, feed in water.feeds {
-      (feed is not none) == has_open_route(@network, @positions, junction)
-    }
-  }
-
-fn Progress.apply(edit self, action: Action) {
-  if action is :move(valve, position) { (@positions[valve], @water) = (position, none) }
-}
-
-fn Progress.is_live(edit self, pipe: Size) -> Bool {
-  claim result == is_live(@network, @positions, pipe)
-
-  water = @water.take() else supply.find(@network, @positions)
-  is_reached = water.reaches(@network.pipes[pipe])
-  @water = water
-  is_reached
-}
-
 // Returns the reminders for each line.
 pub fn find(network: Network, lines: [Line]) -> List<Reminders> {
   claim result.size == lines.size
   claim every at, line in lines { are_for(network, lines[..at], line.words, result[at]) }
 
-  var progress = Progress { network, positions: network.normal_positions() }
+  var progress = Progress(network)
   var reminders = List<Reminders>()
   for at, line in lines {
     invariant identical(progress.network, network)
@@ -96,54 +74,58 @@ pub fn find(network: Network, lines: [Line]) -> List<Reminders> {
       are_for(network, lines[..done], lines[done].words, reminders[done])
     }
 
-    reminders.push(progress.follow(lines[..at], line.words))
+    reminders.push(follow(edit progress, lines[..at], line.words))
   }
 
   reminders
 }
 
 // Only the claims use the earlier lines.
-fn Progress.follow(edit self, earlier: [Line], step: [Word]) -> Reminders {
-  proved require @positions == positions_after(@network, all_entries(@network, earlier))
-  claim @positions == positions_with(@network, earlier, sentence.findings(@network, step))
-  claim are_for(@network, earlier, step, result)
+fn follow(edit progress: Progress, earlier: [Line], step: [Word]) -> Reminders {
+  proved require progress.positions
+    == positions_after(progress.network, all_entries(progress.network, earlier))
+  claim progress.positions
+    == positions_with(progress.network, earlier, sentence.findings(progress.network, step))
+  claim are_for(progress.network, earlier, step, result)
 
-  found = sentence.findings(@network, step)
+  found = sentence.findings(progress.network, step)
   var live = Set<Size>(), done: Size = 0
   for at, word in step {
-    invariant done <= found.size and @positions == positions_with(@network, earlier, found[..done])
+    invariant done <= found.size
+      and progress.positions == positions_with(progress.network, earlier, found[..done])
     invariant every finding in found[..done] { finding.at < at }
     invariant every pipe: Size {
       live.has(pipe)
-        == (is_named_live(@network, earlier, found, step[..at], pipe) and not opens_up(found, pipe))
+        == (is_named_live(progress.network, earlier, found, step[..at], pipe)
+          and not opens_up(found, pipe))
     }
 
     while done < found.size and found[done].at < at {
       invariant done <= found.size
-        and @positions == positions_with(@network, earlier, found[..done])
+        and progress.positions == positions_with(progress.network, earlier, found[..done])
       invariant every finding in found[..done] { finding.at < at }
 
-      @apply(found[done].action)
+      progress.apply(found[done].action)
       done += 1
     }
 
     prove found.filter(finding => finding.at < at) == found[..done]
     :name(:pipe(pipe)) = word.meaning else continue
-    if not opens_up(found, pipe) and @is_live(pipe) { live.add(pipe) }
+    if not opens_up(found, pipe) and progress.is_live(pipe) { live.add(pipe) }
   }
 
   for at in done..found.size {
-    invariant @positions == positions_with(@network, earlier, found[..at])
+    invariant progress.positions == positions_with(progress.network, earlier, found[..at])
 
-    @apply(found[at].action)
+    progress.apply(found[at].action)
   }
 
   (pipes, valves) = named_in(step)
   left_alone = valves.filter(valve => not operates(found, valve))
   Reminders {
     live_pipes: pipes.filter(pipe => live.has(pipe)),
-    shut_valves: left_alone.filter(valve => @positions[valve] == :shut),
-    open_valves: left_alone.filter(valve => @positions[valve] == :open),
+    shut_valves: left_alone.filter(valve => progress.positions[valve] == :shut),
+    open_valves: left_alone.filter(valve => progress.positions[valve] == :open),
   }
 }
 
