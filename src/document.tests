@@ -411,12 +411,17 @@ fn compare(drawn: Model, lines: [Typed]) {
     == model.left_out().map(at => "V{at} {position_name(model.shut[at])}")
   model.check_sheet(checklist.write(document.network.value, document.procedure.value, "job"), steps)
 
-  // The draft adds a step for each valve that's left out, which puts it back and isn't flagged.
+  // The draft adds a step for each open pipe and each valve that's left out, and none is flagged.
   var app = App.new(copy document, "job")
   app.draft_reopening()
   finished = app.document.procedure.value
   expect app.document.text.starts_with(document.text)
-  expect finished.entries.size == document.procedure.entries.size + model.left_out().size
+  expect finished.entries.size
+    == document.procedure.entries.size + model.open_since.size + model.left_out().size
+  drafted = finished.lines[document.procedure.lines.size..].filter(line => line.kind is :step(_))
+  expect drafted[..model.open_since.size].map(line => line.body)
+    == model.open_names().map(name => "Close up {name}.")
+  expect finished.left_open == []
   expect finished.left_out == [] and finished.flags == document.procedure.flags
 }
 

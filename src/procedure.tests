@@ -98,7 +98,7 @@ test "a shutting that isn't plain isolates nothing" {
 test "opening a valve's chamber leaves the valve shut" {
   text = "Shut V3 and V4.\nCut P5.\nOpen V3.\nOpen the V4 chamber."
   expect flagged_steps(text) == [4] and left_out_of(text) == ["V4"]
-  expect reopening.draft(example, follow(example, text)) == ["Open V4 slowly."]
+  expect reopening.draft(example, follow(example, text)) == ["Close up P5.", "Open V4 slowly."]
 }
 
 test "an opening that isn't plain feeds no street" {
@@ -130,7 +130,10 @@ const example_steps: Str = embed "../example/mill-lane.txt"
 
 test "the example has no flags, and nor has its reopening" {
   drafted = reopening.draft(example, follow(example, example_steps))
-  expect drafted.size == 4 and flags_of("{example_steps}\n{drafted.join("\n")}") == []
+  expect drafted
+    == ["Close up P5.", "Open V4 slowly.", "Open V3 slowly.", "Open V6 slowly.", "Shut V10."]
+  finished = "{example_steps}\n{drafted.join("\n")}"
+  expect flags_of(finished) == [] and left_open_of(finished) == []
 }
 
 test "any text can be followed" (text: Text) {

@@ -22,11 +22,14 @@ fn order(procedure: Procedure) -> List<Size> {
   )
 }
 
-// Returns a line for each valve that the procedure leaves out of its normal position.
+// Returns a line for each pipe that the procedure leaves open, and then one for each valve that it
+// leaves out of its normal position.
 pub fn draft(network: Network, procedure: Procedure) -> List<Text> {
   claim are_commands_for(network, result, procedure.left_out)
 
-  order(procedure).map(valve => command(network.valves[valve].name, network.valves[valve].normal))
+  procedure.left_open.map(open => "Close up {network.pipes[open.pipe].name}.")
+    + order(procedure)
+      .map(valve => command(network.valves[valve].name, network.valves[valve].normal))
 }
 
 // Returns what to add to the end of the text, so that the steps have a heading of their own.

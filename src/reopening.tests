@@ -5,9 +5,10 @@ import ./samples { town }
 
 const example = town()
 
-test "valves are put back in reverse order, in both directions" {
-  procedure = follow(example, "Open V10\nShut V6, V1 and V3\nOpen V1\nShut V99\nCut P4")
-  expect draft(example, procedure) == ["Open V3 slowly.", "Open V6 slowly.", "Shut V10."]
+test "pipes are closed up, and then valves are put back in reverse order, in both directions" {
+  procedure = follow(example, "Open V10\nShut V6, V1 and V3\nOpen V1\nShut V99\nCut P5 and P4")
+  expect draft(example, procedure)
+    == ["Close up P5.", "Close up P4.", "Open V3 slowly.", "Open V6 slowly.", "Shut V10."]
 }
 
 test "after the draft, every valve is normal and nothing new is flagged" (
@@ -54,4 +55,21 @@ test "a draft can be read back, whatever letters the name has" (
   drafted = draft(network, follow(network, text))
   finished = follow(network, text + addition(text, drafted))
   expect drafted.size == 1 and finished.left_out == [] and finished.flags == []
+}
+
+// The proof leaves out a pipe's name that isn't in ASCII, too.
+test "a pipe that's left open can be closed up, whatever its name is" (
+  picks: List<u8>,
+  letter: Char,
+) {
+  pieces = picks.map(pick => name_pieces[pick % name_pieces.size]).join("")
+  edge = if unicode.is_letter(letter) { letter } else { 'Ж' }
+  name = each("{edge}{pieces}1{edge}", "up1", "cut-2", "valve.1")
+  network = network_file.parse("kind,name,from,to,normal,street\nsource,T,A,,,\npipe,{name},A,B,,")
+  text = "Cut {name}"
+  before = follow(network, text)
+  drafted = draft(network, before)
+  finished = follow(network, text + addition(text, drafted))
+  expect drafted == ["Close up {name}."]
+  expect finished.left_open == [] and finished.flags == before.flags
 }

@@ -134,12 +134,21 @@ test "Tab lists the valves between words, and Esc puts them away" {
 test "Ctrl-R drafts the reopening at the end, and only once" {
   var desk = Desk("Shut V2 and V3\nCut P3")
   desk.press(reopen)
-  expect desk.shows("3. Open V3 slowly.") and desk.shows("4. Open V2 slowly.")
+  expect desk.shows("3. Close up P3.")
+  expect desk.shows("4. Open V3 slowly.") and desk.shows("5. Open V2 slowly.")
   expect desk.shows("Left out of normal position: none")
   desk.press(reopen)
   expect desk.shows("nothing to reopen")
   desk.press(undo)
   expect desk.app.document.text == "Shut V2 and V3\nCut P3"
+}
+
+test "Ctrl-R closes up a pipe even if no valve is left out" {
+  var desk = Desk("Cut P3.")
+  desk.press(reopen + reopen)
+  expect desk.app.document.text == "Cut P3.\n\n# Reopening\nClose up P3."
+  expect desk.shows("!  1. Cut P3.") and desk.shows("│   2. Close up P3.")
+  expect desk.shows("1 flag in") and desk.shows("nothing to reopen")
 }
 
 test "the title counts the flags, wherever they are" {
