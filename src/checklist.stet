@@ -29,10 +29,10 @@ spec fn has_item(paragraphs: [Paragraph], label: [u8], start: [u8]) -> Bool {
   }
 }
 
-spec fn has_flag(paragraphs: [Paragraph], network: Network, flag: Flag) -> Bool {
+spec fn has_flag(paragraphs: [Paragraph], network: Network, lines: [Line], flag: Flag) -> Bool {
   any paragraph in paragraphs {
     paragraph.label.bytes.ends_with("!! ")
-      and paragraph.text == wording.problem(network, flag.problem)
+      and paragraph.text == wording.problem(network, lines, flag.problem)
   }
 }
 
@@ -80,7 +80,7 @@ spec fn has_valve(paragraphs: [Paragraph], network: Network, at: Size) -> Bool {
 
 fn contents(network: Network, procedure: Procedure, file_name: Str) -> List<Paragraph> {
   claim every line in procedure.lines { has_line(result, line) }
-  claim every flag in procedure.flags { has_flag(result, network, flag) }
+  claim every flag in procedure.flags { has_flag(result, network, procedure.lines, flag) }
   claim if procedure.flags.size > 0 { has_item(result, "!! ", "DO NOT ISSUE") }
   claim every valve in procedure.left_out { has_valve(result, network, valve) }
   claim every at, line in procedure.lines {
@@ -125,11 +125,6 @@ fn section(name: Str, take items: List<Paragraph>) -> List<Paragraph> {
   [heading(name)] + if items.is_empty() { [Paragraph { label: "  ", text: "None" }] } else { items }
 }
 
-fn step_number(procedure: Procedure, line: Size) -> Size {
-  :step(number) = procedure.lines[line].kind else panic("only a step has actions")
-  number
-}
-
 fn Sheet.warnings(self) -> List<Paragraph> {
   claim if @procedure.flags.size > 0 { has_item(result, "!! ", "DO NOT ISSUE") }
   claim every flag in @procedure.flags {
@@ -137,7 +132,7 @@ fn Sheet.warnings(self) -> List<Paragraph> {
   }
 
   var flagged = List<Text>()
-  for flag in @procedure.flags { flagged.push("{step_number(@procedure, flag.line)}") }
+  for flag in @procedure.flags { flagged.push("{@procedure.lines[flag.line].step_number()}") }
   flagged.dedup()
   var warnings = List<Paragraph>()
   if flagged.size > 0 {
@@ -178,14 +173,14 @@ fn Sheet.street(self, street: Interruption) -> Paragraph {
 
   name = wording.outage(@network, street.worst)
   ending = if street.restored_line is some(line) {
-    "back at step {step_number(@procedure, line)}"
+    "back at step {@procedure.lines[line].step_number()}"
   } else {
     "STILL OFF at the end"
   }
 
   Paragraph {
     label: "  [ ] ",
-    text: "{name}: off at step {step_number(@procedure, street.first_line)}, {ending}",
+    text: "{name}: off at step {@procedure.lines[street.first_line].step_number()}, {ending}",
   }
 }
 
@@ -193,7 +188,7 @@ fn Sheet.steps(self, changes: [Change]) -> List<Paragraph> {
   claim every line in @procedure.lines { has_line(result, line) }
   claim every flag in @procedure.flags {
     if flag.line < @procedure.lines.size and @procedure.lines[flag.line].kind is :step(_) {
-      has_flag(result, @network, flag)
+      has_flag(result, @network, @procedure.lines, flag)
     }
   }
 
@@ -228,7 +223,7 @@ fn Sheet.step(
     and result.size > 0
     and result[0].text == @procedure.lines[at].body
   claim every flag in @procedure.flags {
-    if flag.line == at { has_flag(result, @network, flag) }
+    if flag.line == at { has_flag(result, @network, @procedure.lines, flag) }
   }
 
   claim has_live_note(result, @network, reminded.live_pipes)
@@ -238,12 +233,17 @@ fn Sheet.step(
   var step: List<Paragraph> = [Paragraph { label, text: @procedure.lines[at].body }]
   for done, flag in @procedure.flags {
     invariant every earlier in @procedure.flags[..done] {
-      if earlier.line == at { has_flag(step, @network, earlier) }
+      if earlier.line == at { has_flag(step, @network, @procedure.lines, earlier) }
     }
 
     if flag.line != at { continue }
-    step.push(Paragraph { label: "{margin}!! ", text: wording.problem(@network, flag.problem) })
-    prove step[step.size - 1].label.ends_with("!! ") and has_flag(step, @network, flag)
+    step.push(Paragraph {
+      label: "{margin}!! ",
+      text: wording.problem(@network, @procedure.lines, flag.problem),
+    })
+
+    prove step[step.size - 1].label.ends_with("!! ")
+      and has_flag(step, @network, @procedure.lines, flag)
   }
 
   notes = @places(at) + @effects(at, changes) + @reminders(reminded)

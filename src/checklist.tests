@@ -7,14 +7,14 @@ const example = town()
 fn checklist_of(text: Str) -> Text { write(example, follow(example, text), "job.txt") }
 
 test "a finished procedure" {
-  expect checklist_of("# Burst\n1. Shut V2 and V3.\n\nCut P3.\n# Reopening\nOpen V3 and V2.") == """
+  expect checklist_of(
+    "# Burst\n1. Shut V2 and V3.\n\nCut P3.\n# Reopening\nClose up P3.\nOpen V3 and V2."
+  ) == """
     WATER MAIN SHUTDOWN CHECKLIST
     Procedure: job.txt
 
-    !! Left open at the end: P3.
-
     AFFECTED STREETS
-      [ ] High Street (part): off at step 1, back at step 3
+      [ ] High Street (part): off at step 1, back at step 4
 
     STEPS
 
@@ -26,7 +26,8 @@ test "a finished procedure" {
       [ ]  2. Cut P3.
 
       Reopening
-      [ ]  3. Open V3 and V2.
+      [ ]  3. Close up P3.
+      [ ]  4. Open V3 and V2.
               - V3: High Street at Mill Lane
               - V2: High Street, outside the bank
               - Supply back: High Street

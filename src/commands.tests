@@ -99,7 +99,7 @@ fn check(step: Str, valves: [Text], position: Position, in_the_way: Text?) {
 
   doubts = procedure.flags
     .filter(flag => flag.problem is :doubt(_))
-    .map(flag => wording.problem(example, flag.problem))
+    .map(flag => wording.problem(example, procedure.lines, flag.problem))
   if in_the_way is some(word) {
     expect (step, moves.size) == (step, 0)
     for valve in valves {

@@ -181,7 +181,15 @@ fn Model.outages(self) -> Map<Size, Bool> {
 }
 
 fn Model.move(edit self, valve: Size, shuts: Bool) {
+  was_wet = @wet_pipes()
   @shut[valve] = shuts
+  wet = @wet_pipes()
+  for pipe, since in @open_since {
+    if wet.has(pipe) and not was_wet.has(pipe) {
+      @flags.push_unique("Opening V{valve} lets water into P{pipe}, open since step {since}.")
+    }
+  }
+
   @work_on(valve)
   (outages, step) = (@outages(), @step_count)
   for street, is_whole in outages {
@@ -285,10 +293,15 @@ fn Model.follow(edit self, line: Typed) -> Text {
   }
 }
 
-// The first three words of each flag, which say what it's about.
+// The first three words of each flag, which say what it's about, or all of one about letting water
+// in.
 fn gist(flags: [Text]) -> List<Text> {
   var gists = List<Text>()
-  for flag in flags { gists.push_unique(flag.words().list()[..3].join(" ")) }
+  for flag in flags {
+    words = flag.words().list()
+    gists.push_unique(words[..if words[0] == "Opening" { 10 } else { 3 }].join(" "))
+  }
+
   gists
 }
 
@@ -300,7 +313,8 @@ fn listed(document: Document, title: Str) -> List<Text> {
 
 fn Model.check_caret_line(self, document: Document) {
   flags = document.procedure.flags.filter(flag => flag.line == document.caret_line)
-  expect gist(flags.map(flag => wording.problem(document.network.value, flag.problem))) == @flags
+  (network, lines) = (document.network.value, document.procedure.lines)
+  expect gist(flags.map(flag => wording.problem(network, lines, flag.problem))) == @flags
 
   for (title, was_shut, is_shut) in [
     ("Valves shut", false, true),

@@ -207,3 +207,13 @@ test "if unsaved steps can't be kept after a signal, they're printed" with scena
     expect screen(editor).contains("Shut V2") and screen(editor).contains("are printed above")
   })
 }
+
+test "--print fails if a valve lets water into a pipe that's still open" with scenarios {
+  with_town(() => {
+    write_file("steps.txt", "Shut V3 and V4.\nCut P5.\nOpen V3.")
+    printed = run_command("town.csv steps.txt --print")
+    expect printed.exit_code == 1
+      and printed.stdout.contains("!! Opening V3 lets water into P5, open since step 2.\n")
+      and printed.stdout.contains("!! Left open at the end: P5.\n")
+  })
+}

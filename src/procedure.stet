@@ -18,6 +18,11 @@ pub data Line {
   words: List<Word> = [],
 }
 
+pub fn Line.step_number(self) -> Size {
+  :step(number) = @kind else panic("only a step has actions")
+  number
+}
+
 // An action, and the line that it's on. Lines are counted from 0.
 pub data Entry { line: Size, action: Action }
 
@@ -25,6 +30,8 @@ pub type Problem =
   | live_pipe(Size, Feeder)
   // The step expects the valve to be in this position, and it isn't.
   | wrong_position(Size, Position)
+  // Opening this valve connects the open pipe to a source.
+  | lets_water_in(Size, OpenPipe)
   // The step closes up this pipe, which isn't open.
   | not_open(Size)
   | doubt(Doubt)
@@ -290,8 +297,7 @@ fn find_flags(network: Network, entries: [Entry]) -> List<Flag> {
     // Each entry is judged by the valves as the entries before it left them.
     invariant flags_live_pipes(network, entries, at, flags)
 
-    progress.apply(entry.action)
-    if problem_with(edit progress, open, entry.action) is some(problem) {
+    for problem in carry_out(edit progress, open, entry.action) {
       flags.push_unique(Flag { line: entry.line, problem })
     }
 
@@ -299,6 +305,31 @@ fn find_flags(network: Network, entries: [Entry]) -> List<Flag> {
   }
 
   flags
+}
+
+// Returns the problems with doing it.
+fn carry_out(edit progress: Progress, open: [OpenPipe], action: Action) -> List<Problem> {
+  if action is :move(valve, :open) {
+    return open_valve(edit progress, open, valve).map(flooded => :lets_water_in(valve, flooded))
+  }
+
+  progress.apply(action)
+  if problem_with(edit progress, open, action) is some(problem) { [problem] } else { [] }
+}
+
+// Returns the open pipes that were dry just before, and are live now.
+fn open_valve(edit progress: Progress, open: [OpenPipe], valve: Size) -> List<OpenPipe> {
+  var dry = List<OpenPipe>(), flooded = List<OpenPipe>()
+  for each in open {
+    if not progress.is_live(each.pipe) { dry.push(each) }
+  }
+
+  progress.apply(:move(valve, :open))
+  for each in dry {
+    if progress.is_live(each.pipe) { flooded.push(each) }
+  }
+
+  flooded
 }
 
 fn problem_with(edit progress: Progress, open: [OpenPipe], action: Action) -> Problem? {

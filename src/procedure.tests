@@ -7,8 +7,10 @@ const example = town()
 
 // Returns each flag after its line's number.
 fn flags_of(text: Str) -> List<Text> {
-  follow(example, text).flags
-    .map(flag => "{flag.line + 1}: {wording.problem(example, flag.problem)}")
+  procedure = follow(example, text)
+  procedure.flags.map(
+    flag => "{flag.line + 1}: {wording.problem(example, procedure.lines, flag.problem)}"
+  )
 }
 
 fn left_out_of(text: Str) -> List<Text> {
@@ -97,7 +99,7 @@ test "a shutting that isn't plain isolates nothing" {
 
 test "opening a valve's chamber leaves the valve shut" {
   text = "Shut V3 and V4.\nCut P5.\nOpen V3.\nOpen the V4 chamber."
-  expect flagged_steps(text) == [4] and left_out_of(text) == ["V4"]
+  expect flagged_steps(text) == [3, 4] and left_out_of(text) == ["V4"]
   expect reopening.draft(example, follow(example, text)) == ["Close up P5.", "Open V4 slowly."]
 }
 
@@ -116,7 +118,7 @@ test "plain commands aren't flagged" {
     ),
     ("Warn residents, then shut V3 and V4. Expect 12 turns.\nCut P5.", "V3 V4"),
     (
-      "Shut V3 and V4, then cut P5.\n"
+      "Shut V3 and V4, then cut P5.\nClose up P5.\n"
         + "When the repair is complete, open V3 a quarter turn to refill P5.\n"
         + "Open V3 fully, then open V4 slowly.",
       "",
@@ -255,6 +257,7 @@ const cut = "Shut V3 and V4.\nCut P5."
 test "a pipe stays open until a plain command closes it up" {
   (step, is_flagged, left_open) = each(
     ("Close up P5, then open V3.", false, ""),
+    ("Open V3, then close up P5.", true, ""),
     ("Close up P5 if needed.", true, "P5"),
     ("Close up P5 tomorrow.", true, "P5"),
     ("Close P5.", true, "P5"),
@@ -278,4 +281,27 @@ test "a closing up that doesn't count says what's in the way" {
     "3: P5 doesn't count as closed up, because the step says \"tomorrow\". "
       + "Write \"Close up P5\" as a step of its own.",
   ]
+}
+
+test "letting water into an open pipe is flagged, and the valve still counts as operated" {
+  text = "{cut}\nOpen V3."
+  expect flags_of(text) == ["3: Opening V3 lets water into P5, open since step 2."]
+  expect left_out_of(text) == ["V4"] and left_open_of(text) == ["P5"]
+  expect flags_of("{cut}\nOpen V10 slowly.")
+    == ["3: Opening V10 lets water into P5, open since step 2."]
+}
+
+test "each flooded pipe is flagged, in the order that they became open" {
+  text = "Shut V3, V4 and V6.\nCut P5.\nDrill P4.\nRepair P5.\nOpen V6.\nOpen V10, then shut V10."
+  expect flags_of(text) == [
+    "6: Opening V10 lets water into P5, open since step 2.",
+    "6: Opening V10 lets water into P4, open since step 3.",
+  ]
+  expect left_open_of(text) == ["P5", "P4"]
+}
+
+test "only an opening that finds the pipe dry lets water in, even after a flagged cut" {
+  expect flagged_steps("{cut}\nOpen V3.\nOpen V4.\nShut V3 and V4.\nOpen V4.") == [3, 6]
+  expect flags_of("# Burst\n\nCut P3.\nOpen V10.\nShut V2 and V3.\nOpen V2.")[1..]
+    == ["6: Opening V2 lets water into P3, open since step 1."]
 }

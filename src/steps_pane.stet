@@ -64,7 +64,7 @@ fn Layout.rows(self, line: Size) -> List<Row> {
   rows[0].margin = @margin(line, not flags.is_empty())
   for flag in flags {
     message = Run {
-      text: wording.problem(@document.network.value, flag.problem),
+      text: wording.problem(@document.network.value, @document.procedure.lines, flag.problem),
       style: styles.alarm,
     }
 

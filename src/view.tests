@@ -177,3 +177,10 @@ test "any text and any keys can be drawn at any size" (
 
   expect desk.app.document.procedure.lines.size == desk.app.document.text.count("\n") + 1
 }
+
+test "a flag's step number follows the text, even if no action changes" {
+  var desk = Desk("\nShut V3 and V4.\nCut P5.\nOpen V3.")
+  expect desk.shows("└ Opening V3 lets water into P5, open since step 2.")
+  desk.press("Wait")
+  expect desk.shows("└ Opening V3 lets water into P5, open since step 3.")
+}

@@ -1,6 +1,6 @@
 // The words for what the editor finds, which the screen and the checklist share.
 import ./network { Network }
-import ./procedure { Problem }
+import ./procedure { Line, Problem }
 import ./sentence { Doubt }
 import ./situation { Outage }
 import ./supply { Feeder }
@@ -8,12 +8,16 @@ import ./supply { Feeder }
 // The valves nearest a pipe are the ones worth shutting, so a long route is cut short.
 const max_route_valves = 4
 
-pub fn problem(network: Network, problem: Problem) -> Text {
+pub fn problem(network: Network, lines: [Line], problem: Problem) -> Text {
   match problem {
     :live_pipe(pipe, feeder) =>
       "{network.pipes[pipe].name} is still live, {fed_by(network, feeder)}."
     :wrong_position(valve, position) =>
       "{network.valves[valve].name} isn't {position.name} at this step."
+    :lets_water_in(valve, open) => {
+      (pipe, since) = (network.pipes[open.pipe].name, lines[open.line].step_number())
+      "Opening {network.valves[valve].name} lets water into {pipe}, open since step {since}."
+    }
     :not_open(pipe) => "{network.pipes[pipe].name} isn't open at this step."
     :doubt(doubt) => explain(network, doubt)
   }
