@@ -325,6 +325,7 @@ fn Model.check_caret_line(self, document: Document) {
     expect listed(document, title) == valves.map(at => @name(at))
   }
 
+  expect listed(document, "Pipes open") == @open_names()
   wet = @wet_pipes()
   expect listed(document, "Pipes connected") == wet.map(at => @name(at))
   expect listed(document, "Pipes isolated")
@@ -421,8 +422,8 @@ fn compare(drawn: Model, lines: [Typed]) {
     if now.step_count > steps.size { steps.push(now) }
   }
 
-  expect summary.at_end(document, 99).items
-    == model.left_out().map(at => "V{at} {position_name(model.shut[at])}")
+  expect summary.at_end(document, 99).map(section => section.items)
+    == [model.left_out().map(at => "V{at} {position_name(model.shut[at])}"), model.open_names()]
   model.check_sheet(checklist.write(document.network.value, document.procedure.value, "job"), steps)
 
   // The draft adds a step for each open pipe and each valve that's left out, and none is flagged.

@@ -1,5 +1,6 @@
 // How the network stands at some point in a procedure.
 import ./network { Network, Position }
+import ./open_pipes { OpenPipe }
 import ./procedure { Entry, is_live, positions_after, replay }
 import ./supply
 
@@ -11,6 +12,8 @@ pub data Situation {
   // Whether each pipe is connected to a source.
   is_supplied: List<Bool>,
   outages: List<Outage>,
+  // This is only worked out for a line, since the valves' positions don't say.
+  open_pipes: List<OpenPipe> = [],
 }
 
 // Whether one of the street's pipes has water in normal conditions, and has none now.
@@ -27,7 +30,8 @@ pub fn at_line(network: Network, entries: [Entry], line: Size) -> Situation {
   claim result.positions == positions_after(network, entries.filter(entry => entry.line <= line))
   claim describes(network, result)
 
-  with_positions(network, replay(network, entries.filter(entry => entry.line <= line)))
+  done = entries.filter(entry => entry.line <= line)
+  Situation { ..with_positions(network, replay(network, done)), open_pipes: open_pipes.after(done) }
 }
 
 pub spec fn describes(network: Network, situation: Situation) -> Bool {

@@ -1,6 +1,8 @@
 // The lists that are shown beside the steps.
 import extra/tui { Frame, Run, Style }
 import ./document { Document }
+import ./network { Network }
+import ./open_pipes { OpenPipe }
 import ./styles
 import ./wording
 
@@ -44,6 +46,7 @@ pub fn at_caret(document: Document, limit: Size) -> List<Section> {
   var streets = Section { title: "Streets without supply", style: styles.caution, is_column: true }
   for outage in situation.outages { streets.add(limit, () => wording.outage(network, outage)) }
 
+  open = pipe_list("Pipes open", network, situation.open_pipes, limit)
   var isolated = Section { title: "Pipes isolated", style: styles.pipe }
   var connected = Section { title: "Pipes connected", style: styles.plain }
   for at, pipe in network.pipes {
@@ -52,10 +55,23 @@ pub fn at_caret(document: Document, limit: Size) -> List<Section> {
   }
 
   exceptions = [opened, normally_shut].filter(section => section.count > 0)
-  [shut] + exceptions + [streets, isolated, connected]
+  [shut] + exceptions + [streets, open, isolated, connected]
 }
 
-pub fn at_end(document: Document, limit: Size) -> Section {
+fn pipe_list(title: Str, network: Network, pipes: [OpenPipe], limit: Size) -> Section {
+  var section = Section { title, style: styles.caution }
+  for open in pipes { section.add(limit, () => network.pipes[open.pipe].name) }
+  section
+}
+
+pub fn at_end(document: Document, limit: Size) -> List<Section> {
+  [
+    valves_left_out(document, limit),
+    pipe_list("Pipes left open", document.network.value, document.procedure.left_open, limit),
+  ]
+}
+
+fn valves_left_out(document: Document, limit: Size) -> Section {
   claim result.count == document.procedure.left_out.size
     and result.items.size == min(result.count, limit)
 
@@ -74,7 +90,8 @@ fn Section.heading(self) -> Text {
 // Every list in full, with a line for each item.
 pub fn full_text(document: Document) -> Text {
   here = at_caret(document, Size.largest()).map(section => section.in_full()).join("")
-  "{caret_title(document)}\n{here}\nAt the end\n{at_end(document, Size.largest()).in_full()}"
+  last = at_end(document, Size.largest()).map(section => section.in_full()).join("")
+  "{caret_title(document)}\n{here}\nAt the end\n{last}"
 }
 
 fn Section.in_full(self) -> Text {

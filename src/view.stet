@@ -79,8 +79,8 @@ fn show_document(app: App) {
         }
       }))
 
-      ui.panel("At the end", height: :fixed(5), () => ui.canvas((edit frame) => {
-        summary.draw(edit frame, [summary.at_end(document, summary.room_in(frame))])
+      ui.panel("At the end", height: :fixed(7), () => ui.canvas((edit frame) => {
+        summary.draw(edit frame, summary.at_end(document, summary.room_in(frame)))
       }))
     })
 

@@ -92,6 +92,26 @@ test "the lists follow the caret, and the end of the procedure doesn't" {
   expect desk.shows("Streets without supply: none") and desk.shows("Pipes isolated: none")
 }
 
+const example_steps: Str = embed "../example/mill-lane.txt"
+
+test "open pipes are listed at the caret and at the end, and everything fits 80 by 24" {
+  var desk = Desk(example_steps, (80, 24))
+  desk.press(down.repeat(5))
+  expect desk.shows("After step 5") and desk.shows("Pipes open: none")
+  expect desk.shows("Pipes left open (1)") and desk.shows("│ P5 ")
+
+  desk.press(down)
+  expect desk.shows("After step 6") and desk.shows("Pipes open (1)")
+  expect desk.shows("Pipes left open (1)") and desk.frame.text().count("│ P5 ") == 2
+  expect desk.shows("V3 shut, V4 shut, V6 shut, V10 open") and not desk.shows("…F2")
+  lists_in_full = summary.full_text(desk.app.document)
+  expect lists_in_full.contains("  Pipes open (1)\n    P5\n")
+    and lists_in_full.ends_with("  Pipes left open (1)\n    P5\n")
+
+  desk.press(reopen)
+  expect desk.shows("Pipes left open: none") and not desk.shows("flag in")
+}
+
 test "a list that doesn't fit says so, and F2 shows all of it" {
   var desk = Desk("Shut V1", (80, 12))
   expect desk.shows("Streets without supply (6)")
