@@ -201,3 +201,14 @@ test "a repair that's closed up and tested leaves no warning" {
     + "Open V3 and V4.\nTest P5."
   expect warnings_of(text) == [] and notes_of(text)[4] == "- LIVE, do not open up: P5"
 }
+
+test "a check of a live pipe gets a cut's flag and keeps its note, and opens nothing up" {
+  text = "Shut V3.\nConfirm P5 is isolated.\nShut V4.\nCheck that P4 and P5 are dry.\n"
+    + "Make sure P3 is isolated."
+  expect warnings_of(text) == [
+    "!! DO NOT ISSUE. Flagged steps: 2, 5.",
+    "!! 2 valves are left out of normal position. See the last section.",
+  ]
+  expect notes_of(text)[1]
+    == "!! P5 is still live, fed through V4, V5, V1 from Hilltop Reservoir. - LIVE, do not open up: P5"
+}

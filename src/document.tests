@@ -18,6 +18,7 @@ type Instruction =
   | close_up(u8)
   | flush(u8)
   | check(u8, Bool)
+  | check_dry(u8)
   | misspell(u8)
   | remark(u8, Bool)
   | wait
@@ -97,7 +98,7 @@ fn town(edit rng: random.Rng) -> Model {
 
 fn some_instruction(edit rng: random.Rng) -> Instruction {
   (pick, other, shuts) = (u8(rng.below(256)), u8(rng.below(256)), rng.below(2) == 0)
-  match rng.below(18) {
+  match rng.below(19) {
     0..=2 => :shut(pick)
     3..=6 => :open(pick)
     7 => :move_both(pick, other, shuts)
@@ -107,6 +108,7 @@ fn some_instruction(edit rng: random.Rng) -> Instruction {
     13 => :misspell(pick)
     14 => :remark(pick, shuts)
     15..=16 => :close_up(pick)
+    17 => :check_dry(pick)
     else => :wait
   }
 }
@@ -262,6 +264,11 @@ fn Model.perform(edit self, instruction: Instruction) -> Text {
       (valve, position) = (one_of(valves, pick), position_name(is_shut))
       if @shut[valve] != is_shut { @flags.push_unique("V{valve} isn't {position}") }
       "check that {@mention(valve)} is {position}"
+    }
+    :check_dry(pick) if pipes.size > 0 => {
+      pipe = one_of(pipes, pick)
+      if @wet_pipes().has(pipe) { @flags.push_unique("P{pipe} is still") }
+      "make sure {@mention(pipe)} is isolated"
     }
     :misspell(pick) => {
       @flags.push_unique("\"V{pick % 9}00\" isn't a")

@@ -340,7 +340,7 @@ fn problem_with(edit progress: Progress, open: [OpenPipe], action: Action) -> Pr
 
   match action {
     :move(..) => none
-    :open_up(pipe) => :live_pipe(pipe, try progress.feeder(pipe))
+    :open_up(pipe) | :confirm_dry(pipe) => :live_pipe(pipe, try progress.feeder(pipe))
     :close_up(pipe) => if open_pipes.includes(open, pipe) { none } else { :not_open(pipe) }
     :confirm(valve, position) if progress.positions[valve] != position =>
       :wrong_position(valve, position)

@@ -62,7 +62,7 @@ spec fn may_give(network: Network, step: [Word], at: Int, action: Action) -> Boo
       :confirm(checked, _) => checked == valve and not is_commanded(step, at)
       :doubt(:not_operated(doubted) | :hedged(doubted, _) | :not_plain(doubted, _)) =>
         doubted == valve
-      :doubt(_) | :open_up(_) | :close_up(_) => false
+      :doubt(_) | :open_up(_) | :close_up(_) | :confirm_dry(_) => false
     }
   }
 }

@@ -3,7 +3,7 @@
 // A misreading must never make a live pipe look safe. So a valve is operated only by a plain
 // command, a pipe that's named is opened up unless the verb is known to be harmless, and whatever
 // falls between is a doubt, for which the step is flagged.
-part closing_up, leads, plain, plain_rule, reading_rule, street_work, proofs/sentence
+part closing_up, dry_check, leads, plain, plain_rule, reading_rule, street_work, proofs/sentence
 
 import ./network { Asset, Network, Position, name_letters }
 import ./vocabulary { Role }
@@ -15,6 +15,8 @@ pub type Action =
   | close_up(Size)
   // The step takes it that the valve is already in this position.
   | confirm(Size, Position)
+  // The step takes it that the pipe is already isolated.
+  | confirm_dry(Size)
   | doubt(Doubt)
 
 pub type Doubt =
@@ -39,6 +41,7 @@ type Use =
   | unclear
   | opens_up
   | closes_up
+  | confirms_dry
 
 // Whether the valve or the pipe that an action is done to is named by a word of the step.
 pub spec fn is_named_in(step: [Word], action: Action) -> Bool {
@@ -46,7 +49,9 @@ pub spec fn is_named_in(step: [Word], action: Action) -> Bool {
     :move(valve, _) | :confirm(valve, _) => any word in step {
       word.meaning == :name(:valve(valve))
     }
-    :open_up(pipe) | :close_up(pipe) => any word in step { word.meaning == :name(:pipe(pipe)) }
+    :open_up(pipe) | :close_up(pipe) | :confirm_dry(pipe) => any word in step {
+      word.meaning == :name(:pipe(pipe))
+    }
     :doubt(_) => true
   }
 }
@@ -177,6 +182,7 @@ fn action_for(word: Word, use: Use) -> Action? {
     :name(:pipe(pipe)) => match use {
       :opens_up => :open_up(pipe)
       :closes_up => :close_up(pipe)
+      :confirms_dry => :confirm_dry(pipe)
       else => none
     }
     :name(:valve(valve)) => match use {
@@ -185,7 +191,7 @@ fn action_for(word: Word, use: Use) -> Action? {
       :confirms(position) => :confirm(valve, position)
       :hedged_by(hedge) => :doubt(:hedged(valve, hedge))
       :blocked_by(in_the_way) => :doubt(:not_plain(valve, in_the_way))
-      :unclear | :opens_up | :closes_up => :doubt(:not_operated(valve))
+      :unclear | :opens_up | :closes_up | :confirms_dry => :doubt(:not_operated(valve))
     }
   }
 }
@@ -399,6 +405,7 @@ fn Clause.use_of(self, at: Size) -> Use {
     :name(:valve(_)) => @use_of_valve(at)
     :name(:pipe(_)) if @opens_up_pipe(at) => :opens_up
     :name(:pipe(_)) if @closes_up_pipe(at) => :closes_up
+    :name(:pipe(_)) if is_checked_dry(@words, at) => :confirms_dry
     else => :mentions
   }
 }

@@ -10,6 +10,7 @@ fn reading(step: Str, network: Network = example) -> Text {
       :move(valve, position) => "{position.name} {network.valves[valve].name}"
       :open_up(pipe) => "open up {network.pipes[pipe].name}"
       :close_up(pipe) => "close up {network.pipes[pipe].name}"
+      :confirm_dry(pipe) => "{network.pipes[pipe].name} is dry"
       :confirm(valve, position) => "{network.valves[valve].name} is {position.name}"
       :doubt(:unknown_name(name)) => "unknown {name}"
       :doubt(:not_operated(valve)) => "{network.valves[valve].name}?"
@@ -447,4 +448,39 @@ test "no other wording closes a pipe up" {
 test "an item with no name isn't closed up in silence" {
   expect reading("Close up P5 and the Mill Lane sluice") == "close up P5, which valve?, open up P5"
   expect reading("Close up P5 and the Mill Lane main").contains("which pipe?")
+}
+
+test "a check of pipes is read in each of its wordings, and opens nothing up" {
+  check = each("Check", "confirm", "ENSURE", "Verify", "Make sure") + each(" ", " that ")
+  state = each("isolated", "dry")
+  expect reading("{check}P5 is {state}.") == "P5 is dry"
+  expect reading("{check}the pipes P4, P5 and P6 are {state}") == "P4 is dry, P5 is dry, P6 is dry"
+}
+
+test "a check of pipes is found among other words" {
+  (step, expected) = each(
+    ("Shut V4, then check the P5 main is now fully isolated", "shut V4, P5 is dry"),
+    ("Shut V4 to ensure P5 is isolated", "shut V4, P5 is dry"),
+    ("Tell the fitter to check P5 is dry", "P5 is dry"),
+    ("Check P4 is dry and P5 is isolated", "P4 is dry, P5 is dry"),
+    ("Check that V3 is shut and P5 is dry", "V3 is shut, P5 is dry"),
+    ("Check P5 is dry near P7", "P5 is dry"),
+    ("Check P99 and P5 are dry", "unknown P99, P5 is dry"),
+    ("Check P5 is dry, then cut it", "P5 is dry, open up P5"),
+    ("Check P5 is dry before cutting", "open up P5"),
+  )
+  expect (step, reading(step)) == (step, expected)
+}
+
+test "other words about a pipe aren't a check" {
+  expect reading(
+    each(
+      "Check P5",
+      "Check whether P5 is dry",
+      "Check P5 is not isolated",
+      "Check P5 is full",
+      "Check the trench between P4 and P5 is dry",
+      "Note that P5 is dry",
+    )
+  ) == ""
 }

@@ -87,6 +87,11 @@ pub const obligations = "must should shall need needs"
 // These do no work on a pipe in "take a sample".
 pub const errands = "take collect obtain"
 
+// These and "make sure" start a check of pipes, as in "Confirm P5 is isolated".
+pub const checking_verbs = "check confirm ensure verify"
+pub const before_dry = "is are"
+pub const dry = "isolated dry"
+
 // The words of the testing verbs, which may also describe something, as in "the test main".
 pub const testing = "test pressure pressure-test"
 
