@@ -2,6 +2,7 @@
 import printf
 import extra/tui { Run }
 import ./interruptions { Change, Interruption, records_loss }
+import ./isolation { Isolation }
 import ./network { Network }
 import ./procedure { Flag, Line, Procedure, positions_after }
 import ./reminders { Reminders }
@@ -200,11 +201,12 @@ fn Sheet.steps(self, changes: [Change]) -> List<Paragraph> {
 
   var steps = List<Paragraph>()
   reminded = reminders.find(@network, @procedure.lines)
+  isolations = isolation.find(@network, @procedure.entries)
   for at, line in @procedure.lines {
     match line.kind {
       :blank => {}
       :heading => steps.push(Paragraph { label: "  ", text: line.body, follows_gap: true })
-      :step(number) => steps.append(@step(at, number, changes, reminded[at]))
+      :step(number) => steps.append(@step(at, number, changes, reminded[at], isolations))
     }
   }
 
@@ -218,6 +220,7 @@ fn Sheet.step(
   number: Size,
   changes: [Change],
   reminded: Reminders,
+  isolations: [Isolation],
 ) -> List<Paragraph> {
   claim at < @procedure.lines.size
     and result.size > 0
@@ -246,7 +249,7 @@ fn Sheet.step(
       and has_flag(step, @network, @procedure.lines, flag)
   }
 
-  notes = @places(at) + @effects(at, changes) + @reminders(reminded)
+  notes = @places(at) + @effects(at, changes) + @reminders(reminded) + @isolations(at, isolations)
   step + notes.map(text => Paragraph { label: "{margin}- ", text })
 }
 
@@ -282,6 +285,15 @@ fn Sheet.reminders(self, reminded: Reminders) -> List<Text> {
   listing("LIVE, do not open up", reminded.live_pipes.map(pipe => @network.pipes[pipe].name))
     + listing("Stays shut", reminded.shut_valves.map(valve => @network.valves[valve].name))
     + listing("Stays open", reminded.open_valves.map(valve => @network.valves[valve].name))
+}
+
+// What each pipe that the line opens up relies on.
+fn Sheet.isolations(self, line: Size, isolations: [Isolation]) -> List<Text> {
+  isolations.filter_map(found => {
+    if found.line != line { return none }
+    valves = found.valves.map(valve => @network.valves[valve].name)
+    "{@network.pipes[found.pipe].name} isolated by: {valves.join(", ")}"
+  })
 }
 
 // Returns a note with the names, or no note if there are none.

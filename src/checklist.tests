@@ -24,6 +24,7 @@ test "a finished procedure" {
               - V3: High Street at Mill Lane
               - Without supply: High Street (part)
       [ ]  2. Cut P3.
+              - P3 isolated by: V2, V3
 
       Reopening
       [ ]  3. Close up P3.
@@ -152,7 +153,7 @@ test "a pipe is judged after the valves that are operated before its name" {
     and notes_of(text) == [
       "- V3: High Street at Mill Lane - LIVE, do not open up: P5",
       "- V4: Mill Lane at Church Road - Without supply: Mill Lane, Weir Close, School Street, Orchard Way",
-      "",
+      "- P5 isolated by: V3, V4, V10",
     ]
 
   moves = "- V2: High Street, outside the bank - V3: High Street at Mill Lane"
@@ -211,4 +212,39 @@ test "a check of a live pipe gets a cut's flag and keeps its note, and opens not
   ]
   expect notes_of(text)[1]
     == "!! P5 is still live, fed through V4, V5, V1 from Hilltop Reservoir. - LIVE, do not open up: P5"
+}
+
+test "a cut lists the valves that it relies on, whether or not a step names them" {
+  (shutting, valves) = each(
+    ("Shut V4, V3 and V1.", "V3, V4, V10"),
+    ("Shut V3, V4 and V6.", "V3, V4, V6"),
+    ("Shut V1 and V2.", "V1, V10"),
+  )
+  expect notes_of("{shutting}\nCut P5.")[1] == "- P5 isolated by: {valves}"
+  expect notes_of("Shut V3.\nCut P5.")[1]
+    == "!! P5 is still live, fed through V4, V5, V1 from Hilltop Reservoir."
+}
+
+test "a cut doesn't rely on a washout, which no water could come through" {
+  network = network_file.parse(town_list + "valve,WO1,J10,J30,shut,Weir Close\n")
+  sheet = write(network, follow(network, "Shut V4, V3 and V1.\nCut P5."), "job")
+  expect sheet.contains("- P5 isolated by: V3, V4, V10\n")
+}
+
+test "each pipe is judged where the step first opens it up, below the other notes" {
+  notes = notes_of("Shut V3 and V4.\nCut P5, shut V6, drill P4 and P5, then tag V1.")
+  expect notes[1].ends_with(
+    "- Stays open: V1 - P5 isolated by: V3, V4, V10 - P4 isolated by: V3, V4, V6"
+  )
+  expect not checklist_of("Cut P3, shut V2 and V3, then cut P3.").contains("isolated by")
+}
+
+const example_steps: Str = embed "../example/mill-lane.txt"
+
+test "the example says what its cut relies on, and that it leaves the pipe open" {
+  expect notes_of(example_steps)[5] == "- P5 isolated by: V3, V4, V6"
+  expect warnings_of(example_steps) == [
+    "!! 4 valves are left out of normal position. See the last section.",
+    "!! Left open at the end: P5.",
+  ]
 }

@@ -51,6 +51,8 @@ type Model {
   worked_on: List<Size> = [],
   // The pipes that were wet when it named them.
   named_wet: List<Size> = [],
+  // Its notes on what its cuts rely on.
+  isolations: List<Text> = [],
 }
 
 fn Model.new(take links: List<Link>, take sources: List<Size>) -> Model {
@@ -159,20 +161,35 @@ fn Model.valves(self) -> List<Size> { @links_where(at => @links[at].is_valve) }
 
 fn Model.pipes(self) -> List<Size> { @links_where(at => not @links[at].is_valve) }
 
-// Spreads the water one link at a time, until it gets no further.
 fn Model.wet_pipes(self) -> List<Size> {
-  var wet = Set.of(@sources), before = 0
-  while wet.size > before {
-    before = wet.size
+  wet = @spread(@sources, at => not @shut[at])
+  @pipes().filter(pipe => wet.has(@links[pipe].from))
+}
+
+// Spreads out from these junctions one link at a time, until it gets no further.
+fn Model.spread(self, start: [Size], may_use: fn(Size) -> Bool) -> Set<Size> {
+  var reached = Set.of(start), before = 0
+  while reached.size > before {
+    before = reached.size
     for at, link in @links {
-      if not @shut[at] and wet.has(link.from) != wet.has(link.to) {
-        wet.extend([link.from, link.to])
+      if may_use(at) and reached.has(link.from) != reached.has(link.to) {
+        reached.extend([link.from, link.to])
       }
     }
   }
 
-  @pipes().filter(pipe => wet.has(@links[pipe].from))
+  reached
 }
+
+// The shut valves on the edge of the pipe's stretch that water could reach without passing through
+// it.
+fn Model.isolating_valves(self, pipe: Size) -> List<Size> {
+  stretch = @spread([@links[pipe].from], at => not @shut[at])
+  outside = @spread(@sources, at => not stretch.has_any(@ends(at)))
+  @valves().filter(at => @shut[at] and stretch.has_any(@ends(at)) and outside.has_any(@ends(at)))
+}
+
+fn Model.ends(self, link: Size) -> Set<Size> { Set.of([@links[link].from, @links[link].to]) }
 
 // Returns each street that has lost supply, and whether all of it is dry.
 fn Model.outages(self) -> Map<Size, Bool> {
@@ -247,6 +264,11 @@ fn Model.perform(edit self, instruction: Instruction) -> Text {
     :cut(pick) if pipes.size > 0 => {
       pipe = one_of(pipes, pick)
       if @wet_pipes().has(pipe) { @flags.push_unique("P{pipe} is still") }
+      if not @wet_pipes().has(pipe) and not @worked_on.has(pipe) {
+        names = @isolating_valves(pipe).map(valve => @name(valve))
+        @isolations.push("P{pipe} isolated by: {names.join(", ")}")
+      }
+
       if not @open_since.has(pipe) { @open_since[pipe] = @step_count }
       @work_on(pipe)
       "Cut into P{pipe}"
@@ -286,7 +308,7 @@ const heading_text = "Shut V1 and cut P0"
 
 // Carries out the line, and returns its text.
 fn Model.follow(edit self, line: Typed) -> Text {
-  (@flags, @named, @worked_on, @named_wet) = ([], [], [], [])
+  (@flags, @named, @worked_on, @named_wet, @isolations) = ([], [], [], [], [])
   if line is :step(..) | :numbered(_) { @step_count += 1 }
   match line {
     :heading => "# {heading_text}"
@@ -350,7 +372,9 @@ fn items_between(sheet: Str, heading: Str, next: Str) -> List<Text> {
 // Returns a printed step's notes from the first reminder on, without a heading that follows them.
 fn reminders_in(step: Str) -> List<Text> {
   notes = step.cut_text(" {heading_text}").0.split_text(" - ").map(note => Text(note))
-  first = notes.find_where(note => note.starts_with("LIVE") or note.starts_with("Stays"))
+  first = notes.find_where(
+    note => note.starts_with("LIVE") or note.starts_with("Stays") or note.contains("isolated by")
+  )
   copy notes[first else notes.size..]
 }
 
@@ -365,7 +389,8 @@ fn Model.check_sheet(self, sheet: Str, steps: [Model]) {
   printed = items_between(sheet, "\nSTEPS", "\nVALVES")
   expect printed.map(step => gist(step.split_text("!!").list()[1..].map(flag => Text(flag))))
     == steps.map(step => step.flags)
-  expect printed.map(step => reminders_in(step)) == steps.map(step => step.reminders())
+  expect printed.map(step => reminders_in(step))
+    == steps.map(step => step.reminders() + step.isolations)
   flagged = steps.filter(step => not step.flags.is_empty()).map(step => "{step.step_count}")
   expect sheet.contains("DO NOT ISSUE") == not flagged.is_empty()
   expect sheet.words().list().join(" ").contains("Flagged steps: {flagged.join(", ")}.")

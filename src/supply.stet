@@ -79,6 +79,26 @@ pub fn find(network: Network, positions: [Position]) -> Supply {
   Supply { feeds }
 }
 
+// Returns whether each junction is joined to this one by pipes and open valves.
+pub fn stretch(network: Network, positions: [Position], start: Size) -> List<Bool> {
+  require positions.size == network.valves.size
+
+  var is_joined = List.filled(network.exits.size, false), queue: List<Size> = [start]
+  is_joined[start] = true
+  var next = 0
+  while next < queue.size {
+    for exit in network.exits[queue[next]] {
+      if is_joined[exit.to] or not is_passable(exit, positions) { continue }
+      is_joined[exit.to] = true
+      queue.push(exit.to)
+    }
+
+    next += 1
+  }
+
+  is_joined
+}
+
 fn is_passable(exit: Exit, positions: [Position]) -> Bool {
   if exit.valve is some(valve) { positions[valve] == :open } else { true }
 }
