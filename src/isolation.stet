@@ -25,6 +25,7 @@ pub fn find(network: Network, entries: [Entry]) -> List<Isolation> {
 // Returns none if the pipe is live.
 fn isolating_valves(network: Network, positions: [Position], pipe: Size) -> List<Size>? {
   stretch = supply.stretch(network, positions, network.pipes[pipe].from)
+  if network.sources.any(source => stretch[source.junction]) { return none }
 
   // The worst case is that every valve is opened, but for those that shut the stretch in.
   var worst = List<Position>()
@@ -33,7 +34,6 @@ fn isolating_valves(network: Network, positions: [Position], pipe: Size) -> List
   }
 
   water = supply.find(network, worst)
-  if water.reaches(network.pipes[pipe]) { return none }
   var valves = List<Size>()
   for at, valve in network.valves {
     is_wet = water.feeds[valve.from] is not none or water.feeds[valve.to] is not none
