@@ -99,11 +99,8 @@ pub fn App.go_to_next_flag(edit self) {
 // Adds the steps at the end, wherever the caret is, as one change for undo.
 pub fn App.draft_reopening(edit self) {
   claim @document.text.starts_with(old @document.text)
-  claim if reopening.have_ascii_names(
-    old @document.network.value,
-    old @document.procedure.left_out,
-  ) {
-    @document.procedure.left_out == []
+  claim if reopening.have_ascii_names(old @document.network.value, old @document.procedure.value) {
+    @document.procedure.left_out == [] and @document.procedure.left_open == []
   }
 
   steps = reopening.draft(@document.network.value, @document.procedure.value)
@@ -122,7 +119,7 @@ pub fn App.draft_reopening(edit self) {
   })
 
   prove @document.text == before.text + addition
-  proof if reopening.have_ascii_names(before.network.value, before.procedure.left_out) {
+  proof if reopening.have_ascii_names(before.network.value, before.procedure.value) {
     reopening.draft_restores(
       before.network.value, before.text, before.procedure.value, steps, addition,
       @document.procedure.value,

@@ -5,14 +5,19 @@ part of sentence
 
 fn says_close_up(words: [Word], verb: Int) -> Bool {
   words.get(verb) is some(close)
-    and close.is_among("close")
+    and close.text.lower_ascii() == "close"
     and words.get(verb + 1) is some(up)
-    and up.is_among("up")
+    and up.text.lower_ascii() == "up"
 }
 
 // Whether the clause starts with "close up" and a list that has a pipe in it. "Close up the P5
 // valve" is about a valve.
 fn Clause.is_closing_up(self) -> Bool {
+  claim if is_bare_close_up(@words) { result }
+  claim if result {
+    any verb in 0..@words.size { is_head(@words, 0, verb) and is_close_up(@words, verb) }
+  }
+
   :command(:shut, end) = @kind else return false
   verb = @words.find_where(word => not word.is_a(:filler)) else return false
   purpose = @words.find_where(word => word.is_a(:to)) else @words.size
@@ -23,6 +28,11 @@ fn Clause.is_closing_up(self) -> Bool {
 
 fn Clause.closes_up_pipe(self, at: Size) -> Bool {
   proved require at < @words.size and @words[at].meaning is :name(:pipe(_))
+  claim if result {
+    @in_the_way is none and has_no_hedge(@step, :shut) and is_in_closing(@words, at)
+  }
+
+  claim if is_bare(@step) and is_bare_close_up(@words) and @in_the_way is none { result }
 
   :command(:shut, end) = @kind else return false
   at < end
@@ -51,6 +61,9 @@ fn forbids(before: [Word]) -> Bool {
 
 // Returns a doubt for each pipe that the clause says to close up, and that doesn't count as closed.
 fn Clause.doubtful_closings(self) -> List<Action> {
+  claim every action in result { action is :doubt(_) }
+  claim if @words.size == 0 or (is_bare(@step) and @is_bare_or_empty()) { result.size == 0 }
+
   var doubts = List<Action>()
   for at, word in @words {
     :name(:pipe(pipe)) = word.meaning else continue

@@ -1,7 +1,9 @@
 // Numbers a procedure's steps, and follows them through the network.
+part proofs/procedure
+
 import unicode
 import ./network { Network, Position, has_key }
-import ./open_pipes { OpenPipe }
+import ./open_pipes { OpenPipe, is_open, lists, lists_open }
 import ./progress { Progress }
 import ./sentence { Action, Doubt }
 import ./supply { Feeder, has_open_route }
@@ -66,32 +68,92 @@ pub spec fn is_live(network: Network, positions: [Position], pipe: Size) -> Bool
       or has_open_route(network, positions, network.pipes[pipe].to))
 }
 
-// Whether this entry opens up a pipe that the entries before it have left connected to a source.
-pub spec fn opens_live_pipe(network: Network, entries: [Entry], at: Int) -> Bool {
+// Whether this entry opens up a pipe, or checks that it's dry, when the entries before it have left
+// it connected to a source.
+pub spec fn finds_live_pipe(network: Network, entries: [Entry], at: Int) -> Bool {
   0 <= at < entries.size
-    and entries[at].action is :open_up(pipe)
+    and entries[at].action is :open_up(pipe) | :confirm_dry(pipe)
     and is_live(network, positions_after(network, entries[..at]), pipe)
 }
 
 pub spec fn is_live_flag(flag: Flag, entry: Entry) -> Bool {
-  flag.line == entry.line and flag.problem is :live_pipe(pipe, _) and entry.action == :open_up(pipe)
+  flag.line == entry.line and flag.problem is :live_pipe(pipe, _) and needs_dry(entry.action, pipe)
 }
 
-// Whether each live pipe that's opened up is flagged on its line, and no dry one is.
+pub spec fn needs_dry(action: Action, pipe: Size) -> Bool {
+  action == :open_up(pipe) or action == :confirm_dry(pipe)
+}
+
+// Whether each live pipe that's opened up or checked is flagged on its line, and no dry one is.
 pub spec fn flags_live_pipes(network: Network, entries: [Entry], done: Int, flags: [Flag]) -> Bool {
   done <= entries.size
     and (every at in 0..done {
-      if opens_live_pipe(network, entries, at) {
+      if finds_live_pipe(network, entries, at) {
         any flag in flags { is_live_flag(flag, entries[at]) }
       }
     })
     and every flag in flags {
       if flag.problem is :live_pipe(..) {
         any at in 0..done {
-          opens_live_pipe(network, entries, at) and is_live_flag(flag, entries[at])
+          finds_live_pipe(network, entries, at) and is_live_flag(flag, entries[at])
         }
       }
     }
+}
+
+// Whether this entry opens a valve, and so connects an open pipe that was dry to a source.
+pub spec fn floods(network: Network, entries: [Entry], at: Int, pipe: Size) -> Bool {
+  0 <= at < entries.size
+    and entries[at].action is :move(_, :open)
+    and is_open(entries[..at], pipe)
+    and gets_wet(
+      network,
+      positions_after(network, entries[..at]),
+      positions_after(network, entries[..at + 1]),
+      pipe,
+    )
+}
+
+pub spec fn gets_wet(network: Network, before: [Position], after: [Position], pipe: Size) -> Bool {
+  not is_live(network, before, pipe) and is_live(network, after, pipe)
+}
+
+pub spec fn is_flood_flag(flag: Flag, entry: Entry, pipe: Size) -> Bool {
+  flag.line == entry.line and is_flood(flag.problem, entry.action, pipe)
+}
+
+pub spec fn is_flood(problem: Problem, action: Action, pipe: Size) -> Bool {
+  problem is :lets_water_in(valve, open) and open.pipe == pipe and action == :move(valve, :open)
+}
+
+// Whether each pipe that an opening floods is flagged on its line, and no other is.
+pub spec fn flags_floods(network: Network, entries: [Entry], done: Int, flags: [Flag]) -> Bool {
+  done <= entries.size
+    and (every at in 0..done {
+      every pipe: Size {
+        if floods(network, entries, at, pipe) {
+          any flag in flags { is_flood_flag(flag, entries[at], pipe) }
+        }
+      }
+    })
+    and every flag in flags {
+      if flag.problem is :lets_water_in(_, open) {
+        any at in 0..done {
+          floods(network, entries, at, open.pipe) and is_flood_flag(flag, entries[at], open.pipe)
+        }
+      }
+    }
+}
+
+// Whether no open pipe is connected to a source at any point, even within a step.
+pub spec fn keeps_open_pipes_dry(network: Network, entries: [Entry]) -> Bool {
+  every done in 0..=entries.size {
+    every pipe: Size {
+      if is_open(entries[..done], pipe) {
+        not is_live(network, positions_after(network, entries[..done]), pipe)
+      }
+    }
+  }
 }
 
 // Whether each doubt, such as a command that doesn't count, is flagged on its line.
@@ -193,6 +255,7 @@ pub spec fn follows_from(network: Network, text: [u8], procedure: Procedure) -> 
   opaque
   is_reading_of(network, text, procedure.lines, procedure.entries)
     and lists_left_out(network, procedure.entries, procedure.left_out)
+    and lists_open(procedure.entries, procedure.left_open)
 }
 
 pub fn follow(network: Network, text: Str) -> Procedure {
@@ -209,10 +272,23 @@ pub fn follow(network: Network, text: Str) -> Procedure {
 // Returns the flags, and the valves that are left out of their normal positions.
 pub fn examine(network: Network, entries: [Entry]) -> (List<Flag>, List<Size>) {
   claim flags_live_pipes(network, entries, entries.size, result.0)
+  claim flags_floods(network, entries, entries.size, result.0)
+  claim if result.0.size == 0 { keeps_open_pipes_dry(network, entries) }
   claim flags_doubts(entries, result.0)
   claim lists_left_out(network, entries, result.1)
 
-  (find_flags(network, entries), out_of_normal(network, replay(network, entries)))
+  flags = find_flags(network, entries)
+  prove every done in 0..=entries.size {
+    every pipe: Size {
+      if flags.size == 0 and is_open(entries[..done], pipe) {
+        not is_live(network, positions_after(network, entries[..done]), pipe)
+      }
+    }
+  } by {
+    stays_dry(network, entries, flags, done, pipe)
+  }
+
+  (flags, out_of_normal(network, replay(network, entries)))
 }
 
 // Returns a Line for each line of the text, and all of their actions in the order that they're
@@ -287,6 +363,7 @@ fn without_number(text: Str) -> Str {
 
 fn find_flags(network: Network, entries: [Entry]) -> List<Flag> {
   claim flags_live_pipes(network, entries, entries.size, result)
+  claim flags_floods(network, entries, entries.size, result)
   claim flags_doubts(entries, result)
 
   var progress = Progress(network), open = List<OpenPipe>(), flags = List<Flag>()
@@ -296,19 +373,58 @@ fn find_flags(network: Network, entries: [Entry]) -> List<Flag> {
 
     // Each entry is judged by the valves as the entries before it left them.
     invariant flags_live_pipes(network, entries, at, flags)
+    invariant lists_open(entries[..at], open) and flags_floods(network, entries, at, flags)
+    invariant flags_doubts(entries[..at], flags)
 
-    for problem in carry_out(edit progress, open, entry.action) {
-      flags.push_unique(Flag { line: entry.line, problem })
-    }
-
+    add_flags(edit flags, entry.line, carry_out(edit progress, open, entry.action))
     open_pipes.update(edit open, entry)
   }
 
   flags
 }
 
+fn add_flags(edit flags: List<Flag>, line: Size, problems: [Problem]) {
+  claim (old flags).is_prefix_of(flags)
+  claim every problem in problems { flags.has(Flag { line, problem }) }
+  claim every flag in flags[old flags.size..] { flag.line == line and problems.has(flag.problem) }
+
+  for problem in problems { flags.push_unique(Flag { line, problem }) }
+}
+
 // Returns the problems with doing it.
 fn carry_out(edit progress: Progress, open: [OpenPipe], action: Action) -> List<Problem> {
+  claim progress.positions
+    == if action is :move(valve, position) {
+      (old progress.positions).with_item_at(valve, position)
+    } else {
+      old progress.positions
+    }
+
+  claim if action is :open_up(pipe) | :confirm_dry(pipe)
+      and is_live(progress.network, progress.positions, pipe) {
+    result.size == 1 and result[0] is :live_pipe(found, _) and found == pipe
+  }
+
+  claim every pipe: Size {
+    if action is :move(_, :open)
+        and lists(open, pipe)
+        and gets_wet(progress.network, old progress.positions, progress.positions, pipe) {
+      any problem in result { is_flood(problem, action, pipe) }
+    }
+  }
+
+  claim if action is :doubt(doubt) { result == [:doubt(doubt)] }
+  claim every problem in result {
+    match problem {
+      :live_pipe(pipe, _) =>
+        needs_dry(action, pipe) and is_live(progress.network, progress.positions, pipe)
+      :lets_water_in(_, flooded) => is_flood(problem, action, flooded.pipe)
+        and lists(open, flooded.pipe)
+        and gets_wet(progress.network, old progress.positions, progress.positions, flooded.pipe)
+      else => true
+    }
+  }
+
   if action is :move(valve, :open) {
     return open_valve(edit progress, open, valve).map(flooded => :lets_water_in(valve, flooded))
   }
@@ -319,13 +435,31 @@ fn carry_out(edit progress: Progress, open: [OpenPipe], action: Action) -> List<
 
 // Returns the open pipes that were dry just before, and are live now.
 fn open_valve(edit progress: Progress, open: [OpenPipe], valve: Size) -> List<OpenPipe> {
+  claim valve < old progress.positions.size
+    and progress.positions == (old progress.positions).with_item_at(valve, :open)
+  claim every each: OpenPipe {
+    result.has(each)
+      == (open.has(each)
+        and gets_wet(progress.network, old progress.positions, progress.positions, each.pipe))
+  }
+
   var dry = List<OpenPipe>(), flooded = List<OpenPipe>()
-  for each in open {
+  for at, each in open {
+    invariant every seen: OpenPipe {
+      dry.has(seen)
+        == (open[..at].has(seen) and not is_live(progress.network, progress.positions, seen.pipe))
+    }
+
     if not progress.is_live(each.pipe) { dry.push(each) }
   }
 
   progress.apply(:move(valve, :open))
-  for each in dry {
+  for at, each in dry {
+    invariant every seen: OpenPipe {
+      flooded.has(seen)
+        == (dry[..at].has(seen) and is_live(progress.network, progress.positions, seen.pipe))
+    }
+
     if progress.is_live(each.pipe) { flooded.push(each) }
   }
 
@@ -334,8 +468,9 @@ fn open_valve(edit progress: Progress, open: [OpenPipe], valve: Size) -> List<Op
 
 fn problem_with(edit progress: Progress, open: [OpenPipe], action: Action) -> Problem? {
   claim (result is some(:live_pipe(..)))
-    == (action is :open_up(pipe) and is_live(progress.network, progress.positions, pipe))
-  claim if result is some(:live_pipe(pipe, _)) { action == :open_up(pipe) }
+    == (action is :open_up(pipe) | :confirm_dry(pipe)
+      and is_live(progress.network, progress.positions, pipe))
+  claim if result is some(:live_pipe(pipe, _)) { needs_dry(action, pipe) }
   claim if action is :doubt(doubt) { result == :doubt(doubt) }
 
   match action {

@@ -11,6 +11,23 @@ spec fn may_operate(network: Network, step: [Word], name: Int, position: Positio
   }
 }
 
+// A pipe is closed up only by "close up", in words that would shut a valve.
+spec fn may_close_up(network: Network, step: [Word], name: Int) -> Bool {
+  opaque
+  has_no_hedge(step, :shut) and any verb in 0..name {
+    is_command(step, verb, :shut)
+      and is_close_up(step, verb)
+      and is_object(step, verb, name)
+      and is_plain(network, step, verb, :shut)
+  }
+}
+
+spec fn is_close_up(step: [Word], verb: Int) -> Bool {
+  0 <= verb < step.size - 1
+    and step[verb].text.lower_ascii() == "close"
+    and step[verb + 1].text.lower_ascii() == "up"
+}
+
 spec fn has_no_hedge(step: [Word], position: Position) -> Bool {
   every word in step {
     word.meaning is not :other(:hedges | :negates)
@@ -56,7 +73,14 @@ spec fn may_give(network: Network, step: [Word], at: Int, action: Action) -> Boo
   match step[at].meaning {
     :other(_) => action is :doubt(_) | :open_up(_)
     :unknown_name => action is :doubt(:unknown_name(name)) and name == step[at].text
-    :name(:pipe(pipe)) => action == :open_up(pipe)
+    :name(:pipe(pipe)) => match action {
+      :open_up(opened) => opened == pipe
+      // Neither of these may stand in for opening it up.
+      :close_up(closed) =>
+        closed == pipe and may_pass_over(step, at) and may_close_up(network, step, at)
+      :confirm_dry(checked) => checked == pipe and may_pass_over(step, at)
+      :move(..) | :confirm(..) | :doubt(_) => false
+    }
     :name(:valve(valve)) => match action {
       :move(moved, position) => moved == valve and may_operate(network, step, at, position)
       :confirm(checked, _) => checked == valve and not is_commanded(step, at)
@@ -134,10 +158,26 @@ spec fn is_work(step: [Word], at: Int) -> Bool {
 
 // A step such as "Shut V1." or "Open V1 slowly.", which has to count.
 pub spec fn is_bare_command(step: [Word], valve: Size, position: Position) -> Bool {
-  is_bare(step) and step[0].is_a(:moves(position)) and step[1].meaning == :name(:valve(valve))
+  is_bare_move(step) and step[0].is_a(:moves(position)) and step[1].meaning == :name(:valve(valve))
 }
 
-spec fn is_bare(step: [Word]) -> Bool {
+// So does "Close up P5."
+pub spec fn is_bare_closing(step: [Word], pipe: Size) -> Bool {
+  is_bare_close_up(step) and step[2].meaning == :name(:pipe(pipe))
+}
+
+spec fn is_bare(step: [Word]) -> Bool { is_bare_move(step) or is_bare_close_up(step) }
+
+spec fn is_bare_close_up(step: [Word]) -> Bool {
+  (step.size == 3 or (step.size == 4 and step[3].is_a(:stop)))
+    and is_close_up(step, 0)
+    and step[0].is_a(:moves(:shut))
+    and step[1].is_a(:filler)
+    and step[2].meaning is :name(:pipe(_))
+    and is_like_name(step[2])
+}
+
+spec fn is_bare_move(step: [Word]) -> Bool {
   step.size >= 2
     and step[0].meaning is :other(:moves(_))
     and step[1].meaning is :name(:valve(_))

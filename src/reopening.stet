@@ -2,8 +2,9 @@
 part proofs/reopening
 
 import ./network { Network, Position, has_digit, is_ascii_name }
+import ./open_pipes { OpenPipe, is_open }
 import ./procedure { Line, Procedure, all_entries, follows_from, is_read_from, positions_after }
-import ./sentence { is_bare_command }
+import ./sentence { is_bare_closing, is_bare_command }
 import ./vocabulary { Role }
 import ./words { Word, is_trimmed, is_understood }
 
@@ -25,7 +26,7 @@ fn order(procedure: Procedure) -> List<Size> {
 // Returns a line for each pipe that the procedure leaves open, and then one for each valve that it
 // leaves out of its normal position.
 pub fn draft(network: Network, procedure: Procedure) -> List<Text> {
-  claim are_commands_for(network, result, procedure.left_out)
+  claim are_commands_for(network, result, procedure)
 
   procedure.left_open.map(open => "Close up {network.pipes[open.pipe].name}.")
     + order(procedure)
@@ -40,10 +41,13 @@ pub fn addition(text: Str, steps: [Text]) -> Text {
   "{gap}# Reopening\n{steps.join("\n")}"
 }
 
-pub spec fn have_ascii_names(network: Network, valves: [Size]) -> Bool {
-  every valve in valves {
+pub spec fn have_ascii_names(network: Network, procedure: Procedure) -> Bool {
+  (every valve in procedure.left_out {
     valve < network.valves.size and is_ascii_name(network.valves[valve].name)
-  }
+  })
+    and every open in procedure.left_open {
+      open.pipe < network.pipes.size and is_ascii_name(network.pipes[open.pipe].name)
+    }
 }
 
 fn command(name: Str, position: Position) -> Text {

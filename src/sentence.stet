@@ -71,6 +71,10 @@ pub fn actions(network: Network, step: [Word]) -> List<Action> {
     }
   }
 
+  claim every pipe: Size {
+    if is_bare_closing(step, pipe) { result == [:close_up(pipe)] }
+  }
+
   findings(network, step).map(finding => finding.action)
 }
 
@@ -83,7 +87,7 @@ pub fn findings(network: Network, step: [Word]) -> List<Finding> {
     may_pass_over(step, at) or any finding in result { finding.at == at }
   }
 
-  claim if is_bare(step) { is_just_the_move(step, result) }
+  claim if is_bare(step) { is_just_the_command(step, result) }
   claim if step.size == 0 { result.size == 0 }
 
   var found = List<Finding>()
@@ -95,7 +99,7 @@ pub fn findings(network: Network, step: [Word]) -> List<Finding> {
       if index == 0 {
         found.size == 0
       } else {
-        spans[index - 1].1 >= 2 and is_just_the_move(step, found)
+        spans[index - 1].1 > bare_name(step) and is_just_the_command(step, found)
       }
     }
 
@@ -105,13 +109,13 @@ pub fn findings(network: Network, step: [Word]) -> List<Finding> {
     for at in start..end {
       invariant every finding in found { finding.at <= at }
       invariant if is_bare(step) {
-        if at <= 1 { found.size == 0 } else { is_just_the_move(step, found) }
+        if at <= bare_name(step) { found.size == 0 } else { is_just_the_command(step, found) }
       }
 
       invariant are_accounted_for(step, found, at)
 
       use = clause.use_of(at - start)
-      prove if is_bare(step) and at == 1 {
+      prove if is_bare(step) and at == bare_name(step) {
         start == 0 and is_bare(clause.words) and clause.in_the_way is none
       }
 
@@ -123,10 +127,10 @@ pub fn findings(network: Network, step: [Word]) -> List<Finding> {
     }
 
     prove end == step.size or may_pass_over(step, end)
-    prove if is_bare(step) { is_bare(clause.words) or clause.words.size == 0 }
+    prove if is_bare(step) { clause.is_bare_or_empty() }
     for action in clause.implied_actions(network) {
       invariant every finding in found { finding.at <= end }
-      invariant if is_bare(step) { is_just_the_move(step, found) }
+      invariant if is_bare(step) { is_just_the_command(step, found) }
       invariant are_accounted_for(step, found, end + 1)
 
       prove may_give(network, step, end, action)
@@ -144,7 +148,7 @@ fn Clause.implied_actions(self, network: Network) -> List<Action> {
   }
 
   claim if @step.size == 0 and @words.size == 0 { result.size == 0 }
-  claim if is_bare(@step) and (is_bare(@words) or @words.size == 0) { result.size == 0 }
+  claim if is_bare(@step) and @is_bare_or_empty() { result.size == 0 }
 
   var actions = @doubtful_closings()
   asides = @asides()
@@ -258,7 +262,7 @@ fn Clause.end(self) -> Size { @start + @words.size }
 // can add a flag, and never operates a valve. In a valve's command it's in the way already, unless
 // it's inside a purpose.
 fn Clause.asides(self) -> List<Clause> {
-  claim if is_bare(@words) or @words.size == 0 { result.size == 0 }
+  claim if @is_bare_or_empty() { result.size == 0 }
 
   var asides = List<Clause>()
   is_command =
@@ -383,6 +387,8 @@ fn Clause.has_turning_verb(self) -> Bool {
 // As in "Expose P3 to split it". A capital letter starts the name of a place, unless the whole word
 // is in capitals.
 fn Clause.has_unknown_purpose(self) -> Bool {
+  claim if result { has_role(@words, :to) }
+
   for at, word in @words {
     if not word.is_a(:to) { continue }
     verb = @words[at + 1..].first_where(next => not next.is_a(:filler)) else continue
@@ -395,8 +401,12 @@ fn Clause.has_unknown_purpose(self) -> Bool {
 fn Clause.may_have_work(self) -> Bool { has_role(@words, :may_work) or @has_unknown_purpose() }
 
 fn Clause.use_of(self, at: Size) -> Use {
-  claim if is_bare(@step) and is_bare(@words) and at == 1 and @in_the_way is none {
+  claim if is_bare(@step) and is_bare_move(@words) and at == 1 and @in_the_way is none {
     result is :operates(position) and @words[0].is_a(:moves(position))
+  }
+
+  claim if is_bare(@step) and is_bare_close_up(@words) and at == 2 and @in_the_way is none {
+    result is :closes_up
   }
 
   claim is_use_of(@words, @step, @in_the_way is not none, at, result)
@@ -469,7 +479,7 @@ fn Clause.is_landmark(self, at: Size) -> Bool {
 }
 
 fn Clause.names_own_valve(self) -> Bool {
-  claim if is_bare(@words) { result }
+  claim if is_bare_move(@words) { result }
 
   for at, word in @words {
     if word.meaning is :name(:valve(_)) and not @is_landmark(at) { return true }
@@ -536,6 +546,7 @@ fn Clause.use_in_look(self) -> Use {
 fn Clause.opens_up_pipe(self, at: Size) -> Bool {
   proved require at < @words.size and @words[at].meaning is :name(:pipe(_))
   claim result or is_spared(@words, at)
+  claim if is_bare_close_up(@words) { not result }
 
   if @has_work() or @may_have_work() { return true }
   match @kind {

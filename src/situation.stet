@@ -1,6 +1,6 @@
 // How the network stands at some point in a procedure.
 import ./network { Network, Position }
-import ./open_pipes { OpenPipe }
+import ./open_pipes { OpenPipe, lists_open }
 import ./procedure { Entry, is_live, positions_after, replay }
 import ./supply
 
@@ -28,6 +28,7 @@ pub spec fn has_lost_supply(network: Network, positions: [Position], street: Int
 // Returns the situation once every step down to this line has been done, including the line's own.
 pub fn at_line(network: Network, entries: [Entry], line: Size) -> Situation {
   claim result.positions == positions_after(network, entries.filter(entry => entry.line <= line))
+  claim lists_open(entries.filter(entry => entry.line <= line), result.open_pipes)
   claim describes(network, result)
 
   done = entries.filter(entry => entry.line <= line)

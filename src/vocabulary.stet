@@ -123,9 +123,12 @@ proof fn has_role(word: Str, key: Str, role: Role) {
 pub proof fn knows_drafted_words() {
   claim role_of("Open") == :moves(:open) and role_of("Shut") == :moves(:shut)
   claim role_of("slowly") == :filler and role_of(".") == :stop
+  claim role_of("Close") == :moves(:shut) and role_of("up") == :filler
 
   has_role("Open", "open", :moves(:open))
   has_role("Shut", "shut", :moves(:shut))
+  has_role("Close", "close", :moves(:shut))
+  has_role("up", "up", :filler)
   has_role("slowly", "slowly", :filler)
   has_role(".", ".", :stop)
 }

@@ -33,7 +33,7 @@ pub spec fn is_understood(network: Network, word: Word) -> Bool {
     :unknown_name => listed is none and (role_of(word.text) == :ordinary or has_digit(word.text))
     :other(role) => listed is none
       and (role == role_of(word.text)
-        or (role == :ordinary and word.text is "Close" | "Main")
+        or (role == :ordinary and word.start > 0 and word.text is "Close" | "Main")
         or (role == :spares_pipes and word.text.lower_ascii() == "pressure"))
   }
 }

@@ -1,4 +1,5 @@
-// Why the drafted steps, once they're read back, leave every valve in its normal position.
+// Why the drafted steps, once they're read back, leave every pipe closed up and every valve in its
+// normal position.
 part of reopening
 
 spec fn is_at(word: Word, start: Int, end: Int) -> Bool {
@@ -12,6 +13,8 @@ spec fn has_role_if(word: Word, text: Str, role: Role) -> Bool {
 spec fn knows_own_words(word: Word) -> Bool {
   has_role_if(word, "Open", :moves(:open))
     and has_role_if(word, "Shut", :moves(:shut))
+    and (word.start > 0 or has_role_if(word, "Close", :moves(:shut)))
+    and has_role_if(word, "up", :filler)
     and has_role_if(word, "slowly", :filler)
     and has_role_if(word, ".", :stop)
 }
@@ -101,17 +104,45 @@ pub proof fn command_is_bare(
   }
 }
 
+proof fn closing_is_bare(network: Network, pipe: Size, text: Str, found: [Word]) {
+  require is_closing_for(network, text, pipe) and is_ascii_name(network.pipes[pipe].name)
+  require found == words.read(network, text)
+  claim is_bare_closing(found, pipe)
+
+  end = 9 + network.pipes[pipe].name.size
+  prove every word in found { knows_own_words(word) } by { own_words_are_understood(network, word) }
+  prove are_words_of(text, found)
+  prove words.is_unbroken(text, 0, 4) and words.is_unbroken(text, 6, 7)
+  prove words.is_unbroken(text, 9, end - 1)
+  next_word(text, found, 0, 0, 5)
+  next_word(text, found, 1, 6, 8)
+  next_word(text, found, 2, 9, end)
+  prove found[0].text == "Close" and found[1].text == "up"
+  prove found[0].text.lower_ascii() == "close" and found[1].text.lower_ascii() == "up"
+  prove found[2].text == network.pipes[pipe].name
+  prove found[2].meaning == :name(:pipe(pipe))
+  only_a_stop_is_left(text, found, 3)
+}
+
+spec fn is_closing_for(network: Network, step: [u8], pipe: Size) -> Bool {
+  pipe < network.pipes.size and step == "Close up " + network.pipes[pipe].name + "."
+}
+
 spec fn is_command_for(network: Network, step: [u8], valve: Size) -> Bool {
   valve < network.valves.size
     and is_command_text(step, network.valves[valve].name, network.valves[valve].normal)
 }
 
-spec fn are_commands_for(network: Network, steps: [Text], valves: [Size]) -> Bool {
+spec fn are_commands_for(network: Network, steps: [Text], procedure: Procedure) -> Bool {
   (every step in steps {
-    any valve in valves { is_command_for(network, step, valve) }
+    (any valve in procedure.left_out { is_command_for(network, step, valve) })
+      or any open in procedure.left_open { is_closing_for(network, step, open.pipe) }
   })
-    and every valve in valves {
+    and (every valve in procedure.left_out {
       any step in steps { is_command_for(network, step, valve) }
+    })
+    and every open in procedure.left_open {
+      any step in steps { is_closing_for(network, step, open.pipe) }
     }
 }
 
@@ -138,6 +169,15 @@ spec fn is_restored_by(network: Network, line: Line, valve: Size) -> Bool {
     and sentence.actions(network, line.words) == [:move(valve, network.valves[valve].normal)]
 }
 
+spec fn is_closed_by(network: Network, line: Line, pipe: Size) -> Bool {
+  sentence.actions(network, line.words) == [:close_up(pipe)]
+}
+
+spec fn puts_back(network: Network, line: Line) -> Bool {
+  (any valve in 0..network.valves.size { is_restored_by(network, line, valve) })
+    or any pipe in 0..network.pipes.size { is_closed_by(network, line, pipe) }
+}
+
 proof fn same_words_give_same_entries(network: Network, before: [Line], after: [Line]) {
   require before.size <= after.size <= 1 << 48
   require every at, line in after {
@@ -162,10 +202,7 @@ proof fn same_words_give_same_entries(network: Network, before: [Line], after: [
 
 proof fn last_lines_restore(network: Network, lines: [Line], first: Int, valve: Size) {
   require 0 <= first <= lines.size <= 1 << 48 and valve < network.valves.size
-  require every at in first..lines.size {
-    any other in 0..network.valves.size { is_restored_by(network, lines[at], other) }
-  }
-
+  require every at in first..lines.size { puts_back(network, lines[at]) }
   require ends_normal(network, lines[..first], valve)
     or any at in first..lines.size { is_restored_by(network, lines[at], valve) }
   claim ends_normal(network, lines, valve)
@@ -175,6 +212,24 @@ proof fn last_lines_restore(network: Network, lines: [Line], first: Int, valve: 
   if first <= last and not is_restored_by(network, lines[last], valve) {
     last_lines_restore(network, lines[..last], first, valve)
   }
+}
+
+proof fn last_lines_close(network: Network, lines: [Line], first: Int, pipe: Size) {
+  require 0 <= first <= lines.size <= 1 << 48
+  require every at in first..lines.size { puts_back(network, lines[at]) }
+  require ends_closed(network, lines[..first], pipe)
+    or any at in first..lines.size { is_closed_by(network, lines[at], pipe) }
+  claim ends_closed(network, lines, pipe)
+  decreases lines.size
+
+  last = lines.size - 1
+  if first <= last and not is_closed_by(network, lines[last], pipe) {
+    last_lines_close(network, lines[..last], first, pipe)
+  }
+}
+
+spec fn ends_closed(network: Network, lines: [Line], pipe: Size) -> Bool {
+  not is_open(all_entries(network, lines), pipe)
 }
 
 spec fn ends_normal(network: Network, lines: [Line], valve: Size) -> Bool {
@@ -190,6 +245,14 @@ proof fn command_restores(network: Network, typed: [u8], line: Line, valve: Size
   command_is_bare(network, valve, network.valves[valve].normal, line.body, line.words)
 }
 
+proof fn command_closes(network: Network, typed: [u8], line: Line, pipe: Size) {
+  require is_read_from(network, typed, line) and is_closing_for(network, typed, pipe)
+  require is_ascii_name(network.pipes[pipe].name)
+  claim is_closed_by(network, line, pipe)
+
+  closing_is_bare(network, pipe, line.body, line.words)
+}
+
 proof fn heading_does_nothing(network: Network, typed: [u8], line: Line) {
   require is_read_from(network, typed, line) and (typed == "" or typed == "# Reopening")
   claim sentence.actions(network, line.words).size == 0
@@ -203,12 +266,10 @@ pub proof fn draft_restores(
   added: Str,
   after: Procedure,
 ) {
-  require follows_from(network, text, before) and have_ascii_names(network, before.left_out)
-  require are_commands_for(network, steps, before.left_out)
-    and steps.size > 0
-    and is_addition(added, steps)
+  require follows_from(network, text, before) and have_ascii_names(network, before)
+  require are_commands_for(network, steps, before) and steps.size > 0 and is_addition(added, steps)
   require follows_from(network, text + added, after)
-  claim after.left_out == []
+  claim after.left_out == [] and after.left_open == []
 
   lines_are_added(text, added, steps)
   typed = (text + added).parts('\n')
@@ -239,10 +300,23 @@ pub proof fn draft_restores(
     command_restores(network, step, after.lines[first + at], valve)
   }
 
-  prove every at in first..after.lines.size {
-    any other in 0..network.valves.size { is_restored_by(network, after.lines[at], other) }
+  // Or else it closes up its pipe.
+  prove every at, step in steps {
+    every open in before.left_open {
+      if is_closing_for(network, step, open.pipe) {
+        is_closed_by(network, after.lines[first + at], open.pipe)
+      }
+    }
+  } by {
+    command_closes(network, step, after.lines[first + at], open.pipe)
   }
 
+  prove every at in first..after.lines.size { puts_back(network, after.lines[at]) }
+  prove every open in after.left_open { ends_closed(network, after.lines, open.pipe) } by {
+    last_lines_close(network, after.lines, first, open.pipe)
+  }
+
+  prove if after.left_open.size > 0 { open_pipes.lists(after.left_open, after.left_open[0].pipe) }
   prove every valve in 0..network.valves.size { ends_normal(network, after.lines, valve) } by {
     last_lines_restore(network, after.lines, first, valve)
   }

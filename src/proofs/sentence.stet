@@ -44,8 +44,22 @@ spec fn is_use_of(words: [Word], step: [Word], is_blocked: Bool, at: Int, use: U
       }
       else => true
     }
-    :name(:pipe(_)) => use is :opens_up or is_spared(words, at)
+    :name(:pipe(_)) => (use is :opens_up or is_spared(words, at))
+      and if use is :closes_up {
+        not is_blocked and has_no_hedge(step, :shut) and is_in_closing(words, at)
+      } else {
+        true
+      }
     else => true
+  }
+}
+
+spec fn is_in_closing(words: [Word], name: Int) -> Bool {
+  any verb in 0..name {
+    is_head(words, 0, verb)
+      and words[verb].is_a(:moves(:shut))
+      and is_close_up(words, verb)
+      and is_object(words, verb, name)
   }
 }
 
@@ -89,15 +103,30 @@ proof fn use_is_fair(
 
   claim if step[at].meaning is :name(:valve(_)) and use is :mentions { may_pass_over(step, at) }
   claim if step[at].meaning is :name(:pipe(_)) and use is not :opens_up { may_pass_over(step, at) }
+  claim if step[at].meaning is :name(:pipe(_)) and use is :closes_up {
+    may_close_up(network, step, at)
+  }
+
   claim if step[at].meaning is :other(_) { may_pass_over(step, at) }
 
   clause_starts_a_part(step, start)
 }
 
-spec fn is_just_the_move(step: [Word], found: [Finding]) -> Bool {
-  found.size == 1
-    and found[0].action is :move(valve, position)
-    and is_bare_command(step, valve, position)
+spec fn is_just_the_command(step: [Word], found: [Finding]) -> Bool {
+  found.size == 1 and match found[0].action {
+    :move(valve, position) => is_bare_command(step, valve, position)
+    :close_up(pipe) => is_bare_closing(step, pipe)
+    else => false
+  }
+}
+
+spec fn Clause.is_bare_or_empty(self) -> Bool {
+  @words.size == 0 or (is_bare(@words) and @in_the_way is none)
+}
+
+// Where a bare command has its name.
+spec fn bare_name(step: [Word]) -> Int {
+  if is_bare_move(step) { 1 } else { 2 }
 }
 
 spec fn are_known(heads: [Word], position: Position) -> Bool {

@@ -114,3 +114,24 @@ proof fn no_route_is_missed(network: Network, positions: [Position], feeds: [Fee
     }
   }
 }
+
+pub proof fn opening_keeps_routes(
+  network: Network,
+  before: [Position],
+  after: [Position],
+  junction: Int,
+) {
+  require every at in 0..network.valves.size {
+    if before.get(at) == :open { after.get(at) == :open }
+  }
+
+  claim if has_open_route(network, before, junction) { has_open_route(network, after, junction) }
+
+  prove every route: Route {
+    if leads_to(network, before, route.junctions, junction) {
+      has_open_route(network, after, junction)
+    }
+  } by {
+    is_witness(network, after, route, junction)
+  }
+}

@@ -1,0 +1,24 @@
+// Why no open pipe is ever live in a procedure that has no flag.
+part of procedure
+
+// A pipe is dry when it becomes open, and after that only an opening could make it live.
+proof fn stays_dry(network: Network, entries: [Entry], flags: [Flag], done: Int, pipe: Size) {
+  require flags.size == 0 and 0 <= done <= entries.size and is_open(entries[..done], pipe)
+  require flags_live_pipes(network, entries, entries.size, flags)
+  require flags_floods(network, entries, entries.size, flags)
+  claim not is_live(network, positions_after(network, entries[..done]), pipe)
+  decreases done
+
+  last = done - 1
+  prove entries[..done][..last] == entries[..last]
+  prove not finds_live_pipe(network, entries, last) and not floods(network, entries, last, pipe)
+  if entries[last].action != :open_up(pipe) {
+    stays_dry(network, entries, flags, last, pipe)
+    if entries[last].action is :move(_, :shut) and pipe < network.pipes.size {
+      before = positions_after(network, entries[..last])
+      after = positions_after(network, entries[..done])
+      supply.opening_keeps_routes(network, after, before, network.pipes[pipe].from)
+      supply.opening_keeps_routes(network, after, before, network.pipes[pipe].to)
+    }
+  }
+}
