@@ -82,13 +82,45 @@ pub fn find(network: Network, positions: [Position]) -> Supply {
 // Returns whether each junction is joined to this one by pipes and open valves.
 pub fn stretch(network: Network, positions: [Position], start: Size) -> List<Bool> {
   require positions.size == network.valves.size
+  claim start < result.size and result[start] and is_sealed(network, positions, result)
+  claim every junction, is_in in result {
+    if is_in and has_open_route(network, positions, junction) {
+      has_open_route(network, positions, start)
+    }
+  }
 
   var is_joined = List.filled(network.exits.size, false), queue: List<Size> = [start]
   is_joined[start] = true
   var next = 0
   while next < queue.size {
-    for exit in network.exits[queue[next]] {
+    invariant 0 <= next <= queue.size
+      and is_joined.size == network.exits.size
+      and is_inside(is_joined, start)
+    invariant every junction in queue { is_inside(is_joined, junction) }
+    invariant every junction, is_in in is_joined {
+      if is_in { queue.has(junction) }
+    }
+
+    invariant every junction, is_in in is_joined {
+      if is_in and has_open_route(network, positions, junction) {
+        has_open_route(network, positions, start)
+      }
+    }
+
+    invariant every done in 0..next { has_no_way_out(network, positions, is_joined, queue[done]) }
+
+    from = queue[next]
+    for at, exit in network.exits[from] {
+      invariant every done in 0..next { has_no_way_out(network, positions, is_joined, queue[done]) }
+      invariant every earlier in 0..at {
+        leads_inside(network.exits[from][earlier], positions, is_joined)
+      }
+
       if is_joined[exit.to] or not is_passable(exit, positions) { continue }
+      proof if has_open_route(network, positions, exit.to) {
+        route_goes_on(network, positions, exit.to, from)
+      }
+
       is_joined[exit.to] = true
       queue.push(exit.to)
     }

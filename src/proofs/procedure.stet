@@ -17,8 +17,8 @@ proof fn stays_dry(network: Network, entries: [Entry], flags: [Flag], done: Int,
     if entries[last].action is :move(_, :shut) and pipe < network.pipes.size {
       before = positions_after(network, entries[..last])
       after = positions_after(network, entries[..done])
-      supply.opening_keeps_routes(network, after, before, network.pipes[pipe].from)
-      supply.opening_keeps_routes(network, after, before, network.pipes[pipe].to)
+      supply.no_route_is_gained(network, before, after, network.pipes[pipe].from)
+      supply.no_route_is_gained(network, before, after, network.pipes[pipe].to)
     }
   }
 }

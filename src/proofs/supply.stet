@@ -47,7 +47,7 @@ proof fn is_witness(network: Network, positions: [Position], route: Route, junct
   claim has_open_route(network, positions, junction)
 }
 
-proof fn route_starts(network: Network, positions: [Position], source: Size) {
+pub proof fn route_starts(network: Network, positions: [Position], source: Size) {
   require source < network.sources.size
   claim has_open_route(network, positions, network.sources[source].junction)
 
@@ -115,23 +115,105 @@ proof fn no_route_is_missed(network: Network, positions: [Position], feeds: [Fee
   }
 }
 
-pub proof fn opening_keeps_routes(
+// Whether each valve that's open in `after` was open before, or else had no water at either end.
+pub spec fn opens_no_way(network: Network, before: [Position], after: [Position]) -> Bool {
+  every at, valve in network.valves {
+    if after.get(at) == :open and before.get(at) != :open {
+      not has_open_route(network, before, valve.from)
+        and not has_open_route(network, before, valve.to)
+    }
+  }
+}
+
+pub proof fn no_route_is_gained(
   network: Network,
   before: [Position],
   after: [Position],
   junction: Int,
 ) {
-  require every at in 0..network.valves.size {
-    if before.get(at) == :open { after.get(at) == :open }
-  }
-
-  claim if has_open_route(network, before, junction) { has_open_route(network, after, junction) }
+  require opens_no_way(network, before, after)
+  claim if has_open_route(network, after, junction) { has_open_route(network, before, junction) }
 
   prove every route: Route {
-    if leads_to(network, before, route.junctions, junction) {
-      has_open_route(network, after, junction)
+    if leads_to(network, after, route.junctions, junction) {
+      has_open_route(network, before, junction)
     }
   } by {
-    is_witness(network, after, route, junction)
+    route_was_open(network, before, after, route.junctions, junction)
+  }
+}
+
+proof fn route_was_open(
+  network: Network,
+  before: [Position],
+  after: [Position],
+  route: [Int],
+  junction: Int,
+) {
+  require opens_no_way(network, before, after) and leads_to(network, after, route, junction)
+  claim has_open_route(network, before, junction)
+  decreases route.size
+
+  if route.size > 1 {
+    route_was_open(network, before, after, route[..route.size - 1], route[route.size - 2])
+    route_goes_on(network, before, route[route.size - 2], junction)
+  } else {
+    is_witness(network, before, Route { junctions: route }, junction)
+  }
+}
+
+spec fn is_inside(inside: [Bool], junction: Int) -> Bool {
+  0 <= junction < inside.size and inside[junction]
+}
+
+spec fn leads_inside(exit: Exit, positions: [Position], inside: [Bool]) -> Bool {
+  is_inside(inside, exit.to) or (exit.valve is some(valve) and positions.get(valve) != :open)
+}
+
+spec fn has_no_way_out(
+  network: Network,
+  positions: [Position],
+  inside: [Bool],
+  junction: Int,
+) -> Bool {
+  0 <= junction < network.exits.size
+    and every exit in network.exits[junction] { leads_inside(exit, positions, inside) }
+}
+
+// No pipe or open valve crosses the edge of these junctions.
+pub spec fn is_sealed(network: Network, positions: [Position], inside: [Bool]) -> Bool {
+  inside.size == network.exits.size
+    and (every pipe in network.pipes { is_inside(inside, pipe.from) == is_inside(inside, pipe.to) })
+    and every at, valve in network.valves {
+      if positions.get(at) == :open { is_inside(inside, valve.from) == is_inside(inside, valve.to) }
+    }
+}
+
+pub proof fn sealed_is_dry(network: Network, positions: [Position], inside: [Bool], junction: Int) {
+  require is_sealed(network, positions, inside) and is_inside(inside, junction)
+  require every source in network.sources { not is_inside(inside, source.junction) }
+  claim not has_open_route(network, positions, junction)
+
+  prove every route: Route {
+    if leads_to(network, positions, route.junctions, junction) { not is_inside(inside, junction) }
+  } by {
+    route_stays_outside(network, positions, inside, route.junctions, junction)
+  }
+}
+
+proof fn route_stays_outside(
+  network: Network,
+  positions: [Position],
+  inside: [Bool],
+  route: [Int],
+  junction: Int,
+) {
+  require is_sealed(network, positions, inside) and leads_to(network, positions, route, junction)
+  require every source in network.sources { not is_inside(inside, source.junction) }
+  claim not is_inside(inside, junction)
+  decreases route.size
+
+  if route.size > 1 {
+    route_stays_outside(network, positions, inside, route[..route.size - 1], route[route.size - 2])
   }
 }
