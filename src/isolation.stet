@@ -57,16 +57,6 @@ pub fn find(network: Network, entries: [Entry]) -> List<Isolation> {
       seen.has(other) == (other.action is :open_up(_) and entries[..done].has(other))
     }
 
-    invariant every note in isolations {
-      any at in 0..done { is_note_for(network, entries, at, note) }
-    }
-
-    invariant every at in 0..done {
-      if needs_note(network, entries, at) {
-        any note in isolations { is_note_for(network, entries, at, note) }
-      }
-    }
-
     if entry.action is :move(valve, position) { positions[valve] = position }
     :open_up(pipe) = entry.action else continue
     if seen.has(entry) { continue }
@@ -110,19 +100,10 @@ fn isolating_valves(network: Network, positions: [Position], pipe: Size) -> List
   water = supply.find(network, worst)
   var valves = List<Size>()
   for at, valve in network.valves {
-    invariant are_shut(positions, valves)
-    invariant every done in 0..at {
-      if worst[done] == :shut and not valves.has(done) {
-        water.feeds[network.valves[done].from] is none
-          and water.feeds[network.valves[done].to] is none
-      }
-    }
-
     is_wet = water.feeds[valve.from] is not none or water.feeds[valve.to] is not none
     if worst[at] == :shut and is_wet { valves.push(at) }
   }
 
-  proof stretch_is_dry(network, positions, stretch, pipe)
   proof stretch_is_dry(network, worst, stretch, pipe)
   proof worst_case_is_enough(network, worst, valves, pipe)
   valves

@@ -24,12 +24,7 @@ pub fn after(entries: [Entry]) -> List<OpenPipe> {
   claim lists_open(entries, result)
 
   var open = List<OpenPipe>()
-  for at, entry in entries {
-    invariant lists_open(entries[..at], open)
-
-    update(edit open, entry)
-  }
-
+  for entry in entries { update(edit open, entry) }
   open
 }
 

@@ -101,17 +101,10 @@ pub fn stretch(network: Network, positions: [Position], start: Size) -> List<Boo
       if is_in { queue.has(junction) }
     }
 
-    invariant every junction, is_in in is_joined {
-      if is_in and has_open_route(network, positions, junction) {
-        has_open_route(network, positions, start)
-      }
-    }
-
     invariant every done in 0..next { has_no_way_out(network, positions, is_joined, queue[done]) }
 
     from = queue[next]
     for at, exit in network.exits[from] {
-      invariant every done in 0..next { has_no_way_out(network, positions, is_joined, queue[done]) }
       invariant every earlier in 0..at {
         leads_inside(network.exits[from][earlier], positions, is_joined)
       }

@@ -8,7 +8,6 @@ proof fn stretch_is_dry(network: Network, positions: [Position], stretch: [Bool]
   claim not is_live(network, positions, pipe)
 
   supply.sealed_is_dry(network, positions, stretch, network.pipes[pipe].from)
-  supply.sealed_is_dry(network, positions, stretch, network.pipes[pipe].to)
 }
 
 // Any other valve is open in the worst case already, or has no water to let through.
@@ -27,6 +26,5 @@ proof fn worst_case_is_enough(network: Network, worst: [Position], valves: [Size
     if are_shut(setting.positions, valves) { not is_live(network, setting.positions, pipe) }
   } by {
     supply.no_route_is_gained(network, worst, setting.positions, network.pipes[pipe].from)
-    supply.no_route_is_gained(network, worst, setting.positions, network.pipes[pipe].to)
   }
 }

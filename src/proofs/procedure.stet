@@ -10,15 +10,12 @@ proof fn stays_dry(network: Network, entries: [Entry], flags: [Flag], done: Int,
   decreases done
 
   last = done - 1
-  prove entries[..done][..last] == entries[..last]
-  prove not finds_live_pipe(network, entries, last) and not floods(network, entries, last, pipe)
   if entries[last].action != :open_up(pipe) {
     stays_dry(network, entries, flags, last, pipe)
     if entries[last].action is :move(_, :shut) and pipe < network.pipes.size {
       before = positions_after(network, entries[..last])
       after = positions_after(network, entries[..done])
       supply.no_route_is_gained(network, before, after, network.pipes[pipe].from)
-      supply.no_route_is_gained(network, before, after, network.pipes[pipe].to)
     }
   }
 }

@@ -117,10 +117,8 @@ proof fn closing_is_bare(network: Network, pipe: Size, text: Str, found: [Word])
   next_word(text, found, 0, 0, 5)
   next_word(text, found, 1, 6, 8)
   next_word(text, found, 2, 9, end)
-  prove found[0].text == "Close" and found[1].text == "up"
   prove found[0].text.lower_ascii() == "close" and found[1].text.lower_ascii() == "up"
   prove found[2].text == network.pipes[pipe].name
-  prove found[2].meaning == :name(:pipe(pipe))
   only_a_stop_is_left(text, found, 3)
 }
 
@@ -316,7 +314,6 @@ pub proof fn draft_restores(
     last_lines_close(network, after.lines, first, open.pipe)
   }
 
-  prove if after.left_open.size > 0 { open_pipes.lists(after.left_open, after.left_open[0].pipe) }
   prove every valve in 0..network.valves.size { ends_normal(network, after.lines, valve) } by {
     last_lines_restore(network, after.lines, first, valve)
   }

@@ -157,8 +157,6 @@ proof fn route_was_open(
   if route.size > 1 {
     route_was_open(network, before, after, route[..route.size - 1], route[route.size - 2])
     route_goes_on(network, before, route[route.size - 2], junction)
-  } else {
-    is_witness(network, before, Route { junctions: route }, junction)
   }
 }
 
@@ -201,6 +199,7 @@ pub proof fn sealed_is_dry(network: Network, positions: [Position], inside: [Boo
   }
 }
 
+// A route starts outside, at a source, and none of its links can cross the edge.
 proof fn route_stays_outside(
   network: Network,
   positions: [Position],
