@@ -44,6 +44,24 @@ def check_checklist():
     command = [os.environ["PROGRAM"], "city.csv", "steps.txt", "--print"]
     sheet = subprocess.run(command, check=True, capture_output=True, text=True).stdout
     assert sheet.count("(part): off at step") == JOBS, sheet
+    assert sheet.count(" isolated by: ") == JOBS and "!!" not in sheet, sheet
+    assert "- P997 isolated by: V997a, V997b\n" in sheet, sheet
+
+
+def check_open_pipes():
+    """The whole city is dry. If each check searched it again, this would take minutes."""
+    pipes = range(2, 22)
+    with open("open.txt", "w") as file:
+        file.write("Shut V1a and V2a\n")
+        file.writelines(f"Check P{pipe} is dry\n" for pipe in range(1, FLUSHES + 1))
+        file.writelines(f"Cut P{pipe}\n" for pipe in pipes)
+        file.write("Open V1a\n")
+    command = [os.environ["PROGRAM"], "city.csv", "open.txt", "--print"]
+    printed = subprocess.run(command, capture_output=True, text=True, timeout=120)
+    flags = [row.split("!! ")[1] for row in printed.stdout.splitlines() if " !! " in row]
+    assert printed.returncode == 1 and flags == [
+        f"Opening V1a lets water into P{pipe}, open since step {FLUSHES + pipe}." for pipe in pipes
+    ]
 
 
 def check_notes():
@@ -92,4 +110,5 @@ write_city()
 write_steps()
 check_checklist()
 check_notes()
+check_open_pipes()
 check_editor()
