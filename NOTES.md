@@ -24,7 +24,7 @@
 - A street has lost supply if one of its pipes that normally has water has none. It's marked "(part)" if another still has water. A pipe with no street is listed as "Along P7".
 - A pipe is open from where a step counts as opening it up, flagged or not, until it's closed up. Opening it up again meanwhile changes neither its step nor its place in the lists, which are in the order that the pipes became open.
 - An opening that connects an open pipe to a source, when it wasn't connected just before, gets a flag for each such pipe. The valve still counts as operated, and shutting it again doesn't remove the flag.
-- Only "close up" with a list of pipes closes them up, by the rules for shutting a valve. Valves in that list are shut. A pipe in it that isn't open is flagged, and the others still count.
+- Only "close up" with a list of pipes closes them up, by the rules for shutting a valve. Valves in that list are shut. A pipe in it that isn't open is flagged, and the others still count. A pipe that's live there gets a LIVE note.
 - Any other "close up" before a pipe's name is flagged and closes nothing, unless "not", "never" or "don't" forbids it. That includes "Close up the P5 valve", and one whose instruction has work in it, as "Close up P5 to drain P4" does.
 - "Test", "pressure test" and "pressure-test" are verbs like "flush". Where they may only describe a name, as in "the test main P3", it's the verb before them that counts.
 - "Check", "confirm", "ensure", "verify" or "make sure", perhaps with "that", then pipes, then "is" or "are" and "isolated" or "dry", is a check wherever it stands, as in "Shut V4 to ensure P5 is dry". It may have words such as "fully", and go on with "and P4 is dry". Each of its pipes that's live gets a cut's flag and keeps its LIVE note. The check itself opens nothing up.

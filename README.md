@@ -1,5 +1,5 @@
 # Valve Procedure Editor
-A full-screen terminal editor for the instructions that shut down a water main. As you move through the steps, it shows which valves are shut, which pipes are still connected to a source, and which streets have lost supply. It flags a step that opens up a live pipe, drafts the reopening steps, and prints a checklist.
+A full-screen terminal editor for the instructions that shut down a water main. As you move through the steps, it shows which valves are shut, which pipes are still connected to a source, and which streets have lost supply. It flags a step that opens up a live pipe or lets water into an open one, drafts the reopening steps, and prints a checklist.
 
     stet build
     tmp/main example/network.csv example/mill-lane.txt
@@ -29,6 +29,8 @@ They're a text file with a step on each line, which the editor numbers. A line t
 | Flush P3. | *Flush*, *test*, *pressure test*, *isolate*, *locate*, *warn* and a few others don't, unless another verb leads to the pipe. |
 | Cut the High Street main. | It doesn't name its pipe, so it's flagged, even if another instruction in the step names one. |
 | Check that V2 is shut. | It operates nothing, and is flagged unless it's true. |
+| Confirm P3 is isolated. | *Check*, *confirm*, *ensure*, *verify* or *make sure*, with pipes that are *isolated* or *dry*, opens nothing up. Each pipe that's live is flagged, as if it were cut. |
+| Close up P3. | It closes the pipe up, if the command is plain. It's flagged if it isn't, or if the pipe isn't open. |
 | Close the V2 cover. | It isn't plain, so it's flagged, and V2 doesn't count as operated. The same goes for a name that isn't listed. |
 
 src/vocabulary.stet has all the words that matter. The editor can't check a step that names nothing, such as "Remove the bolts", and it doesn't understand work that's only described after a harmless verb, as in "Flush P3 by cracking the flange" or "Leave V3 on". Nor does it notice a second main in "Go to High Street and cut the main, then flush P5" or "Cut the High Street main before flushing P5". None of these is flagged. **Write each piece of work as a step of its own, with its pipe's name.**
@@ -40,6 +42,14 @@ Since it may not understand a step, the checklist states the facts about what th
 | `- LIVE, do not open up: P3` | Each pipe that's connected to a source where the step names it, unless the step counts as opening it up |
 | `- Stays shut: V3` | Each shut valve that the step names and never operates |
 | `- Stays open: V2` | Each open valve that the step names and never operates |
+| `- P5 isolated by: V3, V4, V10` | For each dry pipe that the step opens up, the shut valves around it that water could reach, whether or not a step names them |
+
+## Open pipes
+A pipe is open from where a step counts as opening it up, flagged or not, until it's closed up. Opening a valve is flagged if that lets water into an open pipe. The screen lists the pipes that are open after the caret's line, and those left open at the end. The checklist warns of those too, though that isn't a flag, and Ctrl-R begins its draft by closing them up.
+
+**"Close up P5", or "Close up P4 and P5", is the only wording that closes a pipe up.** "Seal P5" and "Close P5" leave it open. It has to be a plain command, by the rules for shutting a valve. Otherwise it closes nothing, and is flagged unless it's forbidden, as in "Do not close up P5".
+
+Work, or a verb that the editor doesn't know, still opens up the pipes in the same step. So "Close up P5 and tidy the site", "Check P5 is dry before cutting" and "Confirm P5 is isolated and dry" all leave P5 open. **Write a closing up or a check as a step of its own.**
 
 ## Plain commands
 **A valve is operated only by a plain command, and anything else is flagged.** A command is plain if both of these hold.
@@ -66,15 +76,19 @@ A list is only accepted if it has a source, a pipe or a valve meets each source,
 - A word that's a listed name is always recognized, and a valve is operated only if its listed name is a word of that step. A word that's taken for an unknown name is flagged.
 - A valve is operated only by a plain command, in a step with no word such as "if", "or" or "not". If a clause starts with a verb such as *shut*, each valve in the list after it is either operated or flagged. The bare commands "Shut V1." and "Open V1 slowly." always count, for any name in ASCII.
 - Any other valve that follows such a verb in its clause is flagged, or is read as a check of its position. The exceptions are a landmark, and a verb that's forbidden or only describes, as in "not shut", "or shut", "the shut" and "is shut".
+- A pipe is closed up only by a plain command that starts with "close up", in a step with no word such as "if", "or" or "not". The bare command "Close up P5." always counts, for any name in ASCII.
 - A pipe that's named counts as opened up, unless its clause starts with a verb that's known to spare it and has no word such as *cut* or *remove*, other than in a phrase such as "about the repair".
 
 **From the actions to what's shown**
-- A pipe that's opened up is flagged exactly when some route of pipes and open valves joins it to a source at that point.
+- A pipe that's opened up, or checked to be dry, is flagged exactly when some route of pipes and open valves joins it to a source at that point.
+- Opening a valve is flagged for exactly those open pipes that it connects to a source, and that weren't connected just before. **In a procedure with no flag, no open pipe is ever connected to a source,** even within a step.
+- The pipes that are found to be open, at the caret's line and at the end, are exactly those that have been opened up and not closed up since.
+- A list of isolating valves is found for just those pipes that are dry where a step first opens them up. Its valves are shut there, and **while they stay shut, no other valve can let water into that pipe.**
 - The valves that are found to be left out at the end are exactly those out of their normal positions.
 - The positions, connected pipes and streets without supply that are worked out for the caret's line follow from the steps down to that line, and are never out of date.
-- After Ctrl-R, the text that was there is unchanged and no valve is left out, provided that the names of those valves are in ASCII.
+- After Ctrl-R, the text that was there is unchanged, no pipe is left open and no valve is left out, provided that the names of those pipes and valves are all in ASCII.
 - The checklist has the words of every step and every flag, and names every valve that's left out. Every street that loses supply at any point, even within one step, has a line under its full name, so Mill Lane East can't stand for Mill Lane. If there's a flag, it says "DO NOT ISSUE", and `--print` doesn't exit with 0.
-- However a step is worded, a pipe whose name is one of its words, and which is live at that word, either counts as opened up or is in a LIVE note on the checklist. The pipes and valves that are found for a step's three notes are exactly those that the table above describes.
+- However a step is worded, a pipe whose name is one of its words, and which is live at that word, either counts as opened up or is in a LIVE note on the checklist. The pipes and valves that are found for a step's LIVE, "Stays shut" and "Stays open" notes are exactly those that the table above describes.
 - The editor quits by itself only if the text is saved, or if Ctrl-D answers the question about discarding it.
 
 **Where the proofs stop.** src/plain_rule.stet and src/reading_rule.stet state the rules for reading a step. They share the vocabulary with the code, along with the small tests of what a verb, a name or a number of turns is, of whether words are a street or a place, of whether "Close" is a verb or part of a street, and of whether a mark ends a sentence or a part. Those are only tested. The stated rule is also a little looser than the code: it lets the full stop in "St. John's Road" start a sentence, for instance. And no proof can show that the rules catch **what an English sentence tells the crew to do**, so read the checklist before you issue it.
@@ -86,10 +100,13 @@ Three things are checked at run time, and would stop the program or the key befo
 - Spotting an unknown name, such as V99.
 - That the other plain commands count, which word a flag quotes, and the flags for a step that doesn't name its valve or pipe, including the one for a street's main.
 - Work that's found in other ways, as in "Locate P3 and cut it" or "Flush P3 (grind the collar off)", a name that a second verb acts on, as in "Check the flow by cracking V3", and that a check is flagged unless it's true.
+- Which words make a check of pipes or a testing verb, that a "close up" that doesn't count is flagged, and the flag for a pipe that isn't open.
+- The order of the open pipes and of their flags, and the step at which each became open.
+- That an "isolated by" note has no valve that it doesn't need, and the order of its valves.
 - Splitting text that isn't ASCII into words, and reading back a draft for such a name.
 - The order of the reopening steps, and that they add no flag.
 - The wording of flags, the route that one names, and the mark "(part)".
-- On the checklist: that the steps are in order, that a repeated step or flag is printed each time, that each flag and note is below its own step, printing the two notes on valves, the order of the notes and of their names, that no name is repeated, the steps at which a street goes off and comes back, that no other street is listed, and wrapping the paragraphs to the page.
+- On the checklist: that the steps are in order, that a repeated step or flag is printed each time, that each flag and note is below its own step, printing the two notes on valves, the "isolated by" notes and the warning about open pipes, the order of the notes and of their names, that no name is repeated, the steps at which a street goes off and comes back, that no other street is listed, and wrapping the paragraphs to the page.
 - Drawing the screen and its lists, completion, writing the files, and keeping unsaved steps after a signal.
 
 One test builds commands from pieces that the rule allows or doesn't, and others hide a dangerous instruction among harmless words. Two compare the lists, the flags, the checklist with its notes, and the draft with a plain model, on generated networks of up to 59 junctions, with up to four instructions on a line. Another cuts the power during a save, and a script runs the built program on 100,000 pipes.

@@ -7,6 +7,9 @@ Writing steps
                       doesn't know, opens up the pipe. Flagged while live.
   Flush P3.           Flush, test, pressure test, locate and warn don't.
   Check V1 is shut.   Operates nothing, and is flagged unless it's true.
+  Check P3 is dry.    So is this, or "is isolated". It opens nothing up.
+  Close up P3.        No other wording closes a pipe up. Until then it's
+                      open, and letting water into it is flagged.
 
   A step is also flagged if it's in doubt, as "Shut V1 if needed" is, or
   if it has a name that isn't listed. Those valves don't count as operated.
@@ -14,6 +17,7 @@ Writing steps
 Plain commands
   Only a plain command operates a valve. Any other is flagged, and none of
   its valves counts. Put a remark in a sentence of its own.
+  "Close up" has to be plain too, and is best as a step of its own.
 
   Each earlier part of the sentence starts with a verb that the editor
   knows, perhaps after "first": Warn residents, then shut V3.
@@ -31,7 +35,7 @@ Keys
   Tab       complete a name (↑ and ↓ choose, Esc closes the list)
   F2        show all the lists in full
   Ctrl-N    go to the next flagged step
-  Ctrl-R    draft the reopening steps, at the end
+  Ctrl-R    draft the closing up and the reopening, at the end
   Ctrl-P    show the checklist, and save it for printing
   Ctrl-S    save
   Ctrl-Q    quit
