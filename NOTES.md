@@ -1,7 +1,7 @@
 # Notes
 
 ## Open questions
-- **Should other words in the step open up a pipe that it checks or closes up?** For now they do, as they did before, since only "close up" and the testing verbs may remove flags. So "Confirm P5 is isolated and dry", "Always check P5 is dry", "Check P5 is dry before cutting" and "Close up P5 and tidy the site" all leave P5 open. The screen and the checklist show that, and letting water in is then flagged.
+- **Should a time that's earlier than the one before it be flagged?** For now it isn't, since a job may run past midnight and no rule was given. Steps are followed in the order that they're written, so "At 10:00, shut V3 and V4." and then "At 09:00, cut P5." has no flag, though a crew that went by the clock would cut a live main.
 
 ## What must always hold
 1. A step that opens up a pipe is flagged while any open route connects that pipe to a source.
@@ -15,6 +15,8 @@
 9. However a step is worded, a live pipe that it names is either checked as opened up or marked LIVE on the checklist.
 10. In a procedure with no flag, no open pipe is ever connected to a source.
 11. While the valves in an "isolated by" note stay shut, no other valve can let water into that pipe.
+12. A command that isn't plain without its time isn't plain with it.
+13. The screen and the checklist show each time as it was typed.
 
 ## Other rules
 - Water runs either way through every pipe and open valve. Pressure, one-way valves and water that's left in a pipe aren't modeled.
@@ -28,6 +30,10 @@
 - Any other "close up" before a pipe's name is flagged and closes nothing, unless "not", "never" or "don't" forbids it. That includes "Close up the P5 valve", and one whose instruction has work in it, as "Close up P5 to drain P4" does.
 - "Test", "pressure test" and "pressure-test" are verbs like "flush". Where they may only describe a name, as in "the test main P3", it's the verb before them that counts.
 - "Check", "confirm", "ensure", "verify" or "make sure", perhaps with "that", then pipes, then "is" or "are" and "isolated" or "dry", is a check wherever it stands, as in "Shut V4 to ensure P5 is dry". It may have words such as "fully", and go on with "and P4 is dry". Each of its pipes that's live gets a cut's flag and keeps its LIVE note. The check itself opens nothing up.
+- A step is read as it would be without its times, and without the comma that sets one off. A colon or a dash after a time that begins a sentence, or follows "then", goes with it too. So the flag for "Shut V3 at 09:00 tomorrow" quotes "tomorrow".
+- Only spaces may part "at" from the hour, and nothing may part the colon from the digits. "At 09:00:30" and "at 09:00-09:30" aren't times.
+- A time may follow any name in a list, as in "Shut V3 at 09:00 and V4 at 09:10", and the names of any instruction, as in "Flush P5, at 13:00". Anywhere but in its places it's ordinary words, so these are flagged: "Shut at 09:00 V3", "First, at 09:00, shut V3", "Then, at 09:00, shut V3", "Warn residents and at 09:00 shut V3" and "Shut V3, at 09:10 shut V4".
+- A time's first letter decides whether the full stop before it ends a sentence, as any word's does. "Mill St. At 09:00" starts a new one, and "Mill St. at 09:00" doesn't.
 - A doubtful sentence takes the safer reading: a valve isn't operated and the step is flagged, and a pipe counts as opened up. That goes for an opening too. A flag can't be dismissed.
 - Even a plain command can be in doubt. A word such as "if", "or" or "not" anywhere in a step keeps all of its valves from being operated. "Half" or "partly" stops a shutting, but not an opening, and so does a word such as "after" in a step that names a pipe.
 - A remark that takes a command back, or reorders it, is the limit of plain commands. "Shut V4. Only in an emergency." and "Shut V4 and stop at 3 turns" count as shutting V4, and "Cut P3. Open V2 first." is followed in the order that it's written.
