@@ -17,6 +17,7 @@ pub data Line {
   body: Text,
   // Where the body starts in the line.
   indent: Size,
+  // A step's words, apart from its times.
   words: List<Word> = [],
 }
 
@@ -212,7 +213,7 @@ pub spec fn words_on(network: Network, typed: [u8]) -> [Word] {
   opaque
   text = typed.utf8() else return []
   line = unread_line(text, 1)
-  if line.kind is :step(_) { words.read(network, line.body) } else { [] }
+  if line.kind is :step(_) { sentence.untimed_words(network, line.body) } else { [] }
 }
 
 // Whether there's a Line for each line of the text, and the entries are all of their actions in
@@ -237,7 +238,8 @@ pub spec fn is_read_from(network: Network, typed: [u8], line: Line) -> Bool {
   is_line_for(typed, line)
     and line.words == words_on(network, typed)
     and (if line.kind is :step(_) {
-      words.read(network, line.body) returns _ and line.words == words.read(network, line.body)
+      sentence.untimed_words(network, line.body) returns _
+        and line.words == sentence.untimed_words(network, line.body)
     } else {
       line.words == []
     })
@@ -307,7 +309,7 @@ pub fn read_lines(network: Network, text: Str) -> (List<Line>, List<Entry>) {
 
     var line = unread_line(typed, step_count + 1)
     if line.kind is :step(_) { step_count += 1 }
-    line.words = if line.kind is :step(_) { words.read(network, line.body) } else { [] }
+    line.words = if line.kind is :step(_) { sentence.untimed_words(network, line.body) } else { [] }
     lines.push(line)
     spec before = entries
     actions = sentence.actions(network, lines[lines.size - 1].words)

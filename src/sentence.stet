@@ -3,8 +3,17 @@
 // A misreading must never make a live pipe look safe. So a valve is operated only by a plain
 // command, a pipe that's named is opened up unless the verb is known to be harmless, and whatever
 // falls between is a doubt, for which the step is flagged.
-part closing_up, dry_check, leads, plain, plain_rule, reading_rule, street_work, proofs/sentence
+part closing_up
+part dry_check
+part leads
+part plain
+part plain_rule
+part reading_rule
+part street_work
+part times
+part proofs/sentence
 
+import unicode
 import ./network { Asset, Network, Position, name_letters }
 import ./vocabulary { Role }
 import ./words { Word, is_phrase, is_street }

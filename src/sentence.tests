@@ -1,11 +1,11 @@
 import ./network_file
-import ./samples { town }
+import ./samples { town, town_list }
 
 const example = town()
 
 // "V1?" is a valve that's in doubt, and "V1! word" is one whose command isn't plain.
 fn reading(step: Str, network: Network = example) -> Text {
-  actions(network, words.read(network, step))
+  actions(network, untimed_words(network, step))
     .map(action => match action {
       :move(valve, position) => "{position.name} {network.valves[valve].name}"
       :open_up(pipe) => "open up {network.pipes[pipe].name}"
@@ -247,7 +247,7 @@ test "in any sentence, a move needs its verb and its name, and no slip is silent
 ) {
   said = [Text(each("Shut V1", "open V10", "cut"))] + words_from(picks)
   text = said.join(" ")
-  found = actions(example, words.read(example, text))
+  found = actions(example, untimed_words(example, text))
   for action in found {
     if action is :move(valve, position) {
       expect text.words().has(example.valves[valve].name)
@@ -264,7 +264,7 @@ test "in any sentence, a move needs its verb and its name, and no slip is silent
 
 test "whatever surrounds it, cutting a pipe opens it up" (before: List<u8>, after: List<u8>) {
   said = words_from(before) + ["now cut P3"] + words_from(after)
-  expect actions(example, words.read(example, said.join(" "))).has(:open_up(2))
+  expect actions(example, untimed_words(example, said.join(" "))).has(:open_up(2))
 }
 
 test "a harmless verb doesn't cover for the rest of its step" {
@@ -483,4 +483,85 @@ test "other words about a pipe aren't a check" {
       "Note that P5 is dry",
     )
   ) == ""
+}
+
+test "a time may begin a sentence, or follow \"then\"" {
+  before = each("", "Warn residents. ", "Wait; ", "Then ", "Warn residents, then ")
+  time = each("At 09:00", "at 9:05", "AT  23:59", "At\u{a0}00:00") + each(" ", ", ")
+  (command, expected) = each(
+    ("shut V3 and V4.", "shut V3, shut V4"),
+    ("Close V3", "shut V3"),
+    ("slowly open V10", "open V10"),
+    ("close up P5.", "close up P5"),
+    ("flush P5.", ""),
+    ("confirm P5 is isolated.", "P5 is dry"),
+    ("cut P5.", "open up P5"),
+  )
+  expect (before + time, reading(before + time + command)) == (before + time, expected)
+}
+
+test "nothing else is a time" {
+  time = each(
+    "At 24:00",
+    "At 09:60",
+    "At 9:5",
+    "At 009:00",
+    "At 09:000",
+    "At 9am",
+    "At 9.30",
+    "At 0900",
+    "At 09:00am",
+    "At 09:00:30",
+    "At 09:00-09:30",
+    "At 09: 00",
+    "At 09 00",
+    "At -9:00",
+    "At: 09:00",
+  )
+  expect (time, reading("{time}, shut V3")) == (time, "V3! At")
+  expect (time, reading("{time}, flush P5")) == (time, "open up P5")
+  expect reading("By 09:00, shut V3") == "V3! By" and reading("09:00 shut V3") == "V3! 09"
+}
+
+test "a time is ordinary words anywhere else" {
+  (step, expected) = each(
+    ("Shut at 09:00 V3", "V3?"),
+    ("Close at 12:00 up P5", "which valve?"),
+    ("First, at 09:00, shut V3", "V3! at"),
+    ("Then, at 09:00, shut V3", "V3! at"),
+    ("Warn residents and at 09:00 shut V3", "V3! at"),
+    ("Shut V3 and at 09:10 shut V4", "shut V3, V4! at"),
+    ("Shut V3, at 09:10 shut V4", "V3! at, V4! at"),
+    ("Shut V3, shut at 09:10 V4", "shut V3, V4?"),
+    ("At 09:00, at 10:00, shut V3", "V3! at"),
+  )
+  expect (step, reading(step)) == (step, expected)
+}
+
+test "a time before a command doesn't make it plain, or hide what follows" {
+  (step, expected) = each(
+    ("At 09:00 on Tuesday, shut V3.", "V3! on"),
+    ("At 09:00, shut V3 if needed.", "V3! if"),
+    ("At 09:00, close the V3 cover.", "V3! cover"),
+    ("At 9:00 pm shut V3", "V3! pm"),
+    ("Don't shut V3, then at 09:00 V4 must be closed", "V4?"),
+    ("Open V2, then at 09:00 the Mill Lane sluice", "open V2, which valve?"),
+    ("Expose P3. At 09:00, when ready grind it", "open up P3"),
+    ("Expose P3. At 09:00: when ready grind it", "open up P3"),
+    ("Expose P3. At 09:00 – when ready grind it", "open up P3"),
+  )
+  expect (step, reading(step)) == (step, expected)
+}
+
+test "a time's first letter says whether the full stop before it ends a sentence" {
+  expect reading("Bad access in Orchard Way. At 09:00, shut V3.") == "shut V3"
+  expect reading("Bad access in Orchard Way. at 09:00, Shut V3.") == "V3! Bad"
+  expect reading("Shut V3 in Orchard Way. At 09:10 expect calls.") == "shut V3"
+  expect reading("Shut V3 in Orchard Way. at 09:10 Tuesday.") == "V3! Tuesday"
+}
+
+test "a time isn't taken for a name, even if names start as it does" {
+  network = network_file.parse(town_list + "valve,AT1,J10,J30,shut,")
+  expect reading("At 09:00 open AT1", network) == "open AT1"
+  expect reading("Open AT 1", network) == "unknown AT"
 }
