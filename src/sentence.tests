@@ -94,6 +94,9 @@ test "a street or a place is read as the network gives it, marks and all" {
   expect reading("Shut V1 at {place} tomorrow", network) == "V1! tomorrow"
   expect reading("Later on, shut V1 at {place} and shut V2", network) == "V1! Later, V2! Later"
   expect reading("Shut V1 in Mill St. Expect 12 turns.", network) == "shut V1"
+  expect reading("Shut V1 at {place} at 09:00, then shut V2", network) == "shut V1, shut V2"
+  expect reading("Shut V1 at {place} slowly at 09:00", network) == "shut V1"
+  expect reading("Shut V1 at {place} at 09:00 tomorrow", network) == "V1! tomorrow"
   expect reading("Shut V2 at dawn", network) == "V2! at"
 }
 
@@ -519,8 +522,10 @@ test "nothing else is a time" {
     "At: 09:00",
   )
   expect (time, reading("{time}, shut V3")) == (time, "V3! At")
+  expect (time, reading("Shut V3 {time}.")) == (time, "V3! At")
   expect (time, reading("{time}, flush P5")) == (time, "open up P5")
   expect reading("By 09:00, shut V3") == "V3! By" and reading("09:00 shut V3") == "V3! 09"
+  expect reading("Shut V3 by 09:00") == "V3! by" and reading("Shut V3 until 09:00") == "V3! until"
 }
 
 test "a time is ordinary words anywhere else" {
@@ -533,6 +538,9 @@ test "a time is ordinary words anywhere else" {
     ("Shut V3 and at 09:10 shut V4", "shut V3, V4! at"),
     ("Shut V3, at 09:10 shut V4", "V3! at, V4! at"),
     ("Shut V3, shut at 09:10 V4", "shut V3, V4?"),
+    ("Shut V3 in High at 09:00 Street", "V3! in"),
+    ("Shut V3 in at 09:00 High Street", "V3! in"),
+    ("Open V3 by two at 09:00 turns", "V3! by"),
     ("At 09:00, at 10:00, shut V3", "V3! at"),
   )
   expect (step, reading(step)) == (step, expected)
@@ -562,6 +570,59 @@ test "a time's first letter says whether the full stop before it ends a sentence
 
 test "a time isn't taken for a name, even if names start as it does" {
   network = network_file.parse(town_list + "valve,AT1,J10,J30,shut,")
-  expect reading("At 09:00 open AT1", network) == "open AT1"
+  expect reading(each("At 09:00 open AT1", "Open AT1 at 09:00"), network) == "open AT1"
   expect reading("Open AT 1", network) == "unknown AT"
+}
+
+test "a time may follow the names, wherever \"slowly\" may" {
+  (before, after, expected) = each(
+    ("Shut V3", "", "shut V3"),
+    ("Shut V3", " slowly to isolate P5.", "shut V3"),
+    ("Shut V3 to isolate P4 and P5", ".", "shut V3"),
+    ("Shut V3 in High Street at Mill Lane", ".", "shut V3"),
+    ("Shut V3 in High Street", " at Mill Lane.", "shut V3"),
+    ("Shut V2 at High Street, outside the bank", ", then shut V3", "shut V2, shut V3"),
+    ("Shut V3", ", shut V4", "shut V3, shut V4"),
+    ("Shut V3", " and V4 at 09:10", "shut V3, shut V4"),
+    ("Open V10 a quarter turn", ".", "open V10"),
+    ("Open V10", " by two turns", "open V10"),
+    ("Close up P4 and P5", ".", "close up P4, close up P5"),
+    ("Close up P5", " in Mill Lane", "close up P5"),
+    ("Flush P5 at the hydrant", ".", ""),
+    ("Check V3 is shut and P5 is dry", ".", "V3 is shut, P5 is dry"),
+    ("Cut P5", ".", "open up P5"),
+  )
+  expect (before, reading("{before} at 09:00{after}")) == (before, expected)
+
+  // A comma or a bracket around it has the effect that it always has.
+  step = before + each(", at 9:05", " (at 9:05)") + after
+  expect (step, reading(step)) == (step, reading(step.replace("at 9:05", "slowly")))
+}
+
+test "a time that's set off isn't work on a pipe" {
+  expect reading(each("Flush P5, at 13:00.", "Flush P5 (at 13:00).", "Flush P5 - at 13:00")) == ""
+}
+
+test "a time after the names doesn't make a command plain, or hide what's around it" {
+  (step, expected) = each(
+    ("Shut V3 at 09:00 tomorrow.", "V3! tomorrow"),
+    ("Shut V3, at 09:00, tomorrow.", "V3! tomorrow, unknown tomorrow"),
+    ("Shut V3 to isolate P5, at 09:00, in an emergency", "V3! in, open up P5"),
+    ("Shut V3 at 9:00 pm", "V3! pm"),
+    ("Shut V3 at 09:00 or 10:00", "V3! or"),
+    ("Shut V3 at 09:00 shut V4", "V3! shut, V4! shut"),
+    ("Shut V3 in Orchard Way, at 09:00. only on Sunday", "V3! only"),
+    ("Close the V3 cover at 09:00", "V3! cover"),
+    ("Close up P5 at 12:00 if needed", "P5! if"),
+    ("Open V1 at 09:00 and 2", "open V1, unknown 2"),
+    ("Expose P3 (at 09:00) grind the collar off", "open up P3"),
+    ("Expose P3. When ready grind it back to P5, at 09:00.", "open up P5, open up P3"),
+  )
+  expect (step, reading(step)) == (step, expected)
+}
+
+test "a time in a valve's listed place is part of that place" {
+  network = network_file.parse(town_list + "valve,V11,J10,J30,shut,The roundabout at 12:00")
+  expect reading("Open V11 at the roundabout at 12:00{each("", " at 09:00")}", network)
+    == "open V11"
 }

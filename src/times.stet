@@ -17,7 +17,7 @@ pub fn untimed_words(network: Network, step: Str) -> List<Word> {
 fn without_times(network: Network, step: Str) -> Text {
   if not step.has(':') { return step }
   var text = ""
-  for cut in find_times(step, words.read(network, step)) {
+  for cut in find_times(network, step, words.read(network, step)) {
     text.add(step[text.size..cut.start])
     text.add(cut.mark.pad_end(cut.end - cut.start))
   }
@@ -25,12 +25,32 @@ fn without_times(network: Network, step: Str) -> Text {
   text + step[text.size..]
 }
 
-fn find_times(text: Str, step: [Word]) -> List<Cut> {
-  var cuts = List<Cut>()
-  for at in 0..step.size {
-    if starts_time(text, step[at..]) and may_lead_to_time(step[..at]) {
+fn find_times(network: Network, text: Str, step: [Word]) -> List<Cut> {
+  var cuts = List<Cut>(), at: Size = 0
+
+  // Whether the instruction has come to its names, and where it moves them if it's a command.
+  var follows_name = false, position: Position? = none
+  while at < step.size {
+    word = step[at]
+    is_time = starts_time(text, step[at..])
+    var size: Size = 1
+    if is_time and may_lead_to_time(step[..at]) {
       cuts.push(leading_time(text, step, at))
+      (size, follows_name) = (words_in_time, false)
+    } else if is_time and follows_name and not starts_next_instruction(step, at) {
+      cuts.push(trailing_time(step, at))
+      size = words_in_time
+    } else if word.is_name() or ends_command(step, at) {
+      follows_name = word.is_name()
+    } else if word.is_a(:to) or (is_verb(word) and not follows_name) {
+      position = if word.meaning is :other(:moves(moved)) { moved } else { none }
+    } else if follows_name and position is some(moved) {
+      // Like "slowly", a time can't stand inside a place, or after a word that's in the way.
+      allowed = allowed_size(network, step[at..], step[..at], moved)
+      (size, follows_name) = (max(allowed, 1), allowed > 0)
     }
+
+    at += size
   }
 
   cuts
@@ -67,4 +87,21 @@ fn leading_time(text: Str, step: [Word], at: Size) -> Cut {
 fn mark_after_stop(step: [Word], at: Size) -> Str {
   if at == 0 or step[at - 1].text != "." { return "" }
   if ends_sentence(step, at - 1) { ";" } else { "," }
+}
+
+// As the time does in "Shut V3, at 09:10 shut V4".
+fn starts_next_instruction(step: [Word], at: Size) -> Bool {
+  step[..at].last_where(word => not word.is_a(:filler)) is some(before)
+    and is_pause(before)
+    and starts_with_verb(step[at + words_in_time..])
+}
+
+// In "Flush P5, at 13:00.", the comma is only there for the time.
+fn trailing_time(step: [Word], at: Size) -> Cut {
+  is_set_off = step[at - 1].text == ","
+    and step.get(at + words_in_time)?.meaning is none | some(:other(:joins | :stop))
+  Cut {
+    start: step[if is_set_off { at - 1 } else { at }].start,
+    end: end_of(step[at + words_in_time - 1]),
+  }
 }
