@@ -2,6 +2,7 @@
 import ./network { Position }
 import ./procedure { follow }
 import ./samples { town }
+import ./sentence { Action }
 import ./wording
 
 const example = town()
@@ -21,6 +22,10 @@ const beginnings: List<Piece> = [
   allowed(""),
   allowed("First, "),
   allowed("Bad access here. "),
+  allowed("At 09:00, "),
+  allowed("Bad access in Orchard Way. At 9:05 "),
+  remark("At 9am, ", "At"),
+  remark("At 09:00 on Tuesday, ", "on"),
   only_to_open("When it's safe, ", "When"),
   only_to_open("Once ready, ", "Once"),
   only_to_open("Finally, after lunch, ", "after"),
@@ -32,6 +37,7 @@ const earlier_parts: List<Piece> = [
   allowed("first go to Weir Close and "),
   allowed("locate V5 and V6, then "),
   allowed("remove the barriers, and then "),
+  allowed("wait, then at 23:59 "),
   remark("in an emergency, ", "in"),
   remark("only then, ", "only"),
   remark("telephone control and ", "telephone"),
@@ -50,6 +56,7 @@ const additions: List<Piece> = [
   allowed(" slowly"),
   allowed(", fully"),
   allowed(" on P3"),
+  allowed(" at 09:00"),
   allowed(" in Weir Close"),
   allowed(" at high street"),
   allowed(" at High Street, outside the bank"),
@@ -63,11 +70,14 @@ const additions: List<Piece> = [
   remark(" at Orchard Way, zone boundary", "zone"),
   remark(" to 50%", "to"),
   remark(" when told", "when"),
+  remark(" at 24:00", "at"),
+  remark(" until 09:00", "until"),
 ]
 
 const purposes: List<Piece> = [
   allowed(""),
   allowed(" to isolate P3 and P4"),
+  allowed(" to isolate P3 at 0:00"),
   allowed(" to feed School Street from the east"),
   remark(" to isolate P3, in an emergency", "in"),
   remark(" to suit", "to"),
@@ -216,5 +226,48 @@ test "a pipe is closed up exactly when the same words would shut a valve" (picks
     expect doubts == [:doubt(:not_closed_up(4, word)), :doubt(:not_closed_up(5, word))]
   } else {
     expect (step, closed, doubts) == (step, [:close_up(4), :close_up(5)], [])
+  }
+}
+
+const phrases: List<Text> = [
+  " shut V3", " open V10", " close up P5", " Close", " V4", " P3", " V99", " flush", " grind",
+  " warn residents", " check", " is dry", " the", " it", " cover", " slowly", " in", " Orchard Way",
+  " in Orchard Way", " a quarter turn", " to isolate", " when", " if", " not", " tomorrow", " must",
+  " and", " then", ",", ".", ";", ":", " (",
+]
+
+fn phrases_from(picks: [u8]) -> Text {
+  picks.first_items(5).map(number => phrases[number % phrases.size]).join("")
+}
+
+fn actions_of(step: Str) -> List<Action> {
+  follow(example, step).entries.map(entry => entry.action)
+}
+
+type Surroundings { before: List<u8>, between: List<u8>, after: List<u8> }
+
+test "whatever words surround it, a time in its place changes nothing" (around: Surroundings) {
+  (before, after) = (phrases_from(around.before), phrases_from(around.after))
+  (timed, untimed) = each(
+    ("{before}; at 09:00 shut V3{after}", "{before}; shut V3{after}"),
+    ("{before}. At 09:00, Warn residents{after}", "{before}. Warn residents{after}"),
+    ("{before} then at 09:00, V4{after}", "{before} then V4{after}"),
+    ("{before}; shut V3 at 09:00 slowly{after}", "{before}; shut V3 slowly{after}"),
+  )
+  expect (timed, actions_of(timed)) == (timed, actions_of(untimed))
+}
+
+test "wherever it stands after a command's verb, a time never makes that command plain" (
+  around: Surroundings,
+) {
+  // No phrase has these names, so only this command can give the action.
+  (verb, name) = each((" shut", " V6"), (" open", " V5"), (" close up", " P6"))
+  action = actions_of(verb + name)[0]
+  start = phrases_from(around.before) + verb
+  (between, after) = (phrases_from(around.between), phrases_from(around.after))
+  (first, rest) = each((start + name + between, after), (start + between, name + after))
+  timed = "{first} at 09:00{rest}"
+  if actions_of(timed).has(action) {
+    expect (timed, actions_of(first + rest).has(action)) == (timed, true)
   }
 }

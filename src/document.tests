@@ -29,6 +29,8 @@ table Joint | text: Str {
   comma     | ", "
   then      | ", then "
   plus      | " and "
+  timed     | ". At 9:05 "
+  then_at   | ", then at 23:59, "
 }
 
 type Typed = step(Instruction, List<(Joint, Instruction)>) | numbered(Instruction) | heading | blank
@@ -122,7 +124,10 @@ fn some_line(edit rng: random.Rng) -> Typed {
     2 => :numbered(some_instruction(edit rng))
     else => :step(
       some_instruction(edit rng),
-      List.filled_by(rng.below(4), _ => (Joint.all[rng.below(5)], some_instruction(edit rng))),
+      List.filled_by(
+        rng.below(4),
+        _ => (Joint.all[rng.below(Joint.all.size)], some_instruction(edit rng)),
+      ),
     )
   }
 }
@@ -259,7 +264,8 @@ fn Model.perform(edit self, instruction: Instruction) -> Text {
     }
     :move_both(first, second, shuts) if valves.size > 0 => {
       for pick in [first, second] { @move(one_of(valves, pick), shuts) }
-      "{position_name(shuts)} V{one_of(valves, first)} and V{one_of(valves, second)} slowly"
+      ending = if first % 2 == 0 { "slowly" } else { "at 12:15" }
+      "{position_name(shuts)} V{one_of(valves, first)} and V{one_of(valves, second)} {ending}"
     }
     :cut(pick) if pipes.size > 0 => {
       pipe = one_of(pipes, pick)

@@ -76,6 +76,9 @@ test "a live pipe is flagged whatever verb acts on it, and whatever harmless one
 // Each of these goes around a second instruction.
 const joints: List<(Text, Text)> = [
   (". ", ""),
+  (". At 09:00, ", ""),
+  (", then at 09:00 ", ""),
+  (" at 09:00 and ", ", at 09:10"),
   (", ", ""),
   (" and ", ""),
   (": ", ""),
@@ -113,8 +116,16 @@ test "work on a live pipe is flagged, however it's joined to a harmless instruct
 }
 
 const lead_ins: List<Text> = [
-  " and ", ", then ", ". ", ". When ready ", " and if needed ", ". Once it's dry, ", " to ",
+  " and ",
+  ", then ",
+  ". ",
+  ". When ready ",
+  " and if needed ",
+  ". Once it's dry, ",
+  " to ",
   " to carefully ",
+  ". At 09:00, when ready ",
+  " then at 09:00 ",
 ]
 
 test "work on the pipe that a step has named is flagged, however it's put" (picks: Picks) {

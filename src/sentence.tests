@@ -564,6 +564,7 @@ test "a time before a command doesn't make it plain, or hide what follows" {
 test "a time's first letter says whether the full stop before it ends a sentence" {
   expect reading("Bad access in Orchard Way. At 09:00, shut V3.") == "shut V3"
   expect reading("Bad access in Orchard Way. at 09:00, Shut V3.") == "V3! Bad"
+  expect reading("Bad access in Orchard Way at 09:00. shut V3") == "shut V3"
   expect reading("Shut V3 in Orchard Way. At 09:10 expect calls.") == "shut V3"
   expect reading("Shut V3 in Orchard Way. at 09:10 Tuesday.") == "V3! Tuesday"
 }
@@ -584,6 +585,7 @@ test "a time may follow the names, wherever \"slowly\" may" {
     ("Shut V2 at High Street, outside the bank", ", then shut V3", "shut V2, shut V3"),
     ("Shut V3", ", shut V4", "shut V3, shut V4"),
     ("Shut V3", " and V4 at 09:10", "shut V3, shut V4"),
+    ("Shut V3 and", " V4", "shut V3, shut V4"),
     ("Open V10 a quarter turn", ".", "open V10"),
     ("Open V10", " by two turns", "open V10"),
     ("Close up P4 and P5", ".", "close up P4, close up P5"),
@@ -614,6 +616,11 @@ test "a time after the names doesn't make a command plain, or hide what's around
     ("Shut V3 in Orchard Way, at 09:00. only on Sunday", "V3! only"),
     ("Close the V3 cover at 09:00", "V3! cover"),
     ("Close up P5 at 12:00 if needed", "P5! if"),
+    ("Shut V3 and at 09:10 V4 tomorrow", "V3! tomorrow, V4! tomorrow"),
+    ("Shut V3 and at 09:00 V4 shut V3", "V3! shut, V4! shut, V3! shut"),
+    ("Shut V3 and at 09:10 W4", "shut V3, unknown W4"),
+    ("Open V1 and Mill at 09:00.", "open V1, unknown Mill"),
+    ("Shut V3 and grind at 09:00 and V4", "V3! grind, unknown grind, V4! grind"),
     ("Open V1 at 09:00 and 2", "open V1, unknown 2"),
     ("Expose P3 (at 09:00) grind the collar off", "open up P3"),
     ("Expose P3. When ready grind it back to P5, at 09:00.", "open up P5, open up P3"),

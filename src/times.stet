@@ -3,11 +3,8 @@
 // So a time can't make a command plain, or hide work from a check that looks at a word's neighbors.
 part of sentence
 
-// "At", the hour and the minutes, since a colon parts words.
-const words_in_time = 3
-
-// The bytes that a time takes up, with the marks that set it off, and what's left in their place.
-type Cut { start: Size, end: Size, mark: Str = "" }
+// The bytes that a time takes up. They become spaces, apart from the first, which becomes `mark`.
+type Cut { start: Size, end: Size, mark: u8 = ' ' }
 
 // Returns the step's words, apart from its times. Each word keeps its offset in the step.
 pub fn untimed_words(network: Network, step: Str) -> List<Word> {
@@ -16,92 +13,119 @@ pub fn untimed_words(network: Network, step: Str) -> List<Word> {
 
 fn without_times(network: Network, step: Str) -> Text {
   if not step.has(':') { return step }
-  var text = ""
-  for cut in find_times(network, step, words.read(network, step)) {
-    text.add(step[text.size..cut.start])
-    text.add(cut.mark.pad_end(cut.end - cut.start))
-  }
-
-  text + step[text.size..]
-}
-
-fn find_times(network: Network, text: Str, step: [Word]) -> List<Cut> {
-  var cuts = List<Cut>(), at: Size = 0
-
-  // Whether the instruction has come to its names, and where it moves them if it's a command.
-  var follows_name = false, position: Position? = none
-  while at < step.size {
-    word = step[at]
-    is_time = starts_time(text, step[at..])
-    var size: Size = 1
-    if is_time and may_lead_to_time(step[..at]) {
-      cuts.push(leading_time(text, step, at))
-      (size, follows_name) = (words_in_time, false)
-    } else if is_time and follows_name and not starts_next_instruction(step, at) {
-      cuts.push(trailing_time(step, at))
-      size = words_in_time
-    } else if word.is_name() or ends_command(step, at) {
-      follows_name = word.is_name()
-    } else if word.is_a(:to) or (is_verb(word) and not follows_name) {
-      position = if word.meaning is :other(:moves(moved)) { moved } else { none }
-    } else if follows_name and position is some(moved) {
-      // Like "slowly", a time can't stand inside a place, or after a word that's in the way.
-      allowed = allowed_size(network, step[at..], step[..at], moved)
-      (size, follows_name) = (max(allowed, 1), allowed > 0)
+  typed = words.read(network, step)
+  times = find_times(step, typed)
+  var cuts = List<Cut>()
+  for index, time in times {
+    if may_lead_to_time(typed[..count_before(typed, time)]) {
+      cuts.push(leading_cut(step, typed, time))
+      continue
     }
 
-    at += size
+    // A time changes how the words beside it are read, so its place is judged without it.
+    others = words.read(network, blank_out(step, copy cuts + times[index..]))
+    if is_after_names(network, others, count_before(others, time)) {
+      cuts.push(trailing_cut(others, time))
+    }
   }
 
-  cuts
+  blank_out(step, cuts)
 }
 
-fn starts_time(text: Str, rest: [Word]) -> Bool {
-  [first, hour, minutes, ..] = rest else return false
-  first.is_among("at")
-    and unicode.trim(text[end_of(first)..hour.start]).is_empty()
-    and text[end_of(hour)..minutes.start] == ":"
-    and hour.text.size <= 2
-    and hour.text.parse_digits(10) is some(0..=23)
-    and minutes.text.size == 2
-    and minutes.text.parse_digits(10) is some(0..=59)
-    and text.bytes[end_of(minutes)..] is not [':', '0'..='9', ..]
+fn blank_out(step: Str, cuts: [Cut]) -> Text {
+  var bytes = copy step.bytes
+  for cut in cuts {
+    for at in cut.start..cut.end {
+      bytes[at] = if at == cut.start { cut.mark } else { ' ' }
+    }
+  }
+
+  bytes.into_text() else panic("a cut has whole characters")
+}
+
+// Returns all that's written as a time, wherever it stands. A colon parts words, so each has three.
+fn find_times(step: Str, typed: [Word]) -> List<Cut> {
+  var times = List<Cut>()
+  for at in 2..typed.size {
+    (first, hour, minutes) = (typed[at - 2], typed[at - 1], typed[at])
+    if first.is_among("at")
+        and unicode.trim(step[end_of(first)..hour.start]).is_empty()
+        and step[end_of(hour)..minutes.start] == ":"
+        and is_clock_time(hour.text, minutes.text)
+        and step.bytes[end_of(minutes)..] is not [':', '0'..='9', ..] {
+      times.push(Cut { start: first.start, end: end_of(minutes) })
+    }
+  }
+
+  times
 }
 
 fn end_of(word: Word) -> Size { word.start + word.text.size }
+
+fn is_clock_time(hour: Str, minutes: Str) -> Bool {
+  hour.size <= 2
+    and hour.parse_digits(10) is some(0..=23)
+    and minutes.size == 2
+    and minutes.parse_digits(10) is some(0..=59)
+}
+
+fn count_before(step: [Word], time: Cut) -> Size { step.count(word => word.start < time.start) }
 
 fn may_lead_to_time(before: [Word]) -> Bool {
   last = before.last() else return true
   last.is_a(:stop) or last.is_among("then")
 }
 
-fn leading_time(text: Str, step: [Word], at: Size) -> Cut {
-  end = end_of(step[at + words_in_time - 1])
-  (marks, _) =
-    unicode.split_prefix_where(text[end..], c => c.is_space() or c is ',' | ':' | '-' | '–' | '—')
-  Cut { start: step[at].start, end: end + marks.size, mark: mark_after_stop(step, at) }
+// Whether a time that comes just before this word follows the names of its instruction.
+fn is_after_names(network: Network, step: [Word], at: Size) -> Bool {
+  last = step[..at].last_where(word => not word.is_a(:filler)) else return false
+  if last.is_name() { return true }
+
+  // In "Shut V3, at 09:10 shut V4", it belongs to the next instruction.
+  if is_pause(last) and starts_with_verb(step[at..]) { return false }
+
+  // In "Shut V3 and at 09:10 V4", the "and" doesn't end the instruction.
+  end = step[..at].find_last_where(word => not is_list_padding(word)) else return false
+  reaches_end(network, step[..if starts_with_name(step[at..]) { end + 1 } else { at }])
+}
+
+// Whether the instruction that has the last name goes on to the last word, and is plain so far if
+// it's a command.
+fn reaches_end(network: Network, step: [Word]) -> Bool {
+  name = step.find_last_where(word => word.is_name()) else return false
+  if name == step.size - 1 { return true }
+  (start, _) = clauses(step[..name + 1]).last() else panic("there's always a clause")
+  if step[start..].find_where(word => not word.is_a(:filler)) is some(head)
+      and step[start + head].meaning is :other(:moves(position)) {
+    return read_command(network, step, start + head + 1, position).0 == step.size
+  }
+
+  for at in name..step.size {
+    if ends_command(step, at) { return false }
+  }
+
+  true
 }
 
 // The word after a full stop shows whether it ends a sentence, as in "Mill St. At 09:00, shut V3".
-// Once a time is gone from there, this mark shows the same.
-fn mark_after_stop(step: [Word], at: Size) -> Str {
-  if at == 0 or step[at - 1].text != "." { return "" }
-  if ends_sentence(step, at - 1) { ";" } else { "," }
-}
+// Once a time is gone from there, a mark shows the same.
+fn leading_cut(step: Str, typed: [Word], time: Cut) -> Cut {
+  mark: u8 = match typed.find_last_where(word => word.start < time.start) {
+    some(stop) if typed[stop].text == "." => if ends_sentence(typed, stop) { ';' } else { ',' }
+    else => ' '
+  }
 
-// As the time does in "Shut V3, at 09:10 shut V4".
-fn starts_next_instruction(step: [Word], at: Size) -> Bool {
-  step[..at].last_where(word => not word.is_a(:filler)) is some(before)
-    and is_pause(before)
-    and starts_with_verb(step[at + words_in_time..])
+  (marks, _) = unicode.split_prefix_where(
+    step[time.end..],
+    c => c.is_space() or c is ',' | ':' | '-' | '–' | '—',
+  )
+  Cut { ..time, end: time.end + marks.size, mark }
 }
 
 // In "Flush P5, at 13:00.", the comma is only there for the time.
-fn trailing_time(step: [Word], at: Size) -> Cut {
-  is_set_off = step[at - 1].text == ","
-    and step.get(at + words_in_time)?.meaning is none | some(:other(:joins | :stop))
-  Cut {
-    start: step[if is_set_off { at - 1 } else { at }].start,
-    end: end_of(step[at + words_in_time - 1]),
-  }
+fn trailing_cut(others: [Word], time: Cut) -> Cut {
+  at = count_before(others, time)
+  is_set_off =
+    others[at - 1].text == "," and others.get(at)?.meaning is none | some(:other(:joins | :stop))
+  Cut { ..time, start: if is_set_off { others[at - 1].start } else { time.start } }
 }
