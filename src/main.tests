@@ -217,3 +217,88 @@ test "--print fails if a valve lets water into a pipe that's still open" with sc
       and printed.stdout.contains("!! Left open at the end: P5.\n")
   })
 }
+
+fn print_steps(steps: Str) -> CommandResult {
+  write_file("steps.txt", steps)
+  run_command("town.csv steps.txt --print")
+}
+
+// The names in the checklist's last section.
+fn left_out(printed: CommandResult) -> List<Text> {
+  section =
+    printed.stdout.cut_text("VALVES LEFT OUT OF NORMAL POSITION\n").1 else panic("it's missing")
+  section.lines().filter_map(line => Text(try line.words().first())).filter(name => name != "None")
+}
+
+test "a shutdown that runs to a timetable is printed with its times" with scenarios {
+  with_town(() => {
+    printed = print_steps("""
+      At 08:00, warn residents of Mill Lane and Weir Close.
+      At 09:00, shut V3 and V4.
+      At 09:20 confirm P5 is isolated.
+      Cut P5 at 09:30.
+      Close up P5 at 12:00.
+      Open V3 and V4 slowly at 12:15.
+      At 13:00, flush P5.
+      """)
+    expect printed.exit_code == 0 and not printed.stdout.contains("!!")
+    for rows in [
+      "Mill Lane: off at step 2, back at step 6\n",
+      "1. At 08:00, warn residents of Mill Lane and Weir Close.\n",
+      "2. At 09:00, shut V3 and V4.\n",
+      "3. At 09:20 confirm P5 is isolated.\n",
+      "4. Cut P5 at 09:30.\n          - P5 isolated by: V3, V4, V10\n",
+      "5. Close up P5 at 12:00.\n",
+      "6. Open V3 and V4 slowly at 12:15.\n",
+      "7. At 13:00, flush P5.\n          - LIVE, do not open up: P5\n",
+    ] {
+      expect printed.stdout.contains(rows)
+    }
+  })
+}
+
+test "a command with a time counts" with scenarios {
+  with_town(() => {
+    for step in [
+      "At 00:00 shut V3.",
+      "AT 23:59, SHUT V3.",
+      "Shut V3 at 9:05 slowly to isolate P5.",
+      "Shut V3 in High Street at Mill Lane at 09:00.",
+      "Warn residents, then at 09:00 shut V3.",
+    ] {
+      printed = print_steps(step)
+      expect (step, printed.exit_code, left_out(printed)) == (step, 0, ["V3"])
+      expect printed.stdout.contains("1. {step}\n")
+    }
+  })
+}
+
+test "a command is flagged if its time isn't one, or it isn't plain without it" with scenarios {
+  with_town(() => {
+    for step in [
+      "Shut V3 at 24:00.",
+      "Shut V3 at 09:60.",
+      "Shut V3 at 9:5.",
+      "Shut V3 at 9am.",
+      "Shut V3 at 9.30.",
+      "Shut V3 by 09:00.",
+      "Shut V3 until 09:00.",
+      "Shut V3 at 09:00 tomorrow.",
+      "At 09:00, shut V3 if needed.",
+      "At 09:00, close the V3 cover.",
+      "At 09:00 on Tuesday, shut V3.",
+    ] {
+      printed = print_steps(step)
+      expect (step, printed.exit_code, left_out(printed)) == (step, 1, [])
+      expect printed.stdout.contains("- Stays open: V3\n")
+    }
+  })
+}
+
+test "a flush with a time leaves its pipe closed" with scenarios {
+  with_town(() => {
+    printed = print_steps("At 13:00, flush P5.")
+    expect printed.exit_code == 0 and not printed.stdout.contains("!!")
+    expect printed.stdout.contains("- LIVE, do not open up: P5\n")
+  })
+}

@@ -1,6 +1,7 @@
 // A Session runs the view with no terminal.
 import unicode
 import ./samples { town }
+import ./checklist
 import ./document { Document }
 
 const example = town()
@@ -203,4 +204,26 @@ test "a flag's step number follows the text, even if no action changes" {
   expect desk.shows("└ Opening V3 lets water into P5, open since step 2.")
   desk.press("Wait")
   expect desk.shows("└ Opening V3 lets water into P5, open since step 3.")
+}
+
+test "times are shown as they're typed, and the draft has none" {
+  var desk = Desk()
+  desk.press("At 09:00, shut V3.\rAT 9:10, shut V4.{up}")
+  expect desk.shows("│   1. At 09:00, shut V3.") and desk.shows("│   2. AT 9:10, shut V4.")
+  expect desk.shows("After step 1") and desk.shows("Valves shut (1)") and desk.shows("│ V3  ")
+
+  desk = Desk()
+  desk.press("At 09:00, shut V3.\rAt 09:10, shut V4.{up}{reopen}")
+  expect desk.app.document.text.ends_with("V4.\n\n# Reopening\nOpen V4 slowly.\nOpen V3 slowly.")
+  expect desk.shows("Left out of normal position: none")
+    and not desk.shows("flag in")
+    and desk.app.document.procedure.flags == []
+}
+
+test "a time isn't split where its step wraps, and the words after it keep their places" {
+  step = "Wait{" a".repeat(each(0..40))}, then at 09:00 – shut V3"
+  desk = Desk(step, (80, 24))
+  sheet = checklist.write(example, desk.app.document.procedure.value, "job")
+  expect desk.shows("09:00") and sheet.contains("09:00")
+  expect desk.app.document.procedure.lines[0].words.last()?.start == step.size - 2
 }
