@@ -1,6 +1,7 @@
 # Notes
 
 ## Open questions
+- **Is it right that "Open V10 a quarter turn. Shut V6." is no longer flagged, even with no times?** "Quarter" used to stop every shutting in its step. That step has to count with times, and a time mustn't be what makes a command count, so it now counts without them too. In one sentence, as in "Open V10 a quarter turn, then shut V6", the shutting is still flagged.
 - **Should a time that's earlier than the one before it be flagged?** For now it isn't, since a job may run past midnight and no rule was given. Steps are followed in the order that they're written, so "At 10:00, shut V3 and V4." and then "At 09:00, cut P5." has no flag, though a crew that went by the clock would cut a live main.
 
 ## What must always hold
@@ -35,7 +36,7 @@
 - A time may stand within a list, as in "Shut V3 at 09:00 and at 09:10 V4", and after the names of any instruction, as in "Flush P5, at 13:00". Anywhere but in its places it's ordinary words, so these are flagged: "Shut at 09:00 V3", "First, at 09:00, shut V3", "Then, at 09:00, shut V3", "Warn residents and at 09:00 shut V3" and "Shut V3, at 09:10 shut V4".
 - A time's first letter decides whether the full stop before it ends a sentence, as any word's does. "Mill St. At 09:00" starts a new one, and "Mill St. at 09:00" doesn't.
 - A doubtful sentence takes the safer reading: a valve isn't operated and the step is flagged, and a pipe counts as opened up. That goes for an opening too. A flag can't be dismissed.
-- Even a plain command can be in doubt. A word such as "if", "or" or "not" anywhere in a step keeps all of its valves from being operated. "Half" or "partly" stops a shutting, but not an opening, and so does a word such as "after" in a step that names a pipe.
+- Even a plain command can be in doubt. A word such as "if", "or" or "not" anywhere in a step keeps all of its valves from being operated. "Half" or "partly" stops a shutting, but not an opening, and so does a word such as "after" in a step that names a pipe. The exception is an amount straight after the valves that are opened, in a sentence with no "shut" or "close".
 - A remark that takes a command back, or reorders it, is the limit of plain commands. "Shut V4. Only in an emergency." and "Shut V4 and stop at 3 turns" count as shutting V4, and "Cut P3. Open V2 first." is followed in the order that it's written.
 - A listed street's words keep their meanings, so "Shut V1 in May Road" is flagged and doesn't count. So it is with Half Moon Lane, Saw Mill Lane and "weir close".
 - A cut isn't flagged for a route through a valve whose opening didn't count. The opening is flagged, and the cut is checked against it once it's reworded.

@@ -273,6 +273,14 @@ test "a command with a time counts" with scenarios {
   })
 }
 
+test "a step may open one valve a little, and shut another at a later time" with scenarios {
+  with_town(() => {
+    printed = print_steps("Open V10 a quarter turn at 08:30. At 08:45, shut V6.")
+    expect printed.exit_code == 0 and left_out(printed) == ["V6", "V10"]
+    expect printed.stdout.contains("AFFECTED STREETS\n  None\n")
+  })
+}
+
 test "a command is flagged if its time isn't one, or it isn't plain without it" with scenarios {
   with_town(() => {
     for step in [

@@ -29,10 +29,26 @@ spec fn is_close_up(step: [Word], verb: Int) -> Bool {
 }
 
 spec fn has_no_hedge(step: [Word], position: Position) -> Bool {
-  every word in step {
+  every at, word in step {
     word.meaning is not :other(:hedges | :negates)
-      and not (word.is_a(:partly) and position == :shut)
+      and not (word.is_a(:partly) and position == :shut and not is_about_opening(step, at))
   }
+}
+
+// The word says how far to open the valves just before it, in a sentence that shuts nothing.
+spec fn is_about_opening(step: [Word], at: Int) -> Bool {
+  opaque
+  at < step.size
+    and (any name in 0..at {
+      (any verb in 0..name {
+        step[verb].is_a(:moves(:open)) and is_object(step, verb, name)
+      }) and every between in name + 1..at { may_lead_to_amount(step[between]) }
+    })
+    and every other, word in step {
+      if word.is_a(:moves(:shut)) {
+        any stop in min(other, at)..=max(other, at) { ends_sentence(step, stop) }
+      }
+    }
 }
 
 spec fn is_command(step: [Word], verb: Int, position: Position) -> Bool {
