@@ -24,12 +24,20 @@ Plain commands
 
   After the valves, only these may come before the sentence ends, or before
   "and", "then", or a comma with a known verb:
-    a word such as slowly or fully
+    a word such as slowly or fully, or a time: at 09:00
     in, at or on, with a pipe, a street or the valve's place, as listed
     a purpose, which is "to" and a known verb: to isolate P5
 
   An opening may also be partial (a quarter turn), and its sentence may
   begin with a part that starts with When, Once or After.
+
+Times
+  At 09:00, shut V3.  A time is "at" and the 24-hour clock, 00:00 to 23:59.
+  Shut V3 at 9:05.    It may begin a sentence, come straight after "then",
+                      or follow the names, wherever "slowly" may.
+
+  "At 9am", "at 9.30" and "by 09:00" aren't times. Steps are followed in
+  the order that they're written, whatever their times say.
 
 Keys
   Tab       complete a name (↑ and ↓ choose, Esc closes the list)
