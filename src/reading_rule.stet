@@ -44,11 +44,16 @@ spec fn is_about_opening(step: [Word], at: Int) -> Bool {
         step[verb].is_a(:moves(:open)) and is_object(step, verb, name)
       }) and every between in name + 1..at { may_lead_to_amount(step[between]) }
     })
-    and every other, word in step {
-      if word.is_a(:moves(:shut)) {
-        any stop in min(other, at)..=max(other, at) { ends_sentence(step, stop) }
-      }
+    and is_apart_from_shuttings(step, at, step.size)
+}
+
+// Whether a sentence ends between this word and each "shut" or "close" that comes before `end`.
+spec fn is_apart_from_shuttings(step: [Word], at: Int, end: Int) -> Bool {
+  0 <= at < step.size and end <= step.size and every verb in 0..end {
+    if step[verb].is_a(:moves(:shut)) {
+      any stop in min(verb, at)..=max(verb, at) { ends_sentence(step, stop) }
     }
+  }
 }
 
 spec fn is_command(step: [Word], verb: Int, position: Position) -> Bool {

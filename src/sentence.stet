@@ -462,6 +462,7 @@ fn Clause.use_of_object(self, position: Position, rest: [Word]) -> Use {
 // position in time. Opening a valve partly, or early, still lets water through.
 fn hedge_against(step: [Word], position: Position) -> Text? {
   claim if result is none { has_no_hedge(step, position) }
+  claim if is_bare(step) { result is none }
 
   has_pipe = names_pipe(step)
   for at, word in step {
@@ -480,6 +481,9 @@ fn hedge_against(step: [Word], position: Position) -> Text? {
 
 // As "quarter" does in "Open V10 a quarter turn. Shut V6.", where it says nothing about V6.
 fn only_limits_opening(step: [Word], at: Size) -> Bool {
+  proved require at < step.size
+  claim if result { is_about_opening(step, at) }
+
   name = step[..at].find_last_where(word => not may_lead_to_amount(word)) else return false
   verb = find_before_list(step, name) else return false
   step[name].meaning is :name(:valve(_))
@@ -494,8 +498,13 @@ fn may_lead_to_amount(word: Word) -> Bool {
 }
 
 fn sentence_has_shutting(step: [Word], at: Size) -> Bool {
+  proved require at < step.size
+  claim result or is_apart_from_shuttings(step, at, step.size)
+
   var has_shutting = false
   for other, word in step {
+    invariant has_shutting or is_apart_from_shuttings(step, at, other)
+
     if word.is_a(:moves(:shut)) { has_shutting = true }
     if not ends_sentence(step, other) { continue }
     if other > at { break }

@@ -654,3 +654,13 @@ test "a time in a valve's listed place is part of that place" {
   expect reading("Open V11 at the roundabout at 12:00{each("", " at 09:00")}", network)
     == "open V11"
 }
+
+test "in any text, the words beside a time are still the text at their places" (
+  before: Text,
+  after: Text,
+) {
+  step = before + each(" ", ". ", " V3 ", " V3, ") + "at 09:00" + each("", " – ") + after
+  for word in untimed_words(example, step) {
+    expect word.text is "," | ";" or step[word.start..].starts_with(word.text)
+  }
+}

@@ -8,15 +8,25 @@ type Cut { start: Size, end: Size, mark: u8 = ' ' }
 
 // Returns the step's words, apart from its times. Each word keeps its offset in the step.
 pub fn untimed_words(network: Network, step: Str) -> List<Word> {
+  claim result == words.read(network, without_times(network, step))
+  claim every word in result { words.is_truly_named(network, word) }
+  claim if not step.has(':') { result == words.read(network, step) }
+
   words.read(network, without_times(network, step))
 }
 
 fn without_times(network: Network, step: Str) -> Text {
+  claim loses_only_times(step, result)
+  claim if not step.has(':') { result == step }
+
   if not step.has(':') { return step }
   typed = words.read(network, step)
   times = find_times(step, typed)
   var cuts = List<Cut>()
   for index, time in times {
+    invariant every cut in cuts { is_fair_cut(step, cut) }
+
+    proof time_may_be_cut(step, time)
     if may_lead_to_time(typed[..count_before(typed, time)]) {
       cuts.push(leading_cut(step, typed, time))
       continue
@@ -25,7 +35,10 @@ fn without_times(network: Network, step: Str) -> Text {
     // A time changes how the words beside it are read, so its place is judged without it.
     others = words.read(network, blank_out(step, copy cuts + times[index..]))
     if is_after_names(network, others, count_before(others, time)) {
-      cuts.push(trailing_cut(others, time))
+      cuts.push(time)
+      if find_lone_comma(typed, time) is some(comma) {
+        cuts.push(Cut { start: comma.start, end: end_of(comma) })
+      }
     }
   }
 
@@ -33,6 +46,8 @@ fn without_times(network: Network, step: Str) -> Text {
 }
 
 fn blank_out(step: Str, cuts: [Cut]) -> Text {
+  claim if every cut in cuts { is_fair_cut(step, cut) } { loses_only_times(step, result) }
+
   var bytes = copy step.bytes
   for cut in cuts {
     for at in cut.start..cut.end {
@@ -45,11 +60,14 @@ fn blank_out(step: Str, cuts: [Cut]) -> Text {
 
 // Returns all that's written as a time, wherever it stands. A colon parts words, so each has three.
 fn find_times(step: Str, typed: [Word]) -> List<Cut> {
+  proved require every word in typed { appears_at(step, word.text, word.start) }
+  claim every time in result { time.mark == ' ' and is_time(step, time.start, time.end) }
+
   var times = List<Cut>()
   for at in 2..typed.size {
     (first, hour, minutes) = (typed[at - 2], typed[at - 1], typed[at])
-    if first.is_among("at")
-        and unicode.trim(step[end_of(first)..hour.start]).is_empty()
+    if first.text.lower_ascii() == "at"
+        and is_all_spaces(step[end_of(first)..hour.start])
         and step[end_of(hour)..minutes.start] == ":"
         and is_clock_time(hour.text, minutes.text)
         and step.bytes[end_of(minutes)..] is not [':', '0'..='9', ..] {
@@ -62,7 +80,17 @@ fn find_times(step: Str, typed: [Word]) -> List<Cut> {
 
 fn end_of(word: Word) -> Size { word.start + word.text.size }
 
+fn is_all_spaces(text: Str) -> Bool {
+  claim if result {
+    every byte in text.bytes { may_be_space(byte) }
+  }
+
+  unicode.split_prefix_where(text, c => c.is_space()).1.is_empty()
+}
+
 fn is_clock_time(hour: Str, minutes: Str) -> Bool {
+  claim result == (is_hour(hour) and are_minutes(minutes))
+
   hour.size <= 2
     and hour.parse_digits(10) is some(0..=23)
     and minutes.size == 2
@@ -110,22 +138,75 @@ fn reaches_end(network: Network, step: [Word]) -> Bool {
 // The word after a full stop shows whether it ends a sentence, as in "Mill St. At 09:00, shut V3".
 // Once a time is gone from there, a mark shows the same.
 fn leading_cut(step: Str, typed: [Word], time: Cut) -> Cut {
+  claim if is_fair_cut(step, time) { is_fair_cut(step, result) }
+
   mark: u8 = match typed.find_last_where(word => word.start < time.start) {
     some(stop) if typed[stop].text == "." => if ends_sentence(typed, stop) { ';' } else { ',' }
     else => ' '
   }
 
-  (marks, _) = unicode.split_prefix_where(
-    step[time.end..],
-    c => c.is_space() or c is ',' | ':' | '-' | '–' | '—',
-  )
-  Cut { ..time, end: time.end + marks.size, mark }
+  Cut { ..time, end: time.end + leading_pause(step[time.end..]).size, mark }
+}
+
+fn leading_pause(text: Str) -> Str {
+  claim text.starts_with(result)
+  claim every byte in result.bytes { may_be_space(byte) or byte is ',' | ':' | '-' }
+
+  unicode.split_prefix_where(text, c => c.is_space() or c is ',' | ':' | '-' | '–' | '—').0
 }
 
 // In "Flush P5, at 13:00.", the comma is only there for the time.
-fn trailing_cut(others: [Word], time: Cut) -> Cut {
-  at = count_before(others, time)
-  is_set_off =
-    others[at - 1].text == "," and others.get(at)?.meaning is none | some(:other(:joins | :stop))
-  Cut { ..time, start: if is_set_off { others[at - 1].start } else { time.start } }
+fn find_lone_comma(typed: [Word], time: Cut) -> Word? {
+  before = try typed.last_where(word => word.start < time.start)
+  after = typed.first_where(word => word.start >= time.end)
+  if before.text == "," and after?.meaning is none | some(:other(:joins | :stop)) {
+    before
+  } else {
+    none
+  }
+}
+
+// README.md's rule for what a time is, as the claims state it.
+spec fn is_time(step: [u8], start: Int, end: Int) -> Bool {
+  opaque
+  0 <= start and end <= step.size and any hour in start + 2..end {
+    step[start] is 'a' | 'A'
+      and step[start + 1] is 't' | 'T'
+      and (every at in start + 2..hour { may_be_space(step[at]) })
+      and is_hour(step[hour..max(hour, end - 3)])
+      and step[end - 3] == ':'
+      and are_minutes(step[end - 2..end])
+  }
+}
+
+spec fn is_hour(text: [u8]) -> Bool {
+  text is ['0'..='9'] | ['0' | '1', '0'..='9'] | ['2', '0'..='3']
+}
+
+spec fn are_minutes(text: [u8]) -> Bool { text is ['0'..='5', '0'..='9'] }
+
+// Any byte that isn't ASCII may be part of a space or a dash.
+spec fn may_be_space(byte: u8) -> Bool { byte <= ' ' or byte >= 128 }
+
+// Whether the byte is part of a time, or is a mark that may set one off.
+spec fn may_be_cut(step: [u8], at: Int) -> Bool {
+  0 <= at < step.size
+    and (may_be_space(step[at]) or step[at] is ',' | ':' | '-' or any start in 0..=at {
+      any end in at + 1..=step.size { is_time(step, start, end) }
+    })
+}
+
+spec fn is_fair_cut(step: [u8], cut: Cut) -> Bool {
+  cut.mark is ' ' | ',' | ';' and every at in cut.start..cut.end { may_be_cut(step, at) }
+}
+
+proof fn time_may_be_cut(step: [u8], time: Cut) {
+  require time.mark == ' ' and is_time(step, time.start, time.end)
+  claim is_fair_cut(step, time)
+}
+
+spec fn loses_only_times(step: [u8], rest: [u8]) -> Bool {
+  rest.size == step.size and every at in 0..step.size {
+    rest[at] == step[at] or (rest[at] is ' ' | ',' | ';' and may_be_cut(step, at))
+  }
 }

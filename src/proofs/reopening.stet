@@ -75,8 +75,10 @@ pub proof fn command_is_bare(
 ) {
   require valve < network.valves.size and is_ascii_name(network.valves[valve].name)
   require is_command_text(text, network.valves[valve].name, position)
-  require found == words.read(network, text)
+  require found == sentence.untimed_words(network, text)
   claim is_bare_command(found, valve, position)
+
+  prove not text.has(':') and found == words.read(network, text)
 
   end = 5 + network.valves[valve].name.size
   prove every word in found { knows_own_words(word) } by { own_words_are_understood(network, word) }
@@ -106,8 +108,10 @@ pub proof fn command_is_bare(
 
 proof fn closing_is_bare(network: Network, pipe: Size, text: Str, found: [Word]) {
   require is_closing_for(network, text, pipe) and is_ascii_name(network.pipes[pipe].name)
-  require found == words.read(network, text)
+  require found == sentence.untimed_words(network, text)
   claim is_bare_closing(found, pipe)
+
+  prove not text.has(':') and found == words.read(network, text)
 
   end = 9 + network.pipes[pipe].name.size
   prove every word in found { knows_own_words(word) } by { own_words_are_understood(network, word) }
