@@ -44,12 +44,12 @@ spec fn is_about_opening(step: [Word], at: Int) -> Bool {
         step[verb].is_a(:moves(:open)) and is_object(step, verb, name)
       }) and every between in name + 1..at { may_lead_to_amount(step[between]) }
     })
-    and is_apart_from_shuttings(step, at, step.size)
+    and is_apart_from_shuttings(step, at)
 }
 
-// Whether a sentence ends between this word and each "shut" or "close" that comes before `end`.
-spec fn is_apart_from_shuttings(step: [Word], at: Int, end: Int) -> Bool {
-  0 <= at < step.size and end <= step.size and every verb in 0..end {
+// Whether a sentence ends between this word and each "shut" or "close".
+spec fn is_apart_from_shuttings(step: [Word], at: Int) -> Bool {
+  0 <= at < step.size and every verb in 0..step.size {
     if step[verb].is_a(:moves(:shut)) {
       any stop in min(verb, at)..=max(verb, at) { ends_sentence(step, stop) }
     }

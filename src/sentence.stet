@@ -499,12 +499,10 @@ fn may_lead_to_amount(word: Word) -> Bool {
 
 fn sentence_has_shutting(step: [Word], at: Size) -> Bool {
   proved require at < step.size
-  claim result or is_apart_from_shuttings(step, at, step.size)
+  claim result or is_apart_from_shuttings(step, at)
 
   var has_shutting = false
   for other, word in step {
-    invariant has_shutting or is_apart_from_shuttings(step, at, other)
-
     if word.is_a(:moves(:shut)) { has_shutting = true }
     if not ends_sentence(step, other) { continue }
     if other > at { break }

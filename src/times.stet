@@ -26,7 +26,6 @@ fn without_times(network: Network, step: Str) -> Text {
   for index, time in times {
     invariant every cut in cuts { is_fair_cut(step, cut) }
 
-    proof time_may_be_cut(step, time)
     if may_lead_to_time(typed[..count_before(typed, time)]) {
       cuts.push(leading_cut(step, typed, time))
       continue
@@ -198,11 +197,6 @@ spec fn may_be_cut(step: [u8], at: Int) -> Bool {
 
 spec fn is_fair_cut(step: [u8], cut: Cut) -> Bool {
   cut.mark is ' ' | ',' | ';' and every at in cut.start..cut.end { may_be_cut(step, at) }
-}
-
-proof fn time_may_be_cut(step: [u8], time: Cut) {
-  require time.mark == ' ' and is_time(step, time.start, time.end)
-  claim is_fair_cut(step, time)
 }
 
 spec fn loses_only_times(step: [u8], rest: [u8]) -> Bool {
