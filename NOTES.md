@@ -31,7 +31,7 @@
 - Any other "close up" before a pipe's name is flagged and closes nothing, unless "not", "never" or "don't" forbids it. That includes "Close up the P5 valve", and one whose instruction has work in it, as "Close up P5 to drain P4" does.
 - "Test", "pressure test" and "pressure-test" are verbs like "flush". Where they may only describe a name, as in "the test main P3", it's the verb before them that counts.
 - "Check", "confirm", "ensure", "verify" or "make sure", perhaps with "that", then pipes, then "is" or "are" and "isolated" or "dry", is a check wherever it stands, as in "Shut V4 to ensure P5 is dry". It may have words such as "fully", and go on with "and P4 is dry". Each of its pipes that's live gets a cut's flag and keeps its LIVE note. The check itself opens nothing up.
-- A step is read as it would be without its times, and without the comma that sets one off. A colon or a dash after a time that begins a sentence, or follows "then", goes with it too. So the flag for "Shut V3 at 09:00 tomorrow" quotes "tomorrow".
+- A step is read as it would be without its times, so the flag for "Shut V3 at 09:00 tomorrow" quotes "tomorrow". A comma, a colon or a dash goes with a time that begins a sentence or follows "then". After the names, a comma only goes with a time that ends its part, and other marks have the effect that they have around "slowly".
 - Only spaces may part "at" from the hour, and nothing may part the colon from the digits. "At 09:00:30" and "at 09:00-09:30" aren't times.
 - A time may stand within a list, as in "Shut V3 at 09:00 and at 09:10 V4", and after the names of any instruction, as in "Flush P5, at 13:00". Anywhere but in its places it's ordinary words, so these are flagged: "Shut at 09:00 V3", "First, at 09:00, shut V3", "Then, at 09:00, shut V3", "Warn residents and at 09:00 shut V3" and "Shut V3, at 09:10 shut V4".
 - A time's first letter decides whether the full stop before it ends a sentence, as any word's does. "Mill St. At 09:00" starts a new one, and "Mill St. at 09:00" doesn't.

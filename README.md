@@ -31,6 +31,7 @@ They're a text file with a step on each line, which the editor numbers. A line t
 | Check that V2 is shut. | It operates nothing, and is flagged unless it's true. |
 | Confirm P3 is isolated. | *Check*, *confirm*, *ensure*, *verify* or *make sure*, with pipes that are *isolated* or *dry*, opens nothing up. Each pipe that's live is flagged, as if it were cut. |
 | Close up P3. | It closes the pipe up, if the command is plain. It's flagged if it isn't, or if the pipe isn't open. |
+| At 09:00, shut V2. | A [time](#times) says when. The step is read as it would be without it. |
 | Close the V2 cover. | It isn't plain, so it's flagged, and V2 doesn't count as operated. The same goes for a name that isn't listed. |
 
 src/vocabulary.stet has all the words that matter. The editor can't check a step that names nothing, such as "Remove the bolts", and it doesn't understand work that's only described after a harmless verb, as in "Flush P3 by cracking the flange" or "Leave V3 on". Nor does it notice a second main in "Go to High Street and cut the main, then flush P5" or "Cut the High Street main before flushing P5". None of these is flagged. **Write each piece of work as a step of its own, with its pipe's name.**
@@ -56,6 +57,7 @@ Work, or a verb that the editor doesn't know, still opens up the pipes in the sa
 - Each earlier part of its sentence starts with a verb that the editor knows, as in "Warn residents, then shut V3". Words such as "first" may come before that verb.
 - After the valves' names, there's nothing but the following, until the sentence ends or its next instruction begins (after "and" or "then", or after a comma with a known verb):
   - the words *slowly, fully, carefully, gently, clockwise, anticlockwise, first, next, now, finally, also, please, do, make, both, up, off, down, valve* and *valves*;
+  - a [time](#times), as in "at 09:00";
   - "in", "at" or "on" with a pipe's name, a street or that valve's place, as the network gives them;
   - a purpose, which is "to" and a verb that the editor knows, as in "to isolate P5" or "to feed School Street from the east".
 
@@ -65,6 +67,21 @@ If a command isn't plain, none of its valves is operated, and the flag quotes th
 
 **The rule has a limit.** Words inside a purpose, or in another sentence or instruction, aren't understood, beyond doubtful words such as "if", "or" and "not". So "Shut V4 to isolate P5 in an emergency" and "Shut V4. Only in an emergency." both count as shutting V4.
 
+## Times
+A time is "at", in any case, and then hours and minutes on the 24-hour clock, from 00:00 to 23:59. The hour has one or two digits, and the minutes have two. It may stand in three places.
+
+| Where | Example |
+|-|-|
+| At the start of a sentence, with or without a comma | At 09:00, shut V3. |
+| Straight after "then" | Warn residents, then at 9:05 shut V3. |
+| After the names, wherever "slowly" may | Open V3 and V4 slowly at 12:15. |
+
+There the step is read as it would be without the time, so "Shut V3 at 09:00 tomorrow" still isn't plain. The screen and the checklist show each time as you typed it. The steps that Ctrl-R drafts have none.
+
+Nothing else is a time, so "Shut V3 at 9am", "at 9.30", "at 0900", "at 24:00", "by 09:00" and "until 09:00" are all flagged.
+
+**Times aren't compared with each other.** Steps are followed in the order that they're written, so a cut at 09:00 isn't flagged for relying on a valve that the step above shuts at 10:00. Write the steps in the order of their times.
+
 ## What's proved
 These hold for any network and any text, on every call that returns. Nothing proves that the program can't panic.
 
@@ -72,7 +89,8 @@ A list is only accepted if it has a source, a pipe or a valve meets each source,
 
 **From the text to its actions**
 - Every line is read, in order, and only one that starts with `# ` is a heading. The procedure has all of each step's actions, in the order that they're written.
-- A step's words are its own text, in order. No ASCII letter is dropped, and nor is a digit, except in front of the step, where its number goes. An ASCII word is never cut in two, so V1-4 isn't taken for V1.
+- A step is read with its times blanked out, and what follows is about the text that's left. Of its ASCII, only "at" with a time from 00:00 to 23:59, a comma, a colon or a dash can be blanked. A step with no colon is read as it's typed.
+- A step's words are that text, in order. No other ASCII letter is dropped, and nor is a digit, except in front of the step, where its number goes. An ASCII word is never cut in two, so V1-4 isn't taken for V1.
 - A word that's a listed name is always recognized, and a valve is operated only if its listed name is a word of that step. A word that's taken for an unknown name is flagged.
 - A valve is operated only by a plain command, in a step with no word such as "if", "or" or "not". If a clause starts with a verb such as *shut*, each valve in the list after it is either operated or flagged. The bare commands "Shut V1." and "Open V1 slowly." always count, for any name in ASCII.
 - Any other valve that follows such a verb in its clause is flagged, or is read as a check of its position. The exceptions are a landmark, and a verb that's forbidden or only describes, as in "not shut", "or shut", "the shut" and "is shut".
@@ -87,17 +105,18 @@ A list is only accepted if it has a source, a pipe or a valve meets each source,
 - The valves that are found to be left out at the end are exactly those out of their normal positions.
 - The positions, connected pipes and streets without supply that are worked out for the caret's line follow from the steps down to that line, and are never out of date.
 - After Ctrl-R, the text that was there is unchanged, no pipe is left open and no valve is left out, provided that the names of those pipes and valves are all in ASCII.
-- The checklist has the words of every step and every flag, and names every valve that's left out. Every street that loses supply at any point, even within one step, has a line under its full name, so Mill Lane East can't stand for Mill Lane. If there's a flag, it says "DO NOT ISSUE", and `--print` doesn't exit with 0.
+- The checklist has the words of every step, with its times as they were typed, and of every flag. It names every valve that's left out. Every street that loses supply at any point, even within one step, has a line under its full name, so Mill Lane East can't stand for Mill Lane. If there's a flag, it says "DO NOT ISSUE", and `--print` doesn't exit with 0.
 - However a step is worded, a pipe whose name is one of its words, and which is live at that word, either counts as opened up or is in a LIVE note on the checklist. The pipes and valves that are found for a step's LIVE, "Stays shut" and "Stays open" notes are exactly those that the table above describes.
 - The editor quits by itself only if the text is saved, or if Ctrl-D answers the question about discarding it.
 
-**Where the proofs stop.** src/plain_rule.stet and src/reading_rule.stet state the rules for reading a step. They share the vocabulary with the code, along with the small tests of what a verb, a name or a number of turns is, of whether words are a street or a place, of whether "Close" is a verb or part of a street, and of whether a mark ends a sentence or a part. Those are only tested. The stated rule is also a little looser than the code: it lets the full stop in "St. John's Road" start a sentence, for instance. And no proof can show that the rules catch **what an English sentence tells the crew to do**, so read the checklist before you issue it.
+**Where the proofs stop.** src/plain_rule.stet and src/reading_rule.stet state the rules for reading a step. They share the vocabulary with the code, along with the small tests of what a verb, a name or a number of turns is, of which words may lead to an opening's amount, of whether words are a street or a place, of whether "Close" is a verb or part of a street, and of whether a mark ends a sentence or a part. Those are only tested. The stated rule is also a little looser than the code: it lets the full stop in "St. John's Road" start a sentence, for instance. And no proof can show that the rules catch **what an English sentence tells the crew to do**, so read the checklist before you issue it.
 
-Three things are checked at run time, and would stop the program or the key before they gave a wrong answer: that a word isn't empty, that a flag is on a step, and that an outage is recorded under its own street.
+Four things are checked at run time, and would stop the program or the key before they gave a wrong answer: that a word isn't empty, that blanking a time leaves whole characters, that a flag is on a step, and that an outage is recorded under its own street.
 
 ## What's only tested
 - The rest of reading the CSV file, including which mistake is reported.
 - Spotting an unknown name, such as V99.
+- That a time is found in each of its places and nowhere else, which marks go with it, and that blanking it has the same effect as deleting it. So "a command that isn't plain without its time isn't plain with it" is partly proved and partly tested.
 - That the other plain commands count, which word a flag quotes, and the flags for a step that doesn't name its valve or pipe, including the one for a street's main.
 - Work that's found in other ways, as in "Locate P3 and cut it" or "Flush P3 (grind the collar off)", a name that a second verb acts on, as in "Check the flow by cracking V3", and that a check is flagged unless it's true.
 - Which words make a check of pipes or a testing verb, that a "close up" that doesn't count is flagged, and the flag for a pipe that isn't open.
@@ -107,6 +126,6 @@ Three things are checked at run time, and would stop the program or the key befo
 - The order of the reopening steps, and that they add no flag.
 - The wording of flags, the route that one names, and the mark "(part)".
 - On the checklist: that the steps are in order, that a repeated step or flag is printed each time, that each flag and note is below its own step, printing the two notes on valves, the "isolated by" notes and the warning about open pipes, the order of the notes and of their names, that no name is repeated, the steps at which a street goes off and comes back, that no other street is listed, and wrapping the paragraphs to the page.
-- Drawing the screen and its lists, completion, writing the files, and keeping unsaved steps after a signal.
+- Drawing the screen, with its times and its lists, completion, writing the files, and keeping unsaved steps after a signal.
 
-One test builds commands from pieces that the rule allows or doesn't, and others hide a dangerous instruction among harmless words. Two compare the lists, the flags, the checklist with its notes, and the draft with a plain model, on generated networks of up to 59 junctions, with up to four instructions on a line. Another cuts the power during a save, and a script runs the built program on 100,000 pipes.
+One test builds commands from pieces that the rule allows or doesn't, and others hide a dangerous instruction among harmless words, or read random words with a time and without it. Two compare the lists, the flags, the checklist with its notes, and the draft with a plain model, on generated networks of up to 59 junctions, with up to four instructions on a line. Another cuts the power during a save, and a script runs the built program on 100,000 pipes.
