@@ -34,6 +34,7 @@
 - A step is read as it would be without its times, so the flag for "Shut V3 at 09:00 tomorrow" quotes "tomorrow". A comma, a colon or a dash goes with a time that begins a sentence or follows "then". After the names, a comma only goes with a time that ends its part, and other marks have the effect that they have around "slowly".
 - Only spaces may part "at" from the hour, and nothing may part the colon from the digits. "At 09:00:30" and "at 09:00-09:30" aren't times.
 - A time may stand within a list, as in "Shut V3 at 09:00 and at 09:10 V4", and after the names of any instruction, as in "Flush P5, at 13:00". Anywhere but in its places it's ordinary words, so these are flagged: "Shut at 09:00 V3", "First, at 09:00, shut V3", "Then, at 09:00, shut V3", "Warn residents and at 09:00 shut V3" and "Shut V3, at 09:10 shut V4".
+- A time may also split a place or an amount whose first words would be one by themselves, as in "Open V10 a quarter at 09:00 turn". It can't split any other, so "Shut V3 in High at 09:00 Street" is flagged.
 - A time's first letter decides whether the full stop before it ends a sentence, as any word's does. "Mill St. At 09:00" starts a new one, and "Mill St. at 09:00" doesn't.
 - A doubtful sentence takes the safer reading: a valve isn't operated and the step is flagged, and a pipe counts as opened up. That goes for an opening too. A flag can't be dismissed.
 - Even a plain command can be in doubt. A word such as "if", "or" or "not" anywhere in a step keeps all of its valves from being operated. "Half" or "partly" stops a shutting, but not an opening, and so does a word such as "after" in a step that names a pipe. The exception is an amount straight after the valves that are opened, in a sentence with no "shut" or "close".
