@@ -83,33 +83,36 @@ Nothing else is a time, so "Shut V3 at 9am", "at 9.30", "at 0900", "at 24:00", "
 **Times aren't compared with each other.** Steps are followed in the order that they're written, so a cut at 09:00 isn't flagged for relying on a valve that the step above shuts at 10:00. Write the steps in the order of their times.
 
 ## What's proved
-These hold for any network and any text, on every call that returns. Nothing proves that the program can't panic.
+These hold for any network and any text, unless the program crashes. Nothing proves that it can't.
+
+**They're about the steps as the editor reads them, which may not be as the crew does.** The editor doesn't see that "Locate V10 and open it to flush P5" opens V10, and it takes "Make sure V10 isn't shut" for a check that V10 is shut. So a procedure with no flag can still be unsafe: read the checklist before you issue it. REVIEWS.md lists the misreadings that have been found.
 
 A list is only accepted if it has a source, a pipe or a valve meets each source, and another pipe, valve or source meets each end of every normally open valve.
 
 **From the text to its actions**
 - Every line is read, in order, and only one that starts with `# ` is a heading. The procedure has all of each step's actions, in the order that they're written.
-- A step is read with its times blanked out, and what follows is about the text that's left. Of its ASCII, only "at" with a time from 00:00 to 23:59, a comma, a colon or a dash can be blanked. A step with no colon is read as it's typed.
-- A step's words are that text, in order. No other ASCII letter is dropped, and nor is a digit, except in front of the step, where its number goes. An ASCII word is never cut in two, so V1-4 isn't taken for V1.
+- A step with no colon is read as it's typed. Any other has its times blanked out first, and the rules below are about the text that's left. Blanking removes no ASCII letter or digit, except in "at" with a time from 00:00 to 23:59. It's only tested that it doesn't split a name at its dash, or end a sentence early.
+- A step's words are that text, in order. No ASCII letter is dropped, and nor is a digit, except in front of the step, where its number goes. An ASCII word is never cut in two, so V1-4 isn't taken for V1.
 - A word that's a listed name is always recognized, and a valve is operated only if its listed name is a word of that step. A word that's taken for an unknown name is flagged.
-- A valve is operated only by a plain command, in a step with no word such as "if", "or" or "not". If a clause starts with a verb such as *shut*, each valve in the list after it is either operated or flagged. The bare commands "Shut V1." and "Open V1 slowly." always count, for any name in ASCII.
-- Any other valve that follows such a verb in its clause is flagged, or is read as a check of its position. The exceptions are a landmark, and a verb that's forbidden or only describes, as in "not shut", "or shut", "the shut" and "is shut".
+- A valve is operated only by a plain command, in a step with no word such as "if", "or" or "not". If a clause starts with a verb such as *shut*, each valve that's named in the list after it is either operated or flagged. The bare commands "Shut V1." and "Open V1 slowly." always count, for any name in ASCII.
+- Any other valve that's named after such a verb in its clause is flagged, or is read as a check of its position. The exceptions are a landmark, as in "near V4", and a verb that's forbidden or only describes, as in "not shut", "or shut", "the shut" and "is shut".
 - A pipe is closed up only by a plain command that starts with "close up", in a step with no word such as "if", "or" or "not". The bare command "Close up P5." always counts, for any name in ASCII.
-- A pipe that's named counts as opened up, unless its clause starts with a verb that's known to spare it and has no word such as *cut* or *remove*, other than in a phrase such as "about the repair".
+- A pipe that's named counts as opened up, unless its clause starts with a harmless verb such as *flush*, with *shut*, *close* or "do not open", or with *open* for something else. Even then it counts if the clause has a word such as *cut* or *remove*, other than in a phrase such as "about the repair".
 
 **From the actions to what's shown**
 - A pipe that's opened up, or checked to be dry, is flagged exactly when some route of pipes and open valves joins it to a source at that point.
-- Opening a valve is flagged for exactly those open pipes that it connects to a source, and that weren't connected just before. **In a procedure with no flag, no open pipe is ever connected to a source,** even within a step.
+- Opening a valve is flagged for exactly those open pipes that it connects to a source, and that weren't connected just before. In a procedure with no flag, no pipe that counts as open is ever connected to a source, even within a step.
 - The pipes that are found to be open, at the caret's line and at the end, are exactly those that have been opened up and not closed up since.
 - A list of isolating valves is found for just those pipes that are dry where a step first opens them up. Its valves are shut there, and **while they stay shut, no other valve can let water into that pipe.**
 - The valves that are found to be left out at the end are exactly those out of their normal positions.
 - The positions, connected pipes and streets without supply that are worked out for the caret's line follow from the steps down to that line, and are never out of date.
 - After Ctrl-R, the text that was there is unchanged, no pipe is left open and no valve is left out, provided that the names of those pipes and valves are all in ASCII.
 - The checklist has the words of every step, with its times as they were typed, and of every flag. It names every valve that's left out. Every street that loses supply at any point, even within one step, has a line under its full name, so Mill Lane East can't stand for Mill Lane. If there's a flag, it says "DO NOT ISSUE", and `--print` doesn't exit with 0.
-- However a step is worded, a pipe whose name is one of its words, and which is live at that word, either counts as opened up or is in a LIVE note on the checklist. The pipes and valves that are found for a step's LIVE, "Stays shut" and "Stays open" notes are exactly those that the table above describes.
+- However a step is worded, a pipe that's live where the step names it is in a LIVE note on the checklist, unless it counts as opened up somewhere in that step. If it's dry where it's opened up, it gets neither a LIVE note nor a flag.
+- The pipes and valves that are found for a step's LIVE, "Stays shut" and "Stays open" notes are exactly those that the table above describes.
 - The editor quits by itself only if the text is saved, or if Ctrl-D answers the question about discarding it.
 
-**Where the proofs stop.** src/plain_rule.stet and src/reading_rule.stet state the rules for reading a step. They share the vocabulary with the code, along with the small tests of what a verb, a name or a number of turns is, of which words may lead to an opening's amount, of whether words are a street or a place, of whether "Close" is a verb or part of a street, and of whether a mark ends a sentence or a part. Those are only tested. The stated rule is also a little looser than the code: it lets the full stop in "St. John's Road" start a sentence, for instance. And no proof can show that the rules catch **what an English sentence tells the crew to do**, so read the checklist before you issue it.
+**Where the proofs stop.** src/plain_rule.stet and src/reading_rule.stet state the rules for reading a step. They rely on the editor's own vocabulary, and on how it recognizes a verb, a name, an opening's amount, a street, a place, and the end of a sentence or a part. Those are only tested. The stated rule is also a little looser than the code: it lets the full stop in "St. John's Road" start a sentence, for instance.
 
 Four things are checked at run time, and would stop the program or the key before they gave a wrong answer: that a word isn't empty, that blanking a time leaves whole characters, that a flag is on a step, and that an outage is recorded under its own street.
 
@@ -126,6 +129,6 @@ Four things are checked at run time, and would stop the program or the key befor
 - The order of the reopening steps, and that they add no flag.
 - The wording of flags, the route that one names, and the mark "(part)".
 - On the checklist: that the steps are in order, that a repeated step or flag is printed each time, that each flag and note is below its own step, printing the two notes on valves, the "isolated by" notes and the warning about open pipes, the order of the notes and of their names, that no name is repeated, the steps at which a street goes off and comes back, that no other street is listed, and wrapping the paragraphs to the page.
-- Drawing the screen, with its times and its lists, completion, writing the files, and keeping unsaved steps after a signal.
+- Drawing the screen, with its times and its lists, completion, reading and writing the files, and keeping unsaved steps after a signal.
 
 One test builds commands from pieces that the rule allows or doesn't, and others hide a dangerous instruction among harmless words, or read random words with a time and without it. Two compare the lists, the flags, the checklist with its notes, and the draft with a plain model, on generated networks of up to 59 junctions, with up to four instructions on a line. Another cuts the power during a save, and a script runs the built program on 100,000 pipes.
