@@ -1,7 +1,6 @@
 # Notes
 
 ## Open questions
-- **Is it right that "Open V10 a quarter turn. Shut V6." is no longer flagged, even with no times?** "Quarter" used to stop every shutting in its step. That step has to count with times, and a time mustn't be what makes a command count, so it now counts without them too. In one sentence, as in "Open V10 a quarter turn, then shut V6", the shutting is still flagged.
 - **Should a time that's earlier than the one before it be flagged?** For now it isn't, since a job may run past midnight and no rule was given. Steps are followed in the order that they're written, so "At 10:00, shut V3 and V4." and then "At 09:00, cut P5." has no flag, though a crew that went by the clock would cut a live main.
 
 ## What must always hold
