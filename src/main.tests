@@ -310,3 +310,23 @@ test "a flush with a time leaves its pipe closed" with scenarios {
     expect printed.stdout.contains("- LIVE, do not open up: P5\n")
   })
 }
+
+test "a cut that's timed before its shutting is flagged, and still followed" with scenarios {
+  with_town(() => {
+    for step in [
+      "At 09:00, cut P5.",
+      "Then, at 09:00, cut P5.",
+      "Cut P5 with the disc cutter at 09:00.",
+    ] {
+      printed = print_steps("At 10:00, shut V3 and V4.\n{step}")
+      expect (step, printed.exit_code) == (step, 1)
+      expect printed.stdout.words()
+        .list()
+        .join(" ")
+        .contains(
+          "2. {step} !! 09:00 is earlier than 10:00 in step 1. "
+            + "If midnight has passed, put \"# Next day\" above it. - P5 isolated by: V3, V4, V10"
+        )
+    }
+  })
+}

@@ -229,3 +229,15 @@ test "a time isn't split where its step wraps, and the words after it keep their
   expect desk.shows("09:00") and sheet.contains("09:00")
   expect desk.app.document.procedure.lines[0].words.last()?.start == step.size - 2
 }
+
+test "a time's flag goes as soon as the heading above it says \"Next day\"" {
+  (to_end, backspace) = ("\x1b[F", "\x7f")
+  var desk = Desk("At 23:00, shut V3 and V4.\n# Repair\nAt 00:30, cut P5.")
+  expect desk.shows("└ 00:30 is earlier than 23:00 in step 1.")
+  desk.press("{down}{to_end}{backspace.repeat(6)}Next da")
+  expect desk.shows("1 flag in")
+  desk.press("y")
+  expect desk.shows("# Next day") and not desk.shows("is earlier") and not desk.shows("flag in")
+  desk.press(backspace)
+  expect desk.shows("└ 00:30 is earlier than 23:00 in step 1.")
+}
