@@ -7,6 +7,7 @@ import ./open_pipes { OpenPipe, is_open, lists, lists_open }
 import ./progress { Progress }
 import ./sentence { Action, Doubt }
 import ./supply { Feeder, has_open_route }
+import ./timetable { runs_forward }
 import ./words { Word }
 
 pub type LineKind = blank | heading | step(number: Size)
@@ -264,6 +265,7 @@ pub fn follow(network: Network, text: Str) -> Procedure {
   claim (result.lines, result.entries) == read_lines(network, text)
   claim (result.flags, result.left_out) == examine(network, result.entries)
   claim follows_from(network, text, result)
+  claim if result.flags.size == 0 { runs_forward(result.lines) }
 
   (lines, entries) = read_lines(network, text)
   (flags, left_out) = examine(network, entries)

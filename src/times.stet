@@ -178,6 +178,34 @@ spec fn is_time(step: [u8], start: Int, end: Int) -> Bool {
   }
 }
 
+// Whether this colon is in a time that has to be found: one with plain spaces in it, and an ASCII
+// space or mark, or nothing, on each side. It mustn't run on, as "at 09:00-09:30" does.
+pub spec fn has_time_around(step: [u8], colon: Int) -> Bool {
+  opaque
+  end = colon + 3
+  (any start in 0..colon {
+    is_time(step, start, end)
+      and (every at in start..end { ' ' <= step[at] < 128 })
+      and is_edge(step, start - 1)
+  })
+    and is_edge(step, end)
+    and (step.get(end) == ' ' or step.get(end + 1) is not some('0'..='9'))
+}
+
+spec fn is_edge(step: [u8], at: Int) -> Bool {
+  if step.get(at) is some(byte) { byte < 128 and not words.is_letter_or_digit(byte) } else { true }
+}
+
+// How long after midnight the time with this colon is.
+pub spec fn minutes_around(step: [u8], colon: Int) -> Int {
+  hours = 10 * digit_at(step, colon - 2) + digit_at(step, colon - 1)
+  60 * hours + 10 * digit_at(step, colon + 1) + digit_at(step, colon + 2)
+}
+
+spec fn digit_at(step: [u8], at: Int) -> Int {
+  if step.get(at) is some(byte) and byte.is_digit() { Int(byte) - '0' } else { 0 }
+}
+
 spec fn is_hour(text: [u8]) -> Bool {
   text is ['0'..='9'] | ['0' | '1', '0'..='9'] | ['2', '0'..='3']
 }

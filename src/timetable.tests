@@ -1,0 +1,77 @@
+import ./procedure { follow }
+import ./samples { town }
+import ./wording
+
+const example = town()
+
+// Each of these goes around "at" and its time.
+const places: List<(Text, Text)> = [
+  ("", ", wait."),
+  ("Then, ", ", wait."),
+  ("Shut V3 ", "."),
+  ("Shut ", " V3."),
+  ("Cut P3 with the disc cutter ", ";"),
+  ("Call control (", ")"),
+  ("Wait—", "—for the van."),
+  ("Wait.", ".Go."),
+  ("Say \"", "\","),
+  ("Meet ", ", 20 m away."),
+]
+
+const near_misses: List<Text> = [
+  "by 00:00", "at 24:00", "at 0:60", "at 0:0", "at 0.30", "at 0:00am", "at 00:00:30",
+  "at 00:00-00:30", "at 00:00–00:30", "flat 0:00", "at0:00", "at 000:00",
+]
+
+type Hour = Int where 0 <= it < 24
+type Minute = Int where 0 <= it < 60
+type Written { hour: Hour, minute: Minute, is_padded: Bool, place: u8, near_miss: u8 }
+type Typed = step(List<Written>) | next_day | heading | blank
+
+fn Written.clock(self) -> Text {
+  "{@hour.zero_pad(if @is_padded { 2 } else { 1 })}:{@minute.zero_pad(2)}"
+}
+
+fn Written.among_words(self) -> Text {
+  (before, after) = places[@place % places.size]
+  at = ["at ", "At  ", "AT\u{a0}"][@place % 3]
+  "{before}{at}{@clock()}{after} {near_misses[@near_miss % near_misses.size]}. "
+}
+
+test "just the times that go backward are flagged, wherever they stand" (lines: List<Typed>) {
+  var text = "", step = 0, today = List<(Written, Int)>(), expected = List<(Int, Text)>()
+  for line, typed in lines.first_items(12) {
+    match typed {
+      :step(times) => {
+        step += 1
+        for time in times.first_items(3) {
+          if today.last() is some((last, since))
+              and (time.hour, time.minute) < (last.hour, last.minute) {
+            expected.push((line, "{time.clock()} is earlier than {last.clock()} in step {since}"))
+          }
+
+          today.push((time, step))
+          text.add(time.among_words())
+        }
+
+        text.add("Next day.\n")
+      }
+      :next_day => {
+        today.clear()
+        text.add(" #  next DAY at 23:59\n")
+      }
+      :heading => text.add("# At 12:00, or the next day\n")
+      :blank => text.add("\n")
+    }
+  }
+
+  followed = follow(example, text)
+  flags = followed.flags.map(
+    flag => (
+      Int(flag.line),
+      Text(wording.problem(example, followed.lines, flag.problem).cut('.').0),
+    )
+  )
+  expect flags.filter(flag => flag.1.contains("is earlier")) == expected
+  expect flags.map(flag => flag.0).is_sorted()
+}
