@@ -1,7 +1,7 @@
 # Notes
 
 ## Open questions
-- **Should a time that's earlier than the one before it be flagged?** For now it isn't, since a job may run past midnight and no rule was given. Steps are followed in the order that they're written, so "At 10:00, shut V3 and V4." and then "At 09:00, cut P5." has no flag, though a crew that went by the clock would cut a live main.
+None.
 
 ## What must always hold
 1. A step that opens up a pipe is flagged while any open route connects that pipe to a source.
@@ -17,6 +17,7 @@
 11. While the valves in an "isolated by" note stay shut, no other valve can let water into that pipe.
 12. A command that isn't plain without its time isn't plain with it.
 13. The screen and the checklist show each time as it was typed.
+14. In a procedure with no flag, no time is earlier than one written before it, unless a "Next day" heading stands between them.
 
 ## Other rules
 - Water runs either way through every pipe and open valve. Pressure, one-way valves and water that's left in a pipe aren't modeled.
@@ -32,7 +33,8 @@
 - "Check", "confirm", "ensure", "verify" or "make sure", perhaps with "that", then pipes, then "is" or "are" and "isolated" or "dry", is a check wherever it stands, as in "Shut V4 to ensure P5 is dry". It may have words such as "fully", and go on with "and P4 is dry". Each of its pipes that's live gets a cut's flag and keeps its LIVE note. The check itself opens nothing up.
 - A step is read as it would be without its times, so the flag for "Shut V3 at 09:00 tomorrow" quotes "tomorrow". A comma, a colon or a dash goes with a time that begins a sentence or follows "then". After the names, a comma only goes with a time that ends its part, and other marks have the effect that they have around "slowly".
 - Only spaces may part "at" from the hour, and nothing may part the colon from the digits. "At 09:00:30" and "at 09:00-09:30" aren't times.
-- A time may stand within a list, as in "Shut V3 at 09:00 and at 09:10 V4", and after the names of any instruction, as in "Flush P5, at 13:00". Anywhere but in its places it's ordinary words, so these are flagged: "Shut at 09:00 V3", "First, at 09:00, shut V3", "Then, at 09:00, shut V3", "Warn residents and at 09:00 shut V3" and "Shut V3, at 09:10 shut V4".
+- A time is compared even where a mark joins it to a word, as in "At 09:00—cut P5", or it's part of a valve's listed place. A step's flags for its times come before its others.
+- A time may stand within a list, as in "Shut V3 at 09:00 and at 09:10 V4", and after the names of any instruction, as in "Flush P5, at 13:00". Anywhere but in its places it's still compared, but is read as ordinary words, so these are flagged: "Shut at 09:00 V3", "First, at 09:00, shut V3", "Then, at 09:00, shut V3", "Warn residents and at 09:00 shut V3" and "Shut V3, at 09:10 shut V4".
 - A time may also split a place or an amount whose first words would be one by themselves, as in "Open V10 a quarter at 09:00 turn". It can't split any other, so "Shut V3 in High at 09:00 Street" is flagged.
 - A time's first letter decides whether the full stop before it ends a sentence, as any word's does. "Mill St. At 09:00" starts a new one, and "Mill St. at 09:00" doesn't.
 - A doubtful sentence takes the safer reading: a valve isn't operated and the step is flagged, and a pipe counts as opened up. That goes for an opening too. A flag can't be dismissed.

@@ -80,7 +80,13 @@ There the step is read as it would be without the time, so "Shut V3 at 09:00 tom
 
 Nothing else is a time, so "Shut V3 at 9am", "at 9.30", "at 0900", "at 24:00", "by 09:00" and "until 09:00" are all flagged.
 
-**Times aren't compared with each other.** Steps are followed in the order that they're written, so a cut at 09:00 isn't flagged for relying on a valve that the step above shuts at 10:00. Write the steps in the order of their times.
+**A time that's earlier than the one just before it is flagged,** within a step too. Equal times are fine. For this alone, a time counts wherever it stands in a step. Steps are still followed in the order that they're written, and a flagged step's commands still count.
+
+If a job runs past midnight, a heading that begins "Next day", in any case, starts the comparing afresh. Other headings, and times in headings, have no effect.
+
+    At 23:00, shut V3 and V4.
+    # Next day
+    At 00:30, cut P5.
 
 ## What's proved
 These hold for any network and any text, unless the program crashes. Nothing proves that it can't.
@@ -102,6 +108,7 @@ A list is only accepted if it has a source, a pipe or a valve meets each source,
 **From the actions to what's shown**
 - A pipe that's opened up, or checked to be dry, is flagged exactly when some route of pipes and open valves joins it to a source at that point.
 - Opening a valve is flagged for exactly those open pipes that it connects to a source, and that weren't connected just before. In a procedure with no flag, no pipe that counts as open is ever connected to a source, even within a step.
+- In a procedure with no flag, no time is earlier than one written before it, unless a "Next day" heading stands between them. That covers each time that has ordinary spaces in it and ASCII beside it, unless a mark and a digit come straight after it. Finding the others is only tested.
 - The pipes that are found to be open, at the caret's line and at the end, are exactly those that have been opened up and not closed up since.
 - A list of isolating valves is found for just those pipes that are dry where a step first opens them up. Its valves are shut there, and **while they stay shut, no other valve can let water into that pipe.**
 - The valves that are found to be left out at the end are exactly those out of their normal positions.
@@ -119,7 +126,8 @@ Four things are checked at run time, and would stop the program or the key befor
 ## What's only tested
 - The rest of reading the CSV file, including which mistake is reported.
 - Spotting an unknown name, such as V99.
-- That a time is found in each of its places and nowhere else, which marks go with it, and that blanking it has the same effect as deleting it. So "a command that isn't plain without its time isn't plain with it" is partly proved and partly tested.
+- That a time is blanked in each of its places and nowhere else, which marks go with it, and that blanking it has the same effect as deleting it. So "a command that isn't plain without its time isn't plain with it" is partly proved and partly tested.
+- That just the times that go backward are flagged, and that "Next day" removes such a flag.
 - That the other plain commands count, which word a flag quotes, and the flags for a step that doesn't name its valve or pipe, including the one for a street's main.
 - Work that's found in other ways, as in "Locate P3 and cut it" or "Flush P3 (grind the collar off)", a name that a second verb acts on, as in "Check the flow by cracking V3", and that a check is flagged unless it's true.
 - Which words make a check of pipes or a testing verb, that a "close up" that doesn't count is flagged, and the flag for a pipe that isn't open.

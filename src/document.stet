@@ -2,7 +2,7 @@
 import extra/tui { Editor }
 import ./network { Network }
 import ./open_pipes
-import ./procedure { Procedure, examine, follow, follows_from, read_lines }
+import ./procedure { Procedure, all_flags, examine, follow, follows_from, read_lines }
 import ./situation { Situation, at_line }
 
 // The whole state is copied for each key, so what's large is Frozen.
@@ -17,7 +17,8 @@ pub type Document {
   // What's shown is never out of date.
   claim @text == @editor.text()
   claim (@procedure.lines, @procedure.entries) == read_lines(@network.value, @text)
-  claim (@procedure.flags, @procedure.left_out) == examine(@network.value, @procedure.entries)
+  claim (@procedure.entry_flags, @procedure.left_out) == examine(@network.value, @procedure.entries)
+  claim @procedure.flags == all_flags(@procedure.lines, @procedure.entry_flags)
   claim follows_from(@network.value, @text, @procedure.value)
   claim @caret_line == @editor.before_cursor.count("\n")
   claim @situation.value == at_line(@network.value, @procedure.entries, @caret_line)
@@ -58,13 +59,14 @@ pub fn Document.change(edit self, apply: fn(edit Editor)) {
 fn follow_again(network: Network, text: Str, earlier: Procedure) -> Procedure {
   (lines, entries) = read_lines(network, text)
   left_open = open_pipes.after(entries)
-  (flags, left_out) = if entries == earlier.entries {
-    (copy earlier.flags, copy earlier.left_out)
+  (entry_flags, left_out) = if entries == earlier.entries {
+    (copy earlier.entry_flags, copy earlier.left_out)
   } else {
     examine(network, entries)
   }
 
-  Procedure { lines, entries, flags, left_out, left_open }
+  flags = all_flags(lines, entry_flags)
+  Procedure { lines, entries, flags, entry_flags, left_out, left_open }
 }
 
 // The part of the caret's line that's before the caret.

@@ -33,7 +33,12 @@ table Joint | text: Str {
   then_at   | ", then at 23:59, "
 }
 
-type Typed = step(Instruction, List<(Joint, Instruction)>) | numbered(Instruction) | heading | blank
+type Typed =
+  | step(Instruction, List<(Joint, Instruction)>)
+  | numbered(Instruction)
+  | heading
+  | next_day
+  | blank
 
 // A street's time without supply, by the numbers of the steps.
 type Loss { off_at: Size, back_at: Size?, is_whole: Bool }
@@ -46,6 +51,8 @@ type Model {
   losses: Map<Size, Loss> = Map(),
   // Each open pipe, with the step at which it became open.
   open_since: Map<Size, Size> = Map(),
+  // The day's last time so far, as it was typed.
+  time: Text? = none,
   // The latest line's flags, as far as `gist` keeps them.
   flags: List<Text> = [],
   // The links that the latest line names, in order, and those that it cuts or operates.
@@ -119,7 +126,7 @@ fn some_instruction(edit rng: random.Rng) -> Instruction {
 
 fn some_line(edit rng: random.Rng) -> Typed {
   match rng.below(10) {
-    0 => :heading
+    0 => if rng.below(2) == 0 { :heading } else { :next_day }
     1 => :blank
     2 => :numbered(some_instruction(edit rng))
     else => :step(
@@ -311,13 +318,18 @@ fn Model.perform(edit self, instruction: Instruction) -> Text {
 }
 
 const heading_text = "Shut V1 and cut P0"
+const next_day_text = "Next day, Friday"
 
 // Carries out the line, and returns its text.
 fn Model.follow(edit self, line: Typed) -> Text {
   (@flags, @named, @worked_on, @named_wet, @isolations) = ([], [], [], [], [])
   if line is :step(..) | :numbered(_) { @step_count += 1 }
-  match line {
+  typed = match line {
     :heading => "# {heading_text}"
+    :next_day => {
+      @time = none
+      "# {next_day_text}"
+    }
     :blank => " "
     :numbered(instruction) => " 7) {@perform(instruction)}."
     :step(first, others) => {
@@ -326,6 +338,24 @@ fn Model.follow(edit self, line: Typed) -> Text {
       text
     }
   }
+
+  @flags = gist(@compare_times(typed)) + @flags
+  typed
+}
+
+// Only a time has a colon in it, and times of one length sort as text does.
+fn Model.compare_times(edit self, line: Str) -> List<Text> {
+  var flags = List<Text>()
+  for word in line.words().filter(word => word.has(':')) {
+    time = word.trim_chars(ascii_set(",;."))
+    if @time is some(before) and time.pad_start(5, '0') < before.pad_start(5, '0') {
+      flags.push("{time} is earlier")
+    }
+
+    @time = time
+  }
+
+  flags
 }
 
 // The first three words of each flag, which say what it's about, or all of one about letting water
@@ -377,7 +407,11 @@ fn items_between(sheet: Str, heading: Str, next: Str) -> List<Text> {
 
 // Returns a printed step's notes from the first reminder on, without a heading that follows them.
 fn reminders_in(step: Str) -> List<Text> {
-  notes = step.cut_text(" {heading_text}").0.split_text(" - ").map(note => Text(note))
+  notes = step
+    .cut_text(" {heading_text}").0
+    .cut_text(" {next_day_text}").0
+    .split_text(" - ")
+    .map(note => Text(note))
   first = notes.find_where(
     note => note.starts_with("LIVE") or note.starts_with("Stays") or note.contains("isolated by")
   )

@@ -35,6 +35,8 @@ Times
   At 09:00, shut V3.  A time is "at" and the 24-hour clock, 00:00 to 23:59.
   Shut V3 at 9:05.    It may begin a sentence, come straight after "then",
                       or follow the names, wherever "slowly" may.
+  # Next day          A time that's earlier than the one before it is
+                      flagged, unless this heading stands between them.
 
   "At 9am", "at 9.30" and "by 09:00" aren't times. Steps are followed in
   the order that they're written, whatever their times say.

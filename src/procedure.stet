@@ -5,9 +5,9 @@ import unicode
 import ./network { Network, Position, has_key }
 import ./open_pipes { OpenPipe, is_open, lists, lists_open }
 import ./progress { Progress }
-import ./sentence { Action, Doubt }
+import ./sentence { Action, Doubt, Time }
 import ./supply { Feeder, has_open_route }
-import ./timetable { runs_forward }
+import ./timetable { TimeOnLine, runs_forward }
 import ./words { Word }
 
 pub type LineKind = blank | heading | step(number: Size)
@@ -38,6 +38,8 @@ pub type Problem =
   | lets_water_in(Size, OpenPipe)
   // The step closes up this pipe, which isn't open.
   | not_open(Size)
+  // This time is earlier than the one that's written just before it.
+  | earlier_time(Time, TimeOnLine)
   | doubt(Doubt)
 
 pub data Flag { line: Size, problem: Problem }
@@ -46,6 +48,8 @@ pub data Procedure {
   lines: List<Line>,
   entries: List<Entry>,
   flags: List<Flag>,
+  // Those of the flags that depend only on the entries.
+  entry_flags: List<Flag>,
   // The valves that are out of their normal positions at the end.
   left_out: List<Size>,
   left_open: List<OpenPipe>,
@@ -263,17 +267,28 @@ pub spec fn follows_from(network: Network, text: [u8], procedure: Procedure) -> 
 
 pub fn follow(network: Network, text: Str) -> Procedure {
   claim (result.lines, result.entries) == read_lines(network, text)
-  claim (result.flags, result.left_out) == examine(network, result.entries)
+  claim (result.entry_flags, result.left_out) == examine(network, result.entries)
+  claim result.flags == all_flags(result.lines, result.entry_flags)
   claim follows_from(network, text, result)
   claim if result.flags.size == 0 { runs_forward(result.lines) }
 
   (lines, entries) = read_lines(network, text)
-  (flags, left_out) = examine(network, entries)
+  (entry_flags, left_out) = examine(network, entries)
+  flags = all_flags(lines, entry_flags)
   left_open = open_pipes.after(entries)
-  Procedure { lines, entries, flags, left_out, left_open }
+  Procedure { lines, entries, flags, entry_flags, left_out, left_open }
 }
 
-// Returns the flags, and the valves that are left out of their normal positions.
+// Adds the flags for times, in the order of the lines.
+pub fn all_flags(lines: [Line], entry_flags: [Flag]) -> List<Flag> {
+  claim every flag in entry_flags { result.has(flag) }
+  claim every flag in result { entry_flags.has(flag) or flag.problem is :earlier_time(..) }
+  claim if result.size == 0 { runs_forward(lines) }
+
+  (timetable.find_flags(lines) + entry_flags).sorted_by(flag => flag.line)
+}
+
+// Returns the entries' flags, and the valves that are left out of their normal positions.
 pub fn examine(network: Network, entries: [Entry]) -> (List<Flag>, List<Size>) {
   claim flags_live_pipes(network, entries, entries.size, result.0)
   claim flags_floods(network, entries, entries.size, result.0)

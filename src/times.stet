@@ -3,6 +3,9 @@
 // So a time can't make a command plain, or hide work from a check that looks at a word's neighbors.
 part of sentence
 
+// `start` and `end` are offsets in the step, and take in the "at". `text` is the rest, as typed.
+pub data Time { start: Size, end: Size, text: Text, minutes: Int }
+
 // The bytes that a time takes up. They become spaces, apart from the first, which becomes `mark`.
 type Cut { start: Size, end: Size, mark: u8 = ' ' }
 
@@ -57,20 +60,16 @@ fn blank_out(step: Str, cuts: [Cut]) -> Text {
   bytes.into_text() else panic("a cut has whole characters")
 }
 
-// Returns all that's written as a time, wherever it stands. A colon parts words, so each has three.
+// Returns the times that are whole words, wherever they stand. A colon parts words, so each has
+// three.
 fn find_times(step: Str, typed: [Word]) -> List<Cut> {
-  proved require every word in typed { appears_at(step, word.text, word.start) }
   claim every time in result { time.mark == ' ' and is_time(step, time.start, time.end) }
 
   var times = List<Cut>()
   for at in 2..typed.size {
-    (first, hour, minutes) = (typed[at - 2], typed[at - 1], typed[at])
-    if first.text.lower_ascii() == "at"
-        and is_all_spaces(step[end_of(first)..hour.start])
-        and step[end_of(hour)..minutes.start] == ":"
-        and is_clock_time(hour.text, minutes.text)
-        and step.bytes[end_of(minutes)..] is not [':', '0'..='9', ..] {
-      times.push(Cut { start: first.start, end: end_of(minutes) })
+    time = time_around(step, end_of(typed[at - 1])) else continue
+    if time.start == typed[at - 2].start and time.end == end_of(typed[at]) {
+      times.push(Cut { start: time.start, end: time.end })
     }
   }
 
@@ -79,21 +78,55 @@ fn find_times(step: Str, typed: [Word]) -> List<Cut> {
 
 fn end_of(word: Word) -> Size { word.start + word.text.size }
 
-fn is_all_spaces(text: Str) -> Bool {
-  claim if result {
-    every byte in text.bytes { may_be_space(byte) }
+// Returns the time that has its colon at this offset, if there is one.
+pub fn time_around(step: Str, colon: Size) -> Time? {
+  claim if has_time_around(step, colon) { result is not none }
+  claim if result is some(time) {
+    is_time(step, time.start, time.end) and time.minutes == minutes_around(step, colon)
   }
 
-  unicode.split_prefix_where(text, c => c.is_space()).1.is_empty()
+  end = colon + 3
+  if colon < 2 or end > step.size or step[colon] != ':' { return none }
+  hour = if step[colon - 2].is_digit() { colon - 2 } else { colon - 1 }
+  minutes = try minutes_after_midnight(step.bytes[hour..colon], step.bytes[colon + 1..end])
+  start = try find_final_at(step[..hour])
+  if runs_on(step.bytes[end..]) { return none }
+  Time { start, end, text: step[hour..end], minutes }
 }
 
-fn is_clock_time(hour: Str, minutes: Str) -> Bool {
-  claim result == (is_hour(hour) and are_minutes(minutes))
+// Returns where the word "at" starts, if the text ends with it and some spaces.
+fn find_final_at(text: Str) -> Size? {
+  end = without_final_spaces(text).size
+  start = try Size.of(end - 2)
+  is_found = end < text.size
+    and text.bytes[start..end] is ['a' | 'A', 't' | 'T']
+    and text.get(start - 1) is not some('a'..='z' | 'A'..='Z' | '0'..='9')
+  if is_found { start } else { none }
+}
 
-  hour.size <= 2
-    and hour.parse_digits(10) is some(0..=23)
-    and minutes.size == 2
-    and minutes.parse_digits(10) is some(0..=59)
+fn without_final_spaces(text: Str) -> Str {
+  claim text.starts_with(result) and every byte in text.bytes[result.size..] { may_be_space(byte) }
+  claim result.size == 0 or result[result.size - 1] != ' '
+
+  unicode.split_suffix_where(text, c => c.is_space()).0
+}
+
+fn minutes_after_midnight(hour: [u8], minutes: [u8]) -> Int? {
+  claim (result is not none) == (is_hour(hour) and are_minutes(minutes))
+  claim if result is some(total) {
+    total == 60 * two_digits_at(hour, hour.size - 2) + two_digits_at(minutes, 0)
+  }
+
+  if hour.size > 2 or minutes.size != 2 { return none }
+  (hours, past) = (try hour.parse_digits(10), try minutes.parse_digits(10))
+  if hours < 24 and past < 60 { 60 * hours + past } else { none }
+}
+
+// Whether this goes on from the minutes before it, as in "9:00am", "09:00:30" and "09:00-09:30".
+fn runs_on(rest: [u8]) -> Bool {
+  (next, size) = rest.decode_char(0) else return false
+  next is 'a'..='z' | 'A'..='Z' | '0'..='9'
+    or ((next == ':' or not words.is_separator(next)) and rest.get(size) is some('0'..='9'))
 }
 
 fn count_before(step: [Word], time: Cut) -> Size { step.count(word => word.start < time.start) }
@@ -185,6 +218,7 @@ pub spec fn has_time_around(step: [u8], colon: Int) -> Bool {
   end = colon + 3
   (any start in 0..colon {
     is_time(step, start, end)
+      and step.get(start + 2) == ' '
       and (every at in start..end { ' ' <= step[at] < 128 })
       and is_edge(step, start - 1)
   })
@@ -198,8 +232,11 @@ spec fn is_edge(step: [u8], at: Int) -> Bool {
 
 // How long after midnight the time with this colon is.
 pub spec fn minutes_around(step: [u8], colon: Int) -> Int {
-  hours = 10 * digit_at(step, colon - 2) + digit_at(step, colon - 1)
-  60 * hours + 10 * digit_at(step, colon + 1) + digit_at(step, colon + 2)
+  60 * two_digits_at(step, colon - 2) + two_digits_at(step, colon + 1)
+}
+
+spec fn two_digits_at(step: [u8], at: Int) -> Int {
+  10 * digit_at(step, at) + digit_at(step, at + 1)
 }
 
 spec fn digit_at(step: [u8], at: Int) -> Int {

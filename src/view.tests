@@ -182,6 +182,7 @@ test "F1 opens and closes the help" {
   expect desk.shows("Writing steps") and desk.shows("Only a plain command operates a valve.")
   desk.press(down.repeat(20))
   expect desk.shows("At 09:00, shut V3.") and desk.shows("Shut V3 at 9:05.")
+  expect desk.shows("# Next day")
   desk.press("\x1bOPWait")
   expect desk.shows("1. Wait")
 }

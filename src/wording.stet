@@ -19,6 +19,9 @@ pub fn problem(network: Network, lines: [Line], problem: Problem) -> Text {
       "Opening {network.valves[valve].name} lets water into {pipe}, open since step {since}."
     }
     :not_open(pipe) => "{network.pipes[pipe].name} isn't open at this step."
+    :earlier_time(time, before) =>
+      "{time.text} is earlier than {before.time.text} in step {lines[before.line].step_number()}. "
+        + "If midnight has passed, put \"# Next day\" above it."
     :doubt(doubt) => explain(network, doubt)
   }
 }

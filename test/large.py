@@ -36,6 +36,7 @@ def write_steps():
     with open("steps.txt", "w") as file:
         for job in range(1, JOBS + 1):
             pipe = job * 997
+            file.write("# Next day\n")
             file.write(f"Shut V{pipe}a\nAt 09:00, shut V{pipe}b\nCut P{pipe} at 09:30\n")
             file.write(f"Close up P{pipe}, then open V{pipe}a and V{pipe}b\n")
 
@@ -75,6 +76,16 @@ def check_notes():
     assert [sheet.count(note) for note in notes] == [FLUSHES - 1, 1, FLUSHES - 1]
 
 
+def check_times():
+    """Every second step goes back in time."""
+    with open("times.txt", "w") as file:
+        file.write("At 10:00, flush P1\nFlush P2 at 9:00\n" * (FLUSHES // 2))
+    command = [os.environ["PROGRAM"], "city.csv", "times.txt", "--print"]
+    printed = subprocess.run(command, capture_output=True, text=True, timeout=60)
+    assert printed.returncode == 1
+    assert printed.stdout.count("!! 9:00 is earlier than 10:00") == FLUSHES // 2
+
+
 def check_editor():
     keyboard, terminal = pty.openpty()
     fcntl.ioctl(terminal, termios.TIOCSWINSZ, struct.pack("4H", 40, 120, 0, 0))
@@ -111,4 +122,5 @@ write_steps()
 check_checklist()
 check_notes()
 check_open_pipes()
+check_times()
 check_editor()
