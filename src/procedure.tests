@@ -327,3 +327,51 @@ test "only a \"Next day\" heading starts the comparing afresh" {
   expect flags_of("{shutting}\n{each("# Repair", "# The next day", "Next day.")}\n{cutting}")
     == [goes_back(3, "00:30", "23:00", 1)]
 }
+
+const name_the_valve = "Name the valve. Nothing counts as operated without its name."
+
+test "an opening has to name its valve, even beside a dry pipe" {
+  step = each(
+    "Reopen them to flush P5.",
+    "Locate V10 and open it slowly to flush P5.",
+    "Open both slowly to refill P5.",
+    "Open the boundary sluice to flush P5.",
+    "Locate V4 on P5 and wind it back.",
+    "Open VIO to flush P5.",
+    "Open the P5 sluice.",
+    "Open the main sluice to flush P5.",
+    "Flush P5, locate V10 and wind it back.",
+  )
+  expect (step, flags_of("{cut}\n{step}")) == (step, ["3: {name_the_valve}"])
+}
+
+test "work on a pipe, or opening a hydrant or a road, needs no valve's name" {
+  step = each(
+    "Open up P5.",
+    "Open up the main at P5.",
+    "Open the Mill Lane main (P5).",
+    "Open up the existing cast iron main P5.",
+    "Open up the damaged section of P5.",
+    "Open up 2 m of the old P5.",
+    "Afterwards open up P5.",
+    "Cut P5 open.",
+    "Break open the joint on P5.",
+    "P5 can now be opened up.",
+    "When P5 is open, inspect the lining.",
+    "Open the hydrant to drain P5.",
+    "Drain P5 by opening the hydrant.",
+    "Reopen Mill Lane above P5.",
+  )
+  expect (step, flags_after_isolating(step)) == (step, [])
+}
+
+test "\"it\" may be a pipe in a step that names a valve" {
+  step = each(
+    "Shut V3 and V4 to isolate P5, then cut it.",
+    "Shut V3 and V4 to isolate P5, then drain it.",
+    "Shut V3 and V4 on P5, then cut a length out of it.",
+    "Shut V3 and V4, expose P5 and grind it through.",
+    "Shut V3 and V4, then cut into P5 near V4 and lift it out.",
+  )
+  expect (step, flags_of(step)) == (step, [])
+}
