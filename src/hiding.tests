@@ -211,3 +211,59 @@ test "work on a street's main is flagged, whatever else its step names" (scene: 
   flags = follow(network, if scene.in_capitals { step.upper_ascii() } else { step }).flags
   expect (step, flags.any(flag => flag.problem == :doubt(:no_pipe_named))) == (step, true)
 }
+
+// A purpose or a place may go at each "_".
+const unnamed_openings: List<Text> = [
+  "_ reopen them_",
+  "Open_",
+  "Open both_ slowly_",
+  "Open up the NOUN_",
+  "_ open the Mill Lane NOUN_",
+  "Open NOUN_, then wait_",
+  "Afterwards_ open them_",
+  "Start opening them_",
+  "The NOUN_ has to be opened_",
+  "Warn residents_: open it_",
+  "Locate V10_ and open it_",
+  "Locate V4_ and VERB it back_",
+  "Go to V4_. When ready VERB it_. Call control_",
+  "Locate V4_ and remove the cap to VERB it_",
+  "Open V2_ and the Mill Lane NOUN_",
+]
+
+const before_pipe: List<Text> = [
+  "to flush",
+  "to refill",
+  "to drain",
+  "to cut",
+  "to VERB",
+  "to test a section of",
+  "for",
+  "so as to fill",
+  "so water reaches",
+  "after flushing",
+  "after the repair to",
+  "on",
+  "at",
+  "in",
+  "near",
+  "next to",
+  "behind",
+  "off",
+  "upstream of",
+  "at the end of",
+  "feeding",
+  "that feeds",
+]
+
+test "an opening with no valve's name is flagged, wherever a pipe is mentioned" (picks: Picks) {
+  pieces = each(unnamed_openings).split('_').map(piece => Text(piece))
+  gap = 1 + picks.opener % (pieces.size - 1)
+  pipe = pick(["P5", "pipe P5", "the old main P5", "P4 and P5", "the main"], picks.object)
+  mention = each("", " {pick(before_pipe, picks.link)} {pipe}")
+  word = unknown_verb(picks.letters)
+  step = "{pieces[..gap].join("")}{mention}{pieces[gap..].join("")}"
+    .replace("NOUN", word)
+    .replace("VERB", word)
+  expect (step, problems_in(step, picks.in_capitals).has(:doubt(:no_valve_named))) == (step, true)
+}
