@@ -18,6 +18,7 @@ None.
 12. A command that isn't plain without its time isn't plain with it.
 13. The screen and the checklist show each time as it was typed.
 14. In a procedure with no flag, no time is earlier than one written before it, unless a "Next day" heading stands between them.
+15. An opening that's flagged for not naming its valve is still flagged when a purpose or a place mentions a pipe.
 
 ## Other rules
 - Water runs either way through every pipe and open valve. Pressure, one-way valves and water that's left in a pipe aren't modeled.
@@ -53,6 +54,8 @@ None.
 - Case doesn't matter in a street or a place, except in "Close", but its commas do. After a list of valves, the place may be that of any of them.
 - A partial opening is given by a word such as "halfway" or "slightly", or in turns, and leaves the valve counted as open. A percentage is flagged.
 - A valve after "near", "beside", "opposite" or "between" is a landmark, so "Shut the valve near V4" names no valve and is flagged.
+- An opening with no valve's name only passes if what it opens is a pipe, a piece of one such as "a section of P5", or a part of the site such as a hydrant. "Open the P5 sluice" and "Open up the joint on P5" are flagged "Name the valve".
+- In a step that names a valve, an unknown verb with "it" or "them" is flagged "Name the valve", unless an instruction since that valve's has a named pipe for its object. So "Shut V4, expose P5 and grind it" is work on P5, and "Shut V4 to isolate P5, then grind it" is flagged. Known work, as in "cut it", passes in both.
 - A word is flagged as an unknown name if it starts as a listed name does (V99 or V 3), or stands where a name belongs. The road A38 isn't. An item with no name is flagged too, as in "Open V2 and the Mill Lane sluice".
 - A number that's typed before a step, as in "3." or "3)", is ignored, and the checklist has the editor's own number. A heading is printed, but never checked.
 - The reopening is added at the end, wherever the caret is. It closes up each open pipe, even if no valve is left out, and then undoes the latest move first. It adds no flag.

@@ -28,6 +28,7 @@ They're a text file with a step on each line, which the editor numbers. A line t
 | Cut P3. | *Cut*, *drill*, *open up*, or any verb that the editor doesn't know, opens up the pipe. |
 | Flush P3. | *Flush*, *test*, *pressure test*, *isolate*, *locate*, *warn* and a few others don't, unless another verb leads to the pipe. |
 | Cut the High Street main. | It doesn't name its pipe, so it's flagged, even if another instruction in the step names one. |
+| Reopen them to flush P3. | It doesn't name its valve, so it's flagged, even though it mentions a pipe. |
 | Check that V2 is shut. | It operates nothing, and is flagged unless it's true. |
 | Confirm P3 is isolated. | *Check*, *confirm*, *ensure*, *verify* or *make sure*, with pipes that are *isolated* or *dry*, opens nothing up. Each pipe that's live is flagged, as if it were cut. |
 | Close up P3. | It closes the pipe up, if the command is plain. It's flagged if it isn't, or if the pipe isn't open. |

@@ -228,7 +228,9 @@ const unnamed_openings: List<Text> = [
   "Locate V4_ and VERB it back_",
   "Go to V4_. When ready VERB it_. Call control_",
   "Locate V4_ and remove the cap to VERB it_",
+  "Locate V4,_, and VERB it",
   "Open V2_ and the Mill Lane NOUN_",
+  "Open V2,_, then the Mill Lane NOUN",
 ]
 
 const before_pipe: List<Text> = [
@@ -254,6 +256,7 @@ const before_pipe: List<Text> = [
   "at the end of",
   "feeding",
   "that feeds",
+  "through",
 ]
 
 test "an opening with no valve's name is flagged, wherever a pipe is mentioned" (picks: Picks) {

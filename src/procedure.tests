@@ -338,7 +338,10 @@ test "an opening has to name its valve, even beside a dry pipe" {
     "Open the boundary sluice to flush P5.",
     "Locate V4 on P5 and wind it back.",
     "Open VIO to flush P5.",
+    "Locate V4, off P5, and wind it.",
+    "Open V2 to flush the main and the Mill Lane sluice.",
     "Open the P5 sluice.",
+    "Open the Mill Lane sluice off P5.",
     "Open the main sluice to flush P5.",
     "Flush P5, locate V10 and wind it back.",
   )

@@ -6,6 +6,7 @@
 part closing_up
 part dry_check
 part leads
+part objects
 part plain
 part plain_rule
 part reading_rule
@@ -640,25 +641,30 @@ fn is_comma(step: [Word], at: Int) -> Bool {
 
 // As in "Locate V10 and wind it back".
 fn Clause.refers_to_valve(self) -> Bool {
-  @is_instruction()
-    and has_role(@words, :refers_back)
-    and names_valve(@step)
-    and not names_valve(@words)
-    and not names_pipe(@step)
+  if not @is_instruction() or not names_valve(@step) or names_valve(@words) { return false }
+  for at, word in @words {
+    if word.is_a(:refers_back) and not @stands_for_pipe(at) { return true }
+  }
+
+  false
 }
 
-// Returns the name before a clause that has no verb and only goes on with its list, as in "Open V2
+// Returns the word before a clause that has no verb and only goes on with its list, as in "Open V2
 // and the Mill Lane sluice".
-fn Clause.listed_after(self) -> Asset? {
+fn Clause.item_before(self) -> Word? {
   if not has_role(@words.first_items(1), :article) { return none }
   before = @step[..@start]
   if not has_role(before.last_items(1), :joins) { return none }
-  item = try before.last_where(word => word.meaning is not :other(:joins | :filler))
-  if item.meaning is :name(asset) { asset } else { none }
+  before.last_where(word => word.meaning is not :other(:joins | :filler))
+}
+
+fn Clause.listed_after(self) -> Asset? {
+  if @item_before()?.meaning is some(:name(asset)) { asset } else { none }
 }
 
 fn Clause.is_unnamed_object(self) -> Bool {
-  (@listed_after() is some(:valve(_)) or (@listed_after() is not none and @follows_close_up()))
+  is_listed = @listed_after() is some(item) and (item is :valve(_) or @follows_close_up())
+  (is_listed or @resumes_opening())
     and speaks_of_a_position(@step[..@start])
     and not @is_about_site()
 }
@@ -670,14 +676,13 @@ fn Clause.lacks_valve(self) -> Bool {
   if @names_own_valve() or @has_unknown_name() { return false }
   says_valve = has_role(@words, :about_valves)
   match @kind {
-    :command(position, _) => {
-      is_about_pipe = names_pipe(@words) or has_role(@words, :about_pipes)
-      says_valve or if is_about_pipe { position == :shut } else { not @is_about_site() }
-    }
+    :command(:open, _) => says_valve or not @opens_pipe_or_site()
+    :command(:shut, _) =>
+      says_valve or @words.any(word => is_pipe_word(word)) or not @is_about_site()
     :prohibition => false
     :look | :harmless => says_valve and speaks_of_a_position(@words)
     :unknown if @refers_to_valve() or @is_unnamed_object() => true
-    :unknown => says_valve or (speaks_of_a_position(@words) and not names_pipe(@words))
+    :unknown => says_valve or @may_move_other_than_pipe()
   }
 }
 

@@ -81,6 +81,16 @@ pub const before_name = "in at on by from via over above under below that whethe
 // In "grind through P3", it's the word before one of these that says what's done.
 pub const particles = "through along around into out"
 
+// These also end a verb's object, as in "Open the sluice behind P5".
+pub const other_links = "off behind beyond past alongside across against toward towards onto "
+  + "outside inside within nearest where which with without so as"
+
+// "A section of P5" is still a pipe.
+pub const pieces_of_pipe = "section sections length lengths piece part stretch run rest all "
+  + "end top crown joint joints collar flange m mm metre metres meter meters"
+
+pub const conditions = "if when once after"
+
 // After a name, these say that something is to be done to it.
 pub const obligations = "must should shall need needs"
 
