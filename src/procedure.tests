@@ -378,3 +378,41 @@ test "\"it\" may be a pipe in a step that names a valve" {
   )
   expect (step, flags_of(step)) == (step, [])
 }
+
+const p3_is_live = "P3 is still live, fed through V2, V1 from Hilltop Reservoir."
+
+fn not_operated(valve: Str) -> Text {
+  "{valve} doesn't count as operated. Write \"Shut {valve}\" or \"Open {valve}\"."
+}
+
+test "after a cut, a pipe with no verb of its own doesn't borrow a harmless one" {
+  step = each(
+    "Cut P5 and inspect it, then do P3.",
+    "Cut P5 and call control, then P3.",
+    "Cut P5. Inspect it, then do P3.",
+  )
+  expect (step, flags_after_isolating(step)) == (step, ["2: {p3_is_live}"])
+  expect left_open_of("Shut V3 and V4.\n{step}") == ["P5", "P3"]
+}
+
+test "after a command, a valve with no verb of its own is flagged, and isn't operated" {
+  (step, flag, moved) = each(
+    ("Open V6 and tag it, then do V10.", not_operated("V10"), ""),
+    ("Shut V3 and tag it, then V4.", not_operated("V4"), "V3"),
+    ("Shut V3 and V4 and tag them, then do the P5 valve.", Text(name_the_valve), "V3 V4"),
+  )
+  expect (step, flags_of(step), left_out_of(step).join(" ")) == (step, ["1: {flag}"], moved)
+}
+
+test "a name still shares the verb of a command, of a plain list, or of a harmless step" {
+  text = each(
+    "Flush P3, then P5.",
+    "Flush P3, then P5, then shut V3.",
+    "Shut V3, then V4.",
+    "Shut V6. Shut V3, then V4 to isolate P3.",
+    "Shut V3 and tag it, then tag V4.",
+    "Shut V3 and V4.\nCut P5, then inspect P3 and P7.",
+    "Shut V3 and V4.\nCut P5 and inspect it, then do P4 near V3.",
+  )
+  expect (text, flags_of(text)) == (text, [])
+}
