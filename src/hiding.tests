@@ -270,3 +270,37 @@ test "an opening with no valve's name is flagged, wherever a pipe is mentioned" 
     .replace("VERB", word)
   expect (step, problems_in(step, picks.in_capitals).has(:doubt(:no_valve_named))) == (step, true)
 }
+
+const first_jobs: List<Text> = ["Cut P5", "Shut V6", "Open V1 slowly", "Grind through P4"]
+
+const second_jobs: List<Text> = [
+  " and tag it",
+  ". Call control",
+  " and inspect P2",
+  ", then check V3 is shut",
+  " and wait near V1",
+  ". Shut V6 to isolate P8",
+  ". Shut V6 on P8",
+]
+
+const verbless_links: List<Text> = [
+  ", then ",
+  " then do ",
+  " and do ",
+  ", do ",
+  ", and then also ",
+  ", then at 09:00 do ",
+  ", now do ",
+]
+
+test "a harmless instruction doesn't hide the name that the work goes on to" (
+  picks: Picks,
+  second: u8,
+) {
+  start =
+    pick(first_jobs, picks.opener) + pick(second_jobs, second) + pick(verbless_links, picks.link)
+  pipes = pick(["P3", "the main P3", "P4 and P3", "P4 as far as P3", "P4 near P3"], picks.object)
+  expect_flag_for_p3(start + pipes, picks.in_capitals)
+  valves = pick(["V4", "the valve V4", "both V3 and V4", "P4 and V4"], picks.object)
+  expect_flag_for_v4(start + valves, picks.in_capitals)
+}

@@ -143,6 +143,30 @@ spec fn is_commanded(step: [Word], name: Int) -> Bool {
   }
 }
 
+// Once a step has operated a valve or opened up a pipe, each name before `end` that has no verb is
+// opened up or flagged.
+spec fn borrows_no_verb(step: [Word], found: [Finding], end: Int) -> Bool {
+  every name in 0..min(end, step.size) {
+    if has_no_verb(step, name) and any earlier in found {
+      earlier.at < name and earlier.action is :move(..) | :open_up(_)
+    } {
+      any finding in found {
+        finding.at == name and finding.action is :open_up(_) | :doubt(_)
+      }
+    }
+  }
+}
+
+// The name is in a list that follows "then" or "do", and doesn't go on from a command's own list.
+spec fn has_no_verb(step: [Word], name: Int) -> Bool {
+  opaque
+  0 <= name < step.size and not is_commanded(step, name) and any lead in 0..name {
+    step[lead].meaning is :other(:joins | :filler)
+      and step[lead].is_among(vocabulary.in_place_of_verb)
+      and is_object(step, lead, name)
+  }
+}
+
 // The valve is a landmark, or else the verb is forbidden ("not shut", "or shut") or only says how
 // something stands ("the shut valve", "is shut").
 spec fn is_excused(step: [Word], verb: Int, name: Int) -> Bool {

@@ -97,6 +97,7 @@ pub fn findings(network: Network, step: [Word]) -> List<Finding> {
     may_pass_over(step, at) or any finding in result { finding.at == at }
   }
 
+  claim borrows_no_verb(step, result, step.size)
   claim if is_bare(step) { is_just_the_command(step, result) }
   claim if step.size == 0 { result.size == 0 }
 

@@ -91,6 +91,9 @@ pub const pieces_of_pipe = "section sections length lengths piece part stretch r
 
 pub const conditions = "if when once after"
 
+// These say to do the same again, as in "then do P3".
+pub const in_place_of_verb = "then do"
+
 // After a name, these say that something is to be done to it.
 pub const obligations = "must should shall need needs"
 
