@@ -47,6 +47,7 @@ None.
 - A sentence ends at a full stop, ";" or "!", but not at the full stop in "Mill St., then" or "Mill St. tomorrow". Its parts end at a comma, "and", "&" or "then", unless that's between two names or in a valve's place.
 - A colon, a dash or a bracket doesn't end a part, but the words after it are also checked as an instruction, unless they start with a name or a number. That can only add a flag, as it does to "Flush P3 (grind the collar off)" and "Flush P3: shut it". A remark there gets the safer reading, so "Flush P3 (High Street)" is flagged too while P3 is live. A flag can also come from a name that starts an instruction of its own, as in "Don't shut V3, V4 must be closed".
 - A harmless verb doesn't cover a name that another verb leads to. In "Check the flow by cracking V3" the valve is flagged, and in "Leave V10 shut while you grind through P3" the pipe counts as opened up. A word such as "at", "of" or "until" may lead to a name, and any word that the editor doesn't know is taken for a verb.
+- Once a step has operated a valve or opened up a pipe, a name with only "then" or "do" for its verb doesn't belong to an earlier purpose, place, landmark, check or prohibition either. So "Shut V3 to isolate P4, then P5" opens up P5. A command's own list still goes on, as in "Shut V3, then V4".
 - Other unknown words after a harmless verb aren't flagged, as in "Flush P3 by cracking the flange" and "Leave V3 on". The checklist's notes state the facts instead.
 - An instruction with an unknown verb or with work in it, and no pipe of its own, opens up every pipe in its step, as in "Expose P3 and cut it back to P5". "Take a sample" doesn't, and nor does "if needed" when a comma sets it off.
 - An instruction that names a listed street, and would be flagged "Name the pipe" as a step of its own, is flagged so whatever else its step names. That holds even if the street is that of the step's pipe. A street also counts as named in "High Street's main", and where a comma sets it off, as in "In High Street, cut the main". The words before a colon, a dash or a bracket are an instruction too, and so are those before "and P5".

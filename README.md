@@ -27,6 +27,7 @@ They're a text file with a step on each line, which the editor numbers. A line t
 | Shut V2 and V3. | *Shut*, *close*, *open* and *reopen* operate the valves that are listed straight after them, if the command is plain. |
 | Cut P3. | *Cut*, *drill*, *open up*, or any verb that the editor doesn't know, opens up the pipe. |
 | Flush P3. | *Flush*, *test*, *pressure test*, *isolate*, *locate*, *warn* and a few others don't, unless another verb leads to the pipe. |
+| Cut P5 and inspect it, then do P3. | Once a step has operated a valve or opened up a pipe, a name with only *then* or *do* for its verb doesn't borrow a harmless one. A pipe is opened up, and a valve is flagged. |
 | Cut the High Street main. | It doesn't name its pipe, so it's flagged, even if another instruction in the step names one. |
 | Reopen them to flush P3. | It doesn't name its valve, so it's flagged, even though it mentions a pipe. |
 | Check that V2 is shut. | It operates nothing, and is flagged unless it's true. |
@@ -105,6 +106,7 @@ A list is only accepted if it has a source, a pipe or a valve meets each source,
 - Any other valve that's named after such a verb in its clause is flagged, or is read as a check of its position. The exceptions are a landmark, as in "near V4", and a verb that's forbidden or only describes, as in "not shut", "or shut", "the shut" and "is shut".
 - A pipe is closed up only by a plain command that starts with "close up", in a step with no word such as "if", "or" or "not". The bare command "Close up P5." always counts, for any name in ASCII.
 - A pipe that's named counts as opened up, unless its clause starts with a harmless verb such as *flush*, with *shut*, *close* or "do not open", or with *open* for something else. Even then it counts if the clause has a word such as *cut* or *remove*, other than in a phrase such as "about the repair".
+- Once a step has operated a valve or opened up a pipe, each pipe in a list straight after "then" or "do" counts as opened up, and each valve there is flagged, unless the list goes on from a command's own.
 
 **From the actions to what's shown**
 - A pipe that's opened up, or checked to be dry, is flagged exactly when some route of pipes and open valves joins it to a source at that point.

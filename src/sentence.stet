@@ -115,6 +115,7 @@ pub fn findings(network: Network, step: [Word]) -> List<Finding> {
     }
 
     invariant are_accounted_for(step, found, if index == 0 { 0 } else { spans[index - 1].1 + 1 })
+    invariant borrows_no_verb(step, found, if index == 0 { 0 } else { spans[index - 1].1 + 1 })
 
     clause = Clause.new(step, start, end, in_the_way.get(start))
     for at in start..end {
@@ -124,12 +125,14 @@ pub fn findings(network: Network, step: [Word]) -> List<Finding> {
       }
 
       invariant are_accounted_for(step, found, at)
+      invariant borrows_no_verb(step, found, at)
 
-      use = clause.use_of(at - start)
+      use = clause.use_of(at - start, has_work_before(found, at))
       prove if is_bare(step) and at == bare_name(step) {
         start == 0 and is_bare(clause.words) and clause.in_the_way is none
       }
 
+      proof verbless_name_is_in_its_clause(step, start, end, at)
       proof use_is_fair(network, step, start, end, in_the_way, at, use)
       if action_for(step[at], use) is some(action) {
         prove may_give(network, step, at, action)
@@ -139,10 +142,11 @@ pub fn findings(network: Network, step: [Word]) -> List<Finding> {
 
     prove end == step.size or may_pass_over(step, end)
     prove if is_bare(step) { clause.is_bare_or_empty() }
-    for action in clause.implied_actions(network) {
+    for action in clause.implied_actions(network, has_work_before(found, end)) {
       invariant every finding in found { finding.at <= end }
       invariant if is_bare(step) { is_just_the_command(step, found) }
       invariant are_accounted_for(step, found, end + 1)
+      invariant borrows_no_verb(step, found, end + 1)
 
       prove may_give(network, step, end, action)
       found.push(Finding { at: end, action })
@@ -152,8 +156,13 @@ pub fn findings(network: Network, step: [Word]) -> List<Finding> {
   found
 }
 
+// Whether the step has operated a valve or opened up a pipe before this word.
+fn has_work_before(found: [Finding], at: Size) -> Bool {
+  found.any(finding => finding.at < at and finding.action is :move(..) | :open_up(_))
+}
+
 // Returns what the clause does to a valve or a pipe that it doesn't name.
-fn Clause.implied_actions(self, network: Network) -> List<Action> {
+fn Clause.implied_actions(self, network: Network, follows_work: Bool) -> List<Action> {
   claim every action in result {
     action is :doubt(_) | :open_up(_) and is_named_in(@step, action)
   }
@@ -163,7 +172,9 @@ fn Clause.implied_actions(self, network: Network) -> List<Action> {
 
   var actions = @doubtful_closings()
   asides = @asides()
-  if @lacks_valve() or asides.any(aside => aside.lacks_valve()) {
+  if @lacks_valve()
+      or asides.any(aside => aside.lacks_valve())
+      or (follows_work and @verbless_part(@words.size) is some(rest) and rest.lacks_valve()) {
     actions.push(:doubt(:no_valve_named))
   }
 
@@ -411,7 +422,7 @@ fn Clause.has_unknown_purpose(self) -> Bool {
 
 fn Clause.may_have_work(self) -> Bool { has_role(@words, :may_work) or @has_unknown_purpose() }
 
-fn Clause.use_of(self, at: Size) -> Use {
+fn Clause.use_of(self, at: Size, follows_work: Bool) -> Use {
   claim if is_bare(@step) and is_bare_move(@words) and at == 1 and @in_the_way is none {
     result is :operates(position) and @words[0].is_a(:moves(position))
   }
@@ -421,10 +432,15 @@ fn Clause.use_of(self, at: Size) -> Use {
   }
 
   claim is_use_of(@words, @step, @in_the_way is not none, at, result)
+  claim if follows_work and is_verbless_in(@words, at) { is_work_or_doubt(@words[at], result) }
 
+  stands_alone = follows_work and @words[at].is_name() and @lacks_verb(at)
   match @words[at].meaning {
-    :name(:valve(_)) => @use_of_valve(at)
-    :name(:pipe(_)) if @opens_up_pipe(at) => :opens_up
+    :name(:valve(_)) => match @use_of_valve(at) {
+      :mentions | :confirms(_) if stands_alone => :unclear
+      use => use
+    }
+    :name(:pipe(_)) if stands_alone or @opens_up_pipe(at) => :opens_up
     :name(:pipe(_)) if @closes_up_pipe(at) => :closes_up
     :name(:pipe(_)) if is_checked_dry(@words, at) => :confirms_dry
     else => :mentions

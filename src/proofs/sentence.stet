@@ -54,6 +54,25 @@ spec fn is_use_of(words: [Word], step: [Word], is_blocked: Bool, at: Int, use: U
   }
 }
 
+spec fn is_verbless_in(words: [Word], name: Int) -> Bool {
+  0 <= name < words.size and has_no_command(words, name) and any lead in 0..name {
+    words[lead].is_among(vocabulary.in_place_of_verb) and is_object(words, lead, name)
+  }
+}
+
+spec fn is_work_or_doubt(word: Word, use: Use) -> Bool {
+  match word.meaning {
+    :name(:pipe(_)) => use is :opens_up
+    :name(:valve(_)) => use is :unclear | :blocked_by(_) | :hedged_by(_)
+    else => true
+  }
+}
+
+proof fn verbless_name_is_in_its_clause(step: [Word], start: Int, end: Int, at: Int) {
+  require is_clause(step, start, end) and start <= at < end
+  claim if has_no_verb(step, at) { is_verbless_in(step[start..end], at - start) }
+}
+
 spec fn is_in_closing(words: [Word], name: Int) -> Bool {
   any verb in 0..name {
     is_head(words, 0, verb)
