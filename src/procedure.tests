@@ -416,3 +416,24 @@ test "a name still shares the verb of a command, of a plain list, or of a harmle
   )
   expect (text, flags_of(text)) == (text, [])
 }
+
+test "a comma doesn't hide work that begins with a condition" {
+  (step, flag) = each(
+    ("Expose P3, if cracked take it out.", p3_is_live),
+    ("Expose P3, once exposed grind it through.", p3_is_live),
+    ("Expose P3. When ready grind it through, then call control.", p3_is_live),
+    ("Locate V10. When ready wind it back, then call control.", name_the_valve),
+  )
+  expect (step, flags_of(step)) == (step, ["1: {flag}"])
+}
+
+test "a condition isn't work unless it has \"it\" or \"them\" after its second word" {
+  step = each(
+    "Flush P3, if needed.",
+    "When it is safe, flush P3.",
+    "Finally when it is safe, flush P3.",
+    "Once control agrees, open V10 to feed P9.",
+    "Before using it, flush P3.",
+  )
+  expect (step, flags_of(step)) == (step, [])
+}
