@@ -304,3 +304,18 @@ test "a harmless instruction doesn't hide the name that the work goes on to" (
   valves = pick(["V4", "the valve V4", "both V3 and V4", "P4 and V4"], picks.object)
   expect_flag_for_v4(start + valves, picks.in_capitals)
 }
+
+const endings: List<Text> = ["", ".", ", then call control", " then wait", ", call control"]
+
+test "work that begins with a condition is checked as it is in a sentence of its own" (
+  picks: Picks,
+  ending: u8,
+) {
+  first = each("Expose P3", "Locate V10", "Locate V4 on P5")
+  condition = pick(["if cracked", "when", "once it is dry", "now after lunch"], picks.opener)
+  object = pick(["it", "them back", "a hole in it", "it back to P4"], picks.object)
+  work = "{condition} {unknown_verb(picks.letters)} {object}"
+  alone = problems_in("{first}. {work}.", picks.in_capitals)
+  step = joined(first, picks.link, work) + pick(endings, ending)
+  expect alone != [] and (step, problems_in(step, picks.in_capitals)) == (step, alone)
+}
