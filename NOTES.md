@@ -50,6 +50,7 @@ None.
 - Once a step has operated a valve or opened up a pipe, a name with only "then" or "do" for its verb doesn't belong to an earlier purpose, place, landmark, check or prohibition either. So "Shut V3 to isolate P4, then P5" opens up P5. A command's own list still goes on, as in "Shut V3, then V4".
 - Other unknown words after a harmless verb aren't flagged, as in "Flush P3 by cracking the flange" and "Leave V3 on". The checklist's notes state the facts instead.
 - An instruction with an unknown verb or with work in it, and no pipe of its own, opens up every pipe in its step, as in "Expose P3 and cut it back to P5". "Take a sample" doesn't, and nor does "if needed" when a comma sets it off.
+- The rule for a condition with "it" or "them" also holds after a colon, a dash or a bracket, up to the end of the part. So "Flush P3 (if needed) until it runs clear" opens up P3. Words such as "finally" before the condition aren't counted.
 - An instruction that names a listed street, and would be flagged "Name the pipe" as a step of its own, is flagged so whatever else its step names. That holds even if the street is that of the step's pipe. A street also counts as named in "High Street's main", and where a comma sets it off, as in "In High Street, cut the main". The words before a colon, a dash or a bracket are an instruction too, and so are those before "and P5".
 - "Do not open V10" only covers a later *shut* or *open* that follows "or" or "nor". So "Never open V10: shut boundary valve V4" is flagged.
 - Case doesn't matter in a street or a place, except in "Close", but its commas do. After a list of valves, the place may be that of any of them.

@@ -38,6 +38,8 @@ They're a text file with a step on each line, which the editor numbers. A line t
 
 src/vocabulary.stet has all the words that matter. The editor can't check a step that names nothing, such as "Remove the bolts", and it doesn't understand work that's only described after a harmless verb, as in "Flush P3 by cracking the flange" or "Leave V3 on". Nor does it notice a second main in "Go to High Street and cut the main, then flush P5" or "Cut the High Street main before flushing P5". None of these is flagged. **Write each piece of work as a step of its own, with its pipe's name.**
 
+A part that begins with "if", "when", "once" or "after", and has "it" or "them" later than its second word, is checked as it would be in a sentence of its own. So "Expose P3, if cracked take it out" opens up P3, and "When it is safe, flush P3" doesn't. **That rule has a limit, since a condition can't always be told from work.** "Expose P3, if cracked take the collar off" isn't flagged, and the harmless "Once control approves it, flush P3" is.
+
 Since it may not understand a step, the checklist states the facts about what the step names, in notes below it. A note isn't a flag, and doesn't change the exit code.
 
 | Note | What it lists |

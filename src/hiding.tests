@@ -317,5 +317,12 @@ test "work that begins with a condition is checked as it is in a sentence of its
   work = "{condition} {unknown_verb(picks.letters)} {object}"
   alone = problems_in("{first}. {work}.", picks.in_capitals)
   step = joined(first, picks.link, work) + pick(endings, ending)
-  expect alone != [] and (step, problems_in(step, picks.in_capitals)) == (step, alone)
+  var problems = problems_in(step, picks.in_capitals)
+
+  // These marks don't end a part, so the words after them may put its valve in doubt too.
+  if [": ", " - ", "(", "["].any(mark => step.contains(mark)) {
+    problems.retain(problem => problem is not :doubt(:not_operated(_)))
+  }
+
+  expect alone != [] and (step, problems) == (step, alone)
 }

@@ -640,11 +640,15 @@ fn Clause.is_about_site(self) -> Bool {
   site == 0 or (site == object.size - 1 and is_street_name)
 }
 
-// "If it's dry" and "after the repair" say when, and don't tell the crew to do anything. But "When
-// ready grind it" has no other clause for them to say it of.
+// "If it is dry" and "after the repair" say when, and don't tell the crew to do anything. But "if
+// cracked take it out" does, and "When ready grind through" has no other clause to say it of.
 fn Clause.is_instruction(self) -> Bool {
-  head = @words.first_where(word => not word.is_a(:filler)) else return false
+  at = @words.find_where(word => not word.is_a(:filler)) else return false
+  head = @words[at]
   if head.meaning is not :other(:hedges | :reorders) { return true }
+  has_object =
+    @words.find_last_where(word => word.is_a(:refers_back)) is some(last) and last > at + 1
+  if has_object and head.is_among(vocabulary.conditions) { return true }
   is_set_off = head.follows_break
     or is_comma(@step, @start - 1)
     or is_comma(@step, @end())

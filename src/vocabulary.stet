@@ -89,6 +89,7 @@ pub const other_links = "off behind beyond past alongside across against toward 
 pub const pieces_of_pipe = "section sections length lengths piece part stretch run rest all "
   + "end top crown joint joints collar flange m mm metre metres meter meters"
 
+// These start a part that may only say when, or may have work in it too.
 pub const conditions = "if when once after"
 
 // These say to do the same again, as in "then do P3".
