@@ -437,3 +437,36 @@ test "a condition isn't work unless it has \"it\" or \"them\" after its second w
   )
   expect (step, flags_of(step)) == (step, [])
 }
+
+test "a check that's negated, or of a valve that's partly shut, is flagged, true or false" {
+  step = each(
+    "Make sure V10 is not shut.",
+    "Make sure V10 isn't shut.",
+    "Make sure V10 isn’t shut.",
+    "Make sure V10 is no longer shut.",
+    "Make sure V10 isn't off.",
+    "Check V10 hasn't been shut.",
+    "Check V10 isn't open.",
+    "Leave V10 half shut.",
+    "Make sure V10 is only partly closed.",
+  )
+  expect (step, flags_of(step)) == (step, ["1: {not_operated("V10")}"])
+  expect flags_of(each("Check V3 and V4 aren't open.", "Check V3 is open while V4 isn't."))
+    == ["1: {not_operated("V3")}", "1: {not_operated("V4")}"]
+}
+
+test "such words do no harm where they aren't about a checked position" {
+  step = each(
+    "Don't open V10.",
+    "Check V10 is still shut.",
+    "Check V3 is half open.",
+    "Check V10 is shut with no leaks.",
+    "Leave V10 shut so that the zones can't mix.",
+    "Leave V10 shut to ensure the zones cannot mix.",
+    "Keep V10 shut until the tank is nearly full.",
+    "Leave V10 shut for half an hour.",
+    "Tag V10 \"Don't operate\".",
+    "Shut V3. The key isn't in the van.",
+  )
+  expect (step, flags_of(step)) == (step, [])
+}
