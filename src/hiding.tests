@@ -326,3 +326,32 @@ test "work that begins with a condition is checked as it is in a sentence of its
 
   expect alone != [] and (step, problems) == (step, alone)
 }
+
+const checks: List<Text> = [
+  "Check V4",
+  "Make sure that V3 and V4",
+  "Leave the valve V4",
+  "Shut V6, then confirm V4",
+  "At 09:00, verify V4 on P5",
+]
+
+const in_part: List<Text> = [
+  "half", "halfway", "half way", "part", "part-way", "partly", "only partially", "almost fully",
+  "nearly", "slightly", "mostly", "barely", "a quarter", "three quarters", "two-thirds",
+]
+
+test "no check passes that asks for a shut valve to be anything else" (picks: Picks) {
+  verb = unknown_verb(picks.letters)
+  negation = pick(["{verb}n't", "{verb}n’t be", "cannot be", "is no longer"], picks.link)
+  (amount, shut) = (pick(in_part, picks.link), pick(["shut", "closed"], picks.object))
+  state = each(
+    "{negation} {shut}",
+    "is {shut} no longer",
+    "{amount} {shut}",
+    "{amount}-{shut}",
+    "is {shut} {amount}",
+    "is {picks.link % 100}% {shut}",
+  )
+  ending = pick(["", " to flush P5", " until noon", " at 10:00.", ", then wait"], picks.object)
+  expect_flag_for_v4("{pick(checks, picks.opener)} {state}{ending}", picks.in_capitals)
+}
