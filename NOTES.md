@@ -32,6 +32,7 @@ None.
 - Any other "close up" before a pipe's name is flagged and closes nothing, unless "not", "never" or "don't" forbids it. That includes "Close up the P5 valve", and one whose instruction has work in it, as "Close up P5 to drain P4" does.
 - "Test", "pressure test" and "pressure-test" are verbs like "flush". Where they may only describe a name, as in "the test main P3", it's the verb before them that counts.
 - "Check", "confirm", "ensure", "verify" or "make sure", perhaps with "that", then pipes, then "is" or "are" and "isolated" or "dry", is a check wherever it stands, as in "Shut V4 to ensure P5 is dry". It may have words such as "fully", and go on with "and P4 is dry". Each of its pipes that's live gets a cut's flag and keeps its LIVE note. The check itself opens nothing up.
+- A word such as "isn't" or "half" gets a check of a valve flagged from anywhere in its part, except in an ending such as "so that the zones can't mix", or a length of time such as "half an hour". "Half-shut", "mostly shut" and "50% shut" are flagged too, and so is a negated check with no position, such as "Check V10 isn't leaking".
 - A step is read as it would be without its times, so the flag for "Shut V3 at 09:00 tomorrow" quotes "tomorrow". A comma, a colon or a dash goes with a time that begins a sentence or follows "then". After the names, a comma only goes with a time that ends its part, and other marks have the effect that they have around "slowly".
 - Only spaces may part "at" from the hour, and nothing may part the colon from the digits. "At 09:00:30" and "at 09:00-09:30" aren't times.
 - A time is compared even where a mark joins it to a word, as in "At 09:00—cut P5", or it's part of a valve's listed place. A step's flags for its times come before its others.

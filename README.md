@@ -31,6 +31,7 @@ They're a text file with a step on each line, which the editor numbers. A line t
 | Cut the High Street main. | It doesn't name its pipe, so it's flagged, even if another instruction in the step names one. |
 | Reopen them to flush P3. | It doesn't name its valve, so it's flagged, even though it mentions a pipe. |
 | Check that V2 is shut. | It operates nothing, and is flagged unless it's true. |
+| Check V2 isn't shut. | A check of a valve that's negated, by *not*, *no longer*, *cannot* or a word that ends in *n't*, is flagged, true or false. So is one that says that it's shut in part, as "Leave V2 half shut" does. |
 | Confirm P3 is isolated. | *Check*, *confirm*, *ensure*, *verify* or *make sure*, with pipes that are *isolated* or *dry*, opens nothing up. Each pipe that's live is flagged, as if it were cut. |
 | Close up P3. | It closes the pipe up, if the command is plain. It's flagged if it isn't, or if the pipe isn't open. |
 | At 09:00, shut V2. | A [time](#times) says when. The step is read as it would be without it. |

@@ -461,10 +461,13 @@ test "such words do no harm where they aren't about a checked position" {
     "Check V10 is still shut.",
     "Check V3 is half open.",
     "Check V10 is shut with no leaks.",
+    "Check V10 in Third Avenue is shut.",
+    "Check the pressure at V3 doesn't drop.",
     "Leave V10 shut so that the zones can't mix.",
     "Leave V10 shut to ensure the zones cannot mix.",
     "Keep V10 shut until the tank is nearly full.",
     "Leave V10 shut for half an hour.",
+    "Check V10 is shut as part of the handover.",
     "Tag V10 \"Don't operate\".",
     "Shut V3. The key isn't in the van.",
   )

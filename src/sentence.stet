@@ -12,6 +12,7 @@ part plain_rule
 part reading_rule
 part street_work
 part times
+part valve_check
 part proofs/sentence
 
 import unicode
@@ -595,17 +596,6 @@ fn has_unforbidden_verb(words: [Word]) -> Bool {
 
 fn starts_object(word: Word) -> Bool {
   word.is_name() or word.meaning is :other(:article | :filler | :about_valves | :refers_back)
-}
-
-// A crew that's told to "make sure V3 is open" will open it, so that has to be so already.
-fn Clause.use_in_look(self) -> Use {
-  match (speaks_of(@words, :open), speaks_of(@words, :shut)) {
-    (false, false) => if has_role(@words, :links) { :unclear } else { :mentions }
-    (true, true) => :unclear
-    _ if has_role(@words, :negates) => :unclear
-    (true, false) => :confirms(:open)
-    (false, true) => :confirms(:shut)
-  }
 }
 
 fn Clause.opens_up_pipe(self, at: Size) -> Bool {

@@ -106,6 +106,18 @@ pub const checking_verbs = "check confirm ensure verify"
 pub const before_dry = "is are"
 pub const dry = "isolated dry"
 
+// In a check of a valve, these are like "not" and "half". They have no role, since they don't stop
+// a command.
+pub const denials = "cannot isnt arent none"
+
+pub const degrees = "mostly largely barely hardly somewhat virtually practically incompletely "
+  + "partway semi quarters third thirds little bit"
+
+// "Half an hour" says nothing about how far a valve is shut.
+pub const of_time = "hour day night shift past"
+
+pub const after_check = "so because since until unless if before after once when while"
+
 // The words of the testing verbs, which may also describe something, as in "the test main".
 pub const testing = "test pressure pressure-test"
 

@@ -1,0 +1,76 @@
+// Reads a check such as "Make sure V3 is open".
+part of sentence
+
+// A crew that's told to "make sure V3 is open" will open it, so that has to be so already.
+fn Clause.use_in_look(self) -> Use {
+  if is_negated_check(@statement()) or is_shut_in_part(@statement()) { return :unclear }
+  match (speaks_of(@words, :open), speaks_of(@words, :shut)) {
+    (false, false) => if has_role(@words, :links) { :unclear } else { :mentions }
+    (true, true) => :unclear
+    _ if has_role(@words, :negates) => :unclear
+    (true, false) => :confirms(:open)
+    (false, true) => :confirms(:shut)
+  }
+}
+
+// Returns the clause without an ending that only says why or how long, and has no valve or
+// position in it, as in "Leave V10 shut so that the zones can't mix".
+fn Clause.statement(self) -> [Word] {
+  last = @words.find_last_where(word => word.meaning is :name(:valve(_)) or is_position_word(word))
+    else return @words
+  for at in last..@words.size {
+    is_purpose = @words[at].is_a(:to) and starts_with_verb(@words[at + 1..])
+    if is_purpose or @words[at].is_among(vocabulary.after_check) { return @words[..at] }
+  }
+
+  @words
+}
+
+// As in "Leave V10 no longer shut" and "Check V10 isn't off", but not "Tag V10 'Don't operate'".
+fn is_negated_check(words: [Word]) -> Bool {
+  is_check = words.find_where(word => word.meaning is :name(:valve(_))) is some(valve)
+    and follows_check(words, valve)
+  if not is_check and not speaks_of_a_position(words) { return false }
+  pieces = split_at_hyphens(words)
+  for at, piece in pieces {
+    if piece.ends_with("n't") or piece.ends_with("n’t") { return true }
+    if vocabulary.denials.words().has(piece) { return true }
+    if piece == "no" and pieces.get(at + 1) is some("longer") { return true }
+  }
+
+  false
+}
+
+// As in "half-closed" and "50% shut", but not "shut for half an hour".
+fn is_shut_in_part(words: [Word]) -> Bool {
+  pieces = split_at_hyphens(words).filter(piece => piece is not "of" | "a" | "an" | "the")
+  if not pieces.any(piece => says_shut(piece)) { return false }
+  for at, piece in pieces {
+    if piece == "part" and pieces.get(at - 1) is some("as") { continue }
+    next = pieces.get(at + 1) else ""
+    if vocabulary.role_of(piece) == :partly and not vocabulary.of_time.words().has(next) {
+      return true
+    }
+
+    // Elsewhere these may be part of a place, as in "Third Avenue".
+    if vocabulary.degrees.words().has(piece) and (says_shut(next) or next is "" | "way" | "only") {
+      return true
+    }
+
+    if piece.get(0) is some('0'..='9') and says_shut(next) { return true }
+  }
+
+  false
+}
+
+fn says_shut(word: Str) -> Bool {
+  vocabulary.role_of(word) is :moves(:shut) | :describes(:shut)
+}
+
+// Returns the words in lower case. A name stays whole.
+fn split_at_hyphens(words: [Word]) -> List<Text> {
+  words.flat_map(word => {
+    text = word.text.lower_ascii()
+    if word.is_name() { List.filled(1, text) } else { text.split('-').map(piece => Text(piece)) }
+  })
+}
