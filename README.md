@@ -96,7 +96,7 @@ If a job runs past midnight, a heading that begins "Next day", in any case, star
 ## What's proved
 These hold for any network and any text, unless the program crashes. Nothing proves that it can't.
 
-**They're about the steps as the editor reads them, which may not be as the crew does.** The editor doesn't see that "Locate V10 and open it to flush P5" opens V10, and it takes "Make sure V10 isn't shut" for a check that V10 is shut. So a procedure with no flag can still be unsafe: read the checklist before you issue it. REVIEWS.md lists the misreadings that have been found.
+**They're about the steps as the editor reads them, which may not be as the crew does.** The editor doesn't see that "Replace O3" is a slip for P3, and it counts "Tomorrow at 9 a.m., shut V4" as shutting V4 now. So a procedure with no flag can still be unsafe: read the checklist before you issue it. REVIEWS.md lists the misreadings that have been found.
 
 A list is only accepted if it has a source, a pipe or a valve meets each source, and another pipe, valve or source meets each end of every normally open valve.
 
@@ -134,8 +134,8 @@ Four things are checked at run time, and would stop the program or the key befor
 - Spotting an unknown name, such as V99.
 - That a time is blanked in each of its places and nowhere else, which marks go with it, and that blanking it has the same effect as deleting it. So "a command that isn't plain without its time isn't plain with it" is partly proved and partly tested.
 - That just the times that go backward are flagged, and that "Next day" removes such a flag.
-- That the other plain commands count, which word a flag quotes, and the flags for a step that doesn't name its valve or pipe, including the one for a street's main.
-- Work that's found in other ways, as in "Locate P3 and cut it" or "Flush P3 (grind the collar off)", a name that a second verb acts on, as in "Check the flow by cracking V3", and that a check is flagged unless it's true.
+- That the other plain commands count, which word a flag quotes, and the flags for a step that doesn't name its valve or pipe, including the one for a street's main, and that mentioning a pipe doesn't remove "Name the valve".
+- Work that's found in other ways, as in "Locate P3 and cut it", "Expose P3, if cracked take it out" or "Flush P3 (grind the collar off)", a name that a second verb acts on, as in "Check the flow by cracking V3", and that a check of a valve is flagged if it's false, negated or says "shut" only in part.
 - Which words make a check of pipes or a testing verb, that a "close up" that doesn't count is flagged, and the flag for a pipe that isn't open.
 - The order of the open pipes and of their flags, and the step at which each became open.
 - That an "isolated by" note has no valve that it doesn't need, and the order of its valves.

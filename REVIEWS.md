@@ -1,4 +1,5 @@
 # Reviews
+Bugs 1, 2, 4 and 5 have since been fixed, and times are now compared. The other findings still stand.
 
 ## 2027-01-07, at d189391
 There are three bugs. The first two let a dangerous procedure pass with no flag. Every case uses example/network.csv and `--print`, and a slash parts the steps.
