@@ -36,7 +36,8 @@ def write_steps():
     with open("steps.txt", "w") as file:
         for job in range(1, JOBS + 1):
             pipe = job * 997
-            file.write("# Next day\n")
+            if job > 1:
+                file.write("# Next day\n")
             file.write(f"Shut V{pipe}a\nAt 09:00, shut V{pipe}b\nCut P{pipe} at 09:30\n")
             file.write(f"Close up P{pipe}, then open V{pipe}a and V{pipe}b\n")
 
