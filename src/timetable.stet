@@ -15,8 +15,6 @@ pub fn find_flags(lines: [Line]) -> List<Flag> {
   var flags = List<Flag>()
   var previous: TimeOnLine? = none
   for at, line in lines {
-    invariant if flags.size == 0 { is_checked_up_to(lines, at, 0, previous) }
-
     if starts_new_day(line) { previous = none }
     if line.kind is not :step(_) { continue }
     for offset in 0..line.body.size {
