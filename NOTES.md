@@ -22,7 +22,7 @@ None.
 
 ## Other rules
 - Water runs either way through every pipe and open valve. Pressure, one-way valves and water that's left in a pipe aren't modeled.
-- A list is refused if it has no source, uses a name twice, has a pipe that nothing could feed or a source that no pipe or valve meets, or has a pipe or a valve with both ends at one junction. Extra columns are ignored, though no two may have the same name.
+- A list is refused if it has no source, gives two pipes or valves one name, has a pipe that nothing could feed or a source that no pipe or valve meets, or has a pipe or a valve with both ends at one junction. A source may share its name. Extra columns are ignored, though no two may have the same name.
 - An open valve that leads nowhere is only reported if the list has no other mistake. The message has the first such valve's line, its name and the junction as its row spells it, which is `from` if both ends are loose.
 - Every procedure starts with the valves in their normal positions. Within a step, things happen in the order that they're written.
 - A street has lost supply if one of its pipes that normally has water has none. It's marked "(part)" if another still has water. A pipe with no street is listed as "Along P7".
@@ -59,7 +59,7 @@ None.
 - A valve after "near", "beside", "opposite" or "between" is a landmark, so "Shut the valve near V4" names no valve and is flagged.
 - An opening with no valve's name only passes if what it opens is a pipe, a piece of one such as "a section of P5", or a part of the site such as a hydrant. "Open the P5 sluice" and "Open up the joint on P5" are flagged "Name the valve".
 - In a step that names a valve, an unknown verb with "it" or "them" is flagged "Name the valve", unless an instruction since that valve's has a named pipe for its object. So "Shut V4, expose P5 and grind it" is work on P5, and "Shut V4 to isolate P5, then grind it" is flagged. Known work, as in "cut it", passes in both.
-- A word is flagged as an unknown name if it starts as a listed name does (V99 or V 3), or stands where a name belongs. The road A38 isn't. An item with no name is flagged too, as in "Open V2 and the Mill Lane sluice".
+- A word is flagged as an unknown name if it starts as a listed name does (V99 or V 3), or has a name's shape after a word such as "shut" or "cut". The road A38 isn't, and nor is O3 in "Replace O3". An item with no name is flagged too, as in "Open V2 and the Mill Lane sluice".
 - A number that's typed before a step, as in "3." or "3)", is ignored, and the checklist has the editor's own number. A heading is printed, but never checked.
 - The reopening is added at the end, wherever the caret is. It closes up each open pipe, even if no valve is left out, and then undoes the latest move first. It adds no flag.
 - Below a step's notes on places and supply, the checklist has "LIVE, do not open up", "Stays shut" and "Stays open", in that order. The first lists each pipe that's connected to a source at any place where the step names it, after the valves that are operated before that place, unless the step counts as opening that pipe up anywhere. The others list each valve that the step names and never operates.

@@ -30,7 +30,7 @@ They're a text file with a step on each line, which the editor numbers. A line t
 | Cut P5 and inspect it, then do P3. | Once a step has operated a valve or opened up a pipe, a name with only *then* or *do* for its verb doesn't borrow a harmless one. A pipe is opened up, and a valve is flagged. |
 | Cut the High Street main. | It doesn't name its pipe, so it's flagged, even if another instruction in the step names one. |
 | Reopen them to flush P3. | It doesn't name its valve, so it's flagged, even though it mentions a pipe. |
-| Check that V2 is shut. | It operates nothing, and is flagged unless it's true. |
+| Check that V2 is shut. | It operates nothing, and is flagged if it's false. So is a true one with both positions, as in "Check V3 is open and V10 is shut". |
 | Check V2 isn't shut. | A check of a valve that's negated, by *not*, *no longer*, *cannot* or a word that ends in *n't*, is flagged, true or false. So is one that says that it's shut in part, as "Leave V2 half shut" does. |
 | Confirm P3 is isolated. | *Check*, *confirm*, *ensure*, *verify* or *make sure*, with pipes that are *isolated* or *dry*, opens nothing up. Each pipe that's live is flagged, as if it were cut. |
 | Close up P3. | It closes the pipe up, if the command is plain. It's flagged if it isn't, or if the pipe isn't open. |
