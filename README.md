@@ -125,7 +125,7 @@ A list is only accepted if it has a source, a pipe or a valve meets each source,
 - The pipes and valves that are found for a step's LIVE, "Stays shut" and "Stays open" notes are exactly those that the table above describes.
 - The editor quits by itself only if the text is saved, or if Ctrl-D answers the question about discarding it.
 
-**Where the proofs stop.** src/plain_rule.stet and src/reading_rule.stet state the rules for reading a step. They rely on the editor's own vocabulary, and on how it recognizes a verb, a name, an opening's amount, a street, a place, and the end of a sentence or a part. Those are only tested. The stated rule is also a little looser than the code: it lets the full stop in "St. John's Road" start a sentence, for instance.
+**Where the proofs stop.** src/rules/plain.stet and src/rules/sentence.stet state the rules for reading a step. They rely on the editor's own vocabulary, and on how it recognizes a verb, a name, an opening's amount, a street, a place, and the end of a sentence or a part. Those are only tested. The stated rule is also a little looser than the code: it lets the full stop in "St. John's Road" start a sentence, for instance.
 
 Four things are checked at run time, and would stop the program or the key before they gave a wrong answer: that a word isn't empty, that blanking a time leaves whole characters, that a flag is on a step, and that an outage is recorded under its own street.
 

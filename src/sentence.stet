@@ -3,16 +3,17 @@
 // A misreading must never make a live pipe look safe. So a valve is operated only by a plain
 // command, a pipe that's named is opened up unless the verb is known to be harmless, and whatever
 // falls between is a doubt, for which the step is flagged.
-part closing_up
-part dry_check
-part leads
-part objects
-part plain
-part plain_rule
-part reading_rule
-part street_work
-part times
-part valve_check
+part sentence/closing_up
+part sentence/dry_check
+part sentence/leads
+part sentence/objects
+part sentence/plain
+part sentence/street_work
+part sentence/times
+part sentence/valve_check
+part rules/plain
+part rules/sentence
+part rules/times
 part proofs/sentence
 
 import unicode

@@ -1,7 +1,7 @@
 // README.md's rule for plain commands, as the claims state it.
 //
-// This says what a plain command looks like, and plain.stet finds out. They share only the tests on
-// a word or its neighbors, so don't make either one call the other's logic.
+// This says what a plain command looks like, and sentence/plain.stet finds out. They share only the
+// tests on a word or its neighbors, so don't make either one call the other's logic.
 part of sentence
 
 spec fn is_plain(network: Network, step: [Word], verb: Int, position: Position) -> Bool {
