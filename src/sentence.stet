@@ -3,14 +3,15 @@
 // A misreading must never make a live pipe look safe. So a valve is operated only by a plain
 // command, a pipe that's named is opened up unless the verb is known to be harmless, and whatever
 // falls between is a doubt, for which the step is flagged.
+part sentence/checks
 part sentence/closing_up
-part sentence/dry_check
+part sentence/grammar
 part sentence/leads
+part sentence/lists
 part sentence/objects
 part sentence/plain
 part sentence/street_work
 part sentence/times
-part sentence/valve_check
 part rules/plain
 part rules/sentence
 part rules/times
@@ -251,16 +252,6 @@ fn clauses(step: [Word]) -> List<(Size, Size)> {
   clauses
 }
 
-fn starts_with_name(words: [Word]) -> Bool {
-  claim result == leads_to_name(words, 0)
-
-  words.first_where(word => not is_list_padding(word)) is some(first) and first.is_name()
-}
-
-fn is_list_padding(word: Word) -> Bool {
-  word.meaning is :other(:joins | :article | :filler | :about_valves | :about_pipes)
-}
-
 // What a clause's first word makes of it.
 type Kind =
   // The names in the list after the verb, which ends at this word, are its objects.
@@ -328,52 +319,6 @@ fn kind_of(words: [Word]) -> Kind {
     :other(:spares_pipes) => :harmless
     else => :unknown
   }
-}
-
-// Returns the position after the last name in a list such as "the valves V1, V2 and V3".
-fn end_of_list(words: [Word], start: Size) -> Size {
-  proved require start <= words.size
-  claim start <= result <= words.size and (result == start or words[result - 1].is_name())
-  claim every at in start..result { words[at].is_name() or is_list_padding(words[at]) }
-  claim every name in result..words.size {
-    if words[name].is_name() and is_padding(words, result, name) {
-      result > start and every at in result..name { not words[at].is_a(:joins) }
-    }
-  }
-
-  var end = start, expects_name = true
-  for at in start..words.size {
-    invariant start <= end <= at
-      and (end == start or words[end - 1].is_name())
-      and is_padding(words, end, at)
-    invariant expects_name == (end == start or any done in end..at { words[done].is_a(:joins) })
-
-    if words[at].is_name() and expects_name {
-      (end, expects_name) = (at + 1, false)
-    } else if words[at].is_a(:joins) {
-      expects_name = true
-    } else if not is_list_padding(words[at]) {
-      break
-    }
-  }
-
-  end
-}
-
-fn has_role(words: [Word], role: Role) -> Bool { words.any(word => word.is_a(role)) }
-
-fn is_in_capitals(word: Word) -> Bool { word.text.bytes.all(byte => byte is 'A'..='Z') }
-
-fn names_valve(words: [Word]) -> Bool { words.any(word => word.meaning is :name(:valve(_))) }
-
-fn names_pipe(words: [Word]) -> Bool { words.any(word => word.meaning is :name(:pipe(_))) }
-
-fn speaks_of(words: [Word], position: Position) -> Bool {
-  has_role(words, :moves(position)) or has_role(words, :describes(position))
-}
-
-fn speaks_of_a_position(words: [Word]) -> Bool {
-  speaks_of(words, :open) or speaks_of(words, :shut)
 }
 
 fn Clause.has_work(self) -> Bool {

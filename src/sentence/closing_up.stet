@@ -47,18 +47,6 @@ fn is_to_be_closed_up(words: [Word], name: Size) -> Bool {
   says_close_up(words, verb) and not forbids(words[..verb])
 }
 
-fn find_before_list(words: [Word], name: Size) -> Size? {
-  words[..name].find_last_where(word => not is_part_of_list(word))
-}
-
-fn is_part_of_list(word: Word) -> Bool { word.is_name() or is_list_padding(word) }
-
-// As before the last verb in "Do not close up P5" and "Do not open V3 or close up P5".
-fn forbids(before: [Word]) -> Bool {
-  last = before.last_where(word => not word.is_a(:filler)) else return false
-  last.is_a(:negates) or (last.is_among(vocabulary.alternatives) and has_role(before, :negates))
-}
-
 // Returns a doubt for each pipe that the clause says to close up, and that doesn't count as closed.
 fn Clause.doubtful_closings(self) -> List<Action> {
   claim every action in result { action is :doubt(_) }

@@ -14,13 +14,6 @@ fn has_harmless_lead(words: [Word], name: Size) -> Bool {
   }
 }
 
-// As before the verbs in "Do not open or shut V4" and "the shut valve V4".
-fn forbids_or_describes(before: [Word]) -> Bool {
-  last = before.last() else return false
-  last.meaning is :other(:negates | :article)
-    or (last.is_among(vocabulary.alternatives) and has_role(before, :negates))
-}
-
 // Returns the position of the word before the name's list, as "at" is in "at the new valves V1 and
 // V2".
 fn find_lead(words: [Word], name: Size) -> Size? {
@@ -36,10 +29,6 @@ fn find_lead(words: [Word], name: Size) -> Size? {
   }
 
   none
-}
-
-fn is_noun(word: Word) -> Bool {
-  word.is_a(:about_pipes) or word.is_among(vocabulary.valve_nouns)
 }
 
 // As in "the new P3", "Locate boundary valve V10" or "cracking pressure test valve V3", but not

@@ -60,25 +60,8 @@ fn only_describes(words: [Word], pipe: Size) -> Bool {
     and not is_piece_of_pipe(next)
 }
 
-fn is_pipe_word(word: Word) -> Bool { word.meaning is :name(:pipe(_)) | :other(:about_pipes) }
-
-fn is_position_word(word: Word) -> Bool { word.meaning is :other(:moves(_) | :describes(_)) }
-
 fn is_piece_of_pipe(word: Word) -> Bool {
   word.is_among(vocabulary.pieces_of_pipe) or word.text[0].is_digit()
-}
-
-// Whether the word starts a phrase that says where, when, how or why.
-fn starts_phrase(word: Word) -> Bool {
-  word.meaning is :other(:to | :concerns | :locates | :reorders | :hedges | :joins)
-    or word.is_among(vocabulary.before_name)
-    or word.is_among(vocabulary.particles)
-    or word.is_among(vocabulary.other_links)
-    or is_participle(word)
-}
-
-fn is_participle(word: Word) -> Bool {
-  word.is_a(:ordinary) and word.text.lower_ascii().ends_with("ing")
 }
 
 // Whether a command opens a pipe, or a part of the site, as "Reopen Mill Lane above P5" does.

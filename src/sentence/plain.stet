@@ -76,13 +76,6 @@ fn end_of_part(step: [Word], start: Size) -> Size {
   step.size
 }
 
-fn is_between_names(step: [Word], at: Size) -> Bool {
-  step[..at].last_where(word => not is_list_padding(word)) is some(before)
-    and step[at..].first_where(word => not is_list_padding(word)) is some(after)
-    and is_like_name(before)
-    and is_like_name(after)
-}
-
 fn first_stray_head(heads: [Word], position: Position) -> Text? {
   claim (result is none) == are_known(heads, position)
 
@@ -122,9 +115,6 @@ fn read_command(network: Network, step: [Word], start: Size, position: Position)
   prove is_plain_up_to(network, step, start - 1, position, at)
   (at, true)
 }
-
-// "Shut V4, tomorrow" has an unknown word in a name's place, but that's a remark.
-fn is_like_name(word: Word) -> Bool { word.is_name() and name_letters(word.text) is not none }
 
 // As in "Shut V3 and crack V4" or "Close the V3 main and V4".
 fn find_stray_in_list(list: [Word]) -> Size? {
@@ -241,18 +231,3 @@ fn ends_sentence(step: [Word], at: Size) -> Bool {
 fn is_pause(word: Word) -> Bool { word.text is "," | "." }
 
 fn is_harmless(word: Word) -> Bool { word.is_a(:filler) or word.is_among(vocabulary.valve_nouns) }
-
-fn starts_with_verb(words: [Word]) -> Bool {
-  claim result == has_verb_first(words)
-
-  words.first_where(word => not word.is_a(:filler)) is some(first) and is_verb(first)
-}
-
-// "Cutting" and "replacing" don't start an instruction.
-fn is_verb(word: Word) -> Bool {
-  match word.meaning {
-    :other(:moves(_) | :looks | :spares_pipes) => true
-    :other(:works | :may_work) => not word.text.lower_ascii().ends_with("ing")
-    else => false
-  }
-}

@@ -1,4 +1,4 @@
-// Reads a check such as "Make sure V3 is open".
+// Reads a check of a valve, such as "Make sure V3 is open", or of a pipe.
 part of sentence
 
 // A crew that's told to "make sure V3 is open" will open it, so that has to be so already.
@@ -73,4 +73,34 @@ fn split_at_hyphens(words: [Word]) -> List<Text> {
     text = word.text.lower_ascii()
     if word.is_name() { List.filled(1, text) } else { text.split('-').map(piece => Text(piece)) }
   })
+}
+
+// As in "Confirm that P4 and P5 are isolated", wherever that stands in its clause.
+fn is_checked_dry(words: [Word], pipe: Size) -> Bool {
+  rest = words[pipe..]
+  end = rest.find_where(word => not is_part_of_list(word)) else return false
+  rest[end].is_among(vocabulary.before_dry)
+    and rest[end + 1..].first_where(word => not word.is_a(:filler)) is some(state)
+    and state.is_among(vocabulary.dry)
+    and follows_check(words, pipe)
+}
+
+// The list may also go on with an earlier check, as P5 does in "Check V3 is shut and P5 is dry".
+fn follows_check(words: [Word], name: Size) -> Bool {
+  lead = find_before_list(words, name) else return false
+  if ends_with_check(words[..if words[lead].is_among("that") { lead } else { lead + 1 }]) {
+    return true
+  }
+
+  if not words[lead + 1].is_a(:joins) { return false }
+  for end in 1..lead + 1 {
+    if ends_with_check(words[..end]) { return true }
+  }
+
+  false
+}
+
+fn ends_with_check(words: [Word]) -> Bool {
+  (words.last() is some(verb) and verb.is_among(vocabulary.checking_verbs))
+    or (words.last_items(2) is [make, sure] and make.is_among("make") and sure.is_among("sure"))
 }

@@ -1,0 +1,67 @@
+// What kind of word something is. The other parts share these tests, and none of them gives a flag.
+part of sentence
+
+fn has_role(words: [Word], role: Role) -> Bool { words.any(word => word.is_a(role)) }
+
+fn names_valve(words: [Word]) -> Bool { words.any(word => word.meaning is :name(:valve(_))) }
+
+fn names_pipe(words: [Word]) -> Bool { words.any(word => word.meaning is :name(:pipe(_))) }
+
+fn is_pipe_word(word: Word) -> Bool { word.meaning is :name(:pipe(_)) | :other(:about_pipes) }
+
+fn is_noun(word: Word) -> Bool {
+  word.is_a(:about_pipes) or word.is_among(vocabulary.valve_nouns)
+}
+
+fn is_in_capitals(word: Word) -> Bool { word.text.bytes.all(byte => byte is 'A'..='Z') }
+
+fn is_position_word(word: Word) -> Bool { word.meaning is :other(:moves(_) | :describes(_)) }
+
+fn speaks_of(words: [Word], position: Position) -> Bool {
+  has_role(words, :moves(position)) or has_role(words, :describes(position))
+}
+
+fn speaks_of_a_position(words: [Word]) -> Bool {
+  speaks_of(words, :open) or speaks_of(words, :shut)
+}
+
+// "Cutting" and "replacing" don't start an instruction.
+fn is_verb(word: Word) -> Bool {
+  match word.meaning {
+    :other(:moves(_) | :looks | :spares_pipes) => true
+    :other(:works | :may_work) => not word.text.lower_ascii().ends_with("ing")
+    else => false
+  }
+}
+
+fn starts_with_verb(words: [Word]) -> Bool {
+  claim result == has_verb_first(words)
+
+  words.first_where(word => not word.is_a(:filler)) is some(first) and is_verb(first)
+}
+
+fn is_participle(word: Word) -> Bool {
+  word.is_a(:ordinary) and word.text.lower_ascii().ends_with("ing")
+}
+
+// Whether the word starts a phrase that says where, when, how or why.
+fn starts_phrase(word: Word) -> Bool {
+  word.meaning is :other(:to | :concerns | :locates | :reorders | :hedges | :joins)
+    or word.is_among(vocabulary.before_name)
+    or word.is_among(vocabulary.particles)
+    or word.is_among(vocabulary.other_links)
+    or is_participle(word)
+}
+
+// As before the last verb in "Do not close up P5" and "Do not open V3 or close up P5".
+fn forbids(before: [Word]) -> Bool {
+  last = before.last_where(word => not word.is_a(:filler)) else return false
+  last.is_a(:negates) or (last.is_among(vocabulary.alternatives) and has_role(before, :negates))
+}
+
+// As before the verbs in "Do not open or shut V4" and "the shut valve V4".
+fn forbids_or_describes(before: [Word]) -> Bool {
+  last = before.last() else return false
+  last.meaning is :other(:negates | :article)
+    or (last.is_among(vocabulary.alternatives) and has_role(before, :negates))
+}
