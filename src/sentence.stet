@@ -5,6 +5,7 @@
 // falls between is a doubt, for which the step is flagged.
 part sentence/checks
 part sentence/closing_up
+part sentence/divisions
 part sentence/grammar
 part sentence/leads
 part sentence/lists
@@ -177,7 +178,7 @@ fn Clause.implied_actions(self, network: Network, follows_work: Bool) -> List<Ac
   asides = @asides()
   if @lacks_valve()
       or asides.any(aside => aside.lacks_valve())
-      or (follows_work and @verbless_part(@words.size) is some(rest) and rest.lacks_valve()) {
+      or (follows_work and @verbless_tail(@words.size) is some(rest) and rest.lacks_valve()) {
     actions.push(:doubt(:no_valve_named))
   }
 
@@ -225,33 +226,6 @@ fn action_for(word: Word, use: Use) -> Action? {
   }
 }
 
-// Returns where each clause starts and ends. One ends at a full stop, and at a comma, "and" or
-// "then" that doesn't just lead to another name.
-fn clauses(step: [Word]) -> List<(Size, Size)> {
-  claim every span in result { is_clause(step, span.0, span.1) }
-  claim result.size > 0 and result[0].0 == 0 and result[result.size - 1].1 == step.size
-  claim every at in 1..result.size { result[at].0 == result[at - 1].1 + 1 }
-
-  var clauses = List<(Size, Size)>(), start: Size = 0
-  for at, word in step {
-    invariant start <= at and starts_clause(step, start) and is_unbroken(step, start, at)
-    invariant if clauses.size == 0 {
-      start == 0
-    } else {
-      clauses[0].0 == 0 and start == clauses[clauses.size - 1].1 + 1
-    }
-
-    prove starts_with_name(step[at..]) == leads_to_name(step, at)
-    if word.is_a(:stop) or (word.is_a(:joins) and not starts_with_name(step[at..])) {
-      clauses.push((start, at))
-      start = at + 1
-    }
-  }
-
-  clauses.push((start, step.size))
-  clauses
-}
-
 // What a clause's first word makes of it.
 type Kind =
   // The names in the list after the verb, which ends at this word, are its objects.
@@ -272,41 +246,6 @@ fn Clause.new(step: [Word], start: Size, end: Size, take in_the_way: Text?) -> C
 }
 
 fn Clause.end(self) -> Size { @start + @words.size }
-
-// What follows a break may be an instruction of its own, as in "Flush P3: grind the collar off". It
-// can add a flag, and never operates a valve. In a valve's command it's in the way already, unless
-// it's inside a purpose.
-fn Clause.asides(self) -> List<Clause> {
-  claim if @is_bare_or_empty() { result.size == 0 }
-
-  var asides = List<Clause>()
-  is_command =
-    (@kind is :command(..) and @names_own_valve()) or (@is_closing_up() and @in_the_way is none)
-  for at in 1..@words.size {
-    if is_command and not has_role(@words[..at], :to) { continue }
-    if starts_remark(@words[at]) or @is_subject(at) {
-      asides.push(Clause.new(@step, @start + at, @end(), none))
-    }
-  }
-
-  asides
-}
-
-fn starts_remark(word: Word) -> Bool {
-  word.follows_break and not word.is_name() and not word.text[0].is_digit()
-}
-
-// Whether this name starts an instruction of its own, though it seems to go on with a list, as V4
-// does in "Don't shut V3, V4 must be closed".
-fn Clause.is_subject(self, at: Size) -> Bool {
-  [name, next, ..] = @words[at..] else return false
-  if not name.is_name() { return false }
-  gap = @words[..at].find_last_where(word => not word.is_a(:article) and not is_noun(word))
-    else return false
-  follows_pause = is_pause(@words[gap]) or @words[gap + 1..at + 1].any(word => word.follows_break)
-  if next.is_among(vocabulary.obligations) { return follows_pause or @words[gap].is_a(:joins) }
-  follows_pause and (next.is_a(:to) or (next.is_a(:links) and @kind is not :look))
-}
 
 fn kind_of(words: [Word]) -> Kind {
   claim is_kind_of(words, result)
@@ -590,10 +529,6 @@ fn Clause.is_instruction(self) -> Bool {
     or is_comma(@step, @end())
     or (@step.get(@end()) is some(after) and after.is_among("then"))
   not is_set_off
-}
-
-fn is_comma(step: [Word], at: Int) -> Bool {
-  step.get(at) is some(word) and is_pause(word) and not ends_sentence(step, at)
 }
 
 // As in "Locate V10 and wind it back".

@@ -50,26 +50,6 @@ fn is_description(words: [Word], at: Size) -> Bool {
 fn Clause.lacks_verb(self, name: Size) -> Bool {
   claim if is_verbless_in(@words, name) { result }
 
-  rest = @verbless_part(name) else return false
+  rest = @verbless_tail(name) else return false
   @words[name].meaning is not :name(:valve(_)) or not rest.is_landmark(@start + name - rest.start)
-}
-
-// Returns what follows the last "then" or "do" that leads to a name and comes before this word. One
-// within a command's list doesn't count, since "Shut V3, then V4" shuts both.
-fn Clause.verbless_part(self, at: Size) -> Clause? {
-  list_end = if @kind is :command(_, end) { end } else { 0 }
-  for lead in reverse list_end..at {
-    if @words[lead].is_among(vocabulary.in_place_of_verb) and starts_with_name(@words[lead + 1..]) {
-      words = @words[lead + 1..]
-      return Clause {
-        words,
-        step: @step,
-        start: @start + lead + 1,
-        kind: kind_of(words),
-        in_the_way: none,
-      }
-    }
-  }
-
-  none
 }

@@ -61,21 +61,6 @@ fn find_words_in_the_way(network: Network, step: [Word]) -> Map<Size, Text> {
   in_the_way
 }
 
-// A part ends at a full stop, and at a comma, "and" or "then" that isn't between two names.
-fn end_of_part(step: [Word], start: Size) -> Size {
-  proved require start <= step.size
-  claim start <= result <= step.size and (result == step.size or ends_part(step, result))
-  claim every at in start..result { not ends_part(step, at) }
-
-  for at in start..step.size {
-    if step[at].is_a(:stop) or (step[at].is_a(:joins) and not is_between_names(step, at)) {
-      return at
-    }
-  }
-
-  step.size
-}
-
 fn first_stray_head(heads: [Word], position: Position) -> Text? {
   claim (result is none) == are_known(heads, position)
 
@@ -215,19 +200,5 @@ fn ends_command(step: [Word], at: Size) -> Bool {
   if ends_sentence(step, at) { return true }
   if is_pause(step[at]) { starts_with_verb(step[at + 1..]) } else { step[at].is_a(:joins) }
 }
-
-// The full stop in "Mill St. in an emergency" or "Mill St., then" only shortens a word.
-fn ends_sentence(step: [Word], at: Size) -> Bool {
-  shortens_word = step[at].text == "."
-    and step[..at].last() is some(before)
-    and before.is_a(:ordinary)
-    and before.text[0] is 'A'..='Z'
-    and step.get(at + 1) is some(after)
-    and after.text[0] is 'a'..='z' | ','
-  step[at].is_a(:stop) and not shortens_word
-}
-
-// A full stop that doesn't end the sentence is read as a comma.
-fn is_pause(word: Word) -> Bool { word.text is "," | "." }
 
 fn is_harmless(word: Word) -> Bool { word.is_a(:filler) or word.is_among(vocabulary.valve_nouns) }

@@ -23,32 +23,6 @@ fn Clause.works_on_street(self, network: Network) -> Bool {
   false
 }
 
-// Returns the clause's two ends, and each place between them where another instruction may begin.
-fn Clause.seams(self) -> List<Size> {
-  is_plain_command = @kind is :command(..) and @names_own_valve() and @in_the_way is none
-  var seams: List<Size> = [0]
-  for at in 1..@words.size {
-    // The brackets in a valve's place hold no instruction.
-    if is_plain_command and not has_role(@words[..at], :to) { continue }
-    if @is_seam(at) { seams.push(at) }
-  }
-
-  seams + [@words.size]
-}
-
-// The pipe is another one in "Cut the Mill Lane main and P3", but it's that main in "Cut the Mill
-// Lane main, P5" and "Cut the Mill Lane main (pipe P5)".
-fn Clause.is_seam(self, at: Size) -> Bool {
-  if @is_subject(at) { return true }
-  word = @words[at]
-  next = @words[at..].first_where(later => not is_list_padding(later))
-  if next?.meaning is some(:name(:pipe(_))) {
-    word.is_a(:joins) and not is_pause(word)
-  } else {
-    starts_remark(word)
-  }
-}
-
 // A street's name may run on into the next clause, as "St. John's Road" does.
 fn Clause.names_street(self, network: Network) -> Bool {
   for at in max(@start - network.max_street_words - 1, 0)..min(@end() + 3, @step.size) {
