@@ -11,8 +11,9 @@ part sentence/leads
 part sentence/lists
 part sentence/objects
 part sentence/plain
-part sentence/street_work
 part sentence/times
+part sentence/unnamed_pipes
+part sentence/unnamed_valves
 part rules/plain
 part rules/sentence
 part rules/times
@@ -176,17 +177,9 @@ fn Clause.implied_actions(self, network: Network, follows_work: Bool) -> List<Ac
 
   var actions = @doubtful_closings()
   asides = @asides()
-  if @lacks_valve()
-      or asides.any(aside => aside.lacks_valve())
-      or (follows_work and @verbless_tail(@words.size) is some(rest) and rest.lacks_valve()) {
-    actions.push(:doubt(:no_valve_named))
-  }
-
-  if @lacks_pipe() or asides.any(aside => aside.lacks_pipe()) or @works_on_street(network) {
-    actions.push(:doubt(:no_pipe_named))
-  }
-
-  if @refers_to_pipes() or asides.any(aside => aside.may_open_up_pipes()) {
+  if @needs_valve_named(asides, follows_work) { actions.push(:doubt(:no_valve_named)) }
+  if @needs_pipe_named(network, asides) { actions.push(:doubt(:no_pipe_named)) }
+  if @opens_up_every_pipe(asides) {
     for word in @step {
       if word.meaning is :name(:pipe(pipe)) and not @opens_up_by_name(pipe) {
         actions.push(:open_up(pipe))
@@ -500,21 +493,6 @@ fn Clause.opens_up_pipe(self, at: Size) -> Bool {
 
 fn Clause.has_unknown_name(self) -> Bool { @words.any(word => word.meaning is :unknown_name) }
 
-// As in "Open the hydrant" or "Close Mill Lane", but not "Open the bypass in Mill Lane".
-fn Clause.is_about_site(self) -> Bool {
-  landmark = if names_valve(@words) { @words.find_where(word => word.is_a(:locates)) } else { none }
-  object = @words[..landmark else @words.size].filter(
-    word => word.meaning is not :other(:moves(_) | :article | :filler)
-  )
-  site = object.find_where(word => word.is_a(:about_site)) else return false
-
-  // In capitals, only its length tells "MILL LANE" from "BYPASS IN MILL LANE".
-  is_street_name = object[..site].all(
-    word => word.text[0] is 'A'..='Z' and (site == 1 or not is_in_capitals(word))
-  )
-  site == 0 or (site == object.size - 1 and is_street_name)
-}
-
 // "If it is dry" and "after the repair" say when, and don't tell the crew to do anything. But "if
 // cracked take it out" does, and "When ready grind through" has no other clause to say it of.
 fn Clause.is_instruction(self) -> Bool {
@@ -531,16 +509,6 @@ fn Clause.is_instruction(self) -> Bool {
   not is_set_off
 }
 
-// As in "Locate V10 and wind it back".
-fn Clause.refers_to_valve(self) -> Bool {
-  if not @is_instruction() or not names_valve(@step) or names_valve(@words) { return false }
-  for at, word in @words {
-    if word.is_a(:refers_back) and not @stands_for_pipe(at) { return true }
-  }
-
-  false
-}
-
 // Returns the word before a clause that has no verb and only goes on with its list, as in "Open V2
 // and the Mill Lane sluice".
 fn Clause.item_before(self) -> Word? {
@@ -552,69 +520,4 @@ fn Clause.item_before(self) -> Word? {
 
 fn Clause.listed_after(self) -> Asset? {
   if @item_before()?.meaning is some(:name(asset)) { asset } else { none }
-}
-
-fn Clause.is_unnamed_object(self) -> Bool {
-  is_listed = @listed_after() is some(item) and (item is :valve(_) or @follows_close_up())
-  (is_listed or @resumes_opening())
-    and speaks_of_a_position(@step[..@start])
-    and not @is_about_site()
-}
-
-// Whether the clause seems to operate a valve, and doesn't say which.
-fn Clause.lacks_valve(self) -> Bool {
-  if @is_closing_up() { return false }
-  if @kind is :command(:shut, end) and names_pipe(@words[..end]) { return true }
-  if @names_own_valve() or @has_unknown_name() { return false }
-  says_valve = has_role(@words, :about_valves)
-  match @kind {
-    :command(:open, _) => says_valve or not @opens_pipe_or_site()
-    :command(:shut, _) =>
-      says_valve or @words.any(word => is_pipe_word(word)) or not @is_about_site()
-    :prohibition => false
-    :look | :harmless => says_valve and speaks_of_a_position(@words)
-    :unknown if @refers_to_valve() or @is_unnamed_object() => true
-    :unknown => says_valve or @may_move_other_than_pipe()
-  }
-}
-
-// Whether the clause seems to open up a pipe, and doesn't name one itself.
-fn Clause.works_on_unnamed_pipe(self) -> Bool {
-  if names_pipe(@words) or @has_unknown_name() { return false }
-  says_pipe = has_role(@words, :about_pipes) and not @names_own_valve()
-  @has_work() or (says_pipe and (@kind is :unknown or @may_have_work() or @says_to_open()))
-}
-
-fn Clause.says_to_open(self) -> Bool { @kind is not :prohibition and speaks_of(@words, :open) }
-
-// In "Cut P5 and the High Street main", the main isn't P5.
-fn Clause.lacks_pipe(self) -> Bool {
-  @works_on_unnamed_pipe() and (not names_pipe(@step) or @listed_after() is some(:pipe(_)))
-}
-
-// As in "Locate P3 and cut it" or "Expose P3 and take out the split length", where every pipe in
-// the step counts as opened up.
-fn Clause.refers_to_pipes(self) -> Bool {
-  if @works_on_unnamed_pipe() { return true }
-  if @kind is not :unknown or @names_own_pipe() { return false }
-  has_role(@words, :may_work) or (@is_instruction() and not @is_errand())
-}
-
-// In "cut it back to P5" and "drill a hole near P5", the pipe only says where.
-fn Clause.names_own_pipe(self) -> Bool {
-  first = @words.find_where(word => word.meaning is :name(:pipe(_))) else return false
-  not @words[..first].any(word => word.meaning is :other(:refers_back | :locates))
-    and not (find_lead(@words, first) is some(lead) and @words[lead].is_a(:to))
-}
-
-// As in "take a sample" or "do not wait", but not "grind out a sample".
-fn Clause.is_errand(self) -> Bool {
-  first =
-    @words.first_where(word => not word.is_a(:filler) and not word.is_among(vocabulary.errands))
-  first?.meaning is some(:other(:article | :negates))
-    and @words.last()?.meaning is some(:other(:looks | :spares_pipes))
-}
-
-fn Clause.may_open_up_pipes(self) -> Bool {
-  @refers_to_pipes() or (@kind is :unknown and names_pipe(@words))
 }

@@ -62,8 +62,3 @@ fn Clause.doubtful_closings(self) -> List<Action> {
 
   doubts
 }
-
-// Whether a "close up" comes before the clause, so that it may go on with that list.
-fn Clause.follows_close_up(self) -> Bool {
-  find_before_list(@step, @start) is some(verb) and says_close_up(@step, verb)
-}

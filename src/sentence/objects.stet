@@ -63,62 +63,3 @@ fn only_describes(words: [Word], pipe: Size) -> Bool {
 fn is_piece_of_pipe(word: Word) -> Bool {
   word.is_among(vocabulary.pieces_of_pipe) or word.text[0].is_digit()
 }
-
-// Whether a command opens a pipe, or a part of the site, as "Reopen Mill Lane above P5" does.
-fn Clause.opens_pipe_or_site(self) -> Bool {
-  if is_about_a_pipe(@words) or @is_about_site() { return true }
-  pipe = @words.find_where(word => is_pipe_word(word)) else return false
-  lead = find_lead(@words, pipe) else return false
-  starts_phrase(@words[lead]) and Clause.new(@step, @start, @start + lead, none).is_about_site()
-}
-
-// As in "To flush P5 reopen them", but not "Cut P5 open" or "Break open the joint on P5".
-fn Clause.may_move_other_than_pipe(self) -> Bool {
-  if not names_pipe(@words) { return speaks_of_a_position(@words) }
-  for at, word in @words {
-    if not is_position_word(word) or is_about_a_pipe(@words[at..]) { continue }
-    before = @words[..at].filter(earlier => earlier.meaning is not :other(:filler | :refers_back))
-    if before is [verb] and verb.is_a(:works) { continue }
-    has_object = word.meaning is :other(:moves(_))
-      and @words.get(at + 1) is some(next)
-      and (next.meaning is :other(:article | :refers_back) or next.is_among("both"))
-    if has_object or not is_about_a_pipe(@words) { return true }
-  }
-
-  false
-}
-
-// Whether this "it" or "them" is a pipe, as in "cut it" and "expose P5 and grind it".
-fn Clause.stands_for_pipe(self, at: Size) -> Bool {
-  if not names_pipe(@step) { return false }
-  if leads_work_to(@words[..at]) { return true }
-  before = @step[..@start + at]
-  for _, (start, end) in reverse clauses(before) {
-    clause = before[start..end]
-    if names_pipe(clause) and is_about_a_pipe(clause) { return true }
-    if names_valve(clause) { break }
-  }
-
-  false
-}
-
-// Whether work is done on what follows these words, as it is after "cut" and "drill a hole in", but
-// not after "remove the cap to wind".
-fn leads_work_to(before: [Word]) -> Bool {
-  before.any(word => word.meaning is :other(:works | :may_work))
-    and before.last_where(word => not word.is_a(:filler)) is some(lead)
-    and (lead.meaning is :other(:works | :may_work | :looks | :spares_pipes) or starts_phrase(lead))
-}
-
-// Whether the clause goes on with a list of valves to open, after a purpose or a place that ends
-// with a pipe, as in "Open V2 on P3 and the Mill Lane sluice".
-fn Clause.resumes_opening(self) -> Bool {
-  if not (@item_before() is some(item) and is_pipe_word(item)) { return false }
-  for _, (start, end) in reverse clauses(@step[..@start]) {
-    earlier = Clause.new(@step, start, end, none)
-    if earlier.kind is :unknown { continue }
-    return earlier.kind is :command(:open, _) and earlier.names_own_valve()
-  }
-
-  false
-}
