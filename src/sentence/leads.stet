@@ -45,11 +45,3 @@ fn is_description(words: [Word], at: Size) -> Bool {
       and (is_noun(next) or (is_testing and next.is_among("test")))
   }
 }
-
-// Whether the name has only "then" or "do" for its verb, as in "inspect it, then do P3".
-fn Clause.lacks_verb(self, name: Size) -> Bool {
-  claim if is_verbless_in(@words, name) { result }
-
-  rest = @verbless_tail(name) else return false
-  @words[name].meaning is not :name(:valve(_)) or not rest.is_landmark(@start + name - rest.start)
-}

@@ -72,6 +72,26 @@ fn first_stray_head(heads: [Word], position: Position) -> Text? {
   none
 }
 
+// Returns the position asked for by a command that doesn't start its clause, as in "In an emergency
+// shut V4". The verbs in "Do not open or shut V4" and "the shut valve V4" aren't commands.
+fn find_buried_command(words: [Word]) -> Position? {
+  head = try words.find_where(word => not word.is_a(:filler))
+  for at in head + 1..words.size - 1 {
+    if words[at].meaning is :other(:moves(position))
+        and words[at - 1].meaning is not :other(:negates | :article | :to)
+        and not words[at - 1].is_among(vocabulary.alternatives)
+        and starts_object(words[at + 1]) {
+      return position
+    }
+  }
+
+  none
+}
+
+fn starts_object(word: Word) -> Bool {
+  word.is_name() or word.meaning is :other(:article | :filler | :about_valves | :refers_back)
+}
+
 // Reads what follows the verb. Returns where it stopped, and whether the command was over there.
 fn read_command(network: Network, step: [Word], start: Size, position: Position) -> (Size, Bool) {
   proved require 1 <= start <= step.size
