@@ -3,8 +3,9 @@ import printf
 import extra/tui { Run }
 import ./interruptions { Change, Interruption, records_loss }
 import ./isolation { Isolation }
+import ./lines { Line }
 import ./network { Network }
-import ./procedure { Flag, Line, Procedure, positions_after }
+import ./procedure { Flag, Procedure, positions_after }
 import ./reminders { Reminders }
 import ./situation { has_lost_supply }
 import ./wording

@@ -1,8 +1,9 @@
 // The text that's being edited, and what follows from it.
 import extra/tui { Editor }
+import ./lines { read_lines }
 import ./network { Network }
 import ./open_pipes
-import ./procedure { Procedure, all_flags, examine, follow, follows_from, read_lines }
+import ./procedure { Procedure, all_flags, examine, follow, follows_from }
 import ./situation { Situation, at_line }
 
 // The whole state is copied for each key, so what's large is Frozen.

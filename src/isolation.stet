@@ -1,8 +1,9 @@
 // Which shut valves keep the water out of each pipe that's opened up.
 part proofs/isolation
 
+import ./lines { Entry }
 import ./network { Network, Position }
-import ./procedure { Entry, is_live, positions_after }
+import ./procedure { is_live, positions_after }
 import ./supply { has_open_route, is_sealed }
 
 // The valves are in the network's order.

@@ -1,5 +1,5 @@
 // Which pipes have been opened up, and not closed up since.
-import ./procedure { Entry }
+import ./lines { Entry }
 
 // `line` is where it became open.
 pub data OpenPipe { pipe: Size, line: Size }

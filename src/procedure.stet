@@ -1,34 +1,13 @@
 // Numbers a procedure's steps, and follows them through the network.
 part proofs/procedure
 
-import unicode
-import ./network { Network, Position, has_key }
+import ./lines { Entry, Line, is_reading_of, read_lines }
+import ./network { Network, Position }
 import ./open_pipes { OpenPipe, is_open, lists, lists_open }
 import ./progress { Progress }
 import ./sentence { Action, Doubt, Time }
 import ./supply { Feeder, has_open_route }
 import ./timetable { TimeOnLine, runs_forward }
-import ./words { Word }
-
-pub type LineKind = blank | heading | step(number: Size)
-
-pub data Line {
-  kind: LineKind,
-  // What the line says, without a heading's mark or a number that was typed before a step.
-  body: Text,
-  // Where the body starts in the line.
-  indent: Size,
-  // A step's words, apart from its times.
-  words: List<Word> = [],
-}
-
-pub fn Line.step_number(self) -> Size {
-  :step(number) = @kind else panic("only a step has actions")
-  number
-}
-
-// An action, and the line that it's on. Lines are counted from 0.
-pub data Entry { line: Size, action: Action }
 
 pub type Problem =
   | live_pipe(Size, Feeder)
@@ -171,86 +150,6 @@ pub spec fn flags_doubts(entries: [Entry], flags: [Flag]) -> Bool {
   }
 }
 
-// Whether a move is of a valve whose own name is a word on its line.
-pub spec fn is_named_on_its_line(network: Network, lines: [Line], entry: Entry) -> Bool {
-  if entry.action is :move(valve, _) {
-    entry.line < lines.size and any word in lines[entry.line].words {
-      has_key(network.pipes, network.valves, :valve(valve), unicode.name_key(word.text))
-    }
-  } else {
-    true
-  }
-}
-
-pub spec fn on_line(line: Size, actions: [Action]) -> [Entry] {
-  actions.map(action => Entry { line, action })
-}
-
-// All that each line says to do, line by line.
-pub spec fn all_entries(network: Network, lines: [Line]) -> [Entry] {
-  last = lines.last() else return []
-  line = Size.of(lines.size - 1) else return []
-  all_entries(network, lines[..line]) + on_line(line, sentence.actions(network, last.words))
-}
-
-// Whether the body is all that was typed, but for spaces and a number or a heading's mark, and the
-// line is a step unless it's empty or has that mark.
-pub spec fn is_line_for(typed: [u8], line: Line) -> Bool {
-  appears_at(typed, line.body, line.indent)
-    and (every byte in typed[..line.indent] { not byte.is_letter() })
-    and shows_no_ascii(typed[line.indent + line.body.size..])
-    and match line.kind {
-      :blank => line.body.size == 0
-      :heading => any at in 0..line.indent {
-        shows_no_ascii(typed[..at]) and appears_at(typed, "# ", at)
-      }
-      :step(_) => not typed.starts_with("# ")
-    }
-}
-
-// This is as much as the proofs know about a run of spaces, which needn't be ASCII ones.
-pub spec fn shows_no_ascii(bytes: [u8]) -> Bool {
-  every byte in bytes { byte <= ' ' or byte >= 128 }
-}
-
-// A line's words depend on nothing but its own text.
-pub spec fn words_on(network: Network, typed: [u8]) -> [Word] {
-  opaque
-  text = typed.utf8() else return []
-  line = unread_line(text, 1)
-  if line.kind is :step(_) { sentence.untimed_words(network, line.body) } else { [] }
-}
-
-// Whether there's a Line for each line of the text, and the entries are all of their actions in
-// order.
-pub spec fn is_reading_of(network: Network, text: [u8], lines: [Line], entries: [Entry]) -> Bool {
-  lines.size == text.parts('\n').size
-    and entries == all_entries(network, lines)
-    and are_numbered(lines)
-    and every at, line in lines { is_read_from(network, text.parts('\n')[at], line) }
-}
-
-pub spec fn are_numbered(lines: [Line]) -> Bool {
-  every at, line in lines {
-    if line.kind is :step(number) {
-      number == lines[..at].count(earlier => earlier.kind is :step(_)) + 1
-    }
-  }
-}
-
-pub spec fn is_read_from(network: Network, typed: [u8], line: Line) -> Bool {
-  opaque
-  is_line_for(typed, line)
-    and line.words == words_on(network, typed)
-    and (if line.kind is :step(_) {
-      sentence.untimed_words(network, line.body) returns _
-        and line.words == sentence.untimed_words(network, line.body)
-    } else {
-      line.words == []
-    })
-    and sentence.actions(network, line.words) returns _
-}
-
 // Whether these are just the valves that end out of their normal positions.
 pub spec fn lists_left_out(network: Network, entries: [Entry], left_out: [Size]) -> Bool {
   (every valve in left_out { valve < network.valves.size }) and every at, valve in network.valves {
@@ -308,76 +207,6 @@ pub fn examine(network: Network, entries: [Entry]) -> (List<Flag>, List<Size>) {
   }
 
   (flags, out_of_normal(network, replay(network, entries)))
-}
-
-// Returns a Line for each line of the text, and all of their actions in the order that they're
-// written.
-pub fn read_lines(network: Network, text: Str) -> (List<Line>, List<Entry>) {
-  claim is_reading_of(network, text, result.0, result.1)
-  claim every entry in result.1 { is_named_on_its_line(network, result.0, entry) }
-
-  var lines = List<Line>(), entries = List<Entry>(), step_count: Size = 0
-  for typed in text.split('\n') {
-    invariant lines.size <= text.parts('\n').size
-      and _rest.remaining() == text.parts('\n')[lines.size..]
-    invariant step_count == lines.count(earlier => earlier.kind is :step(_))
-    invariant entries == all_entries(network, lines) and are_numbered(lines)
-    invariant every at, line in lines { is_read_from(network, text.parts('\n')[at], line) }
-
-    var line = unread_line(typed, step_count + 1)
-    if line.kind is :step(_) { step_count += 1 }
-    line.words = if line.kind is :step(_) { sentence.untimed_words(network, line.body) } else { [] }
-    lines.push(line)
-    spec before = entries
-    actions = sentence.actions(network, lines[lines.size - 1].words)
-    for done, action in actions {
-      invariant entries == before + on_line(lines.size - 1, actions[..done])
-
-      entries.push(Entry { line: lines.size - 1, action })
-    }
-  }
-
-  (lines, entries)
-}
-
-// A heading's mark needs its space, so that "#3 Cut P3" is still checked as a step.
-fn unread_line(typed: Str, number: Size) -> Line {
-  claim is_line_for(typed, result)
-  claim if result.kind is :step(given) { given == number }
-
-  title = trim_start(typed).strip_prefix("# ")
-  rest = trim_start(title else without_number(trim_start(typed)))
-  kind: LineKind = if rest.is_empty() {
-    :blank
-  } else if title is none {
-    :step(number)
-  } else {
-    :heading
-  }
-
-  Line { kind, body: trim_end(rest), indent: typed.size - rest.size }
-}
-
-fn trim_start(text: Str) -> Str {
-  claim text.ends_with(result) and shows_no_ascii(text.bytes[..text.size - result.size])
-
-  unicode.split_prefix_where(text, c => c.is_space()).1
-}
-
-fn trim_end(text: Str) -> Str {
-  claim text.starts_with(result) and shows_no_ascii(text.bytes[result.size..])
-
-  unicode.split_suffix_where(text, c => c.is_space()).0
-}
-
-// The editor numbers the steps itself, but a list that's pasted in may have its own "1." or "1)".
-fn without_number(text: Str) -> Str {
-  claim text.ends_with(result)
-  claim every byte in text.bytes[..text.size - result.size] { byte is '0'..='9' | '.' | ')' }
-
-  (digits, rest) = unicode.split_prefix_where(text, c => c.is_digit())
-  is_number = not digits.is_empty() and rest.words().first() is some("." | ")")
-  if is_number and rest[0] is '.' | ')' { rest[1..] } else { text }
 }
 
 fn find_flags(network: Network, entries: [Entry]) -> List<Flag> {

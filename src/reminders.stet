@@ -2,8 +2,9 @@
 //
 // The editor can't tell what "Flush P3 by cracking the flange" does to P3, but it knows whether P3
 // is live.
+import ./lines { Line, all_entries, on_line }
 import ./network { Asset, Network, Position }
-import ./procedure { Line, all_entries, is_live, on_line, positions_after }
+import ./procedure { is_live, positions_after }
 import ./progress { Progress }
 import ./sentence { Finding }
 import ./words { Word }

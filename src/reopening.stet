@@ -1,9 +1,10 @@
 // Drafts the steps that put the network back to normal.
 part proofs/reopening
 
+import ./lines { Line, all_entries, is_read_from }
 import ./network { Network, Position, has_digit, is_ascii_name }
 import ./open_pipes { OpenPipe, is_open }
-import ./procedure { Line, Procedure, all_entries, follows_from, is_read_from, positions_after }
+import ./procedure { Procedure, follows_from, positions_after }
 import ./sentence { is_bare_closing, is_bare_command }
 import ./vocabulary { Role }
 import ./words { Word, is_trimmed, is_understood }

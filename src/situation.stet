@@ -1,7 +1,8 @@
 // How the network stands at some point in a procedure.
+import ./lines { Entry }
 import ./network { Network, Position }
 import ./open_pipes { OpenPipe, lists_open }
-import ./procedure { Entry, is_live, positions_after, replay }
+import ./procedure { is_live, positions_after, replay }
 import ./supply
 
 // A street that has lost supply. It's partial if one of the street's pipes still has water.

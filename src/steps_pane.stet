@@ -3,7 +3,7 @@ import unicode
 import extra/tui { Frame, Run, Style, StyledRange }
 import ./completion { Suggestions }
 import ./document { Document }
-import ./procedure { Line }
+import ./lines { Line }
 import ./styles
 import ./wording
 
