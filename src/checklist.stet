@@ -1,11 +1,13 @@
 // The sheet that the field crew takes with them, as plain text.
 import printf
 import extra/tui { Run }
+import ./flags { Flag }
 import ./interruptions { Change, Interruption, records_loss }
 import ./isolation { Isolation }
 import ./lines { Line }
 import ./network { Network }
-import ./procedure { Flag, Procedure, positions_after }
+import ./positions { positions_after }
+import ./procedure { Procedure }
 import ./reminders { Reminders }
 import ./situation { has_lost_supply }
 import ./wording

@@ -1,9 +1,11 @@
 // The text that's being edited, and what follows from it.
 import extra/tui { Editor }
+import ./flags { examine }
 import ./lines { read_lines }
 import ./network { Network }
 import ./open_pipes
-import ./procedure { Procedure, all_flags, examine, follow, follows_from }
+import ./positions { find_left_out }
+import ./procedure { Procedure, all_flags, follow, follows_from }
 import ./situation { Situation, at_line }
 
 // The whole state is copied for each key, so what's large is Frozen.
@@ -18,7 +20,8 @@ pub type Document {
   // What's shown is never out of date.
   claim @text == @editor.text()
   claim (@procedure.lines, @procedure.entries) == read_lines(@network.value, @text)
-  claim (@procedure.entry_flags, @procedure.left_out) == examine(@network.value, @procedure.entries)
+  claim @procedure.entry_flags == examine(@network.value, @procedure.entries)
+  claim @procedure.left_out == find_left_out(@network.value, @procedure.entries)
   claim @procedure.flags == all_flags(@procedure.lines, @procedure.entry_flags)
   claim follows_from(@network.value, @text, @procedure.value)
   claim @caret_line == @editor.before_cursor.count("\n")
@@ -63,7 +66,7 @@ fn follow_again(network: Network, text: Str, earlier: Procedure) -> Procedure {
   (entry_flags, left_out) = if entries == earlier.entries {
     (copy earlier.entry_flags, copy earlier.left_out)
   } else {
-    examine(network, entries)
+    (examine(network, entries), find_left_out(network, entries))
   }
 
   flags = all_flags(lines, entry_flags)

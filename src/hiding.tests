@@ -1,6 +1,7 @@
 // Puts an instruction that has to be flagged among harmless words, and checks that it still is.
+import ./flags { Problem }
 import ./network_file
-import ./procedure { Problem, follow }
+import ./procedure { follow }
 import ./samples { town, town_list }
 
 const example = town()

@@ -1,7 +1,7 @@
 // When each street loses supply over a whole procedure, and when it gets it back.
 import ./lines { Entry }
 import ./network { Network }
-import ./procedure { positions_after }
+import ./positions { positions_after }
 import ./situation { Outage, has_lost_supply, with_positions }
 
 // From this line on, the street has this outage, or none.

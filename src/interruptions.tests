@@ -1,3 +1,4 @@
+import ./procedure
 import ./samples { town }
 import ./wording
 

@@ -3,8 +3,8 @@ part proofs/isolation
 
 import ./lines { Entry }
 import ./network { Network, Position }
-import ./procedure { is_live, positions_after }
-import ./supply { has_open_route, is_sealed }
+import ./positions { positions_after }
+import ./supply { has_open_route, is_live, is_sealed }
 
 // The valves are in the network's order.
 pub data Isolation { line: Size, pipe: Size, valves: List<Size> }

@@ -1,9 +1,8 @@
 // The valves' positions part way through a procedure, with the search for water put off until a
 // pipe is asked about.
 import ./network { Network, Position }
-import ./procedure { is_live }
 import ./sentence { Action }
-import ./supply { Feeder, Supply, has_open_route }
+import ./supply { Feeder, Supply, has_open_route, is_live }
 
 pub type Progress {
   pub readonly network: read Network,

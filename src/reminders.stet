@@ -4,9 +4,10 @@
 // is live.
 import ./lines { Line, all_entries, on_line }
 import ./network { Asset, Network, Position }
-import ./procedure { is_live, positions_after }
+import ./positions { positions_after }
 import ./progress { Progress }
 import ./sentence { Finding }
+import ./supply { is_live }
 import ./words { Word }
 
 // Each list is in the order that the step first names them.

@@ -4,7 +4,8 @@ part proofs/reopening
 import ./lines { Line, all_entries, is_read_from }
 import ./network { Network, Position, has_digit, is_ascii_name }
 import ./open_pipes { OpenPipe, is_open }
-import ./procedure { Procedure, follows_from, positions_after }
+import ./positions { positions_after }
+import ./procedure { Procedure, follows_from }
 import ./sentence { is_bare_closing, is_bare_command }
 import ./vocabulary { Role }
 import ./words { Word, is_trimmed, is_understood }

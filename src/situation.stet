@@ -2,8 +2,8 @@
 import ./lines { Entry }
 import ./network { Network, Position }
 import ./open_pipes { OpenPipe, lists_open }
-import ./procedure { is_live, positions_after, replay }
-import ./supply
+import ./positions { positions_after, replay }
+import ./supply { is_live }
 
 // A street that has lost supply. It's partial if one of the street's pipes still has water.
 pub data Outage { street: Size, is_partial: Bool }

@@ -1,4 +1,5 @@
 import ./network_file
+import ./procedure
 import ./samples { town }
 import ./wording
 

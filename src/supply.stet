@@ -35,6 +35,12 @@ pub spec fn has_open_route(network: Network, positions: [Position], junction: In
   any route: Route { leads_to(network, positions, route.junctions, junction) }
 }
 
+pub spec fn is_live(network: Network, positions: [Position], pipe: Size) -> Bool {
+  pipe < network.pipes.size
+    and (has_open_route(network, positions, network.pipes[pipe].from)
+      or has_open_route(network, positions, network.pipes[pipe].to))
+}
+
 // Searches outward from all the sources at once, so each junction's feed is on a shortest route.
 pub fn find(network: Network, positions: [Position]) -> Supply {
   require positions.size == network.valves.size

@@ -2,8 +2,8 @@
 //
 // Steps are followed in the order that they're written, and a crew may go by the clock, so the two
 // have to agree.
+import ./flags { Flag }
 import ./lines { Line }
-import ./procedure { Flag }
 import ./sentence { Time, has_time_around, minutes_around }
 
 pub data TimeOnLine { line: Size, time: Time }

@@ -1,7 +1,7 @@
 // The words for what the editor finds, which the screen and the checklist share.
+import ./flags { Problem }
 import ./lines { Line }
 import ./network { Network }
-import ./procedure { Problem }
 import ./sentence { Doubt }
 import ./situation { Outage }
 import ./supply { Feeder }

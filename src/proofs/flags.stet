@@ -1,5 +1,5 @@
 // Why no open pipe is ever live in a procedure that has no flag.
-part of procedure
+part of flags
 
 // A pipe is dry when it becomes open, and after that only an opening could make it live.
 proof fn stays_dry(network: Network, entries: [Entry], flags: [Flag], done: Int, pipe: Size) {
