@@ -1,10 +1,7 @@
+import ./answers { checklist_of, notes_of }
 import ./network_file
 import ./procedure { follow }
-import ./samples { town, town_list }
-
-const example = town()
-
-fn checklist_of(text: Str) -> Text { write(example, follow(example, text), "job.txt") }
+import ./samples { example, example_steps, town_list }
 
 test "a finished procedure" {
   expect checklist_of(
@@ -122,16 +119,6 @@ test "a valve with no place, and a long route, are worded too" {
     """
 }
 
-// Returns the rows below each step, joined up on one line.
-fn notes_of(text: Str) -> List<Text> {
-  steps = (checklist_of(text).cut_text("STEPS\n").1 else panic("no steps")).cut_text("\nVALVES").0
-  steps.split_text("[ ]")
-    .list()[1..]
-    .map(
-      step => step.lines()[1..].map(row => row.trim()).filter(row => not row.is_empty()).join(" ")
-    )
-}
-
 test "a live pipe that a step doesn't open up is marked, and that's no flag" {
   text = "Flush P3 by cracking the flange.\nFlush p3 and P2, then sample P3."
   expect notes_of(text) == ["- LIVE, do not open up: P3", "- LIVE, do not open up: P3, P2"]
@@ -238,8 +225,6 @@ test "each pipe is judged where the step first opens it up, below the other note
   )
   expect not checklist_of("Cut P3, shut V2 and V3, then cut P3.").contains("isolated by")
 }
-
-const example_steps: Str = embed "../example/mill-lane.txt"
 
 test "the example says what its cut relies on, and that it leaves the pipe open" {
   expect notes_of(example_steps)[5] == "- P5 isolated by: V3, V4, V6"

@@ -1,11 +1,9 @@
 // Builds commands from pieces that README.md's rule allows or doesn't, and checks which count.
 import ./network { Position }
 import ./procedure { follow }
-import ./samples { town }
+import ./samples { example, pick }
 import ./sentence { Action }
 import ./wording
-
-const example = town()
 
 // Each piece comes with the word of it that's in the way of a shutting, and of an opening.
 type Piece { text: Text, for_shutting: Text?, for_opening: Text? }
@@ -93,8 +91,6 @@ const endings: List<Piece> = [
   remark(", tomorrow.", "tomorrow"),
 ]
 
-fn pick(pieces: [Piece], number: u8) -> Piece { pieces[number % pieces.size] }
-
 fn names_valve(clause: Str) -> Bool {
   ["v2", "v3", "v4"].any(name => clause.lower_ascii().contains(name))
 }
@@ -134,7 +130,7 @@ type Picks { beginning: u8, earlier: List<u8>, list: u8, added: List<u8>, purpos
 test "a command counts exactly when it's plain" (picks: Picks, position: Position) {
   before = [pick(beginnings, picks.beginning)]
     + picks.earlier.first_items(2).map(number => pick(earlier_parts, number))
-  (list, valves) = lists[picks.list % lists.size]
+  (list, valves) = pick(lists, picks.list)
   after = picks.added.first_items(3).map(number => pick(additions, number))
     + [pick(purposes, picks.purpose), pick(endings, picks.ending)]
 
@@ -237,7 +233,7 @@ const phrases: List<Text> = [
 ]
 
 fn phrases_from(picks: [u8]) -> Text {
-  picks.first_items(5).map(number => phrases[number % phrases.size]).join("")
+  picks.first_items(5).map(number => pick(phrases, number)).join("")
 }
 
 fn actions_of(step: Str) -> List<Action> {

@@ -1,8 +1,11 @@
 // Compares the editor with a slow, plain model, from the CSV and the typed text to what's listed.
 import random
+import ./answers { items_between }
 import ./app { App }
 import ./checklist
+import ./network_file
 import ./network_file { BadList }
+import ./samples { pick }
 import ./summary
 import ./wording
 
@@ -108,18 +111,18 @@ fn town(edit rng: random.Rng) -> Model {
 }
 
 fn some_instruction(edit rng: random.Rng) -> Instruction {
-  (pick, other, shuts) = (u8(rng.below(256)), u8(rng.below(256)), rng.below(2) == 0)
+  (choice, other, shuts) = (u8(rng.below(256)), u8(rng.below(256)), rng.below(2) == 0)
   match rng.below(19) {
-    0..=2 => :shut(pick)
-    3..=6 => :open(pick)
-    7 => :move_both(pick, other, shuts)
-    8..=10 => :cut(pick)
-    11 => :flush(pick)
-    12 => :check(pick, shuts)
-    13 => :misspell(pick)
-    14 => :remark(pick, shuts)
-    15..=16 => :close_up(pick)
-    17 => :check_dry(pick)
+    0..=2 => :shut(choice)
+    3..=6 => :open(choice)
+    7 => :move_both(choice, other, shuts)
+    8..=10 => :cut(choice)
+    11 => :flush(choice)
+    12 => :check(choice, shuts)
+    13 => :misspell(choice)
+    14 => :remark(choice, shuts)
+    15..=16 => :close_up(choice)
+    17 => :check_dry(choice)
     else => :wait
   }
 }
@@ -259,23 +262,21 @@ fn Model.reminders(self) -> List<Text> {
     .map(((lead, links)) => "{lead}: {links.map(link => @name(link)).join(", ")}")
 }
 
-fn one_of(links: [Size], pick: u8) -> Size { links[pick % links.size] }
-
 // Carries out the instruction, and returns its words.
 fn Model.perform(edit self, instruction: Instruction) -> Text {
   (valves, pipes) = (@valves(), @pipes())
   match instruction {
-    :shut(pick) | :open(pick) if valves.size > 0 => {
-      @move(one_of(valves, pick), instruction is :shut(_))
-      "{if instruction is :shut(_) { "Close" } else { "Open" }} valve v{one_of(valves, pick)}"
+    :shut(choice) | :open(choice) if valves.size > 0 => {
+      @move(pick(valves, choice), instruction is :shut(_))
+      "{if instruction is :shut(_) { "Close" } else { "Open" }} valve v{pick(valves, choice)}"
     }
     :move_both(first, second, shuts) if valves.size > 0 => {
-      for pick in [first, second] { @move(one_of(valves, pick), shuts) }
+      for choice in [first, second] { @move(pick(valves, choice), shuts) }
       ending = if first % 2 == 0 { "slowly" } else { "at 12:15" }
-      "{position_name(shuts)} V{one_of(valves, first)} and V{one_of(valves, second)} {ending}"
+      "{position_name(shuts)} V{pick(valves, first)} and V{pick(valves, second)} {ending}"
     }
-    :cut(pick) if pipes.size > 0 => {
-      pipe = one_of(pipes, pick)
+    :cut(choice) if pipes.size > 0 => {
+      pipe = pick(pipes, choice)
       if @wet_pipes().has(pipe) { @flags.push_unique("P{pipe} is still") }
       if not @wet_pipes().has(pipe) and not @worked_on.has(pipe) {
         names = @isolating_valves(pipe).map(valve => @name(valve))
@@ -286,32 +287,32 @@ fn Model.perform(edit self, instruction: Instruction) -> Text {
       @work_on(pipe)
       "Cut into P{pipe}"
     }
-    :close_up(pick) if pipes.size > 0 => {
+    :close_up(choice) if pipes.size > 0 => {
       // It's usually a pipe that's open.
       pipe =
-        one_of(if pick < 200 and @open_since.size > 0 { @open_since.keys() } else { pipes }, pick)
+        pick(if choice < 200 and @open_since.size > 0 { @open_since.keys() } else { pipes }, choice)
       if not @open_since.has(pipe) { @flags.push_unique("P{pipe} isn't open") }
       @open_since.retain((open, _) => open != pipe)
       "Close up {@mention(pipe)}"
     }
-    :flush(pick) if pipes.size > 0 => "flush {@mention(one_of(pipes, pick))}"
-    :check(pick, is_shut) if valves.size > 0 => {
-      (valve, position) = (one_of(valves, pick), position_name(is_shut))
+    :flush(choice) if pipes.size > 0 => "flush {@mention(pick(pipes, choice))}"
+    :check(choice, is_shut) if valves.size > 0 => {
+      (valve, position) = (pick(valves, choice), position_name(is_shut))
       if @shut[valve] != is_shut { @flags.push_unique("V{valve} isn't {position}") }
       "check that {@mention(valve)} is {position}"
     }
-    :check_dry(pick) if pipes.size > 0 => {
-      pipe = one_of(pipes, pick)
+    :check_dry(choice) if pipes.size > 0 => {
+      pipe = pick(pipes, choice)
       if @wet_pipes().has(pipe) { @flags.push_unique("P{pipe} is still") }
       "make sure {@mention(pipe)} is isolated"
     }
-    :misspell(pick) => {
-      @flags.push_unique("\"V{pick % 9}00\" isn't a")
-      "Shut V{pick % 9}00"
+    :misspell(choice) => {
+      @flags.push_unique("\"V{choice % 9}00\" isn't a")
+      "Shut V{choice % 9}00"
     }
-    :remark(pick, shuts) if valves.size > 0 => {
-      @flags.push_unique("V{one_of(valves, pick)} doesn't count")
-      "{if shuts { "Close" } else { "Open" }} the {@mention(one_of(valves, pick))} cover"
+    :remark(choice, shuts) if valves.size > 0 => {
+      @flags.push_unique("V{pick(valves, choice)} doesn't count")
+      "{if shuts { "Close" } else { "Open" }} the {@mention(pick(valves, choice))} cover"
     }
     else => "Wait 10 minutes"
   }
@@ -397,12 +398,6 @@ fn Model.check_caret_line(self, document: Document) {
     == @pipes().filter(at => not wet.has(at)).map(at => @name(at))
   expect listed(document, "Streets without supply").sorted()
     == @outages().map((street, is_whole) => street_name(street, is_whole)).sorted()
-}
-
-// Returns the items of the checklist between two headings, each joined up again on one line.
-fn items_between(sheet: Str, heading: Str, next: Str) -> List<Text> {
-  body = (sheet.cut_text(heading).1 else panic("there's no {heading}")).cut_text(next).0
-  body.split_text("[ ]").list()[1..].map(item => item.words().list().join(" "))
 }
 
 // Returns a printed step's notes from the first reminder on, without a heading that follows them.

@@ -2,9 +2,7 @@
 import ./flags { Problem }
 import ./network_file
 import ./procedure { follow }
-import ./samples { town, town_list }
-
-const example = town()
+import ./samples { example, pick, town_list }
 
 // These leave P5 dry and P3 live.
 const isolation = "Shut V3 and V4."
@@ -18,8 +16,6 @@ const harmless: List<Text> = [
   "Flush P2",
   "Warn the residents of Weir Close",
 ]
-
-fn pick(pieces: [Text], number: u8) -> Text { pieces[number % pieces.size] }
 
 // No word of the vocabulary starts with "x".
 fn unknown_verb(letters: [u8]) -> Text {
@@ -89,7 +85,7 @@ const joints: List<(Text, Text)> = [
 ]
 
 fn joined(first: Str, joint: u8, second: Str) -> Text {
-  (before, after) = joints[joint % joints.size]
+  (before, after) = pick(joints, joint)
   "{first}{before}{second}{after}"
 }
 
@@ -197,7 +193,7 @@ type Scene { work: u8, street: u8, joints: (u8, u8), others: (u8, u8), in_capita
 
 test "work on a street's main is flagged, whatever else its step names" (scene: Scene) {
   network = network_file.parse(town_list + more_streets)
-  (lead, tail) = work_in_street[scene.work % work_in_street.size]
+  (lead, tail) = pick(work_in_street, scene.work)
   work = "{lead}{pick(network.streets, scene.street)}{tail}"
   (before, after) = (pick(naming_something, scene.others.0), pick(naming_something, scene.others.1))
   ending = joined(work, scene.joints.1, after)

@@ -1,14 +1,4 @@
-import ./procedure
-import ./samples { town }
-import ./wording
-
-// Returns each affected street, with the lines on which it goes off and comes back.
-fn affected(text: Str) -> List<(Text, Size, Size?)> {
-  network = town()
-  summarize(changes(network, procedure.follow(network, text).entries)).map(
-    (_, street) => (wording.outage(network, street.worst), street.first_line, street.restored_line)
-  )
-}
+import ./answers { affected }
 
 test "a street is affected even if it's back by the end of the same step" {
   expect affected("Shut V6, then open V10") == [("School Street", 0, 0), ("Orchard Way", 0, 0)]

@@ -1,4 +1,4 @@
-import ./samples { town, town_list }
+import ./samples { town_list }
 
 const header = "kind,name,from,to,normal,street\n"
 
@@ -9,14 +9,14 @@ fn refusal_of(rows: Str) -> Text {
 }
 
 test "the example has its pipes, valves and sources" {
-  network = town()
+  network = parse(town_list)
   expect (network.sources.size, network.pipes.size, network.valves.size) == (2, 10, 7)
   expect network.valves[1].place == "High Street, outside the bank"
   expect network.valves[6].normal == :shut and network.place_of(:pipe(3)) == "Mill Lane"
 }
 
 test "a name is found whatever its case, but never by a near miss" {
-  network = town()
+  network = parse(town_list)
   expect network.find("v10") == :valve(6) and network.find("P1") == :pipe(0)
   expect network.find(each("V", "V01", "V100", "V-1", "J1", "")) is none
 }

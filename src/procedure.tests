@@ -1,33 +1,9 @@
-import ./interruptions
+import ./answers {
+  affected, flagged_steps, flags_after_isolating, flags_of, left_open_of, left_out_of,
+  name_the_valve, not_operated, p3_is_live, p5_is_cut,
+}
+import ./samples { example, example_steps }
 import ./reopening
-import ./samples { town }
-import ./wording
-
-const example = town()
-
-// Returns each flag after its line's number.
-fn flags_of(text: Str) -> List<Text> {
-  procedure = follow(example, text)
-  procedure.flags.map(
-    flag => "{flag.line + 1}: {wording.problem(example, procedure.lines, flag.problem)}"
-  )
-}
-
-fn left_out_of(text: Str) -> List<Text> {
-  follow(example, text).left_out.map(valve => example.valves[valve].name)
-}
-
-fn flagged_steps(text: Str) -> List<Int> {
-  var steps = follow(example, text).flags.map(flag => flag.line + 1)
-  steps.dedup()
-  steps
-}
-
-// Returns each affected street, with the step at which it goes off.
-fn streets_of(text: Str) -> List<Text> {
-  interruptions.summarize(interruptions.changes(example, follow(example, text).entries))
-    .map((_, street) => "{wording.outage(example, street.worst)} at {street.first_line + 1}")
-}
 
 test "steps are numbered, and blank lines and headings aren't" {
   lines = follow(example, "# Cut P3\n\n 7. Shut V1 \n2) Shut V2\n#3 Wait\n1.5 m deep\n4.\n").lines
@@ -94,7 +70,7 @@ test "a shutting that isn't plain isolates nothing" {
     "Shut V4 - no",
   )
   text = "Shut V3.\n{step}\nCut P5."
-  expect flagged_steps(text) == [2, 3] and streets_of(text) == [] and left_out_of(text) == ["V3"]
+  expect flagged_steps(text) == [2, 3] and affected(text) == [] and left_out_of(text) == ["V3"]
 }
 
 test "opening a valve's chamber leaves the valve shut" {
@@ -106,7 +82,7 @@ test "opening a valve's chamber leaves the valve shut" {
 test "an opening that isn't plain feeds no street" {
   text = "In an emergency, open V10.\nShut V6."
   expect flagged_steps(text) == [1] and left_out_of(text) == ["V6"]
-  expect streets_of(text) == ["School Street at 2", "Orchard Way at 2"]
+  expect affected(text) == [("School Street", 1, none), ("Orchard Way", 1, none)]
 }
 
 test "plain commands aren't flagged" {
@@ -127,8 +103,6 @@ test "plain commands aren't flagged" {
   )
   expect flags_of(text) == [] and left_out_of(text).join(" ") == left_out
 }
-
-const example_steps: Str = embed "../example/mill-lane.txt"
 
 test "the example has no flags, and nor has its reopening" {
   drafted = reopening.draft(example, follow(example, example_steps))
@@ -204,9 +178,6 @@ test "a valve or a pipe that's listed without its proper name is flagged" {
   expect (step, flagged_steps("Shut V3 and V4.\n{step}\nCut P5.")) == (step, [2])
 }
 
-// These steps follow "Shut V3 and V4.", so P5 is dry, and High Street and Church Road are live.
-fn flags_after_isolating(step: Str) -> List<Text> { flags_of("Shut V3 and V4.\n{step}") }
-
 test "one pipe's name doesn't cover for the main in a street" {
   step = each(
     "Cut the High Street main.",
@@ -248,12 +219,6 @@ test "a step that's flagged for a street's main still opens up the pipes that it
   ]
 }
 
-fn left_open_of(text: Str) -> List<Text> {
-  follow(example, text).left_open.map(open => example.pipes[open.pipe].name)
-}
-
-const cut = "Shut V3 and V4.\nCut P5."
-
 test "a pipe stays open until a plain command closes it up" {
   (step, is_flagged, left_open) = each(
     ("Close up P5, then open V3.", false, ""),
@@ -265,29 +230,29 @@ test "a pipe stays open until a plain command closes it up" {
     ("Seal P5.", false, "P5"),
     ("Drill P4, close up P5, then drill P5.", false, "P4 P5"),
   )
-  text = "{cut}\n{step}"
+  text = "{p5_is_cut}\n{step}"
   expect (step, flagged_steps(text)) == (step, if is_flagged { [3] } else { [] })
   expect (step, left_open_of(text).join(" ")) == (step, left_open)
-  expect left_out_of("{cut}\nClose up V6.") == ["V3", "V4", "V6"]
+  expect left_out_of("{p5_is_cut}\nClose up V6.") == ["V3", "V4", "V6"]
 }
 
 test "a pipe that isn't open is flagged, and the others in its list still count" {
-  text = "{cut}\nClose up P4 and P5."
+  text = "{p5_is_cut}\nClose up P4 and P5."
   expect flags_of(text) == ["3: P4 isn't open at this step."] and left_open_of(text) == []
 }
 
 test "a closing up that doesn't count says what's in the way" {
-  expect flags_of("{cut}\nClose up P5 tomorrow.") == [
+  expect flags_of("{p5_is_cut}\nClose up P5 tomorrow.") == [
     "3: P5 doesn't count as closed up, because the step says \"tomorrow\". "
       + "Write \"Close up P5\" as a step of its own.",
   ]
 }
 
 test "letting water into an open pipe is flagged, and the valve still counts as operated" {
-  text = "{cut}\nOpen V3."
+  text = "{p5_is_cut}\nOpen V3."
   expect flags_of(text) == ["3: Opening V3 lets water into P5, open since step 2."]
   expect left_out_of(text) == ["V4"] and left_open_of(text) == ["P5"]
-  expect flags_of("{cut}\nOpen V10 slowly.")
+  expect flags_of("{p5_is_cut}\nOpen V10 slowly.")
     == ["3: Opening V10 lets water into P5, open since step 2."]
 }
 
@@ -301,7 +266,7 @@ test "each flooded pipe is flagged, in the order that they became open" {
 }
 
 test "only an opening that finds the pipe dry lets water in, even after a flagged cut" {
-  expect flagged_steps("{cut}\nOpen V3.\nOpen V4.\nShut V3 and V4.\nOpen V4.") == [3, 6]
+  expect flagged_steps("{p5_is_cut}\nOpen V3.\nOpen V4.\nShut V3 and V4.\nOpen V4.") == [3, 6]
   expect flags_of("# Burst\n\nCut P3.\nOpen V10.\nShut V2 and V3.\nOpen V2.")[1..]
     == ["6: Opening V2 lets water into P3, open since step 1."]
 }
@@ -328,8 +293,6 @@ test "only a \"Next day\" heading starts the comparing afresh" {
     == [goes_back(3, "00:30", "23:00", 1)]
 }
 
-const name_the_valve = "Name the valve. Nothing counts as operated without its name."
-
 test "an opening has to name its valve, even beside a dry pipe" {
   step = each(
     "Reopen them to flush P5.",
@@ -345,7 +308,7 @@ test "an opening has to name its valve, even beside a dry pipe" {
     "Open the main sluice to flush P5.",
     "Flush P5, locate V10 and wind it back.",
   )
-  expect (step, flags_of("{cut}\n{step}")) == (step, ["3: {name_the_valve}"])
+  expect (step, flags_of("{p5_is_cut}\n{step}")) == (step, ["3: {name_the_valve}"])
 }
 
 test "work on a pipe, or opening a hydrant or a road, needs no valve's name" {
@@ -377,12 +340,6 @@ test "\"it\" may be a pipe in a step that names a valve" {
     "Shut V3 and V4, then cut into P5 near V4 and lift it out.",
   )
   expect (step, flags_of(step)) == (step, [])
-}
-
-const p3_is_live = "P3 is still live, fed through V2, V1 from Hilltop Reservoir."
-
-fn not_operated(valve: Str) -> Text {
-  "{valve} doesn't count as operated. Write \"Shut {valve}\" or \"Open {valve}\"."
 }
 
 test "after a cut, a pipe with no verb of its own doesn't borrow a harmless one" {

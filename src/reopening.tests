@@ -1,9 +1,7 @@
 import unicode
 import ./network_file
 import ./procedure { follow }
-import ./samples { town }
-
-const example = town()
+import ./samples { example, pick }
 
 test "pipes are closed up, and then valves are put back in reverse order, in both directions" {
   procedure = follow(example, "Open V10\nShut V6, V1 and V3\nOpen V1\nShut V99\nCut P5 and P4")
@@ -14,9 +12,7 @@ test "pipes are closed up, and then valves are put back in reverse order, in bot
 test "after the draft, every valve is normal and nothing new is flagged" (
   moves: List<(u8, Position)>,
 ) {
-  steps = moves.map(
-    ((pick, position)) => "{position.name} {example.valves[pick % example.valves.size].name}"
-  )
+  steps = moves.map(((number, position)) => "{position.name} {pick(example.valves, number).name}")
   drafted = draft(example, follow(example, steps.join("\n")))
   finished = follow(example, (steps + drafted).join("\n"))
   expect finished.left_out == [] and finished.flags == [] and draft(example, finished) == []
@@ -47,7 +43,7 @@ test "a draft can be read back, whatever letters the name has" (
   letter: Char,
   normal: Position,
 ) {
-  pieces = picks.map(pick => name_pieces[pick % name_pieces.size]).join("")
+  pieces = picks.map(number => pick(name_pieces, number)).join("")
   edge = if unicode.is_letter(letter) { letter } else { 'Ж' }
   name = "{edge}{pieces}1{edge}"
   network = one_valve(name, normal)
@@ -62,7 +58,7 @@ test "a pipe that's left open can be closed up, whatever its name is" (
   picks: List<u8>,
   letter: Char,
 ) {
-  pieces = picks.map(pick => name_pieces[pick % name_pieces.size]).join("")
+  pieces = picks.map(number => pick(name_pieces, number)).join("")
   edge = if unicode.is_letter(letter) { letter } else { 'Ж' }
   name = each("{edge}{pieces}1{edge}", "up1", "cut-2", "valve.1")
   network = network_file.parse("kind,name,from,to,normal,street\nsource,T,A,,,\npipe,{name},A,B,,")

@@ -1,7 +1,5 @@
+import ./samples { example, pick, town_list }
 import ./network_file
-import ./samples { town, town_list }
-
-const example = town()
 
 // "V1?" is a valve that's in doubt, and "V1! word" is one whose command isn't plain.
 fn reading(step: Str, network: Network = example) -> Text {
@@ -263,7 +261,7 @@ const parts = [
 ]
 
 fn words_from(picks: [u8]) -> List<Text> {
-  picks.first_items(12).map(pick => Text(parts[pick % parts.size]))
+  picks.first_items(12).map(number => Text(pick(parts, number)))
 }
 
 test "in any sentence, a move needs its verb and its name, and no slip is silent" (

@@ -1,6 +1,6 @@
 import ./network_file
 import ./procedure
-import ./samples { town }
+import ./samples { example }
 import ./wording
 
 fn streets_at(network: Network, text: Str, line: Size) -> List<Text> {
@@ -10,7 +10,7 @@ fn streets_at(network: Network, text: Str, line: Size) -> List<Text> {
 
 test "streets lose supply and get it back, line by line" {
   text = "Shut V2\nShut V3\nShut V4\nOpen V10\nOpen V2"
-  expect List.filled_by(5, line => streets_at(town(), text, line).join(", ")) == [
+  expect List.filled_by(5, line => streets_at(example, text, line).join(", ")) == [
     "",
     "High Street (part)",
     "High Street (part), Mill Lane, Weir Close, School Street, Orchard Way",

@@ -1,9 +1,9 @@
 import ./network { Source, Valve }
-import ./samples { town }
+import ./samples { example }
 
 // Returns the pipes that are dry once these valves have been moved from their normal positions.
 fn dry_pipes(moved: [Str]) -> Text {
-  network = town()
+  network = example
   var positions = network.normal_positions()
   for name in moved {
     some(:valve(valve)) = network.find(name) else panic("there's no {name}")

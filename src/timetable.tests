@@ -1,8 +1,6 @@
 import ./procedure { follow }
-import ./samples { town }
+import ./samples { example, pick }
 import ./wording
-
-const example = town()
 
 // Each of these goes around "at" and its time.
 const places: List<(Text, Text)> = [
@@ -33,9 +31,9 @@ fn Written.clock(self) -> Text {
 }
 
 fn Written.among_words(self) -> Text {
-  (before, after) = places[@place % places.size]
+  (before, after) = pick(places, @place)
   at = ["at ", "At  ", "AT\u{a0}"][@place % 3]
-  "{before}{at}{@clock()}{after} {near_misses[@near_miss % near_misses.size]}. "
+  "{before}{at}{@clock()}{after} {pick(near_misses, @near_miss)}. "
 }
 
 test "just the times that go backward are flagged, wherever they stand" (lines: List<Typed>) {

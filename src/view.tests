@@ -1,10 +1,8 @@
 // A Session runs the view with no terminal.
 import unicode
-import ./samples { town }
 import ./checklist
 import ./document { Document }
-
-const example = town()
+import ./samples { example, example_steps }
 
 const up = "\x1b[A"
 const down = "\x1b[B"
@@ -92,8 +90,6 @@ test "the lists follow the caret, and the end of the procedure doesn't" {
   expect desk.shows("After step 3") and desk.shows("Valves opened (1)")
   expect desk.shows("Streets without supply: none") and desk.shows("Pipes isolated: none")
 }
-
-const example_steps: Str = embed "../example/mill-lane.txt"
 
 test "open pipes are listed at the caret and at the end, and everything fits 80 by 24" {
   var desk = Desk(example_steps, (80, 24))

@@ -1,8 +1,8 @@
-import ./samples { town }
+import ./samples { example }
 
 // Writes a listed name as <V1>, and an unknown one as <?V99>.
 fn marked(step: Str) -> Text {
-  read(town(), step)
+  read(example, step)
     .map(word => match word.meaning {
       :name(_) => "<{word.text}>"
       :unknown_name => "<?{word.text}>"
@@ -36,13 +36,13 @@ test "roads, sizes and times aren't names" {
 }
 
 test "Close in a street's name isn't a verb" {
-  expect read(town(), "Close V1 in Weir Close").map(word => word.is_a(:moves(:shut)))
+  expect read(example, "Close V1 in Weir Close").map(word => word.is_a(:moves(:shut)))
     == [true, false, false, false, false]
 }
 
 test "each word is the text at its place, in order" (step: Text) {
   var end = 0
-  for word in read(town(), step) {
+  for word in read(example, step) {
     expect end <= word.start and not word.text.is_empty()
     end = word.start + word.text.size
     expect step[word.start..end] == word.text
