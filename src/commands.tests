@@ -8,6 +8,10 @@ import ./wording
 // Each piece comes with the word of it that's in the way of a shutting, and of an opening.
 type Piece { text: Text, for_shutting: Text?, for_opening: Text? }
 
+fn Piece.in_the_way(self, position: Position) -> Text? {
+  if position == :shut { @for_shutting } else { @for_opening }
+}
+
 fn allowed(text: Str) -> Piece { Piece { text, for_shutting: none, for_opening: none } }
 
 fn remark(text: Str, word: Str) -> Piece { Piece { text, for_shutting: word, for_opening: word } }
@@ -127,25 +131,47 @@ fn check(step: Str, valves: [Text], position: Position, in_the_way: Text?) {
 
 type Picks { beginning: u8, earlier: List<u8>, list: u8, added: List<u8>, purpose: u8, ending: u8 }
 
-test "a command counts exactly when it's plain" (picks: Picks, position: Position) {
-  before = [pick(beginnings, picks.beginning)]
-    + picks.earlier.first_items(2).map(number => pick(earlier_parts, number))
-  (list, valves) = pick(lists, picks.list)
-  after = picks.added.first_items(3).map(number => pick(additions, number))
-    + [pick(purposes, picks.purpose), pick(endings, picks.ending)]
-
-  // Most commands would have a remark, so each is also tried without the pieces that are in the
-  // way.
-  keeps_remarks = each(true, false)
-  kept = (before + [allowed("{position.name} {list}")] + after).filter(
-    piece => keeps_remarks or piece.in_the_way(position) is none
-  )
-  in_the_way = kept.filter_map(piece => piece.in_the_way(position))
-  check(kept.map(piece => piece.text).join(""), valves, position, in_the_way.first())
+// Returns the command, with the pieces that were picked to go before and after it.
+fn Picks.around(self, command: Str) -> List<Piece> {
+  [pick(beginnings, @beginning)]
+    + @earlier.first_items(2).map(number => pick(earlier_parts, number))
+    + [allowed(command)]
+    + @added.first_items(3).map(number => pick(additions, number))
+    + [pick(purposes, @purpose), pick(endings, @ending)]
 }
 
-fn Piece.in_the_way(self, position: Position) -> Text? {
-  if position == :shut { @for_shutting } else { @for_opening }
+// Returns the step, and the first word that's in its way. Most commands would have a remark, so
+// each is also tried without the pieces that are in the way.
+fn assemble(pieces: [Piece], position: Position, keeps_remarks: Bool) -> (Text, Text?) {
+  kept = pieces.filter(piece => keeps_remarks or piece.in_the_way(position) is none)
+  in_the_way = kept.filter_map(piece => piece.in_the_way(position))
+  (kept.map(piece => piece.text).join(""), in_the_way.first())
+}
+
+test "a command counts exactly when it's plain" (picks: Picks, position: Position) {
+  (list, valves) = pick(lists, picks.list)
+  (step, in_the_way) = assemble(picks.around("{position.name} {list}"), position, each(true, false))
+  check(step, valves, position, in_the_way)
+}
+
+fn actions_of(step: Str) -> List<Action> {
+  follow(example, step).entries.map(entry => entry.action)
+}
+
+test "a pipe is closed up exactly when the same words would shut a valve" (picks: Picks) {
+  // A pipe has no place of its own, apart from its street.
+  pieces =
+    picks.around("close up P5 and P6").filter(piece => not piece.text.contains("outside the bank"))
+  (step, in_the_way) = assemble(pieces, :shut, each(true, false))
+  actions = actions_of(step)
+  closed = actions.filter(action => action is :close_up(_))
+  doubts = actions.filter(action => action is :doubt(:not_closed_up(..)))
+  if in_the_way is some(word) {
+    expect (step, closed) == (step, [])
+    expect doubts == [:doubt(:not_closed_up(4, word)), :doubt(:not_closed_up(5, word))]
+  } else {
+    expect (step, closed, doubts) == (step, [:close_up(4), :close_up(5)], [])
+  }
 }
 
 test "a word that the editor doesn't know is always in the way" (
@@ -200,31 +226,6 @@ test "a landmark never takes a flag away" {
   expect follow(example, "{step} {landmark}").flags == follow(example, step).flags
 }
 
-test "a pipe is closed up exactly when the same words would shut a valve" (picks: Picks) {
-  before = [pick(beginnings, picks.beginning)]
-    + picks.earlier.first_items(2).map(number => pick(earlier_parts, number))
-
-  // A pipe has no place of its own, apart from its street.
-  after = picks.added.first_items(3)
-      .map(number => pick(additions, number))
-      .filter(piece => not piece.text.contains("outside the bank"))
-    + [pick(purposes, picks.purpose), pick(endings, picks.ending)]
-  keeps_remarks = each(true, false)
-  kept = (before + [allowed("close up P5 and P6")] + after).filter(
-    piece => keeps_remarks or piece.for_shutting is none
-  )
-  step = kept.map(piece => piece.text).join("")
-  actions = follow(example, step).entries.map(entry => entry.action)
-  closed = actions.filter(action => action is :close_up(_))
-  doubts = actions.filter(action => action is :doubt(:not_closed_up(..)))
-  if kept.filter_map(piece => piece.for_shutting).first() is some(word) {
-    expect (step, closed) == (step, [])
-    expect doubts == [:doubt(:not_closed_up(4, word)), :doubt(:not_closed_up(5, word))]
-  } else {
-    expect (step, closed, doubts) == (step, [:close_up(4), :close_up(5)], [])
-  }
-}
-
 const phrases: List<Text> = [
   " shut V3", " open V10", " close up P5", " Close", " V4", " P3", " V99", " flush", " grind",
   " warn residents", " check", " is dry", " the", " it", " cover", " slowly", " in", " Orchard Way",
@@ -234,10 +235,6 @@ const phrases: List<Text> = [
 
 fn phrases_from(picks: [u8]) -> Text {
   picks.first_items(5).map(number => pick(phrases, number)).join("")
-}
-
-fn actions_of(step: Str) -> List<Action> {
-  follow(example, step).entries.map(entry => entry.action)
 }
 
 type Surroundings { before: List<u8>, between: List<u8>, after: List<u8> }

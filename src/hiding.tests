@@ -337,18 +337,24 @@ const in_part: List<Text> = [
   "nearly", "slightly", "mostly", "barely", "a quarter", "three quarters", "two-thirds",
 ]
 
-test "no check passes that asks for a shut valve to be anything else" (picks: Picks) {
-  verb = unknown_verb(picks.letters)
-  negation = pick(["{verb}n't", "{verb}n’t be", "cannot be", "is no longer"], picks.link)
-  (amount, shut) = (pick(in_part, picks.link), pick(["shut", "closed"], picks.object))
+type Check { opener: u8, negation: u8, amount: u8, percentage: u8, shut: u8, ending: u8 }
+
+test "no check passes that asks for a shut valve to be anything else" (
+  check: Check,
+  letters: List<u8>,
+  in_capitals: Bool,
+) {
+  verb = unknown_verb(letters)
+  negation = pick(["{verb}n't", "{verb}n’t be", "cannot be", "is no longer"], check.negation)
+  (amount, shut) = (pick(in_part, check.amount), pick(["shut", "closed"], check.shut))
   state = each(
     "{negation} {shut}",
     "is {shut} no longer",
     "{amount} {shut}",
     "{amount}-{shut}",
     "is {shut} {amount}",
-    "is {picks.link % 100}% {shut}",
+    "is {check.percentage % 100}% {shut}",
   )
-  ending = pick(["", " to flush P5", " until noon", " at 10:00.", ", then wait"], picks.object)
-  expect_flag_for_v4("{pick(checks, picks.opener)} {state}{ending}", picks.in_capitals)
+  ending = pick(["", " to flush P5", " until noon", " at 10:00.", ", then wait"], check.ending)
+  expect_flag_for_v4("{pick(checks, check.opener)} {state}{ending}", in_capitals)
 }

@@ -15,6 +15,18 @@ fn with_town(scene: fn()) {
   )
 }
 
+fn print_steps(steps: Str) -> CommandResult {
+  write_file("steps.txt", steps)
+  run_command("town.csv steps.txt --print")
+}
+
+// The names in the checklist's last section.
+fn left_out(printed: CommandResult) -> List<Text> {
+  section =
+    printed.stdout.cut_text("VALVES LEFT OUT OF NORMAL POSITION\n").1 else panic("it's missing")
+  section.lines().filter_map(line => Text(try line.words().first())).filter(name => name != "None")
+}
+
 fn screen(editor: HostProcess) -> Text {
   var pane = tui.Pane.new(80, 24, 0)
   _ = pane.push(editor.terminal_output().bytes)
@@ -113,6 +125,17 @@ test "after a signal, unsaved steps are kept in a file of their own" with scenar
   })
 }
 
+test "if unsaved steps can't be kept after a signal, they're printed" with scenarios {
+  with_town(() => {
+    editor = open_editor()
+    press(editor, "Shut V2", "(unsaved)")
+    set_disk_fault(:full)
+    editor.signal(:term)
+    _ = editor.wait_for_exit(10s)
+    expect screen(editor).contains("Shut V2") and screen(editor).contains("are printed above")
+  })
+}
+
 test "Ctrl-P shows the checklist, and saves what --print prints" with scenarios {
   with_town(() => {
     editor = open_editor()
@@ -126,19 +149,35 @@ test "Ctrl-P shows the checklist, and saves what --print prints" with scenarios 
   })
 }
 
+test "a checklist never replaces another kind of file" with scenarios {
+  with_town(() => {
+    editor = start_command("town.csv steps.txt --checklist town.csv", has_terminal: true)
+    press(editor, "", "steps.txt")
+    press(editor, "\x10", "Not saved")
+    expect read_file("town.csv") == town_list
+  })
+}
+
 test "--print fails if a step is flagged, or there's no such procedure" with scenarios {
   with_town(() => {
     expect run_command("town.csv steps.txt --print").exit_code == 2
-    write_file("steps.txt", "Cut P3")
-    printed = run_command("town.csv steps.txt --print")
+    printed = print_steps("Cut P3")
     expect printed.exit_code == 1 and printed.stdout.contains("DO NOT ISSUE")
+  })
+}
+
+test "--print fails if a valve lets water into a pipe that's still open" with scenarios {
+  with_town(() => {
+    printed = print_steps("Shut V3 and V4.\nCut P5.\nOpen V3.")
+    expect printed.exit_code == 1
+      and printed.stdout.contains("!! Opening V3 lets water into P5, open since step 2.\n")
+      and printed.stdout.contains("!! Left open at the end: P5.\n")
   })
 }
 
 test "--print fails if a cut relies on a valve that wasn't plainly shut" with scenarios {
   with_town(() => {
-    write_file("steps.txt", "Shut V3.\nClose the V4 cover.\nCut P5.")
-    printed = run_command("town.csv steps.txt --print")
+    printed = print_steps("Shut V3.\nClose the V4 cover.\nCut P5.")
     expect printed.exit_code == 1 and printed.stdout.contains("Flagged steps: 2, 3.")
   })
 }
@@ -146,8 +185,7 @@ test "--print fails if a cut relies on a valve that wasn't plainly shut" with sc
 test "--print refuses a list in which a typing slip hides a route" with scenarios {
   with_town(() => {
     write_file("town.csv", town_list.replace("V4,J9,J11", "V4,J9,J1l"))
-    write_file("steps.txt", "Shut V3.\nCut P5.")
-    expect run_command("town.csv steps.txt --print") == CommandResult {
+    expect print_steps("Shut V3.\nCut P5.") == CommandResult {
       exit_code: 2,
       stderr: "valves: can't use the network: line 13: "
         + "V4 is normally open, but no other pipe, valve or source meets it at J1l\n",
@@ -159,8 +197,7 @@ test "--print fails if a step cuts a street's main, and only names another pipe"
   with_town(() => {
     step =
       each("Cut the High Street main, then flush P5.", "Cut P5, then cut the main in Church Road.")
-    write_file("steps.txt", "Shut V3 and V4.\n{step}")
-    printed = run_command("town.csv steps.txt --print")
+    printed = print_steps("Shut V3 and V4.\n{step}")
     expect printed.exit_code == 1
       and printed.stdout.contains("!! Name the pipe, so that it can be checked.")
   })
@@ -168,18 +205,8 @@ test "--print fails if a step cuts a street's main, and only names another pipe"
 
 test "a note that a pipe is live doesn't make --print fail" with scenarios {
   with_town(() => {
-    write_file("steps.txt", "Flush P3 by cracking the flange.")
-    printed = run_command("town.csv steps.txt --print")
+    printed = print_steps("Flush P3 by cracking the flange.")
     expect printed.exit_code == 0 and printed.stdout.contains("- LIVE, do not open up: P3\n")
-  })
-}
-
-test "a checklist never replaces another kind of file" with scenarios {
-  with_town(() => {
-    editor = start_command("town.csv steps.txt --checklist town.csv", has_terminal: true)
-    press(editor, "", "steps.txt")
-    press(editor, "\x10", "Not saved")
-    expect read_file("town.csv") == town_list
   })
 }
 
@@ -195,39 +222,6 @@ test "it says why it can't start" with scenarios {
     write_file("steps.txt", [0xff])
     expect run_command("town.csv steps.txt").stderr.contains("can't read the steps")
   })
-}
-
-test "if unsaved steps can't be kept after a signal, they're printed" with scenarios {
-  with_town(() => {
-    editor = open_editor()
-    press(editor, "Shut V2", "(unsaved)")
-    set_disk_fault(:full)
-    editor.signal(:term)
-    _ = editor.wait_for_exit(10s)
-    expect screen(editor).contains("Shut V2") and screen(editor).contains("are printed above")
-  })
-}
-
-test "--print fails if a valve lets water into a pipe that's still open" with scenarios {
-  with_town(() => {
-    write_file("steps.txt", "Shut V3 and V4.\nCut P5.\nOpen V3.")
-    printed = run_command("town.csv steps.txt --print")
-    expect printed.exit_code == 1
-      and printed.stdout.contains("!! Opening V3 lets water into P5, open since step 2.\n")
-      and printed.stdout.contains("!! Left open at the end: P5.\n")
-  })
-}
-
-fn print_steps(steps: Str) -> CommandResult {
-  write_file("steps.txt", steps)
-  run_command("town.csv steps.txt --print")
-}
-
-// The names in the checklist's last section.
-fn left_out(printed: CommandResult) -> List<Text> {
-  section =
-    printed.stdout.cut_text("VALVES LEFT OUT OF NORMAL POSITION\n").1 else panic("it's missing")
-  section.lines().filter_map(line => Text(try line.words().first())).filter(name => name != "None")
 }
 
 test "a shutdown that runs to a timetable is printed with its times" with scenarios {
