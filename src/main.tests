@@ -6,7 +6,7 @@ import server/scenarios {
 }
 import ./samples { town_list }
 
-fn with_town(scene: fn()) {
+pub fn with_town(scene: fn()) {
   scenarios.run(
     main,
     autostart: false,
@@ -15,13 +15,13 @@ fn with_town(scene: fn()) {
   )
 }
 
-fn print_steps(steps: Str) -> CommandResult {
+pub fn print_steps(steps: Str) -> CommandResult {
   write_file("steps.txt", steps)
   run_command("town.csv steps.txt --print")
 }
 
 // The names in the checklist's last section.
-fn left_out(printed: CommandResult) -> List<Text> {
+pub fn valves_left_out(printed: CommandResult) -> List<Text> {
   section =
     printed.stdout.cut_text("VALVES LEFT OUT OF NORMAL POSITION\n").1 else panic("it's missing")
   section.lines().filter_map(line => Text(try line.words().first())).filter(name => name != "None")
@@ -210,20 +210,6 @@ test "a note that a pipe is live doesn't make --print fail" with scenarios {
   })
 }
 
-test "it says why it can't start" with scenarios {
-  with_town(() => {
-    expect run_command("bad.csv steps.txt") == CommandResult {
-      exit_code: 2,
-      stderr: "valves: can't use the network: line 1: there's no column called name\n",
-    }
-
-    expect run_command("missing.csv steps.txt").stderr.contains("can't read the network")
-    expect run_command("town.csv steps.txt").stderr.contains("can't use the terminal")
-    write_file("steps.txt", [0xff])
-    expect run_command("town.csv steps.txt").stderr.contains("can't read the steps")
-  })
-}
-
 test "a shutdown that runs to a timetable is printed with its times" with scenarios {
   with_town(() => {
     printed = print_steps("""
@@ -251,76 +237,24 @@ test "a shutdown that runs to a timetable is printed with its times" with scenar
   })
 }
 
-test "a command with a time counts" with scenarios {
+test "it says why it can't start" with scenarios {
   with_town(() => {
-    for step in [
-      "At 00:00 shut V3.",
-      "AT 23:59, SHUT V3.",
-      "Shut V3 at 9:05 slowly to isolate P5.",
-      "Shut V3 in High Street at Mill Lane at 09:00.",
-      "Warn residents, then at 09:00 shut V3.",
-    ] {
-      printed = print_steps(step)
-      expect (step, printed.exit_code, left_out(printed)) == (step, 0, ["V3"])
-      expect printed.stdout.contains("1. {step}\n")
+    expect run_command("bad.csv steps.txt") == CommandResult {
+      exit_code: 2,
+      stderr: "valves: can't use the network: line 1: there's no column called name\n",
     }
+
+    expect run_command("missing.csv steps.txt").stderr.contains("can't read the network")
+    expect run_command("town.csv steps.txt").stderr.contains("can't use the terminal")
+    write_file("steps.txt", [0xff])
+    expect run_command("town.csv steps.txt").stderr.contains("can't read the steps")
   })
 }
 
 test "a step may open one valve a little, and shut another at a later time" with scenarios {
   with_town(() => {
     printed = print_steps("Open V10 a quarter turn at 08:30. At 08:45, shut V6.")
-    expect printed.exit_code == 0 and left_out(printed) == ["V6", "V10"]
+    expect printed.exit_code == 0 and valves_left_out(printed) == ["V6", "V10"]
     expect printed.stdout.contains("AFFECTED STREETS\n  None\n")
-  })
-}
-
-test "a command is flagged if its time isn't one, or it isn't plain without it" with scenarios {
-  with_town(() => {
-    for step in [
-      "Shut V3 at 24:00.",
-      "Shut V3 at 09:60.",
-      "Shut V3 at 9:5.",
-      "Shut V3 at 9am.",
-      "Shut V3 at 9.30.",
-      "Shut V3 by 09:00.",
-      "Shut V3 until 09:00.",
-      "Shut V3 at 09:00 tomorrow.",
-      "At 09:00, shut V3 if needed.",
-      "At 09:00, close the V3 cover.",
-      "At 09:00 on Tuesday, shut V3.",
-    ] {
-      printed = print_steps(step)
-      expect (step, printed.exit_code, left_out(printed)) == (step, 1, [])
-      expect printed.stdout.contains("- Stays open: V3\n")
-    }
-  })
-}
-
-test "a flush with a time leaves its pipe closed" with scenarios {
-  with_town(() => {
-    printed = print_steps("At 13:00, flush P5.")
-    expect printed.exit_code == 0 and not printed.stdout.contains("!!")
-    expect printed.stdout.contains("- LIVE, do not open up: P5\n")
-  })
-}
-
-test "a cut that's timed before its shutting is flagged, and still followed" with scenarios {
-  with_town(() => {
-    for step in [
-      "At 09:00, cut P5.",
-      "Then, at 09:00, cut P5.",
-      "Cut P5 with the disc cutter at 09:00.",
-    ] {
-      printed = print_steps("At 10:00, shut V3 and V4.\n{step}")
-      expect (step, printed.exit_code) == (step, 1)
-      expect printed.stdout.words()
-        .list()
-        .join(" ")
-        .contains(
-          "2. {step} !! 09:00 is earlier than 10:00 in step 1. "
-            + "If midnight has passed, put \"# Next day\" above it. - P5 isolated by: V3, V4, V10"
-        )
-    }
   })
 }

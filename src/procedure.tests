@@ -271,28 +271,6 @@ test "only an opening that finds the pipe dry lets water in, even after a flagge
     == ["6: Opening V2 lets water into P3, open since step 1."]
 }
 
-fn goes_back(line: Int, time: Str, before: Str, step: Int) -> Text {
-  "{line}: {time} is earlier than {before} in step {step}. "
-    + "If midnight has passed, put \"# Next day\" above it."
-}
-
-test "a time is compared with the one just before it, within a step too" {
-  expect flags_of("Shut V3 and V4 at 14:00 and cut P5 at 09:00.")
-    == [goes_back(1, "09:00", "14:00", 1)]
-  expect flags_of(
-    "At 11:00, shut V3 and V4.\nCut P5.\nClose up P5 at 1:00.\nOpen V3 and V4 at 2:00."
-  ) == [goes_back(3, "1:00", "11:00", 1)]
-  expect flags_of("At 9:30, shut V3.\nAt 09:30, shut V4.\n# Crew meets at 07:00\nCut P5 at 10:00.")
-    == []
-}
-
-test "only a \"Next day\" heading starts the comparing afresh" {
-  (shutting, cutting) = ("At 23:00, shut V3 and V4.", "At 00:30, cut P5.")
-  expect flags_of("{shutting}\n# NEXT DAY, Friday\n{cutting}") == []
-  expect flags_of("{shutting}\n{each("# Repair", "# The next day", "Next day.")}\n{cutting}")
-    == [goes_back(3, "00:30", "23:00", 1)]
-}
-
 test "an opening has to name its valve, even beside a dry pipe" {
   step = each(
     "Reopen them to flush P5.",

@@ -1,6 +1,51 @@
+import server/scenarios
+import ./answers { flags_of }
+import ./main { print_steps, with_town }
 import ./procedure { follow }
 import ./samples { example, pick }
 import ./wording
+
+fn goes_back(line: Int, time: Str, before: Str, step: Int) -> Text {
+  "{line}: {time} is earlier than {before} in step {step}. "
+    + "If midnight has passed, put \"# Next day\" above it."
+}
+
+test "a time is compared with the one just before it, within a step too" {
+  expect flags_of("Shut V3 and V4 at 14:00 and cut P5 at 09:00.")
+    == [goes_back(1, "09:00", "14:00", 1)]
+  expect flags_of(
+    "At 11:00, shut V3 and V4.\nCut P5.\nClose up P5 at 1:00.\nOpen V3 and V4 at 2:00."
+  ) == [goes_back(3, "1:00", "11:00", 1)]
+  expect flags_of("At 9:30, shut V3.\nAt 09:30, shut V4.\n# Crew meets at 07:00\nCut P5 at 10:00.")
+    == []
+}
+
+test "only a \"Next day\" heading starts the comparing afresh" {
+  (shutting, cutting) = ("At 23:00, shut V3 and V4.", "At 00:30, cut P5.")
+  expect flags_of("{shutting}\n# NEXT DAY, Friday\n{cutting}") == []
+  expect flags_of("{shutting}\n{each("# Repair", "# The next day", "Next day.")}\n{cutting}")
+    == [goes_back(3, "00:30", "23:00", 1)]
+}
+
+test "a cut that's timed before its shutting is flagged, and still followed" with scenarios {
+  with_town(() => {
+    for step in [
+      "At 09:00, cut P5.",
+      "Then, at 09:00, cut P5.",
+      "Cut P5 with the disc cutter at 09:00.",
+    ] {
+      printed = print_steps("At 10:00, shut V3 and V4.\n{step}")
+      expect (step, printed.exit_code) == (step, 1)
+      expect printed.stdout.words()
+        .list()
+        .join(" ")
+        .contains(
+          "2. {step} !! 09:00 is earlier than 10:00 in step 1. "
+            + "If midnight has passed, put \"# Next day\" above it. - P5 isolated by: V3, V4, V10"
+        )
+    }
+  })
+}
 
 // Each of these goes around "at" and its time.
 const places: List<(Text, Text)> = [
