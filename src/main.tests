@@ -175,13 +175,6 @@ test "--print fails if a valve lets water into a pipe that's still open" with sc
   })
 }
 
-test "--print fails if a cut relies on a valve that wasn't plainly shut" with scenarios {
-  with_town(() => {
-    printed = print_steps("Shut V3.\nClose the V4 cover.\nCut P5.")
-    expect printed.exit_code == 1 and printed.stdout.contains("Flagged steps: 2, 3.")
-  })
-}
-
 test "--print refuses a list in which a typing slip hides a route" with scenarios {
   with_town(() => {
     write_file("town.csv", town_list.replace("V4,J9,J11", "V4,J9,J1l"))

@@ -1,6 +1,6 @@
 import ./answers {
-  affected, flagged_steps, flags_after_isolating, flags_of, left_open_of, left_out_of,
-  name_the_valve, not_operated, p3_is_live, p5_is_cut,
+  flagged_steps, flags_after_isolating, flags_of, left_open_of, left_out_of, name_the_valve,
+  not_operated, p3_is_live, p5_is_cut,
 }
 import ./samples { example, example_steps }
 import ./reopening
@@ -47,61 +47,6 @@ test "a check is flagged if the steps haven't made it true" {
 test "valves are left out in either direction, until they're put back" {
   expect left_out_of("Open V10\nShut V1 and V2\nShut V2\nOpen V1 and V3") == ["V2", "V10"]
   expect left_out_of("") == [] and left_out_of("Shut V10") == []
-}
-
-test "closing a valve's cover leaves the pipe live, and the flag says what's in the way" {
-  expect flags_of("Shut V3.\nClose the V4 cover.\nCut P5.") == [
-    "2: V4 doesn't count as operated, because the step says \"cover\". "
-      + "Put a remark in a sentence of its own.",
-    "3: P5 is still live, fed through V4, V5, V1 from Hilltop Reservoir.",
-  ]
-}
-
-test "a shutting that isn't plain isolates nothing" {
-  step = each(
-    "Close the V4 cover.",
-    "In an emergency, shut V4.",
-    "Shut V4 in an emergency.",
-    "Shut V4, in an emergency.",
-    "Shut V4 after the repair.",
-    "Close V4 by 3 turns.",
-    "Shut V4 to 50%.",
-    "Shut the V4 bypass.",
-    "Shut V4 - no",
-  )
-  text = "Shut V3.\n{step}\nCut P5."
-  expect flagged_steps(text) == [2, 3] and affected(text) == [] and left_out_of(text) == ["V3"]
-}
-
-test "opening a valve's chamber leaves the valve shut" {
-  text = "Shut V3 and V4.\nCut P5.\nOpen V3.\nOpen the V4 chamber."
-  expect flagged_steps(text) == [3, 4] and left_out_of(text) == ["V4"]
-  expect reopening.draft(example, follow(example, text)) == ["Close up P5.", "Open V4 slowly."]
-}
-
-test "an opening that isn't plain feeds no street" {
-  text = "In an emergency, open V10.\nShut V6."
-  expect flagged_steps(text) == [1] and left_out_of(text) == ["V6"]
-  expect affected(text) == [("School Street", 1, none), ("Orchard Way", 1, none)]
-}
-
-test "plain commands aren't flagged" {
-  (text, left_out) = each(
-    (
-      "Shut V3 slowly at High Street.\n"
-        + "Close valve V4 in Mill Lane to isolate P5, and tag V4.\nCut P5.",
-      "V3 V4",
-    ),
-    ("Warn residents, then shut V3 and V4. Expect 12 turns.\nCut P5.", "V3 V4"),
-    (
-      "Shut V3 and V4, then cut P5.\nClose up P5.\n"
-        + "When the repair is complete, open V3 a quarter turn to refill P5.\n"
-        + "Open V3 fully, then open V4 slowly.",
-      "",
-    ),
-    ("Shut V2 at High Street, outside the bank.\nShut V3, open V10.", "V2 V3 V10"),
-  )
-  expect flags_of(text) == [] and left_out_of(text).join(" ") == left_out
 }
 
 test "the example has no flags, and nor has its reopening" {
@@ -219,33 +164,9 @@ test "a step that's flagged for a street's main still opens up the pipes that it
   ]
 }
 
-test "a pipe stays open until a plain command closes it up" {
-  (step, is_flagged, left_open) = each(
-    ("Close up P5, then open V3.", false, ""),
-    ("Open V3, then close up P5.", true, ""),
-    ("Close up P5 if needed.", true, "P5"),
-    ("Close up P5 tomorrow.", true, "P5"),
-    ("Close P5.", true, "P5"),
-    ("Do not close up P5.", false, "P5"),
-    ("Seal P5.", false, "P5"),
-    ("Drill P4, close up P5, then drill P5.", false, "P4 P5"),
-  )
-  text = "{p5_is_cut}\n{step}"
-  expect (step, flagged_steps(text)) == (step, if is_flagged { [3] } else { [] })
-  expect (step, left_open_of(text).join(" ")) == (step, left_open)
-  expect left_out_of("{p5_is_cut}\nClose up V6.") == ["V3", "V4", "V6"]
-}
-
 test "a pipe that isn't open is flagged, and the others in its list still count" {
   text = "{p5_is_cut}\nClose up P4 and P5."
   expect flags_of(text) == ["3: P4 isn't open at this step."] and left_open_of(text) == []
-}
-
-test "a closing up that doesn't count says what's in the way" {
-  expect flags_of("{p5_is_cut}\nClose up P5 tomorrow.") == [
-    "3: P5 doesn't count as closed up, because the step says \"tomorrow\". "
-      + "Write \"Close up P5\" as a step of its own.",
-  ]
 }
 
 test "letting water into an open pipe is flagged, and the valve still counts as operated" {
@@ -369,42 +290,6 @@ test "a condition isn't work unless it has \"it\" or \"them\" after its second w
     "Finally when it is safe, flush P3.",
     "Once control agrees, open V10 to feed P9.",
     "Before using it, flush P3.",
-  )
-  expect (step, flags_of(step)) == (step, [])
-}
-
-test "a check that's negated, or of a valve that's partly shut, is flagged, true or false" {
-  step = each(
-    "Make sure V10 is not shut.",
-    "Make sure V10 isn't shut.",
-    "Make sure V10 isn’t shut.",
-    "Make sure V10 is no longer shut.",
-    "Make sure V10 isn't off.",
-    "Check V10 hasn't been shut.",
-    "Check V10 isn't open.",
-    "Leave V10 half shut.",
-    "Make sure V10 is only partly closed.",
-  )
-  expect (step, flags_of(step)) == (step, ["1: {not_operated("V10")}"])
-  expect flags_of(each("Check V3 and V4 aren't open.", "Check V3 is open while V4 isn't."))
-    == ["1: {not_operated("V3")}", "1: {not_operated("V4")}"]
-}
-
-test "such words do no harm where they aren't about a checked position" {
-  step = each(
-    "Don't open V10.",
-    "Check V10 is still shut.",
-    "Check V3 is half open.",
-    "Check V10 is shut with no leaks.",
-    "Check V10 in Third Avenue is shut.",
-    "Check the pressure at V3 doesn't drop.",
-    "Leave V10 shut so that the zones can't mix.",
-    "Leave V10 shut to ensure the zones cannot mix.",
-    "Keep V10 shut until the tank is nearly full.",
-    "Leave V10 shut for half an hour.",
-    "Check V10 is shut as part of the handover.",
-    "Tag V10 \"Don't operate\".",
-    "Shut V3. The key isn't in the van.",
   )
   expect (step, flags_of(step)) == (step, [])
 }

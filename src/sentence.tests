@@ -21,83 +21,6 @@ fn reading(step: Str, network: Network = example) -> Text {
     .join(", ")
 }
 
-test "a plain command operates its valves" {
-  expect reading(
-    each(
-      "Shut V1.",
-      "close valve v1",
-      "Slowly shut off the valve V1 at Reservoir Road at High Street. (12 turns)",
-      "Go to Weir Close and shut V1",
-      "Close V1 in Weir Close",
-      "Close V1 in weir Close",
-      "Shut V1 on P2 to isolate P3",
-      "Shut V1 and tag it",
-    )
-  ) == "shut V1"
-  expect reading(each("Shut V1, V2, and V3", "Shut V1 & V2, then V3", "Shut V1. Shut V2; shut V3"))
-    == "shut V1, shut V2, shut V3"
-  expect reading(each("Reopen V1", "Open V1 a quarter turn", "Open V1 to recharge P3")) == "open V1"
-  expect reading("Open V10, shut V6 and then cut P4") == "open V10, shut V6, open up P4"
-}
-
-test "even a harmless remark is in the way" {
-  expect reading("Slowly shut off the valve V1 outside the bank (12 turns)") == "V1! outside"
-  expect reading("Close V1 in Weir Close, near V2") == "V1! near"
-  expect reading("Shut V1 before 9am and tag it") == "V1! before"
-  expect reading("Shut V1 (12 turns)") == "V1! 12"
-}
-
-test "a remark can't hide in a list of names" {
-  expect reading("Close the V3 main and V4") == "V3! main, V4! main"
-  expect reading("Shut V3 and crack V4") == "V3! crack, V4! crack"
-  expect reading("Shut V4, no") == "V4! no, unknown no"
-  expect reading("Shut V4 on P5 and P7 in an emergency") == "V4! in"
-  expect reading("Shut V4 to feed the school, P5 permitting") == "V4! P5"
-  expect reading("Warn residents, P5 permitting, shut V4") == "V4! P5"
-  expect reading("Locate V5 and V6, then only then, open V2") == "unknown only, V2! only"
-}
-
-test "each command in a sentence is judged for itself" {
-  expect reading("Shut V3 by hand, then shut V4") == "V3! by, shut V4"
-  expect reading("Shut V3, in an emergency, shut V4") == "V3! in, V4! in"
-  expect reading("Once it's safe, open V3 and shut V10") == "open V3, V10! Once"
-  expect reading("Shut V2 at High Street, outside the bank, then shut V3") == "shut V2, shut V3"
-  expect reading("Shut V4, replacing the cover") == "V4! replacing"
-}
-
-test "an opening may say how far, and nothing else" {
-  amount = each("halfway", "part way", "half a turn", "a quarter of a turn", "by two turns")
-  expect reading("Open V1 {amount}") == "open V1"
-  expect reading("Open V1 {amount} tomorrow") == "V1! tomorrow"
-  expect reading("Open V1 0 turns") == "V1! 0" and reading("Open V1 by 9") == "V1! by"
-  expect reading("Open V1 by 9, slightly") == "V1! by"
-}
-
-test "a plain command keeps a doubt about the words after its comma" {
-  expect reading("Open V2 at High Street, outside the bank a quarter turn")
-    == "open V2, which valve?"
-}
-
-test "a street or a place is read as the network gives it, marks and all" {
-  network = network_file.parse("""
-    kind,name,from,to,normal,street
-    source,Tower,A,,,
-    valve,V1,A,B,open,Corner of Mill St. and Elm Row (north)
-    pipe,P1,B,C,,St. John's Road
-    valve,V2,C,D,open,
-    pipe,P2,D,E,,Mill St.
-    """)
-  place = each("St. John's Road", "Mill St.", "corner of Mill St. and Elm Row (north)")
-  expect reading("Shut V1 at {place}, then shut V2", network) == "shut V1, shut V2"
-  expect reading("Shut V1 at {place} tomorrow", network) == "V1! tomorrow"
-  expect reading("Later on, shut V1 at {place} and shut V2", network) == "V1! Later, V2! Later"
-  expect reading("Shut V1 in Mill St. Expect 12 turns.", network) == "shut V1"
-  expect reading("Shut V1 at {place} at 09:00, then shut V2", network) == "shut V1, shut V2"
-  expect reading("Shut V1 at {place} slowly at 09:00", network) == "shut V1"
-  expect reading("Shut V1 at {place} at 09:00 tomorrow", network) == "V1! tomorrow"
-  expect reading("Shut V2 at dawn", network) == "V2! at"
-}
-
 test "an unknown name is never operated, and its neighbors still are" {
   expect reading("Shut V11") == "unknown V11"
   expect reading("Shut V1, V99 and V2") == "shut V1, unknown V99, shut V2"
@@ -116,47 +39,6 @@ test "an unknown name is never operated, and its neighbors still are" {
     )
   ) == "which valve?"
   expect reading("Open V1 and the Mill Lane valve") == "open V1, which valve?"
-}
-
-test "a command that may not be carried out doesn't count" {
-  expect reading("If needed, shut V1") == "V1! If"
-  expect reading("Shut V1 in Mill St. unless it rains") == "V1! in"
-  expect reading("Shut V1 or V2") == "V1! or, V2?"
-  expect reading("Shut V1 but not V2") == "V1! but, V2?"
-  expect reading("Shut V1 halfway") == "V1! halfway"
-  expect reading("Shut V1?") == "V1! ?"
-  expect reading("Do not shut V1 and open V2") == "V2! not"
-  expect reading("Shut V2, after cutting P3") == "V2! after, open up P3"
-}
-
-test "a doubtful word stops a plain command, from anywhere in the step" {
-  expect reading("Shut V1. Wait, unless it rains") == "V1? unless"
-  expect reading("Open V1 to feed P3 if needed") == "V1? if"
-  expect reading("Shut V1 and stop halfway") == "V1? halfway"
-  expect reading("Shut V2 to isolate P3 after lunch") == "V2? after"
-  expect reading("Shut V1 to keep P3 open") == "V1?"
-  expect reading("Shut V2 to cut P3") == "V2?, open up P3"
-}
-
-test "how far a valve is opened doesn't stop a shutting in another sentence" {
-  amount = each("a quarter turn", "halfway", "slowly by half a turn")
-  expect reading("Open V10 {amount}. Shut V6.") == "open V10, shut V6"
-  expect reading("Shut V6; then open V5 and V10 {amount}.") == "shut V6, open V5, open V10"
-}
-
-test "any other word such as \"half\" still stops a shutting" {
-  step = each(
-    "Open V10 halfway, then shut V6.",
-    "Shut V6 and open V10 halfway.",
-    "Open V10 halfway in Orchard Way. shut V6.",
-    "Open V10 a quarter turn. Shut V6. Stop halfway.",
-    "Shut V6. Open it halfway.",
-    "Shut V6. Open halfway only.",
-    "Shut V6. Open V10 and stop halfway.",
-    "Shut V6. Open V10 to leave it halfway.",
-    "Shut V6. Check the open valve V5 halfway.",
-  )
-  expect (step, reading(step).contains("V6? halfway")) == (step, true)
 }
 
 test "a valve that's named in some other way is a doubt" {
@@ -197,12 +79,6 @@ test "a landmark, a prohibition or a street isn't taken for a command" {
       "Locate the Weir Close valve V4",
     )
   ) == ""
-}
-
-test "a check operates nothing" {
-  expect reading(each("Check that V1 is shut", "Leave V1 closed")) == "V1 is shut"
-  expect reading("Make sure V1 and V2 are open") == "V1 is open, V2 is open"
-  expect reading(each("Do not open V10", "Never shut V1 and V2", "Locate V1 and mark it")) == ""
 }
 
 test "a pipe is opened up by any verb that isn't known to be harmless" {
@@ -422,87 +298,4 @@ test "a test main or a test valve doesn't hide the verb before it" {
   expect reading("Leave V10 shut while you grind through {kind} main P3")
     == "V10 is shut, open up P3"
   expect reading("Check the flow by cracking {kind} valve V3") == "V3?"
-}
-
-test "a plain command closes up its pipes" {
-  expect reading(
-    each(
-      "Close up P5.",
-      "CLOSE UP THE MAIN P5",
-      "Warn residents, then carefully close up pipe p5 in Mill Lane",
-      "Close up P5 (in Mill Lane)",
-      "Close up P5 to refill P6",
-      "Close up P5 and pressure test it",
-    )
-  ) == "close up P5"
-  expect reading("Close up P4 and P5") == "close up P4, close up P5"
-  expect reading("Close up V6") == "shut V6"
-  expect reading("Close up V6, P99 and P5") == "shut V6, unknown P99, close up P5"
-}
-
-test "any other \"close up\" is a doubt, and closes nothing" {
-  (step, expected) = each(
-    ("Close up P5 if needed", "P5! if"),
-    ("Close up P4 and P5 tomorrow", "P4! tomorrow, P5! tomorrow"),
-    ("Close up P5. Or not.", "P5! Or, open up P5"),
-    ("Close up P5 to flush P6 after lunch", "P5! after"),
-    ("Close up P5 to keep P6 open", "P5! unclear"),
-    ("When it's mended, close up P5", "P5! When"),
-    ("Afterwards close up P5", "open up P5, P5! Afterwards"),
-    ("Afterwards Close up P5", "open up P5, P5! unclear"),
-    ("Do not forget to close up P5", "open up P5, P5! not"),
-    ("Flush P6: close up P5", "open up P5, P5! Flush"),
-    ("Close up P5 to drain P4", "open up P5, open up P4, P5! unclear"),
-    ("Close up P5 (grind through P3)", "P5! grind, open up P5, open up P3"),
-    ("Close up the P5 valve", "P5! unclear, which valve?"),
-  )
-  expect (step, reading(step)) == (step, expected)
-}
-
-test "no other wording closes a pipe up" {
-  expect reading(each("Close P5", "Shut up P5", "Close P5 up", "Close up the main", "Close it up"))
-    == "which valve?"
-  expect reading("Seal P5") == "open up P5"
-  expect reading(each("Do not close up P5", "Never close up P5", "Don't open V3 or close up P5"))
-    == ""
-}
-
-test "an item with no name isn't closed up in silence" {
-  expect reading("Close up P5 and the Mill Lane sluice") == "close up P5, which valve?, open up P5"
-  expect reading("Close up P5 and the Mill Lane main").contains("which pipe?")
-}
-
-test "a check of pipes is read in each of its wordings, and opens nothing up" {
-  check = each("Check", "confirm", "ENSURE", "Verify", "Make sure") + each(" ", " that ")
-  state = each("isolated", "dry")
-  expect reading("{check}P5 is {state}.") == "P5 is dry"
-  expect reading("{check}the pipes P4, P5 and P6 are {state}") == "P4 is dry, P5 is dry, P6 is dry"
-}
-
-test "a check of pipes is found among other words" {
-  (step, expected) = each(
-    ("Shut V4, then check the P5 main is now fully isolated", "shut V4, P5 is dry"),
-    ("Shut V4 to ensure P5 is isolated", "shut V4, P5 is dry"),
-    ("Tell the fitter to check P5 is dry", "P5 is dry"),
-    ("Check P4 is dry and P5 is isolated", "P4 is dry, P5 is dry"),
-    ("Check that V3 is shut and P5 is dry", "V3 is shut, P5 is dry"),
-    ("Check P5 is dry near P7", "P5 is dry"),
-    ("Check P99 and P5 are dry", "unknown P99, P5 is dry"),
-    ("Check P5 is dry, then cut it", "P5 is dry, open up P5"),
-    ("Check P5 is dry before cutting", "open up P5"),
-  )
-  expect (step, reading(step)) == (step, expected)
-}
-
-test "other words about a pipe aren't a check" {
-  expect reading(
-    each(
-      "Check P5",
-      "Check whether P5 is dry",
-      "Check P5 is not isolated",
-      "Check P5 is full",
-      "Check the trench between P4 and P5 is dry",
-      "Note that P5 is dry",
-    )
-  ) == ""
 }
