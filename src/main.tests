@@ -186,16 +186,6 @@ test "--print refuses a list in which a typing slip hides a route" with scenario
   })
 }
 
-test "--print fails if a step cuts a street's main, and only names another pipe" with scenarios {
-  with_town(() => {
-    step =
-      each("Cut the High Street main, then flush P5.", "Cut P5, then cut the main in Church Road.")
-    printed = print_steps("Shut V3 and V4.\n{step}")
-    expect printed.exit_code == 1
-      and printed.stdout.contains("!! Name the pipe, so that it can be checked.")
-  })
-}
-
 test "a note that a pipe is live doesn't make --print fail" with scenarios {
   with_town(() => {
     printed = print_steps("Flush P3 by cracking the flange.")

@@ -1,10 +1,10 @@
 import server/scenarios
 import ../answers { affected, flagged_steps, flags_of, left_out_of }
 import ../main { print_steps, with_town }
-import ../samples { example }
 import ../network_file
 import ../procedure { follow }
 import ../reopening
+import ../samples { example }
 
 test "a plain command operates its valves" {
   expect reading(
