@@ -1,12 +1,22 @@
 import unicode
+import ./answers { flags_of, left_open_of }
 import ./network_file
 import ./procedure { follow }
-import ./samples { example, pick }
+import ./reopening
+import ./samples { example, example_steps, pick }
 
 test "pipes are closed up, and then valves are put back in reverse order, in both directions" {
   procedure = follow(example, "Open V10\nShut V6, V1 and V3\nOpen V1\nShut V99\nCut P5 and P4")
   expect draft(example, procedure)
     == ["Close up P5.", "Close up P4.", "Open V3 slowly.", "Open V6 slowly.", "Shut V10."]
+}
+
+test "the example has no flags, and nor has its reopening" {
+  drafted = reopening.draft(example, follow(example, example_steps))
+  expect drafted
+    == ["Close up P5.", "Open V4 slowly.", "Open V3 slowly.", "Open V6 slowly.", "Shut V10."]
+  finished = "{example_steps}\n{drafted.join("\n")}"
+  expect flags_of(finished) == [] and left_open_of(finished) == []
 }
 
 test "after the draft, every valve is normal and nothing new is flagged" (

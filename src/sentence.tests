@@ -1,5 +1,7 @@
 import ./samples { example, pick }
 
+// The tests of each part are beside it in sentence/, and share this helper.
+//
 // "V1?" is a valve that's in doubt, and "V1! word" is one whose command isn't plain.
 fn reading(step: Str, network: Network = example) -> Text {
   actions(network, untimed_words(network, step))

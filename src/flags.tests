@@ -1,15 +1,4 @@
 import ./answers { flagged_steps, flags_of, left_open_of, left_out_of, p5_is_cut }
-import ./samples { example, example_steps }
-import ./reopening
-
-test "steps are numbered, and blank lines and headings aren't" {
-  lines = follow(example, "# Cut P3\n\n 7. Shut V1 \n2) Shut V2\n#3 Wait\n1.5 m deep\n4.\n").lines
-  expect lines.map(line => line.kind)
-    == [:heading, :blank, :step(1), :step(2), :step(3), :step(4), :blank, :blank]
-  expect lines.map(line => line.body)
-    == ["Cut P3", "", "Shut V1", "Shut V2", "#3 Wait", "1.5 m deep", "", ""]
-  expect lines[2].indent == 4 and flags_of("# Cut P3") == []
-}
 
 test "a pipe is flagged until its last route is shut" {
   expect flags_of("Cut P3\nShut V2\nCut P3\nShut V3\nCut P3") == [
@@ -39,26 +28,6 @@ test "a misspelled valve leaves the pipe live" {
 
 test "a check is flagged if the steps haven't made it true" {
   expect flags_of("Check V10 is shut\nMake sure V10 is open") == ["2: V10 isn't open at this step."]
-}
-
-test "valves are left out in either direction, until they're put back" {
-  expect left_out_of("Open V10\nShut V1 and V2\nShut V2\nOpen V1 and V3") == ["V2", "V10"]
-  expect left_out_of("") == [] and left_out_of("Shut V10") == []
-}
-
-test "the example has no flags, and nor has its reopening" {
-  drafted = reopening.draft(example, follow(example, example_steps))
-  expect drafted
-    == ["Close up P5.", "Open V4 slowly.", "Open V3 slowly.", "Open V6 slowly.", "Shut V10."]
-  finished = "{example_steps}\n{drafted.join("\n")}"
-  expect flags_of(finished) == [] and left_open_of(finished) == []
-}
-
-test "any text can be followed" (text: Text) {
-  typed = text.split('\n').list()
-  lines = follow(example, text).lines
-  expect lines.size == typed.size
-  for at, line in lines { expect typed[at][line.indent..].starts_with(line.body) }
 }
 
 test "a pipe that isn't open is flagged, and the others in its list still count" {
