@@ -59,6 +59,9 @@ pub const p5_is_cut = "Shut V3 and V4.\nCut P5."
 
 pub const p3_is_live = "P3 is still live, fed through V2, V1 from Hilltop Reservoir."
 
+// As it is once V3 is shut.
+pub const p5_is_live = "P5 is still live, fed through V4, V5, V1 from Hilltop Reservoir."
+
 pub const name_the_valve = "Name the valve. Nothing counts as operated without its name."
 
 pub fn not_operated(valve: Str) -> Text {

@@ -186,6 +186,15 @@ test "--print refuses a list in which a typing slip hides a route" with scenario
   })
 }
 
+test "--print refuses a list with two columns of one name" with scenarios {
+  with_town(() => {
+    write_file("town.csv", town_list.replace("normal,street", "normal,street,street"))
+    printed = print_steps("Shut V3.")
+    expect printed.exit_code == 2
+    expect printed.stderr.ends_with("line 1: two columns have the same name\n")
+  })
+}
+
 test "a note that a pipe is live doesn't make --print fail" with scenarios {
   with_town(() => {
     printed = print_steps("Flush P3 by cracking the flange.")

@@ -45,6 +45,10 @@ test "a mistake is refused with its line" {
   expect refusal_of("pipe,P1,A").starts_with("line 3: ")
 }
 
+test "a source may share its name" {
+  expect refusal_of("pipe,P1,A,B,,\nsource,{each("Tower", "P1")},B,,,") == "accepted"
+}
+
 test "a name has to stand out in a sentence" {
   name = each("", "12", "Mill", "V 1", "V1.", "V1;2", "1V")
   expect refusal_of("valve,{name},A,B,open,").starts_with("line 3: a name is one word")

@@ -1,5 +1,5 @@
 import server/scenarios
-import ./answers { flags_of }
+import ./answers { checklist_of, flags_of, p5_is_live }
 import ./main { print_steps, with_town }
 import ./procedure { follow }
 import ./samples { example, pick }
@@ -25,6 +25,22 @@ test "only a \"Next day\" heading starts the comparing afresh" {
   expect flags_of("{shutting}\n# NEXT DAY, Friday\n{cutting}") == []
   expect flags_of("{shutting}\n{each("# Repair", "# The next day", "Next day.")}\n{cutting}")
     == [goes_back(3, "00:30", "23:00", 1)]
+}
+
+test "a step's flag for its time comes before its others" {
+  text = "At 10:00, shut V3.\nShut V99, then at 09:00 cut P5."
+  expect flags_of(text) == [
+    goes_back(2, "09:00", "10:00", 1),
+    "2: \"V99\" isn't a listed valve or pipe, so it doesn't count.",
+    "2: {p5_is_live}",
+  ]
+  expect checklist_of(text).contains("Flagged steps: 2.\n")
+}
+
+test "a time that's only mentioned is compared too, unless it follows \"by\"" {
+  text = "Warn residents that supply returns at 16:00.\nAt 09:00, shut V3 and V4."
+  expect flags_of(text) == [goes_back(2, "09:00", "16:00", 1)]
+  expect flags_of(text.replace("at 16:00", "by 16:00")) == []
 }
 
 test "a cut that's timed before its shutting is flagged, and still followed" with scenarios {

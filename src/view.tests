@@ -6,11 +6,15 @@ import ./samples { example, example_steps }
 
 const up = "\x1b[A"
 const down = "\x1b[B"
+const right = "\x1b[C"
+const to_end = "\x1b[F"
+const backspace = "\x7f"
 const next_flag = "\x0e"
 const lists = "\x1bOQ"
 const escape = "\x1b"
 const reopen = "\x12"
 const undo = "\x1a"
+const redo = "\x1bz"
 
 type Desk { app: App, session: ui.Session, frame: tui.Frame }
 
@@ -65,6 +69,45 @@ test "Ctrl-N goes to each flagged step in turn" {
   desk = Desk("Wait")
   desk.press(next_flag)
   expect desk.shows("No step is flagged.")
+}
+
+test "the title counts the flags, wherever they are" {
+  expect Desk("Wait\n".repeat(99) + "Cut P3 and P4").shows("2 flags in steps.txt")
+}
+
+test "a flag's step number follows the text, even if no action changes" {
+  var desk = Desk("\nShut V3 and V4.\nCut P5.\nOpen V3.")
+  expect desk.shows("└ Opening V3 lets water into P5, open since step 2.")
+  desk.press("Wait")
+  expect desk.shows("└ Opening V3 lets water into P5, open since step 3.")
+}
+
+test "a time's flag goes as soon as the heading above it says \"Next day\"" {
+  var desk = Desk("At 23:00, shut V3 and V4.\n# Repair\nAt 00:30, cut P5.")
+  expect desk.shows("└ 00:30 is earlier than 23:00 in step 1.")
+  desk.press("{down}{to_end}{backspace.repeat(6)}Next da")
+  expect desk.shows("1 flag in")
+  desk.press("y")
+  expect desk.shows("# Next day") and not desk.shows("is earlier") and not desk.shows("flag in")
+  desk.press(backspace)
+  expect desk.shows("└ 00:30 is earlier than 23:00 in step 1.")
+}
+
+// Presses Ctrl-N this many times, and returns the lines that it goes to, counted from 1.
+fn Desk.visit_flags(edit self, count: Size) -> List<Int> {
+  List.filled_by(count, _ => {
+    @press(next_flag)
+    @app.document.caret_line + 1
+  })
+}
+
+test "mending a time takes its flag from among the others, which stay" {
+  var desk = Desk("At 10:00, shut V3.\nCut P3.\nAt 09:00, shut V4.\nShut V99.")
+  expect desk.shows("3 flags in")
+  expect desk.visit_flags(4) == [2, 3, 4, 2]
+  desk.press("{up}{right.repeat(5)}{backspace.repeat(2)}08")
+  expect desk.shows("1. At 08:00, shut V3.") and desk.shows("2 flags in")
+  expect desk.visit_flags(3) == [2, 4, 2]
 }
 
 test "the caret stays in view in a long text, and in a long line" {
@@ -160,16 +203,28 @@ test "Ctrl-R drafts the reopening at the end, and only once" {
   expect desk.app.document.text == "Shut V2 and V3\nCut P3"
 }
 
+test "the lists at the end follow a draft that's undone and redone" {
+  text = "Shut V3 and V4.\nCut P5."
+  drafted = "{text}\n\n# Reopening\nClose up P5.\nOpen V4 slowly.\nOpen V3 slowly."
+  var desk = Desk(text)
+  desk.press(reopen)
+  expect desk.app.document.text == drafted and desk.shows("(unsaved)")
+
+  desk.press(undo)
+  expect desk.app.document.text == text and not desk.shows("(unsaved)")
+  expect desk.shows("V3 shut, V4 shut") and desk.shows("Pipes left open (1)")
+
+  desk.press(redo)
+  expect desk.app.document.text == drafted
+  expect desk.shows("Left out of normal position: none") and desk.shows("Pipes left open: none")
+}
+
 test "Ctrl-R closes up a pipe even if no valve is left out" {
   var desk = Desk("Cut P3.")
   desk.press(reopen + reopen)
   expect desk.app.document.text == "Cut P3.\n\n# Reopening\nClose up P3."
   expect desk.shows("!  1. Cut P3.") and desk.shows("│   2. Close up P3.")
   expect desk.shows("1 flag in") and desk.shows("nothing to reopen")
-}
-
-test "the title counts the flags, wherever they are" {
-  expect Desk("Wait\n".repeat(99) + "Cut P3 and P4").shows("2 flags in steps.txt")
 }
 
 test "F1 opens and closes the help" {
@@ -198,13 +253,6 @@ test "any text and any keys can be drawn at any size" (
   expect desk.app.document.procedure.lines.size == desk.app.document.text.count("\n") + 1
 }
 
-test "a flag's step number follows the text, even if no action changes" {
-  var desk = Desk("\nShut V3 and V4.\nCut P5.\nOpen V3.")
-  expect desk.shows("└ Opening V3 lets water into P5, open since step 2.")
-  desk.press("Wait")
-  expect desk.shows("└ Opening V3 lets water into P5, open since step 3.")
-}
-
 test "times are shown as they're typed, and the draft has none" {
   var desk = Desk()
   desk.press("At 09:00, shut V3.\rAT 9:10, shut V4.{up}")
@@ -225,16 +273,4 @@ test "a time isn't split where its step wraps, and the words after it keep their
   sheet = checklist.write(example, desk.app.document.procedure.value, "job")
   expect desk.shows("09:00") and sheet.contains("09:00")
   expect desk.app.document.procedure.lines[0].words.last()?.start == step.size - 2
-}
-
-test "a time's flag goes as soon as the heading above it says \"Next day\"" {
-  (to_end, backspace) = ("\x1b[F", "\x7f")
-  var desk = Desk("At 23:00, shut V3 and V4.\n# Repair\nAt 00:30, cut P5.")
-  expect desk.shows("└ 00:30 is earlier than 23:00 in step 1.")
-  desk.press("{down}{to_end}{backspace.repeat(6)}Next da")
-  expect desk.shows("1 flag in")
-  desk.press("y")
-  expect desk.shows("# Next day") and not desk.shows("is earlier") and not desk.shows("flag in")
-  desk.press(backspace)
-  expect desk.shows("└ 00:30 is earlier than 23:00 in step 1.")
 }

@@ -1,4 +1,4 @@
-import ../answers { flags_of, not_operated }
+import ../answers { checklist_of, flags_of, not_operated, notes_of }
 
 test "a check operates nothing" {
   expect reading(each("Check that V1 is shut", "Leave V1 closed")) == "V1 is shut"
@@ -21,6 +21,15 @@ test "a check that's negated, or of a valve that's partly shut, is flagged, true
   expect (step, flags_of(step)) == (step, ["1: {not_operated("V10")}"])
   expect flags_of(each("Check V3 and V4 aren't open.", "Check V3 is open while V4 isn't."))
     == ["1: {not_operated("V3")}", "1: {not_operated("V4")}"]
+}
+
+test "a negated check is flagged even if it has no position" {
+  expect notes_of("Check V10 isn't leaking.") == ["!! {not_operated("V10")} - Stays shut: V10"]
+}
+
+test "\"not\" counts anywhere in a check of a position, and in no other check" {
+  expect reading("Leave V10 shut so that the zones do not mix") == "V10?"
+  expect reading("Check V10 does not leak") == ""
 }
 
 test "such words do no harm where they aren't about a checked position" {
@@ -75,4 +84,9 @@ test "other words about a pipe aren't a check" {
       "Note that P5 is dry",
     )
   ) == ""
+}
+
+test "\"and dry\" is taken for work on the pipe that's checked" {
+  text = "Shut V3 and V4.\nConfirm P5 is isolated and dry."
+  expect flags_of(text) == [] and checklist_of(text).contains("Left open at the end: P5.")
 }

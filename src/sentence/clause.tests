@@ -1,4 +1,4 @@
-import ../answers { flags_of, name_the_valve, p3_is_live }
+import ../answers { flags_of, left_open_of, name_the_valve, notes_of, p3_is_live }
 
 test "a condition or an errand isn't work on the step's pipe" {
   expect reading(
@@ -32,4 +32,19 @@ test "a comma doesn't hide work that begins with a condition" {
     ("Locate V10. When ready wind it back, then call control.", name_the_valve),
   )
   expect (step, flags_of(step)) == (step, ["1: {flag}"])
+}
+
+test "a harmless condition or remark may be taken for work" {
+  step = each(
+    "Flush P3 (if needed) until it runs clear.",
+    "Once control approves it, flush P3.",
+    "Flush P3 (High Street).",
+  )
+  expect (step, flags_of(step), left_open_of(step)) == (step, ["1: {p3_is_live}"], ["P3"])
+}
+
+// README.md gives this as a limit.
+test "work after a condition only gets a note, if it has no \"it\" or \"them\"" {
+  step = "Expose P3, if cracked take the collar off."
+  expect flags_of(step) == [] and notes_of(step) == ["- LIVE, do not open up: P3"]
 }

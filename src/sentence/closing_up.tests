@@ -1,4 +1,4 @@
-import ../answers { flagged_steps, flags_of, left_open_of, left_out_of, p5_is_cut }
+import ../answers { flagged_steps, flags_of, left_open_of, left_out_of, notes_of, p5_is_cut }
 
 test "a plain command closes up its pipes" {
   expect reading(
@@ -24,6 +24,8 @@ test "a pipe stays open until a plain command closes it up" {
     ("Close up P5 tomorrow.", true, "P5"),
     ("Close P5.", true, "P5"),
     ("Do not close up P5.", false, "P5"),
+    ("Do not fully close up P5.", false, "P5"),
+    ("Close up P5 and tidy the site.", false, "P5"),
     ("Seal P5.", false, "P5"),
     ("Drill P4, close up P5, then drill P5.", false, "P4 P5"),
   )
@@ -70,4 +72,10 @@ test "no other wording closes a pipe up" {
 test "an item with no name isn't closed up in silence" {
   expect reading("Close up P5 and the Mill Lane sluice") == "close up P5, which valve?, open up P5"
   expect reading("Close up P5 and the Mill Lane main").contains("which pipe?")
+}
+
+test "a live pipe can be closed up, and gets a note there" {
+  text = "Cut P3.\nClose up P3."
+  expect flagged_steps(text) == [1] and left_open_of(text) == []
+  expect notes_of(text)[1] == "- LIVE, do not open up: P3"
 }

@@ -1,3 +1,7 @@
+import server/scenarios
+import ../main { print_steps, with_town }
+import ../samples { town_list }
+
 test "a doubtful word stops a plain command, from anywhere in the step" {
   expect reading("Shut V1. Wait, unless it rains") == "V1? unless"
   expect reading("Open V1 to feed P3 if needed") == "V1? if"
@@ -26,4 +30,13 @@ test "any other word such as \"half\" still stops a shutting" {
     "Shut V6. Check the open valve V5 halfway.",
   )
   expect (step, reading(step).contains("V6? halfway")) == (step, true)
+}
+
+test "a word of a listed street is still a doubtful word" with scenarios {
+  with_town(() => {
+    scenarios.write_file("town.csv", town_list.replace("Weir Close", "May Road"))
+    printed = print_steps("Shut V3 in May Road.")
+    expect printed.exit_code == 1 and printed.stdout.contains("- Stays open: V3\n")
+    expect printed.stdout.contains("V3 doesn't count as operated, because the step says \"May\".\n")
+  })
 }

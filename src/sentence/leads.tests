@@ -1,4 +1,4 @@
-import ../answers { flagged_steps }
+import ../answers { flagged_steps, notes_of }
 
 test "a harmless verb covers a name that's described, or that a word such as \"at\" leads to" {
   expect reading(
@@ -58,6 +58,11 @@ test "a prohibition doesn't cover for a command later in its clause" {
       "Never open V10 or the shut valve V4",
     )
   ) == ""
+}
+
+test "\"not fully\" doesn't forbid an opening" {
+  step = "Do not fully open V10."
+  expect reading(step) == "V10! not" and notes_of(step)[0].ends_with("- Stays shut: V10")
 }
 
 test "a test main or a test valve doesn't hide the verb before it" {

@@ -1,6 +1,6 @@
 import ../answers {
   flags_after_isolating, flags_of, left_open_of, left_out_of, name_the_valve, not_operated,
-  p3_is_live,
+  notes_of, p3_is_live, p5_is_live,
 }
 
 test "an unknown name is never operated, and its neighbors still are" {
@@ -105,6 +105,13 @@ test "after a cut, a pipe with no verb of its own doesn't borrow a harmless one"
   )
   expect (step, flags_after_isolating(step)) == (step, ["2: {p3_is_live}"])
   expect left_open_of("Shut V3 and V4.\n{step}") == ["P5", "P3"]
+}
+
+test "after a command, a pipe with no verb of its own isn't part of the purpose" {
+  step = "Shut V3 to isolate P4, then P5."
+  expect flags_of(step) == ["1: {p5_is_live}"]
+  expect left_out_of(step) == ["V3"] and left_open_of(step) == ["P5"]
+  expect notes_of(step)[0].ends_with("- LIVE, do not open up: P4")
 }
 
 test "after a command, a valve with no verb of its own is flagged, and isn't operated" {

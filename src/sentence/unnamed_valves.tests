@@ -1,4 +1,6 @@
-import ../answers { flagged_steps, flags_after_isolating, flags_of, name_the_valve, p5_is_cut }
+import ../answers {
+  flagged_steps, flags_after_isolating, flags_of, name_the_valve, notes_of, p5_is_cut,
+}
 
 test "a command that doesn't count is flagged, whatever else its clause names" {
   expect reading(each("Shut the valve near V4", "Open the bypass beside V4")) == "which valve?"
@@ -66,4 +68,14 @@ test "\"it\" may be a pipe in a step that names a valve" {
     "Shut V3 and V4, then cut into P5 near V4 and lift it out.",
   )
   expect (step, flags_of(step)) == (step, [])
+}
+
+test "a pipe that's only a purpose or a place isn't what's worked on, though it's opened up" {
+  (text, is_flagged) = each(
+    ("Shut V3.\nShut V4, expose P5 and grind it.", false),
+    ("Shut V3.\nShut V4 to isolate P5, then grind it.", true),
+    ("Shut V3 and V4.\nOpen up the joint on P5.", true),
+  )
+  expect (text, flags_of(text)) == (text, if is_flagged { ["2: {name_the_valve}"] } else { [] })
+  expect notes_of(text)[1].ends_with("- P5 isolated by: V3, V4, V10")
 }
