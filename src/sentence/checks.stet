@@ -80,7 +80,7 @@ fn is_checked_dry(words: [Word], pipe: Size) -> Bool {
   rest = words[pipe..]
   end = rest.find_where(word => not is_part_of_list(word)) else return false
   rest[end].is_among(vocabulary.before_dry)
-    and rest[end + 1..].first_where(word => not word.is_a(:filler)) is some(state)
+    and head_of(rest[end + 1..]) is some(state)
     and state.is_among(vocabulary.dry)
     and follows_check(words, pipe)
 }

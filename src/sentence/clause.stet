@@ -25,7 +25,7 @@ fn Clause.end(self) -> Size { @start + @words.size }
 fn kind_of(words: [Word]) -> Kind {
   claim is_kind_of(words, result)
 
-  head = words.find_where(word => not word.is_a(:filler)) else return :unknown
+  head = find_head(words) else return :unknown
   match words[head].meaning {
     :other(:moves(position)) => :command(position, end_of_list(words, head + 1))
     :other(:negates) if words.get(head + 1)?.meaning is some(:other(:moves(_))) => :prohibition
@@ -38,7 +38,7 @@ fn kind_of(words: [Word]) -> Kind {
 // "If it is dry" and "after the repair" say when, and don't tell the crew to do anything. But "if
 // cracked take it out" does, and "When ready grind through" has no other clause to say it of.
 fn Clause.is_instruction(self) -> Bool {
-  at = @words.find_where(word => not word.is_a(:filler)) else return false
+  at = find_head(@words) else return false
   head = @words[at]
   if head.meaning is not :other(:hedges | :reorders) { return true }
   has_object =
@@ -82,7 +82,7 @@ fn Clause.has_unknown_purpose(self) -> Bool {
 
   for at, word in @words {
     if not word.is_a(:to) { continue }
-    verb = @words[at + 1..].first_where(next => not next.is_a(:filler)) else continue
+    verb = head_of(@words[at + 1..]) else continue
     if verb.is_a(:ordinary) and (verb.text[0] is 'a'..='z' or is_in_capitals(verb)) { return true }
   }
 

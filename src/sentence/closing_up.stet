@@ -19,7 +19,7 @@ fn Clause.is_closing_up(self) -> Bool {
   }
 
   :command(:shut, end) = @kind else return false
-  verb = @words.find_where(word => not word.is_a(:filler)) else return false
+  verb = find_head(@words) else return false
   purpose = @words.find_where(word => word.is_a(:to)) else @words.size
   says_close_up(@words, verb)
     and names_pipe(@words[..end])

@@ -3,6 +3,13 @@ part of sentence
 
 fn has_role(words: [Word], role: Role) -> Bool { words.any(word => word.is_a(role)) }
 
+// The head is the first word that isn't a filler, as "shut" is in "Now slowly shut V1".
+fn find_head(words: [Word]) -> Size? { words.find_where(word => not word.is_a(:filler)) }
+
+fn head_of(words: [Word]) -> read Word? { words[try find_head(words)] }
+
+fn last_non_filler(words: [Word]) -> read Word? { words.last_where(word => not word.is_a(:filler)) }
+
 fn names_valve(words: [Word]) -> Bool { words.any(word => word.meaning is :name(:valve(_))) }
 
 fn names_pipe(words: [Word]) -> Bool { words.any(word => word.meaning is :name(:pipe(_))) }
@@ -37,7 +44,7 @@ fn is_verb(word: Word) -> Bool {
 fn starts_with_verb(words: [Word]) -> Bool {
   claim result == has_verb_first(words)
 
-  words.first_where(word => not word.is_a(:filler)) is some(first) and is_verb(first)
+  head_of(words) is some(first) and is_verb(first)
 }
 
 fn is_participle(word: Word) -> Bool {
@@ -55,7 +62,7 @@ fn starts_phrase(word: Word) -> Bool {
 
 // As before the last verb in "Do not close up P5" and "Do not open V3 or close up P5".
 fn forbids(before: [Word]) -> Bool {
-  last = before.last_where(word => not word.is_a(:filler)) else return false
+  last = last_non_filler(before) else return false
   last.is_a(:negates) or (last.is_among(vocabulary.alternatives) and has_role(before, :negates))
 }
 

@@ -31,8 +31,7 @@ fn only_limits_opening(step: [Word], at: Size) -> Bool {
   verb = find_before_list(step, name) else return false
   step[name].meaning is :name(:valve(_))
     and step[verb].is_a(:moves(:open))
-    and step[..verb].last_where(word => not word.is_a(:filler))?.meaning is none
-      | some(:other(:joins | :stop))
+    and last_non_filler(step[..verb])?.meaning is none | some(:other(:joins | :stop))
     and not sentence_has_shutting(step, at)
 }
 

@@ -36,7 +36,7 @@ fn find_lead(words: [Word], name: Size) -> Size? {
 fn is_description(words: [Word], at: Size) -> Bool {
   is_testing = words[at].is_among(vocabulary.testing)
   if not (words[at].is_a(:ordinary) or is_testing) or words[at].follows_break { return false }
-  before = words[..at].last_where(word => not word.is_a(:filler)) else return false
+  before = last_non_filler(words[..at]) else return false
   match before.meaning {
     :other(:article) => true
     :name(_) | :other(:to | :reorders | :hedges) => false

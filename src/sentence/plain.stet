@@ -39,7 +39,7 @@ fn find_words_in_the_way(network: Network, step: [Word]) -> Map<Size, Text> {
       spec since = start
     }
 
-    head = start + (step[start..end].find_where(word => not word.is_a(:filler)) else continue)
+    head = start + (find_head(step[start..end]) else continue)
 
     prove every position: Position {
       if are_known(heads, position) { are_plain_parts(network, step, since, head, position) }
@@ -75,7 +75,7 @@ fn first_stray_head(heads: [Word], position: Position) -> Text? {
 // Returns the position asked for by a command that doesn't start its clause, as in "In an emergency
 // shut V4". The verbs in "Do not open or shut V4" and "the shut valve V4" aren't commands.
 fn find_buried_command(words: [Word]) -> Position? {
-  head = try words.find_where(word => not word.is_a(:filler))
+  head = try find_head(words)
   for at in head + 1..words.size - 1 {
     if words[at].meaning is :other(:moves(position))
         and words[at - 1].meaning is not :other(:negates | :article | :to)

@@ -138,7 +138,7 @@ fn may_lead_to_time(before: [Word]) -> Bool {
 
 // Whether a time that comes just before this word follows the names of its instruction.
 fn is_after_names(network: Network, step: [Word], at: Size) -> Bool {
-  last = step[..at].last_where(word => not word.is_a(:filler)) else return false
+  last = last_non_filler(step[..at]) else return false
   if last.is_name() { return true }
 
   // In "Shut V3, at 09:10 shut V4", it belongs to the next instruction.
@@ -155,7 +155,7 @@ fn reaches_end(network: Network, step: [Word]) -> Bool {
   name = step.find_last_where(word => word.is_name()) else return false
   if name == step.size - 1 { return true }
   (start, _) = clauses(step[..name + 1]).last() else panic("there's always a clause")
-  if step[start..].find_where(word => not word.is_a(:filler)) is some(head)
+  if find_head(step[start..]) is some(head)
       and step[start + head].meaning is :other(:moves(position)) {
     return read_command(network, step, start + head + 1, position).0 == step.size
   }

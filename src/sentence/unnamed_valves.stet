@@ -93,7 +93,7 @@ fn Clause.stands_for_pipe(self, at: Size) -> Bool {
 // not after "remove the cap to wind".
 fn leads_work_to(before: [Word]) -> Bool {
   before.any(word => word.meaning is :other(:works | :may_work))
-    and before.last_where(word => not word.is_a(:filler)) is some(lead)
+    and last_non_filler(before) is some(lead)
     and (lead.meaning is :other(:works | :may_work | :looks | :spares_pipes) or starts_phrase(lead))
 }
 
