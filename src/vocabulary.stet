@@ -26,6 +26,11 @@ pub type Role =
   | stop
   | ordinary
 
+// Returns the position that a word with this role speaks of, whether or not it's a command.
+pub fn Role.position(self) -> Position? {
+  if self is :moves(position) | :describes(position) { position } else { none }
+}
+
 const groups: List<(Role, Text)> = [
   (:moves(:shut), "shut close"),
   (:moves(:open), "open reopen re-open"),

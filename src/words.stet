@@ -1,6 +1,6 @@
 // Splits a step into words, and says which of them are names.
 import unicode
-import ./network { Asset, Network, has_digit, has_key, name_prefix }
+import ./network { Asset, Network, Position, has_digit, has_key, name_prefix }
 import ./vocabulary { Role, role_of }
 
 pub type Meaning = name(Asset) | unknown_name | other(Role)
@@ -12,6 +12,10 @@ pub data Word { text: Text, start: Size, meaning: Meaning, follows_break: Bool }
 pub fn Word.is_a(self, role: Role) -> Bool { @meaning == :other(role) }
 
 pub fn Word.is_name(self) -> Bool { @meaning is not :other(_) }
+
+pub fn Word.position(self) -> Position? {
+  if @meaning is :other(role) { role.position() } else { none }
+}
 
 // Whether the word is in this list from the vocabulary.
 pub fn Word.is_among(self, list: Str) -> Bool { list.words().has(@text.lower_ascii()) }

@@ -3,11 +3,10 @@ part of sentence
 
 // A crew that's told to "make sure V3 is open" will open it, so that has to be so already.
 fn Clause.use_in_look(self) -> Use {
-  if is_negated_check(@statement()) or is_shut_in_part(@statement()) { return :unclear }
+  if @is_negated_check() or is_shut_in_part(@statement()) { return :unclear }
   match (speaks_of(@words, :open), speaks_of(@words, :shut)) {
     (false, false) => if has_role(@words, :links) { :unclear } else { :mentions }
     (true, true) => :unclear
-    _ if has_role(@words, :negates) => :unclear
     (true, false) => :confirms(:open)
     (false, true) => :confirms(:shut)
   }
@@ -26,11 +25,20 @@ fn Clause.statement(self) -> [Word] {
   @words
 }
 
-// As in "Leave V10 no longer shut" and "Check V10 isn't off", but not "Tag V10 'Don't operate'".
-fn is_negated_check(words: [Word]) -> Bool {
-  is_check = words.find_where(word => word.meaning is :name(:valve(_))) is some(valve)
-    and follows_check(words, valve)
-  if not is_check and not speaks_of_a_position(words) { return false }
+// "Not" and "never" put a position in doubt from anywhere in the clause, as they do a command. A
+// denial such as "can't" is common in a reason, so it only counts in the statement. There it needs
+// no position after a checking verb, as in "Check V10 isn't off".
+fn Clause.is_negated_check(self) -> Bool {
+  if speaks_of_a_position(@words) {
+    return has_role(@words, :negates) or has_denial(@statement())
+  }
+
+  @words.find_where(word => word.meaning is :name(:valve(_))) is some(valve)
+    and follows_check(@words, valve)
+    and has_denial(@statement())
+}
+
+fn has_denial(words: [Word]) -> Bool {
   pieces = split_at_hyphens(words)
   for at, piece in pieces {
     if piece.ends_with("n't") or piece.ends_with("n’t") { return true }
@@ -63,9 +71,7 @@ fn is_shut_in_part(words: [Word]) -> Bool {
   false
 }
 
-fn says_shut(word: Str) -> Bool {
-  vocabulary.role_of(word) is :moves(:shut) | :describes(:shut)
-}
+fn says_shut(piece: Str) -> Bool { vocabulary.role_of(piece).position() == :shut }
 
 // Returns the words in lower case. A name stays whole.
 fn split_at_hyphens(words: [Word]) -> List<Text> {
@@ -85,7 +91,8 @@ fn is_checked_dry(words: [Word], pipe: Size) -> Bool {
     and follows_check(words, pipe)
 }
 
-// The list may also go on with an earlier check, as P5 does in "Check V3 is shut and P5 is dry".
+// Whether the name is in a list after a verb such as "check". The list may also go on with an
+// earlier check, as P5 does in "Check V3 is shut and P5 is dry".
 fn follows_check(words: [Word], name: Size) -> Bool {
   lead = find_before_list(words, name) else return false
   if ends_with_check(words[..if words[lead].is_among("that") { lead } else { lead + 1 }]) {

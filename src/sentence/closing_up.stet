@@ -41,10 +41,13 @@ fn Clause.closes_up_pipe(self, at: Size) -> Bool {
     and @use_of_object(:shut, @words[end..]) is :operates(_)
 }
 
-// Whether the name is in a list after a "close up" that isn't forbidden, wherever that stands.
+// Whether the name is in a list after a "close up" that isn't forbidden, wherever that stands. "Do
+// not fully close up P5" counts as forbidden, since a pipe that's partly closed up is still open.
 fn is_to_be_closed_up(words: [Word], name: Size) -> Bool {
   verb = find_before_list(words, name) else return false
-  says_close_up(words, verb) and not forbids(words[..verb])
+  before = words[..verb]
+  says_close_up(words, verb)
+    and not (last_non_filler(before) is some(lead) and forbids(lead, before))
 }
 
 // Returns a doubt for each pipe that the clause says to close up, and that doesn't count as closed.

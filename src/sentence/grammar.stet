@@ -22,15 +22,13 @@ fn is_noun(word: Word) -> Bool {
 
 fn is_in_capitals(word: Word) -> Bool { word.text.bytes.all(byte => byte is 'A'..='Z') }
 
-fn is_position_word(word: Word) -> Bool { word.meaning is :other(:moves(_) | :describes(_)) }
+fn is_position_word(word: Word) -> Bool { word.position() is not none }
 
 fn speaks_of(words: [Word], position: Position) -> Bool {
-  has_role(words, :moves(position)) or has_role(words, :describes(position))
+  words.any(word => word.position() == position)
 }
 
-fn speaks_of_a_position(words: [Word]) -> Bool {
-  speaks_of(words, :open) or speaks_of(words, :shut)
-}
+fn speaks_of_a_position(words: [Word]) -> Bool { words.any(word => is_position_word(word)) }
 
 // "Cutting" and "replacing" don't start an instruction.
 fn is_verb(word: Word) -> Bool {
@@ -60,15 +58,8 @@ fn starts_phrase(word: Word) -> Bool {
     or is_participle(word)
 }
 
-// As before the last verb in "Do not close up P5" and "Do not open V3 or close up P5".
-fn forbids(before: [Word]) -> Bool {
-  last = last_non_filler(before) else return false
-  last.is_a(:negates) or (last.is_among(vocabulary.alternatives) and has_role(before, :negates))
-}
-
-// As before the verbs in "Do not open or shut V4" and "the shut valve V4".
-fn forbids_or_describes(before: [Word]) -> Bool {
-  last = before.last() else return false
-  last.meaning is :other(:negates | :article)
-    or (last.is_among(vocabulary.alternatives) and has_role(before, :negates))
+// Whether the word that leads to a verb forbids it, as in "Do not open V3" and "Do not open or shut
+// V3". `before` is all that comes before the verb.
+fn forbids(lead: Word, before: [Word]) -> Bool {
+  lead.is_a(:negates) or (lead.is_among(vocabulary.alternatives) and has_role(before, :negates))
 }

@@ -9,7 +9,10 @@ fn has_harmless_lead(words: [Word], name: Size) -> Bool {
   match words[at].meaning {
     :other(:looks | :spares_pipes | :about_site) => true
     :other(:concerns | :locates | :reorders | :hedges | :to | :joins) => true
-    :other(:moves(_) | :describes(_)) => forbids_or_describes(words[..at])
+    // As in "the shut valve V4" and "Do not open V4". No filler is passed over, since "Do not fully
+    // open V4" may have the crew open it a little.
+    :other(:moves(_) | :describes(_)) =>
+      words.get(at - 1) is some(lead) and (lead.is_a(:article) or forbids(lead, words[..at]))
     else => words[at].is_among(vocabulary.before_name)
   }
 }
