@@ -6,7 +6,7 @@ pub type Role =
   | describes(Position)  // speaks of a position, and never operates anything
   | works                // opens up a pipe, wherever it stands
   | may_work             // opens up a pipe, but is said of other things too
-  | refers_back          // may stand for a valve that's named elsewhere in the step
+  | refers_back          // may stand for a valve or a pipe that's named elsewhere in the step
   | looks                // a verb that leaves both valves and pipes as they are
   | spares_pipes         // a verb that doesn't open up a pipe, but may be done with a valve
   | about_valves
@@ -121,7 +121,9 @@ pub const degrees = "mostly largely barely hardly somewhat virtually practically
 // "Half an hour" says nothing about how far a valve is shut.
 pub const of_time = "hour day night shift past"
 
-pub const after_check = "so because since until unless if before after once when while"
+// These end what a check states, and go on to say why or for how long, as in "Leave V10 shut until
+// the tank is nearly full".
+pub const ends_statement = "so because since until unless if before after once when while"
 
 // The words of the testing verbs, which may also describe something, as in "the test main".
 pub const testing = "test pressure pressure-test"

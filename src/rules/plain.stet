@@ -117,7 +117,7 @@ spec fn is_plain_list(list: [Word]) -> Bool {
   every at, word in list {
     is_like_name(word)
       or word.is_a(:joins)
-      or is_harmless(word)
+      or is_command_padding(word)
       or (word.meaning is :other(:article | :about_pipes) and is_before_name(list, at))
   }
 }
@@ -161,7 +161,7 @@ spec fn are_allowed(
     })
 }
 
-// Whether the first `size` words are a harmless word, a place, a purpose or an opening's amount.
+// Whether the first `size` words are a word of padding, a place, a purpose or an opening's amount.
 spec fn is_allowed(
   network: Network,
   rest: [Word],
@@ -171,7 +171,7 @@ spec fn is_allowed(
 ) -> Bool {
   opaque
   if size < 1 or size > rest.size { return false }
-  (size == 1 and (is_harmless(rest[0]) or is_pause(rest[0])))
+  (size == 1 and (is_command_padding(rest[0]) or is_pause(rest[0])))
     or (rest[0].is_among(vocabulary.before_place) and is_place(network, rest[1..size], names))
     or (rest[0].is_a(:to)
       and has_verb_first(rest[1..])

@@ -55,19 +55,19 @@ spec fn are_minutes(text: [u8]) -> Bool { text is ['0'..='5', '0'..='9'] }
 spec fn may_be_space(byte: u8) -> Bool { byte <= ' ' or byte >= 128 }
 
 // Whether the byte is part of a time, or is a mark that may set one off.
-spec fn may_be_cut(step: [u8], at: Int) -> Bool {
+spec fn may_be_blanked(step: [u8], at: Int) -> Bool {
   0 <= at < step.size
     and (may_be_space(step[at]) or step[at] is ',' | ':' | '-' or any start in 0..=at {
       any end in at + 1..=step.size { is_time(step, start, end) }
     })
 }
 
-spec fn is_fair_cut(step: [u8], cut: Cut) -> Bool {
-  cut.mark is ' ' | ',' | ';' and every at in cut.start..cut.end { may_be_cut(step, at) }
+spec fn is_fair_blank(step: [u8], blank: Blank) -> Bool {
+  blank.mark is ' ' | ',' | ';' and every at in blank.start..blank.end { may_be_blanked(step, at) }
 }
 
 spec fn loses_only_times(step: [u8], rest: [u8]) -> Bool {
   rest.size == step.size and every at in 0..step.size {
-    rest[at] == step[at] or (rest[at] is ' ' | ',' | ';' and may_be_cut(step, at))
+    rest[at] == step[at] or (rest[at] is ' ' | ',' | ';' and may_be_blanked(step, at))
   }
 }

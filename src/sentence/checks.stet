@@ -19,7 +19,7 @@ fn Clause.statement(self) -> [Word] {
     else return @words
   for at in last..@words.size {
     is_purpose = @words[at].is_a(:to) and starts_with_verb(@words[at + 1..])
-    if is_purpose or @words[at].is_among(vocabulary.after_check) { return @words[..at] }
+    if is_purpose or @words[at].is_among(vocabulary.ends_statement) { return @words[..at] }
   }
 
   @words

@@ -132,7 +132,7 @@ fn find_stray_in_list(list: [Word]) -> Size? {
 
     if is_like_name(word) or word.is_a(:joins) {
       expects_name = word.is_a(:joins)
-    } else if not is_harmless(word)
+    } else if not is_command_padding(word)
         and not (expects_name and word.meaning is :other(:article | :about_pipes)) {
       return at
     }
@@ -148,7 +148,7 @@ fn allowed_size(network: Network, rest: [Word], names: [Word], position: Positio
   claim if rest[0].is_a(:filler) or is_pause(rest[0]) { result == 1 }
 
   word = rest[0]
-  if is_harmless(word) or is_pause(word) { return 1 }
+  if is_command_padding(word) or is_pause(word) { return 1 }
   if word.is_among(vocabulary.before_place) {
     size = place_size(network, rest[1..], names)
     return if size > 0 { 1 + size } else { 0 }
@@ -221,4 +221,7 @@ fn ends_command(step: [Word], at: Size) -> Bool {
   if is_pause(step[at]) { starts_with_verb(step[at + 1..]) } else { step[at].is_a(:joins) }
 }
 
-fn is_harmless(word: Word) -> Bool { word.is_a(:filler) or word.is_among(vocabulary.valve_nouns) }
+// Unlike a list's padding, such as "the" and "main", these may also come after a name.
+fn is_command_padding(word: Word) -> Bool {
+  word.is_a(:filler) or word.is_among(vocabulary.valve_nouns)
+}

@@ -7,7 +7,7 @@ part of sentence
 pub data Time { start: Size, end: Size, text: Text, minutes: Int }
 
 // The bytes that a time takes up. They become spaces, apart from the first, which becomes `mark`.
-type Cut { start: Size, end: Size, mark: u8 = ' ' }
+type Blank { start: Size, end: Size, mark: u8 = ' ' }
 
 // Returns the step's words, apart from its times. Each word keeps its offset in the step.
 pub fn untimed_words(network: Network, step: Str) -> List<Word> {
@@ -25,51 +25,51 @@ fn without_times(network: Network, step: Str) -> Text {
   if not step.has(':') { return step }
   typed = words.read(network, step)
   times = find_times(step, typed)
-  var cuts = List<Cut>()
+  var blanks = List<Blank>()
   for index, time in times {
-    invariant every cut in cuts { is_fair_cut(step, cut) }
+    invariant every blank in blanks { is_fair_blank(step, blank) }
 
     if may_lead_to_time(typed[..count_before(typed, time)]) {
-      cuts.push(leading_cut(step, typed, time))
+      blanks.push(leading_blank(step, typed, time))
       continue
     }
 
     // A time changes how the words beside it are read, so its place is judged without it.
-    others = words.read(network, blank_out(step, copy cuts + times[index..]))
+    others = words.read(network, blank_out(step, copy blanks + times[index..]))
     if is_after_names(network, others, count_before(others, time)) {
-      cuts.push(time)
+      blanks.push(time)
       if find_lone_comma(typed, time) is some(comma) {
-        cuts.push(Cut { start: comma.start, end: end_of(comma) })
+        blanks.push(Blank { start: comma.start, end: end_of(comma) })
       }
     }
   }
 
-  blank_out(step, cuts)
+  blank_out(step, blanks)
 }
 
-fn blank_out(step: Str, cuts: [Cut]) -> Text {
-  claim if every cut in cuts { is_fair_cut(step, cut) } { loses_only_times(step, result) }
+fn blank_out(step: Str, blanks: [Blank]) -> Text {
+  claim if every blank in blanks { is_fair_blank(step, blank) } { loses_only_times(step, result) }
 
   var bytes = copy step.bytes
-  for cut in cuts {
-    for at in cut.start..cut.end {
-      bytes[at] = if at == cut.start { cut.mark } else { ' ' }
+  for blank in blanks {
+    for at in blank.start..blank.end {
+      bytes[at] = if at == blank.start { blank.mark } else { ' ' }
     }
   }
 
-  bytes.into_text() else panic("a cut has whole characters")
+  bytes.into_text() else panic("a blank has whole characters")
 }
 
 // Returns the times that are whole words, wherever they stand. A colon parts words, so each has
 // three.
-fn find_times(step: Str, typed: [Word]) -> List<Cut> {
+fn find_times(step: Str, typed: [Word]) -> List<Blank> {
   claim every time in result { time.mark == ' ' and is_time(step, time.start, time.end) }
 
-  var times = List<Cut>()
+  var times = List<Blank>()
   for at in 2..typed.size {
     time = time_around(step, end_of(typed[at - 1])) else continue
     if time.start == typed[at - 2].start and time.end == end_of(typed[at]) {
-      times.push(Cut { start: time.start, end: time.end })
+      times.push(Blank { start: time.start, end: time.end })
     }
   }
 
@@ -129,7 +129,7 @@ fn runs_on(rest: [u8]) -> Bool {
     or ((next == ':' or not words.is_separator(next)) and rest.get(size) is some('0'..='9'))
 }
 
-fn count_before(step: [Word], time: Cut) -> Size { step.count(word => word.start < time.start) }
+fn count_before(step: [Word], time: Blank) -> Size { step.count(word => word.start < time.start) }
 
 fn may_lead_to_time(before: [Word]) -> Bool {
   last = before.last() else return true
@@ -169,15 +169,15 @@ fn reaches_end(network: Network, step: [Word]) -> Bool {
 
 // The word after a full stop shows whether it ends a sentence, as in "Mill St. At 09:00, shut V3".
 // Once a time is gone from there, a mark shows the same.
-fn leading_cut(step: Str, typed: [Word], time: Cut) -> Cut {
-  claim if is_fair_cut(step, time) { is_fair_cut(step, result) }
+fn leading_blank(step: Str, typed: [Word], time: Blank) -> Blank {
+  claim if is_fair_blank(step, time) { is_fair_blank(step, result) }
 
   mark: u8 = match typed.find_last_where(word => word.start < time.start) {
     some(stop) if typed[stop].text == "." => if ends_sentence(typed, stop) { ';' } else { ',' }
     else => ' '
   }
 
-  Cut { ..time, end: time.end + leading_pause(step[time.end..]).size, mark }
+  Blank { ..time, end: time.end + leading_pause(step[time.end..]).size, mark }
 }
 
 fn leading_pause(text: Str) -> Str {
@@ -188,7 +188,7 @@ fn leading_pause(text: Str) -> Str {
 }
 
 // In "Flush P5, at 13:00.", the comma is only there for the time.
-fn find_lone_comma(typed: [Word], time: Cut) -> Word? {
+fn find_lone_comma(typed: [Word], time: Blank) -> Word? {
   before = try typed.last_where(word => word.start < time.start)
   after = typed.first_where(word => word.start >= time.end)
   if before.text == "," and after?.meaning is none | some(:other(:joins | :stop)) {
