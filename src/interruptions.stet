@@ -2,7 +2,7 @@
 import ./lines { Entry }
 import ./network { Network }
 import ./positions { positions_after }
-import ./situation { Outage, has_lost_supply, with_positions }
+import ./situation { Outage, has_lost_supply, supply_with }
 
 // From this line on, the street has this outage, or none.
 pub data Change { line: Size, street: Size, outage: Outage? }
@@ -40,7 +40,8 @@ pub fn changes(network: Network, entries: [Entry]) -> List<Change> {
 
     :move(valve, position) = entry.action else continue
     positions[valve] = position
-    next = by_street(with_positions(network, copy positions).outages, network.streets.size)
+    (_, outages) = supply_with(network, positions)
+    next = by_street(outages, network.streets.size)
     add_changes(edit changes, entry.line, current, next)
     current = next
   }

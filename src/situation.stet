@@ -13,8 +13,7 @@ pub data Situation {
   // Whether each pipe is connected to a source.
   is_supplied: List<Bool>,
   outages: List<Outage>,
-  // This is only worked out for a line, since the valves' positions don't say.
-  open_pipes: List<OpenPipe> = [],
+  open_pipes: List<OpenPipe>,
 }
 
 // Whether one of the street's pipes has water in normal conditions, and has none now.
@@ -30,29 +29,35 @@ pub spec fn has_lost_supply(network: Network, positions: [Position], street: Int
 pub fn at_line(network: Network, entries: [Entry], line: Size) -> Situation {
   claim result.positions == positions_after(network, entries.filter(entry => entry.line <= line))
   claim lists_open(entries.filter(entry => entry.line <= line), result.open_pipes)
-  claim describes(network, result)
+  claim describes(network, result.positions, result.is_supplied, result.outages)
 
   done = entries.filter(entry => entry.line <= line)
-  Situation { ..with_positions(network, replay(network, done)), open_pipes: open_pipes.after(done) }
+  positions = replay(network, done)
+  (is_supplied, outages) = supply_with(network, positions)
+  Situation { positions, is_supplied, outages, open_pipes: open_pipes.after(done) }
 }
 
-pub spec fn describes(network: Network, situation: Situation) -> Bool {
-  situation.is_supplied.size == network.pipes.size
-    and (every pipe, is_supplied in situation.is_supplied {
-      is_supplied == is_live(network, situation.positions, pipe)
-    })
+pub spec fn describes(
+  network: Network,
+  positions: [Position],
+  supplied: [Bool],
+  outages: [Outage],
+) -> Bool {
+  supplied.size == network.pipes.size
+    and (every pipe, is_supplied in supplied { is_supplied == is_live(network, positions, pipe) })
     and every street in 0..network.streets.size {
-      (any outage in situation.outages { outage.street == street })
-        == has_lost_supply(network, situation.positions, street)
+      (any outage in outages { outage.street == street })
+        == has_lost_supply(network, positions, street)
     }
 }
 
-pub fn with_positions(network: Network, take positions: List<Position>) -> Situation {
-  claim result.positions == old positions and describes(network, result)
+// Returns whether each pipe is connected to a source, and the streets that have lost supply.
+pub fn supply_with(network: Network, positions: [Position]) -> (List<Bool>, List<Outage>) {
+  claim describes(network, positions, result.0, result.1)
 
   is_supplied = supplied_pipes(network, positions)
   outages = find_outages(network, supplied_pipes(network, network.normal_positions()), is_supplied)
-  Situation { positions, is_supplied, outages }
+  (is_supplied, outages)
 }
 
 fn supplied_pipes(network: Network, positions: [Position]) -> List<Bool> {
