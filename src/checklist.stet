@@ -18,9 +18,18 @@ const page_columns = 76
 
 pub data Paragraph { label: Text = "", text: Text, follows_gap: Bool = false }
 
-type Sheet { network: read Network, procedure: read Procedure }
+// All that's found about the whole procedure. Each kind of note picks out its own line's share.
+type Sheet {
+  network: read Network,
+  procedure: read Procedure,
+  changes: List<Change>,
+  reminders: List<Reminders>,
+  isolations: List<Isolation>,
+}
 
 pub fn write(network: Network, procedure: Procedure, file_name: Str) -> Text {
+  // The claims on `contents` are about paragraphs. This repeats the body to tie them to the page,
+  // so that an edit here can't drop one.
   claim result
     == contents(network, procedure, file_name).map(paragraph => paragraph.wrapped()).join("")
 
@@ -101,13 +110,19 @@ fn contents(network: Network, procedure: Procedure, file_name: Str) -> List<Para
     }
   }
 
-  changes = interruptions.changes(network, procedure.entries)
-  sheet = Sheet { network, procedure }
+  sheet = Sheet {
+    network,
+    procedure,
+    changes: interruptions.changes(network, procedure.entries),
+    reminders: reminders.find(network, procedure.lines),
+    isolations: isolation.find(network, procedure.entries),
+  }
+
   [Paragraph { text: title }, Paragraph { label: "Procedure: ", text: file_name }]
     + sheet.warnings()
-    + section("AFFECTED STREETS", sheet.streets(changes))
+    + section("AFFECTED STREETS", sheet.streets())
     + [heading("STEPS")]
-    + sheet.steps(changes)
+    + sheet.steps()
     + section("VALVES LEFT OUT OF NORMAL POSITION", sheet.valves_left_out())
 }
 
@@ -159,16 +174,16 @@ fn Sheet.warnings(self) -> List<Paragraph> {
   warnings
 }
 
-fn Sheet.streets(self, changes: [Change]) -> List<Paragraph> {
-  claim every change in changes {
+fn Sheet.streets(self) -> List<Paragraph> {
+  claim every change in @changes {
     if change.outage is not none { has_street(result, @network, change.street) }
   }
 
   // Nor can two streets share a line, whatever their names are.
-  claim result.size == interruptions.summarize(changes).size
+  claim result.size == interruptions.summarize(@changes).size
 
   var streets = List<Paragraph>()
-  for _, street in interruptions.summarize(changes) { streets.push(@street(street)) }
+  for _, street in interruptions.summarize(@changes) { streets.push(@street(street)) }
   streets
 }
 
@@ -188,7 +203,7 @@ fn Sheet.street(self, street: Interruption) -> Paragraph {
   }
 }
 
-fn Sheet.steps(self, changes: [Change]) -> List<Paragraph> {
+fn Sheet.steps(self) -> List<Paragraph> {
   claim every line in @procedure.lines { has_line(result, line) }
   claim every flag in @procedure.flags {
     if flag.line < @procedure.lines.size and @procedure.lines[flag.line].kind is :step(_) {
@@ -198,18 +213,16 @@ fn Sheet.steps(self, changes: [Change]) -> List<Paragraph> {
 
   claim every at, line in @procedure.lines {
     if line.kind is :step(_) {
-      has_live_note(result, @network, reminders.find(@network, @procedure.lines)[at].live_pipes)
+      at < @reminders.size and has_live_note(result, @network, @reminders[at].live_pipes)
     }
   }
 
   var steps = List<Paragraph>()
-  reminded = reminders.find(@network, @procedure.lines)
-  isolations = isolation.find(@network, @procedure.entries)
   for at, line in @procedure.lines {
     match line.kind {
       :blank => {}
       :heading => steps.push(Paragraph { label: "  ", text: line.body, follows_gap: true })
-      :step(number) => steps.append(@step(at, number, changes, reminded[at], isolations))
+      :step(number) => steps.append(@step(at, number))
     }
   }
 
@@ -217,14 +230,7 @@ fn Sheet.steps(self, changes: [Change]) -> List<Paragraph> {
 }
 
 // The step, with its flags and notes below it.
-fn Sheet.step(
-  self,
-  at: Size,
-  number: Size,
-  changes: [Change],
-  reminded: Reminders,
-  isolations: [Isolation],
-) -> List<Paragraph> {
+fn Sheet.step(self, at: Size, number: Size) -> List<Paragraph> {
   claim at < @procedure.lines.size
     and result.size > 0
     and result[0].text == @procedure.lines[at].body
@@ -232,7 +238,7 @@ fn Sheet.step(
     if flag.line == at { has_flag(result, @network, @procedure.lines, flag) }
   }
 
-  claim has_live_note(result, @network, reminded.live_pipes)
+  claim at < @reminders.size and has_live_note(result, @network, @reminders[at].live_pipes)
 
   label = "  [ ] {"{number}".pad_start(2)}. "
   margin = " ".repeat(label.size)
@@ -252,12 +258,12 @@ fn Sheet.step(
       and has_flag(step, @network, @procedure.lines, flag)
   }
 
-  notes = @places(at) + @effects(at, changes) + @reminders(reminded) + @isolations(at, isolations)
+  notes = @place_notes(at) + @supply_notes(at) + @reminder_notes(at) + @isolation_notes(at)
   step + notes.map(text => Paragraph { label: "{margin}- ", text })
 }
 
 // Where to find each valve that the line operates.
-fn Sheet.places(self, line: Size) -> List<Text> {
+fn Sheet.place_notes(self, line: Size) -> List<Text> {
   @procedure.entries.filter_map(entry => {
     if entry.line != line { return none }
     :move(at, _) = entry.action else return none
@@ -267,9 +273,9 @@ fn Sheet.places(self, line: Size) -> List<Text> {
 }
 
 // How the line leaves each street whose supply it changes.
-fn Sheet.effects(self, line: Size, changes: [Change]) -> List<Text> {
+fn Sheet.supply_notes(self, line: Size) -> List<Text> {
   var latest = Map<Size, Change>()
-  for change in changes {
+  for change in @changes {
     if change.line == line { latest[change.street] = change }
   }
 
@@ -280,19 +286,21 @@ fn Sheet.effects(self, line: Size, changes: [Change]) -> List<Text> {
   listing("Without supply", lost) + listing("Supply back", back)
 }
 
-fn Sheet.reminders(self, reminded: Reminders) -> List<Text> {
-  claim if reminded.live_pipes.size > 0 {
-    result.size > 0 and marks_live(result[0], @network, reminded.live_pipes)
+fn Sheet.reminder_notes(self, line: Size) -> List<Text> {
+  claim line < @reminders.size
+  claim if @reminders[line].live_pipes.size > 0 {
+    result.size > 0 and marks_live(result[0], @network, @reminders[line].live_pipes)
   }
 
+  reminded = @reminders[line]
   listing("LIVE, do not open up", reminded.live_pipes.map(pipe => @network.pipes[pipe].name))
     + listing("Stays shut", reminded.shut_valves.map(valve => @network.valves[valve].name))
     + listing("Stays open", reminded.open_valves.map(valve => @network.valves[valve].name))
 }
 
 // What each pipe that the line opens up relies on.
-fn Sheet.isolations(self, line: Size, isolations: [Isolation]) -> List<Text> {
-  isolations.filter_map(found => {
+fn Sheet.isolation_notes(self, line: Size) -> List<Text> {
+  @isolations.filter_map(found => {
     if found.line != line { return none }
     valves = found.valves.map(valve => @network.valves[valve].name)
     "{@network.pipes[found.pipe].name} isolated by: {valves.join(", ")}"

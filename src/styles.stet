@@ -11,4 +11,3 @@ pub const pipe = Style { color: :magenta, bold: true }
 pub const unknown_name = Style { color: :red, underline: true }
 pub const alarm = Style { color: :red, bold: true }
 pub const caution = Style { color: :yellow }
-pub const good = Style { color: :green }
