@@ -5,7 +5,7 @@ import ./lines { read_lines }
 import ./network { Network }
 import ./open_pipes
 import ./positions { find_left_out }
-import ./procedure { Procedure, all_flags, follow, follows_from }
+import ./procedure { Procedure, follow, follows_from, is_examined, with_time_flags }
 import ./situation { Situation, at_line }
 
 // The whole state is copied for each key, so what's large is Frozen.
@@ -20,9 +20,9 @@ pub type Document {
   // What's shown is never out of date.
   claim @text == @editor.text()
   claim (@procedure.lines, @procedure.entries) == read_lines(@network.value, @text)
-  claim @procedure.entry_flags == examine(@network.value, @procedure.entries)
-  claim @procedure.left_out == find_left_out(@network.value, @procedure.entries)
-  claim @procedure.flags == all_flags(@procedure.lines, @procedure.entry_flags)
+  claim is_examined(@network.value, @procedure.value)
+  claim @procedure.flags
+    == with_time_flags(@procedure.lines, examine(@network.value, @procedure.entries))
   claim follows_from(@network.value, @text, @procedure.value)
   claim @caret_line == @editor.before_cursor.count("\n")
   claim @situation.value == at_line(@network.value, @procedure.entries, @caret_line)
@@ -52,25 +52,11 @@ pub fn Document.change(edit self, apply: fn(edit Editor)) {
   caret_line = @editor.before_cursor.count("\n")
   if text == @text and caret_line == @caret_line { return }
   if text != @text {
-    @procedure = Frozen.of(follow_again(@network.value, text, @procedure.value))
+    @procedure = Frozen.of(follow(@network.value, text, @procedure.value))
   }
 
   @situation = Frozen.of(at_line(@network.value, @procedure.entries, caret_line))
   (@text, @caret_line) = (text, caret_line)
-}
-
-// A pipe that's opened up may cost a search of the network, and most keys change no action.
-fn follow_again(network: Network, text: Str, earlier: Procedure) -> Procedure {
-  (lines, entries) = read_lines(network, text)
-  left_open = open_pipes.after(entries)
-  (entry_flags, left_out) = if entries == earlier.entries {
-    (copy earlier.entry_flags, copy earlier.left_out)
-  } else {
-    (examine(network, entries), find_left_out(network, entries))
-  }
-
-  flags = all_flags(lines, entry_flags)
-  Procedure { lines, entries, flags, entry_flags, left_out, left_open }
 }
 
 // The part of the caret's line that's before the caret.

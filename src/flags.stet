@@ -31,6 +31,7 @@ pub fn examine(network: Network, entries: [Entry]) -> List<Flag> {
   claim flags_floods(network, entries, entries.size, result)
   claim if result.size == 0 { keeps_open_pipes_dry(network, entries) }
   claim flags_doubts(entries, result)
+  claim every flag in result { flag.problem is not :earlier_time(..) }
 
   flags = find_flags(network, entries)
   prove every done in 0..=entries.size {
@@ -50,6 +51,7 @@ fn find_flags(network: Network, entries: [Entry]) -> List<Flag> {
   claim flags_live_pipes(network, entries, entries.size, result)
   claim flags_floods(network, entries, entries.size, result)
   claim flags_doubts(entries, result)
+  claim every flag in result { flag.problem is not :earlier_time(..) }
 
   var progress = Progress(network), open = List<OpenPipe>(), flags = List<Flag>()
   for at, entry in entries {

@@ -39,6 +39,7 @@ pub fn read_lines(network: Network, text: Str) -> (List<Line>, List<Entry>) {
     invariant step_count == lines.count(earlier => earlier.kind is :step(_))
     invariant entries == all_entries(network, lines) and are_numbered(lines)
     invariant every at, line in lines { is_read_from(network, text.parts('\n')[at], line) }
+    invariant every entry in entries { is_named_on_its_line(network, lines, entry) }
 
     var line = unread_line(typed, step_count + 1)
     if line.kind is :step(_) { step_count += 1 }
@@ -48,6 +49,7 @@ pub fn read_lines(network: Network, text: Str) -> (List<Line>, List<Entry>) {
     actions = sentence.actions(network, lines[lines.size - 1].words)
     for done, action in actions {
       invariant entries == before + on_line(lines.size - 1, actions[..done])
+      invariant every entry in entries { is_named_on_its_line(network, lines, entry) }
 
       entries.push(Entry { line: lines.size - 1, action })
     }
