@@ -1,148 +1,175 @@
 # Valve Procedure Editor
-A full-screen terminal editor for the instructions that shut down a water main. As you move through the steps, it shows which valves are shut, which pipes are still connected to a source, and which streets have lost supply. It flags a step that opens up a live pipe or lets water into an open one, drafts the reopening steps, and prints a checklist.
+This is a full-screen terminal editor for a planner who writes the steps that shut down a water main. As you move through the steps, it shows which valves are shut, which pipes are live (still connected to a source), and which streets have lost supply. It flags a step that opens up a live pipe or lets water into an open one, drafts the reopening, and prints a checklist for the crew.
+
+It understands only a little English, so **a procedure with no flag can still be unsafe.** Read [its limits](#what-the-editor-misreads-or-doesnt-check), and read each checklist before you issue it.
+
+## From the example to a checklist
+Build the editor, and open a copy of the example, which repairs a burst main in Mill Lane.
 
     stet build
-    tmp/main example/network.csv example/mill-lane.txt
-    tmp/main example/network.csv example/mill-lane.txt --print
+    cp example/mill-lane.txt tmp/job.txt
+    tmp/main example/network.csv tmp/job.txt
 
-F1 lists the keys. Tab completes a name, Ctrl-R drafts the reopening, Ctrl-S saves and Ctrl-Q quits. Ctrl-P shows the checklist and saves it as checklist.txt, or as `--checklist FILE`. `--print` writes it to standard output, for a printer, and exits with 1 if a step is flagged.
+1. Press ↓ to go through the steps. The lists on the right show how things stand after the caret's line. Those at the bottom show that the job ends with four valves out of their normal positions, and with P5 open.
+2. To see a flag, delete " and V4" from step 4. Step 6 now says "P5 is still live, fed through V4, V5, V1 from Hilltop Reservoir." Put the words back.
+3. Press Ctrl-R to draft the reopening, which closes up P5 and puts each valve back.
+4. Press Ctrl-S to save and Ctrl-Q to quit. Then print the checklist.
 
-## The network
-It's a CSV file with these columns. Pipes and valves run between junctions, which you name as you like. For a valve, `street` says where to find it.
+```
+$ tmp/main example/network.csv tmp/job.txt --print
+WATER MAIN SHUTDOWN CHECKLIST
+Procedure: tmp/job.txt
+
+AFFECTED STREETS
+  [ ] Mill Lane: off at step 4, back at step 8
+  [ ] Weir Close: off at step 4, back at step 8
+
+STEPS
+
+  Burst main in Mill Lane
+  [ ]  1. Warn residents of Mill Lane and Weir Close.
+  [ ]  2. Open V10 slowly to feed School Street from the east.
+          - V10: Orchard Way, zone boundary
+  [ ]  3. Shut V6.
+          - V6: Mill Lane at School Street
+  [ ]  4. Shut V3 and V4.
+          - V3: High Street at Mill Lane
+          - V4: Mill Lane at Church Road
+          - Without supply: Mill Lane, Weir Close
+  [ ]  5. Check that V3, V4 and V6 are shut.
+          - Stays shut: V3, V4, V6
+  [ ]  6. Cut P5 and fit a new section.
+          - P5 isolated by: V3, V4, V6
+
+  Reopening
+  [ ]  7. Close up P5.
+  [ ]  8. Open V4 slowly.
+          - V4: Mill Lane at Church Road
+          - Supply back: Mill Lane, Weir Close
+  [ ]  9. Open V3 slowly.
+          - V3: High Street at Mill Lane
+  [ ] 10. Open V6 slowly.
+          - V6: Mill Lane at School Street
+  [ ] 11. Shut V10.
+          - V10: Orchard Way, zone boundary
+
+VALVES LEFT OUT OF NORMAL POSITION
+  None
+```
+
+If a step is flagged, the checklist says "DO NOT ISSUE" and `--print` exits with 1. A valve that's left out or a pipe that's left open gets a warning, which isn't a flag. Nor are the notes below a step, which state the facts in case the editor has misread it.
+
+| Note | What it lists |
+|-|-|
+| `LIVE, do not open up: P3` | Each pipe that's live where the step names it, unless the step counts as opening it up |
+| `Stays shut: V3` or `Stays open: V2` | Each valve that the step names and never operates |
+| `P5 isolated by: V3, V4, V6` | For each dry pipe that the step opens up, the shut valves around it that water could reach, whether or not a step names them |
+
+In the editor, Ctrl-P shows the checklist and saves it as checklist.txt, or as `--checklist FILE`. Tab completes a name, Ctrl-N goes to the next flag, and F1 lists all the keys.
+
+## Writing the list
+The list is a CSV file with these columns. Pipes and valves run between junctions, which you name as you like. A valve is normally `open` or `shut`, and its `street` says where to find it.
 
     kind,name,from,to,normal,street
     source,Hilltop Reservoir,J1,,,
     valve,V1,J1,J2,open,Outside the bank
     pipe,P1,J2,J3,,High Street
 
-The name of a pipe or a valve is one word that starts with a letter and has a digit, such as `V12` or `SV-104a`. Case doesn't matter.
+Each pipe and valve needs its own name, which is one word that starts with a letter and has a digit, such as `V12` or `SV-104a`. Case doesn't matter. A list is refused if a normally open valve has an end that nothing else meets, since that's what a misspelled junction looks like. A normally shut valve may lead nowhere, as a washout does.
 
-A list is refused if a normally open valve has an end that no other pipe, valve or source meets, since that's what a misspelled junction looks like. A normally shut valve may lead nowhere, as a washout does. **Other misspelled junctions can still hide a route, and make a live pipe look dry:** one between two pipes, at a shut valve or where three things meet, or one that spells another junction's name. Check the list against the drawings.
-
-## The steps
-They're a text file with a step on each line, which the editor numbers. A line that starts with `# ` is a heading.
+## Writing the steps
+Write a step on each line, and the editor numbers them. A line that starts with `# ` is a heading. src/vocabulary.stet lists the words that the editor knows.
 
 | Step | How it's read |
 |-|-|
 | Shut V2 and V3. | *Shut*, *close*, *open* and *reopen* operate the valves that are listed straight after them, if the command is plain. |
-| Cut P3. | *Cut*, *drill*, *open up*, or any verb that the editor doesn't know, opens up the pipe. |
-| Flush P3. | *Flush*, *test*, *pressure test*, *isolate*, *locate*, *warn* and a few others don't, unless another verb leads to the pipe. |
-| Cut P5 and inspect it, then do P3. | Once a step has operated a valve or opened up a pipe, a name with only *then* or *do* for its verb doesn't borrow a harmless one. A pipe is opened up, and a valve is flagged. |
-| Cut the High Street main. | It doesn't name its pipe, so it's flagged, even if another instruction in the step names one. |
-| Reopen them to flush P3. | It doesn't name its valve, so it's flagged, even though it mentions a pipe. |
-| Check that V2 is shut. | It operates nothing, and is flagged if it's false. So is a true one with both positions, as in "Check V3 is open and V10 is shut". |
-| Check V2 isn't shut. | A check of a valve that's negated, by *not*, *no longer*, *cannot* or a word that ends in *n't*, is flagged, true or false. So is one that says that it's shut in part, as "Leave V2 half shut" does. |
-| Confirm P3 is isolated. | *Check*, *confirm*, *ensure*, *verify* or *make sure*, with pipes that are *isolated* or *dry*, opens nothing up. Each pipe that's live is flagged, as if it were cut. |
-| Close up P3. | It closes the pipe up, if the command is plain. It's flagged if it isn't, or if the pipe isn't open. |
-| At 09:00, shut V2. | A [time](#times) says when. The step is read as it would be without it. |
-| Close the V2 cover. | It isn't plain, so it's flagged, and V2 doesn't count as operated. The same goes for a name that isn't listed. |
+| Cut P3. | *Cut*, *drill*, *open up*, or any verb that the editor doesn't know, opens up the pipe. That's flagged if it's live, and so is letting water in before it's closed up. |
+| Close up P3. | This is the only wording that closes a pipe up. It's flagged if the command isn't plain, or if the pipe isn't open. |
+| Flush P3. | *Flush*, *test*, *pressure test*, *isolate*, *locate*, *warn* and some other verbs are harmless, and don't open up the pipe. |
+| Check that V2 is shut. | This operates nothing. It's flagged if it's false, if it's negated ("isn't shut") or if the valve is shut in part ("half shut"). |
+| Confirm P3 is isolated. | *Check*, *confirm*, *ensure*, *verify* or *make sure*, with pipes that are *isolated* or *dry*, opens nothing up. Each one that's live is flagged. |
+| Shut V99. Reopen them. Cut the High Street main. | Each of these is flagged, since it has no listed name. |
 
-src/vocabulary.stet has all the words that matter. The editor can't check a step that names nothing, such as "Remove the bolts", and it doesn't understand work that's only described after a harmless verb, as in "Flush P3 by cracking the flange" or "Leave V3 on". Nor does it notice a second main in "Go to High Street and cut the main, then flush P5" or "Cut the High Street main before flushing P5". None of these is flagged. **Write each piece of work as a step of its own, with its pipe's name.**
-
-A part that begins with "if", "when", "once" or "after", and has "it" or "them" later than its second word, is checked as it would be in a sentence of its own. So "Expose P3, if cracked take it out" opens up P3, and "When it is safe, flush P3" doesn't. **That rule has a limit, since a condition can't always be told from work.** "Expose P3, if cracked take the collar off" isn't flagged, and the harmless "Once control approves it, flush P3" is.
-
-Since it may not understand a step, the checklist states the facts about what the step names, in notes below it. A note isn't a flag, and doesn't change the exit code.
-
-| Note | What it lists |
-|-|-|
-| `- LIVE, do not open up: P3` | Each pipe that's connected to a source where the step names it, unless the step counts as opening it up |
-| `- Stays shut: V3` | Each shut valve that the step names and never operates |
-| `- Stays open: V2` | Each open valve that the step names and never operates |
-| `- P5 isolated by: V3, V4, V10` | For each dry pipe that the step opens up, the shut valves around it that water could reach, whether or not a step names them |
-
-## Open pipes
-A pipe is open from where a step counts as opening it up, flagged or not, until it's closed up. Opening a valve is flagged if that lets water into an open pipe. The screen lists the pipes that are open after the caret's line, and those left open at the end. The checklist warns of those too, though that isn't a flag, and Ctrl-R begins its draft by closing them up.
-
-**"Close up P5", or "Close up P4 and P5", is the only wording that closes a pipe up.** "Seal P5" and "Close P5" leave it open. It has to be a plain command, by the rules for shutting a valve. Otherwise it closes nothing, and is flagged unless it's forbidden, as in "Do not close up P5".
-
-Work, or a verb that the editor doesn't know, still opens up the pipes in the same step. So "Close up P5 and tidy the site", "Check P5 is dry before cutting" and "Confirm P5 is isolated and dry" all leave P5 open. **Write a closing up or a check as a step of its own.**
-
-## Plain commands
-**A valve is operated only by a plain command, and anything else is flagged.** A command is plain if both of these hold.
-- Each earlier part of its sentence starts with a verb that the editor knows, as in "Warn residents, then shut V3". Words such as "first" may come before that verb.
-- After the valves' names, there's nothing but the following, until the sentence ends or its next instruction begins (after "and" or "then", or after a comma with a known verb):
+### Plain commands
+A command that isn't plain does nothing, and its flag quotes the first word that's in the way. So put a remark in a sentence of its own, and write "Shut V1. Expect 12 turns." for "Shut V1 (12 turns)". A command is plain if both of these hold.
+- Each earlier part of its sentence starts with a verb that the editor knows, as in "First warn residents, then shut V3".
+- After the names, there's nothing but the following, until the sentence ends or its next instruction begins (after "and" or "then", or after a comma with a known verb):
   - the words *slowly, fully, carefully, gently, clockwise, anticlockwise, first, next, now, finally, also, please, do, make, both, up, off, down, valve* and *valves*;
-  - a [time](#times), as in "at 09:00";
-  - "in", "at" or "on" with a pipe's name, a street or that valve's place, as the network gives them;
-  - a purpose, which is "to" and a verb that the editor knows, as in "to isolate P5" or "to feed School Street from the east".
+  - a time, as in "at 09:00";
+  - "in", "at" or "on" with a pipe's name, a street or that valve's place, as the list gives them;
+  - a purpose, which is "to" and a verb that the editor knows, as in "to isolate P5".
 
-An opening may also be partial, as in "a quarter turn", and its sentence may begin with a part that starts with "When", "Once" or "After".
+An opening may also be partial, as in "a quarter turn", and its sentence may begin with "When", "Once" or "After". Even a plain command is flagged, and doesn't count, if its step has a doubtful word such as "if", "or" or "not".
 
-If a command isn't plain, none of its valves is operated, and the flag quotes the first word that's in the way. Put a remark in a sentence of its own: write "Shut V1. Expect 12 turns." for "Shut V1 (12 turns)".
+### Times
+A time is "at" with hours and minutes on the 24-hour clock, such as "at 9:05" or "at 23:59". It may begin a sentence, come straight after "then", or follow the names, wherever "slowly" may. There the step is read as it would be without it. Nothing else is a time, so "Shut V3 at 9am" and "Shut V3 by 09:00" aren't plain.
 
-**The rule has a limit.** Words inside a purpose, or in another sentence or instruction, aren't understood, beyond doubtful words such as "if", "or" and "not". So "Shut V4 to isolate P5 in an emergency" and "Shut V4. Only in an emergency." both count as shutting V4.
-
-## Times
-A time is "at", in any case, and then hours and minutes on the 24-hour clock, from 00:00 to 23:59. The hour has one or two digits, and the minutes have two. It may stand in three places.
-
-| Where | Example |
-|-|-|
-| At the start of a sentence, with or without a comma | At 09:00, shut V3. |
-| Straight after "then" | Warn residents, then at 9:05 shut V3. |
-| After the names, wherever "slowly" may | Open V3 and V4 slowly at 12:15. |
-
-There the step is read as it would be without the time, so "Shut V3 at 09:00 tomorrow" still isn't plain. The screen and the checklist show each time as you typed it. The steps that Ctrl-R drafts have none.
-
-Nothing else is a time, so "Shut V3 at 9am", "at 9.30", "at 0900", "at 24:00", "by 09:00" and "until 09:00" are all flagged.
-
-**A time that's earlier than the one just before it is flagged,** within a step too. Equal times are fine. For this alone, a time counts wherever it stands in a step. Steps are still followed in the order that they're written, and a flagged step's commands still count.
-
-If a job runs past midnight, a heading that begins "Next day", in any case, starts the comparing afresh. Other headings, and times in headings, have no effect.
+Steps are always followed in the order that they're written, and a time that's earlier than the one just before it is flagged. If a job runs past midnight, a heading that begins "Next day" starts the comparing afresh.
 
     At 23:00, shut V3 and V4.
     # Next day
-    At 00:30, cut P5.
+    Cut P5 at 00:30.
 
-## What's proved
-These hold for any network and any text, unless the program crashes. Nothing proves that it can't.
+## What the editor misreads or doesn't check
+You avoid most of these if you **write each command, check or piece of work as a step of its own, with its valve's or pipe's name.**
 
-**They're about the steps as the editor reads them, which may not be as the crew does.** The editor doesn't see that "Replace O3" is a slip for P3, and it counts "Tomorrow at 9 a.m., shut V4" as shutting V4 now. So a procedure with no flag can still be unsafe: read the checklist before you issue it. REVIEWS.md lists the misreadings that have been found.
+### Dangers that get no flag
+- **Work on a main that isn't named can be missed.** "Replace the burst section in High Street" isn't checked. Another pipe can be checked in its place, as in "Cut the High Street main before flushing P5", or when a street ends in "St.", as in "Expose P5. In High St., cut the main." Write "Cut P3."
+- **Water that's let in by other words isn't followed.** "Restore supply", "Leave V3 on", "Recharge P5", "Undo step 1" and "Open the washout in Weir Close" operate nothing. Write "Open V3."
+- **Work can hide after a harmless verb, in a purpose or after a condition.** "Flush P3 by cracking the flange" and "Expose P3, if cracked take the collar off" get a LIVE note at most. Start the step with the work, as in "Take the collar off P3."
+- **A remark that takes a command back, puts it off or reorders it is ignored.** "Shut V4. Only in an emergency." and "Shut V4 to isolate P5 in an emergency" both count as shutting V4 now. So does "Tomorrow at 9 a.m., shut V4", since "a.m." or "etc." is taken to end a sentence. "Shut V3 and V4. Cut P5 first." is followed as it's written. Write only what's to be done, in order, and use the 24-hour clock.
+- **A name with a mistyped letter can pass for an ordinary word.** That happens in "Replace O3" (for P3), "Check B4 is shut" and "Open washout W01". Complete names with Tab, and see that each is colored.
+- **A check in other words may not be made.** "Confirm P5 is still isolated" only gets a LIVE note while P5 is live. Write "Confirm P5 is isolated."
+- **A range is only its two ends.** "Check V3 to V6 are shut" passes with V4 open. List every name.
+- **Work on a valve isn't checked for water behind it,** as in "Locate V4 and remove the bonnet". First confirm that the pipes on both sides are isolated, by name.
+- **A heading isn't checked,** even if it's "# Cut P3". Nor is a step that's pasted after one with a word processor's line break. See that each step has a number.
+- **A slip in the list can hide a route, and make a live pipe look dry.** A misspelled junction can be accepted between two pipes, at a shut valve, where three things meet, or if it spells another junction's name. Ditto marks (`"`) can swallow the rows between them. Spell out every cell, and check the list against the drawings.
+- **Pressure, one-way valves and water that's left in a pipe aren't modeled.** Water is taken to run either way through every pipe and open valve.
 
-A list is only accepted if it has a source, a pipe or a valve meets each source, and another pipe, valve or source meets each end of every normally open valve.
+### Supply and steps that you can lose
+- **The draft can cut off a street that your steps kept supplied.** It undoes the latest move first, so if you open V10 a little, shut V6 and then open V10 fully, it shuts V10 before it opens V6. Read the affected streets, and reorder the draft if you need to.
+- **There are a few ways to lose steps.** After Ctrl-K twice, Ctrl-Y puts back only the line break, so use Ctrl-Z. Ctrl-Q doesn't ask if the file was deleted after your last save. Ctrl-P overwrites steps that are kept in checklist.txt and begin with the checklist's title. A kill or a power cut loses what isn't saved.
 
-**From the text to its actions**
-- Every line is read, in order, and only one that starts with `# ` is a heading. The procedure has all of each step's actions, in the order that they're written.
-- A step with no colon is read as it's typed. Any other has its times blanked out first, and the rules below are about the text that's left. Blanking removes no ASCII letter or digit, except in "at" with a time from 00:00 to 23:59. It's only tested that it doesn't split a name at its dash, or end a sentence early.
-- A step's words are that text, in order. No ASCII letter is dropped, and nor is a digit, except in front of the step, where its number goes. An ASCII word is never cut in two, so V1-4 isn't taken for V1.
-- A word that's a listed name is always recognized, and a valve is operated only if its listed name is a word of that step. A word that's taken for an unknown name is flagged.
-- A valve is operated only by a plain command, in a step with no word such as "if", "or" or "not". If a clause starts with a verb such as *shut*, each valve that's named in the list after it is either operated or flagged. The bare commands "Shut V1." and "Open V1 slowly." always count, for any name in ASCII.
-- Any other valve that's named after such a verb in its clause is flagged, or is read as a check of its position. The exceptions are a landmark, as in "near V4", and a verb that's forbidden or only describes, as in "not shut", "or shut", "the shut" and "is shut".
-- A pipe is closed up only by a plain command that starts with "close up", in a step with no word such as "if", "or" or "not". The bare command "Close up P5." always counts, for any name in ASCII.
-- A pipe that's named counts as opened up, unless its clause starts with a harmless verb such as *flush*, with *shut*, *close* or "do not open", or with *open* for something else. Even then it counts if the clause has a word such as *cut* or *remove*, other than in a phrase such as "about the repair".
-- Once a step has operated a valve or opened up a pipe, each pipe in a list straight after "then" or "do" counts as opened up, and each valve there is flagged, unless the list goes on from a command's own.
+### Harmless steps that are flagged, or that leave a pipe open
+| What the editor does | Example | Write instead |
+|-|-|-|
+| It takes words that it doesn't know for work on the step's pipes. | "Close up P5 and tidy the site", "Confirm P5 is isolated and dry", "Flush P3 (High Street)" | Two steps, or "Flush P3 in High Street." |
+| It takes a condition with a later "it" or "them" for work. | "Once control approves it, flush P3" | "Once control agrees, flush P3." |
+| It opens up the pipe in a purpose that follows a comma, even one in the valve's place. | "Open V10 slowly, to feed P9" | "Open V10 slowly to feed P9." |
+| After work in a step, it opens up a pipe that has only "then" or "do" for its verb. | "Shut V3 to isolate P4, then P5" | "Shut V3 to isolate P4 and P5." |
+| It asks for a valve's name when work doesn't act straight on a pipe. | "Open up the joint on P5", "Shut V4 to isolate P5, then grind it" | "Open up P5 at the joint.", "Grind P5." |
+| It flags a true check that has both positions. | "Check V3 is open and V10 is shut" | "Check V3 is open. Check V10 is shut." |
+| It gives a street's words their usual meanings. | "Shut V3 in May Road" | "Shut V3." |
+| It compares a time that's only mentioned. | "Warn residents that supply returns at 16:00" | "by 16:00", which isn't compared |
+| It reads a time as ordinary words after an instruction that has no name. | "Close Mill Lane at 08:00" | "At 08:00, close Mill Lane." |
 
-**From the actions to what's shown**
-- A pipe that's opened up, or checked to be dry, is flagged exactly when some route of pipes and open valves joins it to a source at that point.
-- Opening a valve is flagged for exactly those open pipes that it connects to a source, and that weren't connected just before. In a procedure with no flag, no pipe that counts as open is ever connected to a source, even within a step.
-- In a procedure with no flag, no time is earlier than one written before it, unless a "Next day" heading stands between them. That covers each time that has ordinary spaces in it and ASCII beside it, unless a mark and a digit come straight after it. Finding the others is only tested.
-- The pipes that are found to be open, at the caret's line and at the end, are exactly those that have been opened up and not closed up since.
-- A list of isolating valves is found for just those pipes that are dry where a step first opens them up. Its valves are shut there, and **while they stay shut, no other valve can let water into that pipe.**
-- The valves that are found to be left out at the end are exactly those out of their normal positions.
-- The positions, connected pipes and streets without supply that are worked out for the caret's line follow from the steps down to that line, and are never out of date.
-- After Ctrl-R, the text that was there is unchanged, no pipe is left open and no valve is left out, provided that the names of those pipes and valves are all in ASCII.
-- The checklist has the words of every step, with its times as they were typed, and of every flag. It names every valve that's left out. Every street that loses supply at any point, even within one step, has a line under its full name, so Mill Lane East can't stand for Mill Lane. If there's a flag, it says "DO NOT ISSUE", and `--print` doesn't exit with 0.
-- However a step is worded, a pipe that's live where the step names it is in a LIVE note on the checklist, unless it counts as opened up somewhere in that step. If it's dry where it's opened up, it gets neither a LIVE note nor a flag.
-- The pipes and valves that are found for a step's LIVE, "Stays shut" and "Stays open" notes are exactly those that the table above describes.
-- The editor quits by itself only if the text is saved, or if Ctrl-D answers the question about discarding it.
+## What's proved, and what's only tested
+The proofs hold for any list and any text, unless the program crashes, and nothing proves that it can't. **They're about the steps as the editor reads them, which may not be as the crew does.**
 
-**Where the proofs stop.** src/rules/plain.stet and src/rules/sentence.stet state the rules for reading a step. They rely on the editor's own vocabulary, and on how it recognizes a verb, a name, an opening's amount, a street, a place, and the end of a sentence or a part. Those are only tested. The stated rule is also a little looser than the code: it lets the full stop in "St. John's Road" start a sentence, for instance.
+These are proved about reading a step.
+- Every line is read, in order. No ASCII letter or digit is dropped, apart from a time or a number in front of the step. A listed name is always recognized, V1-4 is never taken for V1, and a word that's taken for an unknown name is flagged.
+- A valve is operated, or a pipe closed up, only by a plain command that has its listed name, in a step with no word such as "if", "or" or "not". "Shut V1.", "Open V1 slowly." and "Close up P5." always count, for any name in ASCII.
+- A valve that follows a verb such as *shut*, in the same instruction, is operated, flagged or read as a check. The exceptions are a landmark ("near V4"), and a verb that's forbidden or only describes ("not shut", "or shut", "the shut" or "is shut").
+- A named pipe counts as opened up, unless its instruction starts with a harmless verb, with *shut*, *close* or "do not open", or with *open* for something else. Even then it counts if the instruction has a word such as *cut*, other than in a phrase such as "about the repair".
+- Once a step has operated a valve or opened up a pipe, a pipe that's listed straight after "then" or "do" is opened up, and a valve there is flagged, unless it goes on with a command's own list.
 
-Four things are checked at run time, and would stop the program or the key before they gave a wrong answer: that a word isn't empty, that blanking a time leaves whole characters, that a flag is on a step, and that an outage is recorded under its own street.
+These are proved about what follows from that reading.
+- A pipe that's opened up, or checked to be dry, is flagged exactly when it's live. An opening is flagged for exactly the open pipes that it makes live.
+- In a procedure with no flag, no open pipe is ever live, even within a step. Nor does a time go backward without a "Next day" heading, though finding a time with unusual spaces or marks beside it is only tested.
+- Isolating valves are found for just the pipes that are dry where a step first opens them up. They're shut there, and while they stay shut, no other valve can let water into that pipe.
+- What's worked out for the caret's line follows from the steps down to it, and is never out of date. Just the right valves are found to be left out at the end, and just the right pipes to be left open.
+- After Ctrl-R, your own text is unchanged, no pipe is left open and no valve is left out, provided that their names are in ASCII.
+- The checklist has the words of every step and flag, every valve that's left out, and a line for every street that loses supply, even within one step. If there's a flag, it says "DO NOT ISSUE", and `--print` doesn't exit with 0.
+- Just the right names are found for the LIVE and "Stays" notes, however a step is worded, and each LIVE note is on the checklist.
+- A list is only accepted if it has a source, and something else meets each source and each end of every normally open valve.
+- The editor quits by itself only if the text is saved, or if you choose to discard it.
 
-## What's only tested
-- The rest of reading the CSV file, including which mistake is reported.
-- Spotting an unknown name, such as V99.
-- That a time is blanked in each of its places and nowhere else, which marks go with it, and that blanking it has the same effect as deleting it. So "a command that isn't plain without its time isn't plain with it" is partly proved and partly tested.
-- That just the times that go backward are flagged, and that "Next day" removes such a flag.
-- That the other plain commands count, which word a flag quotes, and the flags for a step that doesn't name its valve or pipe, including the one for a street's main, and that mentioning a pipe doesn't remove "Name the valve".
-- Work that's found in other ways, as in "Locate P3 and cut it", "Expose P3, if cracked take it out" or "Flush P3 (grind the collar off)", a name that a second verb acts on, as in "Check the flow by cracking V3", and that a check of a valve is flagged if it's false, negated or says "shut" only in part.
-- Which words make a check of pipes or a testing verb, that a "close up" that doesn't count is flagged, and the flag for a pipe that isn't open.
-- The order of the open pipes and of their flags, and the step at which each became open.
-- That an "isolated by" note has no valve that it doesn't need, and the order of its valves.
-- Splitting text that isn't ASCII into words, and reading back a draft for such a name.
-- The order of the reopening steps, and that they add no flag.
-- The wording of flags, the route that one names, and the mark "(part)".
-- On the checklist: that the steps are in order, that a repeated step or flag is printed each time, that each flag and note is below its own step, printing the two notes on valves, the "isolated by" notes and the warning about open pipes, the order of the notes and of their names, that no name is repeated, the steps at which a street goes off and comes back, that no other street is listed, and wrapping the paragraphs to the page.
-- Drawing the screen, with its times and its lists, completion, reading and writing the files, and keeping unsaved steps after a signal.
+These are only tested.
+- Tests check how the editor recognizes a verb, an unknown name, a place, an amount and the end of a sentence. The proofs about reading rely on that, and their rule is a little looser than the editor's own.
+- Tests check the rest of the reading. That covers which other plain commands count, the flags for a missing name, work that's found in other ways ("Locate P3 and cut it"), the wording of checks, the flags for a check of a valve or a faulty "close up", and text that isn't ASCII.
+- Tests check that a time leaves the rest of its step as it was, and that only the times that go backward are flagged.
+- Tests check the order of the draft, that it adds no flag, and that an "isolated by" note has no needless valve.
+- Tests check the rest of the checklist. That covers its wording, order and wrapping, that each flag and note is printed below its own step, the warning about open pipes, the steps at which a street goes off and comes back, and that no other street is listed.
+- Tests check the rest of reading the list, the screen, completion, and saving, even through a power cut. They also compare the editor with a plain model on generated networks, and run it on 100,000 pipes.
 
-One test builds commands from pieces that the rule allows or doesn't, and others hide a dangerous instruction among harmless words, or read random words with a time and without it. Two compare the lists, the flags, the checklist with its notes, and the draft with a plain model, on generated networks of up to 59 junctions, with up to four instructions on a line. Another cuts the power during a save, and a script runs the built program on 100,000 pipes.
+NOTES.md has the finer rules, and AGENTS.md has a map of the code.

@@ -4,7 +4,7 @@ import server/scenarios {
   CommandResult, HostProcess, becomes_true, run_command, start_command, read_file, write_file,
   set_disk_fault,
 }
-import ./samples { town_list }
+import ./samples { example_steps, town_list }
 
 pub fn with_town(scene: fn()) {
   scenarios.run(
@@ -46,6 +46,27 @@ fn open_editor() -> HostProcess {
   editor = start_command("town.csv steps.txt", has_terminal: true)
   press(editor, "", "steps.txt")
   editor
+}
+
+const readme: Str = embed "../README.md"
+
+test "README.md's example runs as it's shown" with scenarios {
+  files = [("example/network.csv", town_list), ("tmp/job.txt", example_steps)]
+  scenarios.run(main, autostart: false, files: files.map(x => (x.0, x.1.bytes)), () => {
+    editor = start_command("example/network.csv tmp/job.txt", has_terminal: true)
+    press(editor, "", "V3 shut, V4 shut, V6 shut, V10 open")
+    (down, to_end, left, backspace) = ("\x1b[B", "\x1b[F", "\x1b[D", "\x7f")
+    press(editor, "{down.repeat(4)}{to_end}{left}{backspace.repeat(7)}", "4. Shut V3.")
+    expect screen(editor).contains("P5 is still live, fed through V4, V5,")
+    press(editor, " and V4\x12", "11. Shut V10.")
+    press(editor, save_key, "Saved.")
+    editor.type_text(quit_key)
+    expect editor.wait_for_exit(1s) == 0
+
+    command = "example/network.csv tmp/job.txt --print"
+    printed = run_command(command)
+    expect printed.exit_code == 0 and readme.contains("{command}\n{printed.stdout}```")
+  })
 }
 
 test "steps are saved, and checked again when they're loaded" with scenarios {
