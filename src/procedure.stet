@@ -65,8 +65,6 @@ pub fn with_time_flags(lines: [Line], entry_flags: [Flag]) -> List<Flag> {
     invariant without_time_flags(flags) == without_time_flags(entry_flags[..at])
 
     while done < time_flags.size and time_flags[done].line <= flag.line {
-      invariant without_time_flags(flags) == without_time_flags(entry_flags[..at])
-
       flags.push(time_flags[done])
       done += 1
     }

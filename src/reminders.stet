@@ -93,6 +93,7 @@ fn follow(edit progress: Progress, earlier: [Line], step: [Word]) -> Reminders {
   found = sentence.findings(progress.network, step)
   var live = Set<Size>(), done: Size = 0
   for at, word in step {
+    // The valves stand as the findings before this word leave them.
     invariant done <= found.size
       and progress.positions == positions_with(progress.network, earlier, found[..done])
     invariant every finding in found[..done] { finding.at < at }

@@ -192,6 +192,7 @@ pub proof fn sealed_is_dry(network: Network, positions: [Position], inside: [Boo
   require every source in network.sources { not is_inside(inside, source.junction) }
   claim not has_open_route(network, positions, junction)
 
+  // No route from a source ends inside, so none ends here.
   prove every route: Route {
     if leads_to(network, positions, route.junctions, junction) { not is_inside(inside, junction) }
   } by {

@@ -32,13 +32,7 @@ fn clauses(step: [Word]) -> List<(Size, Size)> {
   var clauses = List<(Size, Size)>(), start: Size = 0
   for at, word in step {
     invariant start <= at and starts_clause(step, start) and is_unbroken(step, start, at)
-    invariant if clauses.size == 0 {
-      start == 0
-    } else {
-      clauses[0].0 == 0 and start == clauses[clauses.size - 1].1 + 1
-    }
 
-    prove starts_with_name(step[at..]) == leads_to_name(step, at)
     if word.is_a(:stop) or (word.is_a(:joins) and not starts_with_name(step[at..])) {
       clauses.push((start, at))
       start = at + 1

@@ -105,7 +105,6 @@ fn read_command(network: Network, step: [Word], start: Size, position: Position)
 
   if find_stray_in_list(names) is some(at) { return (start + at, false) }
 
-  prove not list_goes_on(step, start + names.size)
   var at = start + names.size
   while at < step.size and not ends_command(step, at) {
     invariant start + names.size <= at <= step.size
