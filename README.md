@@ -147,7 +147,8 @@ You avoid most of these if you **write each command, check or piece of work as a
 The proofs hold for any list and any text, unless the program crashes, and nothing proves that it can't. **They're about the steps as the editor reads them, which may not be as the crew does.**
 
 These are proved about reading a step.
-- Every line is read, in order. No ASCII letter or digit is dropped, apart from a time or a number in front of the step. A listed name is always recognized, V1-4 is never taken for V1, and a word that's taken for an unknown name is flagged.
+- Every line is read, in order. No ASCII letter or digit is dropped, apart from a time or a number in front of the step. The rest of this list is about the text that's left.
+- A listed name is always recognized, V1-4 is never taken for V1, and a word that's taken for an unknown name is flagged.
 - A valve is operated, or a pipe closed up, only by a plain command that has its listed name, in a step with no word such as "if", "or" or "not". "Shut V1.", "Open V1 slowly." and "Close up P5." always count, for any name in ASCII.
 - A valve that follows a verb such as *shut*, in the same instruction, is operated, flagged or read as a check. The exceptions are a landmark ("near V4"), and a verb that's forbidden or only describes ("not shut", "or shut", "the shut" or "is shut").
 - A named pipe counts as opened up, unless its instruction starts with a harmless verb, with *shut*, *close* or "do not open", or with *open* for something else. Even then it counts if the instruction has a word such as *cut*, other than in a phrase such as "about the repair".
@@ -163,6 +164,8 @@ These are proved about what follows from that reading.
 - Just the right names are found for the LIVE and "Stays" notes, however a step is worded, and each LIVE note is on the checklist.
 - A list is only accepted if it has a source, and something else meets each source and each end of every normally open valve.
 - The editor quits by itself only if the text is saved, or if you choose to discard it.
+
+A few things are checked every time as the program runs, and would stop it before it gave a wrong answer, such as that a flag is on a step and that a loss of supply is under its own street.
 
 These are only tested.
 - Tests check how the editor recognizes a verb, an unknown name, a place, an amount and the end of a sentence. The proofs about reading rely on that, and their rule is a little looser than the editor's own.

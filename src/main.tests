@@ -51,8 +51,8 @@ fn open_editor() -> HostProcess {
 const readme: Str = embed "../README.md"
 
 test "README.md's example runs as it's shown" with scenarios {
-  files = [("example/network.csv", town_list), ("tmp/job.txt", example_steps)]
-  scenarios.run(main, autostart: false, files: files.map(x => (x.0, x.1.bytes)), () => {
+  files = [("example/network.csv", town_list.bytes), ("tmp/job.txt", example_steps.bytes)]
+  scenarios.run(main, autostart: false, files: files, () => {
     editor = start_command("example/network.csv tmp/job.txt", has_terminal: true)
     press(editor, "", "V3 shut, V4 shut, V6 shut, V10 open")
     (down, to_end, left, backspace) = ("\x1b[B", "\x1b[F", "\x1b[D", "\x7f")

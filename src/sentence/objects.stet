@@ -6,6 +6,7 @@ part of sentence
 
 // Whether the first word is a verb that has a pipe for its object, or starts a subject that's one.
 fn is_about_a_pipe(words: [Word]) -> Bool {
+  // Unlike `find_head`, this stops at "off", which only says where in "Locate V4, off P5".
   head = words.find_where(word => not word.is_a(:filler) or starts_phrase(word)) else return false
   first = words[head]
   if first.is_a(:article) or is_pipe_word(first) { return starts_with_pipe(words[head..]) }
